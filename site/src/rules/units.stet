@@ -1,0 +1,23 @@
+// Weights are whole grams and money is exact, so nothing is lost to rounding when they're added.
+
+// This leaves room for a whole Emmental, the heaviest wheel that's commonly made.
+pub const max_grams = 200_000
+
+pub type Grams = Int where 0 <= it <= max_grams, "Enter whole grams, from 0 to 200,000."
+pub type Weight = Int where 1 <= it <= max_grams, "Enter whole grams, from 1 to 200,000."
+
+pub type Usd = Decimal(2)
+pub type Price = Usd where 0.01 <= it <= 10_000, "Enter from $0.01 to $10,000."
+pub type Cost = Usd where 0 <= it <= 10_000, "Enter from $0 to $10,000."
+
+// What a weight comes to at a rate for each kilogram, to the nearest cent. Half a cent rounds up.
+pub fn value_of(grams: Int, per_kg: Cost) -> Usd {
+  claim -500 < result.units * 1000 - grams * per_kg.units <= 500
+
+  Usd.units((grams * per_kg.units + 500).floor_div(1000))
+}
+
+expect value_of(250, 32.00) == 8.00
+expect value_of(101, 25.00) == 2.53
+expect value_of(101, 24.99) == 2.52
+expect value_of(-101, 24.99) == -2.52
