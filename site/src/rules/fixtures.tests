@@ -1,0 +1,25 @@
+import ./cheese { Cheese }
+import ./units { Weight }
+import ./weighing { Weighing }
+import ./wheel { Wheel }
+
+// It has 10 g to a degree, and sells for 3 cents a gram.
+pub fn tomme() -> Wheel {
+  Wheel(
+    Cheese { name: "Tomme", look: :alpine, price: 30.00, cost: 18.00, diameter: 24 },
+    3600,
+    3600,
+  )
+}
+
+pub fn in_paper(grams: Weight) -> Weighing { Weighing { reading: grams + 6, wrapping: 6 } }
+
+pub fn tomme_with_pieces(weights: [Weight]) -> Wheel {
+  var made = tomme()
+  for grams in weights {
+    made.use_up(:uncut, grams, :sold)
+    _ = made.take_back(in_paper(grams))
+  }
+
+  made
+}

@@ -1,0 +1,130 @@
+// The second rule: every gram of a wheel is sold, tasted, trimmed, remaining or a counted
+// difference.
+import json { Json }
+import ./cheese { Cheese }
+import ./units { Grams, Weight }
+import ./weighing { Weighing }
+
+// A piece that's been cut and not sold. Its grams leave out its wrapping.
+pub data Piece { key number: Int, grams: Weight, wrapping: Grams }
+
+// What remains of a wheel is its uncut part and its pieces.
+pub type Part = uncut | piece(number: Int)
+
+pub type Fate = sold | tasted | trimmed
+pub type WheelError = only_has(grams: Int) | piece_is_gone
+
+pub type Wheel {
+  pub cheese: Cheese,
+  // What the full round weighs, or would if the wheel came as a half.
+  pub readonly round: Weight,
+  // What there was when the market opened.
+  pub readonly opening: Int,
+  pub readonly uncut: Grams,
+  pub readonly pieces: List<Piece> = [],
+  pub readonly sold: Int = 0,
+  pub readonly tasted: Int = 0,
+  pub readonly trimmed: Int = 0,
+  // What the books had and the scale didn't find. It's negative if the scale found more.
+  pub readonly difference: Int = 0,
+  // Whether the uncut part has been weighed since it was last cut.
+  pub readonly is_counted: Bool = false,
+  next_piece: Int = 1,
+}
+  claim @opening == @sold + @tasted + @trimmed + @uncut + @pieces.sum(grams_of) + @difference
+  claim @sold >= 0 and @tasted >= 0 and @trimmed >= 0
+
+pub Wheel is Json
+
+fn grams_of(piece: Piece) -> Int { piece.grams }
+
+pub fn Wheel.new(cheese: Cheese, grams: Weight, round: Weight) -> Wheel {
+  Wheel { cheese, round, opening: grams, uncut: grams }
+}
+
+pub fn Wheel.remaining(self) -> Int { @uncut + @pieces.sum(grams_of) }
+
+fn position_of(pieces: [Piece], number: Int) -> Size {
+  pieces.find_where(piece => piece.number == number) else fail WheelError.piece_is_gone
+}
+
+pub fn Wheel.grams_in(self, part: Part) -> Grams {
+  match part {
+    :uncut => @uncut
+    :piece(number) => @pieces[position_of(@pieces, number)].grams
+  }
+}
+
+// A piece that's down to nothing leaves the tray.
+fn resize(edit uncut: Grams, edit pieces: List<Piece>, part: Part, grams: Grams) {
+  match part {
+    :uncut => uncut = grams
+    :piece(number) => {
+      position = position_of(pieces, number)
+      if grams == 0 { _ = pieces.remove(position) } else { pieces[position].grams = grams }
+    }
+  }
+}
+
+// Records that some cheese has left the stall.
+pub fn Wheel.use_up(edit self, part: Part, grams: Weight, fate: Fate) {
+  claim if part == :uncut { succeeds == (grams <= old @uncut) }
+  claim if fails { identical(self, old self) }
+  claim if succeeds {
+    @remaining() == old @remaining() - grams
+      and @sold == old @sold + (if fate == :sold { grams } else { 0 })
+      and @tasted == old @tasted + (if fate == :tasted { grams } else { 0 })
+      and @trimmed == old @trimmed + (if fate == :trimmed { grams } else { 0 })
+  }
+
+  claim @opening == old @opening and @difference == old @difference
+
+  had = @grams_in(part)
+  if grams > had { fail WheelError.only_has(had) }
+  resize(edit @uncut, edit @pieces, part, had - grams)
+  if part == :uncut { @is_counted = false }
+  match fate {
+    :sold => @sold += grams
+    :tasted => @tasted += grams
+    :trimmed => @trimmed += grams
+  }
+}
+
+// Takes the scale's word for what a part weighs, and records how far off the books were.
+pub fn Wheel.count(edit self, part: Part, grams: Grams) {
+  claim if part == :uncut { succeeds and @uncut == grams and @pieces == old @pieces }
+  claim if fails { identical(self, old self) }
+  claim @difference - old @difference == old @remaining() - @remaining()
+  claim @sold == old @sold and @tasted == old @tasted and @trimmed == old @trimmed
+
+  had = @grams_in(part)
+  resize(edit @uncut, edit @pieces, part, grams)
+  @difference += had - grams
+  if part == :uncut { @is_counted = true }
+}
+
+// Cheese can't be uncut, so what a customer hands back becomes a piece. Returns its number.
+pub fn Wheel.take_back(edit self, weighing: Weighing) -> Int {
+  require weighing.net() <= @sold
+  claim @sold == old @sold - weighing.net() and @remaining() == old @remaining() + weighing.net()
+
+  number = @next_piece
+  @next_piece += 1
+  @sold -= weighing.net()
+  @pieces.push(Piece { number, grams: weighing.net(), wrapping: weighing.wrapping })
+  number
+}
+
+// The wheel as it will open the next market.
+pub fn Wheel.carried_over(self) -> Wheel {
+  claim result.opening == @remaining() and result.remaining() == @remaining()
+
+  Wheel {
+    cheese: @cheese,
+    round: @round,
+    opening: @remaining(),
+    uncut: @uncut,
+    pieces: @pieces,
+    next_piece: @next_piece,
+  }
+}

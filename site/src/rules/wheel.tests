@@ -1,0 +1,31 @@
+import json
+import ./fixtures { tomme, tomme_with_pieces }
+
+test "a tasting from one piece leaves the others and the wheel alone" {
+  var wheel = tomme_with_pieces([100, 200])
+  wheel.use_up(:piece(2), 30, :tasted)
+  expect wheel.pieces.map(grams_of) == [100, 170]
+  expect (wheel.uncut, wheel.tasted) == (3300, 30)
+}
+
+test "a piece that's used up is gone, and no more can be taken than there is" {
+  var wheel = tomme_with_pieces([100])
+  expect wheel.use_up(:piece(1), 101, :trimmed) fails WheelError.only_has(100)
+  wheel.use_up(:piece(1), 100, :trimmed)
+  expect wheel.count(:piece(1), 5) fails WheelError.piece_is_gone
+}
+
+test "a second count mends a mistyped one" {
+  var wheel = tomme()
+  wheel.count(:uncut, 35_800)
+  wheel.count(:uncut, 3580)
+  expect wheel.difference == 20 and wheel.is_counted
+  wheel.use_up(:uncut, 5, :tasted)
+  expect not wheel.is_counted
+}
+
+test "a saved wheel whose grams don't add up isn't read" {
+  saved = json.encode(tomme())
+  expect json.try_decode<Wheel>(saved) == tomme()
+  expect json.try_decode<Wheel>(saved.replace(`"uncut":3600`, `"uncut":3599`)) is none
+}
