@@ -44,6 +44,14 @@ pub fn Wheel.new(cheese: Cheese, grams: Weight, round: Weight) -> Wheel {
 
 pub fn Wheel.remaining(self) -> Int { @uncut + @pieces.sum(grams_of) }
 
+// A count may find that a whole wheel is heavier than it was entered, and it's still one circle.
+pub fn Wheel.full_round(self) -> Int {
+  claim result >= @uncut and result >= 1
+  claim if @opening - @difference <= @round { result == @round }
+
+  max(@round, @opening - @difference)
+}
+
 fn position_of(pieces: [Piece], number: Int) -> Size {
   pieces.find_where(piece => piece.number == number) else fail WheelError.piece_is_gone
 }
