@@ -1,6 +1,6 @@
 // Turns a request into a place to cut.
 import ./request { Request }
-import ./units { Grams, Price, Weight, value_of }
+import ./units { Grams, Price, Weight }
 import ./wheel { Wheel }
 
 // Angles are in tenths of a degree.

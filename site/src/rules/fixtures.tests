@@ -16,10 +16,7 @@ pub fn in_paper(grams: Weight) -> Weighing { Weighing { reading: grams + 6, wrap
 
 pub fn tomme_with_pieces(weights: [Weight]) -> Wheel {
   var made = tomme()
-  for grams in weights {
-    made.use_up(:uncut, grams, :sold)
-    _ = made.take_back(in_paper(grams))
-  }
+  for grams in weights { _ = made.set_aside(in_paper(grams)) }
 
   made
 }

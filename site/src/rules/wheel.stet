@@ -111,16 +111,30 @@ pub fn Wheel.count(edit self, part: Part, grams: Grams) {
   if part == :uncut { @is_counted = true }
 }
 
+// Cuts a piece to sell later, and returns its number.
+pub fn Wheel.set_aside(edit self, weighing: Weighing) -> Int {
+  claim succeeds == (weighing.net() <= old @uncut)
+  claim @remaining() == old @remaining() and @sold == old @sold
+
+  if weighing.net() > @uncut { fail WheelError.only_has(@uncut) }
+  @uncut -= weighing.net()
+  @is_counted = false
+  add_piece(edit @pieces, edit @next_piece, weighing)
+}
+
 // Cheese can't be uncut, so what a customer hands back becomes a piece. Returns its number.
 pub fn Wheel.take_back(edit self, weighing: Weighing) -> Int {
   require weighing.net() <= @sold
   claim @sold == old @sold - weighing.net() and @remaining() == old @remaining() + weighing.net()
 
-  number = @next_piece
-  @next_piece += 1
   @sold -= weighing.net()
-  @pieces.push(Piece { number, grams: weighing.net(), wrapping: weighing.wrapping })
-  number
+  add_piece(edit @pieces, edit @next_piece, weighing)
+}
+
+fn add_piece(edit pieces: List<Piece>, edit next_number: Int, weighing: Weighing) -> Int {
+  pieces.push(Piece { number: next_number, grams: weighing.net(), wrapping: weighing.wrapping })
+  next_number += 1
+  next_number - 1
 }
 
 // The wheel as it will open the next market.

@@ -1,0 +1,120 @@
+// One market day: the wheels on the counter, and everything that's been rung up.
+import json { Json }
+import ./cheese { Cheese }
+import ./receipt { Line, Payment, Receipt }
+import ./units { Grams, Weight }
+import ./weighing { Weighing }
+import ./wheel { Part, Wheel }
+
+// What's on the scale is a fresh wedge, or all of a piece, or all of the uncut part.
+pub type Portion = wedge | all_of(Part)
+
+pub type Loss = tasting | trimming
+pub type StallError = wheel_is_gone | line_is_gone | nothing_to_pay | not_enough_cash
+
+pub type Stall {
+  pub readonly wheels: Map<Int, Wheel> = Map(),
+  pub readonly lines: List<Line> = [],
+  // The first payment is for receipt 1, and so on. The receipt after the last is the open one.
+  pub readonly payments: List<Payment> = [],
+  next_id: Int = 1,
+}
+  // What a wheel has sold is just what's on the receipts.
+  // allow(slow-guard): a stall has tens of wheels, and its lines are cleared after each market.
+  claim every id, wheel in @wheels { wheel.sold == @lines.sum(line => grams_from(id, line)) }
+  claim every id, _ in @wheels { id < @next_id }
+  claim every line in @lines { @wheels.has(line.wheel) }
+
+pub Stall is Json
+
+fn grams_from(wheel: Int, line: Line) -> Grams {
+  if line.wheel == wheel { line.weighing.net() } else { 0 }
+}
+
+pub fn Stall.new() -> Stall { Stall {} }
+
+pub fn Stall.receipt(self, number: Int) -> Receipt {
+  lines = @lines.filter(line => line.receipt == number)
+  Receipt { number, lines, payment: @payments.get(number - 1) }
+}
+
+pub fn Stall.open_receipt(self) -> Receipt { @receipt(@payments.size + 1) }
+
+// Returns the new wheel's id.
+pub fn Stall.add_wheel(edit self, cheese: Cheese, grams: Weight, round: Weight) -> Int {
+  @wheels[@next_id] = Wheel(cheese, grams, round)
+  @next_id += 1
+  @next_id - 1
+}
+
+// When all of a part is on the scale, the scale is right and the books are corrected. So a piece
+// that has dried since it was cut is charged at what it weighs now.
+pub fn Stall.sell(edit self, id: Int, portion: Portion, weighing: Weighing) {
+  claim if succeeds {
+    (old @wheels).get(id) is some(was)
+      and @lines.last() is some(line)
+      and @lines == old @lines + [line]
+      and (line.wheel, line.weighing, line.per_kg) == (id, weighing, was.cheese.price)
+      and line.receipt == @payments.size + 1
+  }
+
+  claim if fails { @lines == old @lines }
+  claim if (old @wheels).get(id) is some(was) and portion == :wedge {
+    succeeds == (weighing.net() <= was.uncut)
+  }
+
+  edit wheel = @wheels.get(id) else fail StallError.wheel_is_gone
+  match portion {
+    :wedge => wheel.use_up(:uncut, weighing.net(), :sold)
+    :all_of(part) => {
+      wheel.count(part, weighing.net())
+      wheel.use_up(part, weighing.net(), :sold)
+    }
+  }
+
+  @lines.push(Line {
+    id: @next_id,
+    receipt: @payments.size + 1,
+    wheel: id,
+    name: wheel.cheese.name,
+    per_kg: wheel.cheese.price,
+    weighing,
+  })
+
+  @next_id += 1
+}
+
+// Takes a line off the open receipt, and returns the number of the piece that it becomes.
+pub fn Stall.put_back(edit self, line_id: Int) -> Int {
+  open = @payments.size + 1
+  position = @lines.find_where(line => line.id == line_id and line.receipt == open)
+    else fail StallError.line_is_gone
+  line = @lines.remove(position)
+  edit wheel = @wheels.get(line.wheel) else panic("every line has its wheel")
+  wheel.take_back(line.weighing)
+}
+
+pub fn Stall.pay(edit self, payment: Payment) {
+  claim @lines == old @lines
+  claim if succeeds and payment.method is :cash(given) { given >= old @open_receipt().total() }
+
+  due = @open_receipt()
+  if due.lines.is_empty() { fail StallError.nothing_to_pay }
+  if payment.method is :cash(given) and given < due.total() { fail StallError.not_enough_cash }
+  @payments.push(payment)
+}
+
+pub fn Stall.set_aside(edit self, id: Int, weighing: Weighing) -> Int {
+  edit wheel = @wheels.get(id) else fail StallError.wheel_is_gone
+  wheel.set_aside(weighing)
+}
+
+pub fn Stall.record_loss(edit self, id: Int, part: Part, grams: Weight, loss: Loss) {
+  edit wheel = @wheels.get(id) else fail StallError.wheel_is_gone
+  wheel.use_up(part, grams, if loss == :tasting { :tasted } else { :trimmed })
+}
+
+pub fn Stall.count(edit self, id: Int, part: Part, grams: Grams) {
+  edit wheel = @wheels.get(id) else fail StallError.wheel_is_gone
+  wheel.count(part, grams)
+}

@@ -1,0 +1,40 @@
+import ./fixtures { in_paper, tomme }
+import ./wheel { WheelError }
+
+fn with_tomme() -> Stall {
+  var stall = Stall()
+  _ = stall.add_wheel(tomme().cheese, 3600, 3600)
+  stall
+}
+
+fn the_wheel(stall: Stall) -> Wheel { stall.wheels.get(1) else panic("there's no wheel") }
+
+test "a piece that has dried is charged at what it weighs now" {
+  var stall = with_tomme()
+  number = stall.set_aside(1, in_paper(200))
+  stall.sell(1, :all_of(:piece(number)), in_paper(197))
+  expect stall.open_receipt().total() == 5.91
+  expect the_wheel(stall).difference == 3
+  expect stall.sell(1, :all_of(:piece(number)), in_paper(197)) fails WheelError.piece_is_gone
+}
+
+test "only the last of a wheel can weigh more than the books have" {
+  var stall = with_tomme()
+  expect stall.sell(1, :wedge, in_paper(3610)) fails WheelError.only_has(3600)
+  stall.sell(1, :all_of(:uncut), in_paper(3610))
+  expect the_wheel(stall).difference == -10 and the_wheel(stall).remaining() == 0
+}
+
+test "a line can be put back until it's paid for" {
+  var stall = with_tomme()
+  stall.sell(1, :wedge, in_paper(100))
+  stall.sell(1, :wedge, in_paper(200))
+  expect stall.put_back(stall.lines[0].id) == 1
+  expect the_wheel(stall).sold == 200 and the_wheel(stall).uncut == 3300
+
+  at = Clock.now()
+  expect stall.pay(Payment { at, method: :cash(5.99) }) fails StallError.not_enough_cash
+  stall.pay(Payment { at, method: :cash(6.00) })
+  expect stall.put_back(stall.lines[0].id) fails StallError.line_is_gone
+  expect stall.pay(Payment { at, method: :card }) fails StallError.nothing_to_pay
+}
