@@ -1,0 +1,20 @@
+import ../drawing/cheese_art { Thumbnail, degrees_left }
+import ../rules/wheel { Wheel }
+import ../words { rate, weight }
+
+pub view Shelf(wheels: Map<Int, Wheel>, chosen: Int, on.choose: Int) {
+  <section class="shelf" aria-label="Cheeses">
+    for id, wheel in wheels {
+      <button class="plain" aria-pressed={id == chosen} on.click={on.choose(id)}>
+        <Thumbnail look={wheel.cheese.look} degrees={degrees_left(wheel)}/>
+        <span>
+          <strong>{wheel.cheese.name}</strong>
+          <span class="price">{rate(wheel.cheese.price)}</span>
+          <small>
+            if wheel.remaining() == 0 { "Sold out" } else { "{weight(wheel.remaining())} left" }
+          </small>
+        </span>
+      </button>
+    }
+  </section>
+}

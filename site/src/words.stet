@@ -1,0 +1,18 @@
+// How figures are written on the page.
+import ./rules/units { Usd }
+
+pub fn weight(grams: Int) -> Text { "{sign(grams)}{grams.abs().with_commas()} g" }
+
+pub fn money(amount: Usd) -> Text {
+  cents = amount.units.abs()
+  "{sign(amount.units)}${(cents / 100).with_commas()}.{(cents % 100).zero_pad(2)}"
+}
+
+pub fn rate(per_kg: Usd) -> Text { "{money(per_kg)}/kg" }
+
+fn sign(number: Int) -> Str {
+  if number < 0 { "−" } else { "" }
+}
+
+expect weight(-1250) == "−1,250 g"
+expect money(-0.05) == "−$0.05" and money(1234.50) == "$1,234.50"
