@@ -11,11 +11,34 @@
   --canvas: #fffaec;
   --counter: light-dark(#f4ead3, #191612);
   --panel: light-dark(#fffcf4, #25211b);
+  --secondary: light-dark(#f3ecdb, #363027);
+  --muted: light-dark(#f5efe0, #2f2a22);
   --butter: light-dark(#fdf0c4, #40351a);
   --lift: 0 1px 2px #2b170518, 0 4px 14px #2b170510;
 }
 
-body { background: var(--counter); font-variant-numeric: lining-nums tabular-nums }
+html, body { background: var(--counter); font-variant-numeric: lining-nums tabular-nums }
 h2, h3, p { margin: 0 }
+h2, h3 { font-family: var(--font-heading); letter-spacing: 0 }
 
 .panel { min-width: 0; padding: 1rem 1.15rem; border-radius: 1rem; background: var(--panel); box-shadow: var(--lift) }
+
+.step { display: flex; align-items: center; gap: 0.5rem; min-height: 2rem; font-size: 1.35rem }
+
+.step::before {
+  content: attr(data-step);
+  flex: none;
+  width: 1.5rem;
+  border-radius: 50%;
+  background: var(--awning);
+  color: var(--canvas);
+  font: 700 0.85rem/1.5rem var(--font-sans);
+  text-align: center;
+}
+
+.fill { display: flex; width: 100% }
+.fill > button { flex: 1; padding-inline: 0.3rem }
+
+.presets { display: flex; gap: 0.3rem }
+.presets > button { flex: 1 1 auto; padding-inline: 0.3rem; font-size: 0.9rem; white-space: nowrap }
+.presets > [aria-pressed="true"] { background: var(--butter); box-shadow: inset 0 0 0 2px #c9951f; color: var(--foreground) }

@@ -10,9 +10,15 @@ pub fn money(amount: Usd) -> Text {
 
 pub fn rate(per_kg: Usd) -> Text { "{money(per_kg)}/kg" }
 
+// Tenths of a degree only matter on a thin wedge.
+pub fn angle(tenths: Int) -> Text {
+  if tenths < 100 { "{tenths / 10}.{tenths % 10}°" } else { "{(tenths + 5) / 10}°" }
+}
+
 fn sign(number: Int) -> Str {
   if number < 0 { "−" } else { "" }
 }
 
 expect weight(-1250) == "−1,250 g"
 expect money(-0.05) == "−$0.05" and money(1234.50) == "$1,234.50"
+expect angle(99) == "9.9°" and angle(204) == "20°" and angle(205) == "21°"

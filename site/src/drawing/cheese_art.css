@@ -8,7 +8,7 @@
 
 /* The hard shadow is the side of the wheel. */
 .slice { filter: drop-shadow(0 4px 0 var(--side)) drop-shadow(0 2px 2px #2b170555) }
-.paste { fill: var(--paste) }
+.paste { fill: var(--paste); stroke: var(--side); stroke-width: 0.7; stroke-linejoin: round; vector-effect: non-scaling-stroke }
 .rind { fill: none; stroke: var(--rind); stroke-width: 5 }
 .under-rind { fill: none; stroke: var(--side); stroke-width: 5; opacity: 0.16 }
 ellipse { fill: var(--speck) }

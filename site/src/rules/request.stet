@@ -4,9 +4,9 @@ import ./wheel { Piece, Wheel }
 
 // How much one person eats.
 pub table Serving | label: Str | grams: Int {
-  nibble          | "A nibble" | 30
+  nibble          | "Nibble"   | 30
   board           | "Board"    | 60
-  meal            | "A meal"   | 180
+  meal            | "Meal"     | 180
 }
 
 pub type People = Int where 1 <= it <= 500, "Enter from 1 to 500 people."

@@ -4,6 +4,7 @@ button {
   display: flex;
   flex: none;
   align-items: center;
+  justify-content: start;
   gap: 0.7rem;
   padding: 0.7rem 0.6rem;
   border: 2px solid transparent;

@@ -1,0 +1,97 @@
+import ../rules/request { Leeway, People, Percent, Serving, Side }
+import ../rules/units { Price, Weight }
+import ./order { Mode, Order }
+
+const usual_prices: List<Price> = [5, 6, 8, 10, 15]
+
+const usual_weights: List<(Text, Weight)> = [
+  ("100 g", 100), ("250 g", 250), ("¼ lb", 113), ("½ lb", 227), ("1 lb", 454),
+]
+
+const usual_parties: List<People> = [1, 2, 4, 6, 8]
+const usual_leeways: List<Percent> = [0, 5, 10, 15, 25]
+
+pub view AskForm(edit order: Order) {
+  <section class="ask">
+    <h2 class="step" data-step="1">"They ask by"</h2>
+    <div class="segmented fill" role="group" aria-label="How they ask">
+      for mode in Mode.all {
+        <button aria-pressed={@order.mode == mode} on.click={@order.mode = mode}>
+          {mode.label}
+        </button>
+      }
+    </div>
+    match @order.mode {
+      :price => <ByPrice price={edit @order.price}/>
+      :weight => <ByWeight grams={edit @order.grams}/>
+      :people => <ByPeople people={edit @order.people} serving={edit @order.serving}/>
+    }
+    <LeewayPicker leeway={edit @order.leeway}/>
+  </section>
+}
+
+view ByPrice(edit price: Price?) {
+  <div class="input amount">
+    <span>"$"</span>
+    <input aria-label="Dollars' worth" inputmode="decimal" autocomplete="off" value={edit @price}/>
+    <span>"worth"</span>
+  </div>
+  <div class="presets">
+    for usual in usual_prices {
+      <button aria-pressed={@price == usual} on.click={@price = usual}>
+        "${usual.to_int(:down)}"
+      </button>
+    }
+  </div>
+}
+
+view ByWeight(edit grams: Weight?) {
+  <div class="input amount">
+    <input aria-label="Grams wanted" inputmode="numeric" autocomplete="off" value={edit @grams}/>
+    <span>"grams"</span>
+  </div>
+  <div class="presets">
+    for (label, usual) in usual_weights key label {
+      <button aria-pressed={@grams == usual} on.click={@grams = usual}>{label}</button>
+    }
+  </div>
+}
+
+view ByPeople(edit people: People?, edit serving: Serving) {
+  <div class="input amount">
+    <span>"Enough for"</span>
+    <input aria-label="Enough for" inputmode="numeric" autocomplete="off" value={edit @people}/>
+  </div>
+  <div class="presets">
+    for usual in usual_parties {
+      <button aria-label="For {usual}" aria-pressed={@people == usual} on.click={@people = usual}>
+        "{usual}"
+      </button>
+    }
+  </div>
+  <div class="presets" role="group" aria-label="How much each person eats">
+    for size in Serving.all {
+      <button aria-pressed={@serving == size} on.click={@serving = size}>
+        "{size.label} {size.grams} g"
+      </button>
+    }
+  </div>
+}
+
+view LeewayPicker(edit leeway: Leeway) {
+  <h3>"How much leeway will they give?"</h3>
+  <div class="presets" role="group" aria-label="Leeway">
+    for percent in usual_leeways {
+      <button aria-pressed={@leeway.percent == percent} on.click={@leeway.percent = percent}>
+        if percent == 0 { "None" } else { "{percent}%" }
+      </button>
+    }
+  </div>
+  <div class="presets" role="group" aria-label="Which way">
+    for side in Side.all {
+      <button aria-pressed={@leeway.side == side} on.click={@leeway.side = side}>
+        {side.label}
+      </button>
+    }
+  </div>
+}

@@ -1,0 +1,52 @@
+// Shows where to cut, and says it in words.
+import ../drawing/board { Board }
+import ../rules/cut { Plan }
+import ../rules/units { value_of }
+import ../rules/wheel { Wheel }
+import ../words { angle, money, weight }
+
+pub view Cutting(wheel: Wheel, plan: Plan?) {
+  live wedge: F64? = if plan is some(:wedge(grams)) {
+    F64(cut.angle_of(grams, wheel)) / 10.0
+  } else {
+    none
+  }
+
+  <figure>
+    <div class="picture"><Board wheel={wheel} wedge={@wedge}/></div>
+    <figcaption aria-live="polite"><Instruction wheel={wheel} plan={plan}/></figcaption>
+  </figure>
+}
+
+view Instruction(wheel: Wheel, plan: Plan?) {
+  match plan {
+    some(:wedge(grams)) => {
+      <strong>"Cut at {angle(cut.angle_of(grams, wheel))}"</strong>
+      <span>
+        "{cut.rind_length(grams, wheel).to_fixed(1)} cm along the rind, for about {estimate(grams, wheel)}"
+      </span>
+    }
+    some(:all_that_is_left(grams)) => {
+      <strong>"No cut: it's the last of the wheel"</strong>
+      <span>"All of it comes to about {estimate(grams, wheel)}"</span>
+    }
+    _ if wheel.uncut == 0 => {
+      <strong>"Nothing left to cut"</strong>
+      <span>
+        if wheel.pieces.is_empty() {
+          "This one has sold out."
+        } else {
+          "Only precut pieces remain."
+        }
+      </span>
+    }
+    else => {
+      <strong>"How much would they like?"</strong>
+      <span>"There's {weight(wheel.uncut)} on the board."</span>
+    }
+  }
+}
+
+fn estimate(grams: Int, wheel: Wheel) -> Text {
+  "{weight(grams)} and {money(value_of(grams, wheel.cheese.price))}"
+}

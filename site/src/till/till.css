@@ -1,0 +1,24 @@
+.till {
+  display: grid;
+  grid-template: "shelf counter receipt" auto "shelf scale receipt" 1fr / 14rem minmax(0, 1fr) 18.5rem;
+  align-items: start;
+  gap: 0.8rem 1rem;
+}
+
+.counter { grid-area: counter; display: grid; grid-template-columns: 19rem minmax(0, 1fr); gap: 1.25rem }
+.asking { display: grid; align-content: start; gap: 0.8rem }
+.cutting { display: grid; grid-template-rows: auto 1fr }
+.cutting header { display: flex; align-items: start; gap: 0.3rem }
+.cutting h2 { flex: 1; overflow-wrap: anywhere }
+
+@media (width < 1180px) {
+  .till { grid-template: "shelf shelf" "counter receipt" "scale receipt" 1fr / minmax(0, 1fr) 17.5rem }
+}
+
+@media (width < 960px) {
+  .till { grid-template: "shelf" "counter" "scale" "receipt" / minmax(0, 1fr) }
+}
+
+@media (width < 660px) {
+  .counter { grid-template-columns: minmax(0, 1fr) }
+}
