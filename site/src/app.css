@@ -23,6 +23,8 @@
 }
 
 h1 { --thumbnail: 2rem; display: flex; align-items: center; gap: 0.6rem; margin: 0; font-size: 1.5rem }
+.undo { margin-inline-start: auto; color: inherit }
+.undo:hover { background: #ffffff22 }
 main { max-width: 96rem; margin-inline: auto; padding: 1.75rem 1.25rem 1rem }
 
 @media (width < 720px) {

@@ -1,7 +1,68 @@
-// The stall's books, which are saved in the browser.
+// The stall's books, which are saved in the browser. Every change to them can be undone.
 import storage
+import extra/undo
+import widgets/toasts
 import ./rules/sample
+import ./rules/stall { Stall, StallError }
+import ./rules/wheel { WheelError }
+import ./words { weight }
 
-live saved = storage.slot("stall", sample.stall(), area: :unsent)
+// Undoing past another tab's change would erase it.
+live saved =
+  storage.slot("stall", sample.stall(), area: :unsent, on.outside_change: forget_history())
 
-pub live stall = @saved.value
+const undo_steps = 50
+
+var history = undo.History<Stall>.new(max_steps: undo_steps)
+
+// What each step in the history was, with the latest last.
+var step_names = List<Text>()
+
+pub live today = @saved.value
+pub live last_step: Text? = if @history.can_undo() { @step_names.last() } else { none }
+
+// Makes a change that Undo will call by `name`. If it's refused, this says why and returns none.
+pub fn change<R: Owned>(
+  name: Str,
+  make: pure fn(edit Stall) -> R fails StallError | WheelError,
+) -> R? {
+  (before, outcome) = @saved.change(stall => (copy stall, make(edit stall))) catch refusal {
+    reason = match refusal {
+      StallError(error) => stall_reason(error)
+      WheelError(error) => wheel_reason(error)
+    }
+
+    toasts.show(reason, kind: :error)
+    return none
+  }
+
+  @history.record(before)
+  @step_names.push(name)
+  outcome
+}
+
+pub fn undo_last_step() {
+  var earlier = copy @today
+  if not @history.undo(edit earlier) { return }
+  @saved.set(earlier)
+  if @step_names.pop() is some(name) { toasts.show("Undid {name}.") }
+}
+
+fn forget_history() {
+  @history.clear()
+  @step_names.clear()
+}
+
+table stall_reason(error: StallError) -> Text {
+  :wheel_is_gone   => "That wheel is no longer on the stall."
+  :line_is_gone    => "That's no longer on the receipt."
+  :nothing_to_pay  => "There's nothing on the receipt to pay for."
+  :not_enough_cash => "That isn't enough cash."
+}
+
+fn wheel_reason(error: WheelError) -> Text {
+  match error {
+    :only_has(grams) => "The books have only {weight(grams)} there."
+    :piece_is_gone => "That piece has already gone."
+  }
+}

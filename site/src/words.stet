@@ -1,4 +1,5 @@
 // How figures are written on the page.
+import ./rules/request { Ask }
 import ./rules/units { Usd }
 
 pub fn weight(grams: Int) -> Text { "{sign(grams)}{grams.abs().with_commas()} g" }
@@ -13,6 +14,17 @@ pub fn rate(per_kg: Usd) -> Text { "{money(per_kg)}/kg" }
 // Tenths of a degree only matter on a thin wedge.
 pub fn angle(tenths: Int) -> Text {
   if tenths < 100 { "{tenths / 10}.{tenths % 10}°" } else { "{(tenths + 5) / 10}°" }
+}
+
+// How far some cheese is from what was asked for, in the customer's own terms.
+pub fn miss(ask: Ask, excess: Int) -> Text {
+  if excess == 0 { return "spot on" }
+  size = if ask is :worth(_) { money(Usd.units(excess.abs())) } else { weight(excess.abs()) }
+  if excess > 0 { "{size} over" } else { "{size} under" }
+}
+
+pub fn difference(missing: Int) -> Text {
+  if missing >= 0 { "{weight(missing)} short" } else { "{weight(-missing)} over" }
 }
 
 fn sign(number: Int) -> Str {

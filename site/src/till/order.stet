@@ -27,3 +27,6 @@ pub fn Order.request(self) -> Request? {
 
   Request { ask, leeway: @leeway }
 }
+
+// The same customer's next request, for which their leeway still stands.
+pub fn Order.next(self) -> Order { Order { mode: @mode, serving: @serving, leeway: @leeway } }

@@ -3,8 +3,10 @@ import ../books
 import ../rules/cut
 import ../rules/wheel { Wheel }
 import ./ask { AskForm }
+import ./checkout { Checkout }
 import ./cutting { Cutting }
 import ./order { Order }
+import ./scale { Scale, Weighed }
 import ./shelf { Shelf }
 
 var tapped: Int? = none
@@ -13,23 +15,34 @@ var tapped: Int? = none
 var order = Order { price: 6.00 }
 
 // The first wheel stands in until one is tapped, or if that one has gone.
-live chosen: Int? = if @tapped is some(id) and books.stall.wheels.has(id) {
+live chosen: Int? = if @tapped is some(id) and books.today.wheels.has(id) {
   id
 } else {
-  books.stall.wheels.keys().first()
+  books.today.wheels.keys().first()
+}
+
+// Counting these gives each wedge a fresh scale.
+var weighings = 0
+
+fn sell(id: Int, name: Str, weighed: Weighed) {
+  books.change("the sale of {name}", stall => stall.sell(id, weighed.portion, weighed.weighing))
+    else return
+  @order = @order.next()
+  @weighings += 1
 }
 
 pub view Till() {
   id = @chosen else return
-  wheel = books.stall.wheels.get(id) else return
+  wheel = books.today.wheels.get(id) else return
 
   <div class="till">
-    <Shelf wheels={books.stall.wheels} chosen={id} on.choose={@tapped = value}/>
-    <Counter wheel={wheel}/>
+    <Shelf wheels={books.today.wheels} chosen={id} on.choose={@tapped = value}/>
+    <Counter id={id} wheel={wheel}/>
+    <Checkout/>
   </div>
 }
 
-view Counter(wheel: Wheel) {
+view Counter(id: Int, wheel: Wheel) {
   live request = @order.request()
   live plan = @request.map(request => cut.plan(request, wheel))
 
@@ -40,4 +53,11 @@ view Counter(wheel: Wheel) {
       <Cutting wheel={wheel} plan={@plan}/>
     </section>
   </div>
+  <Scale
+    key={(id, @weighings)}
+    wheel={wheel}
+    request={@request}
+    expects_last={@plan is some(:all_that_is_left(_))}
+    on.sell={sell(id, wheel.cheese.name, value)}
+  />
 }

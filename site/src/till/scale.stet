@@ -1,0 +1,118 @@
+// Takes the scale reading, and shows the sum that the customer is charged by.
+import ../rules/request { Request }
+import ../rules/stall { Portion }
+import ../rules/units { Grams, Weight }
+import ../rules/weighing { Weighing, weigh }
+import ../rules/wheel { Wheel }
+import ../words { difference, miss, money, rate, weight }
+import ../wrappings
+
+pub data Weighed { portion: Portion, weighing: Weighing }
+
+// `expects_last` is true if the seller has been told to sell all that's left.
+pub view Scale(wheel: Wheel, request: Request?, expects_last: Bool, on.sell: Weighed) {
+  var reading: Grams? = none
+  var wrapping: Grams? = wrappings.paper
+  var said_last: Bool? = none
+
+  live weighing = if @reading is some(reading) and @wrapping is some(wrapping) {
+    weigh(reading, wrapping)
+  } else {
+    none
+  }
+
+  live net = @weighing.map(weighing => weighing.net())
+  live may_be_last = expects_last or @net is some(net) and net * 4 > wheel.uncut * 3
+  live is_last = @may_be_last and (@said_last else expects_last)
+  live portion: Portion = if @is_last { :all_of(:uncut) } else { :wedge }
+  live is_too_much = @net is some(net) and net > wheel.uncut and @portion == :wedge
+
+  fn sell() {
+    if @weighing is some(weighing) { on.sell(Weighed { portion: @portion, weighing }) }
+  }
+
+  <form class="scale panel" aria-label="Scale" on.submit={sell()}>
+    <header>
+      <h2 class="step" data-step="3">"Weigh it"</h2>
+      <div class="presets" role="group" aria-label="Usual wrappings">
+        for (name, grams) in wrappings.choices key name {
+          <button
+            type="button"
+            class="small"
+            aria-pressed={@wrapping == grams}
+            on.click={@wrapping = grams}
+          >
+            {name}
+          </button>
+        }
+      </div>
+    </header>
+    <div class="sum">
+      <GramsField label="Scale reads" id="reading" grams={edit @reading}/>
+      <span aria-hidden="true">"−"</span>
+      <GramsField label="Wrapping" id="wrapping" grams={edit @wrapping}/>
+      <span aria-hidden="true">"="</span>
+      <p class="net">
+        <small>"Cheese"</small><output>{@net.map(net => weight(net)) else "– g"}</output>
+      </p>
+      <p class="charge">
+        <small>"At {rate(wheel.cheese.price)}"</small>
+        <output>{@weighing.map(it => money(it.charge(wheel.cheese.price))) else "$–.––"}</output>
+      </p>
+    </div>
+    <div class="notes" aria-live="polite">
+      if @is_too_much {
+        <p class="danger">"The books have only {weight(wheel.uncut)} on the board."</p>
+      } else if @net is some(net) {
+        if request is some(asked) { <Verdict request={asked} net={net} wheel={wheel}/> }
+        if @is_last { <Correction booked={wheel.uncut} net={net}/> }
+      } else if @reading is none {
+        <p class="muted">"Wrap it, and type the reading in whole grams."</p>
+      } else if @wrapping is none {
+        <p class="danger">"Enter what the wrapping weighs, or 0."</p>
+      } else {
+        <p class="muted">"That's no more than the wrapping."</p>
+      }
+      if @may_be_last {
+        <label>
+          <input type="checkbox" checked={@is_last} on.change={@said_last = checked}/>
+          "This is the last of the wheel"
+        </label>
+      }
+    </div>
+    <div class="actions">
+      <button class="primary" disabled={@weighing is none or @is_too_much}>"Add to receipt"</button>
+    </div>
+  </form>
+}
+
+view GramsField(label: Str, id: HtmlName, edit grams: Grams?) {
+  <label>
+    <small>{label}</small>
+    <input id={id} inputmode="numeric" autocomplete="off" placeholder="g" value={edit @grams}/>
+  </label>
+}
+
+// A reading that's far from the request is more likely a slip of the finger than of the knife.
+view Verdict(request: Request, net: Weight, wheel: Wheel) {
+  excess = request.ask.excess(net, wheel.cheese.price)
+  by = miss(request.ask, excess)
+
+  if excess == 0 {
+    <p class="success">"Spot on!"</p>
+  } else if request.accepts(net, wheel.cheese.price) {
+    <p class="success">"{by}, and within their leeway."</p>
+  } else if excess.abs() * 2 > request.ask.amount() {
+    <p class="danger">"{by}. Is the reading right?"</p>
+  } else {
+    <p class="warning">"{by}. Ask if that's all right."</p>
+  }
+}
+
+view Correction(booked: Grams, net: Weight) {
+  if booked != net {
+    <p class="muted">
+      "The books have {weight(booked)}, so it will be counted {difference(booked - net)}."
+    </p>
+  }
+}

@@ -1,0 +1,92 @@
+import test_tabs { css, open_tab }
+import ../steps { choose, left, ring_up, scale_notes, total }
+
+with test_tabs
+
+test "the receipt charges the reading minus the wrapping, and not what was asked for" {
+  tab = open_tab("/")
+  tab.type("Scale reads", "218")
+  expect tab.texts(css(".sum output")) == ["212 g", "$6.36"]
+  tab.press_in("Scale reads", "enter")
+  expect left(tab) == "1,588 g left"
+
+  choose(tab, "Creek Blue")
+  tab.click("Tub")
+  ring_up(tab, "Creek Blue", 131)
+  expect tab.texts(css(".slip li span, .slip li small")) == [
+    "Hillside Tomme", "$6.36", "218 g − 6 g wrapping", "212 g at $30.00/kg",
+    "Creek Blue", "$4.75", "131 g − 18 g wrapping", "113 g at $42.00/kg",
+  ]
+  tab.reload()
+  expect total(tab) == "$11.11"
+}
+
+test "a reading can't be rung up twice, or for another cheese" {
+  tab = open_tab("/")
+  ring_up(tab, "Hillside Tomme", 218)
+  expect tab.value("Scale reads") == "" and tab.is_disabled("Add to receipt")
+  tab.type("Scale reads", "100")
+  choose(tab, "Baby Swiss")
+  expect tab.value("Scale reads") == "" and tab.is_disabled("Add to receipt")
+}
+
+test "nothing is sold without some cheese on the scale" {
+  tab = open_tab("/")
+  for typed in ["", "6", "-200", "0.218", "lots", "1357"] {
+    tab.type("Scale reads", typed)
+    expect tab.is_disabled("Add to receipt")
+  }
+
+  tab.type("Scale reads", "218")
+  tab.type("Wrapping", "")
+  expect tab.is_disabled("Add to receipt")
+  expect scale_notes(tab) == ["Enter what the wrapping weighs, or 0."]
+}
+
+test "the scale says how close the cut came" {
+  tab = open_tab("/")
+  tab.click("5%")
+  for (typed, note) in [
+    ("206", "Spot on!"),
+    ("216", "$0.30 over, and within their leeway."),
+    ("195", "$0.33 under. Ask if that's all right."),
+    ("26", "$5.40 under. Is the reading right?"),
+  ] {
+    tab.type("Scale reads", typed)
+    expect scale_notes(tab) == [note]
+  }
+}
+
+test "the last of a wheel is charged in full, though the books had less" {
+  tab = open_tab("/")
+  choose(tab, "Ashed Goat")
+  tab.type("Dollars' worth", "")
+  tab.type("Scale reads", "816")
+  expect scale_notes(tab) == ["The books have only 800 g on the board."]
+  tab.click("This is the last of the wheel")
+  expect scale_notes(tab) == ["The books have 800 g, so it will be counted 10 g over."]
+  tab.click("Add to receipt")
+  expect total(tab) == "$38.88" and left(tab) == "Sold out"
+  expect tab.is_visible("This one has sold out.")
+}
+
+test "Undo takes back a mistyped sale, but never another tab's" {
+  tab = open_tab("/")
+  ring_up(tab, "Hillside Tomme", 106)
+  ring_up(tab, "Hillside Tomme", 812)
+  tab.click("Undo")
+  expect total(tab) == "$3.00" and left(tab) == "1,700 g left"
+  expect tab.is_visible("Undid the sale of Hillside Tomme.") and tab.is_enabled("Undo")
+
+  ring_up(open_tab("/"), "Baby Swiss", 106)
+  expect total(tab) == "$5.60" and tab.is_disabled("Undo")
+}
+
+test "a wedge that's put back leaves the receipt, and stays cut" {
+  tab = open_tab("/")
+  ring_up(tab, "Hillside Tomme", 106)
+  ring_up(tab, "Hillside Tomme", 206)
+  tab.click("Put back 100 g of Hillside Tomme")
+  expect total(tab) == "$6.00" and left(tab) == "1,600 g left"
+  expect tab.is_visible("There's 1,050 g on the board.")
+}
