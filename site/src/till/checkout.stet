@@ -1,13 +1,67 @@
+// The receipt that's being built, and paying for it.
+import icons { Icon }
 import widgets/toasts
 import ../books
+import ../rules/receipt { Method, Payment }
+import ../rules/units { Usd }
 import ../slip { Slip }
+import ../words { money }
 
-pub view Checkout() {
-  <aside class="checkout" aria-label="Receipt">
-    <div class="paper">
-      <Slip receipt={books.today.open_receipt()} on.put_back={put_back(value)}/>
-    </div>
+type Cash = Usd where it >= 0, "Enter what they handed over."
+
+pub view Checkout(on.paid) {
+  live open = books.today.open_receipt()
+
+  // The last receipt stays up between customers, while their change is counted out.
+  live shown = if @open.lines.is_empty() and @open.number > 1 {
+    books.today.receipt(@open.number - 1)
+  } else {
+    @open
+  }
+
+  fn pay(method: Method) {
+    payment = Payment { at: Clock.now(), method }
+    books.change("the payment for receipt {@open.number}", stall => stall.pay(payment)) else return
+    on.paid()
+  }
+
+  <aside class="checkout" aria-label="Receipt" tabindex="-1">
+    <div class="paper"><Slip receipt={@shown} on.put_back={put_back(value)}/></div>
+    if not @open.lines.is_empty() {
+      <Tender key={@open.number} due={@open.total()} on.pay={pay(value)}/>
+    } else if @open.number > 1 {
+      <p class="muted">"Ready for the next customer."</p>
+    }
   </aside>
+}
+
+view Tender(due: Usd, on.pay: Method) {
+  var given: Cash? = none
+
+  live cash: Usd = @given else due
+
+  <form aria-label="Payment" on.submit={on.pay(:cash(@cash))}>
+    <input
+      aria-label="Cash given"
+      placeholder="Cash given"
+      inputmode="decimal"
+      autocomplete="off"
+      value={edit @given}
+    />
+    <output class.danger={@cash < due}>
+      if @cash < due {
+        "{money(due - @cash)} short"
+      } else if @cash > due {
+        "{money(@cash - due)} change"
+      } else {
+        "No change"
+      }
+    </output>
+    <button class="primary" disabled={@cash < due}><Icon name={icons.banknote}/>"Paid cash"</button>
+    <button type="button" class="primary" on.click={on.pay(:card)}>
+      <Icon name={icons.credit_card}/>"Paid by card"
+    </button>
+  </form>
 }
 
 fn put_back(line: Int) {

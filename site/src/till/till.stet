@@ -38,7 +38,8 @@ pub view Till() {
   <div class="till">
     <Shelf wheels={books.today.wheels} chosen={id} on.choose={@tapped = value}/>
     <Counter id={id} wheel={wheel}/>
-    <Checkout/>
+    // A leeway is one customer's, so it goes when they do.
+    <Checkout on.paid={@order = Order {}}/>
   </div>
 }
 
