@@ -48,7 +48,11 @@ pub view Slice(look: Look, degrees: F64) {
   live scattered = specks(look)
 
   <g class="slice look-{look.name}">
-    <path class="paste" d={sector(0.0, degrees, radius - 1.0)}/>
+    if degrees < 360.0 {
+      <path class="paste" d={sector(0.0, degrees, radius - 1.0)}/>
+    } else {
+      <circle class="paste" r={radius - 1.0}/>
+    }
     <path class="under-rind" d={arc(0.0, degrees, radius - 7.0)}/>
     <path class="rind" d={arc(0.0, degrees, radius - 2.5)}/>
     for i, speck in @scattered key i {

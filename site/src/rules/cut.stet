@@ -48,7 +48,7 @@ pub fn plan(request: Request, wheel: Wheel) -> Plan {
 
 // A wedge takes the same share of the circle as it does of the full round's weight.
 pub fn angle_of(grams: Grams, wheel: Wheel) -> Angle {
-  require grams <= wheel.uncut
+  require grams <= wheel.full_round()
   claim 2 * (result * wheel.full_round() - grams * 3600).abs() <= wheel.full_round()
 
   round = wheel.full_round()

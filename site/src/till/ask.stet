@@ -1,5 +1,7 @@
 import ../rules/request { Leeway, People, Percent, Serving, Side }
 import ../rules/units { Price, Weight }
+import ../rules/wheel { Piece }
+import ../words { weight }
 import ./order { Mode, Order }
 
 const usual_prices: List<Price> = [5, 6, 8, 10, 15]
@@ -11,7 +13,7 @@ const usual_weights: List<(Text, Weight)> = [
 const usual_parties: List<People> = [1, 2, 4, 6, 8]
 const usual_leeways: List<Percent> = [0, 5, 10, 15, 25]
 
-pub view AskForm(edit order: Order) {
+pub view AskForm(edit order: Order, pieces: [Piece]) {
   <section class="ask">
     <h2 class="step" data-step="1">"They ask by"</h2>
     <div class="segmented fill" role="group" aria-label="How they ask">
@@ -25,8 +27,9 @@ pub view AskForm(edit order: Order) {
       :price => <ByPrice price={edit @order.price}/>
       :weight => <ByWeight grams={edit @order.grams}/>
       :people => <ByPeople people={edit @order.people} serving={edit @order.serving}/>
+      :pointing => <ByPointing pieces={pieces} chosen={edit @order.piece}/>
     }
-    <LeewayPicker leeway={edit @order.leeway}/>
+    if @order.mode != :pointing { <LeewayPicker leeway={edit @order.leeway}/> }
   </section>
 }
 
@@ -73,6 +76,23 @@ view ByPeople(edit people: People?, edit serving: Serving) {
     for size in Serving.all {
       <button aria-pressed={@serving == size} on.click={@serving = size}>
         "{size.label} {size.grams} g"
+      </button>
+    }
+  </div>
+}
+
+view ByPointing(pieces: [Piece], edit chosen: Int?) {
+  <h3>
+    if pieces.is_empty() {
+      "None of this cheese is precut."
+    } else {
+      "Which one are they pointing at?"
+    }
+  </h3>
+  <div class="presets tray">
+    for piece in pieces {
+      <button aria-pressed={@chosen == piece.number} on.click={@chosen = piece.number}>
+        "Piece {piece.number}: {weight(piece.grams)}"
       </button>
     }
   </div>

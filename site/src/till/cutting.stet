@@ -1,8 +1,9 @@
 // Shows where to cut, and says it in words.
 import ../drawing/board { Board }
+import ../drawing/parcel { Parcel }
 import ../rules/cut { Plan }
 import ../rules/units { value_of }
-import ../rules/wheel { Wheel }
+import ../rules/wheel { Piece, Wheel }
 import ../words { angle, money, weight }
 
 pub view Cutting(wheel: Wheel, plan: Plan?) {
@@ -15,6 +16,16 @@ pub view Cutting(wheel: Wheel, plan: Plan?) {
   <figure>
     <div class="picture"><Board wheel={wheel} wedge={@wedge}/></div>
     <figcaption aria-live="polite"><Instruction wheel={wheel} plan={plan}/></figcaption>
+  </figure>
+}
+
+pub view Precut(wheel: Wheel, piece: Piece) {
+  <figure>
+    <div class="picture"><Parcel wheel={wheel} piece={piece}/></div>
+    <figcaption>
+      <strong>"No cut: take piece {piece.number}"</strong>
+      <span>"Weigh it again, since cheese dries."</span>
+    </figcaption>
   </figure>
 }
 

@@ -1,12 +1,13 @@
 // What the seller has entered of a customer's request, which may be unfinished.
 import ../rules/request { Ask, Leeway, People, Request, Serving }
 import ../rules/units { Price, Weight }
-import ../rules/wheel { Wheel }
+import ../rules/wheel { Piece, Wheel }
 
 pub table Mode | label: Str {
   price        | "Price"
   weight       | "Weight"
   people       | "People"
+  pointing     | "Piece"
 }
 
 pub data Order {
@@ -16,16 +17,29 @@ pub data Order {
   people: People? = none,
   serving: Serving = :board,
   leeway: Leeway = Leeway {},
+  // The number of the piece that they pointed at, or took when it was offered.
+  piece: Int? = none,
 }
 
-pub fn Order.request(self) -> Request? {
+pub fn Order.request(self, wheel: Wheel) -> Request? {
   ask: Ask = match @mode {
     :price => :worth(try @price)
     :weight => :weight(try @grams)
     :people => :enough_for(try @people, @serving)
+    :pointing => :weight(try wheel.pieces.first_where(piece => @piece == piece.number)?.grams)
   }
 
   Request { ask, leeway: @leeway }
+}
+
+// A piece that was taken goes back if the request changes so that it's no longer close enough.
+pub fn Order.piece_to_sell(self, wheel: Wheel) -> Piece? {
+  claim if result is some(piece) {
+    @request(wheel) is some(request) and request.accepts(piece.grams, wheel.cheese.price)
+  }
+
+  request = try @request(wheel)
+  request.offers(wheel).first_where(piece => @piece == piece.number)
 }
 
 // The same customer's next request, for which their leeway still stands.

@@ -1,6 +1,6 @@
 .scale { grid-area: scale; display: grid; grid-template-columns: 1fr auto; align-items: center; gap: 0.55rem 1rem; max-width: none }
 header { grid-column: 1 / -1; display: flex; flex-wrap: wrap; align-items: center; justify-content: space-between; gap: 0.3rem }
-header button { padding-inline: 0.8rem }
+header .presets button { padding-inline: 0.8rem }
 
 /* The sum is set like a shop scale's display. */
 .sum {

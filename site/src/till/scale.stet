@@ -3,16 +3,24 @@ import ../rules/request { Request }
 import ../rules/stall { Portion }
 import ../rules/units { Grams, Weight }
 import ../rules/weighing { Weighing, weigh }
-import ../rules/wheel { Wheel }
+import ../rules/wheel { Piece, Wheel }
 import ../words { difference, miss, money, rate, weight }
 import ../wrappings
 
 pub data Weighed { portion: Portion, weighing: Weighing }
 
-// `expects_last` is true if the seller has been told to sell all that's left.
-pub view Scale(wheel: Wheel, request: Request?, expects_last: Bool, on.sell: Weighed) {
+// `piece` is the precut piece that's on the scale, if any. `expects_last` is true if the seller has
+// been told to sell all that's left.
+pub view Scale(
+  wheel: Wheel,
+  request: Request?,
+  piece: Piece?,
+  expects_last: Bool,
+  on.sell: Weighed,
+  on.set_aside: Weighing,
+) {
   var reading: Grams? = none
-  var wrapping: Grams? = wrappings.paper
+  var wrapping: Grams? = piece?.wrapping else wrappings.paper
   var said_last: Bool? = none
 
   live weighing = if @reading is some(reading) and @wrapping is some(wrapping) {
@@ -22,9 +30,14 @@ pub view Scale(wheel: Wheel, request: Request?, expects_last: Bool, on.sell: Wei
   }
 
   live net = @weighing.map(weighing => weighing.net())
-  live may_be_last = expects_last or @net is some(net) and net * 4 > wheel.uncut * 3
+  live is_most_of_wheel = @net is some(net) and net * 4 > wheel.uncut * 3
+  live may_be_last = piece is none and (expects_last or @is_most_of_wheel)
   live is_last = @may_be_last and (@said_last else expects_last)
-  live portion: Portion = if @is_last { :all_of(:uncut) } else { :wedge }
+  live portion: Portion = match piece {
+    some(precut) => :all_of(:piece(precut.number))
+    none => if @is_last { :all_of(:uncut) } else { :wedge }
+  }
+
   live is_too_much = @net is some(net) and net > wheel.uncut and @portion == :wedge
 
   fn sell() {
@@ -65,6 +78,7 @@ pub view Scale(wheel: Wheel, request: Request?, expects_last: Bool, on.sell: Wei
         <p class="danger">"The books have only {weight(wheel.uncut)} on the board."</p>
       } else if @net is some(net) {
         if request is some(asked) { <Verdict request={asked} net={net} wheel={wheel}/> }
+        if piece is some(precut) { <Correction booked={precut.grams} net={net}/> }
         if @is_last { <Correction booked={wheel.uncut} net={net}/> }
       } else if @reading is none {
         <p class="muted">"Wrap it, and type the reading in whole grams."</p>
@@ -81,6 +95,16 @@ pub view Scale(wheel: Wheel, request: Request?, expects_last: Bool, on.sell: Wei
       }
     </div>
     <div class="actions">
+      if @portion == :wedge {
+        <button
+          type="button"
+          data-tip="Keep it as a precut piece"
+          disabled={@weighing is none or @is_too_much}
+          on.click={if @weighing is some(weighing) { on.set_aside(weighing) }}
+        >
+          "Set aside"
+        </button>
+      }
       <button class="primary" disabled={@weighing is none or @is_too_much}>"Add to receipt"</button>
     </div>
   </form>

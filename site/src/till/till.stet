@@ -1,13 +1,16 @@
 // The screen that the seller works at.
+import widgets/toasts
 import ../books
 import ../rules/cut
+import ../rules/weighing { Weighing }
 import ../rules/wheel { Wheel }
 import ./ask { AskForm }
 import ./checkout { Checkout }
-import ./cutting { Cutting }
+import ./cutting { Cutting, Precut }
 import ./order { Order }
 import ./scale { Scale, Weighed }
 import ./shelf { Shelf }
+import ./offers { Offers }
 
 var tapped: Int? = none
 
@@ -24,10 +27,22 @@ live chosen: Int? = if @tapped is some(id) and books.today.wheels.has(id) {
 // Counting these gives each wedge a fresh scale.
 var weighings = 0
 
+fn choose(id: Int) {
+  if @chosen != id { @order.piece = none }
+  @tapped = id
+}
+
 fn sell(id: Int, name: Str, weighed: Weighed) {
   books.change("the sale of {name}", stall => stall.sell(id, weighed.portion, weighed.weighing))
     else return
   @order = @order.next()
+  @weighings += 1
+}
+
+// The request stands, since a wedge is often set aside because it missed.
+fn set_aside(id: Int, weighing: Weighing) {
+  number = books.change("setting a piece aside", stall => stall.set_aside(id, weighing)) else return
+  toasts.show("It's on the tray. Mark it as piece {number}.")
   @weighings += 1
 }
 
@@ -36,7 +51,7 @@ pub view Till() {
   wheel = books.today.wheels.get(id) else return
 
   <div class="till">
-    <Shelf wheels={books.today.wheels} chosen={id} on.choose={@tapped = value}/>
+    <Shelf wheels={books.today.wheels} chosen={id} on.choose={choose(value)}/>
     <Counter id={id} wheel={wheel}/>
     // A leeway is one customer's, so it goes when they do.
     <Checkout on.paid={@order = Order {}}/>
@@ -44,21 +59,36 @@ pub view Till() {
 }
 
 view Counter(id: Int, wheel: Wheel) {
-  live request = @order.request()
+  live request = @order.request(wheel)
+  live piece = @order.piece_to_sell(wheel)
+  live is_pointing = @order.mode == :pointing
   live plan = @request.map(request => cut.plan(request, wheel))
 
   <div class="counter panel">
-    <div class="asking"><AskForm order={edit @order}/></div>
+    <div class="asking">
+      <AskForm order={edit @order} pieces={wheel.pieces}/>
+      if @request is some(request) and not @is_pointing {
+        <Offers wheel={wheel} request={request} chosen={edit @order.piece}/>
+      }
+    </div>
     <section class="cutting">
       <header><h2 class="step" data-step="2">{wheel.cheese.name}</h2></header>
-      <Cutting wheel={wheel} plan={@plan}/>
+      match @piece {
+        some(piece) => <Precut wheel={wheel} piece={piece}/>
+        none => <Cutting wheel={wheel} plan={@plan}/>
+      }
     </section>
   </div>
+
+  // Without this, a piece that nobody tapped would be booked as a cut from the wheel.
+  if @is_pointing and @piece is none { return }
   <Scale
-    key={(id, @weighings)}
+    key={(id, @piece?.number, @weighings)}
     wheel={wheel}
     request={@request}
+    piece={@piece}
     expects_last={@plan is some(:all_that_is_left(_))}
     on.sell={sell(id, wheel.cheese.name, value)}
+    on.set_aside={set_aside(id, value)}
   />
 }

@@ -1,0 +1,39 @@
+// The pieces that are already cut and close enough.
+import ../rules/request { Request }
+import ../rules/units { value_of }
+import ../rules/wheel { Wheel }
+import ../words { miss, money, weight }
+
+pub view Offers(wheel: Wheel, request: Request, edit chosen: Int?) {
+  live offers = request.offers(wheel)
+
+  if not @offers.is_empty() {
+    <section class="offers">
+      <h3>"Already cut, and close enough"</h3>
+      for piece in @offers {
+        is_chosen = @chosen == piece.number
+        price = wheel.cheese.price
+        <div class="offer" class.chosen={is_chosen}>
+          <p>
+            <strong>"Piece {piece.number}: {weight(piece.grams)}"</strong>
+            <small>
+              "{money(value_of(piece.grams, price))}, {miss(request.ask, request.ask.excess(piece.grams, price))}"
+            </small>
+          </p>
+          <button on.click={@chosen = if is_chosen { none } else { piece.number }}>
+            if is_chosen { "Cut fresh" } else { "Use piece {piece.number}" }
+          </button>
+        </div>
+      }
+    </section>
+  } else if not wheel.pieces.is_empty() {
+    <p class="hint">
+      "{wheel.pieces.size.with_noun("piece is", "pieces are")} already cut"
+      if request.leeway.percent == 0 {
+        ". Ask if a little over or under is all right."
+      } else {
+        ", but not within their leeway."
+      }
+    </p>
+  }
+}
