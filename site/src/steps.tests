@@ -15,3 +15,9 @@ pub fn total(tab: BrowserTab) -> Text { tab.texts(css(".total span"))[1] }
 pub fn left(tab: BrowserTab) -> Text { tab.texts(css(".shelf [aria-pressed=true] small"))[0] }
 
 pub fn scale_notes(tab: BrowserTab) -> List<Text> { tab.texts(css(".notes p")) }
+
+pub fn lose(tab: BrowserTab, button: Str, grams: Int) {
+  tab.click(button)
+  tab.type("Grams of cheese", "{grams}")
+  tab.click("Record it")
+}

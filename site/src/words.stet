@@ -1,6 +1,7 @@
 // How figures are written on the page.
 import ./rules/request { Ask }
 import ./rules/units { Usd }
+import ./rules/wheel { Part }
 
 pub fn weight(grams: Int) -> Text { "{sign(grams)}{grams.abs().with_commas()} g" }
 
@@ -25,6 +26,13 @@ pub fn miss(ask: Ask, excess: Int) -> Text {
 
 pub fn difference(missing: Int) -> Text {
   if missing >= 0 { "{weight(missing)} short" } else { "{weight(-missing)} over" }
+}
+
+pub fn part_name(part: Part) -> Text {
+  match part {
+    :uncut => "The wheel"
+    :piece(number) => "Piece {number}"
+  }
 }
 
 fn sign(number: Int) -> Str {

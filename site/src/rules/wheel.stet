@@ -10,6 +10,7 @@ pub data Piece { key number: Int, grams: Weight, wrapping: Grams }
 
 // What remains of a wheel is its uncut part and its pieces.
 pub type Part = uncut | piece(number: Int)
+pub data Held { part: Part, grams: Grams, wrapping: Grams }
 
 pub type Fate = sold | tasted | trimmed
 pub type WheelError = only_has(grams: Int) | piece_is_gone
@@ -43,6 +44,16 @@ pub fn Wheel.new(cheese: Cheese, grams: Weight, round: Weight) -> Wheel {
 }
 
 pub fn Wheel.remaining(self) -> Int { @uncut + @pieces.sum(grams_of) }
+
+// The uncut part comes first, even if there's nothing left of it.
+pub fn Wheel.parts(self) -> List<Held> {
+  var all: List<Held> = [Held { part: :uncut, grams: @uncut, wrapping: 0 }]
+  for piece in @pieces {
+    all.push(Held { part: :piece(piece.number), grams: piece.grams, wrapping: piece.wrapping })
+  }
+
+  all
+}
 
 // A count may find that a whole wheel is heavier than it was entered, and it's still one circle.
 pub fn Wheel.full_round(self) -> Int {

@@ -8,7 +8,7 @@
 .counter { grid-area: counter; display: grid; grid-template-columns: 19rem minmax(0, 1fr); gap: 1.25rem }
 .asking { display: grid; align-content: start; gap: 0.8rem }
 .cutting { display: grid; grid-template-rows: auto 1fr }
-.cutting header { display: flex; align-items: start; gap: 0.3rem }
+.cutting header { display: flex; align-items: center; gap: 0.3rem }
 .cutting h2 { flex: 1; overflow-wrap: anywhere }
 
 @media (width < 1180px) {

@@ -10,6 +10,7 @@ import ./cutting { Cutting, Precut }
 import ./order { Order }
 import ./scale { Scale, Weighed }
 import ./shelf { Shelf }
+import ./loss { LossButtons }
 import ./offers { Offers }
 
 var tapped: Int? = none
@@ -72,7 +73,10 @@ view Counter(id: Int, wheel: Wheel) {
       }
     </div>
     <section class="cutting">
-      <header><h2 class="step" data-step="2">{wheel.cheese.name}</h2></header>
+      <header>
+        <h2 class="step" data-step="2">{wheel.cheese.name}</h2>
+        <LossButtons key={id} id={id} wheel={wheel}/>
+      </header>
       match @piece {
         some(piece) => <Precut wheel={wheel} piece={piece}/>
         none => <Cutting wheel={wheel} plan={@plan}/>
