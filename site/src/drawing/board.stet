@@ -1,18 +1,34 @@
 // The cutting board, which is marked like a protractor, with the wheel and the knife on it.
 import ../rules/wheel { Wheel }
 import ./cheese_art { Round, degrees_left, radius }
-import ./geometry { point, spoke }
+import ./geometry { Point, point, spoke }
 
 const board_radius = 112.0
 const half_width = 128.0
 
-// `wedge` is the angle to cut at, if there's a cut to make.
-pub view Board(wheel: Wheel, wedge: F64?) {
+// `wedge` is the angle to cut at, if there's a cut to make. `on.aim` sends the angle at which the
+// cheese was tapped, or to which the knife was dragged.
+pub view Board(wheel: Wheel, wedge: F64?, on.aim: F64) {
+  // Only a mouse or a pen drags the knife, since a finger on the board may be scrolling past it.
+  var is_dragging = false
+
+  fn aim(event: PointerEvent) {
+    scale = 2.0 * half_width / event.width
+    at = Point { x: event.x * scale - half_width, y: event.y * scale - half_width }
+    is_on_board = @is_dragging or at.x.hypot(at.y) <= board_radius
+    if is_on_board and at.angle() < degrees_left(wheel) { on.aim(at.angle()) }
+  }
+
   <svg
     class="board"
     viewBox="{-half_width} {-half_width} {2.0 * half_width} {2.0 * half_width}"
     role="img"
     aria-label="{wheel.cheese.name}, with {degrees_left(wheel).to_fixed(0)}° of the wheel left"
+    on.click={aim(event)}
+    on.pointerdown={@is_dragging = event.button == 0 and not event.touch}
+    on.pointermove={if @is_dragging { aim(event) }}
+    on.pointerup={@is_dragging = false}
+    on.pointercancel={@is_dragging = false}
   >
     <Protractor/>
     <Round look={wheel.cheese.look} degrees={degrees_left(wheel)}/>

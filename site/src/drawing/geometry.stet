@@ -12,6 +12,8 @@ pub fn point(degrees: F64, radius: F64) -> Point {
   }
 }
 
+pub fn Point.angle(self) -> F64 { @x.atan2(-@y).to_degrees().floor_mod(360.0) }
+
 fn place(degrees: F64, radius: F64) -> Text {
   at = point(degrees, radius)
   "{at.x.to_fixed(2)} {at.y.to_fixed(2)}"
@@ -31,3 +33,5 @@ pub fn spoke(degrees: F64, inner: F64, outer: F64) -> Text {
 
 expect sector(0.0, 180.0, 5.0)
   == "M0.00 -5.00 A5.0 5.0 0 0 1 5.00 0.00 A5.0 5.0 0 0 1 0.00 5.00 L0 0 Z"
+
+expect point(250.0, 100.0).angle().is_near(250.0, 0.01)

@@ -1,6 +1,6 @@
 // Turns a request into a place to cut.
 import ./request { Request }
-import ./units { Grams, Price, Weight }
+import ./units { Grams, Price, Weight, max_grams }
 import ./wheel { Wheel }
 
 // Angles are in tenths of a degree.
@@ -53,6 +53,11 @@ pub fn angle_of(grams: Grams, wheel: Wheel) -> Angle {
 
   round = wheel.full_round()
   (2 * grams * full_turn + round) / (2 * round)
+}
+
+// What a wedge of this many degrees weighs.
+pub fn grams_at(degrees: F64, wheel: Wheel) -> Weight {
+  (degrees / 360.0 * F64(wheel.full_round())).round().to_int_clamped(1, max_grams)
 }
 
 pub proof fn the_knife_stays_on_the_cheese(request: Request, wheel: Wheel) {

@@ -2,11 +2,11 @@
 import ../drawing/board { Board }
 import ../drawing/parcel { Parcel }
 import ../rules/cut { Plan }
-import ../rules/units { value_of }
+import ../rules/units { Weight, value_of }
 import ../rules/wheel { Piece, Wheel }
 import ../words { angle, money, weight }
 
-pub view Cutting(wheel: Wheel, plan: Plan?) {
+pub view Cutting(wheel: Wheel, plan: Plan?, on.aim: Weight) {
   live wedge: F64? = if plan is some(:wedge(grams)) {
     F64(cut.angle_of(grams, wheel)) / 10.0
   } else {
@@ -14,7 +14,9 @@ pub view Cutting(wheel: Wheel, plan: Plan?) {
   }
 
   <figure>
-    <div class="picture"><Board wheel={wheel} wedge={@wedge}/></div>
+    <div class="picture">
+      <Board wheel={wheel} wedge={@wedge} on.aim={on.aim(cut.grams_at(value, wheel))}/>
+    </div>
     <figcaption aria-live="polite"><Instruction wheel={wheel} plan={plan}/></figcaption>
   </figure>
 }
@@ -33,9 +35,8 @@ view Instruction(wheel: Wheel, plan: Plan?) {
   match plan {
     some(:wedge(grams)) => {
       <strong>"Cut at {angle(cut.angle_of(grams, wheel))}"</strong>
-      <span>
-        "{cut.rind_length(grams, wheel).to_fixed(1)} cm along the rind, for about {estimate(grams, wheel)}"
-      </span>
+      <span>"{cut.rind_length(grams, wheel).to_fixed(1)} cm along the rind from the cut face"</span>
+      <span>"About {estimate(grams, wheel)}"</span>
     }
     some(:all_that_is_left(grams)) => {
       <strong>"No cut: it's the last of the wheel"</strong>
@@ -54,6 +55,7 @@ view Instruction(wheel: Wheel, plan: Plan?) {
     else => {
       <strong>"How much would they like?"</strong>
       <span>"There's {weight(wheel.uncut)} on the board."</span>
+      <span>"For “about this much”, tap the cheese."</span>
     }
   }
 }

@@ -8,7 +8,8 @@ fn instruction(tab: BrowserTab) -> List<Text> { tab.texts(css("figcaption > *"))
 // those, 450 g are in pieces.
 test "six dollars' worth is drawn as a twelfth of the round" {
   tab = open_tab("/")
-  expect instruction(tab) == ["Cut at 30°", "5.8 cm along the rind, for about 200 g and $6.00"]
+  expect instruction(tab)
+    == ["Cut at 30°", "5.8 cm along the rind from the cut face", "About 200 g and $6.00"]
   expect tab.attribute(css(".knife"), "style") == "rotate: 30deg;"
   expect tab.attribute(css(".wedge"), "stroke-dasharray") == "30.0 360"
 
@@ -19,7 +20,8 @@ test "six dollars' worth is drawn as a twelfth of the round" {
 test "the same request is a different angle on another cheese" {
   tab = open_tab("/")
   tab.click(css(".shelf strong", text: "Ashed Goat"))
-  expect instruction(tab) == ["Cut at 38°", "5.2 cm along the rind, for about 125 g and $6.00"]
+  expect instruction(tab)
+    == ["Cut at 38°", "5.2 cm along the rind from the cut face", "About 125 g and $6.00"]
 }
 
 test "a request can be a weight, or enough for some people" {
@@ -27,7 +29,8 @@ test "a request can be a weight, or enough for some people" {
   tab.click("Weight")
   expect instruction(tab)[0] == "How much would they like?" and tab.count(css(".wedge")) == 0
   tab.click("½ lb")
-  expect instruction(tab) == ["Cut at 34°", "6.5 cm along the rind, for about 227 g and $6.81"]
+  expect instruction(tab)
+    == ["Cut at 34°", "6.5 cm along the rind from the cut face", "About 227 g and $6.81"]
   tab.click("People")
   tab.click("For 4")
   expect instruction(tab)[0] == "Cut at 36°"
@@ -39,7 +42,8 @@ test "the knife aims low for someone who can't go over" {
   tab = open_tab("/")
   tab.click("10%")
   tab.click("Not over")
-  expect instruction(tab) == ["Cut at 29°", "5.5 cm along the rind, for about 190 g and $5.70"]
+  expect instruction(tab)
+    == ["Cut at 29°", "5.5 cm along the rind from the cut face", "About 190 g and $5.70"]
 }
 
 test "there's no cut when they ask for more than is left" {
@@ -47,4 +51,16 @@ test "there's no cut when they ask for more than is left" {
   tab.type("Dollars' worth", "50")
   expect instruction(tab)[1] == "All of it comes to about 1,350 g and $40.50"
   expect tab.count(css(".wedge")) == 0
+}
+
+test "the knife can be dragged over the cheese, but not off it" {
+  tab = open_tab("/")
+  tab.point_at(css(".board"), 25.0, -45.0)
+  tab.pointer_down()
+  tab.point_at(css(".board"), 100.0, 0.0)
+  expect instruction(tab)[0] == "Cut at 90°"
+  tab.point_at(css(".board"), -70.0, 0.0)
+  tab.pointer_up()
+  tab.point_at(css(".board"), 40.0, 40.0)
+  expect instruction(tab)[0] == "Cut at 90°" and tab.value("Grams wanted") == "600"
 }

@@ -42,5 +42,14 @@ pub fn Order.piece_to_sell(self, wheel: Wheel) -> Piece? {
   request.offers(wheel).first_where(piece => @piece == piece.number)
 }
 
+// For "about this much", the knife goes just where they point. A leeway on one side would move it,
+// so that's dropped, and not widened to a side that they never agreed to.
+pub fn Order.show_size(edit self, grams: Weight) {
+  @mode = :weight
+  @grams = grams
+  @piece = none
+  if @leeway.side != :either { @leeway = Leeway {} }
+}
+
 // The same customer's next request, for which their leeway still stands.
 pub fn Order.next(self) -> Order { Order { mode: @mode, serving: @serving, leeway: @leeway } }

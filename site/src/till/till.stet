@@ -79,7 +79,7 @@ view Counter(id: Int, wheel: Wheel) {
       </header>
       match @piece {
         some(piece) => <Precut wheel={wheel} piece={piece}/>
-        none => <Cutting wheel={wheel} plan={@plan}/>
+        none => <Cutting wheel={wheel} plan={@plan} on.aim={@order.show_size(value)}/>
       }
     </section>
   </div>
