@@ -58,6 +58,7 @@ table stall_reason(error: StallError) -> Text {
   :line_is_gone    => "That's no longer on the receipt."
   :nothing_to_pay  => "There's nothing on the receipt to pay for."
   :not_enough_cash => "That isn't enough cash."
+  :receipt_is_open => "The open receipt has to be paid or put back first."
 }
 
 fn wheel_reason(error: WheelError) -> Text {

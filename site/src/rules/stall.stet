@@ -2,6 +2,7 @@
 import json { Json }
 import ./cheese { Cheese }
 import ./receipt { Line, Payment, Receipt }
+import ./report { Report, account_for }
 import ./units { Grams, Weight }
 import ./weighing { Weighing }
 import ./wheel { Part, Wheel }
@@ -10,13 +11,26 @@ import ./wheel { Part, Wheel }
 pub type Portion = wedge | all_of(Part)
 
 pub type Loss = tasting | trimming
-pub type StallError = wheel_is_gone | line_is_gone | nothing_to_pay | not_enough_cash
+
+pub type StallError =
+  | wheel_is_gone
+  | line_is_gone
+  | nothing_to_pay
+  | not_enough_cash
+  | receipt_is_open
+
+pub data PastMarket { closed_at: Moment, report: Report }
+
+// The browser has only so much room.
+pub const markets_kept = 100
 
 pub type Stall {
   pub readonly wheels: Map<Int, Wheel> = Map(),
   pub readonly lines: List<Line> = [],
   // The first payment is for receipt 1, and so on. The receipt after the last is the open one.
   pub readonly payments: List<Payment> = [],
+  // The latest comes first.
+  pub readonly past: List<PastMarket> = [],
   next_id: Int = 1,
 }
   // What a wheel has sold is just what's on the receipts.
@@ -117,4 +131,41 @@ pub fn Stall.record_loss(edit self, id: Int, part: Part, grams: Weight, loss: Lo
 pub fn Stall.count(edit self, id: Int, part: Part, grams: Grams) {
   edit wheel = @wheels.get(id) else fail StallError.wheel_is_gone
   wheel.count(part, grams)
+}
+
+pub fn Stall.paid_receipts(self) -> List<Receipt> {
+  List.filled_by(@payments.size, i => @receipt(i + 1))
+}
+
+pub fn Stall.report(self) -> Report {
+  paid = @paid_receipts()
+  Report {
+    accounts: @wheels.map((id, wheel) => account_for(id, wheel, @lines)),
+    customers: paid.size,
+    cash: paid.filter(receipt => receipt.payment?.method != :card).sum(receipt => receipt.total()),
+    card: paid.filter(receipt => receipt.payment?.method == :card).sum(receipt => receipt.total()),
+  }
+}
+
+// Files the day's report, and opens the next market with whatever remains.
+pub fn Stall.close(edit self, at: Moment) {
+  claim succeeds == (old @open_receipt()).lines.is_empty()
+  claim every id, was in old @wheels {
+    if was.remaining() > 0 {
+      @wheels.get(id) is some(now) and now.remaining() == was.remaining()
+    }
+  }
+
+  if not @open_receipt().lines.is_empty() { fail StallError.receipt_is_open }
+  @past.insert(0, PastMarket { closed_at: at, report: @report() })
+  @past.truncate(markets_kept)
+
+  var kept = Map<Int, Wheel>()
+  for id, wheel in @wheels {
+    if wheel.remaining() > 0 { kept[id] = wheel.carried_over() }
+  }
+
+  @wheels = kept
+  @lines.clear()
+  @payments.clear()
 }

@@ -38,3 +38,30 @@ test "a line can be put back until it's paid for" {
   expect stall.put_back(stall.lines[0].id) fails StallError.line_is_gone
   expect stall.pay(Payment { at, method: :card }) fails StallError.nothing_to_pay
 }
+
+test "closing files the day's earnings, and carries over what remains" {
+  var stall = with_tomme()
+  sold_out = stall.add_wheel(tomme().cheese, 100, 3600)
+  _ = stall.set_aside(1, in_paper(150))
+  stall.sell(1, :wedge, in_paper(1000))
+  stall.sell(sold_out, :all_of(:uncut), in_paper(100))
+  stall.record_loss(1, :uncut, 50, :tasting)
+  stall.record_loss(1, :uncut, 30, :trimming)
+  stall.count(1, :uncut, 2350)
+  expect stall.close(Clock.now()) fails StallError.receipt_is_open
+  stall.pay(Payment { at: Clock.now(), method: :card })
+  stall.close(Clock.now())
+
+  // It took $30.00, and the 1,100 g that are gone cost $19.80.
+  account = stall.past[0].report.accounts[0]
+  expect account.earnings() == 10.20 and account.real_price() == 27.27
+  expect stall.wheels.keys() == [1] and stall.lines.is_empty()
+  expect the_wheel(stall).opening == 2500 and the_wheel(stall).pieces.size == 1
+}
+
+test "only the latest markets are kept" {
+  var stall = with_tomme()
+  start = Clock.now()
+  for day in 0..=100 { stall.close(start + 24h * day) }
+  expect stall.past.size == 100 and stall.past[99].closed_at == start + 24h
+}
