@@ -11,7 +11,7 @@
   --canvas: #fffaec;
   --counter: light-dark(#f4ead3, #191612);
   --panel: light-dark(#fffcf4, #25211b);
-  --secondary: light-dark(#f3ecdb, #363027);
+  --secondary: light-dark(#f3ecdb, #322c24);
   --muted: light-dark(#f5efe0, #2f2a22);
   --butter: light-dark(#fdf0c4, #40351a);
   --lift: 0 1px 2px #2b170518, 0 4px 14px #2b170510;

@@ -19,3 +19,5 @@ text { fill: currentColor; font-size: 7px; text-anchor: middle; dominant-baselin
   .wedge { transition: stroke-dasharray 250ms ease-out }
   .knife { transition: rotate 250ms ease-out }
 }
+
+.board:focus:not(:focus-visible) { outline: none }

@@ -19,11 +19,28 @@ pub view Board(wheel: Wheel, wedge: F64?, on.aim: F64) {
     if is_on_board and at.angle() < degrees_left(wheel) { on.aim(at.angle()) }
   }
 
+  fn nudge(event: KeyEvent) {
+    step = match event.key {
+      "ArrowRight" | "ArrowUp" => 1.0
+      "ArrowLeft" | "ArrowDown" => -1.0
+      else => return
+    }
+
+    event.prevent_default()
+    degrees = (wedge else 0.0).round() + step
+    if 0.0 < degrees < degrees_left(wheel) { on.aim(degrees) }
+  }
+
   <svg
     class="board"
     viewBox="{-half_width} {-half_width} {2.0 * half_width} {2.0 * half_width}"
-    role="img"
-    aria-label="{wheel.cheese.name}, with {degrees_left(wheel).to_fixed(0)}° of the wheel left"
+    role="slider"
+    tabindex="0"
+    aria-label="Knife angle"
+    aria-valuemin="0"
+    aria-valuemax={degrees_left(wheel)}
+    aria-valuenow={wedge else 0.0}
+    on.keydown={nudge(event)}
     on.click={aim(event)}
     on.pointerdown={@is_dragging = event.button == 0 and not event.touch}
     on.pointermove={if @is_dragging { aim(event) }}

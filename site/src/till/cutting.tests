@@ -64,3 +64,9 @@ test "the knife can be dragged over the cheese, but not off it" {
   tab.point_at(css(".board"), 40.0, 40.0)
   expect instruction(tab)[0] == "Cut at 90°" and tab.value("Grams wanted") == "600"
 }
+
+test "the arrow keys move the knife a degree at a time" {
+  tab = open_tab("/")
+  for _ in 0..3 { tab.press_in("Knife angle", "right") }
+  expect instruction(tab)[0] == "Cut at 33°" and tab.value("Grams wanted") == "220"
+}
