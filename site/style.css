@@ -42,3 +42,16 @@ h2, h3 { font-family: var(--font-heading); letter-spacing: 0 }
 .presets { display: flex; gap: 0.3rem }
 .presets > button { flex: 1 1 auto; padding-inline: 0.3rem; font-size: 0.9rem; white-space: nowrap }
 .presets > [aria-pressed="true"] { background: var(--butter); box-shadow: inset 0 0 0 2px #c9951f; color: var(--foreground) }
+
+.screen { display: grid; grid-template-columns: minmax(0, 1fr); gap: 1rem; max-width: 78rem; margin-inline: auto }
+.screen > header { display: flex; flex-wrap: wrap; align-items: center; gap: 0.5rem }
+.screen > header hgroup { flex: 1 1 18rem }
+.screen > header h2 { font-size: 1.8rem }
+.screen > header button:not(.primary) { background: var(--panel); box-shadow: var(--lift) }
+
+/* The pies and their legends share these. */
+.share-sold { --share: #2f7d57 }
+.share-tasted { --share: #e8792f }
+.share-trimmed { --share: #5b7fb8 }
+.share-difference { --share: #a82652 }
+.share-remaining { --share: #f7d774 }

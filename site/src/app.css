@@ -23,10 +23,18 @@
 }
 
 h1 { --thumbnail: 2rem; display: flex; align-items: center; gap: 0.6rem; margin: 0; font-size: 1.5rem }
+
+.screens { gap: 0.2rem; margin: 0; border: 0; box-shadow: none }
+.screens :global([role="tab"]) { min-height: 2.2rem; margin: 0; padding: 0 1rem; border: 0; border-radius: 2rem; box-shadow: none; color: inherit }
+.screens :global([aria-selected="true"]) { background: var(--canvas); color: var(--awning); font-weight: 700 }
+.awning :global(:focus-visible) { outline-color: #ffd966 }
+.current { margin: 0; padding: 0 }
+
 .undo { margin-inline-start: auto; color: inherit }
 .undo:hover { background: #ffffff22 }
 main { max-width: 96rem; margin-inline: auto; padding: 1.75rem 1.25rem 1rem }
 
 @media (width < 720px) {
   .awning, main { padding-inline: 0.75rem }
+  .screens { order: 1; width: 100%; justify-content: space-between }
 }

@@ -1,16 +1,42 @@
 import icons { Icon }
+import widgets/tabs
 import widgets/toasts
 import widgets/tooltips
 import ./books
+import ./closing/closing { Closing }
 import ./drawing/cheese_art { Thumbnail }
 import ./till/till { Till }
+
+table Screen | label: Str {
+  till       | "Till"
+  closing    | "Closing"
+}
+
+var screen = Screen.till
 
 view Page() {
   <header class="awning">
     <h1><Thumbnail look={:holes} degrees={305.0}/>"Cut Me a Wedge"</h1>
+    <tabs.Tabs
+      id="screens"
+      class="screens"
+      aria-label="Screens"
+      items={Screen.all}
+      selected={@screen}
+      on.select={@screen = value}
+    >
+      view label(item) { {item.label} }
+    </tabs.Tabs>
     <UndoButton/>
   </header>
-  <main><Till/></main>
+  <main>
+    <tabs.Panel id="screens" class="current">
+      match @screen {
+        :till => <Till/>
+        :closing => <Closing/>
+      }
+    </tabs.Panel>
+  </main>
   <toasts.ToastList/>
   <tooltips.Tooltips/>
 }

@@ -21,3 +21,21 @@ pub fn lose(tab: BrowserTab, button: Str, grams: Int) {
   tab.type("Grams of cheese", "{grams}")
   tab.click("Record it")
 }
+
+// The tomme sells 212 g and 388 g, and loses 60 g to tastings and 90 g to trimming. The blue sells
+// 100 g.
+pub fn work_a_morning(tab: BrowserTab) {
+  ring_up(tab, "Creek Blue", 106)
+  ring_up(tab, "Hillside Tomme", 218)
+  tab.type("Cash given", "20")
+  tab.click("Paid cash")
+  ring_up(tab, "Hillside Tomme", 394)
+  tab.click("Paid by card")
+  lose(tab, "Taste", 60)
+  lose(tab, "Trim", 90)
+}
+
+// Reads part of a cheese's card on the closing screen.
+pub fn account(tab: BrowserTab, cheese: Str, selector: Str) -> List<Text> {
+  tab.texts(css(".account[aria-label='{cheese}'] {selector}"))
+}

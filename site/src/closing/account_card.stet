@@ -1,0 +1,37 @@
+import ../drawing/pie { Pie }
+import ../rules/report { Account, Share }
+import ../words { money, rate, weight }
+
+pub view AccountCard(account: Account, children: view()) {
+  <article class="account panel" aria-label={account.cheese.name}>
+    <header>
+      <Pie account={account}/>
+      <div>
+        <h3>{account.cheese.name}</h3>
+        <p class="earned">
+          <strong class.danger={account.earnings() < 0}>{money(account.earnings())}</strong>
+          " earned"
+        </p>
+        <small>
+          "{money(account.takings)} taken, less {money(account.takings - account.earnings())} of cheese"
+        </small>
+        if account.real_price() is some(real) {
+          <small>"Really {rate(real)}, marked {money(account.cheese.price)}"</small>
+        }
+      </div>
+    </header>
+    <p class="opening">
+      <span>"It opened at {weight(account.opening)}"</span><span>"Cost you"</span>
+    </p>
+    <ul>
+      for share in Share.all {
+        <li class="share-{share.name}" class.muted={account.grams(share) == 0}>
+          <span>{share.label}</span>
+          <span class="grams">{weight(account.grams(share))}</span>
+          <span class="cost">{money(account.cost(share))}</span>
+        </li>
+      }
+    </ul>
+    children()
+  </article>
+}

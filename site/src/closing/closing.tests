@@ -1,0 +1,31 @@
+import test_tabs { css, open_tab }
+import ../steps { account, lose, ring_up, work_a_morning }
+
+with test_tabs
+
+test "a wheel's card says where its grams went, and what it earned" {
+  tab = open_tab("/")
+  work_a_morning(tab)
+  tab.click("Closing")
+  expect account(tab, "Hillside Tomme", ".grams") == ["600 g", "60 g", "90 g", "0 g", "1,050 g"]
+  expect account(tab, "Hillside Tomme", ".cost") == ["$10.80", "$1.08", "$1.62", "$0.00", "$18.90"]
+  expect account(tab, "Hillside Tomme", ".earned") == ["$4.50 earned"]
+  expect account(tab, "Hillside Tomme", "header small")
+    == ["$18.00 taken, less $13.50 of cheese", "Really $24.00/kg, marked $30.00"]
+  expect tab.texts(css(".totals dd"))
+    == ["$22.20", "$10.56 cash, $11.64 card", "$13.40", "$2.70", "$6.10"]
+
+  // A third of it sold, so that slice ends at 120°, where the tastings begin.
+  sold = tab.attribute(css("[aria-label='Hillside Tomme'] path.share-sold"), "d") else ""
+  tasted = tab.attribute(css("path.share-tasted"), "d") else ""
+  expect sold.ends_with(" 43.30 25.00 L0 0 Z") and tasted.starts_with("M43.30 25.00")
+}
+
+test "a wheel that's only tasted loses money, and an open receipt is shown as unpaid" {
+  tab = open_tab("/")
+  lose(tab, "Taste", 50)
+  ring_up(tab, "Creek Blue", 106)
+  tab.click("Closing")
+  expect account(tab, "Hillside Tomme", ".earned") == ["−$0.90 earned"]
+  expect tab.is_visible("$0.00 cash, $0.00 card, $4.20 unpaid")
+}
