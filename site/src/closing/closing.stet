@@ -3,6 +3,7 @@ import ../books
 import ../rules/report { Report }
 import ../words { money }
 import ./account_card { AccountCard }
+import ./count { CountButton }
 
 pub view Closing() {
   live report = books.today.report()
@@ -17,7 +18,11 @@ pub view Closing() {
     <Totals report={@report}/>
     <div class="accounts">
       for account in @report.accounts key account.id {
-        <AccountCard account={account}></AccountCard>
+        <AccountCard account={account}>
+          if books.today.wheels.get(account.id) is some(wheel) {
+            <CountButton id={account.id} wheel={wheel}/>
+          }
+        </AccountCard>
       }
     </div>
   </div>

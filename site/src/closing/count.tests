@@ -1,0 +1,37 @@
+import test_tabs { css, open_tab }
+import ../steps { account, work_a_morning }
+
+with test_tabs
+
+test "a count records what's missing, and that comes out of the earnings" {
+  tab = open_tab("/")
+  work_a_morning(tab)
+  tab.click("Closing")
+  tab.click("Weigh what's left of Hillside Tomme")
+  tab.type("The wheel", "640")
+  tab.type("Piece 1", "196")
+  tab.type("Piece 2", "0")
+  expect tab.texts(css("dialog small")) == [
+    "The books have 600 g of cheese, so it's 40 g over.",
+    "The books have 188 g of cheese, so it's 2 g over.",
+    "The books have 262 g of cheese, so it's 262 g short.",
+  ]
+  tab.click("Record the count")
+  expect account(tab, "Hillside Tomme", ".grams") == ["600 g", "60 g", "90 g", "220 g", "830 g"]
+  expect account(tab, "Hillside Tomme", ".earned") == ["$0.54 earned"]
+  expect account(tab, "Hillside Tomme", ".status") == ["Wheel weighed"]
+}
+
+test "a part that isn't weighed is left as the books have it" {
+  tab = open_tab("/")
+  tab.click("Closing")
+  tab.click("Weigh what's left of Hillside Tomme")
+  expect tab.is_disabled("Record the count")
+  tab.type("Piece 1", "190")
+  tab.type("Piece 2", "6")
+  expect tab.is_disabled("Record the count")
+  tab.type("Piece 2", "")
+  tab.click("Record the count")
+  expect account(tab, "Hillside Tomme", ".grams") == ["0 g", "0 g", "0 g", "4 g", "1,796 g"]
+  expect account(tab, "Hillside Tomme", ".status") == ["Not weighed"]
+}
