@@ -1,12 +1,25 @@
-// The end of the day: what each wheel really earned.
+// The end of the day: what each wheel really earned, at this market or an earlier one.
+import browser
+import icons { Icon }
+import locale
+import time
+import widgets/dialog
+import widgets/toasts
 import ../books
 import ../rules/report { Report }
+import ../rules/stall { markets_kept }
 import ../words { money }
 import ./account_card { AccountCard }
 import ./count { CountButton }
+import ./spreadsheet
 
 pub view Closing() {
-  live report = books.today.report()
+  // This is a position among the past markets, or none for the one that's open.
+  var picked: Int? = none
+
+  live past = if @picked is some(position) { books.today.past.get(position) } else { none }
+  live report = @past?.report else books.today.report()
+  live is_owed = not books.today.open_receipt().lines.is_empty()
 
   <div class="screen">
     <header>
@@ -14,18 +27,46 @@ pub view Closing() {
         <h2>"What each wheel really earned"</h2>
         <p>"That's its takings, less what you paid for every gram that's gone."</p>
       </hgroup>
+      if not books.today.past.is_empty() { <MarketPicker picked={edit @picked}/> }
+      <button on.click={download(@report, @past?.closed_at else Clock.now())}>
+        <Icon name={icons.download}/>"Spreadsheet"
+      </button>
+      if @past is none {
+        <button
+          class="primary"
+          disabled={@is_owed or @report.accounts.is_empty()}
+          on.click={if await close_market() { @picked = 0 }}
+        >
+          "Close the market"
+        </button>
+      }
     </header>
+    if @is_owed and @past is none {
+      <p class="alert warning">
+        "There's a receipt open at the till. It has to be paid or put back before you close."
+      </p>
+    }
     <Totals report={@report}/>
+    if @report.accounts.is_empty() { <p class="empty">"There are no wheels on the stall."</p> }
     <div class="accounts">
       for account in @report.accounts key account.id {
         <AccountCard account={account}>
-          if books.today.wheels.get(account.id) is some(wheel) {
+          if @past is none and books.today.wheels.get(account.id) is some(wheel) {
             <CountButton id={account.id} wheel={wheel}/>
           }
         </AccountCard>
       }
     </div>
   </div>
+}
+
+view MarketPicker(edit picked: Int?) {
+  <select aria-label="Market" value={edit @picked}>
+    <option value="">"The open market"</option>
+    for position, market in books.today.past key position {
+      <option value="{position}">"Closed {locale.date_time(market.closed_at)}"</option>
+    }
+  </select>
 }
 
 view Totals(report: Report) {
@@ -43,4 +84,25 @@ view Totals(report: Report) {
     <div><dt>"Tasted, trimmed or missing"</dt><dd>{money(report.losses())}</dd></div>
     <div class="result"><dt>"Real earnings"</dt><dd>{money(report.earnings())}</dd></div>
   </dl>
+}
+
+// Returns false if the market stays open.
+fn close_market() -> Bool {
+  unweighed = books.today.wheels.count((_, wheel) => wheel.uncut > 0 and not wheel.is_counted)
+  var detail = "What remains will open the next one. The last {markets_kept} reports are kept."
+  if unweighed > 0 {
+    detail += " {unweighed.with_noun("wheel hasn't", "wheels haven't")} been weighed."
+  }
+
+  if not await dialog.confirm("Close the market?", detail, accept: "Close it") { return false }
+
+  now = Clock.now()
+  books.change("closing the market", stall => stall.close(now)) else return false
+  toasts.show("The market is closed, and the till is ready for the next.", kind: :success)
+  true
+}
+
+fn download(report: Report, at: Moment) {
+  day = locale.local_date(at) else time.date(at)
+  Files.download(File([spreadsheet.to_csv(report)], "market-{day}.csv"))
 }

@@ -1,5 +1,5 @@
 import test_tabs { css, open_tab }
-import ../steps { account, lose, ring_up, work_a_morning }
+import ../steps { account, left, lose, ring_up, work_a_morning }
 
 with test_tabs
 
@@ -28,4 +28,35 @@ test "a wheel that's only tasted loses money, and an open receipt is shown as un
   tab.click("Closing")
   expect account(tab, "Hillside Tomme", ".earned") == ["−$0.90 earned"]
   expect tab.is_visible("$0.00 cash, $0.00 card, $4.20 unpaid")
+  expect tab.is_disabled("Close the market")
+}
+
+test "closing keeps the report, and the next market opens with what remained" {
+  tab = open_tab("/")
+  work_a_morning(tab)
+  tab.click("Closing")
+  tab.click("Close the market")
+  expect tab.has_text(css("dialog"), "6 wheels haven't been weighed.")
+  tab.click("Cancel")
+  expect not tab.is_visible("Market")
+
+  tab.click("Close the market")
+  tab.click("Close it")
+  expect tab.texts(css(".result dd")) == ["$6.10"] and tab.count(css(".account button")) == 0
+  tab.type("Market", "The open market")
+  expect account(tab, "Hillside Tomme", ".grams") == ["0 g", "0 g", "0 g", "0 g", "1,050 g"]
+  tab.click("Till")
+  expect tab.is_visible("Receipt 1") and left(tab) == "1,050 g left"
+}
+
+test "the spreadsheet has the same figures as the cards" {
+  tab = open_tab("/")
+  work_a_morning(tab)
+  lose(tab, "Trim", 300)
+  tab.click("Closing")
+  tab.click("Spreadsheet")
+  rows = tab.downloads()[0].text().replace(`"`, "").lines().map(row => "{row}")
+  expect rows.size == 7
+  expect rows[0].contains("Opening (g),Sold (g),Tasted (g),Trimmed (g),Counted difference (g)")
+  expect rows[1] == "Hillside Tomme,1800,600,60,390,0,750,18.00,10.80,8.10,-0.90"
 }
