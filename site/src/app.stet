@@ -6,10 +6,12 @@ import widgets/tooltips
 import ./books
 import ./closing/closing { Closing }
 import ./drawing/cheese_art { Thumbnail }
+import ./stock/stock { Stock }
 import ./till/till { Till }
 
 table Screen | label: Str {
   till       | "Till"
+  stock      | "Wheels"
   closing    | "Closing"
 }
 
@@ -33,7 +35,8 @@ view Page() {
   <main>
     <tabs.Panel id="screens" class="current">
       match @screen {
-        :till => <Till/>
+        :till => <Till on.stock_up={@screen = :stock}/>
+        :stock => <Stock/>
         :closing => <Closing/>
       }
     </tabs.Panel>

@@ -55,6 +55,7 @@ fn forget_history() {
 
 table stall_reason(error: StallError) -> Text {
   :wheel_is_gone   => "That wheel is no longer on the stall."
+  :wheel_is_in_use => "That wheel is in this market's books, so it stays until closing."
   :line_is_gone    => "That's no longer on the receipt."
   :nothing_to_pay  => "There's nothing on the receipt to pay for."
   :not_enough_cash => "That isn't enough cash."

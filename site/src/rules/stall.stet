@@ -14,6 +14,7 @@ pub type Loss = tasting | trimming
 
 pub type StallError =
   | wheel_is_gone
+  | wheel_is_in_use
   | line_is_gone
   | nothing_to_pay
   | not_enough_cash
@@ -59,6 +60,27 @@ pub fn Stall.add_wheel(edit self, cheese: Cheese, grams: Weight, round: Weight) 
   @wheels[@next_id] = Wheel(cheese, grams, round)
   @next_id += 1
   @next_id - 1
+}
+
+pub fn Stall.relabel(edit self, id: Int, cheese: Cheese) {
+  claim @lines == old @lines
+
+  edit wheel = @wheels.get(id) else fail StallError.wheel_is_gone
+  wheel.cheese = cheese
+}
+
+// Once any of a wheel has gone, it stays until closing, so that the report has those grams.
+pub fn Stall.remove_wheel(edit self, id: Int) {
+  claim if succeeds {
+    (old @wheels).get(id) is some(was) and was.remaining() == was.opening
+  }
+
+  wheel = @wheels.get(id) else fail StallError.wheel_is_gone
+  if wheel.sold > 0 or wheel.tasted > 0 or wheel.trimmed > 0 or wheel.difference != 0 {
+    fail StallError.wheel_is_in_use
+  }
+
+  @wheels.retain((other, _) => other != id)
 }
 
 // When all of a part is on the scale, the scale is right and the books are corrected. So a piece

@@ -47,7 +47,14 @@ fn set_aside(id: Int, weighing: Weighing) {
   @weighings += 1
 }
 
-pub view Till() {
+pub view Till(on.stock_up) {
+  if @chosen is none {
+    <div class="empty panel">
+      <p>"There's no cheese on the stall."</p>
+      <button class="primary" on.click={on.stock_up()}>"Set out your wheels"</button>
+    </div>
+  }
+
   id = @chosen else return
   wheel = books.today.wheels.get(id) else return
 

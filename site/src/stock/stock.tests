@@ -1,0 +1,47 @@
+import test_tabs { css, open_tab }
+import ../steps { choose, lose, ring_up, total }
+
+with test_tabs
+
+test "half a wheel is cut as half of a round twice its weight" {
+  tab = open_tab("/")
+  tab.click("Wheels")
+  tab.click("Add a wheel")
+  tab.type("Name", " Nettle ")
+  tab.type("Price ($/kg)", "40")
+  tab.type("Cost ($/kg)", "22.5")
+  tab.type("Diameter (cm)", "20")
+  tab.click("Put it on the stall")
+  expect tab.is_visible("A new wheel")
+  tab.type("Weight (g)", "900")
+  tab.type("Degrees of the round", "180")
+  tab.click("Put it on the stall")
+  expect tab.texts(css("tbody tr:last-child > *"))[..5]
+    == ["Nettle", "$40.00/kg", "$22.50/kg", "900 g", "None"]
+
+  tab.click("Till")
+  choose(tab, "Nettle")
+  expect tab.is_visible("Cut at 30°") and tab.attribute("Knife angle", "aria-valuemax") == "180"
+}
+
+test "a markdown leaves what's been rung up alone" {
+  tab = open_tab("/")
+  ring_up(tab, "Hillside Tomme", 106)
+  tab.click("Wheels")
+  tab.click("Edit Hillside Tomme")
+  tab.type("Price ($/kg)", "20")
+  tab.click("Save")
+  tab.click("Till")
+  ring_up(tab, "Hillside Tomme", 106)
+  expect total(tab) == "$5.00"
+}
+
+test "a wheel can be removed only while none of it has gone" {
+  tab = open_tab("/")
+  lose(tab, "Taste", 5)
+  tab.click("Wheels")
+  tab.click("Remove Hillside Tomme")
+  expect tab.is_visible("That wheel is in this market's books, so it stays until closing.")
+  tab.click("Remove Baby Swiss")
+  expect tab.texts(css(".named"))[..2] == ["Hillside Tomme", "Red Barn Gouda"]
+}
