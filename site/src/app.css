@@ -28,6 +28,7 @@ h1 { --thumbnail: 2rem; display: flex; align-items: center; gap: 0.6rem; margin:
 .screens :global([role="tab"]) { min-height: 2.2rem; margin: 0; padding: 0 1rem; border: 0; border-radius: 2rem; box-shadow: none; color: inherit }
 .screens :global([aria-selected="true"]) { background: var(--canvas); color: var(--awning); font-weight: 700 }
 .awning :global(:focus-visible) { outline-color: #ffd966 }
+.alert { margin-bottom: 1rem }
 .current { margin: 0; padding: 0 }
 
 .undo { margin-inline-start: auto; color: inherit }

@@ -33,6 +33,11 @@ view Page() {
     <UndoButton/>
   </header>
   <main>
+    if books.is_unreadable {
+      <p class="alert danger" role="alert">
+        "Your saved books couldn't be read, so this is the sample stall."
+      </p>
+    }
     <tabs.Panel id="screens" class="current">
       match @screen {
         :till => <Till on.stock_up={@screen = :stock}/>

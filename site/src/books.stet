@@ -19,6 +19,7 @@ var history = undo.History<Stall>.new(max_steps: undo_steps)
 var step_names = List<Text>()
 
 pub live today = @saved.value
+pub live is_unreadable = @saved.is_unreadable
 pub live last_step: Text? = if @history.can_undo() { @step_names.last() } else { none }
 
 // Makes a change that Undo will call by `name`. If it's refused, this says why and returns none.

@@ -9,6 +9,7 @@ import ../rules/cheese { Look }
 import ../rules/units { Usd }
 import ../rules/wheel { Wheel }
 import ../words { rate, weight }
+import ./settings { Settings }
 import ./wheel_form { EditWheel, NewWheel }
 
 data Row {
@@ -51,6 +52,7 @@ pub view Stock() {
       </button>
     </header>
     <div class="panel"><WheelTable on.open={@editing = value}/></div>
+    <Settings/>
   </div>
   if @is_adding { <NewWheel on.close={@is_adding = false}/> }
   if @editing is some(id) and books.today.wheels.get(id) is some(wheel) {

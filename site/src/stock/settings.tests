@@ -1,0 +1,30 @@
+import test_tabs { css, open_tab }
+import ../steps { ring_up, total }
+
+with test_tabs
+
+test "new paper is taken off fresh wedges, and a piece keeps the paper that it's in" {
+  tab = open_tab("/")
+  tab.click("Wheels")
+  tab.type("Paper (g)", "10")
+  tab.click("Till")
+  ring_up(tab, "Hillside Tomme", 110)
+  expect total(tab) == "$3.00"
+  tab.click("Piece")
+  tab.click("Piece 1: 188 g")
+  expect tab.value("Wrapping") == "6"
+}
+
+test "each screen of a cleared stall says that it's empty" {
+  tab = open_tab("/")
+  tab.click("Wheels")
+  tab.click("Clear the stall")
+  tab.click("Erase it all")
+  expect tab.is_visible("There are no wheels yet. Add your first one.")
+  tab.click("Closing")
+  expect tab.is_visible("There are no wheels on the stall.")
+  tab.click("Till")
+  expect tab.is_visible("There's no cheese on the stall.")
+  tab.click("Undo")
+  expect tab.count(css(".shelf button")) == 6
+}
