@@ -6,11 +6,13 @@ import widgets/tooltips
 import ./books
 import ./closing/closing { Closing }
 import ./drawing/cheese_art { Thumbnail }
+import ./sales { Sales }
 import ./stock/stock { Stock }
 import ./till/till { Till }
 
 table Screen | label: Str {
   till       | "Till"
+  sales      | "Sales"
   stock      | "Wheels"
   closing    | "Closing"
 }
@@ -41,6 +43,7 @@ view Page() {
     <tabs.Panel id="screens" class="current">
       match @screen {
         :till => <Till on.stock_up={@screen = :stock}/>
+        :sales => <Sales/>
         :stock => <Stock/>
         :closing => <Closing/>
       }
