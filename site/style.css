@@ -20,6 +20,7 @@
 html, body { background: var(--counter); font-variant-numeric: lining-nums tabular-nums }
 h2, h3, p { margin: 0 }
 h2, h3 { font-family: var(--font-heading); letter-spacing: 0 }
+dialog > h2 { margin-bottom: 0.8rem; font-size: 1.4rem }
 
 .panel { min-width: 0; padding: 1rem 1.15rem; border-radius: 1rem; background: var(--panel); box-shadow: var(--lift) }
 

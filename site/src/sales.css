@@ -2,6 +2,7 @@
 
 @media screen {
   .copy { background: var(--counter) }
+  .end { background: var(--panel) }
 }
 
 @media print {

@@ -26,7 +26,7 @@ pub view AccountCard(account: Account, children: view()) {
     <ul>
       for share in Share.all {
         <li class="share-{share.name}" class.muted={account.grams(share) == 0}>
-          <span>{share.label}</span>
+          <span>{label(share, account)}</span>
           <span class="grams">{weight(account.grams(share))}</span>
           <span class="cost">{money(account.cost(share))}</span>
         </li>
@@ -34,4 +34,9 @@ pub view AccountCard(account: Account, children: view()) {
     </ul>
     children()
   </article>
+}
+
+fn label(share: Share, account: Account) -> Text {
+  if share != :difference or account.difference == 0 { return share.label }
+  if account.difference > 0 { "Counted short" } else { "Counted over" }
 }

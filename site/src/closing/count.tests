@@ -20,6 +20,7 @@ test "a count records what's missing, and that comes out of the earnings" {
   expect account(tab, "Hillside Tomme", ".grams") == ["600 g", "60 g", "90 g", "220 g", "830 g"]
   expect account(tab, "Hillside Tomme", ".earned") == ["$0.54 earned"]
   expect account(tab, "Hillside Tomme", ".status") == ["Wheel weighed"]
+  expect tab.is_visible("Counted short")
 }
 
 test "a part that isn't weighed is left as the books have it" {

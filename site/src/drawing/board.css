@@ -12,7 +12,7 @@ text { fill: currentColor; font-size: 7px; text-anchor: middle; dominant-baselin
 .knife { cursor: grab; filter: drop-shadow(1px 1px 1.2px #2b170570) }
 .blade { fill: #b9c1c7 }
 .bevel { fill: #eef2f4 }
-.handle { fill: #33231a }
+.handle { fill: #33231a; stroke: #c9a878; stroke-width: 0.5 }
 .rivet { fill: #e3c583 }
 
 @media (prefers-reduced-motion: no-preference) {

@@ -3,7 +3,7 @@
 .checkout:focus { outline: none }
 p { text-align: center }
 
-form { display: grid; grid-template-columns: repeat(2, minmax(0, 1fr)); align-items: center; gap: 0.5rem; max-width: none }
+form { display: grid; grid-template-columns: minmax(0, 1fr) minmax(0, 1.15fr); align-items: center; gap: 0.5rem; max-width: none }
 input { background: var(--panel) }
 output { font-weight: 600; text-align: center }
 button { width: 100%; min-height: 2.75rem; padding-inline: 0.3rem; white-space: nowrap }

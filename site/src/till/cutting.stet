@@ -35,12 +35,13 @@ view Instruction(wheel: Wheel, plan: Plan?) {
   match plan {
     some(:wedge(grams)) => {
       <strong>"Cut at {angle(cut.angle_of(grams, wheel))}"</strong>
-      <span>"{cut.rind_length(grams, wheel).to_fixed(1)} cm along the rind from the cut face"</span>
+      <span>"{cut.rind_length(grams, wheel).to_fixed(1)} cm along the rind from 0°"</span>
       <span>"About {estimate(grams, wheel)}"</span>
     }
     some(:all_that_is_left(grams)) => {
-      <strong>"No cut: it's the last of the wheel"</strong>
-      <span>"All of it comes to about {estimate(grams, wheel)}"</span>
+      <strong>"No cut: sell the rest"</strong>
+      <span>"That's the last of the wheel"</span>
+      <span>"About {estimate(grams, wheel)}"</span>
     }
     _ if wheel.uncut == 0 => {
       <strong>"Nothing left to cut"</strong>
@@ -53,7 +54,7 @@ view Instruction(wheel: Wheel, plan: Plan?) {
       </span>
     }
     else => {
-      <strong>"How much would they like?"</strong>
+      <strong>"How much?"</strong>
       <span>"There's {weight(wheel.uncut)} on the board."</span>
       <span>"For “about this much”, tap the cheese."</span>
     }

@@ -9,7 +9,7 @@ fn instruction(tab: BrowserTab) -> List<Text> { tab.texts(css("figcaption > *"))
 test "six dollars' worth is drawn as a twelfth of the round" {
   tab = open_tab("/")
   expect instruction(tab)
-    == ["Cut at 30°", "5.8 cm along the rind from the cut face", "About 200 g and $6.00"]
+    == ["Cut at 30°", "5.8 cm along the rind from 0°", "About 200 g and $6.00"]
   expect tab.attribute(css(".knife"), "style") == "rotate: 30deg;"
   expect tab.attribute(css(".wedge"), "stroke-dasharray") == "30.0 360"
 
@@ -21,16 +21,16 @@ test "the same request is a different angle on another cheese" {
   tab = open_tab("/")
   tab.click(css(".shelf strong", text: "Ashed Goat"))
   expect instruction(tab)
-    == ["Cut at 38°", "5.2 cm along the rind from the cut face", "About 125 g and $6.00"]
+    == ["Cut at 38°", "5.2 cm along the rind from 0°", "About 125 g and $6.00"]
 }
 
 test "a request can be a weight, or enough for some people" {
   tab = open_tab("/")
   tab.click("Weight")
-  expect instruction(tab)[0] == "How much would they like?" and tab.count(css(".wedge")) == 0
+  expect instruction(tab)[0] == "How much?" and tab.count(css(".wedge")) == 0
   tab.click("½ lb")
   expect instruction(tab)
-    == ["Cut at 34°", "6.5 cm along the rind from the cut face", "About 227 g and $6.81"]
+    == ["Cut at 34°", "6.5 cm along the rind from 0°", "About 227 g and $6.81"]
   tab.click("People")
   tab.click("For 4")
   expect instruction(tab)[0] == "Cut at 36°"
@@ -43,13 +43,14 @@ test "the knife aims low for someone who can't go over" {
   tab.click("10%")
   tab.click("Not over")
   expect instruction(tab)
-    == ["Cut at 29°", "5.5 cm along the rind from the cut face", "About 190 g and $5.70"]
+    == ["Cut at 29°", "5.5 cm along the rind from 0°", "About 190 g and $5.70"]
 }
 
 test "there's no cut when they ask for more than is left" {
   tab = open_tab("/")
   tab.type("Dollars' worth", "50")
-  expect instruction(tab)[1] == "All of it comes to about 1,350 g and $40.50"
+  expect instruction(tab)
+    == ["No cut: sell the rest", "That's the last of the wheel", "About 1,350 g and $40.50"]
   expect tab.count(css(".wedge")) == 0
 }
 

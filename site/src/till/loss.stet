@@ -1,5 +1,4 @@
 // Records cheese that was given as a taste, or trimmed away.
-import icons { Icon }
 import widgets/dialog
 import widgets/toasts
 import ../books
@@ -15,10 +14,10 @@ pub view LossButtons(id: Int, wheel: Wheel) {
 
   <div class="row" style.gap="0.3rem">
     <button class="small" disabled={wheel.remaining() == 0} on.click={@recording = :tasting}>
-      <Icon name={icons.utensils}/>"Taste"
+      "Taste"
     </button>
     <button class="small" disabled={wheel.remaining() == 0} on.click={@recording = :trimming}>
-      <Icon name={icons.slice}/>"Trim"
+      "Trim"
     </button>
   </div>
   if @recording is some(loss) {

@@ -66,11 +66,11 @@ pub view Scale(
       <GramsField label="Wrapping" id="wrapping" grams={edit @wrapping}/>
       <span aria-hidden="true">"="</span>
       <p class="net">
-        <small>"Cheese"</small><output>{@net.map(net => weight(net)) else "– g"}</output>
+        <small>"Cheese"</small><output>{@net.map(net => weight(net)) else "0 g"}</output>
       </p>
       <p class="charge">
         <small>"At {rate(wheel.cheese.price)}"</small>
-        <output>{@weighing.map(it => money(it.charge(wheel.cheese.price))) else "$–.––"}</output>
+        <output>{@weighing.map(it => money(it.charge(wheel.cheese.price))) else "$0.00"}</output>
       </p>
     </div>
     <div class="notes" aria-live="polite">

@@ -19,7 +19,13 @@ strong { font-family: var(--font-heading); font-size: 1.1rem; line-height: 1.15;
 .price { font-size: 0.9rem }
 small { color: var(--muted-foreground) }
 
-@media (width < 1180px) {
-  .shelf { --thumbnail: 2.75rem; flex-direction: row; overflow-x: auto; padding: 2px 2px 6px }
-  button { width: max-content; max-width: 14rem; padding: 0.4rem 0.6rem }
+@media (width < 1220px) {
+  .shelf { --thumbnail: 2.6rem; gap: 0.1rem }
+  button { flex-direction: column; gap: 0.2rem; width: 6.8rem; padding: 0.4rem 0.2rem; text-align: center; white-space: normal }
+  strong { font-size: 0.9rem }
+  .price { display: none }
+}
+
+@media (width < 1000px) {
+  .shelf { flex-direction: row; overflow-x: auto; padding: 2px 2px 6px }
 }

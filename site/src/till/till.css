@@ -11,11 +11,13 @@
 .cutting header { display: flex; align-items: center; gap: 0.3rem }
 .cutting h2 { flex: 1; overflow-wrap: anywhere }
 
-@media (width < 1180px) {
-  .till { grid-template: "shelf shelf" "counter receipt" "scale receipt" 1fr / minmax(0, 1fr) 17.5rem }
+@media (width < 1220px) {
+  .till { grid-template-columns: 6.8rem minmax(0, 1fr) 16.5rem; gap: 0.7rem }
+  .counter { grid-template-columns: 18rem minmax(0, 1fr); gap: 0.8rem }
+  .cutting h2 { font-size: 1.1rem }
 }
 
-@media (width < 960px) {
+@media (width < 1000px) {
   .till { grid-template: "shelf" "counter" "scale" "receipt" / minmax(0, 1fr) }
 }
 
