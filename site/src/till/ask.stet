@@ -36,7 +36,13 @@ pub view AskForm(edit order: Order, pieces: [Piece]) {
 view ByPrice(edit price: Price?) {
   <div class="input amount">
     <span>"$"</span>
-    <input aria-label="Dollars' worth" inputmode="decimal" autocomplete="off" value={edit @price}/>
+    <input
+      aria-label="Dollars' worth"
+      inputmode="decimal"
+      autocomplete="off"
+      on.keydown.enter.prevent={Window.focus("reading")}
+      value={edit @price}
+    />
     <span>"worth"</span>
   </div>
   <div class="presets">
@@ -50,7 +56,13 @@ view ByPrice(edit price: Price?) {
 
 view ByWeight(edit grams: Weight?) {
   <div class="input amount">
-    <input aria-label="Grams wanted" inputmode="numeric" autocomplete="off" value={edit @grams}/>
+    <input
+      aria-label="Grams wanted"
+      inputmode="numeric"
+      autocomplete="off"
+      on.keydown.enter.prevent={Window.focus("reading")}
+      value={edit @grams}
+    />
     <span>"grams"</span>
   </div>
   <div class="presets">
@@ -63,7 +75,13 @@ view ByWeight(edit grams: Weight?) {
 view ByPeople(edit people: People?, edit serving: Serving) {
   <div class="input amount">
     <span>"Enough for"</span>
-    <input aria-label="Enough for" inputmode="numeric" autocomplete="off" value={edit @people}/>
+    <input
+      aria-label="Enough for"
+      inputmode="numeric"
+      autocomplete="off"
+      on.keydown.enter.prevent={Window.focus("reading")}
+      value={edit @people}
+    />
   </div>
   <div class="presets">
     for usual in usual_parties {

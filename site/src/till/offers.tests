@@ -61,7 +61,8 @@ test "a wedge that's set aside keeps its wrapping, and can be pointed at" {
   expect tab.value("Wrapping") == "18"
   tab.type("Scale reads", "318")
   tab.click("Add to receipt")
-  expect total(tab) == "$9.00"
+  expect total(tab) == "$9.00" and tab.is_visible("Scale reads")
+  tab.click("Piece")
   expect tab.texts(css(".tray button")) == ["Piece 1: 188 g", "Piece 2: 262 g"]
 }
 

@@ -52,4 +52,10 @@ pub fn Order.show_size(edit self, grams: Weight) {
 }
 
 // The same customer's next request, for which their leeway still stands.
-pub fn Order.next(self) -> Order { Order { mode: @mode, serving: @serving, leeway: @leeway } }
+pub fn Order.next(self) -> Order {
+  Order {
+    mode: if @mode == :pointing { :price } else { @mode },
+    serving: @serving,
+    leeway: @leeway,
+  }
+}

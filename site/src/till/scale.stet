@@ -32,7 +32,9 @@ pub view Scale(
   live net = @weighing.map(weighing => weighing.net())
   live is_most_of_wheel = @net is some(net) and net * 4 > wheel.uncut * 3
   live may_be_last = piece is none and (expects_last or @is_most_of_wheel)
-  live is_last = @may_be_last and (@said_last else expects_last)
+
+  // A small reading is more likely a change of mind, so it doesn't write off the rest unasked.
+  live is_last = @may_be_last and (@said_last else (expects_last and @is_most_of_wheel))
   live portion: Portion = match piece {
     some(precut) => :all_of(:piece(precut.number))
     none => if @is_last { :all_of(:uncut) } else { :wedge }
@@ -135,7 +137,7 @@ view Verdict(request: Request, net: Weight, wheel: Wheel) {
 
 view Correction(booked: Grams, net: Weight) {
   if booked != net {
-    <p class="muted">
+    <p class={if (booked - net).abs() * 10 > booked { "danger" } else { "muted" }}>
       "The books have {weight(booked)}, so it will be counted {difference(booked - net)}."
     </p>
   }

@@ -90,3 +90,18 @@ test "a wedge that's put back leaves the receipt, and stays cut" {
   expect total(tab) == "$6.00" and left(tab) == "1,600 g left"
   expect tab.is_visible("There's 1,050 g on the board.")
 }
+
+test "a small cut after all doesn't write off the rest of the wheel" {
+  tab = open_tab("/")
+  tab.type("Dollars' worth", "50")
+  tab.type("Scale reads", "1340")
+  expect tab.is_checked("This is the last of the wheel")
+  ring_up(tab, "Hillside Tomme", 206)
+  expect left(tab) == "1,600 g left"
+}
+
+test "Enter goes from the request to the scale" {
+  tab = open_tab("/")
+  tab.press_in("Dollars' worth", "enter")
+  expect tab.is_focused("Scale reads")
+}
