@@ -15,3 +15,10 @@ test "every screen fits a phone and a tablet" {
     }
   }
 }
+
+test "the page survives a seller who presses anything" {
+  set_time_limit(120s)
+  tab = open_tab("/")
+  work_a_morning(tab)
+  tab.run_random_steps(100)
+}

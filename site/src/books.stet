@@ -43,6 +43,9 @@ pub fn change<R: Owned>(
 }
 
 pub fn undo_last_step() {
+  // A tab that was asleep may not have heard of another's change yet.
+  @saved.read_again()
+
   var earlier = copy @today
   if not @history.undo(edit earlier) { return }
   @saved.set(earlier)

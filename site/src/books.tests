@@ -1,5 +1,8 @@
-import test_tabs { open_tab }
-import ./steps { ring_up }
+import json
+import test_tabs { css, open_tab }
+import ./rules/fixtures { in_paper, tomme }
+import ./rules/receipt { Payment }
+import ./steps { ring_up, total }
 
 with test_tabs
 
@@ -12,4 +15,33 @@ test "saved books that don't add up are refused, and the page says so" {
   tab.store(:unsent, "stall", text.replace(`"reading":218`, `"reading":219`))
   tab.reload()
   expect tab.is_visible(warning)
+}
+
+test "a large stall with all its past markets still rings up" {
+  set_time_limit(120s)
+  var busy = Stall()
+  for _ in 0..20 { _ = busy.add_wheel(tomme().cheese, 3600, 3600) }
+  for _ in 0..100 { busy.close(Clock.now()) }
+  for sale in 0..500 {
+    busy.sell(sale % 20 + 1, :wedge, in_paper(100))
+    busy.pay(Payment { at: Clock.now(), method: :card })
+  }
+
+  tab = open_tab("/")
+  tab.store(:unsent, "stall", json.encode(busy))
+  tab.type("Scale reads", "206")
+  tab.click("Add to receipt")
+  tab.click("Paid cash")
+  tab.click("Closing")
+  expect tab.texts(css(".totals .detail")) == ["$6.00 cash, $1,500.00 card"]
+}
+
+test "Undo keeps a sale from a tab that this one hadn't heard from" {
+  tab = open_tab("/")
+  ring_up(tab, "Hillside Tomme", 106)
+  var elsewhere = json.decode<Stall>(tab.stored(:unsent, "stall") else "")
+  elsewhere.sell(1, :wedge, in_paper(200))
+  tab.store(:unsent, "stall", json.encode(elsewhere), is_heard: false)
+  tab.click("Undo")
+  expect total(tab) == "$9.00"
 }
