@@ -10,6 +10,7 @@ test "a wheel's card says where its grams went, and what it earned" {
   expect account(tab, "Hillside Tomme", ".grams") == ["600 g", "60 g", "90 g", "0 g", "1,050 g"]
   expect account(tab, "Hillside Tomme", ".cost") == ["$10.80", "$1.08", "$1.62", "$0.00", "$18.90"]
   expect account(tab, "Hillside Tomme", ".earned") == ["$4.50 earned"]
+  expect account(tab, "Hillside Tomme", ".opening span")[0] == "It opened at 1,800 g"
   expect account(tab, "Hillside Tomme", "header small")
     == ["$18.00 taken, less $13.50 of cheese", "Really $24.00/kg, marked $30.00"]
   expect tab.texts(css(".totals dd"))
@@ -43,6 +44,8 @@ test "closing keeps the report, and the next market opens with what remained" {
   tab.click("Close the market")
   tab.click("Close it")
   expect tab.texts(css(".result dd")) == ["$6.10"] and tab.count(css(".account button")) == 0
+  tab.click("Spreadsheet")
+  expect tab.downloads()[0].text().contains("18.00,10.80,2.70,4.50")
   tab.type("Market", "The open market")
   expect account(tab, "Hillside Tomme", ".grams") == ["0 g", "0 g", "0 g", "0 g", "1,050 g"]
   tab.click("Till")

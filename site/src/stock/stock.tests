@@ -31,6 +31,8 @@ test "a markdown leaves what's been rung up alone" {
   tab.click("Edit Hillside Tomme")
   tab.type("Price ($/kg)", "20")
   tab.click("Save")
+  expect tab.texts(css("tbody tr:first-child > *"))[1..5]
+    == ["$20.00/kg", "$18.00/kg", "1,250 g", "188 g, 262 g"]
   tab.click("Till")
   ring_up(tab, "Hillside Tomme", 106)
   expect total(tab) == "$5.00"
