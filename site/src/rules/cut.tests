@@ -39,4 +39,6 @@ test "a whole wheel that's counted heavier is still one circle" {
   var wheel = tomme()
   wheel.count(:uncut, 4000)
   expect angle_of(4000, wheel) == full_turn and angle_of(1000, wheel) == 900
+  wheel.use_up(:uncut, 2000, :sold)
+  expect angle_of(2000, wheel.carried_over()) == 1800
 }

@@ -2,7 +2,7 @@
 // difference.
 import json { Json }
 import ./cheese { Cheese }
-import ./units { Grams, Weight }
+import ./units { Grams, Weight, max_grams }
 import ./weighing { Weighing }
 
 // A piece that's been cut and not sold. Its grams leave out its wrapping.
@@ -154,7 +154,7 @@ pub fn Wheel.carried_over(self) -> Wheel {
 
   Wheel {
     cheese: @cheese,
-    round: @round,
+    round: min(@full_round(), max_grams),
     opening: @remaining(),
     uncut: @uncut,
     pieces: @pieces,
