@@ -1,7 +1,7 @@
 // Takes the scale reading, and shows the sum that the customer is charged by.
 import ../rules/request { Request }
 import ../rules/stall { Portion }
-import ../rules/units { Grams, Weight }
+import ../rules/units { Grams, Price, Weight }
 import ../rules/weighing { Weighing, weigh }
 import ../rules/wheel { Piece, Wheel }
 import ../words { difference, miss, money, rate, weight }
@@ -49,32 +49,14 @@ pub view Scale(
   <form class="scale panel" aria-label="Scale" on.submit={sell()}>
     <header>
       <h2 class="step" data-step="3">"Weigh it"</h2>
-      <div class="presets" role="group" aria-label="Usual wrappings">
-        for (name, grams) in wrappings.choices key name {
-          <button
-            type="button"
-            class="small"
-            aria-pressed={@wrapping == grams}
-            on.click={@wrapping = grams}
-          >
-            {name}
-          </button>
-        }
-      </div>
+      <WrappingPicker wrapping={edit @wrapping}/>
     </header>
-    <div class="sum">
-      <GramsField label="Scale reads" id="reading" grams={edit @reading}/>
-      <span aria-hidden="true">"−"</span>
-      <GramsField label="Wrapping" id="wrapping" grams={edit @wrapping}/>
-      <span aria-hidden="true">"="</span>
-      <p class="net">
-        <small>"Cheese"</small><output>{@net.map(net => weight(net)) else "0 g"}</output>
-      </p>
-      <p class="charge">
-        <small>"At {rate(wheel.cheese.price)}"</small>
-        <output>{@weighing.map(it => money(it.charge(wheel.cheese.price))) else "$0.00"}</output>
-      </p>
-    </div>
+    <Sum
+      reading={edit @reading}
+      wrapping={edit @wrapping}
+      weighing={@weighing}
+      per_kg={wheel.cheese.price}
+    />
     <div class="notes" aria-live="polite">
       if @is_too_much {
         <p class="danger">"The books have only {weight(wheel.uncut)} on the board."</p>
@@ -82,12 +64,8 @@ pub view Scale(
         if request is some(asked) { <Verdict request={asked} net={net} wheel={wheel}/> }
         if piece is some(precut) { <Correction booked={precut.grams} net={net}/> }
         if @is_last { <Correction booked={wheel.uncut} net={net}/> }
-      } else if @reading is none {
-        <p class="muted">"Wrap it, and type the reading in whole grams."</p>
-      } else if @wrapping is none {
-        <p class="danger">"Enter what the wrapping weighs, or 0."</p>
       } else {
-        <p class="muted">"That's no more than the wrapping."</p>
+        <Prompt reading={@reading} wrapping={@wrapping}/>
       }
       if @may_be_last {
         <label>
@@ -112,11 +90,51 @@ pub view Scale(
   </form>
 }
 
+view WrappingPicker(edit wrapping: Grams?) {
+  <div class="presets" role="group" aria-label="Usual wrappings">
+    for (name, grams) in wrappings.choices key name {
+      <button
+        type="button"
+        class="small"
+        aria-pressed={@wrapping == grams}
+        on.click={@wrapping = grams}
+      >
+        {name}
+      </button>
+    }
+  </div>
+}
+
+view Sum(edit reading: Grams?, edit wrapping: Grams?, weighing: Weighing?, per_kg: Price) {
+  <div class="sum">
+    <GramsField label="Scale reads" id="reading" grams={edit @reading}/>
+    <span aria-hidden="true">"−"</span>
+    <GramsField label="Wrapping" id="wrapping" grams={edit @wrapping}/>
+    <span aria-hidden="true">"="</span>
+    <p class="net"><small>"Cheese"</small><output>{weight(weighing?.net() else 0)}</output></p>
+    <p class="charge">
+      <small>"At {rate(per_kg)}"</small>
+      <output>{money(weighing?.charge(per_kg) else 0)}</output>
+    </p>
+  </div>
+}
+
 view GramsField(label: Str, id: HtmlName, edit grams: Grams?) {
   <label>
     <small>{label}</small>
     <input id={id} inputmode="numeric" autocomplete="off" placeholder="g" value={edit @grams}/>
   </label>
+}
+
+// Says why there's nothing to charge for yet.
+view Prompt(reading: Grams?, wrapping: Grams?) {
+  if reading is none {
+    <p class="muted">"Wrap it, and type the reading in whole grams."</p>
+  } else if wrapping is none {
+    <p class="danger">"Enter what the wrapping weighs, or 0."</p>
+  } else {
+    <p class="muted">"That's no more than the wrapping."</p>
+  }
 }
 
 // A reading that's far from the request is more likely a slip of the finger than of the knife.
