@@ -32,6 +32,8 @@ pub type Stall {
   pub readonly payments: List<Payment> = [],
   // The latest comes first.
   pub readonly past: List<PastMarket> = [],
+  // Whose turn it is. Unlike a receipt's number, this doesn't start again at the next market.
+  pub readonly customer: Int = 1,
   next_id: Int = 1,
 }
   // What a wheel has sold is just what's on the receipts.
@@ -39,6 +41,8 @@ pub type Stall {
   claim every id, wheel in @wheels { wheel.sold == @lines.sum(line => grams_from(id, line)) }
   claim every id, _ in @wheels { id < @next_id }
   claim every line in @lines { @wheels.has(line.wheel) }
+  // Only these three end a customer's turn.
+  claim every method except [pay, close, clear] { @customer == old @customer }
 
 pub Stall is Json
 
@@ -132,12 +136,15 @@ pub fn Stall.put_back(edit self, line_id: Int) -> Int {
 
 pub fn Stall.pay(edit self, payment: Payment) {
   claim @lines == old @lines
+  claim (@customer > old @customer) == succeeds
+  claim if fails { identical(self, old self) }
   claim if succeeds and payment.method is :cash(given) { given >= old @open_receipt().total() }
 
   due = @open_receipt()
   if due.lines.is_empty() { fail StallError.nothing_to_pay }
   if payment.method is :cash(given) and given < due.total() { fail StallError.not_enough_cash }
   @payments.push(payment)
+  @customer += 1
 }
 
 pub fn Stall.set_aside(edit self, id: Int, weighing: Weighing) -> Int {
@@ -172,6 +179,8 @@ pub fn Stall.report(self) -> Report {
 // Files the day's report, and opens the next market with whatever remains.
 pub fn Stall.close(edit self, at: Moment) {
   claim succeeds == (old @open_receipt()).lines.is_empty()
+  claim (@customer > old @customer) == succeeds
+  claim if fails { identical(self, old self) }
   claim every id, was in old @wheels {
     if was.remaining() > 0 {
       @wheels.get(id) is some(now) and now.remaining() == was.remaining()
@@ -190,4 +199,12 @@ pub fn Stall.close(edit self, at: Moment) {
   @wheels = kept
   @lines.clear()
   @payments.clear()
+  @customer += 1
+}
+
+// Erases every wheel, receipt and past market.
+pub fn Stall.clear(edit self) {
+  claim @customer > old @customer
+
+  self = Stall { customer: @customer + 1 }
 }

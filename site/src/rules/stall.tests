@@ -139,3 +139,19 @@ test "any day's report matches a pencil tally, and its books read back" (steps: 
   expect report.card.units == 3 * tally.paid
   expect json.try_decode<Stall>(json.encode(stall)) == stall
 }
+
+// Saved books are checked against the claims on their types, so a new claim could lock a seller
+// out.
+const first_version_books = `{"wheels":[[1,{"cheese":{"name":"Tomme","look":"alpine",`
+  + `"price":30.00,"cost":18.00,"diameter":24},"round":3600,"opening":2600,"uncut":2060,`
+  + `"pieces":[{"number":2,"grams":90,"wrapping":6},{"number":3,"grams":100,"wrapping":6}],`
+  + `"sold":347,"tasted":0,"trimmed":0,"difference":3,"is_counted":false,"next_piece":4}]],`
+  + `"lines":[{"id":3,"receipt":1,"wheel":1,"name":"Tomme","per_kg":30.00,`
+  + `"weighing":{"reading":153,"wrapping":6}},{"id":5,"receipt":2,"wheel":1,"name":"Tomme",`
+  + `"per_kg":30.00,"weighing":{"reading":206,"wrapping":6}}],`
+  + `"payments":[{"at":"2027-03-01T09:00:00Z","method":{"cash":5.00}}],"past":[],"next_id":6}`
+
+test "books that the first version saved are still read" {
+  stall = json.decode<Stall>(first_version_books)
+  expect stall.report().cash == 4.41 and stall.open_receipt().total() == 6.00
+}

@@ -1,6 +1,5 @@
 import widgets/dialog
 import ../books
-import ../rules/stall { Stall }
 import ../wrappings
 
 pub view Settings() {
@@ -41,6 +40,6 @@ fn clear_stall() {
     accept: "Erase it all",
     is_destructive: true,
   ) {
-    _ = books.change("clearing the stall", today => today = Stall())
+    _ = books.change("clearing the stall", stall => stall.clear())
   }
 }

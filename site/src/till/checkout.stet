@@ -9,7 +9,7 @@ import ../words { money }
 
 type Cash = Usd where it >= 0, "Enter what they handed over."
 
-pub view Checkout(on.paid) {
+pub view Checkout() {
   live open = books.today.open_receipt()
 
   // The last receipt stays up between customers, while their change is counted out.
@@ -21,8 +21,7 @@ pub view Checkout(on.paid) {
 
   fn pay(method: Method) {
     payment = Payment { at: Clock.now(), method }
-    books.change("the payment for receipt {@open.number}", stall => stall.pay(payment)) else return
-    on.paid()
+    _ = books.change("the payment for receipt {@open.number}", stall => stall.pay(payment))
   }
 
   <aside class="checkout" aria-label="Receipt" tabindex="-1">

@@ -11,6 +11,8 @@ pub table Mode | label: Str {
 }
 
 pub data Order {
+  // Whose it is, as the books number them.
+  customer: Int,
   mode: Mode = :price,
   price: Price? = none,
   grams: Weight? = none,
@@ -21,7 +23,21 @@ pub data Order {
   piece: Int? = none,
 }
 
+// A leeway is one customer's, so anyone else starts with none, and with no piece chosen.
+pub fn Order.for_customer(self, customer: Int) -> Order {
+  claim result.customer == customer
+  claim if customer == @customer {
+    result == self
+  } else {
+    result.leeway.percent == 0 and result.piece is none
+  }
+
+  if customer == @customer { self } else { Order { customer } }
+}
+
 pub fn Order.request(self, wheel: Wheel) -> Request? {
+  claim if result is some(request) { request.leeway == @leeway }
+
   ask: Ask = match @mode {
     :price => :worth(try @price)
     :weight => :weight(try @grams)
@@ -45,6 +61,9 @@ pub fn Order.piece_to_sell(self, wheel: Wheel) -> Piece? {
 // For "about this much", the knife goes just where they point. A leeway on one side would move it,
 // so that's dropped, and not widened to a side that they never agreed to.
 pub fn Order.show_size(edit self, grams: Weight) {
+  claim @customer == old @customer
+  claim @leeway.side == :either and (@leeway == old @leeway or @leeway.percent == 0)
+
   @mode = :weight
   @grams = grams
   @piece = none
@@ -53,7 +72,10 @@ pub fn Order.show_size(edit self, grams: Weight) {
 
 // The same customer's next request, for which their leeway still stands.
 pub fn Order.next(self) -> Order {
+  claim result.customer == @customer and result.leeway == @leeway and result.piece is none
+
   Order {
+    customer: @customer,
     mode: if @mode == :pointing { :price } else { @mode },
     serving: @serving,
     leeway: @leeway,

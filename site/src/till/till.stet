@@ -16,7 +16,14 @@ import ./offers { Offers }
 var tapped: Int? = none
 
 // The page opens on a request, to show what it does.
-var order = Order { price: 6.00 }
+var order = Order { customer: books.today.customer, price: 6.00 }
+
+// This follows the books and not a button, since another tab or an Undo can end a turn too.
+task follow_customer {
+  restart on books.today.customer
+
+  @order = @order.for_customer(books.today.customer)
+}
 
 // The first wheel stands in until one is tapped, or if that one has gone.
 live chosen: Int? = if @tapped is some(id) and books.today.wheels.has(id) {
@@ -61,8 +68,7 @@ pub view Till(on.stock_up) {
   <div class="till">
     <Shelf wheels={books.today.wheels} chosen={id} on.choose={choose(value)}/>
     <Counter id={id} wheel={wheel}/>
-    // A leeway is one customer's, so it goes when they do.
-    <Checkout on.paid={@order = Order {}}/>
+    <Checkout/>
   </div>
 }
 
