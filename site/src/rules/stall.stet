@@ -70,7 +70,7 @@ pub fn Stall.relabel(edit self, id: Int, cheese: Cheese) {
   claim @lines == old @lines
 
   edit wheel = @wheels.get(id) else fail StallError.wheel_is_gone
-  wheel.cheese = cheese
+  wheel.relabel(cheese)
 }
 
 // Once any of a wheel has gone, it stays until closing, so that the report has those grams.

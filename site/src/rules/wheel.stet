@@ -16,7 +16,7 @@ pub type Fate = sold | tasted | trimmed
 pub type WheelError = only_has(grams: Int) | piece_is_gone
 
 pub type Wheel {
-  pub cheese: Cheese,
+  pub readonly cheese: Cheese,
   // What the full round weighs, or would if the wheel came as a half.
   pub readonly round: Weight,
   // What there was when the market opened.
@@ -34,16 +34,95 @@ pub type Wheel {
 }
   claim @opening == @sold + @tasted + @trimmed + @uncut + @pieces.sum(grams_of) + @difference
   claim @sold >= 0 and @tasted >= 0 and @trimmed >= 0
+  // No two pieces share a number, and the tray is in the order that they were cut.
+  // allow(slow-guard): a tray has tens of pieces.
+  claim every later in 0..@pieces.size {
+    every earlier in 0..later { @pieces[earlier].number < @pieces[later].number }
+  }
+  claim every piece in @pieces { piece.number < @next_piece }
+  // A number isn't given out again once its piece has gone.
+  claim every method { @next_piece >= old @next_piece }
+  claim every method { @round == old @round and @opening == old @opening }
+  claim every method except [relabel] { @cheese == old @cheese }
 
 pub Wheel is Json
 
 fn grams_of(piece: Piece) -> Int { piece.grams }
 
+// How many grams an entry added to each of the five shares.
+pub spec data Moved {
+  sold: Int = 0,
+  tasted: Int = 0,
+  trimmed: Int = 0,
+  difference: Int = 0,
+  remaining: Int = 0,
+}
+
+pub spec fn moved(was: Wheel, now: Wheel) -> Moved {
+  Moved {
+    sold: now.sold - was.sold,
+    tasted: now.tasted - was.tasted,
+    trimmed: now.trimmed - was.trimmed,
+    difference: now.difference - was.difference,
+    remaining: now.uncut + now.pieces.sum(grams_of) - was.uncut - was.pieces.sum(grams_of),
+  }
+}
+
+// All that it opened with remains.
+pub spec fn is_untouched(wheel: Wheel) -> Bool {
+  wheel.sold == 0 and wheel.tasted == 0 and wheel.trimmed == 0 and wheel.difference == 0
+}
+
+// What the books have for a part. A piece always weighs something, so 0 means it's not on the tray.
+pub spec fn booked(wheel: Wheel, part: Part) -> Int {
+  match part {
+    :uncut => wheel.uncut
+    :piece(number) => wheel.pieces.first_where(piece => piece.number == number)?.grams else 0
+  }
+}
+
+// One part now weighs this much, in the wrapping that it had, and the others are as they were.
+pub spec fn is_resized(was: Wheel, now: Wheel, part: Part, grams: Int) -> Bool {
+  match part {
+    :uncut => now.uncut == grams and now.pieces == was.pieces
+    :piece(number) => now.uncut == was.uncut
+      and booked(now, part) == grams
+      and (every piece in was.pieces { piece.number == number or now.pieces.has(piece) })
+      and every piece in now.pieces {
+        any before in was.pieces {
+          (before.number, before.wrapping) == (piece.number, piece.wrapping)
+        }
+      }
+  }
+}
+
+// The tray has one more piece, which is what was weighed.
+pub spec fn has_new_piece(was: Wheel, now: Wheel, number: Int, weighing: Weighing) -> Bool {
+  now.pieces.last() is some(piece)
+    and now.pieces == was.pieces + [piece]
+    and piece.number == number
+    and piece.grams == weighing.reading - weighing.wrapping
+    and piece.wrapping == weighing.wrapping
+}
+
 pub fn Wheel.new(cheese: Cheese, grams: Weight, round: Weight) -> Wheel {
+  claim result.cheese == cheese and result.round == round
+  claim is_untouched(result) and result.uncut == grams and result.pieces.is_empty()
+
   Wheel { cheese, round, opening: grams, uncut: grams }
 }
 
-pub fn Wheel.remaining(self) -> Int { @uncut + @pieces.sum(grams_of) }
+pub fn Wheel.relabel(edit self, cheese: Cheese) {
+  claim identical(self, Wheel { ..old self, cheese })
+
+  @cheese = cheese
+}
+
+pub fn Wheel.remaining(self) -> Int {
+  claim result == @opening - @sold - @tasted - @trimmed - @difference
+
+  @uncut + @pieces.sum(grams_of)
+}
 
 // The uncut part comes first, even if there's nothing left of it.
 pub fn Wheel.parts(self) -> List<Held> {
@@ -87,7 +166,11 @@ fn resize(edit uncut: Grams, edit pieces: List<Piece>, part: Part, grams: Grams)
 
 // Records that some cheese has left the stall.
 pub fn Wheel.use_up(edit self, part: Part, grams: Weight, fate: Fate) {
-  claim if part == :uncut { succeeds == (grams <= old @uncut) }
+  claim succeeds == (grams <= booked(old self, part))
+  claim if succeeds {
+    is_resized(old self, self, part, booked(old self, part) - grams)
+  }
+
   claim if fails { identical(self, old self) }
   claim if succeeds {
     @remaining() == old @remaining() - grams
@@ -111,7 +194,12 @@ pub fn Wheel.use_up(edit self, part: Part, grams: Weight, fate: Fate) {
 
 // Takes the scale's word for what a part weighs, and records how far off the books were.
 pub fn Wheel.count(edit self, part: Part, grams: Grams) {
-  claim if part == :uncut { succeeds and @uncut == grams and @pieces == old @pieces }
+  claim succeeds == (part == :uncut or booked(old self, part) > 0)
+  claim if succeeds { is_resized(old self, self, part, grams) }
+  claim if succeeds {
+    @difference == old @difference + booked(old self, part) - grams
+  }
+
   claim if fails { identical(self, old self) }
   claim @difference - old @difference == old @remaining() - @remaining()
   claim @sold == old @sold and @tasted == old @tasted and @trimmed == old @trimmed
@@ -125,7 +213,12 @@ pub fn Wheel.count(edit self, part: Part, grams: Grams) {
 // Cuts a piece to sell later, and returns its number.
 pub fn Wheel.set_aside(edit self, weighing: Weighing) -> Int {
   claim succeeds == (weighing.net() <= old @uncut)
-  claim @remaining() == old @remaining() and @sold == old @sold
+  claim moved(old self, self) == Moved {}
+  claim if fails {
+    identical(self, old self)
+  } else {
+    has_new_piece(old self, self, result, weighing)
+  }
 
   if weighing.net() > @uncut { fail WheelError.only_has(@uncut) }
   @uncut -= weighing.net()
@@ -136,7 +229,8 @@ pub fn Wheel.set_aside(edit self, weighing: Weighing) -> Int {
 // Cheese can't be uncut, so what a customer hands back becomes a piece. Returns its number.
 pub fn Wheel.take_back(edit self, weighing: Weighing) -> Int {
   require weighing.net() <= @sold
-  claim @sold == old @sold - weighing.net() and @remaining() == old @remaining() + weighing.net()
+  claim moved(old self, self) == Moved { sold: -weighing.net(), remaining: weighing.net() }
+  claim has_new_piece(old self, self, result, weighing)
 
   @sold -= weighing.net()
   add_piece(edit @pieces, edit @next_piece, weighing)
@@ -151,6 +245,9 @@ fn add_piece(edit pieces: List<Piece>, edit next_number: Int, weighing: Weighing
 // The wheel as it will open the next market.
 pub fn Wheel.carried_over(self) -> Wheel {
   claim result.opening == @remaining() and result.remaining() == @remaining()
+  claim is_untouched(result)
+  claim (result.cheese, result.uncut, result.pieces) == (@cheese, @uncut, @pieces)
+  claim result.next_piece == @next_piece
 
   Wheel {
     cheese: @cheese,

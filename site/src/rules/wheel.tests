@@ -29,3 +29,10 @@ test "a saved wheel whose grams don't add up isn't read" {
   expect json.try_decode<Wheel>(saved) == tomme()
   expect json.try_decode<Wheel>(saved.replace(`"uncut":3600`, `"uncut":3599`)) is none
 }
+
+test "a saved wheel isn't read if two pieces share a number, or the next one would" {
+  saved = json.encode(tomme_with_pieces([100, 200]))
+  expect json.try_decode<Wheel>(saved) is not none
+  expect json.try_decode<Wheel>(saved.replace(`"number":2`, `"number":1`)) is none
+  expect json.try_decode<Wheel>(saved.replace(`"next_piece":3`, `"next_piece":2`)) is none
+}
