@@ -5,7 +5,7 @@ import ./receipt { Line, Payment, Receipt }
 import ./report { Report, account_for }
 import ./units { Grams, Weight }
 import ./weighing { Weighing }
-import ./wheel { Part, Wheel }
+import ./wheel { Moved, Part, Wheel, booked, has_new_piece, is_resized, is_untouched, moved }
 
 // What's on the scale is a fresh wedge, or all of a piece, or all of the uncut part.
 pub type Portion = wedge | all_of(Part)
@@ -41,6 +41,14 @@ pub type Stall {
   claim every id, wheel in @wheels { wheel.sold == @lines.sum(line => grams_from(id, line)) }
   claim every id, _ in @wheels { id < @next_id }
   claim every line in @lines { @wheels.has(line.wheel) }
+  // The lines are in the order that they were rung up, so no two share an id.
+  claim every i in 1..@lines.size { @lines[i - 1].id < @lines[i].id }
+  claim every line in @lines { line.id < @next_id }
+  // An entry that's refused changes nothing.
+  claim every method except [add_wheel, clear] {
+    if fails { identical(self, old self) }
+  }
+  claim every method except [sell, put_back, close, clear] { @lines == old @lines }
   // Only these three end a customer's turn.
   claim every method except [pay, close, clear] { @customer == old @customer }
 
@@ -48,6 +56,13 @@ pub Stall is Json
 
 fn grams_from(wheel: Int, line: Line) -> Grams {
   if line.wheel == wheel { line.weighing.net() } else { 0 }
+}
+
+// Every other wheel is just as it was, and none has come or gone.
+spec fn only_changes(id: Int, was: Stall, now: Stall) -> Bool {
+  every other: Int {
+    other == id or now.wheels.get(other) == was.wheels.get(other)
+  }
 }
 
 pub fn Stall.new() -> Stall { Stall {} }
@@ -61,13 +76,27 @@ pub fn Stall.open_receipt(self) -> Receipt { @receipt(@payments.size + 1) }
 
 // Returns the new wheel's id.
 pub fn Stall.add_wheel(edit self, cheese: Cheese, grams: Weight, round: Weight) -> Int {
+  claim not (old @wheels).has(result) and only_changes(result, old self, self)
+  claim @wheels.get(result) is some(added)
+    and (added.cheese, added.round) == (cheese, round)
+    and added.opening == grams
+    and added.uncut == grams
+    and is_untouched(added)
+
   @wheels[@next_id] = Wheel(cheese, grams, round)
   @next_id += 1
   @next_id - 1
 }
 
 pub fn Stall.relabel(edit self, id: Int, cheese: Cheese) {
-  claim @lines == old @lines
+  spec was = (old @wheels)[id]
+  claim succeeds == (old @wheels).has(id)
+  claim only_changes(id, old self, self)
+  claim if succeeds {
+    @wheels[id].cheese == cheese
+      and moved(was, @wheels[id]) == Moved {}
+      and @wheels[id].pieces == was.pieces
+  }
 
   edit wheel = @wheels.get(id) else fail StallError.wheel_is_gone
   wheel.relabel(cheese)
@@ -75,6 +104,9 @@ pub fn Stall.relabel(edit self, id: Int, cheese: Cheese) {
 
 // Once any of a wheel has gone, it stays until closing, so that the report has those grams.
 pub fn Stall.remove_wheel(edit self, id: Int) {
+  claim succeeds == ((old @wheels).get(id) is some(was) and is_untouched(was))
+  claim only_changes(id, old self, self)
+  claim if succeeds { not @wheels.has(id) }
   claim if succeeds {
     (old @wheels).get(id) is some(was) and was.remaining() == was.opening
   }
@@ -90,18 +122,36 @@ pub fn Stall.remove_wheel(edit self, id: Int) {
 // When all of a part is on the scale, the scale is right and the books are corrected. So a piece
 // that has dried since it was cut is charged at what it weighs now.
 pub fn Stall.sell(edit self, id: Int, portion: Portion, weighing: Weighing) {
+  spec was = (old @wheels)[id]
+  spec net = weighing.reading - weighing.wrapping
   claim if succeeds {
-    (old @wheels).get(id) is some(was)
+    (old @wheels).has(id)
       and @lines.last() is some(line)
       and @lines == old @lines + [line]
       and (line.wheel, line.weighing, line.per_kg) == (id, weighing, was.cheese.price)
+      and line.name == was.cheese.name
       and line.receipt == @payments.size + 1
   }
 
-  claim if fails { @lines == old @lines }
-  claim if (old @wheels).get(id) is some(was) and portion == :wedge {
-    succeeds == (weighing.net() <= was.uncut)
+  claim if (old @wheels).has(id) {
+    succeeds == match portion {
+      :wedge => net <= was.uncut
+      :all_of(part) => part == :uncut or booked(was, part) > 0
+    }
   }
+
+  // A wedge comes off the uncut part. Anything else is gone once it's sold, whatever it weighed.
+  claim if succeeds {
+    match portion {
+      :wedge => is_resized(was, @wheels[id], :uncut, was.uncut - net)
+        and moved(was, @wheels[id]) == Moved { sold: net, remaining: -net }
+      :all_of(part) => is_resized(was, @wheels[id], part, 0)
+        and moved(was, @wheels[id])
+          == Moved { sold: net, difference: booked(was, part) - net, remaining: -booked(was, part) }
+    }
+  }
+
+  claim only_changes(id, old self, self)
 
   edit wheel = @wheels.get(id) else fail StallError.wheel_is_gone
   match portion {
@@ -126,6 +176,16 @@ pub fn Stall.sell(edit self, id: Int, portion: Portion, weighing: Weighing) {
 
 // Takes a line off the open receipt, and returns the number of the piece that it becomes.
 pub fn Stall.put_back(edit self, line_id: Int) -> Int {
+  claim succeeds
+    == any line in old @lines { line.id == line_id and line.receipt == @payments.size + 1 }
+  claim if succeeds {
+    any i, line in old @lines {
+      line.id == line_id
+        and @lines == (old @lines).without(i)
+        and is_back_on_tray(line, result, old self, self)
+    }
+  }
+
   open = @payments.size + 1
   position = @lines.find_where(line => line.id == line_id and line.receipt == open)
     else fail StallError.line_is_gone
@@ -134,10 +194,17 @@ pub fn Stall.put_back(edit self, line_id: Int) -> Int {
   wheel.take_back(line.weighing)
 }
 
+spec fn is_back_on_tray(line: Line, number: Int, before: Stall, after: Stall) -> Bool {
+  net = line.weighing.reading - line.weighing.wrapping
+  before.wheels.get(line.wheel) is some(was)
+    and after.wheels.get(line.wheel) is some(now)
+    and moved(was, now) == Moved { sold: -net, remaining: net }
+    and has_new_piece(was, now, number, line.weighing)
+    and only_changes(line.wheel, before, after)
+}
+
 pub fn Stall.pay(edit self, payment: Payment) {
-  claim @lines == old @lines
   claim (@customer > old @customer) == succeeds
-  claim if fails { identical(self, old self) }
   claim if succeeds and payment.method is :cash(given) { given >= old @open_receipt().total() }
 
   due = @open_receipt()
@@ -148,16 +215,49 @@ pub fn Stall.pay(edit self, payment: Payment) {
 }
 
 pub fn Stall.set_aside(edit self, id: Int, weighing: Weighing) -> Int {
+  spec was = (old @wheels)[id]
+  claim succeeds == ((old @wheels).has(id) and weighing.reading - weighing.wrapping <= was.uncut)
+  claim if succeeds {
+    moved(was, @wheels[id]) == Moved {} and has_new_piece(was, @wheels[id], result, weighing)
+  }
+
+  claim only_changes(id, old self, self)
+
   edit wheel = @wheels.get(id) else fail StallError.wheel_is_gone
   wheel.set_aside(weighing)
 }
 
 pub fn Stall.record_loss(edit self, id: Int, part: Part, grams: Weight, loss: Loss) {
+  spec was = (old @wheels)[id]
+  claim succeeds == ((old @wheels).has(id) and grams <= booked(was, part))
+  claim if succeeds {
+    is_resized(was, @wheels[id], part, booked(was, part) - grams)
+  }
+
+  claim if succeeds {
+    moved(was, @wheels[id]) == match loss {
+      :tasting => Moved { tasted: grams, remaining: -grams }
+      :trimming => Moved { trimmed: grams, remaining: -grams }
+    }
+  }
+
+  claim only_changes(id, old self, self)
+
   edit wheel = @wheels.get(id) else fail StallError.wheel_is_gone
   wheel.use_up(part, grams, if loss == :tasting { :tasted } else { :trimmed })
 }
 
 pub fn Stall.count(edit self, id: Int, part: Part, grams: Grams) {
+  spec was = (old @wheels)[id]
+  spec missing = booked(was, part) - grams
+  claim succeeds == ((old @wheels).has(id) and (part == :uncut or booked(was, part) > 0))
+  claim if succeeds { is_resized(was, @wheels[id], part, grams) }
+  claim if succeeds {
+    moved(was, @wheels[id]) == Moved { difference: missing, remaining: -missing }
+  }
+
+  claim only_changes(id, old self, self)
+
   edit wheel = @wheels.get(id) else fail StallError.wheel_is_gone
   wheel.count(part, grams)
 }
@@ -180,7 +280,6 @@ pub fn Stall.report(self) -> Report {
 pub fn Stall.close(edit self, at: Moment) {
   claim succeeds == (old @open_receipt()).lines.is_empty()
   claim (@customer > old @customer) == succeeds
-  claim if fails { identical(self, old self) }
   claim every id, was in old @wheels {
     if was.remaining() > 0 {
       @wheels.get(id) is some(now) and now.remaining() == was.remaining()
