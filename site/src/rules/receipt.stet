@@ -20,11 +20,27 @@ pub data Receipt { key number: Int, lines: List<Line>, payment: Payment? }
 pub Line is Json
 pub Payment is Json
 
+// What a line comes to in cents, from nothing but the scale and the price.
+pub spec fn cents(line: Line) -> Int {
+  ((line.weighing.reading - line.weighing.wrapping) * line.per_kg.units + 500) / 1000
+}
+
 pub fn Line.charge(self) -> Usd {
   spec cheese = @weighing.reading - @weighing.wrapping
   claim -500 < result.units * 1000 - cheese * @per_kg.units <= 500
+  claim result.units == cents(self)
 
   @weighing.charge(@per_kg)
 }
 
-pub fn Receipt.total(self) -> Usd { @lines.sum(line => line.charge()) }
+pub fn Receipt.total(self) -> Usd {
+  claim result.units == @lines.sum(cents)
+
+  // Rounding never costs the customer or the seller more than half a cent a line.
+  claim (
+    result.units * 1000
+      - @lines.sum(line => (line.weighing.reading - line.weighing.wrapping) * line.per_kg.units)
+  ).abs() <= 500 * @lines.size
+
+  @lines.sum(line => line.charge())
+}

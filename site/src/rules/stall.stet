@@ -1,7 +1,7 @@
 // One market day: the wheels on the counter, and everything that's been rung up.
 import json { Json }
 import ./cheese { Cheese }
-import ./receipt { Line, Payment, Receipt }
+import ./receipt { Line, Payment, Receipt, cents }
 import ./report { Report, account_for }
 import ./units { Grams, Weight }
 import ./weighing { Weighing }
@@ -44,6 +44,13 @@ pub type Stall {
   // The lines are in the order that they were rung up, so no two share an id.
   claim every i in 1..@lines.size { @lines[i - 1].id < @lines[i].id }
   claim every line in @lines { line.id < @next_id }
+  // Every line is on a paid receipt or the open one.
+  claim every line in @lines { 1 <= line.receipt <= @payments.size + 1 }
+  // Once a receipt is paid, it stays as it is until the market closes.
+  claim every method except [close, clear] {
+    every number in 1..=old @payments.size { lines_on(number, self) == lines_on(number, old self) }
+  }
+  claim every method except [pay, close, clear] { @payments == old @payments }
   // An entry that's refused changes nothing.
   claim every method except [add_wheel, clear] {
     if fails { identical(self, old self) }
@@ -58,6 +65,12 @@ fn grams_from(wheel: Int, line: Line) -> Grams {
   if line.wheel == wheel { line.weighing.net() } else { 0 }
 }
 
+spec fn lines_on(number: Int, stall: Stall) -> [Line] {
+  stall.lines.filter(line => line.receipt == number)
+}
+
+spec fn unpaid_lines(stall: Stall) -> [Line] { lines_on(stall.payments.size + 1, stall) }
+
 // Every other wheel is just as it was, and none has come or gone.
 spec fn only_changes(id: Int, was: Stall, now: Stall) -> Bool {
   every other: Int {
@@ -68,11 +81,18 @@ spec fn only_changes(id: Int, was: Stall, now: Stall) -> Bool {
 pub fn Stall.new() -> Stall { Stall {} }
 
 pub fn Stall.receipt(self, number: Int) -> Receipt {
+  claim result.number == number and result.lines == lines_on(number, self)
+  claim result.payment == @payments.get(number - 1)
+
   lines = @lines.filter(line => line.receipt == number)
   Receipt { number, lines, payment: @payments.get(number - 1) }
 }
 
-pub fn Stall.open_receipt(self) -> Receipt { @receipt(@payments.size + 1) }
+pub fn Stall.open_receipt(self) -> Receipt {
+  claim result.lines == unpaid_lines(self) and result.payment is none
+
+  @receipt(@payments.size + 1)
+}
 
 // Returns the new wheel's id.
 pub fn Stall.add_wheel(edit self, cheese: Cheese, grams: Weight, round: Weight) -> Int {
@@ -204,8 +224,16 @@ spec fn is_back_on_tray(line: Line, number: Int, before: Stall, after: Stall) ->
 }
 
 pub fn Stall.pay(edit self, payment: Payment) {
+  spec owed = unpaid_lines(old self)
   claim (@customer > old @customer) == succeeds
-  claim if succeeds and payment.method is :cash(given) { given >= old @open_receipt().total() }
+  claim succeeds
+    == (not owed.is_empty()
+      and if payment.method is :cash(given) { given.units >= owed.sum(cents) })
+  claim if succeeds { @payments == old @payments + [payment] }
+  claim identical(@wheels, old @wheels)
+
+  // Nobody pays for what the customer before them bought.
+  claim if succeeds { unpaid_lines(self).is_empty() }
 
   due = @open_receipt()
   if due.lines.is_empty() { fail StallError.nothing_to_pay }
