@@ -76,8 +76,7 @@ view Totals(report: Report) {
       <dd>{money(report.takings())}</dd>
       <dd class="detail">
         "{money(report.cash)} cash, {money(report.card)} card"
-        unpaid = report.takings() - report.cash - report.card
-        if unpaid > 0 { ", {money(unpaid)} unpaid" }
+        if report.unpaid() > 0 { ", {money(report.unpaid())} unpaid" }
       </dd>
     </div>
     <div><dt>"Cost of what sold"</dt><dd>{money(report.cost_of_sales())}</dd></div>

@@ -1,7 +1,7 @@
 // What each wheel really earned, once everything that left it has been paid for.
 import json { Json }
 import ./cheese { Cheese }
-import ./receipt { Line }
+import ./receipt { Line, cents }
 import ./units { Usd, value_of }
 import ./wheel { Wheel }
 
@@ -32,7 +32,21 @@ pub table Share | label: Str {
   remaining     | "Remaining"
 }
 
+// Each share is under its own name, and the takings are what this wheel's lines were charged.
+pub spec fn is_account_of(account: Account, id: Int, wheel: Wheel, lines: [Line]) -> Bool {
+  (account.id, account.cheese, account.opening) == (id, wheel.cheese, wheel.opening)
+    and (account.sold, account.tasted, account.trimmed) == (wheel.sold, wheel.tasted, wheel.trimmed)
+    and account.difference == wheel.difference
+    and account.takings.units == lines.sum(line => cents_from(id, line))
+}
+
+pub spec fn cents_from(wheel: Int, line: Line) -> Int {
+  if line.wheel == wheel { cents(line) } else { 0 }
+}
+
 pub fn account_for(id: Int, wheel: Wheel, lines: [Line]) -> Account {
+  claim is_account_of(result, id, wheel, lines)
+
   Account {
     id,
     cheese: wheel.cheese,
@@ -56,11 +70,43 @@ pub fn Account.grams(self, share: Share) -> Int {
   }
 }
 
+// The cards and the spreadsheet go by these, so no share may be left out or put under another's
+// name.
+pub proof fn each_share_is_listed_once(account: Account) {
+  claim Share.all.sum(share => account.grams(share)) == account.opening
+  claim account.grams(:sold) == account.sold and account.grams(:tasted) == account.tasted
+  claim account.grams(:trimmed) == account.trimmed
+    and account.grams(:remaining) == account.remaining
+}
+
+// What the seller paid for some grams, to the nearest cent.
+spec fn cents_paid(account: Account, grams: Int) -> Int {
+  (grams * account.cheese.cost.units + 500).floor_div(1000)
+}
+
+spec fn cents_lost(account: Account) -> Int {
+  cents_paid(account, account.tasted)
+    + cents_paid(account, account.trimmed)
+    + cents_paid(account, account.difference)
+}
+
+spec fn cents_earned(account: Account) -> Int {
+  account.takings.units - cents_paid(account, account.sold) - cents_lost(account)
+}
+
 // What the seller paid for a share.
-pub fn Account.cost(self, share: Share) -> Usd { value_of(@grams(share), @cheese.cost) }
+pub fn Account.cost(self, share: Share) -> Usd {
+  claim result.units == cents_paid(self, @grams(share))
+
+  value_of(@grams(share), @cheese.cost)
+}
 
 // What the seller paid for cheese that's gone without being sold.
-pub fn Account.losses(self) -> Usd { @cost(:tasted) + @cost(:trimmed) + @cost(:difference) }
+pub fn Account.losses(self) -> Usd {
+  claim result.units == cents_lost(self)
+
+  @cost(:tasted) + @cost(:trimmed) + @cost(:difference)
+}
 
 // What remains can still be sold, so it isn't a cost yet.
 pub fn Account.earnings(self) -> Usd {
@@ -68,6 +114,7 @@ pub fn Account.earnings(self) -> Usd {
   // than two cents from the exact cost of all that's gone.
   spec gone = @opening - @remaining
   claim ((@takings.units - result.units) * 1000 - gone * @cheese.cost.units).abs() <= 2000
+  claim result.units == cents_earned(self)
 
   @takings - @cost(:sold) - @losses()
 }
@@ -79,7 +126,32 @@ pub fn Account.real_price(self) -> Usd? {
   @takings.mul_div(1000, gone, :half_up)
 }
 
-pub fn Report.takings(self) -> Usd { @accounts.sum(account => account.takings) }
-pub fn Report.cost_of_sales(self) -> Usd { @accounts.sum(account => account.cost(:sold)) }
-pub fn Report.losses(self) -> Usd { @accounts.sum(account => account.losses()) }
-pub fn Report.earnings(self) -> Usd { @accounts.sum(account => account.earnings()) }
+pub fn Report.takings(self) -> Usd {
+  claim result.units == @accounts.sum(account => account.takings.units)
+
+  @accounts.sum(account => account.takings)
+}
+
+pub fn Report.unpaid(self) -> Usd {
+  claim @cash.units + @card.units + result.units == @accounts.sum(account => account.takings.units)
+
+  @takings() - @cash - @card
+}
+
+pub fn Report.cost_of_sales(self) -> Usd {
+  claim result.units == @accounts.sum(account => cents_paid(account, account.sold))
+
+  @accounts.sum(account => account.cost(:sold))
+}
+
+pub fn Report.losses(self) -> Usd {
+  claim result.units == @accounts.sum(cents_lost)
+
+  @accounts.sum(account => account.losses())
+}
+
+pub fn Report.earnings(self) -> Usd {
+  claim result.units == @accounts.sum(cents_earned)
+
+  @accounts.sum(account => account.earnings())
+}

@@ -2,10 +2,12 @@
 import json { Json }
 import ./cheese { Cheese }
 import ./receipt { Line, Payment, Receipt, cents }
-import ./report { Report, account_for }
-import ./units { Grams, Weight }
+import ./report { Report, account_for, cents_from, is_account_of }
+import ./units { Grams, Usd, Weight }
 import ./weighing { Weighing }
 import ./wheel { Moved, Part, Wheel, booked, has_new_piece, is_resized, is_untouched, moved }
+
+part proofs/stall
 
 // What's on the scale is a fresh wedge, or all of a piece, or all of the uncut part.
 pub type Portion = wedge | all_of(Part)
@@ -290,17 +292,67 @@ pub fn Stall.count(edit self, id: Int, part: Part, grams: Grams) {
   wheel.count(part, grams)
 }
 
+spec fn are_paid_receipts(receipts: [Receipt], stall: Stall) -> Bool {
+  receipts.size == stall.payments.size and every i, receipt in receipts {
+    receipt.number == i + 1
+      and receipt.lines == lines_on(i + 1, stall)
+      and receipt.payment == stall.payments[i]
+  }
+}
+
 pub fn Stall.paid_receipts(self) -> List<Receipt> {
+  claim are_paid_receipts(result, self)
+
   List.filled_by(@payments.size, i => @receipt(i + 1))
 }
 
+type Settled = in_cash | by_card | not_yet
+
+spec fn how_settled(number: Int, stall: Stall) -> Settled {
+  payment = stall.payments.get(number - 1) else return :not_yet
+  if payment.method is :cash(_) { :in_cash } else { :by_card }
+}
+
+spec fn cents_settled(how: Settled, stall: Stall) -> Int {
+  stall.lines.sum(line => if how_settled(line.receipt, stall) == how { cents(line) } else { 0 })
+}
+
+spec fn is_report_of(report: Report, stall: Stall) -> Bool {
+  report.customers == stall.payments.size
+    and report.cash.units == cents_settled(:in_cash, stall)
+    and report.card.units == cents_settled(:by_card, stall)
+    and report.accounts.size == stall.wheels.size
+    and every i, entry in stall.wheels.entry_list() {
+      is_account_of(report.accounts[i], entry.key, entry.value, stall.lines)
+    }
+}
+
+fn Stall.taken(self, paid: [Receipt], how: Settled) -> Usd {
+  proved require how != :not_yet and are_paid_receipts(paid, self)
+  claim result.units == cents_settled(how, self)
+
+  receipts = paid.filter(receipt => (receipt.payment?.method == :card) == (how == :by_card))
+  prove receipts == paid.filter(receipt => how_settled(receipt.number, self) == how)
+  proof adds_up_by_receipt(how, self, paid)
+  prove cents_settled(how, self) == @lines.sum(line => cents_up_to(paid.size, how, self, line))
+  receipts.sum(receipt => receipt.total())
+}
+
 pub fn Stall.report(self) -> Report {
+  claim is_report_of(result, self)
+
+  // Every cent that a wheel took is in the cash box, on a card or on the open receipt.
+  claim result.accounts.sum(account => account.takings.units)
+    == result.cash.units + result.card.units + unpaid_lines(self).sum(cents)
+
   paid = @paid_receipts()
+  proof adds_up_by_wheel(self)
+  proof each_line_is_settled_one_way(self)
   Report {
     accounts: @wheels.map((id, wheel) => account_for(id, wheel, @lines)),
     customers: paid.size,
-    cash: paid.filter(receipt => receipt.payment?.method != :card).sum(receipt => receipt.total()),
-    card: paid.filter(receipt => receipt.payment?.method == :card).sum(receipt => receipt.total()),
+    cash: @taken(paid, :in_cash),
+    card: @taken(paid, :by_card),
   }
 }
 
@@ -308,6 +360,22 @@ pub fn Stall.report(self) -> Report {
 pub fn Stall.close(edit self, at: Moment) {
   claim succeeds == (old @open_receipt()).lines.is_empty()
   claim (@customer > old @customer) == succeeds
+  claim if succeeds {
+    @past.first() is some(filed)
+      and filed.closed_at == at
+      and is_report_of(filed.report, old self)
+      and @past[1..] == (old @past)[..min(old @past.size, 99)]
+  }
+
+  // Nothing from this market is counted again at the next.
+  claim if succeeds {
+    @lines.is_empty() and @payments.is_empty() and every id, now in @wheels {
+      (old @wheels).get(id) is some(was)
+        and is_untouched(now)
+        and (now.cheese, now.uncut, now.pieces) == (was.cheese, was.uncut, was.pieces)
+    }
+  }
+
   claim every id, was in old @wheels {
     if was.remaining() > 0 {
       @wheels.get(id) is some(now) and now.remaining() == was.remaining()
