@@ -67,79 +67,6 @@ test "only the latest markets are kept" {
   expect stall.past.size == 100 and stall.past[99].closed_at == start + 24h
 }
 
-type Small = Int where 1 <= it <= 900
-
-type Step =
-  | cut(Small)
-  | precut(Small)
-  | sell_piece(Small)
-  | taste(Small)
-  | trim(Small)
-  | count(Small)
-  | put_back
-  | pay
-
-// One wheel's day, kept as a seller would with a pencil.
-data Tally {
-  uncut: Int = 3600,
-  pieces: List<Int> = [],
-  unpaid: List<Int> = [],
-  paid: Int = 0,
-  tasted: Int = 0,
-  trimmed: Int = 0,
-}
-
-fn Tally.cut_off(edit self, grams: Int) -> Bool {
-  if grams > @uncut { return false }
-  @uncut -= grams
-  true
-}
-
-fn Tally.follow(edit self, step: Step) {
-  match step {
-    :cut(grams) => if @cut_off(grams) { @unpaid.push(grams) }
-    :precut(grams) => if @cut_off(grams) { @pieces.push(grams) }
-    :sell_piece(grams) => if @pieces.pop() is not none { @unpaid.push(grams) }
-    :taste(grams) => if @cut_off(grams) { @tasted += grams }
-    :trim(grams) => if @cut_off(grams) { @trimmed += grams }
-    :count(grams) => @uncut = grams
-    :put_back => if @unpaid.pop() is some(grams) { @pieces.push(grams) }
-    :pay => @paid += replace(edit @unpaid, []).sum()
-  }
-}
-
-fn follow(edit stall: Stall, step: Step) {
-  last_piece = the_wheel(stall).pieces.last()?.number else 0
-  last_line = stall.lines.last()?.id else 0
-  match step {
-    :cut(grams) => stall.sell(1, :wedge, in_paper(grams))
-    :precut(grams) => _ = stall.set_aside(1, in_paper(grams))
-    :sell_piece(grams) => stall.sell(1, :all_of(:piece(last_piece)), in_paper(grams))
-    :taste(grams) => stall.record_loss(1, :uncut, grams, :tasting)
-    :trim(grams) => stall.record_loss(1, :uncut, grams, :trimming)
-    :count(grams) => stall.count(1, :uncut, grams)
-    :put_back => _ = stall.put_back(last_line)
-    :pay => stall.pay(Payment { at: Clock.now(), method: :card })
-  }
-}
-
-test "any day's report matches a pencil tally, and its books read back" (steps: List<Step>) {
-  var stall = with_tomme(), tally = Tally {}
-  for step in steps {
-    before = copy stall
-    follow(edit stall, step) catch _ { expect stall == before }
-    tally.follow(step)
-  }
-
-  report = stall.report()
-  account = report.accounts[0]
-  expect (account.tasted, account.trimmed) == (tally.tasted, tally.trimmed)
-  expect account.remaining == tally.uncut + tally.pieces.sum()
-  expect account.takings.units == 3 * (tally.paid + tally.unpaid.sum())
-  expect report.card.units == 3 * tally.paid
-  expect json.try_decode<Stall>(json.encode(stall)) == stall
-}
-
 // Saved books are checked against the claims on their types, so a new claim could lock a seller
 // out.
 const first_version_books = `{"wheels":[[1,{"cheese":{"name":"Tomme","look":"alpine",`

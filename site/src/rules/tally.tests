@@ -1,0 +1,277 @@
+// Whole markets, checked after each entry against a tally that uses none of the rules' code.
+import json
+import ./cheese { Cheese }
+import ./fixtures { tomme }
+import ./receipt { Payment }
+import ./report { Report }
+import ./stall { Loss, Stall }
+import ./units { Usd }
+import ./weighing { Weighing }
+import ./wheel { Part }
+
+// With only a few wheels and pieces, steps often meet on the same one.
+table Which | grams: Small | cost: Int {
+  first     | 900          | 1800
+  second    | 640          | 2649
+  third     | 75           | 0
+}
+
+table Tag | cents: Int {
+  round   | 3000
+  odd     | 2499
+  dear    | 104_250
+}
+
+table Wrap | grams: Int {
+  bare     | 0
+  paper    | 6
+  tub      | 18
+}
+
+type Small = Int where 1 <= it <= 900
+type Found = Int where 0 <= it <= 900
+
+// 0 is the uncut part, and the others are pieces' numbers.
+type Spot = Int where 0 <= it <= 3
+
+type Step =
+  | cut(Which, Small, Wrap)
+  | sell_all(Which, Spot, Small, Wrap)
+  | precut(Which, Small, Wrap)
+  | lose(Which, Spot, Small, Loss)
+  | count(Which, Spot, Found)
+  | put_back(from_last: Spot)
+  | pay_by_card
+  | pay_cash(extra_cents: Extra)
+  | reprice(Which, Tag)
+  | add(Which, Tag)
+  | remove(Which)
+  | close
+
+type Extra = Int where -1 <= it <= 3
+
+// One wheel's column. Weights are in grams, and money in cents.
+data Column {
+  id: Int,
+  price: Int,
+  parts: Map<Int, Int>,
+  pieces_cut: Int = 0,
+  tasted: Int = 0,
+  trimmed: Int = 0,
+  missing: Int = 0,
+}
+
+data Sale { which: Which, grams: Int, cents: Int, is_paid: Bool = false }
+
+// A day, kept as a seller would with a pencil.
+data Tally {
+  columns: Map<Which, Column> = Map(),
+  sales: List<Sale> = [],
+  bills: List<Int> = [],
+  cash: Int = 0,
+  card: Int = 0,
+}
+
+fn to_nearest_cent(grams: Int, cents_a_kg: Int) -> Int {
+  exact = grams * cents_a_kg
+  exact.floor_div(1000) + (if exact.floor_mod(1000) >= 500 { 1 } else { 0 })
+}
+
+// This and the other changes return none if they're refused.
+fn Column.take_off(edit self, spot: Int, grams: Int) -> ()? {
+  left = (try @parts.get(spot)) - grams
+  if left < 0 { return none }
+  @parts[spot] = left
+  @parts.retain((number, weight) => number == 0 or weight > 0)
+  some(())
+}
+
+fn Column.weigh(edit self, spot: Int, found: Int) -> ()? {
+  gap = (try @parts.get(spot)) - found
+  @missing += gap
+  @take_off(spot, gap)
+}
+
+fn Column.put_on_tray(edit self, grams: Int) {
+  @pieces_cut += 1
+  @parts[@pieces_cut] = grams
+}
+
+fn Tally.due(self) -> Int {
+  @sales.filter(sale => not sale.is_paid).sum(sale => sale.cents)
+}
+
+fn Tally.settle(edit self) -> Int? {
+  if @sales.all(sale => sale.is_paid) { return none }
+  @bills.push(@due())
+  for edit sale in @sales { sale.is_paid = true }
+  @bills.last()
+}
+
+fn Tally.sell(edit self, which: Which, spot: Int, grams: Int) -> ()? {
+  edit column = try @columns.get(which)
+  try column.take_off(spot, grams)
+  @sales.push(Sale { which, grams, cents: to_nearest_cent(grams, column.price) })
+  some(())
+}
+
+fn Tally.follow(edit self, step: Step, newest_id: Int) -> ()? {
+  match step {
+    :cut(which, grams, _) => try @sell(which, 0, grams)
+    :sell_all(which, spot, grams, _) => {
+      edit column = try @columns.get(which)
+      try column.weigh(spot, grams)
+      try @sell(which, spot, grams)
+    }
+    :precut(which, grams, _) => {
+      edit column = try @columns.get(which)
+      try column.take_off(0, grams)
+      column.put_on_tray(grams)
+    }
+    :lose(which, spot, grams, loss) => {
+      edit column = try @columns.get(which)
+      try column.take_off(spot, grams)
+      if loss == :tasting { column.tasted += grams } else { column.trimmed += grams }
+    }
+    :count(which, spot, found) => {
+      edit column = try @columns.get(which)
+      try column.weigh(spot, found)
+    }
+    :put_back(from_last) => {
+      position = @sales.size - 1 - from_last
+      if (try @sales.get(position)).is_paid { return none }
+      sale = @sales.remove(position)
+      @columns[sale.which].put_on_tray(sale.grams)
+    }
+    :pay_by_card => @card += try @settle()
+    :pay_cash(extra) => if extra < 0 { return none } else { @cash += try @settle() }
+    :reprice(which, tag) => {
+      edit column = try @columns.get(which)
+      column.price = tag.cents
+    }
+    :add(which, tag) => if not @columns.has(which) {
+      @columns[which] = Column { id: newest_id, price: tag.cents, parts: Map() }
+      @columns[which].parts[0] = which.grams
+    }
+    :remove(which) => {
+      column = try @columns.get(which)
+      if (column.tasted, column.trimmed, column.missing) != (0, 0, 0) { return none }
+      if @sales.any(sale => sale.which == which) { return none }
+      @columns.retain((other, _) => other != which)
+    }
+    :close => {
+      if @sales.any(sale => not sale.is_paid) { return none }
+      var next = Tally {}
+      for which, column in @columns {
+        if column.parts.values().sum() > 0 {
+          next.columns[which] = Column { ..column, tasted: 0, trimmed: 0, missing: 0 }
+        }
+      }
+
+      self = next
+    }
+  }
+
+  some(())
+}
+
+fn wrapped(grams: Small, wrap: Wrap) -> Weighing {
+  Weighing { reading: grams + wrap.grams, wrapping: wrap.grams }
+}
+
+fn labeled(which: Which, tag: Tag) -> Cheese {
+  Cheese {
+    ..tomme().cheese,
+    name: which.name,
+    price: Usd.units(tag.cents),
+    cost: Usd.units(which.cost),
+  }
+}
+
+fn part_at(spot: Int) -> Part {
+  if spot == 0 { :uncut } else { :piece(spot) }
+}
+
+fn Tally.id(self, which: Which) -> Int { @columns.get(which)?.id else 0 }
+
+fn enter(edit stall: Stall, step: Step, tally: Tally) {
+  at = Clock.now()
+  match step {
+    :cut(which, grams, wrap) => stall.sell(tally.id(which), :wedge, wrapped(grams, wrap))
+    :sell_all(which, spot, grams, wrap) =>
+      stall.sell(tally.id(which), :all_of(part_at(spot)), wrapped(grams, wrap))
+    :precut(which, grams, wrap) => _ = stall.set_aside(tally.id(which), wrapped(grams, wrap))
+    :lose(which, spot, grams, loss) =>
+      stall.record_loss(tally.id(which), part_at(spot), grams, loss)
+    :count(which, spot, found) => stall.count(tally.id(which), part_at(spot), found)
+    :put_back(from_last) => _ = stall.put_back(stall.lines.reversed().get(from_last)?.id else 0)
+    :pay_by_card => stall.pay(Payment { at, method: :card })
+    :pay_cash(extra) => stall.pay(Payment { at, method: :cash(Usd.units(tally.due() + extra)) })
+    :reprice(which, tag) => stall.relabel(tally.id(which), labeled(which, tag))
+    :add(which, tag) => if not tally.columns.has(which) {
+      _ = stall.add_wheel(labeled(which, tag), which.grams, 900)
+    }
+    :remove(which) => stall.remove_wheel(tally.id(which))
+    :close => stall.close(at)
+  }
+}
+
+fn expect_report(report: Report, tally: Tally) {
+  expect report.accounts.map(account => account.id) == tally.columns.map((_, column) => column.id)
+  var earned = 0
+  for i, which in tally.columns.keys() {
+    (account, column) = (report.accounts[i], tally.columns[which])
+    sales = tally.sales.filter(sale => sale.which == which)
+    gone = [sales.sum(sale => sale.grams), column.tasted, column.trimmed, column.missing]
+    expect [account.sold, account.tasted, account.trimmed, account.difference] == gone
+    expect account.remaining == column.parts.values().sum()
+    expect account.takings.units == sales.sum(sale => sale.cents)
+    earned += sales.sum(sale => sale.cents) - gone.sum(grams => to_nearest_cent(grams, which.cost))
+  }
+
+  expect (report.cash.units, report.card.units) == (tally.cash, tally.card)
+  expect report.unpaid().units == tally.due()
+  expect report.customers == tally.bills.size and report.earnings().units == earned
+}
+
+fn expect_till(stall: Stall, tally: Tally) {
+  expect stall.open_receipt().total().units == tally.due()
+  expect stall.paid_receipts().map(receipt => receipt.total().units) == tally.bills
+  for _, column in tally.columns {
+    wheel = stall.wheels[column.id]
+    expect wheel.parts().map(held => (held.part, Int(held.grams)))
+      == column.parts.map((number, grams) => (part_at(number), grams))
+  }
+}
+
+// Generated steps start from here, so that even a few of them meet pieces, cash and an open
+// receipt.
+const morning: List<Step> = [
+  :add(:first, :round), :add(:second, :odd), :add(:third, :dear),
+  :precut(:first, 120, :paper), :precut(:first, 45, :tub), :precut(:second, 101, :paper),
+  :cut(:first, 212, :paper), :cut(:second, 33, :tub), :pay_cash(3),
+  :cut(:third, 2, :bare), :pay_by_card,
+  :cut(:second, 50, :paper),
+]
+
+test "any market matches a pencil tally, and its books read back" (steps: List<Step>) {
+  var stall = Stall(), tally = Tally {}
+  for step in morning + steps {
+    (before, tally_before) = (copy stall, copy tally)
+    var is_refused = false
+    enter(edit stall, step, tally) catch _ { is_refused = true }
+
+    outcome = tally.follow(step, stall.wheels.keys().last() else 0)
+    expect is_refused == (outcome is none)
+    if is_refused {
+      expect stall == before
+    } else if step == :close {
+      expect_report(stall.past[0].report, tally_before)
+    }
+
+    expect_report(stall.report(), tally)
+    expect_till(stall, tally)
+  }
+
+  expect json.try_decode<Stall>(json.encode(stall)) == stall
+}
