@@ -1,6 +1,6 @@
 // Turns a request into a place to cut.
-import ./request { Request }
-import ./units { Grams, Price, Weight, max_grams }
+import ./request { Leeway, Request, is_within_leeway }
+import ./units { Grams, Price, Weight, max_grams, value_of }
 import ./wheel { Wheel }
 
 // Angles are in tenths of a degree.
@@ -14,6 +14,14 @@ pub fn grams_for(request: Request, amount: Int, per_kg: Price) -> Int {
   if request.ask is :worth(_) { amount * 1000 / per_kg.units } else { amount }
 }
 
+spec fn middle_per_mille(leeway: Leeway) -> Int {
+  match leeway.side {
+    :either => 1000
+    :under => 1000 - 5 * leeway.percent
+    :over => 1000 + 5 * leeway.percent
+  }
+}
+
 // No knife is exact, so it aims for the middle of the leeway. That's a little under for a customer
 // who said "not over".
 pub fn aim(request: Request, per_kg: Price) -> Int {
@@ -25,8 +33,25 @@ pub fn aim(request: Request, per_kg: Price) -> Int {
     }
   }
 
+  // Rounding moves it by less than a gram, and for a price, by less than a cent as well.
+  spec middle = request.ask.amount() * middle_per_mille(request.leeway)
+  claim if request.ask is :worth(_) {
+    (result * per_kg.units - middle).abs() < per_kg.units + 1000
+  } else {
+    (result * 1000 - middle).abs() < 1000
+  }
+
   (least, most) = request.limits()
   max(1, grams_for(request, (least + most) / 2, per_kg))
+}
+
+spec fn is_too_much(request: Request, grams: Grams, per_kg: Price) -> Bool {
+  over = if request.leeway.side == :under { 0 } else { request.leeway.percent }
+  match request.ask {
+    :worth(price) => value_of(grams, per_kg).units * 100 > price.units * (100 + over)
+    :weight(asked) => grams * 100 > asked * (100 + over)
+    :enough_for(people, serving) => grams * 100 > people * serving.grams * (100 + over)
+  }
 }
 
 // If the customer would take all that's left, there's no need to cut, or to leave a sliver.
@@ -35,6 +60,17 @@ pub fn plan(request: Request, wheel: Wheel) -> Plan {
     :wedge(grams) => grams == aim(request, wheel.cheese.price) and grams < wheel.uncut
     :all_that_is_left(grams) => grams == wheel.uncut
     :nothing_left => wheel.uncut == 0
+  }
+
+  spec price = wheel.cheese.price
+  claim (result is :all_that_is_left(_))
+    == (wheel.uncut > 0
+      and (wheel.uncut <= aim(request, price) or is_within_leeway(request, wheel.uncut, price)))
+
+  // Nobody is pressed to take more than they agreed to, unless it's a last gram, which can't be
+  // cut.
+  claim if result is :all_that_is_left(grams) {
+    grams == 1 or not is_too_much(request, grams, price)
   }
 
   if wheel.uncut == 0 { return :nothing_left }

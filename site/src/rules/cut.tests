@@ -27,6 +27,12 @@ test "the end of a wheel isn't cut if it's too small, or close enough" {
   expect planned(:weight(200), left: 0) == :nothing_left
 }
 
+test "the rest isn't sold to someone who can't go over, if it's even a gram too much" {
+  not_over = Leeway { percent: 10, side: :under }
+  expect planned(:worth(6.00), leeway: not_over, left: 200) == :all_that_is_left(200)
+  expect planned(:worth(6.00), leeway: not_over, left: 201) == :wedge(190)
+}
+
 test "a wedge's angle doesn't grow as the wheel is sold" {
   var wheel = tomme()
   expect angle_of(200, wheel) == 200

@@ -58,7 +58,7 @@ spec fn is_close(got: Int, asked: Int, leeway: Leeway) -> Bool {
 }
 
 // The leeway as a customer would put it.
-spec fn is_within_leeway(request: Request, grams: Grams, per_kg: Price) -> Bool {
+pub spec fn is_within_leeway(request: Request, grams: Grams, per_kg: Price) -> Bool {
   match request.ask {
     :worth(price) => is_close(value_of(grams, per_kg).units, price.units, request.leeway)
     :weight(asked) => is_close(grams, asked, request.leeway)
