@@ -1,4 +1,5 @@
 // Takes the scale reading, and shows the sum that the customer is charged by.
+import ../rules/portion { OnScale }
 import ../rules/request { Request }
 import ../rules/stall { Portion }
 import ../rules/units { Grams, Price, Weight }
@@ -30,16 +31,16 @@ pub view Scale(
   }
 
   live net = @weighing.map(weighing => weighing.net())
-  live is_most_of_wheel = @net is some(net) and net * 4 > wheel.uncut * 3
-  live may_be_last = piece is none and (expects_last or @is_most_of_wheel)
-
-  // A small reading is more likely a change of mind, so it doesn't write off the rest unasked.
-  live is_last = @may_be_last and (@said_last else (expects_last and @is_most_of_wheel))
-  live portion: Portion = match piece {
-    some(precut) => :all_of(:piece(precut.number))
-    none => if @is_last { :all_of(:uncut) } else { :wedge }
+  live on_scale = OnScale {
+    net: @net,
+    piece: piece?.number,
+    uncut: wheel.uncut,
+    expects_last,
+    said_last: @said_last,
   }
 
+  live portion = @on_scale.portion()
+  live is_last = @portion == :all_of(:uncut)
   live is_too_much = @net is some(net) and net > wheel.uncut and @portion == :wedge
 
   fn sell() {
@@ -67,7 +68,7 @@ pub view Scale(
       } else {
         <Prompt reading={@reading} wrapping={@wrapping}/>
       }
-      if @may_be_last {
+      if @on_scale.may_be_last() {
         <label>
           <input type="checkbox" checked={@is_last} on.change={@said_last = checked}/>
           "This is the last of the wheel"

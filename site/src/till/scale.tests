@@ -105,3 +105,33 @@ test "Enter goes from the request to the scale" {
   tab.press_in("Dollars' worth", "enter")
   expect tab.is_focused("Scale reads")
 }
+
+// Three quarters of the 1,350 g on the board is 1,012.5 g.
+test "the last of the wheel ticks itself only if that was advised, and most of it is on the scale" {
+  tab = open_tab("/")
+  tab.type("Scale reads", "1018")
+  expect not tab.is_visible("This is the last of the wheel")
+  tab.type("Scale reads", "1019")
+  expect not tab.is_checked("This is the last of the wheel")
+  tab.type("Dollars' worth", "50")
+  expect tab.is_checked("This is the last of the wheel")
+  tab.type("Scale reads", "1018")
+  expect not tab.is_checked("This is the last of the wheel")
+
+  tab.type("Scale reads", "1019")
+  tab.click("This is the last of the wheel")
+  tab.click("Add to receipt")
+  expect tab.is_visible("There's 337 g on the board.")
+}
+
+test "a tick that was meant for one customer doesn't write off the wheel for the next" {
+  tab = open_tab("/")
+  ring_up(tab, "Hillside Tomme", 106)
+  tab.type("Dollars' worth", "50")
+  tab.click("This is the last of the wheel")
+  tab.click("Paid by card")
+
+  tab.type("Dollars' worth", "50")
+  ring_up(tab, "Hillside Tomme", 206)
+  expect left(tab) == "1,500 g left"
+}

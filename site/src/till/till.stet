@@ -100,7 +100,7 @@ view Counter(id: Int, wheel: Wheel) {
   // Without this, a piece that nobody tapped would be booked as a cut from the wheel.
   if @is_pointing and @piece is none { return }
   <Scale
-    key={(id, @piece?.number, @weighings)}
+    key={(id, @piece?.number, @weighings, @order.customer)}
     wheel={wheel}
     request={@request}
     piece={@piece}

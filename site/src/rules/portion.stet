@@ -1,0 +1,47 @@
+// Decides what's on the scale. If that's the last of a wheel, whatever else the books had uncut is
+// written off as a counted difference.
+import ./stall { Portion }
+import ./units { Grams, Weight }
+
+pub data OnScale {
+  net: Weight?,
+  // The number of the precut piece that was chosen.
+  piece: Int?,
+  uncut: Grams,
+  // Whether the seller has been told to sell the rest.
+  expects_last: Bool,
+  // Whether she ticked or unticked "This is the last of the wheel".
+  said_last: Bool?,
+}
+
+fn OnScale.is_most_of_wheel(self) -> Bool { @net is some(net) and net * 4 > @uncut * 3 }
+
+// Whether the seller is asked if it's the last of the wheel.
+pub fn OnScale.may_be_last(self) -> Bool {
+  // She can always sell what's really there, even if the books have less.
+  claim if @piece is none and @net is some(net) and net >= @uncut { result }
+
+  @piece is none and (@expects_last or @is_most_of_wheel())
+}
+
+pub fn OnScale.portion(self) -> Portion {
+  claim match @piece {
+    some(number) => result == :all_of(:piece(number))
+    none => result == :wedge or result == :all_of(:uncut)
+  }
+
+  // Nothing is written off unless she's asked, and her answer is final.
+  claim if not @may_be_last() { result != :all_of(:uncut) }
+  claim if @may_be_last() and @said_last is some(said) { (result == :all_of(:uncut)) == said }
+
+  // Until she answers, it's the last just if that was advised and under a quarter would be missing.
+  claim if @piece is none and @said_last is none {
+    (result == :all_of(:uncut)) == (@expects_last and @net is some(net) and (@uncut - net) * 4 < @uncut)
+  }
+
+  if @piece is some(number) { return :all_of(:piece(number)) }
+
+  // A small reading is more likely a change of mind, so it doesn't write off the rest unasked.
+  is_last = @said_last else (@expects_last and @is_most_of_wheel())
+  if @may_be_last() and is_last { :all_of(:uncut) } else { :wedge }
+}
