@@ -1,7 +1,7 @@
 // Turns a request into a place to cut.
 import ./request { Leeway, Request, is_within_leeway }
 import ./units { Grams, Price, Weight, max_grams, value_of }
-import ./wheel { Wheel }
+import ./wheel { Wheel, round_weight }
 
 // Angles are in tenths of a degree.
 pub const full_turn = 3600
@@ -82,10 +82,15 @@ pub fn plan(request: Request, wheel: Wheel) -> Plan {
   :wedge(grams)
 }
 
+spec fn tenths_of_degree(grams: Int, wheel: Wheel) -> Int {
+  (grams * 7200 + round_weight(wheel)) / (2 * round_weight(wheel))
+}
+
 // A wedge takes the same share of the circle as it does of the full round's weight.
 pub fn angle_of(grams: Grams, wheel: Wheel) -> Angle {
   require grams <= wheel.full_round()
-  claim 2 * (result * wheel.full_round() - grams * 3600).abs() <= wheel.full_round()
+  claim 2 * (result * round_weight(wheel) - grams * 3600).abs() <= round_weight(wheel)
+  claim result == tenths_of_degree(grams, wheel)
 
   round = wheel.full_round()
   (2 * grams * full_turn + round) / (2 * round)
@@ -98,7 +103,7 @@ pub fn grams_at(degrees: F64, wheel: Wheel) -> Weight {
 
 pub proof fn the_knife_stays_on_the_cheese(request: Request, wheel: Wheel) {
   claim if plan(request, wheel) is :wedge(grams) {
-    angle_of(grams, wheel) <= angle_of(wheel.uncut, wheel)
+    tenths_of_degree(grams, wheel) <= tenths_of_degree(wheel.uncut, wheel)
   }
 }
 

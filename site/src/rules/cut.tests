@@ -48,3 +48,12 @@ test "a whole wheel that's counted heavier is still one circle" {
   wheel.use_up(:uncut, 2000, :sold)
   expect angle_of(2000, wheel.carried_over()) == 1800
 }
+
+test "a mistyped count narrows the wedges only until it's mended" {
+  var wheel = tomme()
+  wheel.use_up(:uncut, 600, :sold)
+  wheel.count(:uncut, 6600)
+  expect angle_of(200, wheel) == 100
+  wheel.count(:uncut, 3000)
+  expect angle_of(200, wheel) == 200
+}

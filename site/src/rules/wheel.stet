@@ -44,6 +44,8 @@ pub type Wheel {
   claim every method { @next_piece >= old @next_piece }
   claim every method { @round == old @round and @opening == old @opening }
   claim every method except [relabel] { @cheese == old @cheese }
+  // The same weight stays the same angle all day, unless the scale finds that the books were wrong.
+  claim every method except [count] { round_weight(self) == round_weight(old self) }
 
 pub Wheel is Json
 
@@ -134,8 +136,15 @@ pub fn Wheel.parts(self) -> List<Held> {
   all
 }
 
+// What the round was entered as, or all the cheese that's been seen of it if that's more.
+pub spec fn round_weight(wheel: Wheel) -> Int {
+  seen = wheel.sold + wheel.tasted + wheel.trimmed + wheel.uncut + wheel.pieces.sum(grams_of)
+  max(wheel.round, seen)
+}
+
 // A count may find that a whole wheel is heavier than it was entered, and it's still one circle.
 pub fn Wheel.full_round(self) -> Int {
+  claim result == round_weight(self)
   claim result >= @uncut and result >= 1
   claim if @opening - @difference <= @round { result == @round }
 
@@ -248,6 +257,7 @@ pub fn Wheel.carried_over(self) -> Wheel {
   claim is_untouched(result)
   claim (result.cheese, result.uncut, result.pieces) == (@cheese, @uncut, @pieces)
   claim result.next_piece == @next_piece
+  claim if round_weight(self) <= 200_000 { round_weight(result) == round_weight(self) }
 
   Wheel {
     cheese: @cheese,
