@@ -89,6 +89,10 @@ pub fn Request.offers(self, wheel: Wheel) -> List<Piece> {
     every piece in result { value_of(piece.grams, price) <= budget }
   }
 
+  claim every i in 1..result.size {
+    @ask.excess(result[i - 1].grams, price).abs() <= @ask.excess(result[i].grams, price).abs()
+  }
+
   per_kg = wheel.cheese.price
   var close = wheel.pieces.filter(piece => @accepts(piece.grams, per_kg))
 

@@ -78,3 +78,13 @@ test "two tabs can't both sell one piece" {
   expect second.is_disabled("Add to receipt") and offered(second).is_empty()
   expect total(second) == "$5.64"
 }
+
+test "a piece of a wheel that's removed isn't taken for the next wheel's piece of that number" {
+  tab = open_tab("/")
+  tab.click("10%")
+  tab.click("Use piece 1")
+  tab.click("Wheels")
+  tab.click("Remove Hillside Tomme")
+  tab.click("Till")
+  expect offered(tab)[0] == "Piece 1: 235 g" and tab.is_visible("Use piece 1")
+}

@@ -54,6 +54,13 @@ pub fn Order.piece_to_sell(self, wheel: Wheel) -> Piece? {
     @request(wheel) is some(request) and request.accepts(piece.grams, wheel.cheese.price)
   }
 
+  claim if result is some(piece) { @piece == piece.number and wheel.pieces.has(piece) }
+  claim every piece in wheel.pieces {
+    if @piece == piece.number and @request(wheel) is some(request) {
+      (result == piece) == request.accepts(piece.grams, wheel.cheese.price)
+    }
+  }
+
   request = try @request(wheel)
   request.offers(wheel).first_where(piece => @piece == piece.number)
 }

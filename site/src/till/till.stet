@@ -35,9 +35,11 @@ live chosen: Int? = if @tapped is some(id) and books.today.wheels.has(id) {
 // Counting these gives each wedge a fresh scale.
 var weighings = 0
 
-fn choose(id: Int) {
-  if @chosen != id { @order.piece = none }
-  @tapped = id
+// Each wheel numbers its own pieces, and the wheel can change without a tap.
+task forget_piece {
+  restart on @chosen
+
+  @order.piece = none
 }
 
 fn sell(id: Int, name: Str, weighed: Weighed) {
@@ -66,7 +68,7 @@ pub view Till(on.stock_up) {
   wheel = books.today.wheels.get(id) else return
 
   <div class="till">
-    <Shelf wheels={books.today.wheels} chosen={id} on.choose={choose(value)}/>
+    <Shelf wheels={books.today.wheels} chosen={id} on.choose={@tapped = value}/>
     <Counter id={id} wheel={wheel}/>
     <Checkout/>
   </div>
