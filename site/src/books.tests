@@ -24,7 +24,7 @@ test "a large stall with all its past markets still rings up" {
   for _ in 0..100 { busy.close(Clock.now()) }
   for sale in 0..500 {
     busy.sell(sale % 20 + 1, :wedge, in_paper(100))
-    busy.pay(Payment { at: Clock.now(), method: :card })
+    busy.pay(Payment { at: Clock.now(), method: :card }, 3.00)
   }
 
   tab = open_tab("/")
@@ -44,4 +44,18 @@ test "Undo keeps a sale from a tab that this one hadn't heard from" {
   tab.store(:unsent, "stall", json.encode(elsewhere), is_heard: false)
   tab.click("Undo")
   expect total(tab) == "$9.00"
+}
+
+test "a payment isn't booked for a total that this tab hadn't shown" {
+  tab = open_tab("/")
+  ring_up(tab, "Hillside Tomme", 106)
+  var elsewhere = json.decode<Stall>(tab.stored(:unsent, "stall") else "")
+  elsewhere.sell(1, :wedge, in_paper(200))
+  tab.store(:unsent, "stall", json.encode(elsewhere), is_heard: false)
+  expect total(tab) == "$3.00"
+  tab.click("Paid by card")
+  expect tab.texts(css(".tender span")).is_empty()
+  expect tab.is_visible("Another tab has changed the total.") and total(tab) == "$9.00"
+  tab.click("Paid by card")
+  expect tab.texts(css(".tender span")) == ["Card", "$9.00"]
 }

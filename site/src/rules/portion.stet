@@ -36,7 +36,8 @@ pub fn OnScale.portion(self) -> Portion {
 
   // Until she answers, it's the last just if that was advised and under a quarter would be missing.
   claim if @piece is none and @said_last is none {
-    (result == :all_of(:uncut)) == (@expects_last and @net is some(net) and (@uncut - net) * 4 < @uncut)
+    (result == :all_of(:uncut))
+      == (@expects_last and @net is some(net) and (@uncut - net) * 4 < @uncut)
   }
 
   if @piece is some(number) { return :all_of(:piece(number)) }

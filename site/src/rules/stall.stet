@@ -19,6 +19,7 @@ pub type StallError =
   | wheel_is_in_use
   | line_is_gone
   | nothing_to_pay
+  | total_has_changed
   | not_enough_cash
   | receipt_is_open
 
@@ -225,11 +226,13 @@ spec fn is_back_on_tray(line: Line, number: Int, before: Stall, after: Stall) ->
     and only_changes(line.wheel, before, after)
 }
 
-pub fn Stall.pay(edit self, payment: Payment) {
+// `asked` is the total that the customer was told, which another tab may have changed since.
+pub fn Stall.pay(edit self, payment: Payment, asked: Usd) {
   spec owed = unpaid_lines(old self)
   claim (@customer > old @customer) == succeeds
   claim succeeds
     == (not owed.is_empty()
+      and asked.units == owed.sum(cents)
       and if payment.method is :cash(given) { given.units >= owed.sum(cents) })
   claim if succeeds { @payments == old @payments + [payment] }
   claim identical(@wheels, old @wheels)
@@ -239,7 +242,8 @@ pub fn Stall.pay(edit self, payment: Payment) {
 
   due = @open_receipt()
   if due.lines.is_empty() { fail StallError.nothing_to_pay }
-  if payment.method is :cash(given) and given < due.total() { fail StallError.not_enough_cash }
+  if asked != due.total() { fail StallError.total_has_changed }
+  if payment.method is :cash(given) and given < asked { fail StallError.not_enough_cash }
   @payments.push(payment)
   @customer += 1
 }

@@ -34,10 +34,10 @@ test "a line can be put back until it's paid for" {
   expect the_wheel(stall).sold == 200 and the_wheel(stall).uncut == 3300
 
   at = Clock.now()
-  expect stall.pay(Payment { at, method: :cash(5.99) }) fails StallError.not_enough_cash
-  stall.pay(Payment { at, method: :cash(6.00) })
+  expect stall.pay(Payment { at, method: :cash(5.99) }, 6.00) fails StallError.not_enough_cash
+  stall.pay(Payment { at, method: :cash(6.00) }, 6.00)
   expect stall.put_back(stall.lines[0].id) fails StallError.line_is_gone
-  expect stall.pay(Payment { at, method: :card }) fails StallError.nothing_to_pay
+  expect stall.pay(Payment { at, method: :card }, 0) fails StallError.nothing_to_pay
 }
 
 test "closing files the day's earnings, and carries over what remains" {
@@ -50,7 +50,7 @@ test "closing files the day's earnings, and carries over what remains" {
   stall.record_loss(1, :uncut, 30, :trimming)
   stall.count(1, :uncut, 2350)
   expect stall.close(Clock.now()) fails StallError.receipt_is_open
-  stall.pay(Payment { at: Clock.now(), method: :card })
+  stall.pay(Payment { at: Clock.now(), method: :card }, 33.00)
   stall.close(Clock.now())
 
   // It took $30.00, and the 1,100 g that are gone cost $19.80.

@@ -195,7 +195,7 @@ fn part_at(spot: Int) -> Part {
 fn Tally.id(self, which: Which) -> Int { @columns.get(which)?.id else 0 }
 
 fn enter(edit stall: Stall, step: Step, tally: Tally) {
-  at = Clock.now()
+  (at, due) = (Clock.now(), Usd.units(tally.due()))
   match step {
     :cut(which, grams, wrap) => stall.sell(tally.id(which), :wedge, wrapped(grams, wrap))
     :sell_all(which, spot, grams, wrap) =>
@@ -205,8 +205,8 @@ fn enter(edit stall: Stall, step: Step, tally: Tally) {
       stall.record_loss(tally.id(which), part_at(spot), grams, loss)
     :count(which, spot, found) => stall.count(tally.id(which), part_at(spot), found)
     :put_back(from_last) => _ = stall.put_back(stall.lines.reversed().get(from_last)?.id else 0)
-    :pay_by_card => stall.pay(Payment { at, method: :card })
-    :pay_cash(extra) => stall.pay(Payment { at, method: :cash(Usd.units(tally.due() + extra)) })
+    :pay_by_card => stall.pay(Payment { at, method: :card }, due)
+    :pay_cash(extra) => stall.pay(Payment { at, method: :cash(due + Usd.units(extra)) }, due)
     :reprice(which, tag) => stall.relabel(tally.id(which), labeled(which, tag))
     :add(which, tag) => if not tally.columns.has(which) {
       _ = stall.add_wheel(labeled(which, tag), which.grams, 900)

@@ -21,7 +21,8 @@ pub view Checkout() {
 
   fn pay(method: Method) {
     payment = Payment { at: Clock.now(), method }
-    _ = books.change("the payment for receipt {@open.number}", stall => stall.pay(payment))
+    asked = @open.total()
+    _ = books.change("the payment for receipt {@open.number}", stall => stall.pay(payment, asked))
   }
 
   <aside class="checkout" aria-label="Receipt" tabindex="-1">
