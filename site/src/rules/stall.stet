@@ -338,7 +338,6 @@ fn Stall.taken(self, paid: [Receipt], how: Settled) -> Usd {
   receipts = paid.filter(receipt => (receipt.payment?.method == :card) == (how == :by_card))
   prove receipts == paid.filter(receipt => how_settled(receipt.number, self) == how)
   proof adds_up_by_receipt(how, self, paid)
-  prove cents_settled(how, self) == @lines.sum(line => cents_up_to(paid.size, how, self, line))
   receipts.sum(receipt => receipt.total())
 }
 

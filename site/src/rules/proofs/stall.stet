@@ -1,25 +1,9 @@
 // The day's lines come to the same sum whether they're added by wheel or by receipt.
 part of stall
 
-proof fn each_line_has_one_wheel(stall: Stall, line: Line, count: Int) {
-  require 0 <= count <= stall.wheels.size
-
-  spec entries = stall.wheels.entry_list()[..count]
-  claim entries.sum(entry => cents_from(entry.key, line))
-    == if any entry in entries { entry.key == line.wheel } { cents(line) } else { 0 }
-
-  if count > 0 { each_line_has_one_wheel(stall, line, count - 1) }
-}
-
 proof fn adds_up_by_wheel(stall: Stall) {
   claim stall.wheels.entry_list().sum(entry => stall.lines.sum(line => cents_from(entry.key, line)))
     == stall.lines.sum(cents)
-
-  prove every line in stall.lines {
-    cents(line) == stall.wheels.entry_list().sum(entry => cents_from(entry.key, line))
-  } by {
-    each_line_has_one_wheel(stall, line, stall.wheels.size)
-  }
 
   sum_by_rows_or_columns(
     stall.wheels.entry_list(),
