@@ -1,5 +1,5 @@
 import test_tabs { css, open_tab }
-import ../steps { account, left, lose, ring_up, work_a_morning }
+import ../steps { account, choose, left, lose, ring_up, work_a_morning }
 
 with test_tabs
 
@@ -62,4 +62,30 @@ test "the spreadsheet has the same figures as the cards" {
   expect rows.size == 7
   expect rows[0].contains("Opening (g),Sold (g),Tasted (g),Trimmed (g),Counted difference (g)")
   expect rows[1] == "Hillside Tomme,1800,600,60,390,0,750,18.00,10.80,8.10,-0.90"
+}
+
+// The other tests mostly use the first wheel, which a control could get right by accident.
+test "each control books its entry to the wheel that it was used on" {
+  tab = open_tab("/")
+  choose(tab, "Creek Blue")
+  lose(tab, "Taste", 11)
+  lose(tab, "Trim", 23)
+  tab.type("Scale reads", "106")
+  tab.click("Set aside")
+
+  tab.click("Closing")
+  tab.click("Weigh what's left of Creek Blue")
+  tab.type("Piece 3", "101")
+  tab.click("Record the count")
+  expect account(tab, "Creek Blue", ".grams") == ["0 g", "11 g", "23 g", "5 g", "1,361 g"]
+  expect account(tab, "Hillside Tomme", ".grams") == ["0 g", "0 g", "0 g", "0 g", "1,800 g"]
+  tab.click("Spreadsheet")
+  expect tab.downloads()[0].text().contains(`Blue,1400,0,11,23,5,1361,0.00,0.00,1.02,"-1.02"`)
+
+  tab.click("Wheels")
+  tab.click("Edit Creek Blue")
+  tab.type("Price ($/kg)", "40")
+  tab.click("Save")
+  expect tab.texts(css("tbody tr:nth-child(4) > *"))[..5]
+    == ["Creek Blue", "$40.00/kg", "$26.00/kg", "998 g", "120 g, 148 g, 95 g"]
 }

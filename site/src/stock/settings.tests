@@ -15,6 +15,26 @@ test "new paper is taken off fresh wedges, and a piece keeps the paper that it's
   expect tab.value("Wrapping") == "6"
 }
 
+test "each wrapping takes off its own weight" {
+  tab = open_tab("/")
+  tab.click("Wheels")
+  tab.type("Tub (g)", "25")
+  tab.click("Till")
+  tab.type("Scale reads", "200")
+  for (wrapping, net) in [("Bare", "200 g"), ("Paper", "194 g"), ("Tub", "175 g")] {
+    tab.click(wrapping)
+    expect tab.texts(css(".net output")) == [net]
+  }
+}
+
+test "the stall isn't cleared without a yes" {
+  tab = open_tab("/")
+  tab.click("Wheels")
+  tab.click("Clear the stall")
+  tab.click("Cancel")
+  expect tab.count(css(".named")) == 6
+}
+
 test "each screen of a cleared stall says that it's empty" {
   tab = open_tab("/")
   tab.click("Wheels")
