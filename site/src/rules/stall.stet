@@ -54,6 +54,7 @@ pub type Stall {
     every number in 1..=old @payments.size { lines_on(number, self) == lines_on(number, old self) }
   }
   claim every method except [pay, close, clear] { @payments == old @payments }
+  claim every method except [close, clear] { @past == old @past }
   // An entry that's refused changes nothing.
   claim every method except [add_wheel, clear] {
     if fails { identical(self, old self) }
@@ -402,6 +403,7 @@ pub fn Stall.close(edit self, at: Moment) {
 
 // Erases every wheel, receipt and past market.
 pub fn Stall.clear(edit self) {
+  claim @wheels.is_empty() and @payments.is_empty() and @past.is_empty()
   claim @customer > old @customer
 
   self = Stall { customer: @customer + 1 }
