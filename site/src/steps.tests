@@ -22,6 +22,19 @@ pub fn lose(tab: BrowserTab, button: Str, grams: Int) {
   tab.click("Record it")
 }
 
+pub fn count_wheel(tab: BrowserTab, cheese: Str, reading: Int) {
+  tab.click("Closing")
+  tab.click("Weigh what's left of {cheese}")
+  tab.type("The wheel", "{reading}")
+  tab.click("Record the count")
+}
+
+pub fn close_market(tab: BrowserTab) {
+  tab.click("Closing")
+  tab.click("Close the market")
+  tab.click("Close it")
+}
+
 // The tomme sells 212 g and 388 g, and loses 60 g to tastings and 90 g to trimming. The blue sells
 // 100 g.
 pub fn work_a_morning(tab: BrowserTab) {

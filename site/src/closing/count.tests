@@ -1,5 +1,5 @@
 import test_tabs { css, open_tab }
-import ../steps { account, work_a_morning }
+import ../steps { account, close_market, count_wheel, work_a_morning }
 
 with test_tabs
 
@@ -35,4 +35,15 @@ test "a part that isn't weighed is left as the books have it" {
   tab.click("Record the count")
   expect account(tab, "Hillside Tomme", ".grams") == ["0 g", "0 g", "0 g", "4 g", "1,796 g"]
   expect account(tab, "Hillside Tomme", ".status") == ["Not weighed"]
+}
+
+test "a mistyped count can still be mended at the next market" {
+  tab = open_tab("/")
+  count_wheel(tab, "Hillside Tomme", 13_500)
+  close_market(tab)
+  tab.type("Market", "The open market")
+  count_wheel(tab, "Hillside Tomme", 1350)
+  tab.click("Till")
+  tab.click("$6")
+  expect tab.texts(css("figcaption strong")) == ["Cut at 30°"]
 }

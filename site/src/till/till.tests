@@ -1,6 +1,6 @@
 // A leeway is one customer's, however their turn ends.
 import test_tabs { BrowserTab, css, open_tab }
-import ../steps { ring_up }
+import ../steps { close_market, ring_up }
 
 with test_tabs
 
@@ -9,12 +9,6 @@ fn is_piece_offered(tab: BrowserTab) -> Bool {
   tab.click("Till")
   tab.click("$6")
   tab.is_visible("Use piece 1")
-}
-
-fn close_market(tab: BrowserTab) {
-  tab.click("Closing")
-  tab.click("Close the market")
-  tab.click("Close it")
 }
 
 test "a leeway lasts through other entries and screens, and ends with a payment in another tab" {
