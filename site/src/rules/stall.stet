@@ -5,7 +5,9 @@ import ./receipt { Line, Payment, Receipt, cents }
 import ./report { Report, account_for, cents_from, is_account_of }
 import ./units { Grams, Usd, Weight }
 import ./weighing { Weighing }
-import ./wheel { Moved, Part, Wheel, booked, has_new_piece, is_resized, is_untouched, moved }
+import ./wheel {
+  Moved, Part, Wheel, booked, has_new_piece, is_resized, is_same_round, is_untouched, moved,
+}
 
 part proofs/stall
 
@@ -384,6 +386,11 @@ pub fn Stall.close(edit self, at: Moment) {
     if was.remaining() > 0 {
       @wheels.get(id) is some(now) and now.remaining() == was.remaining()
     }
+  }
+
+  // Closing doesn't settle a wheel's size, so a mistyped count can be mended at any later market.
+  claim every id, now in @wheels {
+    (old @wheels).get(id) is some(was) and is_same_round(was, now)
   }
 
   if not @open_receipt().lines.is_empty() { fail StallError.receipt_is_open }

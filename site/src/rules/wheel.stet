@@ -137,9 +137,19 @@ pub fn Wheel.parts(self) -> List<Held> {
 }
 
 // What the round was entered as, or all the cheese that's been seen of it if that's more.
+spec fn round_with(remaining: Int, wheel: Wheel) -> Int {
+  max(wheel.round, wheel.sold + wheel.tasted + wheel.trimmed + remaining)
+}
+
 pub spec fn round_weight(wheel: Wheel) -> Int {
-  seen = wheel.sold + wheel.tasted + wheel.trimmed + wheel.uncut + wheel.pieces.sum(grams_of)
-  max(wheel.round, seen)
+  round_with(wheel.uncut + wheel.pieces.sum(grams_of), wheel)
+}
+
+// The two are cut at the same angles, and still would be whatever a count found was left.
+pub spec fn is_same_round(was: Wheel, now: Wheel) -> Bool {
+  every found: Int {
+    found < 0 or round_with(found, now) == round_with(found, was)
+  }
 }
 
 // A count may find that a whole wheel is heavier than it was entered, and it's still one circle.
@@ -211,6 +221,7 @@ pub fn Wheel.count(edit self, part: Part, grams: Grams) {
 
   claim if fails { identical(self, old self) }
   claim @difference - old @difference == old @remaining() - @remaining()
+  claim is_same_round(old self, self)
   claim @sold == old @sold and @tasted == old @tasted and @trimmed == old @trimmed
 
   had = @grams_in(part)
@@ -258,6 +269,7 @@ pub fn Wheel.carried_over(self) -> Wheel {
   claim (result.cheese, result.uncut, result.pieces) == (@cheese, @uncut, @pieces)
   claim result.next_piece == @next_piece
   claim if round_weight(self) <= 200_000 { round_weight(result) == round_weight(self) }
+  claim is_same_round(self, result)
 
   Wheel {
     cheese: @cheese,
