@@ -2,7 +2,7 @@
 // difference.
 import json { Json }
 import ./cheese { Cheese }
-import ./units { Grams, Weight, max_grams }
+import ./units { Grams, Weight }
 import ./weighing { Weighing }
 
 // A piece that's been cut and not sold. Its grams leave out its wrapping.
@@ -15,10 +15,14 @@ pub data Held { part: Part, grams: Grams, wrapping: Grams }
 pub type Fate = sold | tasted | trimmed
 pub type WheelError = only_has(grams: Int) | piece_is_gone
 
+type Used = Int where it >= 0
+
 pub type Wheel {
   pub readonly cheese: Cheese,
   // What the full round weighs, or would if the wheel came as a half.
   pub readonly round: Weight,
+  // What was sold, tasted and trimmed of it at earlier markets.
+  used_earlier: Used = 0,
   // What there was when the market opened.
   pub readonly opening: Int,
   pub readonly uncut: Grams,
@@ -42,7 +46,9 @@ pub type Wheel {
   claim every piece in @pieces { piece.number < @next_piece }
   // A number isn't given out again once its piece has gone.
   claim every method { @next_piece >= old @next_piece }
-  claim every method { @round == old @round and @opening == old @opening }
+  claim every method {
+    (@round, @used_earlier, @opening) == old (@round, @used_earlier, @opening)
+  }
   claim every method except [relabel] { @cheese == old @cheese }
   // The same weight stays the same angle all day, unless the scale finds that the books were wrong.
   claim every method except [count] { round_weight(self) == round_weight(old self) }
@@ -108,7 +114,7 @@ pub spec fn has_new_piece(was: Wheel, now: Wheel, number: Int, weighing: Weighin
 }
 
 pub fn Wheel.new(cheese: Cheese, grams: Weight, round: Weight) -> Wheel {
-  claim result.cheese == cheese and result.round == round
+  claim result.cheese == cheese and result.round == round and result.used_earlier == 0
   claim is_untouched(result) and result.uncut == grams and result.pieces.is_empty()
 
   Wheel { cheese, round, opening: grams, uncut: grams }
@@ -138,7 +144,7 @@ pub fn Wheel.parts(self) -> List<Held> {
 
 // What the round was entered as, or all the cheese that's been seen of it if that's more.
 spec fn round_with(remaining: Int, wheel: Wheel) -> Int {
-  max(wheel.round, wheel.sold + wheel.tasted + wheel.trimmed + remaining)
+  max(wheel.round, wheel.used_earlier + wheel.sold + wheel.tasted + wheel.trimmed + remaining)
 }
 
 pub spec fn round_weight(wheel: Wheel) -> Int {
@@ -156,9 +162,9 @@ pub spec fn is_same_round(was: Wheel, now: Wheel) -> Bool {
 pub fn Wheel.full_round(self) -> Int {
   claim result == round_weight(self)
   claim result >= @uncut and result >= 1
-  claim if @opening - @difference <= @round { result == @round }
+  claim if @used_earlier + @opening - @difference <= @round { result == @round }
 
-  max(@round, @opening - @difference)
+  max(@round, @used_earlier + @opening - @difference)
 }
 
 fn position_of(pieces: [Piece], number: Int) -> Size {
@@ -268,12 +274,13 @@ pub fn Wheel.carried_over(self) -> Wheel {
   claim is_untouched(result)
   claim (result.cheese, result.uncut, result.pieces) == (@cheese, @uncut, @pieces)
   claim result.next_piece == @next_piece
-  claim if round_weight(self) <= 200_000 { round_weight(result) == round_weight(self) }
+  claim round_weight(result) == round_weight(self)
   claim is_same_round(self, result)
 
   Wheel {
     cheese: @cheese,
-    round: min(@full_round(), max_grams),
+    round: @round,
+    used_earlier: @used_earlier + @sold + @tasted + @trimmed,
     opening: @remaining(),
     uncut: @uncut,
     pieces: @pieces,
