@@ -1,8 +1,9 @@
 import json
-import test_tabs { css, open_tab }
+import test_tabs { BrowserTab, css, open_tab }
+import ./rules/cheese { Cheese }
 import ./rules/fixtures { in_paper, tomme }
 import ./rules/receipt { Payment }
-import ./steps { count_wheel, left, ring_up, total, work_a_morning }
+import ./steps { count_wheel, left, lose, ring_up, total, work_a_morning }
 
 with test_tabs
 
@@ -99,4 +100,79 @@ test "a label that was left open doesn't take back another tab's markdown" {
   first.type("Cost ($/kg)", "17")
   first.click("Save")
   expect first.texts(css("tbody tr:first-child > *"))[1..3] == ["$20.00/kg", "$17.00/kg"]
+}
+
+// Each entry that the page can make, and the button that makes it.
+table Entry | button: Str {
+  sale      | "Add to receipt"
+  precut    | "Set aside"
+  tasting   | "Record it"
+  put_back  | "Put back 100 g of Hillside Tomme"
+  payment   | "Paid by card"
+  count     | "Record the count"
+  closing   | "Close it"
+  new_wheel | "Put it on the stall"
+  label     | "Save"
+  removal   | "Remove Baby Swiss"
+  clearing  | "Erase it all"
+}
+
+// Takes every step but the last.
+fn prepare(tab: BrowserTab, entry: Entry) {
+  match entry {
+    :sale | :precut => tab.type("Scale reads", "106")
+    :put_back | :payment => ring_up(tab, "Hillside Tomme", 106)
+    :tasting => for target in ["Taste", "5 g"] { tab.click(target) }
+    :count => {
+      for target in ["Closing", "Weigh what's left of Hillside Tomme"] { tab.click(target) }
+      tab.type("The wheel", "1300")
+    }
+    :closing => for target in ["Closing", "Close the market"] { tab.click(target) }
+    :new_wheel => {
+      for target in ["Wheels", "Add a wheel"] { tab.click(target) }
+      for field in ["Name", "Price ($/kg)", "Cost ($/kg)", "Diameter (cm)", "Weight (g)"] {
+        tab.type(field, "20")
+      }
+    }
+    :label => {
+      for target in ["Wheels", "Edit Hillside Tomme"] { tab.click(target) }
+      tab.type("Cost ($/kg)", "17")
+    }
+    :removal => tab.click("Wheels")
+    :clearing => for target in ["Wheels", "Clear the stall"] { tab.click(target) }
+  }
+}
+
+type Elsewhere = nothing | recount | markdown | new_wheel
+
+// Returns whether the entry changed the books, given what another tab did just before its last
+// step.
+fn is_booked(entry: Entry, elsewhere: Elsewhere, is_heard: Bool) -> Bool {
+  tab = open_tab("/")
+  lose(tab, "Trim", 10)
+  prepare(tab, entry)
+
+  var stall = json.decode<Stall>(tab.stored(:unsent, "stall") else "")
+  match elsewhere {
+    :nothing => {}
+    :recount => stall.count(1, :uncut, 900)
+    :markdown => stall.relabel(1, Cheese { ..stall.wheels[1].cheese, price: 20.00 })
+    :new_wheel => _ = stall.add_wheel(tomme().cheese, 3600, 3600)
+  }
+
+  tab.store(:unsent, "stall", json.encode(stall), is_heard: is_heard)
+  tab.click(entry.button)
+  json.decode<Stall>(tab.stored(:unsent, "stall") else "") != stall
+}
+
+test "an entry is made just when the books are the ones that the seller was looking at" {
+  set_time_limit(120s)
+  (entry, elsewhere) =
+    (Entry.all[each(0..Entry.all.size)], Elsewhere.all[each(0..Elsewhere.all.size)])
+  expect is_booked(entry, elsewhere, false) == (elsewhere == :nothing)
+}
+
+test "a yes is for the books as they were when the question was asked" {
+  (entry, elsewhere) = (each(Entry.closing, :clearing), Elsewhere.all[each(0..Elsewhere.all.size)])
+  expect is_booked(entry, elsewhere, true) == (elsewhere == :nothing)
 }
