@@ -22,13 +22,33 @@ pub live today = @saved.value
 pub live is_unreadable = @saved.is_unreadable
 pub live last_step: Text? = if @history.can_undo() { @step_names.last() } else { none }
 
+type OutOfDate {}
+
 // Makes a change that Undo will call by `name`. If it's refused, this says why and returns none.
 pub fn change<R: Owned>(
   name: Str,
   make: pure fn(edit Stall) -> R fails StallError | WheelError,
 ) -> R? {
-  (before, outcome) = @saved.change(stall => (copy stall, make(edit stall))) catch refusal {
+  change_from(copy @today, name, make)
+}
+
+// `seen` is the books that the seller made up her mind by. They're out of date if this tab slept
+// through another's entry, or one was made while she was being asked.
+pub fn change_from<R: Owned>(
+  take seen: Stall,
+  name: Str,
+  make: pure fn(edit Stall) -> R fails StallError | WheelError,
+) -> R? {
+  outcome = @saved.change(stall => {
+    is_as_seen = stall == seen
+
+    // The entry's own refusal says more, so it comes first. After either, nothing is saved.
+    made = make(edit stall)
+    if not is_as_seen { fail OutOfDate {} }
+    made
+  }) catch refusal {
     reason = match refusal {
+      OutOfDate(_) => "Another tab has changed the books. Check them, and try again."
       StallError(error) => stall_reason(error)
       WheelError(error) => wheel_reason(error)
     }
@@ -37,7 +57,7 @@ pub fn change<R: Owned>(
     return none
   }
 
-  @history.record(before)
+  @history.record(seen)
   @step_names.push(name)
   outcome
 }

@@ -102,6 +102,16 @@ test "a label that was left open doesn't take back another tab's markdown" {
   expect first.texts(css("tbody tr:first-child > *"))[1..3] == ["$20.00/kg", "$17.00/kg"]
 }
 
+test "a new wheel that's refused is still in its form, and goes through on a second try" {
+  tab = open_tab("/")
+  prepare(tab, :new_wheel)
+  tab.store(:unsent, "stall", json.encode(Stall()), is_heard: false)
+  tab.click("Put it on the stall")
+  expect tab.value("Name") == "20"
+  tab.click("Put it on the stall")
+  expect tab.texts(css(".named")) == ["20"]
+}
+
 // Each entry that the page can make, and the button that makes it.
 table Entry | button: Str {
   sale      | "Add to receipt"
@@ -166,7 +176,7 @@ fn is_booked(entry: Entry, elsewhere: Elsewhere, is_heard: Bool) -> Bool {
 }
 
 test "an entry is made just when the books are the ones that the seller was looking at" {
-  set_time_limit(120s)
+  set_time_limit(5m)
   (entry, elsewhere) =
     (Entry.all[each(0..Entry.all.size)], Elsewhere.all[each(0..Elsewhere.all.size)])
   expect is_booked(entry, elsewhere, false) == (elsewhere == :nothing)

@@ -87,7 +87,8 @@ view Totals(report: Report) {
 
 // Returns false if the market stays open.
 fn close_market() -> Bool {
-  unweighed = books.today.wheels.count((_, wheel) => wheel.uncut > 0 and not wheel.is_counted)
+  seen = copy books.today
+  unweighed = seen.wheels.count((_, wheel) => wheel.uncut > 0 and not wheel.is_counted)
   var detail = "What remains will open the next one. The last {markets_kept} reports are kept."
   if unweighed > 0 {
     detail += " {unweighed.with_noun("wheel hasn't", "wheels haven't")} been weighed."
@@ -96,7 +97,7 @@ fn close_market() -> Bool {
   if not await dialog.confirm("Close the market?", detail, accept: "Close it") { return false }
 
   now = Clock.now()
-  books.change("closing the market", stall => stall.close(now)) else return false
+  books.change_from(seen, "closing the market", stall => stall.close(now)) else return false
   toasts.show("The market is closed, and the till is ready for the next.", kind: :success)
   true
 }

@@ -33,6 +33,7 @@ pub view Settings() {
 }
 
 fn clear_stall() {
+  seen = copy books.today
   detail = "This erases every wheel, receipt and past market."
   if await dialog.confirm(
     "Clear the stall?",
@@ -40,6 +41,6 @@ fn clear_stall() {
     accept: "Erase it all",
     is_destructive: true,
   ) {
-    _ = books.change("clearing the stall", stall => stall.clear())
+    _ = books.change_from(seen, "clearing the stall", stall => stall.clear())
   }
 }

@@ -56,7 +56,8 @@ pub view Stock() {
   </div>
   if @is_adding { <NewWheel on.close={@is_adding = false}/> }
   if @editing is some(id) and books.today.wheels.get(id) is some(wheel) {
-    <EditWheel id={id} cheese={wheel.cheese} on.close={@editing = none}/>
+    // The form saves the whole label, so it starts over if another tab changes that.
+    <EditWheel key={(id, wheel.cheese)} id={id} cheese={wheel.cheese} on.close={@editing = none}/>
   }
 }
 

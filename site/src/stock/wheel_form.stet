@@ -33,6 +33,7 @@ pub view NewWheel(on.close) {
   fn add() {
     (some(cheese), some(weight), some(whole)) = (@label.cheese(), @grams, @round) else return
     _ = books.change("adding {cheese.name}", stall => stall.add_wheel(cheese, weight, whole))
+      else return
     on.close()
   }
 
@@ -71,7 +72,7 @@ pub view EditWheel(id: Int, cheese: Cheese, on.close) {
 
   fn save(wheel: Int) {
     changed = @label.cheese() else return
-    _ = books.change("the change to {cheese.name}", stall => stall.relabel(wheel, changed))
+    books.change("the change to {cheese.name}", stall => stall.relabel(wheel, changed)) else return
     on.close()
   }
 
