@@ -48,3 +48,12 @@ test "each screen of a cleared stall says that it's empty" {
   tab.click("Undo")
   expect tab.count(css(".shelf button")) == 6
 }
+
+test "heavier paper that's entered in another tab isn't charged as cheese" {
+  (till, office) = (open_tab("/"), open_tab("/"))
+  office.click("Wheels")
+  office.type("Paper (g)", "20")
+  office.press("enter")
+  ring_up(till, "Hillside Tomme", 120)
+  expect total(till) == "$3.00"
+}
