@@ -1,5 +1,5 @@
 import test_tabs { css, open_tab }
-import ../steps { ring_up, total }
+import ../steps { choose, ring_up, total }
 
 with test_tabs
 
@@ -56,4 +56,21 @@ test "heavier paper that's entered in another tab isn't charged as cheese" {
   office.press("enter")
   ring_up(till, "Hillside Tomme", 120)
   expect total(till) == "$3.00"
+}
+
+// A weight that she typed is her own, even if it's what the paper used to weigh.
+test "a wedge is booked less what its wrapping weighs now, whichever tab changed that" {
+  (wrapping, grams) = each(("Bare", 0), ("Paper", 20), ("Tub", 31), ("typed", 6))
+  (button, is_heard) = (each("Add to receipt", "Set aside"), each(true, false))
+  tab = open_tab("/")
+  choose(tab, "Red Barn Gouda")
+  tab.type("Dollars' worth", "")
+  if wrapping == "typed" { tab.type("Wrapping", "6") } else { tab.click(wrapping) }
+  tab.type("Scale reads", "{100 + grams}")
+  tab.store(:local, "wrappings", `{"paper":20,"tub":31}`, is_heard: is_heard)
+  tab.click(button)
+
+  // A tab that slept through the change may show her the new sum first.
+  if not is_heard and tab.is_visible("There's 3,600 g on the board.") { tab.click(button) }
+  expect tab.is_visible("There's 3,500 g on the board.")
 }
