@@ -27,6 +27,15 @@ test "each wrapping takes off its own weight" {
   }
 }
 
+test "tapping a wrapping replaces whatever was typed for it" {
+  tab = open_tab("/")
+  for typed in ["9", "", "lots"] {
+    tab.type("Wrapping", typed)
+    tab.click("Paper")
+    expect tab.value("Wrapping") == "6"
+  }
+}
+
 test "the stall isn't cleared without a yes" {
   tab = open_tab("/")
   tab.click("Wheels")

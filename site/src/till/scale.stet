@@ -6,7 +6,7 @@ import ../rules/units { Grams, Price, Weight }
 import ../rules/weighing { Weighing, weigh }
 import ../rules/wheel { Piece, Wheel }
 import ../words { difference, miss, money, rate, weight }
-import ../wrappings
+import ../wrappings { Wrapping }
 
 pub data Weighed { portion: Portion, weighing: Weighing }
 
@@ -23,6 +23,16 @@ pub view Scale(
   var reading: Grams? = none
   var wrapping: Grams? = piece?.wrapping else wrappings.paper
   var said_last: Bool? = none
+
+  // This is none if she typed the wrapping's weight, or it's a piece's own.
+  var usual: Wrapping? = if piece is none { :paper } else { none }
+
+  // Another tab may change what it weighs.
+  task follow_wrapping {
+    restart on @usual, wrappings.paper, wrappings.tub
+
+    if @usual is some(usual) { @wrapping = wrappings.grams(usual) }
+  }
 
   live weighing = if @reading is some(reading) and @wrapping is some(wrapping) {
     weigh(reading, wrapping)
@@ -50,13 +60,14 @@ pub view Scale(
   <form class="scale panel" aria-label="Scale" on.submit={sell()}>
     <header>
       <h2 class="step" data-step="3">"Weigh it"</h2>
-      <WrappingPicker wrapping={edit @wrapping}/>
+      <WrappingPicker wrapping={@wrapping} on.pick={@usual = value}/>
     </header>
     <Sum
       reading={edit @reading}
       wrapping={edit @wrapping}
       weighing={@weighing}
       per_kg={wheel.cheese.price}
+      on.type_wrapping={@usual = none}
     />
     <div class="notes" aria-live="polite">
       if @is_too_much {
@@ -91,26 +102,37 @@ pub view Scale(
   </form>
 }
 
-view WrappingPicker(edit wrapping: Grams?) {
+view WrappingPicker(wrapping: Grams?, on.pick: Wrapping) {
   <div class="presets" role="group" aria-label="Usual wrappings">
-    for (name, grams) in wrappings.choices key name {
+    for usual in Wrapping.all {
       <button
         type="button"
         class="small"
-        aria-pressed={@wrapping == grams}
-        on.click={@wrapping = grams}
+        aria-pressed={wrapping == wrappings.grams(usual)}
+        on.click={on.pick(usual)}
       >
-        {name}
+        {usual.label}
       </button>
     }
   </div>
 }
 
-view Sum(edit reading: Grams?, edit wrapping: Grams?, weighing: Weighing?, per_kg: Price) {
+view Sum(
+  edit reading: Grams?,
+  edit wrapping: Grams?,
+  weighing: Weighing?,
+  per_kg: Price,
+  on.type_wrapping,
+) {
   <div class="sum">
     <GramsField label="Scale reads" id="reading" grams={edit @reading}/>
     <span aria-hidden="true">"−"</span>
-    <GramsField label="Wrapping" id="wrapping" grams={edit @wrapping}/>
+    <GramsField
+      label="Wrapping"
+      id="wrapping"
+      grams={edit @wrapping}
+      on.input={on.type_wrapping()}
+    />
     <span aria-hidden="true">"="</span>
     <p class="net"><small>"Cheese"</small><output>{weight(weighing?.net() else 0)}</output></p>
     <p class="charge">
@@ -120,10 +142,10 @@ view Sum(edit reading: Grams?, edit wrapping: Grams?, weighing: Weighing?, per_k
   </div>
 }
 
-view GramsField(label: Str, id: HtmlName, edit grams: Grams?) {
+view GramsField(label: Str, id: HtmlName, edit grams: Grams?, ...input) {
   <label>
     <small>{label}</small>
-    <input id={id} inputmode="numeric" autocomplete="off" placeholder="g" value={edit @grams}/>
+    <input id={id} inputmode="numeric" autocomplete="off" placeholder="g" value={edit @grams} .../>
   </label>
 }
 

@@ -4,6 +4,7 @@ import ../books
 import ../rules/cut
 import ../rules/weighing { Weighing }
 import ../rules/wheel { Wheel }
+import ../wrappings
 import ./ask { AskForm }
 import ./checkout { Checkout }
 import ./cutting { Cutting, Precut }
@@ -42,7 +43,15 @@ task forget_piece {
   @order.piece = none
 }
 
+// If this is true, the sum on the scale may have changed since she read it.
+fn has_old_wrappings() -> Bool {
+  if not wrappings.catch_up() { return false }
+  toasts.show("Another tab has changed the wrappings. Check the sum, and try again.", kind: :error)
+  true
+}
+
 fn sell(id: Int, name: Str, weighed: Weighed) {
+  if has_old_wrappings() { return }
   books.change("the sale of {name}", stall => stall.sell(id, weighed.portion, weighed.weighing))
     else return
   @order = @order.next()
@@ -51,6 +60,7 @@ fn sell(id: Int, name: Str, weighed: Weighed) {
 
 // The request stands, since a wedge is often set aside because it missed.
 fn set_aside(id: Int, weighing: Weighing) {
+  if has_old_wrappings() { return }
   number = books.change("setting a piece aside", stall => stall.set_aside(id, weighing)) else return
   toasts.show("It's on the tray. Mark it as piece {number}.")
   @weighings += 1
