@@ -88,3 +88,29 @@ test "a piece of a wheel that's removed isn't taken for the next wheel's piece o
   tab.click("Till")
   expect offered(tab)[0] == "Piece 1: 235 g" and tab.is_visible("Use piece 1")
 }
+
+test "a piece that went back isn't chosen again by a wider leeway" {
+  tab = open_tab("/")
+  tab.click("10%")
+  tab.click("Use piece 1")
+
+  // They'd rather have $5 worth. The wedge comes out heavy, and they say that's all right.
+  tab.click("$5")
+  tab.type("Scale reads", "196")
+  tab.click("15%")
+  tab.type("Scale reads", "196")
+  tab.click("Add to receipt")
+  expect tab.texts(css("figcaption span"))[0] == "There's 1,160 g on the board."
+}
+
+test "a piece that's undone doesn't pass its choice on to the next one with its number" {
+  tab = open_tab("/")
+  tab.click("5%")
+  tab.type("Scale reads", "208")
+  tab.click("Set aside")
+  tab.click("Use piece 3")
+  tab.click("Undo")
+  tab.type("Scale reads", "203")
+  tab.click("Set aside")
+  expect tab.texts(css("figcaption strong")) == ["Cut at 30°"]
+}
