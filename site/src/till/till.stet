@@ -3,7 +3,7 @@ import widgets/toasts
 import ../books
 import ../rules/cut
 import ../rules/weighing { Weighing }
-import ../rules/wheel { Wheel }
+import ../rules/wheel { Piece, Wheel }
 import ../wrappings
 import ./ask { AskForm }
 import ./checkout { Checkout }
@@ -32,6 +32,15 @@ live chosen: Int? = if @tapped is some(id) and books.today.wheels.has(id) {
 } else {
   books.today.wheels.keys().first()
 }
+
+live shown_piece: Piece? = if @chosen is some(id) and books.today.wheels.get(id) is some(wheel) {
+  @order.piece_to_sell(wheel)
+} else {
+  none
+}
+
+// No choice is kept out of sight, where it could come back without a tap.
+tested claim @order.piece == @shown_piece?.number
 
 // Counting these gives each wedge a fresh scale.
 var weighings = 0
