@@ -42,6 +42,12 @@ live shown_piece: Piece? = if @chosen is some(id) and books.today.wheels.get(id)
 // No choice is kept out of sight, where it could come back without a tap.
 tested claim @order.piece == @shown_piece?.number
 
+task drop_lost_piece {
+  run while @order.piece is not none and @shown_piece is none
+
+  @order.piece = none
+}
+
 // Counting these gives each wedge a fresh scale.
 var weighings = 0
 
@@ -95,7 +101,6 @@ pub view Till(on.stock_up) {
 
 view Counter(id: Int, wheel: Wheel) {
   live request = @order.request(wheel)
-  live piece = @order.piece_to_sell(wheel)
   live is_pointing = @order.mode == :pointing
   live plan = @request.map(request => cut.plan(request, wheel))
 
@@ -111,7 +116,7 @@ view Counter(id: Int, wheel: Wheel) {
         <h2 class="step" data-step="2">{wheel.cheese.name}</h2>
         <LossButtons key={id} id={id} wheel={wheel}/>
       </header>
-      match @piece {
+      match @shown_piece {
         some(piece) => <Precut wheel={wheel} piece={piece}/>
         none => <Cutting wheel={wheel} plan={@plan} on.aim={@order.show_size(value)}/>
       }
@@ -119,12 +124,12 @@ view Counter(id: Int, wheel: Wheel) {
   </div>
 
   // Without this, a piece that nobody tapped would be booked as a cut from the wheel.
-  if @is_pointing and @piece is none { return }
+  if @is_pointing and @shown_piece is none { return }
   <Scale
-    key={(id, @piece?.number, @weighings, @order.customer)}
+    key={(id, @shown_piece?.number, @weighings, @order.customer)}
     wheel={wheel}
     request={@request}
-    piece={@piece}
+    piece={@shown_piece}
     expects_last={@plan is some(:all_that_is_left(_))}
     on.sell={sell(id, wheel.cheese.name, value)}
     on.set_aside={set_aside(id, value)}
