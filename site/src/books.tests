@@ -186,3 +186,15 @@ test "a yes is for the books as they were when the question was asked" {
   (entry, elsewhere) = (each(Entry.closing, :clearing), Elsewhere.all[each(0..Elsewhere.all.size)])
   expect is_booked(entry, elsewhere, true) == (elsewhere == :nothing)
 }
+
+const unsaved_warning = "Your latest entries aren't saved, and will be lost if this tab is closed. "
+  + "Make room on this device, and then make another entry."
+
+test "a sale that can't be saved isn't passed off as saved" {
+  tab = open_tab("/")
+  tab.set_storage_full(true)
+  ring_up(tab, "Hillside Tomme", 206)
+  if tab.is_visible("Dismiss") { tab.click("Dismiss") }
+  ring_up(tab, "Hillside Tomme", 306)
+  expect tab.texts(css(".alert")) == [unsaved_warning]
+}
