@@ -3,7 +3,9 @@ import test_tabs { BrowserTab, css, open_tab }
 import ./rules/cheese { Cheese }
 import ./rules/fixtures { in_paper, tomme }
 import ./rules/receipt { Payment }
+import ./rules/units { Usd }
 import ./steps { count_wheel, left, lose, ring_up, total, work_a_morning }
+import ./words { money }
 
 with test_tabs
 
@@ -197,4 +199,33 @@ test "a sale that can't be saved isn't passed off as saved" {
   if tab.is_visible("Dismiss") { tab.click("Dismiss") }
   ring_up(tab, "Hillside Tomme", 306)
   expect tab.texts(css(".alert")) == [unsaved_warning]
+}
+
+type Saving = sale | undo | fill_device | make_room
+type Savings = List<Saving> where it.size <= 8
+
+test "the page warns just while its books aren't the ones that are saved" (steps: Savings) {
+  set_time_limit(120s)
+  tab = open_tab("/")
+  ring_up(tab, "Red Barn Gouda", 106)
+  var is_full = false, is_saved = true, sales = 1
+  for step in [Saving.fill_device, :sale] + steps {
+    match step {
+      :fill_device | :make_room => {
+        is_full = step == :fill_device
+        tab.set_storage_full(is_full)
+      }
+      :sale | :undo => if step == :sale or sales > 0 {
+        if step == :sale { ring_up(tab, "Red Barn Gouda", 106) } else { tab.click("Undo") }
+        sales += if step == :sale { 1 } else { -1 }
+        is_saved = not is_full
+      }
+    }
+
+    expect total(tab) == money(Usd.units(280 * sales))
+    expect tab.is_visible(unsaved_warning) == not is_saved
+  }
+
+  tab.reload()
+  if is_saved { expect total(tab) == money(Usd.units(280 * sales)) }
 }
