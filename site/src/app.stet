@@ -40,6 +40,13 @@ view Page() {
         "Your saved books couldn't be read, so this is the sample stall."
       </p>
     }
+    // The slot's own notice comes only once, however many saves fail.
+    if books.is_unsaved {
+      <p class="alert danger" role="alert">
+        "Your latest entries aren't saved, and will be lost if this tab is closed. "
+        "Make room on this device, and then make another entry."
+      </p>
+    }
     <tabs.Panel id="screens" class="current">
       match @screen {
         :till => <Till on.stock_up={@screen = :stock}/>

@@ -20,6 +20,7 @@ var step_names = List<Text>()
 
 pub live today = @saved.value
 pub live is_unreadable = @saved.is_unreadable
+pub live is_unsaved = @saved.has_failed
 pub live last_step: Text? = if @history.can_undo() { @step_names.last() } else { none }
 
 type OutOfDate {}

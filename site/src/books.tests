@@ -196,36 +196,32 @@ test "a sale that can't be saved isn't passed off as saved" {
   tab = open_tab("/")
   tab.set_storage_full(true)
   ring_up(tab, "Hillside Tomme", 206)
-  if tab.is_visible("Dismiss") { tab.click("Dismiss") }
+  tab.click("Dismiss")
   ring_up(tab, "Hillside Tomme", 306)
   expect tab.texts(css(".alert")) == [unsaved_warning]
 }
 
-type Saving = sale | undo | fill_device | make_room
-type Savings = List<Saving> where it.size <= 8
+data Saving { is_undo: Bool, is_full: Bool }
 
-test "the page warns just while its books aren't the ones that are saved" (steps: Savings) {
+fn each_saving() -> Saving {
+  Saving { is_undo: each(false, true), is_full: each(false, true) }
+}
+
+test "the page warns just while its books aren't the ones that are saved" {
   set_time_limit(120s)
+  steps = [Saving { is_undo: false, is_full: true }, each_saving(), each_saving()]
   tab = open_tab("/")
   ring_up(tab, "Red Barn Gouda", 106)
-  var is_full = false, is_saved = true, sales = 1
-  for step in [Saving.fill_device, :sale] + steps {
-    match step {
-      :fill_device | :make_room => {
-        is_full = step == :fill_device
-        tab.set_storage_full(is_full)
-      }
-      :sale | :undo => if step == :sale or sales > 0 {
-        if step == :sale { ring_up(tab, "Red Barn Gouda", 106) } else { tab.click("Undo") }
-        sales += if step == :sale { 1 } else { -1 }
-        is_saved = not is_full
-      }
-    }
-
+  var sales = 1, sales_saved = 1
+  for step in steps {
+    tab.set_storage_full(step.is_full)
+    if step.is_undo { tab.click("Undo") } else { ring_up(tab, "Red Barn Gouda", 106) }
+    sales += if step.is_undo { -1 } else { 1 }
+    if not step.is_full { sales_saved = sales }
     expect total(tab) == money(Usd.units(280 * sales))
-    expect tab.is_visible(unsaved_warning) == not is_saved
+    expect tab.is_visible(unsaved_warning) == (sales != sales_saved)
   }
 
   tab.reload()
-  if is_saved { expect total(tab) == money(Usd.units(280 * sales)) }
+  expect total(tab) == money(Usd.units(280 * sales_saved))
 }
