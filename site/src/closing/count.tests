@@ -1,5 +1,5 @@
 import test_tabs { css, open_tab }
-import ../steps { account, close_market, count_wheel, work_a_morning }
+import ../steps { account, close_market, count_wheel, ring_up, work_a_morning }
 
 with test_tabs
 
@@ -46,4 +46,11 @@ test "a mistyped count can still be mended at the next market" {
   tab.click("Till")
   tab.click("$6")
   expect tab.texts(css("figcaption strong")) == ["Cut at 30°"]
+}
+
+test "finding more cheese than was booked doesn't raise what a kilogram fetched" {
+  tab = open_tab("/")
+  ring_up(tab, "Hillside Tomme", 218)
+  count_wheel(tab, "Hillside Tomme", 1338)
+  expect account(tab, "Hillside Tomme", "header small")[1] == "Really $30.00/kg, marked $30.00"
 }
