@@ -4,9 +4,9 @@ import storage
 import ./rules/units { Grams }
 
 pub table Wrapping | label: Str {
-  bare  | "Bare"
-  paper | "Paper"
-  tub   | "Tub"
+  bare             | "Bare"
+  paper            | "Paper"
+  tub              | "Tub"
 }
 
 data Wrappings { paper: Grams = 6, tub: Grams = 18 }

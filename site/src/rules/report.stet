@@ -121,6 +121,20 @@ pub fn Account.earnings(self) -> Usd {
 
 // What a kilogram really fetched, counting the grams that nobody paid for.
 pub fn Account.real_price(self) -> Usd? {
+  // Only a past report that was edited by hand could have one of these below zero.
+  spec is_real = @takings >= 0 and @sold >= 0 and @tasted >= 0 and @trimmed >= 0
+
+  // To the nearest cent, it spreads the takings over every gram that's known to have left.
+  spec unpaid = @tasted + @trimmed + max(0, @difference)
+  claim if is_real and result is some(real) {
+    2 * (real.units * (@sold + unpaid) - @takings.units * 1000).abs() <= @sold + unpaid
+  }
+
+  // Cheese is never said to have fetched more than its customers paid.
+  claim if is_real and result is some(real) {
+    2 * real.units * @sold <= 2000 * @takings.units + @sold
+  }
+
   gone = @opening - @remaining
   if @sold == 0 or gone <= 0 { return none }
   @takings.mul_div(1000, gone, :half_up)
