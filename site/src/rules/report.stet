@@ -135,7 +135,8 @@ pub fn Account.real_price(self) -> Usd? {
     2 * real.units * @sold <= 2000 * @takings.units + @sold
   }
 
-  gone = @opening - @remaining
+  // What a count found over is still on the stall or among what was sold, so it isn't taken off.
+  gone = @sold + @tasted + @trimmed + max(0, @difference)
   if @sold == 0 or gone <= 0 { return none }
   @takings.mul_div(1000, gone, :half_up)
 }
