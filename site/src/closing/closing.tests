@@ -1,4 +1,4 @@
-import test_tabs { css, open_tab }
+import test_tabs { BrowserTab, css, open_tab, wait }
 import ../steps { account, choose, left, lose, ring_up, work_a_morning }
 
 with test_tabs
@@ -88,4 +88,23 @@ test "each control books its entry to the wheel that it was used on" {
   tab.click("Save")
   expect tab.texts(css("tbody tr:nth-child(4) > *"))[..5]
     == ["Creek Blue", "$40.00/kg", "$26.00/kg", "998 g", "120 g, 148 g, 95 g"]
+}
+
+fn takings(tab: BrowserTab) -> Text { tab.texts(css(".totals dd"))[0] }
+
+// A week later, this market takes 3 cents a gram and closes.
+fn work_a_market(tab: BrowserTab, grams: Int) {
+  wait(24h * 7)
+  tab.click("Till")
+  ring_up(tab, "Hillside Tomme", grams + 6)
+  tab.click("Paid by card")
+  steps.close_market(tab)
+}
+
+test "undoing the closing shows the market that's open again, and not last week's" {
+  tab = open_tab("/")
+  work_a_market(tab, 100)
+  work_a_market(tab, 200)
+  tab.click("Undo")
+  expect takings(tab) == "$6.00" and tab.is_enabled("Close the market")
 }
