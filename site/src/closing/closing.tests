@@ -108,3 +108,32 @@ test "undoing the closing shows the market that's open again, and not last week'
   tab.click("Undo")
   expect takings(tab) == "$6.00" and tab.is_enabled("Close the market")
 }
+
+type Upset = another_closes | closing_is_undone | stall_is_cleared
+
+test "the market that was picked stays up while it's on file, and then the open one does" {
+  (upset, is_latest) =
+    (each(Upset.another_closes, :closing_is_undone, :stall_is_cleared), each(true, false))
+  (tab, other) = (open_tab("/"), open_tab("/"))
+  work_a_market(other, 100)
+  work_a_market(other, 200)
+  tab.click("Closing")
+  tab.type("Market", tab.texts(css("option"))[if is_latest { 1 } else { 2 }])
+  (picked, label) = (takings(tab), tab.value("Market"))
+  expect picked == if is_latest { "$6.00" } else { "$3.00" }
+
+  match upset {
+    :another_closes => work_a_market(other, 300)
+    :closing_is_undone => other.click("Undo")
+    :stall_is_cleared => for target in ["Wheels", "Clear the stall", "Erase it all"] {
+      other.click(target)
+    }
+  }
+
+  is_gone = upset == :stall_is_cleared or (upset == :closing_is_undone and is_latest)
+  expect tab.is_visible("Close the market") == is_gone
+  if not is_gone { expect takings(tab) == picked }
+  if upset != :stall_is_cleared {
+    expect tab.value("Market") == if is_gone { "" } else { label }
+  }
+}
