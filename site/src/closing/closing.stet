@@ -14,10 +14,10 @@ import ./count { CountButton }
 import ./spreadsheet
 
 pub view Closing() {
-  // This is a position among the past markets, or none for the one that's open.
+  // When the picked market closed, in milliseconds, since its position changes as others close.
   var picked: Int? = none
 
-  live past = if @picked is some(position) { books.today.past.get(position) } else { none }
+  live past = books.today.past.first_where(market => @picked == market.closed_at.ms())
   live report = @past?.report else books.today.report()
   live is_owed = not books.today.open_receipt().lines.is_empty()
 
@@ -27,7 +27,9 @@ pub view Closing() {
         <h2>"What each wheel really earned"</h2>
         <p>"That's its takings, less what you paid for every gram that's gone."</p>
       </hgroup>
-      if not books.today.past.is_empty() { <MarketPicker picked={edit @picked}/> }
+      if not books.today.past.is_empty() {
+        <MarketPicker shown={@past?.closed_at.ms()} on.pick={@picked = value}/>
+      }
       <button on.click={download(@report, @past?.closed_at else Clock.now())}>
         <Icon name={icons.download}/>"Spreadsheet"
       </button>
@@ -35,7 +37,7 @@ pub view Closing() {
         <button
           class="primary"
           disabled={@is_owed or @report.accounts.is_empty()}
-          on.click={if await close_market() { @picked = 0 }}
+          on.click={if await close_market() is some(at) { @picked = at.ms() }}
         >
           "Close the market"
         </button>
@@ -60,11 +62,11 @@ pub view Closing() {
   </div>
 }
 
-view MarketPicker(edit picked: Int?) {
-  <select aria-label="Market" value={edit @picked}>
+view MarketPicker(shown: Int?, on.pick: Int?) {
+  <select aria-label="Market" value={shown} on.change={on.pick(value)}>
     <option value="">"The open market"</option>
     for position, market in books.today.past key position {
-      <option value="{position}">"Closed {locale.date_time(market.closed_at)}"</option>
+      <option value="{market.closed_at.ms()}">"Closed {locale.date_time(market.closed_at)}"</option>
     }
   </select>
 }
@@ -85,8 +87,8 @@ view Totals(report: Report) {
   </dl>
 }
 
-// Returns false if the market stays open.
-fn close_market() -> Bool {
+// Returns when it closed, or none if the market stays open.
+fn close_market() -> Moment? {
   seen = copy books.today
   unweighed = seen.wheels.count((_, wheel) => wheel.uncut > 0 and not wheel.is_counted)
   var detail = "What remains will open the next one. The last {markets_kept} reports are kept."
@@ -94,12 +96,12 @@ fn close_market() -> Bool {
     detail += " {unweighed.with_noun("wheel hasn't", "wheels haven't")} been weighed."
   }
 
-  if not await dialog.confirm("Close the market?", detail, accept: "Close it") { return false }
+  if not await dialog.confirm("Close the market?", detail, accept: "Close it") { return none }
 
   now = Clock.now()
-  books.change_from(seen, "closing the market", stall => stall.close(now)) else return false
+  books.change_from(seen, "closing the market", stall => stall.close(now)) else return none
   toasts.show("The market is closed, and the till is ready for the next.", kind: :success)
-  true
+  now
 }
 
 fn download(report: Report, at: Moment) {
