@@ -1,4 +1,7 @@
+import json
 import test_tabs { BrowserTab, css, open_tab }
+import ../rules/fixtures { tomme }
+import ../rules/stall { Stall }
 
 with test_tabs
 
@@ -70,4 +73,20 @@ test "the arrow keys move the knife a degree at a time" {
   tab = open_tab("/")
   for _ in 0..3 { tab.press_in("Knife angle", "right") }
   expect instruction(tab)[0] == "Cut at 33°" and tab.value("Grams wanted") == "220"
+}
+
+// Opens a stall of one whole wheel, with nothing asked for.
+fn open_with_wheel(grams: Weight) -> BrowserTab {
+  var stall = Stall()
+  _ = stall.add_wheel(tomme().cheese, grams, grams)
+  tab = open_tab("/")
+  tab.store(:unsent, "stall", json.encode(stall))
+  tab.type("Dollars' worth", "")
+  tab
+}
+
+test "the arrow keys move the knife on a camembert, where a degree is less than a gram" {
+  tab = open_with_wheel(250)
+  for _ in 0..3 { tab.press_in("Knife angle", "right") }
+  expect tab.value("Grams wanted") == "3"
 }
