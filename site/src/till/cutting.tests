@@ -90,3 +90,17 @@ test "the arrow keys move the knife on a camembert, where a degree is less than 
   for _ in 0..3 { tab.press_in("Knife angle", "right") }
   expect tab.value("Grams wanted") == "3"
 }
+
+test "on any wheel, an arrow key moves the knife its way, by about a degree or else a gram" {
+  (round, percent) = (each(60, 250, 359, 700, 200_000), each(4, 50, 90))
+  tab = open_with_wheel(round)
+  var grams = round * percent / 100
+  tab.click("Weight")
+  tab.type("Grams wanted", "{grams}")
+  for (arrow, sign) in [("right", 1), ("right", 1), ("left", -1), ("left", -1)] {
+    tab.press_in("Knife angle", arrow)
+    moved_to = tab.value("Grams wanted").to_int() else 0
+    expect 1 <= (moved_to - grams) * sign <= 1 + round * 3 / 720
+    grams = moved_to
+  }
+}
