@@ -27,7 +27,10 @@ pub view Board(wheel: Wheel, wedge: F64?, on.aim: F64) {
     }
 
     event.prevent_default()
-    degrees = (wedge else 0.0).round() + step
+
+    // On a small wheel, the next degree could round back to the same gram, so it moves by grams.
+    (from, gram) = (wedge else 0.0, 360.0 / F64(wheel.full_round()))
+    degrees = if gram > 0.5 { from + step * gram } else { from.round() + step }
     if 0.0 < degrees < degrees_left(wheel) { on.aim(degrees) }
   }
 
