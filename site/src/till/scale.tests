@@ -135,3 +135,14 @@ test "a tick that was meant for one customer doesn't write off the wheel for the
   ring_up(tab, "Hillside Tomme", 206)
   expect left(tab) == "1,500 g left"
 }
+
+test "a tick that has left the screen doesn't come back to write off the wheel" {
+  tab = open_tab("/")
+  tab.type("Dollars' worth", "50")
+  tab.click("This is the last of the wheel")
+
+  // They think again, and have a large wedge cut.
+  tab.type("Dollars' worth", "33")
+  ring_up(tab, "Hillside Tomme", 1106)
+  expect left(tab) == "700 g left"
+}
