@@ -53,6 +53,9 @@ pub view Scale(
   live is_last = @portion == :all_of(:uncut)
   live is_too_much = @net is some(net) and net > wheel.uncut and @portion == :wedge
 
+  // No tick is kept out of sight, where it could come back without a tap.
+  tested claim @said_last != true or @on_scale.may_be_last()
+
   fn sell() {
     if @weighing is some(weighing) { on.sell(Weighed { portion: @portion, weighing }) }
   }
