@@ -56,6 +56,12 @@ pub view Scale(
   // No tick is kept out of sight, where it could come back without a tap.
   tested claim @said_last != true or @on_scale.may_be_last()
 
+  task drop_hidden_tick {
+    run while @said_last == true and not @on_scale.may_be_last()
+
+    @said_last = none
+  }
+
   fn sell() {
     if @weighing is some(weighing) { on.sell(Weighed { portion: @portion, weighing }) }
   }
