@@ -1,6 +1,6 @@
 // A leeway is one customer's, however their turn ends.
 import test_tabs { BrowserTab, css, open_tab }
-import ../steps { close_market, ring_up }
+import ../steps { choose, close_market, ring_up }
 
 with test_tabs
 
@@ -61,4 +61,31 @@ test "a leeway from practice ends when the stall is cleared" {
   tab.click("Put it on the stall")
   tab.click("Till")
   expect tab.attribute("None", "aria-pressed") == "true"
+}
+
+const ready = "Ready for the next customer."
+
+test "a customer who leaves without buying doesn't leave their leeway to the next" {
+  (tab, second) = (open_tab("/"), open_tab("/"))
+  ring_up(tab, "Red Barn Gouda", 106)
+  tab.click("Paid by card")
+  expect tab.is_visible(ready)
+
+  choose(tab, "Hillside Tomme")
+  for open in [tab, second] { open.click("25%") }
+  ring_up(tab, "Hillside Tomme", 306)
+  tab.click("Put back 300 g of Hillside Tomme")
+  expect not tab.is_visible(ready)
+  tab.type("Dollars' worth", "7")
+  expect tab.texts(css(".offer strong")) == ["Piece 2: 262 g", "Piece 1: 188 g"]
+
+  tab.click("New customer")
+  expect tab.is_visible(ready)
+  for open in [tab, second] {
+    open.type("Dollars' worth", "7")
+    expect open.attribute("None", "aria-pressed") == "true" and open.count(css(".offer")) == 0
+  }
+
+  tab.click("Closing")
+  expect tab.is_visible("Taken from 1 customer") and tab.texts(css(".totals dd"))[0] == "$2.80"
 }
