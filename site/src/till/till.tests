@@ -1,4 +1,5 @@
 // A leeway is one customer's, however their turn ends.
+import random
 import test_tabs { BrowserTab, css, open_tab }
 import ../steps { choose, close_market, ring_up }
 
@@ -88,4 +89,68 @@ test "a customer who leaves without buying doesn't leave their leeway to the nex
 
   tab.click("Closing")
   expect tab.is_visible("Taken from 1 customer") and tab.texts(css(".totals dd"))[0] == "$2.80"
+}
+
+type Move = state_leeway | ring_up | put_back | pay | new_customer | undo
+
+fn has_open_receipt(entries: [Move]) -> Bool {
+  since_paid = entries[(entries.find_last_where(entry => entry == :pay) else 0)..]
+  since_paid.count(entry => entry == :ring_up) > since_paid.count(entry => entry == :put_back)
+}
+
+table is_possible(move: Move, is_owed: Bool, can_undo: Bool) -> Bool {
+  :put_back or :pay | false | _     => false
+  :new_customer     | true  | _     => false
+  :undo             | _     | false => false
+  _                 | _     | _     => true
+}
+
+fn make(tab: BrowserTab, move: Move) {
+  match move {
+    :state_leeway => tab.click("25%")
+    :ring_up => ring_up(tab, "Red Barn Gouda", 26)
+    :put_back => tab.click(css(".slip li:first-child button"))
+    :pay => tab.click("Paid by card")
+    :new_customer => tab.click("New customer")
+    :undo => tab.click("Undo")
+  }
+}
+
+test "through any run of customers, a leeway lasts just for the turn in which it was stated" {
+  set_time_limit(120s)
+  var rng = random.new(each(1, 2, 3))
+  var entries = List<Move>(), has_leeway = false
+  tab = open_tab("/")
+  for _ in 0..80 {
+    move = Move.all[rng.below(Move.all.size)]
+    if not is_possible(move, has_open_receipt(entries), not entries.is_empty()) { continue }
+    make(tab, move)
+    match move {
+      :state_leeway => has_leeway = true
+      :undo => if entries.pop() is some(:pay | :new_customer) { has_leeway = false }
+      else => entries.push(move)
+    }
+
+    if move is :pay | :new_customer { has_leeway = false }
+    is_owed = has_open_receipt(entries)
+    expect tab.attribute("25%", "aria-pressed") == "{has_leeway}"
+    expect tab.is_visible(ready) == (entries.has(:pay) and not is_owed and not has_leeway)
+    expect tab.is_disabled("New customer") == is_owed
+  }
+}
+
+test "a tab that slept through the end of a turn drops its leeway, however much was undone" {
+  set_time_limit(120s)
+  (ending, undos) = (each(Move.pay, :new_customer), each(0..=2))
+  (tab, other) = (open_tab("/"), open_tab("/", browser: "phone"))
+  tab.click("25%")
+  expect is_piece_offered(tab)
+
+  // The other browser stands for a tab whose entries this one hears of all at once.
+  make(other, :ring_up)
+  if ending == :new_customer { make(other, :put_back) }
+  make(other, ending)
+  for _ in 0..undos { make(other, :undo) }
+  tab.store(:unsent, "stall", other.stored(:unsent, "stall") else "")
+  expect not is_piece_offered(tab)
 }
