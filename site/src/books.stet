@@ -15,13 +15,15 @@ const undo_steps = 50
 
 var history = undo.History<Stall>.new(max_steps: undo_steps)
 
+data Step { name: Text, ended_turn: Bool }
+
 // What each step in the history was, with the latest last.
-var step_names = List<Text>()
+var steps_taken = List<Step>()
 
 pub live today = @saved.value
 pub live is_unreadable = @saved.is_unreadable
 pub live is_unsaved = @saved.has_failed
-pub live last_step: Text? = if @history.can_undo() { @step_names.last() } else { none }
+pub live last_step: Text? = if @history.can_undo() { @steps_taken.last()?.name } else { none }
 
 type OutOfDate {}
 
@@ -59,7 +61,7 @@ pub fn change_from<R: Owned>(
   }
 
   @history.record(seen)
-  @step_names.push(name)
+  @steps_taken.push(Step { name, ended_turn: @today.customer != seen.customer })
   outcome
 }
 
@@ -69,13 +71,14 @@ pub fn undo_last_step() {
 
   var earlier = copy @today
   if not @history.undo(edit earlier) { return }
-  @saved.set(earlier)
-  if @step_names.pop() is some(name) { toasts.show("Undid {name}.") }
+  step = @steps_taken.pop() else panic("every step in the history is listed")
+  @saved.set(@today.undone(earlier, step.ended_turn))
+  toasts.show("Undid {step.name}.")
 }
 
 fn forget_history() {
   @history.clear()
-  @step_names.clear()
+  @steps_taken.clear()
 }
 
 table stall_reason(error: StallError) -> Text {

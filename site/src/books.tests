@@ -121,6 +121,7 @@ table Entry | button: Str {
   tasting   | "Record it"
   put_back  | "Put back 100 g of Hillside Tomme"
   payment   | "Paid by card"
+  customer  | "New customer"
   count     | "Record the count"
   closing   | "Close it"
   new_wheel | "Put it on the stall"
@@ -134,6 +135,7 @@ fn prepare(tab: BrowserTab, entry: Entry) {
   match entry {
     :sale | :precut => tab.type("Scale reads", "106")
     :put_back | :payment => ring_up(tab, "Hillside Tomme", 106)
+    :customer => {}
     :tasting => for target in ["Taste", "5 g"] { tab.click(target) }
     :count => {
       for target in ["Closing", "Weigh what's left of Hillside Tomme"] { tab.click(target) }

@@ -37,7 +37,7 @@ pub type Stall {
   pub readonly payments: List<Payment> = [],
   // The latest comes first.
   pub readonly past: List<PastMarket> = [],
-  // Whose turn it is. Unlike a receipt's number, this doesn't start again at the next market.
+  // Whose turn it is. Unlike a receipt's number, this never goes back, at closing or by Undo.
   pub readonly customer: Int = 1,
   next_id: Int = 1,
 }
@@ -62,8 +62,8 @@ pub type Stall {
     if fails { identical(self, old self) }
   }
   claim every method except [sell, put_back, close, clear] { @lines == old @lines }
-  // Only these three end a customer's turn.
-  claim every method except [pay, close, clear] { @customer == old @customer }
+  // Only these four end a customer's turn.
+  claim every method except [pay, new_customer, close, clear] { @customer == old @customer }
 
 pub Stall is Json
 
@@ -251,6 +251,16 @@ pub fn Stall.pay(edit self, payment: Payment, asked: Usd) {
   @customer += 1
 }
 
+// Ends the turn of someone who leaves without buying.
+pub fn Stall.new_customer(edit self) {
+  claim succeeds == unpaid_lines(old self).is_empty()
+  claim (@customer > old @customer) == succeeds
+  claim identical(self, Stall { ..old self, customer: @customer })
+
+  if not @open_receipt().lines.is_empty() { fail StallError.receipt_is_open }
+  @customer += 1
+}
+
 pub fn Stall.set_aside(edit self, id: Int, weighing: Weighing) -> Int {
   spec was = (old @wheels)[id]
   claim succeeds == ((old @wheels).has(id) and weighing.reading - weighing.wrapping <= was.uncut)
@@ -414,4 +424,13 @@ pub fn Stall.clear(edit self) {
   claim @customer > old @customer
 
   self = Stall { customer: @customer + 1 }
+}
+
+// The books as they were before the latest entry. If that ended a turn, so does taking it back.
+// The turn gets a new number, or a tab that missed both would think that its own had never ended.
+pub fn Stall.undone(self, take earlier: Stall, ended_turn: Bool) -> Stall {
+  claim if ended_turn { result.customer > @customer } else { result.customer == @customer }
+  claim identical(result, Stall { ..earlier, customer: result.customer })
+
+  Stall { ..earlier, customer: if ended_turn { @customer + 1 } else { @customer } }
 }

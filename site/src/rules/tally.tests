@@ -43,6 +43,7 @@ type Step =
   | put_back(from_last: Spot)
   | pay_by_card
   | pay_cash(extra_cents: Extra)
+  | new_customer
   | reprice(Which, Tag)
   | add(Which, Tag)
   | remove(Which)
@@ -145,6 +146,7 @@ fn Tally.follow(edit self, step: Step, newest_id: Int) -> ()? {
     }
     :pay_by_card => @card += try @settle()
     :pay_cash(extra) => if extra < 0 { return none } else { @cash += try @settle() }
+    :new_customer => if @sales.any(sale => not sale.is_paid) { return none }
     :reprice(which, tag) => {
       edit column = try @columns.get(which)
       column.price = tag.cents
@@ -207,6 +209,7 @@ fn enter(edit stall: Stall, step: Step, tally: Tally) {
     :put_back(from_last) => _ = stall.put_back(stall.lines.reversed().get(from_last)?.id else 0)
     :pay_by_card => stall.pay(Payment { at, method: :card }, due)
     :pay_cash(extra) => stall.pay(Payment { at, method: :cash(due + Usd.units(extra)) }, due)
+    :new_customer => stall.new_customer()
     :reprice(which, tag) => stall.relabel(tally.id(which), labeled(which, tag))
     :add(which, tag) => if not tally.columns.has(which) {
       _ = stall.add_wheel(labeled(which, tag), which.grams, 900)

@@ -9,7 +9,8 @@ import ../words { money }
 
 type Cash = Usd where it >= 0, "Enter what they handed over."
 
-pub view Checkout() {
+// `has_leeway` is true while one that a customer stated still stands.
+pub view Checkout(has_leeway: Bool) {
   live open = books.today.open_receipt()
 
   // The last receipt stays up between customers, while their change is counted out.
@@ -26,10 +27,13 @@ pub view Checkout() {
   }
 
   <aside class="checkout" aria-label="Receipt" tabindex="-1">
+    <button disabled={not @open.lines.is_empty()} on.click={new_customer()}>
+      <Icon name={icons.user_plus}/>"New customer"
+    </button>
     <div class="paper"><Slip receipt={@shown} on.put_back={put_back(value)}/></div>
     if not @open.lines.is_empty() {
       <Tender key={@open.number} due={@open.total()} on.pay={pay(value)}/>
-    } else if @open.number > 1 {
+    } else if @open.number > 1 and not has_leeway {
       <p class="muted">"Ready for the next customer."</p>
     }
   </aside>
@@ -62,6 +66,10 @@ view Tender(due: Usd, on.pay: Method) {
       <Icon name={icons.credit_card}/>"Paid by card"
     </button>
   </form>
+}
+
+fn new_customer() {
+  _ = books.change("the change of customer", stall => stall.new_customer())
 }
 
 fn put_back(line: Int) {

@@ -2,6 +2,7 @@
 import widgets/toasts
 import ../books
 import ../rules/cut
+import ../rules/request { Leeway }
 import ../rules/weighing { Weighing }
 import ../rules/wheel { Piece, Wheel }
 import ../wrappings
@@ -95,7 +96,7 @@ pub view Till(on.stock_up) {
   <div class="till">
     <Shelf wheels={books.today.wheels} chosen={id} on.choose={@tapped = value}/>
     <Counter id={id} wheel={wheel}/>
-    <Checkout/>
+    <Checkout has_leeway={@order.leeway != Leeway {}}/>
   </div>
 }
 
