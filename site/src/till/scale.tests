@@ -1,5 +1,5 @@
-import test_tabs { css, open_tab }
-import ../steps { choose, left, ring_up, scale_notes, total }
+import test_tabs { BrowserTab, css, open_tab }
+import ../steps { account, choose, left, ring_up, scale_notes, total }
 
 with test_tabs
 
@@ -145,4 +145,38 @@ test "a tick that has left the screen doesn't come back to write off the wheel" 
   tab.type("Dollars' worth", "33")
   ring_up(tab, "Hillside Tomme", 1106)
   expect left(tab) == "700 g left"
+}
+
+// The 1,350 g on the board are within that leeway, so she's advised to sell the rest.
+fn ask_for_1100_grams() -> BrowserTab {
+  tab = open_tab("/")
+  tab.click("Weight")
+  tab.type("Grams wanted", "1100")
+  tab.click("25%")
+  tab
+}
+
+test "a wedge that's cut in place of selling the rest leaves the rest on the board" {
+  tab = ask_for_1100_grams()
+  tab.type("Scale reads", "1106")
+  expect not tab.is_checked("This is the last of the wheel")
+  tab.click("Add to receipt")
+  expect total(tab) == "$33.00" and tab.is_visible("There's 250 g on the board.")
+  tab.click("Closing")
+  expect account(tab, "Hillside Tomme", ".grams") == ["1,100 g", "0 g", "0 g", "0 g", "700 g"]
+}
+
+test "the last of the wheel ticks itself only within 20 g of the books, either way" {
+  tab = ask_for_1100_grams()
+  for (typed, is_ticked) in [("1335", false), ("1336", true), ("1376", true), ("1377", false)] {
+    tab.type("Scale reads", typed)
+    expect tab.is_checked("This is the last of the wheel") == is_ticked
+  }
+
+  expect tab.is_disabled("Add to receipt")
+  tab.click("This is the last of the wheel")
+  tab.click("Add to receipt")
+  expect total(tab) == "$41.13"
+  tab.click("Closing")
+  expect account(tab, "Hillside Tomme", ".grams") == ["1,371 g", "0 g", "0 g", "−21 g", "450 g"]
 }
