@@ -34,6 +34,11 @@ pub fn OnScale.portion(self) -> Portion {
   claim if not @may_be_last() { result != :all_of(:uncut) }
   claim if @may_be_last() and @said_last is some(said) { (result == :all_of(:uncut)) == said }
 
+  // Unless she ticks the box, the uncut part is never counted more than 20 g off.
+  claim if @said_last != true and result == :all_of(:uncut) {
+    @net is some(net) and -20 <= @uncut - net <= 20
+  }
+
   // Until she answers, it's the last just if that was advised and under a quarter would be missing.
   claim if @piece is none and @said_last is none {
     (result == :all_of(:uncut))
