@@ -3,6 +3,9 @@
 import ./stall { Portion }
 import ./units { Grams, Weight }
 
+// How far the scale may be from the books for the box to tick itself.
+const max_gap_unasked = 20
+
 pub data OnScale {
   net: Weight?,
   // The number of the precut piece that was chosen.
@@ -15,6 +18,10 @@ pub data OnScale {
 }
 
 fn OnScale.is_most_of_wheel(self) -> Bool { @net is some(net) and net * 4 > @uncut * 3 }
+
+fn OnScale.is_near_books(self) -> Bool {
+  @net is some(net) and (@uncut - net).abs() <= max_gap_unasked
+}
 
 // Whether the seller is asked if it's the last of the wheel.
 pub fn OnScale.may_be_last(self) -> Bool {
@@ -39,15 +46,16 @@ pub fn OnScale.portion(self) -> Portion {
     @net is some(net) and -20 <= @uncut - net <= 20
   }
 
-  // Until she answers, it's the last just if that was advised and under a quarter would be missing.
+  // Until she answers, it's the last just if that was advised, under a quarter would be missing,
+  // and the scale is within 20 g of the books.
   claim if @piece is none and @said_last is none {
     (result == :all_of(:uncut))
-      == (@expects_last and @net is some(net) and (@uncut - net) * 4 < @uncut)
+      == (@expects_last and @net is some(net) and (@uncut - net) * 4 < @uncut and -20 <= @uncut - net <= 20)
   }
 
   if @piece is some(number) { return :all_of(:piece(number)) }
 
-  // A small reading is more likely a change of mind, so it doesn't write off the rest unasked.
-  is_last = @said_last else (@expects_last and @is_most_of_wheel())
+  // Any other reading may be a wedge or a slip of the finger, so it's not taken for the rest unasked.
+  is_last = @said_last else (@expects_last and @is_most_of_wheel() and @is_near_books())
   if @may_be_last() and is_last { :all_of(:uncut) } else { :wedge }
 }

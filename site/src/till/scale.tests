@@ -1,5 +1,5 @@
 import test_tabs { BrowserTab, css, open_tab }
-import ../steps { account, choose, left, ring_up, scale_notes, total }
+import ../steps { account, choose, left, lose, ring_up, scale_notes, total }
 
 with test_tabs
 
@@ -113,15 +113,26 @@ test "the last of the wheel ticks itself only if that was advised, and most of i
   expect not tab.is_visible("This is the last of the wheel")
   tab.type("Scale reads", "1019")
   expect not tab.is_checked("This is the last of the wheel")
+  tab.type("Scale reads", "1346")
+  expect not tab.is_checked("This is the last of the wheel")
   tab.type("Dollars' worth", "50")
   expect tab.is_checked("This is the last of the wheel")
   tab.type("Scale reads", "1018")
   expect not tab.is_checked("This is the last of the wheel")
 
-  tab.type("Scale reads", "1019")
+  tab.type("Scale reads", "1346")
   tab.click("This is the last of the wheel")
   tab.click("Add to receipt")
-  expect tab.is_visible("There's 337 g on the board.")
+  expect tab.is_visible("There's 10 g on the board.")
+}
+
+test "on a scrap, being within 20 g isn't enough unless that's over three quarters of it" {
+  tab = open_tab("/")
+  lose(tab, "Trim", 1310)
+  tab.type("Scale reads", "36")
+  expect not tab.is_checked("This is the last of the wheel")
+  tab.type("Scale reads", "37")
+  expect tab.is_checked("This is the last of the wheel")
 }
 
 test "a tick that was meant for one customer doesn't write off the wheel for the next" {
