@@ -23,9 +23,14 @@ pub fn lose(tab: BrowserTab, button: Str, grams: Int) {
 }
 
 pub fn count_wheel(tab: BrowserTab, cheese: Str, reading: Int) {
+  count_parts(tab, cheese, [("The wheel", reading)])
+}
+
+// Each reading is for a part, as the dialog names it.
+pub fn count_parts(tab: BrowserTab, cheese: Str, readings: [(Str, Int)]) {
   tab.click("Closing")
   tab.click("Weigh what's left of {cheese}")
-  tab.type("The wheel", "{reading}")
+  for (part, reading) in readings { tab.type(part, "{reading}") }
   tab.click("Record the count")
 }
 

@@ -82,3 +82,27 @@ test "books that the first version saved are still read" {
   stall = json.decode<Stall>(first_version_books)
   expect stall.report().cash == 4.41 and stall.open_receipt().total() == 6.00
 }
+
+// Wheel 1 was carried over and has been counted since, and wheel 2 was added after the closing.
+const saved_tomme =
+  `"cheese":{"name":"Tomme","look":"alpine","price":30.00,"cost":18.00,` + `"diameter":24}`
+
+const books_saved_after_a_closing = `{"wheels":[[1,{`
+  + saved_tomme
+  + `,"round":3600,"used_earlier":50,"opening":3550,"uncut":3400,`
+  + `"pieces":[{"number":1,"grams":150,"wrapping":6}],"sold":0,"tasted":0,"trimmed":0,`
+  + `"difference":0,"is_counted":true,"next_piece":2}],[2,{`
+  + saved_tomme
+  + `,"round":3600,"used_earlier":0,"opening":900,"uncut":900,"pieces":[],"sold":0,"tasted":0,`
+  + `"trimmed":0,"difference":0,"is_counted":false,"next_piece":1}]],"lines":[],"payments":[],`
+  + `"past":[{"closed_at":"2027-03-01T09:00:00Z","report":{"accounts":[{"id":1,`
+  + saved_tomme
+  + `,"opening":3600,"sold":0,"tasted":50,"trimmed":0,"difference":0,"remaining":3550,`
+  + `"takings":0.00}],"customers":0,"cash":0.00,"card":0.00}}],"customer":2,"next_id":3}`
+
+test "in books that were saved earlier, only the wheel that's new at this market can be removed" {
+  var stall = json.decode<Stall>(books_saved_after_a_closing)
+  expect stall.remove_wheel(1) fails StallError(_)
+  stall.remove_wheel(2)
+  expect stall.wheels.keys() == [1]
+}

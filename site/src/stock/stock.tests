@@ -1,5 +1,5 @@
 import test_tabs { css, open_tab }
-import ../steps { choose, lose, ring_up, total }
+import ../steps { account, choose, close_market, count_parts, lose, ring_up, total }
 
 with test_tabs
 
@@ -46,4 +46,43 @@ test "a wheel can be removed only while none of it has gone" {
   expect tab.is_visible("That wheel is in this market's books, so it stays until closing.")
   tab.click("Remove Baby Swiss")
   expect tab.texts(css(".named"))[..2] == ["Hillside Tomme", "Red Barn Gouda"]
+}
+
+test "a wheel that has been through a closing leaves only by a later one, once it's all gone" {
+  tab = open_tab("/")
+  ring_up(tab, "Hillside Tomme", 206)
+  tab.click("Paid by card")
+  close_market(tab)
+  tab.click("Wheels")
+  for cheese in ["Hillside Tomme", "Red Barn Gouda"] {
+    tab.click("Remove {cheese}")
+    expect tab.texts(css(".named")).has(cheese)
+  }
+
+  expect tab.is_visible(
+    "That wheel has been through a closing, so it can't be removed. "
+      + "Trim it or count it to nothing, and it will leave at closing."
+  )
+
+  tab.click("Closing")
+  expect account(tab, "Hillside Tomme", ".grams") == ["0 g", "0 g", "0 g", "0 g", "1,600 g"]
+  count_parts(tab, "Hillside Tomme", [("The wheel", 0), ("Piece 1", 0), ("Piece 2", 0)])
+  expect account(tab, "Hillside Tomme", ".grams") == ["0 g", "0 g", "0 g", "1,600 g", "0 g"]
+  expect account(tab, "Hillside Tomme", ".earned") == ["−$28.80 earned"]
+  close_market(tab)
+  tab.click("Wheels")
+  expect tab.texts(css(".named"))[0] == "Baby Swiss"
+}
+
+test "a wheel that's added after a closing can be removed at once" {
+  tab = open_tab("/")
+  close_market(tab)
+  for target in ["Wheels", "Add a wheel"] { tab.click(target) }
+  for field in ["Name", "Price ($/kg)", "Cost ($/kg)", "Diameter (cm)", "Weight (g)"] {
+    tab.type(field, "20")
+  }
+
+  tab.click("Put it on the stall")
+  tab.click("Remove 20")
+  expect tab.texts(css(".named")).last() == "Ashed Goat"
 }
