@@ -62,6 +62,14 @@ pub type Stall {
     if fails { identical(self, old self) }
   }
   claim every method except [sell, put_back, close, clear] { @lines == old @lines }
+  // What a closing carried over stays in its wheel's five shares for the whole market.
+  claim every method except [close, clear] {
+    every id, was in old @wheels {
+      if was_at_last_closing(id, old self) {
+        @wheels.get(id) is some(now) and now.opening == was.opening
+      }
+    }
+  }
   // Only these four end a customer's turn.
   claim every method except [pay, new_customer, close, clear] { @customer == old @customer }
 
@@ -76,6 +84,10 @@ spec fn lines_on(number: Int, stall: Stall) -> [Line] {
 }
 
 spec fn unpaid_lines(stall: Stall) -> [Line] { lines_on(stall.payments.size + 1, stall) }
+
+spec fn was_at_last_closing(id: Int, stall: Stall) -> Bool {
+  stall.past.first() is some(last) and any account in last.report.accounts { account.id == id }
+}
 
 // Every other wheel is just as it was, and none has come or gone.
 spec fn only_changes(id: Int, was: Stall, now: Stall) -> Bool {
@@ -397,6 +409,8 @@ pub fn Stall.close(edit self, at: Moment) {
       @wheels.get(id) is some(now) and now.remaining() == was.remaining()
     }
   }
+
+  claim if succeeds { every id, _ in @wheels { was_at_last_closing(id, self) } }
 
   // Closing doesn't settle a wheel's size, so a mistyped count can be mended at any later market.
   claim every id, now in @wheels {

@@ -60,6 +60,7 @@ data Column {
   tasted: Int = 0,
   trimmed: Int = 0,
   missing: Int = 0,
+  is_carried_over: Bool = false,
 }
 
 data Sale { which: Which, grams: Int, cents: Int, is_paid: Bool = false }
@@ -157,6 +158,7 @@ fn Tally.follow(edit self, step: Step, newest_id: Int) -> ()? {
     }
     :remove(which) => {
       column = try @columns.get(which)
+      if column.is_carried_over { return none }
       if (column.tasted, column.trimmed, column.missing) != (0, 0, 0) { return none }
       if @sales.any(sale => sale.which == which) { return none }
       @columns.retain((other, _) => other != which)
@@ -166,7 +168,13 @@ fn Tally.follow(edit self, step: Step, newest_id: Int) -> ()? {
       var next = Tally {}
       for which, column in @columns {
         if column.parts.values().sum() > 0 {
-          next.columns[which] = Column { ..column, tasted: 0, trimmed: 0, missing: 0 }
+          next.columns[which] = Column {
+            ..column,
+            tasted: 0,
+            trimmed: 0,
+            missing: 0,
+            is_carried_over: true,
+          }
         }
       }
 
