@@ -81,14 +81,18 @@ fn forget_history() {
   @steps_taken.clear()
 }
 
+const carried_over_reason = "That wheel has been through a closing, so it can't be removed. "
+  + "Trim it or count it to nothing, and it will leave at closing."
+
 table stall_reason(error: StallError) -> Text {
-  :wheel_is_gone     => "That wheel is no longer on the stall."
-  :wheel_is_in_use   => "That wheel is in this market's books, so it stays until closing."
-  :line_is_gone      => "That's no longer on the receipt."
-  :nothing_to_pay    => "There's nothing on the receipt to pay for."
-  :total_has_changed => "Another tab has changed the total."
-  :not_enough_cash   => "That isn't enough cash."
-  :receipt_is_open   => "The open receipt has to be paid or put back first."
+  :wheel_is_gone         => "That wheel is no longer on the stall."
+  :wheel_is_in_use       => "That wheel is in this market's books, so it stays until closing."
+  :wheel_is_carried_over => carried_over_reason
+  :line_is_gone          => "That's no longer on the receipt."
+  :nothing_to_pay        => "There's nothing on the receipt to pay for."
+  :total_has_changed     => "Another tab has changed the total."
+  :not_enough_cash       => "That isn't enough cash."
+  :receipt_is_open       => "The open receipt has to be paid or put back first."
 }
 
 fn wheel_reason(error: WheelError) -> Text {

@@ -19,6 +19,7 @@ pub type Loss = tasting | trimming
 pub type StallError =
   | wheel_is_gone
   | wheel_is_in_use
+  | wheel_is_carried_over
   | line_is_gone
   | nothing_to_pay
   | total_has_changed
@@ -140,9 +141,13 @@ pub fn Stall.relabel(edit self, id: Int, cheese: Cheese) {
   wheel.relabel(cheese)
 }
 
-// Once any of a wheel has gone, it stays until closing, so that the report has those grams.
+// A wheel can be removed only while no report needs its grams, which is until any of it has gone or
+// it has been through a closing.
 pub fn Stall.remove_wheel(edit self, id: Int) {
-  claim succeeds == ((old @wheels).get(id) is some(was) and is_untouched(was))
+  claim succeeds
+    == ((old @wheels).get(id) is some(was)
+      and is_untouched(was)
+      and not was_at_last_closing(id, old self))
   claim only_changes(id, old self, self)
   claim if succeeds { not @wheels.has(id) }
   claim if succeeds {
@@ -150,6 +155,12 @@ pub fn Stall.remove_wheel(edit self, id: Int) {
   }
 
   wheel = @wheels.get(id) else fail StallError.wheel_is_gone
+
+  // A report lists every wheel that was on the stall, and an id isn't given out twice.
+  if @past.first() is some(last) and last.report.accounts.any(account => account.id == id) {
+    fail StallError.wheel_is_carried_over
+  }
+
   if wheel.sold > 0 or wheel.tasted > 0 or wheel.trimmed > 0 or wheel.difference != 0 {
     fail StallError.wheel_is_in_use
   }
@@ -410,7 +421,9 @@ pub fn Stall.close(edit self, at: Moment) {
     }
   }
 
-  claim if succeeds { every id, _ in @wheels { was_at_last_closing(id, self) } }
+  claim if succeeds {
+    every id, _ in @wheels { was_at_last_closing(id, self) }
+  }
 
   // Closing doesn't settle a wheel's size, so a mistyped count can be mended at any later market.
   claim every id, now in @wheels {

@@ -102,7 +102,7 @@ const books_saved_after_a_closing = `{"wheels":[[1,{`
 
 test "in books that were saved earlier, only the wheel that's new at this market can be removed" {
   var stall = json.decode<Stall>(books_saved_after_a_closing)
-  expect stall.remove_wheel(1) fails StallError(_)
+  expect stall.remove_wheel(1) fails StallError.wheel_is_carried_over
   stall.remove_wheel(2)
   expect stall.wheels.keys() == [1]
 }
