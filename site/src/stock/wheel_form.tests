@@ -1,6 +1,6 @@
 // Saying how much of the round is still uncut.
 import test_tabs { BrowserTab, css, open_tab }
-import ../steps { account, choose, close_market, count_wheel, ring_up }
+import ../steps { account, choose, close_market, count_parts, count_wheel, lose, ring_up }
 
 with test_tabs
 
@@ -61,4 +61,48 @@ test "the degrees last through a closing, a reload and a mistyped count that's m
 
   for reading in [16_200, 1620] { count_wheel(tab, gouda, reading) }
   expect six_dollars_of(tab, gouda)[0] == "Cut at 24°" and degrees_drawn(tab) == "180"
+}
+
+const tomme = "Hillside Tomme"
+
+type Past = nothing | sale | set_aside | put_back | earlier_market | heavy_piece | other_degrees
+
+fn live_through(tab: BrowserTab, past: Past) {
+  match past {
+    :nothing => {}
+    :sale => ring_up(tab, tomme, 906)
+    :set_aside => {
+      tab.type("Scale reads", "906")
+      tab.click("Set aside")
+    }
+    :put_back => {
+      ring_up(tab, tomme, 906)
+      tab.click("Put back 900 g of {tomme}")
+    }
+    :earlier_market => {
+      lose(tab, "Trim", 900)
+      close_market(tab)
+      tab.click("Till")
+    }
+    :heavy_piece => count_parts(tab, tomme, [("Piece 1", 18_806)])
+    :other_degrees => say_degrees(tab, tomme, 15)
+  }
+}
+
+// Whatever the books had, 400 g are on the board, and $6 buys half of that.
+test "whatever a wheel has been through, half of the uncut grams is half of the degrees she said" {
+  set_time_limit(120s)
+  (past, degrees) = (Past.all[each(0..Past.all.size)], each(90, 360))
+  tab = open_tab("/")
+  live_through(tab, past)
+  count_wheel(tab, tomme, 400)
+  say_degrees(tab, tomme, degrees)
+  expect six_dollars_of(tab, tomme)[0] == "Cut at {degrees / 2}°"
+  expect degrees_drawn(tab) == "{degrees}"
+
+  // What happens to the pieces has no bearing on the board.
+  count_parts(tab, tomme, [("Piece 1", 0), ("Piece 2", 2626)])
+  tab.click("Till")
+  lose(tab, "Taste", 200)
+  expect degrees_drawn(tab) == "{degrees / 2}"
 }
