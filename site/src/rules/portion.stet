@@ -50,12 +50,16 @@ pub fn OnScale.portion(self) -> Portion {
   // and the scale is within 20 g of the books.
   claim if @piece is none and @said_last is none {
     (result == :all_of(:uncut))
-      == (@expects_last and @net is some(net) and (@uncut - net) * 4 < @uncut and -20 <= @uncut - net <= 20)
+      == (@expects_last
+        and @net is some(net)
+        and (@uncut - net) * 4 < @uncut
+        and -20 <= @uncut - net <= 20)
   }
 
   if @piece is some(number) { return :all_of(:piece(number)) }
 
-  // Any other reading may be a wedge or a slip of the finger, so it's not taken for the rest unasked.
+  // Any other reading may be a wedge or a slip of the finger, so it's not taken for the rest
+  // unasked.
   is_last = @said_last else (@expects_last and @is_most_of_wheel() and @is_near_books())
   if @may_be_last() and is_last { :all_of(:uncut) } else { :wedge }
 }
