@@ -99,5 +99,7 @@ fn wheel_reason(error: WheelError) -> Text {
   match error {
     :only_has(grams) => "The books have only {weight(grams)} there."
     :piece_is_gone => "That piece has already gone."
+    :nothing_is_uncut => "None of that wheel is uncut."
+    :round_is_too_heavy => "The whole round would weigh over 200 kg."
   }
 }

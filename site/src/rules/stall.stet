@@ -3,10 +3,11 @@ import json { Json }
 import ./cheese { Cheese }
 import ./receipt { Line, Payment, Receipt, cents }
 import ./report { Report, account_for, cents_from, is_account_of }
-import ./units { Grams, Usd, Weight }
+import ./units { Degrees, Grams, Usd, Weight }
 import ./weighing { Weighing }
 import ./wheel {
   Moved, Part, Wheel, booked, has_new_piece, is_resized, is_same_round, is_untouched, moved,
+  round_weight,
 }
 
 part proofs/stall
@@ -135,10 +136,26 @@ pub fn Stall.relabel(edit self, id: Int, cheese: Cheese) {
     @wheels[id].cheese == cheese
       and moved(was, @wheels[id]) == Moved {}
       and @wheels[id].pieces == was.pieces
+      and is_same_round(was, @wheels[id])
   }
 
   edit wheel = @wheels.get(id) else fail StallError.wheel_is_gone
   wheel.relabel(cheese)
+}
+
+pub fn Stall.reshape(edit self, id: Int, degrees: Degrees) {
+  spec was = (old @wheels)[id]
+  spec whole = was.uncut * 360 / degrees
+  claim succeeds == ((old @wheels).has(id) and 1 <= whole <= 200_000)
+  claim only_changes(id, old self, self)
+  claim if succeeds {
+    round_weight(@wheels[id]) == whole
+      and moved(was, @wheels[id]) == Moved {}
+      and @wheels[id].pieces == was.pieces
+  }
+
+  edit wheel = @wheels.get(id) else fail StallError.wheel_is_gone
+  wheel.reshape(degrees)
 }
 
 // A wheel can be removed only while no report needs its grams, which is until any of it has gone or

@@ -5,7 +5,7 @@ import ./fixtures { tomme }
 import ./receipt { Payment }
 import ./report { Report }
 import ./stall { Loss, Stall }
-import ./units { Usd }
+import ./units { Degrees, Usd }
 import ./weighing { Weighing }
 import ./wheel { Part }
 
@@ -28,6 +28,12 @@ table Wrap | grams: Int {
   tub      | 18
 }
 
+table Arc | degrees: Degrees {
+  sliver  | 15
+  odd     | 205
+  whole   | 360
+}
+
 type Small = Int where 1 <= it <= 900
 type Found = Int where 0 <= it <= 900
 
@@ -45,6 +51,7 @@ type Step =
   | pay_cash(extra_cents: Extra)
   | new_customer
   | reprice(Which, Tag)
+  | reshape(Which, Arc)
   | add(Which, Tag)
   | remove(Which)
   | close
@@ -61,6 +68,10 @@ data Column {
   trimmed: Int = 0,
   missing: Int = 0,
   is_carried_over: Bool = false,
+  round: Int = 900,
+  // The cheese that's been found to belong to the round.
+  seen: Int,
+  is_reshaped: Bool = false,
 }
 
 data Sale { which: Which, grams: Int, cents: Int, is_paid: Bool = false }
@@ -91,6 +102,7 @@ fn Column.take_off(edit self, spot: Int, grams: Int) -> ()? {
 fn Column.weigh(edit self, spot: Int, found: Int) -> ()? {
   gap = (try @parts.get(spot)) - found
   @missing += gap
+  if spot == 0 or not @is_reshaped { @seen -= gap }
   @take_off(spot, gap)
 }
 
@@ -152,8 +164,15 @@ fn Tally.follow(edit self, step: Step, newest_id: Int) -> ()? {
       edit column = try @columns.get(which)
       column.price = tag.cents
     }
+    :reshape(which, arc) => {
+      edit column = try @columns.get(which)
+      if column.parts[0] == 0 { return none }
+      column.round = column.parts[0] * 360 / arc.degrees
+      column.seen = column.parts[0]
+      column.is_reshaped = true
+    }
     :add(which, tag) => if not @columns.has(which) {
-      @columns[which] = Column { id: newest_id, price: tag.cents, parts: Map() }
+      @columns[which] = Column { id: newest_id, price: tag.cents, parts: Map(), seen: which.grams }
       @columns[which].parts[0] = which.grams
     }
     :remove(which) => {
@@ -219,6 +238,7 @@ fn enter(edit stall: Stall, step: Step, tally: Tally) {
     :pay_cash(extra) => stall.pay(Payment { at, method: :cash(due + Usd.units(extra)) }, due)
     :new_customer => stall.new_customer()
     :reprice(which, tag) => stall.relabel(tally.id(which), labeled(which, tag))
+    :reshape(which, arc) => stall.reshape(tally.id(which), arc.degrees)
     :add(which, tag) => if not tally.columns.has(which) {
       _ = stall.add_wheel(labeled(which, tag), which.grams, 900)
     }
@@ -250,6 +270,7 @@ fn expect_till(stall: Stall, tally: Tally) {
   expect stall.paid_receipts().map(receipt => receipt.total().units) == tally.bills
   for _, column in tally.columns {
     wheel = stall.wheels[column.id]
+    expect wheel.full_round() == max(column.round, column.seen)
     expect wheel.parts().map(held => (held.part, Int(held.grams)))
       == column.parts.map((number, grams) => (part_at(number), grams))
   }

@@ -6,6 +6,9 @@ pub const max_grams = 200_000
 pub type Grams = Int where 0 <= it <= max_grams, "Enter whole grams, from 0 to 200,000."
 pub type Weight = Int where 1 <= it <= max_grams, "Enter whole grams, from 1 to 200,000."
 
+// How much of a round there is, as the seller can say it.
+pub type Degrees = Int where 15 <= it <= 360 and it % 5 == 0
+
 pub type Usd = Decimal(2)
 pub type Price = Usd where 0.01 <= it <= 10_000, "Enter from $0.01 to $10,000."
 pub type Cost = Usd where 0 <= it <= 10_000, "Enter from $0 to $10,000."
@@ -16,6 +19,9 @@ pub fn value_of(grams: Int, per_kg: Cost) -> Usd {
 
   Usd.units((grams * per_kg.units + 500).floor_div(1000))
 }
+
+// What a full round weighs if this much of it is so many degrees. It's none if that's over 200 kg.
+pub fn round_from(grams: Weight, degrees: Degrees) -> Weight? { Weight.of(grams * 360 / degrees) }
 
 expect value_of(250, 32.00) == 8.00
 expect value_of(101, 25.00) == 2.53

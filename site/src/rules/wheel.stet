@@ -2,7 +2,7 @@
 // difference.
 import json { Json }
 import ./cheese { Cheese }
-import ./units { Grams, Weight }
+import ./units { Degrees, Grams, Weight, round_from }
 import ./weighing { Weighing }
 
 // A piece that's been cut and not sold. Its grams leave out its wrapping.
@@ -13,7 +13,7 @@ pub type Part = uncut | piece(number: Int)
 pub data Held { part: Part, grams: Grams, wrapping: Grams }
 
 pub type Fate = sold | tasted | trimmed
-pub type WheelError = only_has(grams: Int) | piece_is_gone
+pub type WheelError = only_has(grams: Int) | piece_is_gone | nothing_is_uncut | round_is_too_heavy
 
 type Used = Int where it >= 0
 
@@ -23,6 +23,8 @@ pub type Wheel {
   pub readonly round: Weight,
   // What was sold, tasted and trimmed of it at earlier markets.
   used_earlier: Used = 0,
+  // What's been cut from it since the seller last said how many degrees were uncut, if she has.
+  cut_since_reshaped: Used? = none,
   // What there was when the market opened.
   pub readonly opening: Int,
   pub readonly uncut: Grams,
@@ -46,12 +48,12 @@ pub type Wheel {
   claim every piece in @pieces { piece.number < @next_piece }
   // A number isn't given out again once its piece has gone.
   claim every method { @next_piece >= old @next_piece }
-  claim every method {
-    (@round, @used_earlier, @opening) == old (@round, @used_earlier, @opening)
-  }
+  claim every method { (@used_earlier, @opening) == old (@used_earlier, @opening) }
+  claim every method except [reshape] { @round == old @round }
   claim every method except [relabel] { @cheese == old @cheese }
-  // The same weight stays the same angle all day, unless the scale finds that the books were wrong.
-  claim every method except [count] { round_weight(self) == round_weight(old self) }
+  // The same weight stays the same angle all day, unless the scale or the seller finds that the
+  // books were wrong.
+  claim every method except [count, reshape] { round_weight(self) == round_weight(old self) }
 
 pub Wheel is Json
 
@@ -115,6 +117,7 @@ pub spec fn has_new_piece(was: Wheel, now: Wheel, number: Int, weighing: Weighin
 
 pub fn Wheel.new(cheese: Cheese, grams: Weight, round: Weight) -> Wheel {
   claim result.cheese == cheese and result.round == round and result.used_earlier == 0
+  claim round_weight(result) == max(round, grams)
   claim is_untouched(result) and result.uncut == grams and result.pieces.is_empty()
 
   Wheel { cheese, round, opening: grams, uncut: grams }
@@ -142,19 +145,25 @@ pub fn Wheel.parts(self) -> List<Held> {
   all
 }
 
-// What the round was entered as, or all the cheese that's been seen of it if that's more.
-spec fn round_with(remaining: Int, wheel: Wheel) -> Int {
-  max(wheel.round, wheel.used_earlier + wheel.sold + wheel.tasted + wheel.trimmed + remaining)
+// What the round was entered as, or all the cheese that's been seen of it if that's more. Once it's
+// been reshaped, that's only what has been on the board since.
+spec fn round_with(uncut: Int, in_pieces: Int, wheel: Wheel) -> Int {
+  used = wheel.used_earlier + wheel.sold + wheel.tasted + wheel.trimmed
+  max(wheel.round, uncut + (wheel.cut_since_reshaped else used + in_pieces))
 }
 
 pub spec fn round_weight(wheel: Wheel) -> Int {
-  round_with(wheel.uncut + wheel.pieces.sum(grams_of), wheel)
+  round_with(wheel.uncut, wheel.pieces.sum(grams_of), wheel)
 }
 
 // The two are cut at the same angles, and still would be whatever a count found was left.
 pub spec fn is_same_round(was: Wheel, now: Wheel) -> Bool {
-  every found: Int {
-    found < 0 or round_with(found, now) == round_with(found, was)
+  every uncut: Int {
+    every in_pieces: Int {
+      uncut < 0
+        or in_pieces < 0
+        or round_with(uncut, in_pieces, now) == round_with(uncut, in_pieces, was)
+    }
   }
 }
 
@@ -162,9 +171,36 @@ pub spec fn is_same_round(was: Wheel, now: Wheel) -> Bool {
 pub fn Wheel.full_round(self) -> Int {
   claim result == round_weight(self)
   claim result >= @uncut and result >= 1
-  claim if @used_earlier + @opening - @difference <= @round { result == @round }
+  claim if @cut_since_reshaped is none and @used_earlier + @opening - @difference <= @round {
+    result == @round
+  }
 
+  if @cut_since_reshaped is some(cut) { return max(@round, @uncut + cut) }
   max(@round, @used_earlier + @opening - @difference)
+}
+
+// Takes the seller's word for how much of the round is uncut. Only she can tell a wheel that has
+// dried from one with cheese missing.
+pub fn Wheel.reshape(edit self, degrees: Degrees) {
+  spec whole = old @uncut * 360 / degrees
+  claim succeeds == (1 <= whole <= 200_000)
+  claim if fails { identical(self, old self) } else { round_weight(self) == whole }
+  claim identical(self, Wheel {
+    ..old self,
+    round: @round,
+    cut_since_reshaped: @cut_since_reshaped,
+  })
+
+  // Nothing that was cut before has a say in the round, whatever a later count finds.
+  claim if succeeds {
+    every uncut: Int {
+      every in_pieces: Int { round_with(uncut, in_pieces, self) == max(whole, uncut) }
+    }
+  }
+
+  grams = Weight.of(@uncut) else fail WheelError.nothing_is_uncut
+  @round = round_from(grams, degrees) else fail WheelError.round_is_too_heavy
+  @cut_since_reshaped = 0
 }
 
 fn position_of(pieces: [Piece], number: Int) -> Size {
@@ -209,7 +245,11 @@ pub fn Wheel.use_up(edit self, part: Part, grams: Weight, fate: Fate) {
   had = @grams_in(part)
   if grams > had { fail WheelError.only_has(had) }
   resize(edit @uncut, edit @pieces, part, had - grams)
-  if part == :uncut { @is_counted = false }
+  if part == :uncut {
+    @is_counted = false
+    @cut_since_reshaped = @cut_since_reshaped.map(cut => cut + grams)
+  }
+
   match fate {
     :sold => @sold += grams
     :tasted => @tasted += grams
@@ -249,6 +289,7 @@ pub fn Wheel.set_aside(edit self, weighing: Weighing) -> Int {
   if weighing.net() > @uncut { fail WheelError.only_has(@uncut) }
   @uncut -= weighing.net()
   @is_counted = false
+  @cut_since_reshaped = @cut_since_reshaped.map(cut => cut + weighing.net())
   add_piece(edit @pieces, edit @next_piece, weighing)
 }
 
@@ -281,6 +322,7 @@ pub fn Wheel.carried_over(self) -> Wheel {
     cheese: @cheese,
     round: @round,
     used_earlier: @used_earlier + @sold + @tasted + @trimmed,
+    cut_since_reshaped: @cut_since_reshaped,
     opening: @remaining(),
     uncut: @uncut,
     pieces: @pieces,

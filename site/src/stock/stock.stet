@@ -57,7 +57,7 @@ pub view Stock() {
   if @is_adding { <NewWheel on.close={@is_adding = false}/> }
   if @editing is some(id) and books.today.wheels.get(id) is some(wheel) {
     // The form saves the whole label, so it starts over if another tab changes that.
-    <EditWheel key={(id, wheel.cheese)} id={id} cheese={wheel.cheese} on.close={@editing = none}/>
+    <EditWheel key={(id, wheel.cheese)} id={id} wheel={wheel} on.close={@editing = none}/>
   }
 }
 

@@ -1,9 +1,12 @@
-// The dialogs for putting a wheel on the stall, and for changing its label.
+// The dialogs for putting a wheel on the stall, and for changing its label or its shape.
 import widgets/dialog
 import ../books
 import ../drawing/cheese_art { Thumbnail }
 import ../rules/cheese { Centimeters, Cheese, Look, Name }
-import ../rules/units { Cost, Price, Weight }
+import ../rules/cut
+import ../rules/units { Cost, Degrees, Price, Weight, round_from }
+import ../rules/wheel { Wheel }
+import ../words { angle, weight }
 
 data Label {
   name: Text = "",
@@ -26,13 +29,13 @@ fn Label.cheese(self) -> Cheese? {
 pub view NewWheel(on.close) {
   var label = Label {}
   var grams: Weight? = none
-  var degrees = 360
+  var degrees: Degrees = 360
 
-  live round: Weight? = if @grams is some(grams) { Weight.of(grams * 360 / @degrees) } else { none }
+  live round: Weight? = if @grams is some(grams) { round_from(grams, @degrees) } else { none }
 
   fn add() {
-    (some(cheese), some(weight), some(whole)) = (@label.cheese(), @grams, @round) else return
-    _ = books.change("adding {cheese.name}", stall => stall.add_wheel(cheese, weight, whole))
+    (some(cheese), some(brought), some(whole)) = (@label.cheese(), @grams, @round) else return
+    _ = books.change("adding {cheese.name}", stall => stall.add_wheel(cheese, brought, whole))
       else return
     on.close()
   }
@@ -43,22 +46,9 @@ pub view NewWheel(on.close) {
       <LabelFields label={edit @label}/>
       <div class="size">
         <label>"Weight (g)" <input required inputmode="numeric" value={edit @grams}/></label>
-        <label>
-          if @degrees == 360 { "A whole round" } else { "{@degrees}° of a round" }
-          <input
-            type="range"
-            aria-label="Degrees of the round"
-            min="15"
-            max="360"
-            step="5"
-            value={edit @degrees}
-          />
-        </label>
-        <Thumbnail look={@label.look} degrees={F64(@degrees)}/>
+        <RoundSlider look={@label.look} tenths={@degrees * 10} on.slide={@degrees = value}/>
       </div>
-      if @grams is not none and @round is none {
-        <p class="danger" role="alert">"The whole round would weigh over 200 kg."</p>
-      }
+      if @grams is not none and @round is none { <TooHeavy/> }
       <footer>
         <button type="button" on.click={on.close()}>"Cancel"</button>
         <button class="primary">"Put it on the stall"</button>
@@ -67,19 +57,45 @@ pub view NewWheel(on.close) {
   </dialog.AlertDialog>
 }
 
-pub view EditWheel(id: Int, cheese: Cheese, on.close) {
-  var label = label_of(cheese)
+pub view EditWheel(id: Int, wheel: Wheel, on.close) {
+  var label = label_of(wheel.cheese)
 
-  fn save(wheel: Int) {
+  // This is none until she moves the slider, since the wheel's angle may be between its stops.
+  var degrees: Degrees? = none
+
+  // What she said is stale if another tab changes what's on the board.
+  task forget_degrees {
+    restart on wheel.uncut, wheel.full_round()
+
+    @degrees = none
+  }
+
+  fn save(edited: Int) {
     changed = @label.cheese() else return
-    books.change("the change to {cheese.name}", stall => stall.relabel(wheel, changed)) else return
+    said = @degrees
+    books.change("the change to {wheel.cheese.name}", stall => {
+      stall.relabel(edited, changed)
+      if said is some(arc) { stall.reshape(edited, arc) }
+    }) else return
+
     on.close()
   }
 
   <dialog.AlertDialog aria-label="Edit wheel" on.close={on.close()}>
-    <h2>{cheese.name}</h2>
+    <h2>{wheel.cheese.name}</h2>
     <form on.submit={save(id)}>
       <LabelFields label={edit @label}/>
+      if Weight.of(wheel.uncut) is some(uncut) {
+        <div class="size">
+          <p>"Still uncut: {weight(uncut)}"</p>
+          <RoundSlider
+            look={@label.look}
+            tenths={@degrees.map(said => said * 10) else cut.angle_of(uncut, wheel)}
+            on.slide={@degrees = value}
+          />
+        </div>
+        if @degrees is some(said) and round_from(uncut, said) is none { <TooHeavy/> }
+      }
       <p class="muted">"What's been rung up keeps the price that it had."</p>
       <footer>
         <button type="button" on.click={on.close()}>"Cancel"</button>
@@ -87,6 +103,29 @@ pub view EditWheel(id: Int, cheese: Cheese, on.close) {
       </footer>
     </form>
   </dialog.AlertDialog>
+}
+
+// Between two stops it stands at the lower, so that it can be moved up to a dried wheel's angle.
+view RoundSlider(look: Look, tenths: Int, on.slide: Degrees) {
+  live stop: Degrees = max(15, tenths / 50 * 5)
+
+  <label>
+    if tenths == cut.full_turn { "A whole round" } else { "{angle(tenths)} of a round" }
+    <input
+      type="range"
+      aria-label="Degrees of the round"
+      min="15"
+      max="360"
+      step="5"
+      value={@stop}
+      on.input={on.slide(value)}
+    />
+  </label>
+  <Thumbnail look={look} degrees={F64(tenths) / 10.0}/>
+}
+
+view TooHeavy() {
+  <p class="danger" role="alert">"The whole round would weigh over 200 kg."</p>
 }
 
 view LabelFields(edit label: Label) {

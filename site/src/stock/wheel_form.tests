@@ -106,3 +106,52 @@ test "whatever a wheel has been through, half of the uncut grams is half of the 
   lose(tab, "Taste", 200)
   expect degrees_drawn(tab) == "{degrees / 2}"
 }
+
+test "the slider starts at the wheel's angle, and can be moved up to a whole round" {
+  tab = open_tab("/")
+  count_wheel(tab, gouda, 3580)
+  open_form(tab, gouda)
+  expect tab.has_text(css("dialog"), "358° of a round")
+  expect tab.value("Degrees of the round") == "355"
+  tab.type("Degrees of the round", "360")
+  expect tab.has_text(css("dialog"), "A whole round")
+}
+
+test "the degrees aren't offered when only pieces are left" {
+  tab = open_tab("/")
+  count_wheel(tab, tomme, 0)
+  open_form(tab, tomme)
+  expect not tab.is_visible("Degrees of the round")
+  tab.type("Price ($/kg)", "20")
+  tab.click("Save")
+  expect tab.texts(css("tbody tr:first-child > *"))[1] == "$20.00/kg"
+}
+
+test "a round of over 200 kg is refused, along with the rest of the form" {
+  tab = open_tab("/")
+  count_wheel(tab, tomme, 50_000)
+  open_form(tab, tomme)
+  tab.type("Price ($/kg)", "20")
+  tab.type("Degrees of the round", "85")
+  expect tab.texts(css("dialog p.danger")) == ["The whole round would weigh over 200 kg."]
+  tab.click("Save")
+  expect tab.texts(css("tbody tr:first-child > *"))[1] == "$30.00/kg"
+
+  tab.type("Degrees of the round", "90")
+  expect tab.count(css("dialog p.danger")) == 0
+  tab.click("Save")
+  expect six_dollars_of(tab, tomme)[0] == "Cut at 0.5°" and degrees_drawn(tab) == "90"
+}
+
+test "degrees that she said before another tab cut the wheel aren't saved for what's left" {
+  (tab, other) = (open_tab("/"), open_tab("/"))
+  open_form(tab, gouda)
+  tab.type("Cost ($/kg)", "17")
+  tab.type("Degrees of the round", "350")
+  ring_up(other, tomme, 106)
+  expect tab.value("Degrees of the round") == "350"
+  ring_up(other, gouda, 1806)
+  expect tab.value("Degrees of the round") == "180" and tab.value("Cost ($/kg)") == "17"
+  tab.click("Save")
+  expect six_dollars_of(tab, gouda)[0] == "Cut at 21°" and degrees_drawn(tab) == "180"
+}
