@@ -1,6 +1,7 @@
 .checkout { grid-area: receipt; display: grid; grid-template-columns: minmax(0, 1fr); gap: 0.8rem }
 .paper { filter: drop-shadow(0 2px 3px #2b170530) }
 .checkout:focus { outline: none }
+.checkout > button { background: var(--panel); box-shadow: var(--lift) }
 p { text-align: center }
 
 form { display: grid; grid-template-columns: minmax(0, 1fr) minmax(0, 1.15fr); align-items: center; gap: 0.5rem; max-width: none }
