@@ -1,5 +1,7 @@
-import test_tabs { css, open_tab }
-import ../steps { account, close_market, count_wheel, ring_up, work_a_morning }
+import test_tabs { BrowserTab, css, open_tab }
+import ../steps {
+  account, choose, close_market, count_parts, count_wheel, lose, ring_up, work_a_morning,
+}
 
 with test_tabs
 
@@ -53,4 +55,40 @@ test "finding more cheese than was booked doesn't raise what a kilogram fetched"
   ring_up(tab, "Hillside Tomme", 218)
   count_wheel(tab, "Hillside Tomme", 1338)
   expect account(tab, "Hillside Tomme", "header small")[1] == "Really $30.00/kg, marked $30.00"
+}
+
+const blue = "Creek Blue"
+
+// The other five wheels are never weighed in these tests.
+fn expect_blue(tab: BrowserTab, status: Str, unweighed: Int) {
+  tab.click("Closing")
+  expect account(tab, blue, ".status") == [status]
+  tab.click("Close the market")
+  expect tab.has_text(css("dialog"), " {unweighed} wheels haven't been weighed.")
+  tab.click("Cancel")
+}
+
+test "a wheel is weighed once its pieces are too, and a tasting unweighs only its own part" {
+  tab = open_tab("/")
+  count_wheel(tab, blue, 1132)
+  expect_blue(tab, "Not weighed", 6)
+  count_parts(tab, blue, [("Piece 1", 126), ("Piece 2", 154)])
+  expect_blue(tab, "Wheel weighed", 5)
+
+  tab.click("Till")
+  choose(tab, blue)
+  lose(tab, "Taste", 5)
+  expect_blue(tab, "Not weighed", 6)
+  count_wheel(tab, blue, 1127)
+  expect_blue(tab, "Wheel weighed", 5)
+}
+
+test "a wheel with only pieces left goes by those, and is all gone once they are" {
+  tab = open_tab("/")
+  count_wheel(tab, blue, 0)
+  expect_blue(tab, "Not weighed", 6)
+  count_parts(tab, blue, [("Piece 1", 126), ("Piece 2", 154)])
+  expect_blue(tab, "Wheel weighed", 5)
+  count_parts(tab, blue, [("Piece 1", 0), ("Piece 2", 0)])
+  expect_blue(tab, "All gone", 5)
 }

@@ -69,6 +69,7 @@ test "a wheel that has been through a closing leaves only by a later one, once i
   count_parts(tab, "Hillside Tomme", [("The wheel", 0), ("Piece 1", 0), ("Piece 2", 0)])
   expect account(tab, "Hillside Tomme", ".grams") == ["0 g", "0 g", "0 g", "1,600 g", "0 g"]
   expect account(tab, "Hillside Tomme", ".earned") == ["−$28.80 earned"]
+  expect account(tab, "Hillside Tomme", ".status") == ["All gone"]
   close_market(tab)
   tab.click("Wheels")
   expect tab.texts(css(".named"))[0] == "Baby Swiss"
