@@ -63,6 +63,8 @@ data Column {
   id: Int,
   price: Int,
   parts: Map<Int, Int>,
+  // The parts that have been counted at this market since they last changed.
+  counted: Set<Int> = Set(),
   pieces_cut: Int = 0,
   tasted: Int = 0,
   trimmed: Int = 0,
@@ -95,6 +97,7 @@ fn Column.take_off(edit self, spot: Int, grams: Int) -> ()? {
   left = (try @parts.get(spot)) - grams
   if left < 0 { return none }
   @parts[spot] = left
+  _ = @counted.swap_remove(spot)
   @parts.retain((number, weight) => number == 0 or weight > 0)
   some(())
 }
@@ -150,6 +153,7 @@ fn Tally.follow(edit self, step: Step, newest_id: Int) -> ()? {
     :count(which, spot, found) => {
       edit column = try @columns.get(which)
       try column.weigh(spot, found)
+      column.counted.add(spot)
     }
     :put_back(from_last) => {
       position = @sales.size - 1 - from_last
@@ -189,6 +193,7 @@ fn Tally.follow(edit self, step: Step, newest_id: Int) -> ()? {
         if column.parts.values().sum() > 0 {
           next.columns[which] = Column {
             ..column,
+            counted: Set(),
             tasted: 0,
             trimmed: 0,
             missing: 0,
@@ -271,19 +276,22 @@ fn expect_till(stall: Stall, tally: Tally) {
   for _, column in tally.columns {
     wheel = stall.wheels[column.id]
     expect wheel.full_round() == max(column.round, column.seen)
+    is_weighed = column.parts.all((spot, grams) => grams == 0 or column.counted.has(spot))
+    expect (wheel.uncut > 0 and not wheel.is_counted) == not is_weighed
     expect wheel.parts().map(held => (held.part, Int(held.grams)))
       == column.parts.map((number, grams) => (part_at(number), grams))
   }
 }
 
-// Generated steps start from here, so that even a few of them meet pieces, cash and an open
-// receipt.
+// Generated steps start from here, so that even a few of them meet pieces, counted parts, cash and
+// an open receipt.
 const morning: List<Step> = [
   :add(:first, :round), :add(:second, :odd), :add(:third, :dear),
   :precut(:first, 120, :paper), :precut(:first, 45, :tub), :precut(:second, 101, :paper),
   :cut(:first, 212, :paper), :cut(:second, 33, :tub), :pay_cash(3),
   :cut(:third, 2, :bare), :pay_by_card,
   :cut(:second, 50, :paper),
+  :count(:first, 0, 520), :count(:first, 1, 120), :count(:first, 2, 44), :count(:second, 0, 456),
 ]
 
 test "any market matches a pencil tally, and its books read back" (steps: List<Step>) {
