@@ -90,7 +90,7 @@ view Totals(report: Report) {
 // Returns when it closed, or none if the market stays open.
 fn close_market() -> Moment? {
   seen = copy books.today
-  unweighed = seen.wheels.count((_, wheel) => wheel.uncut > 0 and not wheel.is_counted)
+  unweighed = seen.wheels.count((_, wheel) => wheel.needs_weighing())
   var detail = "What remains will open the next one. The last {markets_kept} reports are kept."
   if unweighed > 0 {
     detail += " {unweighed.with_noun("wheel hasn't", "wheels haven't")} been weighed."

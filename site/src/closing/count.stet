@@ -33,13 +33,13 @@ pub view CountButton(id: Int, wheel: Wheel) {
     <button aria-label="Weigh what's left of {wheel.cheese.name}" on.click={@is_counting = true}>
       <Icon name={icons.scale}/>"Weigh what's left"
     </button>
-    <span class="status end" class.success={wheel.is_counted}>
-      if wheel.is_counted {
-        "Wheel weighed"
-      } else if wheel.remaining() == 0 {
+    <span class="status end" class.success={wheel.remaining() > 0 and not wheel.needs_weighing()}>
+      if wheel.remaining() == 0 {
         "All gone"
-      } else {
+      } else if wheel.needs_weighing() {
         "Not weighed"
+      } else {
+        "Wheel weighed"
       }
     </span>
   </footer>

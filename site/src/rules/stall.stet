@@ -6,8 +6,8 @@ import ./report { Report, account_for, cents_from, is_account_of }
 import ./units { Degrees, Grams, Usd, Weight }
 import ./weighing { Weighing }
 import ./wheel {
-  Moved, Part, Wheel, booked, has_new_piece, is_resized, is_same_round, is_untouched, moved,
-  round_weight,
+  Moved, Part, Wheel, booked, has_been_counted, has_new_piece, is_left_to_count, is_resized,
+  is_same_round, is_untouched, moved, round_weight,
 }
 
 part proofs/stall
@@ -339,6 +339,7 @@ pub fn Stall.count(edit self, id: Int, part: Part, grams: Grams) {
   spec missing = booked(was, part) - grams
   claim succeeds == ((old @wheels).has(id) and (part == :uncut or booked(was, part) > 0))
   claim if succeeds { is_resized(was, @wheels[id], part, grams) }
+  claim if succeeds and grams > 0 { has_been_counted(@wheels[id], part) }
   claim if succeeds {
     moved(was, @wheels[id]) == Moved { difference: missing, remaining: -missing }
   }
@@ -428,7 +429,8 @@ pub fn Stall.close(edit self, at: Moment) {
     @lines.is_empty() and @payments.is_empty() and every id, now in @wheels {
       (old @wheels).get(id) is some(was)
         and is_untouched(now)
-        and (now.cheese, now.uncut, now.pieces) == (was.cheese, was.uncut, was.pieces)
+        and now.cheese == was.cheese
+        and is_left_to_count(was, now)
     }
   }
 

@@ -106,3 +106,10 @@ test "in books that were saved earlier, only the wheel that's new at this market
   stall.remove_wheel(2)
   expect stall.wheels.keys() == [1]
 }
+
+test "in books that were saved earlier, the wheel's count stands and its pieces are still to do" {
+  var stall = json.decode<Stall>(books_saved_after_a_closing)
+  expect the_wheel(stall).needs_weighing()
+  stall.count(1, :piece(1), 150)
+  expect not the_wheel(stall).needs_weighing()
+}

@@ -277,7 +277,7 @@ fn expect_till(stall: Stall, tally: Tally) {
     wheel = stall.wheels[column.id]
     expect wheel.full_round() == max(column.round, column.seen)
     is_weighed = column.parts.all((spot, grams) => grams == 0 or column.counted.has(spot))
-    expect (wheel.uncut > 0 and not wheel.is_counted) == not is_weighed
+    expect wheel.needs_weighing() == not is_weighed
     expect wheel.parts().map(held => (held.part, Int(held.grams)))
       == column.parts.map((number, grams) => (part_at(number), grams))
   }

@@ -6,7 +6,13 @@ import ./units { Degrees, Grams, Weight, round_from }
 import ./weighing { Weighing }
 
 // A piece that's been cut and not sold. Its grams leave out its wrapping.
-pub data Piece { key number: Int, grams: Weight, wrapping: Grams }
+pub data Piece {
+  key number: Int,
+  grams: Weight,
+  wrapping: Grams,
+  // Whether it has been counted at this market since it last changed.
+  is_counted: Bool = false,
+}
 
 // What remains of a wheel is its uncut part and its pieces.
 pub type Part = uncut | piece(number: Int)
@@ -34,8 +40,8 @@ pub type Wheel {
   pub readonly trimmed: Int = 0,
   // What the books had and the scale didn't find. It's negative if the scale found more.
   pub readonly difference: Int = 0,
-  // Whether the uncut part has been weighed since it was last cut.
-  pub readonly is_counted: Bool = false,
+  // Whether the uncut part has been counted at this market since it was last cut.
+  is_counted: Bool = false,
   next_piece: Int = 1,
 }
   claim @opening == @sold + @tasted + @trimmed + @uncut + @pieces.sum(grams_of) + @difference
@@ -54,10 +60,23 @@ pub type Wheel {
   // The same weight stays the same angle all day, unless the scale or the seller finds that the
   // books were wrong.
   claim every method except [count, reshape] { round_weight(self) == round_weight(old self) }
+  // Only a count marks a part as counted, and the mark doesn't outlast a change to that part.
+  claim every method except [count] {
+    (if @is_counted { old @is_counted and @uncut == old @uncut }) and every piece in @pieces {
+      if piece.is_counted { (old @pieces).has(piece) }
+    }
+  }
 
 pub Wheel is Json
 
 fn grams_of(piece: Piece) -> Int { piece.grams }
+
+fn uncounted(piece: Piece) -> Piece {
+  claim (result.number, result.grams, result.wrapping)
+    == (piece.number, piece.grams, piece.wrapping)
+
+  Piece { ..piece, is_counted: false }
+}
 
 // How many grams an entry added to each of the five shares.
 pub spec data Moved {
@@ -91,11 +110,27 @@ pub spec fn booked(wheel: Wheel, part: Part) -> Int {
   }
 }
 
+pub spec fn has_been_counted(wheel: Wheel, part: Part) -> Bool {
+  match part {
+    :uncut => wheel.is_counted
+    :piece(number) => any piece in wheel.pieces { piece.number == number and piece.is_counted }
+  }
+}
+
+// The same parts remain, and none has been counted yet.
+pub spec fn is_left_to_count(was: Wheel, now: Wheel) -> Bool {
+  now.uncut == was.uncut
+    and not now.is_counted
+    and now.pieces == was.pieces.map(uncounted)
+    and every piece in now.pieces { not piece.is_counted }
+}
+
 // One part now weighs this much, in the wrapping that it had, and the others are as they were.
 pub spec fn is_resized(was: Wheel, now: Wheel, part: Part, grams: Int) -> Bool {
   match part {
     :uncut => now.uncut == grams and now.pieces == was.pieces
     :piece(number) => now.uncut == was.uncut
+      and now.is_counted == was.is_counted
       and booked(now, part) == grams
       and (every piece in was.pieces { piece.number == number or now.pieces.has(piece) })
       and every piece in now.pieces {
@@ -113,6 +148,7 @@ pub spec fn has_new_piece(was: Wheel, now: Wheel, number: Int, weighing: Weighin
     and piece.number == number
     and piece.grams == weighing.reading - weighing.wrapping
     and piece.wrapping == weighing.wrapping
+    and not piece.is_counted
 }
 
 pub fn Wheel.new(cheese: Cheese, grams: Weight, round: Weight) -> Wheel {
@@ -133,6 +169,15 @@ pub fn Wheel.remaining(self) -> Int {
   claim result == @opening - @sold - @tasted - @trimmed - @difference
 
   @uncut + @pieces.sum(grams_of)
+}
+
+// The card and the reminder at closing both go by this.
+pub fn Wheel.needs_weighing(self) -> Bool {
+  claim result
+    == ((@uncut > 0 and not has_been_counted(self, :uncut))
+      or any piece in @pieces { not has_been_counted(self, :piece(piece.number)) })
+
+  (@uncut > 0 and not @is_counted) or @pieces.any(piece => not piece.is_counted)
 }
 
 // The uncut part comes first, even if there's nothing left of it.
@@ -215,12 +260,16 @@ pub fn Wheel.grams_in(self, part: Part) -> Grams {
 }
 
 // A piece that's down to nothing leaves the tray.
-fn resize(edit uncut: Grams, edit pieces: List<Piece>, part: Part, grams: Grams) {
+fn resize(edit uncut: Grams, edit pieces: List<Piece>, part: Part, grams: Grams, is_counted: Bool) {
   match part {
     :uncut => uncut = grams
     :piece(number) => {
       position = position_of(pieces, number)
-      if grams == 0 { _ = pieces.remove(position) } else { pieces[position].grams = grams }
+      if grams == 0 {
+        _ = pieces.remove(position)
+      } else {
+        pieces[position] = Piece { ..pieces[position], grams, is_counted }
+      }
     }
   }
 }
@@ -244,7 +293,7 @@ pub fn Wheel.use_up(edit self, part: Part, grams: Weight, fate: Fate) {
 
   had = @grams_in(part)
   if grams > had { fail WheelError.only_has(had) }
-  resize(edit @uncut, edit @pieces, part, had - grams)
+  resize(edit @uncut, edit @pieces, part, had - grams, false)
   if part == :uncut {
     @is_counted = false
     @cut_since_reshaped = @cut_since_reshaped.map(cut => cut + grams)
@@ -268,10 +317,11 @@ pub fn Wheel.count(edit self, part: Part, grams: Grams) {
   claim if fails { identical(self, old self) }
   claim @difference - old @difference == old @remaining() - @remaining()
   claim is_same_round(old self, self)
+  claim if succeeds and grams > 0 { has_been_counted(self, part) }
   claim @sold == old @sold and @tasted == old @tasted and @trimmed == old @trimmed
 
   had = @grams_in(part)
-  resize(edit @uncut, edit @pieces, part, grams)
+  resize(edit @uncut, edit @pieces, part, grams, true)
   @difference += had - grams
   if part == :uncut { @is_counted = true }
 }
@@ -311,9 +361,10 @@ fn add_piece(edit pieces: List<Piece>, edit next_number: Int, weighing: Weighing
 
 // The wheel as it will open the next market.
 pub fn Wheel.carried_over(self) -> Wheel {
-  claim result.opening == @remaining() and result.remaining() == @remaining()
+  claim result.opening == @remaining()
+    and result.uncut + result.pieces.sum(grams_of) == @remaining()
   claim is_untouched(result)
-  claim (result.cheese, result.uncut, result.pieces) == (@cheese, @uncut, @pieces)
+  claim result.cheese == @cheese and is_left_to_count(self, result)
   claim result.next_piece == @next_piece
   claim round_weight(result) == round_weight(self)
   claim is_same_round(self, result)
@@ -325,7 +376,7 @@ pub fn Wheel.carried_over(self) -> Wheel {
     cut_since_reshaped: @cut_since_reshaped,
     opening: @remaining(),
     uncut: @uncut,
-    pieces: @pieces,
+    pieces: @pieces.map(uncounted),
     next_piece: @next_piece,
   }
 }
