@@ -60,6 +60,12 @@ pub type Wheel {
   // The same weight stays the same angle all day, unless the scale or the seller finds that the
   // books were wrong.
   claim every method except [count, reshape] { round_weight(self) == round_weight(old self) }
+  // Every gram that's cut from a reshaped wheel is still part of its round.
+  claim every method except [count, reshape] {
+    if old @cut_since_reshaped is some(cut) {
+      @cut_since_reshaped is some(now) and now == cut + old @uncut - @uncut
+    }
+  }
   // Only a count marks a part as counted, and the mark doesn't outlast a change to that part.
   claim every method except [count] {
     (if @is_counted { old @is_counted and @uncut == old @uncut }) and every piece in @pieces {
