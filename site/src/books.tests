@@ -37,6 +37,14 @@ test "a large stall with all its past markets still rings up" {
   tab.click("Paid cash")
   tab.click("Closing")
   expect tab.texts(css(".totals .detail")) == ["$6.00 cash, $1,500.00 card"]
+
+  for target in ["Till", "New customer", "Undo", "Wheels"] { tab.click(target) }
+  tab.click(css("tbody tr:last-child button", text: "Remove"))
+  expect tab.is_visible(carried_over_reason)
+  tab.click(css("tbody tr:first-child button", text: "Edit"))
+  tab.type("Degrees of the round", "180")
+  for target in ["Save", "Till"] { tab.click(target) }
+  expect tab.attribute("Knife angle", "aria-valuemax") == "180"
 }
 
 test "Undo keeps a sale from a tab that this one hadn't heard from" {
