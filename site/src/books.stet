@@ -81,12 +81,15 @@ fn forget_history() {
   @steps_taken.clear()
 }
 
+const in_use_reason = "That wheel is in this market's books, so it can't be removed. "
+  + "Sell it, trim it or count it to nothing, and it will leave at closing."
+
 const carried_over_reason = "That wheel has been through a closing, so it can't be removed. "
   + "Trim it or count it to nothing, and it will leave at closing."
 
 table stall_reason(error: StallError) -> Text {
   :wheel_is_gone         => "That wheel is no longer on the stall."
-  :wheel_is_in_use       => "That wheel is in this market's books, so it stays until closing."
+  :wheel_is_in_use       => in_use_reason
   :wheel_is_carried_over => carried_over_reason
   :line_is_gone          => "That's no longer on the receipt."
   :nothing_to_pay        => "There's nothing on the receipt to pay for."

@@ -43,7 +43,11 @@ test "a wheel can be removed only while none of it has gone" {
   lose(tab, "Taste", 5)
   tab.click("Wheels")
   tab.click("Remove Hillside Tomme")
-  expect tab.is_visible("That wheel is in this market's books, so it stays until closing.")
+  expect tab.is_visible(
+    "That wheel is in this market's books, so it can't be removed. "
+      + "Sell it, trim it or count it to nothing, and it will leave at closing."
+  )
+
   tab.click("Remove Baby Swiss")
   expect tab.texts(css(".named"))[..2] == ["Hillside Tomme", "Red Barn Gouda"]
 }
