@@ -18,6 +18,8 @@
 }
 
 html, body { background: var(--counter); font-variant-numeric: lining-nums tabular-nums }
+/* A field that's scrolled to stops short of the till's strip. */
+html { scroll-padding-top: 4rem }
 h2, h3, p { margin: 0 }
 h2, h3 { font-family: var(--font-heading); letter-spacing: 0 }
 dialog > h2 { margin-bottom: 0.8rem; font-size: 1.4rem }

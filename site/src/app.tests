@@ -1,5 +1,5 @@
-import test_tabs { css, open_tab }
-import ./steps { work_a_morning }
+import test_tabs { BrowserTab, css, open_tab }
+import ./steps { ring_up, work_a_morning }
 
 with test_tabs
 
@@ -21,4 +21,31 @@ test "the page survives a seller who presses anything" {
   tab = open_tab("/")
   work_a_morning(tab)
   tab.run_random_steps(100)
+}
+
+fn is_on_first_screen(tab: BrowserTab, selector: Str) -> Bool {
+  box = tab.bounding_box(css(selector))
+  box.y >= 0.0 and box.y + box.height <= 800.0 and box.x >= 0.0 and box.x + box.width <= 390.0
+}
+
+test "a phone keeps the angle and the total in sight, wherever she scrolls on the till" {
+  set_time_limit(120s)
+  tab = open_tab("/")
+  expect not tab.is_visible(css(".glance"))
+  tab.resize(390, 800)
+  expect is_on_first_screen(tab, ".glance")
+  for _ in 0..8 { ring_up(tab, "Hillside Tomme", 106) }
+  tab.click("$6")
+  tab.type("Scale reads", "206")
+  expect is_on_first_screen(tab, ".glance") and is_on_first_screen(tab, "#reading")
+  expect not tab.bounding_box(css(".glance")).overlaps(tab.bounding_box("Scale reads"))
+  expect tab.texts(css(".glance strong")) == ["Cut at 30°", "$24.00"]
+
+  for (down, end) in [(5000.0, ".checkout form"), (-5000.0, ".awning")] {
+    tab.scroll_by(css(".glance"), 0.0, down)
+    expect is_on_first_screen(tab, end) and is_on_first_screen(tab, ".glance")
+  }
+
+  for target in ["Paid by card", "Piece", "Piece 1: 188 g"] { tab.click(target) }
+  expect tab.texts(css(".glance strong")) == ["No cut: take piece 1", "$0.00"]
 }

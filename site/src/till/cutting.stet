@@ -25,26 +25,35 @@ pub view Precut(wheel: Wheel, piece: Piece) {
   <figure>
     <div class="picture"><Parcel wheel={wheel} piece={piece}/></div>
     <figcaption>
-      <strong>"No cut: take piece {piece.number}"</strong>
+      <strong>{headline(wheel, none, piece)}</strong>
       <span>"Weigh it again, since cheese dries."</span>
     </figcaption>
   </figure>
 }
 
+// What to do, in a few words. `piece` is the precut piece that was chosen, if any.
+pub fn headline(wheel: Wheel, plan: Plan?, piece: Piece?) -> Text {
+  if piece is some(precut) { return "No cut: take piece {precut.number}" }
+  match plan {
+    some(:wedge(grams)) => "Cut at {angle(cut.angle_of(grams, wheel))}"
+    some(:all_that_is_left(_)) => "No cut: sell the rest"
+    _ if wheel.uncut == 0 => "Nothing left to cut"
+    else => "How much?"
+  }
+}
+
 view Instruction(wheel: Wheel, plan: Plan?) {
+  <strong>{headline(wheel, plan, none)}</strong>
   match plan {
     some(:wedge(grams)) => {
-      <strong>"Cut at {angle(cut.angle_of(grams, wheel))}"</strong>
       <span>"{cut.rind_length(grams, wheel).to_fixed(1)} cm along the rind from 0°"</span>
       <span>"About {estimate(grams, wheel)}"</span>
     }
     some(:all_that_is_left(grams)) => {
-      <strong>"No cut: sell the rest"</strong>
       <span>"That's the last of the wheel"</span>
       <span>"About {estimate(grams, wheel)}"</span>
     }
     _ if wheel.uncut == 0 => {
-      <strong>"Nothing left to cut"</strong>
       <span>
         if wheel.pieces.is_empty() {
           "This one has sold out."
@@ -54,7 +63,6 @@ view Instruction(wheel: Wheel, plan: Plan?) {
       </span>
     }
     else => {
-      <strong>"How much?"</strong>
       <span>"There's {weight(wheel.uncut)} on the board."</span>
       <span>"For “about this much”, tap the cheese."</span>
     }

@@ -11,6 +11,25 @@
 .cutting header { display: flex; align-items: center; gap: 0.3rem }
 .cutting h2 { flex: 1; overflow-wrap: anywhere }
 
+.glance {
+  position: sticky;
+  top: 0;
+  z-index: 2;
+  display: none;
+  flex-wrap: wrap;
+  align-items: baseline;
+  justify-content: space-between;
+  gap: 0 1rem;
+  margin-bottom: 0.7rem;
+  padding: 0.5rem 0.9rem;
+  border-radius: 0.75rem;
+  background: var(--awning);
+  color: var(--canvas);
+  box-shadow: var(--lift);
+}
+
+.glance strong { font: 700 1.3rem var(--font-heading); font-variant-numeric: lining-nums }
+
 @media (width < 1220px) {
   .till { grid-template-columns: 6.8rem minmax(0, 1fr) 16.5rem; gap: 0.7rem }
   .counter { grid-template-columns: 18rem minmax(0, 1fr); gap: 0.8rem }
@@ -19,6 +38,7 @@
 
 @media (width < 1000px) {
   .till { grid-template: "shelf" "counter" "scale" "receipt" / minmax(0, 1fr) }
+  .glance { display: flex }
 }
 
 @media (width < 660px) {

@@ -1,14 +1,15 @@
 // The screen that the seller works at.
 import widgets/toasts
 import ../books
-import ../rules/cut
+import ../rules/cut { Plan }
 import ../rules/request { Leeway }
 import ../rules/weighing { Weighing }
 import ../rules/wheel { Piece, Wheel }
+import ../words { money }
 import ../wrappings
 import ./ask { AskForm }
 import ./checkout { Checkout }
-import ./cutting { Cutting, Precut }
+import ./cutting { Cutting, Precut, headline }
 import ./order { Order }
 import ./scale { Scale, Weighed }
 import ./shelf { Shelf }
@@ -92,18 +93,23 @@ pub view Till(on.stock_up) {
 
   id = @chosen else return
   wheel = books.today.wheels.get(id) else return
+  plan = @order.request(wheel).map(request => cut.plan(request, wheel))
 
+  // On a narrow screen the board and the receipt are far apart, so this stays in sight for both.
+  <p class="glance">
+    <strong>{headline(wheel, plan, @shown_piece)}</strong>
+    <span>"Total " <strong>{money(books.today.open_receipt().total())}</strong></span>
+  </p>
   <div class="till">
     <Shelf wheels={books.today.wheels} chosen={id} on.choose={@tapped = value}/>
-    <Counter id={id} wheel={wheel}/>
+    <Counter id={id} wheel={wheel} plan={plan}/>
     <Checkout has_leeway={@order.leeway != Leeway {}}/>
   </div>
 }
 
-view Counter(id: Int, wheel: Wheel) {
+view Counter(id: Int, wheel: Wheel, plan: Plan?) {
   live request = @order.request(wheel)
   live is_pointing = @order.mode == :pointing
-  live plan = @request.map(request => cut.plan(request, wheel))
 
   <div class="counter panel">
     <div class="asking">
@@ -119,7 +125,7 @@ view Counter(id: Int, wheel: Wheel) {
       </header>
       match @shown_piece {
         some(piece) => <Precut wheel={wheel} piece={piece}/>
-        none => <Cutting wheel={wheel} plan={@plan} on.aim={@order.show_size(value)}/>
+        none => <Cutting wheel={wheel} plan={plan} on.aim={@order.show_size(value)}/>
       }
     </section>
   </div>
@@ -131,7 +137,7 @@ view Counter(id: Int, wheel: Wheel) {
     wheel={wheel}
     request={@request}
     piece={@shown_piece}
-    expects_last={@plan is some(:all_that_is_left(_))}
+    expects_last={plan is some(:all_that_is_left(_))}
     on.sell={sell(id, wheel.cheese.name, value)}
     on.set_aside={set_aside(id, value)}
   />
