@@ -15,7 +15,7 @@ pub view AccountCard(account: Account, children: view()) {
         <small>
           "{money(account.takings)} taken, less {money(account.takings - account.earnings())} of cheese"
         </small>
-        if account.real_price() is some(real) {
+        if account.real_price(:grams) is some(real) {
           <small>"Really {rate(real)}, marked {money(account.cheese.price)}"</small>
         }
       </div>

@@ -1,8 +1,9 @@
 // What each wheel really earned, once everything that left it has been paid for.
 import json { Json }
 import ./cheese { Cheese }
+import ./measures { Unit, fetched_per_pound }
 import ./receipt { Line, cents }
-import ./units { Usd, value_of }
+import ./units { Usd }
 import ./wheel { Wheel }
 
 // One wheel's day.
@@ -79,9 +80,12 @@ pub proof fn each_share_is_listed_once(account: Account) {
     and account.grams(:remaining) == account.remaining
 }
 
-// What the seller paid for some grams, to the nearest cent.
+// What the seller paid for some grams at the cost as she entered it, to the nearest cent.
 spec fn cents_paid(account: Account, grams: Int) -> Int {
-  (grams * account.cheese.cost.units + 500).floor_div(1000)
+  match account.cheese.pound_cost {
+    some(typed) => (grams * typed.units * 100_000 + 22_679_618).floor_div(45_359_237)
+    none => (grams * account.cheese.cost.units + 500).floor_div(1000)
+  }
 }
 
 spec fn cents_lost(account: Account) -> Int {
@@ -98,7 +102,7 @@ spec fn cents_earned(account: Account) -> Int {
 pub fn Account.cost(self, share: Share) -> Usd {
   claim result.units == cents_paid(self, @grams(share))
 
-  value_of(@grams(share), @cheese.cost)
+  @cheese.cost_of(@grams(share))
 }
 
 // What the seller paid for cheese that's gone without being sold.
@@ -113,31 +117,44 @@ pub fn Account.earnings(self) -> Usd {
   // Each of the four costs is rounded, so that the figures on the page add up. That's never more
   // than two cents from the exact cost of all that's gone.
   spec gone = @opening - @remaining
-  claim ((@takings.units - result.units) * 1000 - gone * @cheese.cost.units).abs() <= 2000
+  spec spent = @takings.units - result.units
+  claim match @cheese.pound_cost {
+    some(typed) => (spent * 45_359_237 - gone * typed.units * 100_000).abs() <= 2 * 45_359_237
+    none => (spent * 1000 - gone * @cheese.cost.units).abs() <= 2000
+  }
+
   claim result.units == cents_earned(self)
 
   @takings - @cost(:sold) - @losses()
 }
 
-// What a kilogram really fetched, counting the grams that nobody paid for.
-pub fn Account.real_price(self) -> Usd? {
+// What a kilogram or a pound really fetched, counting the grams that nobody paid for.
+pub fn Account.real_price(self, unit: Unit) -> Usd? {
   // Only a past report that was edited by hand could have one of these below zero.
   spec is_real = @takings >= 0 and @sold >= 0 and @tasted >= 0 and @trimmed >= 0
 
   // To the nearest cent, it spreads the takings over every gram that's known to have left.
   spec unpaid = @tasted + @trimmed + max(0, @difference)
   claim if is_real and result is some(real) {
-    2 * (real.units * (@sold + unpaid) - @takings.units * 1000).abs() <= @sold + unpaid
+    match unit {
+      :grams => 2 * (real.units * (@sold + unpaid) - @takings.units * 1000).abs() <= @sold + unpaid
+      :pounds => 2 * (real.units * (@sold + unpaid) * 100_000 - @takings.units * 45_359_237).abs()
+        <= (@sold + unpaid) * 100_000
+    }
   }
 
   // Cheese is never said to have fetched more than its customers paid.
   claim if is_real and result is some(real) {
-    2 * real.units * @sold <= 2000 * @takings.units + @sold
+    match unit {
+      :grams => 2 * real.units * @sold <= 2000 * @takings.units + @sold
+      :pounds => 200_000 * real.units * @sold <= 2 * 45_359_237 * @takings.units + 100_000 * @sold
+    }
   }
 
   // What a count found over is still on the stall or among what was sold, so it isn't taken off.
   gone = @sold + @tasted + @trimmed + max(0, @difference)
   if @sold == 0 or gone <= 0 { return none }
+  if unit == :pounds { return fetched_per_pound(@takings, gone) }
   @takings.mul_div(1000, gone, :half_up)
 }
 

@@ -55,7 +55,7 @@ test "closing files the day's earnings, and carries over what remains" {
 
   // It took $30.00, and the 1,100 g that are gone cost $19.80.
   account = stall.past[0].report.accounts[0]
-  expect account.earnings() == 10.20 and account.real_price() == 27.27
+  expect account.earnings() == 10.20 and account.real_price(:grams) == 27.27
   expect stall.wheels.keys() == [1] and stall.lines.is_empty()
   expect the_wheel(stall).opening == 2500 and the_wheel(stall).pieces.size == 1
 }

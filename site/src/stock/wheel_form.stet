@@ -17,7 +17,7 @@ data Label {
 }
 
 fn label_of(cheese: Cheese) -> Label {
-  Cheese { name, look, price, cost, diameter } = cheese
+  Cheese { name, look, price, cost, diameter, .. } = cheese
   Label { name, look, price, cost, diameter }
 }
 
