@@ -96,6 +96,7 @@ table stall_reason(error: StallError) -> Text {
   :total_has_changed     => "Another tab has changed the total."
   :not_enough_cash       => "That isn't enough cash."
   :receipt_is_open       => "The open receipt has to be paid or put back first."
+  :unit_has_changed      => "Another tab has changed the unit. Weigh it again."
 }
 
 fn wheel_reason(error: WheelError) -> Text {

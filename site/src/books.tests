@@ -2,6 +2,7 @@ import json
 import test_tabs { BrowserTab, css, open_tab }
 import ./rules/cheese { Cheese }
 import ./rules/fixtures { in_paper, tomme }
+import ./rules/measures { Mass }
 import ./rules/receipt { Payment }
 import ./rules/units { Usd }
 import ./steps { count_wheel, left, lose, ring_up, total, work_a_morning }
@@ -76,7 +77,7 @@ test "a tab that missed a recount doesn't write off the wheel as its last wedge"
   count_wheel(tab, "Hillside Tomme", 135)
   tab.click("Till")
   var elsewhere = json.decode<Stall>(tab.stored(:unsent, "stall") else "")
-  elsewhere.count(1, :uncut, 1350)
+  elsewhere.count(1, :uncut, Mass { grams: 1350 })
   tab.store(:unsent, "stall", json.encode(elsewhere), is_heard: false)
   ring_up(tab, "Hillside Tomme", 141)
   expect left(tab) == "1,800 g left"
@@ -177,7 +178,7 @@ fn is_booked(entry: Entry, elsewhere: Elsewhere, is_heard: Bool) -> Bool {
   var stall = json.decode<Stall>(tab.stored(:unsent, "stall") else "")
   match elsewhere {
     :nothing => {}
-    :recount => stall.count(1, :uncut, 900)
+    :recount => stall.count(1, :uncut, Mass { grams: 900 })
     :markdown => stall.relabel(1, Cheese { ..stall.wheels[1].cheese, price: 20.00 })
     :new_wheel => _ = stall.add_wheel(tomme().cheese, 3600, 3600)
   }

@@ -37,7 +37,7 @@ pub view Slip(receipt: Receipt, on.put_back: Int) {
 view Item(line: Line) {
   <p class="item"><span>{line.name}</span><span>{money(line.charge())}</span></p>
   <small>"{weight(line.weighing.reading)} − {weight(line.weighing.wrapping)} wrapping"</small>
-  <small>"{weight(line.weighing.net())} at {rate(line.per_kg)}"</small>
+  <small>"{weight(line.weighing.net())} at {rate(line.price)}"</small>
 }
 
 view Paid(payment: Payment, total: Usd) {

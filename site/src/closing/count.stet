@@ -2,6 +2,7 @@
 import icons { Icon }
 import widgets/dialog
 import ../books
+import ../rules/measures { Mass }
 import ../rules/units { Grams }
 import ../rules/weighing { weigh }
 import ../rules/wheel { Held, Wheel }
@@ -13,17 +14,17 @@ data Entry { held: Held, reading: Grams? = none }
 fn Entry.found(self) -> Grams? {
   reading = try @reading
   if reading == 0 { return 0 }
-  (try weigh(reading, @held.wrapping)).net()
+  (try weigh(reading, @held.wrapping.grams, :grams)).grams()
 }
 
 fn Entry.is_mistaken(self) -> Bool { @reading is not none and @found() is none }
 
 fn Entry.remark(self) -> Text {
   if @is_mistaken() { return "That's no more than the wrapping." }
-  booked = "The books have {weight(@held.grams)} of cheese"
+  booked = "The books have {weight(@held.cheese.grams)} of cheese"
   found = @found() else return "{booked}."
-  if found == @held.grams { return "{booked}, and the scale agrees." }
-  "{booked}, so it's {difference(@held.grams - found)}."
+  if found == @held.cheese.grams { return "{booked}, and the scale agrees." }
+  "{booked}, so it's {difference(@held.cheese.grams - found)}."
 }
 
 pub view CountButton(id: Int, wheel: Wheel) {
@@ -68,10 +69,10 @@ view CountDialog(id: Int, wheel: Wheel, on.close) {
         "Type each scale reading in grams, or 0 if it's gone. Leave out any that you don't weigh."
       </p>
       for i, entry in @entries key i {
-        wrapped = if entry.held.wrapping == 0 {
+        wrapped = if entry.held.wrapping.grams == 0 {
           "unwrapped"
         } else {
-          "in its {weight(entry.held.wrapping)} wrapping"
+          "in its {weight(entry.held.wrapping.grams)} wrapping"
         }
         <label>
           "{part_name(entry.held.part)}, {wrapped}"
@@ -95,7 +96,7 @@ view CountDialog(id: Int, wheel: Wheel, on.close) {
 fn record(id: Int, entries: [Entry]) -> Bool {
   outcome = books.change("a count", stall => {
     for entry in entries {
-      if entry.found() is some(grams) { stall.count(id, entry.held.part, grams) }
+      if entry.found() is some(grams) { stall.count(id, entry.held.part, Mass { grams }) }
     }
   })
 

@@ -1,4 +1,5 @@
 import ./fixtures { tomme }
+import ./measures { Mass }
 import ./request { Ask, Leeway }
 
 fn planned(ask: Ask, leeway: Leeway = Leeway {}, left: Grams = 3000) -> Plan {
@@ -43,7 +44,7 @@ test "a wedge's angle doesn't grow as the wheel is sold" {
 
 test "a whole wheel that's counted heavier is still one circle" {
   var wheel = tomme()
-  wheel.count(:uncut, 4000)
+  wheel.count(:uncut, Mass { grams: 4000 })
   expect angle_of(4000, wheel) == full_turn and angle_of(1000, wheel) == 900
   wheel.use_up(:uncut, 2000, :sold)
   expect angle_of(2000, wheel.carried_over()) == 1800
@@ -52,8 +53,8 @@ test "a whole wheel that's counted heavier is still one circle" {
 test "a mistyped count narrows the wedges only until it's mended" {
   var wheel = tomme()
   wheel.use_up(:uncut, 600, :sold)
-  wheel.count(:uncut, 6600)
+  wheel.count(:uncut, Mass { grams: 6600 })
   expect angle_of(200, wheel) == 100
-  wheel.count(:uncut, 3000)
+  wheel.count(:uncut, Mass { grams: 3000 })
   expect angle_of(200, wheel) == 200
 }

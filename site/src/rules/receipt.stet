@@ -9,7 +9,8 @@ pub data Line {
   receipt: Int,
   wheel: Int,
   name: Text,
-  per_kg: Price,
+  // This is for a kilogram or a pound, whichever the weighing is in.
+  price: Price,
   weighing: Weighing,
 }
 
@@ -17,20 +18,20 @@ pub type Method = card | cash(given: Usd)
 pub data Payment { at: Moment, method: Method }
 pub data Receipt { key number: Int, lines: List<Line>, payment: Payment? }
 
-pub Line is Json
+pub Line is Json { price as "per_kg" }
 pub Payment is Json
 
 // What a line comes to in cents, from nothing but the scale and the price.
 pub spec fn cents(line: Line) -> Int {
-  ((line.weighing.reading - line.weighing.wrapping) * line.per_kg.units + 500) / 1000
+  ((line.weighing.reading - line.weighing.wrapping) * line.price.units + 500) / 1000
 }
 
 pub fn Line.charge(self) -> Usd {
   spec cheese = @weighing.reading - @weighing.wrapping
-  claim -500 < result.units * 1000 - cheese * @per_kg.units <= 500
+  claim -500 < result.units * 1000 - cheese * @price.units <= 500
   claim result.units == cents(self)
 
-  @weighing.charge(@per_kg)
+  @weighing.charge(@price)
 }
 
 pub fn Receipt.total(self) -> Usd {
@@ -39,7 +40,7 @@ pub fn Receipt.total(self) -> Usd {
   // Rounding never costs the customer or the seller more than half a cent a line.
   claim (
     result.units * 1000
-      - @lines.sum(line => (line.weighing.reading - line.weighing.wrapping) * line.per_kg.units)
+      - @lines.sum(line => (line.weighing.reading - line.weighing.wrapping) * line.price.units)
   ).abs() <= 500 * @lines.size
 
   @lines.sum(line => line.charge())

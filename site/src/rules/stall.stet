@@ -1,13 +1,14 @@
 // One market day: the wheels on the counter, and everything that's been rung up.
 import json { Json }
 import ./cheese { Cheese }
+import ./measures { Mass, Unit }
 import ./receipt { Line, Payment, Receipt, cents }
 import ./report { Report, account_for, cents_from, is_account_of }
 import ./units { Degrees, Grams, Usd, Weight }
-import ./weighing { Weighing }
+import ./weighing { Weighing, net_grams }
 import ./wheel {
   Moved, Part, Wheel, booked, has_been_counted, has_new_piece, is_left_to_count, is_resized,
-  is_same_round, is_untouched, moved, round_weight,
+  is_same_round, is_untouched, moved, reads_as, round_weight,
 }
 
 part proofs/stall
@@ -26,6 +27,7 @@ pub type StallError =
   | total_has_changed
   | not_enough_cash
   | receipt_is_open
+  | unit_has_changed
 
 pub data PastMarket { closed_at: Moment, report: Report }
 
@@ -41,6 +43,10 @@ pub type Stall {
   pub readonly past: List<PastMarket> = [],
   // Whose turn it is. Unlike a receipt's number, this never goes back, at closing or by Undo.
   pub readonly customer: Int = 1,
+  // What she weighs and prices in. The wheels' shares are in grams either way.
+  pub readonly unit: Unit = :grams,
+  // How often the unit has changed. This never goes back either.
+  pub readonly switches: Int = 0,
   next_id: Int = 1,
 }
   // What a wheel has sold is just what's on the receipts.
@@ -74,11 +80,13 @@ pub type Stall {
   }
   // Only these four end a customer's turn.
   claim every method except [pay, new_customer, close, clear] { @customer == old @customer }
+  // The unit lasts through every other entry, even closing and clearing.
+  claim every method except [switch_to] { (@unit, @switches) == old (@unit, @switches) }
 
 pub Stall is Json
 
 fn grams_from(wheel: Int, line: Line) -> Grams {
-  if line.wheel == wheel { line.weighing.net() } else { 0 }
+  if line.wheel == wheel { line.weighing.grams() } else { 0 }
 }
 
 spec fn lines_on(number: Int, stall: Stall) -> [Line] {
@@ -189,21 +197,23 @@ pub fn Stall.remove_wheel(edit self, id: Int) {
 // that has dried since it was cut is charged at what it weighs now.
 pub fn Stall.sell(edit self, id: Int, portion: Portion, weighing: Weighing) {
   spec was = (old @wheels)[id]
-  spec net = weighing.reading - weighing.wrapping
+  spec net = net_grams(weighing)
   claim if succeeds {
     (old @wheels).has(id)
       and @lines.last() is some(line)
       and @lines == old @lines + [line]
-      and (line.wheel, line.weighing, line.per_kg) == (id, weighing, was.cheese.price)
+      and (line.wheel, line.weighing, line.price) == (id, weighing, was.cheese.price_in(@unit))
+      and line.weighing.unit == @unit
       and line.name == was.cheese.name
       and line.receipt == @payments.size + 1
   }
 
   claim if (old @wheels).has(id) {
-    succeeds == match portion {
-      :wedge => net <= was.uncut
-      :all_of(part) => part == :uncut or booked(was, part) > 0
-    }
+    succeeds
+      == (weighing.unit == @unit and match portion {
+        :wedge => net <= was.uncut
+        :all_of(part) => part == :uncut or booked(was, part) > 0
+      })
   }
 
   // A wedge comes off the uncut part. Anything else is gone once it's sold, whatever it weighed.
@@ -219,12 +229,13 @@ pub fn Stall.sell(edit self, id: Int, portion: Portion, weighing: Weighing) {
 
   claim only_changes(id, old self, self)
 
+  if weighing.unit != @unit { fail StallError.unit_has_changed }
   edit wheel = @wheels.get(id) else fail StallError.wheel_is_gone
   match portion {
-    :wedge => wheel.use_up(:uncut, weighing.net(), :sold)
+    :wedge => wheel.use_up(:uncut, weighing.grams(), :sold)
     :all_of(part) => {
-      wheel.count(part, weighing.net())
-      wheel.use_up(part, weighing.net(), :sold)
+      wheel.count(part, weighing.cheese())
+      wheel.use_up(part, weighing.grams(), :sold)
     }
   }
 
@@ -233,7 +244,7 @@ pub fn Stall.sell(edit self, id: Int, portion: Portion, weighing: Weighing) {
     receipt: @payments.size + 1,
     wheel: id,
     name: wheel.cheese.name,
-    per_kg: wheel.cheese.price,
+    price: wheel.cheese.price_in(weighing.unit),
     weighing,
   })
 
@@ -261,7 +272,7 @@ pub fn Stall.put_back(edit self, line_id: Int) -> Int {
 }
 
 spec fn is_back_on_tray(line: Line, number: Int, before: Stall, after: Stall) -> Bool {
-  net = line.weighing.reading - line.weighing.wrapping
+  net = net_grams(line.weighing)
   before.wheels.get(line.wheel) is some(was)
     and after.wheels.get(line.wheel) is some(now)
     and moved(was, now) == Moved { sold: -net, remaining: net }
@@ -301,9 +312,23 @@ pub fn Stall.new_customer(edit self) {
   @customer += 1
 }
 
+// A receipt is all in one unit, so this waits until the open one is empty.
+pub fn Stall.switch_to(edit self, unit: Unit) {
+  claim succeeds == unpaid_lines(old self).is_empty()
+  claim if succeeds { @unit == unit }
+  claim (@switches > old @switches) == (@unit != old @unit)
+
+  // No gram, receipt, report or figure changes, and it's still the same customer's turn.
+  claim identical(self, Stall { ..old self, unit: @unit, switches: @switches })
+
+  if not @open_receipt().lines.is_empty() { fail StallError.receipt_is_open }
+  if unit != @unit { @switches += 1 }
+  @unit = unit
+}
+
 pub fn Stall.set_aside(edit self, id: Int, weighing: Weighing) -> Int {
   spec was = (old @wheels)[id]
-  claim succeeds == ((old @wheels).has(id) and weighing.reading - weighing.wrapping <= was.uncut)
+  claim succeeds == ((old @wheels).has(id) and net_grams(weighing) <= was.uncut)
   claim if succeeds {
     moved(was, @wheels[id]) == Moved {} and has_new_piece(was, @wheels[id], result, weighing)
   }
@@ -334,12 +359,13 @@ pub fn Stall.record_loss(edit self, id: Int, part: Part, grams: Weight, loss: Lo
   wheel.use_up(part, grams, if loss == :tasting { :tasted } else { :trimmed })
 }
 
-pub fn Stall.count(edit self, id: Int, part: Part, grams: Grams) {
+pub fn Stall.count(edit self, id: Int, part: Part, found: Mass) {
   spec was = (old @wheels)[id]
-  spec missing = booked(was, part) - grams
+  spec missing = booked(was, part) - found.grams
   claim succeeds == ((old @wheels).has(id) and (part == :uncut or booked(was, part) > 0))
-  claim if succeeds { is_resized(was, @wheels[id], part, grams) }
-  claim if succeeds and grams > 0 { has_been_counted(@wheels[id], part) }
+  claim if succeeds { is_resized(was, @wheels[id], part, found.grams) }
+  claim if succeeds { reads_as(@wheels[id], part, found) }
+  claim if succeeds and found.grams > 0 { has_been_counted(@wheels[id], part) }
   claim if succeeds {
     moved(was, @wheels[id]) == Moved { difference: missing, remaining: -missing }
   }
@@ -347,7 +373,7 @@ pub fn Stall.count(edit self, id: Int, part: Part, grams: Grams) {
   claim only_changes(id, old self, self)
 
   edit wheel = @wheels.get(id) else fail StallError.wheel_is_gone
-  wheel.count(part, grams)
+  wheel.count(part, found)
 }
 
 spec fn are_paid_receipts(receipts: [Receipt], stall: Stall) -> Bool {
@@ -469,14 +495,23 @@ pub fn Stall.clear(edit self) {
   claim @wheels.is_empty() and @payments.is_empty() and @past.is_empty()
   claim @customer > old @customer
 
-  self = Stall { customer: @customer + 1 }
+  self = Stall { customer: @customer + 1, unit: @unit, switches: @switches }
 }
 
 // The books as they were before the latest entry. If that ended a turn, so does taking it back.
 // The turn gets a new number, or a tab that missed both would think that its own had never ended.
+// Taking back a switch of unit counts as another, for the same reason.
 pub fn Stall.undone(self, take earlier: Stall, ended_turn: Bool) -> Stall {
   claim if ended_turn { result.customer > @customer } else { result.customer == @customer }
-  claim identical(result, Stall { ..earlier, customer: result.customer })
+  claim if earlier.unit != @unit {
+    result.switches > @switches
+  } else {
+    result.switches == @switches
+  }
 
-  Stall { ..earlier, customer: if ended_turn { @customer + 1 } else { @customer } }
+  claim identical(result, Stall { ..earlier, customer: result.customer, switches: result.switches })
+
+  customer = if ended_turn { @customer + 1 } else { @customer }
+  switches = if earlier.unit != @unit { @switches + 1 } else { @switches }
+  Stall { ..earlier, customer, switches }
 }

@@ -48,7 +48,7 @@ test "closing files the day's earnings, and carries over what remains" {
   stall.sell(sold_out, :all_of(:uncut), in_paper(100))
   stall.record_loss(1, :uncut, 50, :tasting)
   stall.record_loss(1, :uncut, 30, :trimming)
-  stall.count(1, :uncut, 2350)
+  stall.count(1, :uncut, Mass { grams: 2350 })
   expect stall.close(Clock.now()) fails StallError.receipt_is_open
   stall.pay(Payment { at: Clock.now(), method: :card }, 33.00)
   stall.close(Clock.now())
@@ -58,6 +58,27 @@ test "closing files the day's earnings, and carries over what remains" {
   expect account.earnings() == 10.20 and account.real_price(:grams) == 27.27
   expect stall.wheels.keys() == [1] and stall.lines.is_empty()
   expect the_wheel(stall).opening == 2500 and the_wheel(stall).pieces.size == 1
+}
+
+test "a sale that was weighed in the other unit is refused" {
+  var stall = with_tomme()
+  stall.switch_to(:pounds)
+  expect stall.sell(1, :wedge, in_paper(100)) fails StallError.unit_has_changed
+}
+
+test "a piece keeps the pounds that it was weighed at, until its weight changes" {
+  var stall = with_tomme()
+  stall.switch_to(:pounds)
+  stall.sell(1, :wedge, Weighing { reading: 470, wrapping: 10, unit: :pounds })
+  piece = Part.piece(stall.put_back(stall.lines[0].id))
+  stall.close(Clock.now())
+  stall.switch_to(:grams)
+  stall.count(1, piece, Mass { grams: 209 })
+  expect the_wheel(stall).pieces[0].cheese().shown(:pounds) == 460
+
+  stall.record_loss(1, piece, 9, :tasting)
+  expect the_wheel(stall).pieces[0].cheese().shown(:pounds) == 441
+  expect the_wheel(stall).pieces[0].wrapper().shown(:pounds) == 10
 }
 
 test "only the latest markets are kept" {
@@ -81,6 +102,7 @@ const first_version_books = `{"wheels":[[1,{"cheese":{"name":"Tomme","look":"alp
 test "books that the first version saved are still read" {
   stall = json.decode<Stall>(first_version_books)
   expect stall.report().cash == 4.41 and stall.open_receipt().total() == 6.00
+  expect stall.unit == :grams and stall.lines.all(line => line.weighing.unit == :grams)
 }
 
 // Wheel 1 was carried over and has been counted since, and wheel 2 was added after the closing.
@@ -110,6 +132,6 @@ test "in books that were saved earlier, only the wheel that's new at this market
 test "in books that were saved earlier, the wheel's count stands and its pieces are still to do" {
   var stall = json.decode<Stall>(books_saved_after_a_closing)
   expect the_wheel(stall).needs_weighing()
-  stall.count(1, :piece(1), 150)
+  stall.count(1, :piece(1), Mass { grams: 150 })
   expect not the_wheel(stall).needs_weighing()
 }

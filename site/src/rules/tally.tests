@@ -1,12 +1,13 @@
 // Whole markets, checked after each entry against a tally that uses none of the rules' code.
 import json
-import ./cheese { Cheese }
+import ./cheese { Cheese, Figures }
 import ./fixtures { tomme }
+import ./measures { Mass, Unit }
 import ./receipt { Payment }
 import ./report { Report }
 import ./stall { Loss, Stall }
 import ./units { Degrees, Usd }
-import ./weighing { Weighing }
+import ./weighing { Weighing, weigh }
 import ./wheel { Part }
 
 // With only a few wheels and pieces, steps often meet on the same one.
@@ -34,6 +35,7 @@ table Arc | degrees: Degrees {
   whole   | 360
 }
 
+// A reading is in grams or in thousandths of a pound, whichever the stall is in by then.
 type Small = Int where 1 <= it <= 900
 type Found = Int where 0 <= it <= 900
 
@@ -54,15 +56,22 @@ type Step =
   | reshape(Which, Arc)
   | add(Which, Tag)
   | remove(Which)
+  | switch(Unit)
   | close
 
 type Extra = Int where -1 <= it <= 3
 
+// Cents for a kilogram or a pound, as she wrote it.
+data Rate { cents: Int, unit: Unit }
+
 // One wheel's column. Weights are in grams, and money in cents.
 data Column {
   id: Int,
-  price: Int,
+  price: Rate,
+  cost: Rate,
   parts: Map<Int, Int>,
+  // The thousandths of a pound that she wrote for a piece, until it changes.
+  pounds: Map<Int, Int> = Map(),
   // The parts that have been counted at this market since they last changed.
   counted: Set<Int> = Set(),
   pieces_cut: Int = 0,
@@ -76,10 +85,11 @@ data Column {
   is_reshaped: Bool = false,
 }
 
-data Sale { which: Which, grams: Int, cents: Int, is_paid: Bool = false }
+data Sale { which: Which, net: Int, grams: Int, cents: Int, is_paid: Bool = false }
 
 // A day, kept as a seller would with a pencil.
 data Tally {
+  unit: Unit = :grams,
   columns: Map<Which, Column> = Map(),
   sales: List<Sale> = [],
   bills: List<Int> = [],
@@ -87,9 +97,23 @@ data Tally {
   card: Int = 0,
 }
 
-fn to_nearest_cent(grams: Int, cents_a_kg: Int) -> Int {
-  exact = grams * cents_a_kg
-  exact.floor_div(1000) + (if exact.floor_mod(1000) >= 500 { 1 } else { 0 })
+fn half_up(top: Int, bottom: Int) -> Int {
+  top.floor_div(bottom) + (if top.floor_mod(bottom) * 2 >= bottom { 1 } else { 0 })
+}
+
+// What a kilogram or a pound weighs, in hundred-thousandths of a gram.
+table heft(unit: Unit) -> Int {
+  :grams  => 100_000_000
+  :pounds => 45_359_237
+}
+
+fn Rate.per(self, unit: Unit) -> Int { half_up(@cents * heft(unit), heft(@unit)) }
+fn Rate.cost_of(self, grams: Int) -> Int { half_up(grams * @cents * 100_000, heft(@unit)) }
+fn Tally.grams(self, weight: Int) -> Int { half_up(weight * heft(@unit), heft(:grams)) }
+
+// This is none if it comes to no cheese.
+fn Tally.cheese(self, weight: Int) -> Int? {
+  if @grams(weight) == 0 { none } else { @grams(weight) }
 }
 
 // This and the other changes return none if they're refused.
@@ -98,6 +122,7 @@ fn Column.take_off(edit self, spot: Int, grams: Int) -> ()? {
   if left < 0 { return none }
   @parts[spot] = left
   _ = @counted.swap_remove(spot)
+  if grams != 0 { _ = @pounds.swap_remove(spot) }
   @parts.retain((number, weight) => number == 0 or weight > 0)
   some(())
 }
@@ -109,9 +134,10 @@ fn Column.weigh(edit self, spot: Int, found: Int) -> ()? {
   @take_off(spot, gap)
 }
 
-fn Column.put_on_tray(edit self, grams: Int) {
+fn Column.put_on_tray(edit self, grams: Int, net: Int, unit: Unit) {
   @pieces_cut += 1
   @parts[@pieces_cut] = grams
+  if unit == :pounds { @pounds[@pieces_cut] = net }
 }
 
 fn Tally.due(self) -> Int {
@@ -125,25 +151,28 @@ fn Tally.settle(edit self) -> Int? {
   @bills.last()
 }
 
-fn Tally.sell(edit self, which: Which, spot: Int, grams: Int) -> ()? {
+fn Tally.sell(edit self, which: Which, spot: Int, net: Int) -> ()? {
+  grams = try @cheese(net)
   edit column = try @columns.get(which)
   try column.take_off(spot, grams)
-  @sales.push(Sale { which, grams, cents: to_nearest_cent(grams, column.price) })
+  @sales.push(Sale { which, net, grams, cents: half_up(net * column.price.per(@unit), 1000) })
   some(())
 }
 
 fn Tally.follow(edit self, step: Step, newest_id: Int) -> ()? {
   match step {
-    :cut(which, grams, _) => try @sell(which, 0, grams)
-    :sell_all(which, spot, grams, _) => {
+    :cut(which, net, _) => try @sell(which, 0, net)
+    :sell_all(which, spot, net, _) => {
+      grams = try @cheese(net)
       edit column = try @columns.get(which)
       try column.weigh(spot, grams)
-      try @sell(which, spot, grams)
+      try @sell(which, spot, net)
     }
-    :precut(which, grams, _) => {
+    :precut(which, net, _) => {
+      grams = try @cheese(net)
       edit column = try @columns.get(which)
       try column.take_off(0, grams)
-      column.put_on_tray(grams)
+      column.put_on_tray(grams, net, @unit)
     }
     :lose(which, spot, grams, loss) => {
       edit column = try @columns.get(which)
@@ -151,22 +180,26 @@ fn Tally.follow(edit self, step: Step, newest_id: Int) -> ()? {
       if loss == :tasting { column.tasted += grams } else { column.trimmed += grams }
     }
     :count(which, spot, found) => {
+      grams = @grams(found)
       edit column = try @columns.get(which)
-      try column.weigh(spot, found)
+      try column.weigh(spot, grams)
       column.counted.add(spot)
+      if @unit == :pounds and spot > 0 { column.pounds[spot] = found }
     }
     :put_back(from_last) => {
       position = @sales.size - 1 - from_last
       if (try @sales.get(position)).is_paid { return none }
       sale = @sales.remove(position)
-      @columns[sale.which].put_on_tray(sale.grams)
+      @columns[sale.which].put_on_tray(sale.grams, sale.net, @unit)
     }
     :pay_by_card => @card += try @settle()
     :pay_cash(extra) => if extra < 0 { return none } else { @cash += try @settle() }
     :new_customer => if @sales.any(sale => not sale.is_paid) { return none }
     :reprice(which, tag) => {
       edit column = try @columns.get(which)
-      column.price = tag.cents
+      if column.price.per(@unit) != tag.cents {
+        column.price = Rate { cents: tag.cents, unit: @unit }
+      }
     }
     :reshape(which, arc) => {
       edit column = try @columns.get(which)
@@ -176,7 +209,14 @@ fn Tally.follow(edit self, step: Step, newest_id: Int) -> ()? {
       column.is_reshaped = true
     }
     :add(which, tag) => if not @columns.has(which) {
-      @columns[which] = Column { id: newest_id, price: tag.cents, parts: Map(), seen: which.grams }
+      @columns[which] = Column {
+        id: newest_id,
+        price: Rate { cents: tag.cents, unit: @unit },
+        cost: Rate { cents: which.cost, unit: @unit },
+        parts: Map(),
+        seen: which.grams,
+      }
+
       @columns[which].parts[0] = which.grams
     }
     :remove(which) => {
@@ -186,9 +226,10 @@ fn Tally.follow(edit self, step: Step, newest_id: Int) -> ()? {
       if @sales.any(sale => sale.which == which) { return none }
       @columns.retain((other, _) => other != which)
     }
+    :switch(unit) => if @sales.any(sale => not sale.is_paid) { return none } else { @unit = unit }
     :close => {
       if @sales.any(sale => not sale.is_paid) { return none }
-      var next = Tally {}
+      var next = Tally { unit: @unit }
       for which, column in @columns {
         if column.parts.values().sum() > 0 {
           next.columns[which] = Column {
@@ -209,17 +250,25 @@ fn Tally.follow(edit self, step: Step, newest_id: Int) -> ()? {
   some(())
 }
 
-fn wrapped(grams: Small, wrap: Wrap) -> Weighing {
-  Weighing { reading: grams + wrap.grams, wrapping: wrap.grams }
+type NoCheese {}
+
+fn wrapped(net: Small, wrap: Wrap, unit: Unit) -> Weighing {
+  weigh(net + wrap.grams, wrap.grams, unit) else fail NoCheese {}
 }
 
-fn labeled(which: Which, tag: Tag) -> Cheese {
-  Cheese {
-    ..tomme().cheese,
-    name: which.name,
-    price: Usd.units(tag.cents),
-    cost: Usd.units(which.cost),
-  }
+fn figures(tag: Tag, cost_cents: Int, unit: Unit) -> Figures {
+  (price, cost) = (Usd.units(tag.cents), Usd.units(cost_cents))
+  if unit == :grams { :metric(price, cost, 24) } else { :by_pound(price, cost, 9.4) }
+}
+
+// She types a new price into the form, and leaves the cost as it's shown.
+fn repriced(stall: Stall, id: Int, tag: Tag) -> Cheese {
+  cheese = stall.wheels.get(id)?.cheese else tomme().cheese
+  cheese.edited(
+    cheese.name,
+    cheese.look,
+    figures(tag, cheese.cost_in(stall.unit).units, stall.unit),
+  )
 }
 
 fn part_at(spot: Int) -> Part {
@@ -229,25 +278,30 @@ fn part_at(spot: Int) -> Part {
 fn Tally.id(self, which: Which) -> Int { @columns.get(which)?.id else 0 }
 
 fn enter(edit stall: Stall, step: Step, tally: Tally) {
-  (at, due) = (Clock.now(), Usd.units(tally.due()))
+  (at, due, unit) = (Clock.now(), Usd.units(tally.due()), tally.unit)
   match step {
-    :cut(which, grams, wrap) => stall.sell(tally.id(which), :wedge, wrapped(grams, wrap))
-    :sell_all(which, spot, grams, wrap) =>
-      stall.sell(tally.id(which), :all_of(part_at(spot)), wrapped(grams, wrap))
-    :precut(which, grams, wrap) => _ = stall.set_aside(tally.id(which), wrapped(grams, wrap))
+    :cut(which, net, wrap) => stall.sell(tally.id(which), :wedge, wrapped(net, wrap, unit))
+    :sell_all(which, spot, net, wrap) =>
+      stall.sell(tally.id(which), :all_of(part_at(spot)), wrapped(net, wrap, unit))
+    :precut(which, net, wrap) => _ = stall.set_aside(tally.id(which), wrapped(net, wrap, unit))
     :lose(which, spot, grams, loss) =>
       stall.record_loss(tally.id(which), part_at(spot), grams, loss)
-    :count(which, spot, found) => stall.count(tally.id(which), part_at(spot), found)
+    :count(which, spot, found) => stall.count(tally.id(which), part_at(spot), unit.mass(found))
     :put_back(from_last) => _ = stall.put_back(stall.lines.reversed().get(from_last)?.id else 0)
     :pay_by_card => stall.pay(Payment { at, method: :card }, due)
     :pay_cash(extra) => stall.pay(Payment { at, method: :cash(due + Usd.units(extra)) }, due)
     :new_customer => stall.new_customer()
-    :reprice(which, tag) => stall.relabel(tally.id(which), labeled(which, tag))
+    :reprice(which, tag) => stall.relabel(tally.id(which), repriced(stall, tally.id(which), tag))
     :reshape(which, arc) => stall.reshape(tally.id(which), arc.degrees)
     :add(which, tag) => if not tally.columns.has(which) {
-      _ = stall.add_wheel(labeled(which, tag), which.grams, 900)
+      _ = stall.add_wheel(
+        Cheese(which.name, :alpine, figures(tag, which.cost, unit)),
+        which.grams,
+        900,
+      )
     }
     :remove(which) => stall.remove_wheel(tally.id(which))
+    :switch(other) => stall.switch_to(other)
     :close => stall.close(at)
   }
 }
@@ -262,7 +316,7 @@ fn expect_report(report: Report, tally: Tally) {
     expect [account.sold, account.tasted, account.trimmed, account.difference] == gone
     expect account.remaining == column.parts.values().sum()
     expect account.takings.units == sales.sum(sale => sale.cents)
-    earned += sales.sum(sale => sale.cents) - gone.sum(grams => to_nearest_cent(grams, which.cost))
+    earned += sales.sum(sale => sale.cents) - gone.sum(grams => column.cost.cost_of(grams))
   }
 
   expect (report.cash.units, report.card.units) == (tally.cash, tally.card)
@@ -271,15 +325,22 @@ fn expect_report(report: Report, tally: Tally) {
 }
 
 fn expect_till(stall: Stall, tally: Tally) {
-  expect stall.open_receipt().total().units == tally.due()
+  expect stall.unit == tally.unit and stall.open_receipt().total().units == tally.due()
   expect stall.paid_receipts().map(receipt => receipt.total().units) == tally.bills
   for _, column in tally.columns {
     wheel = stall.wheels[column.id]
     expect wheel.full_round() == max(column.round, column.seen)
     is_weighed = column.parts.all((spot, grams) => grams == 0 or column.counted.has(spot))
     expect wheel.needs_weighing() == not is_weighed
-    expect wheel.parts().map(held => (held.part, Int(held.grams)))
+    expect wheel.parts().map(held => (held.part, Int(held.cheese.grams)))
       == column.parts.map((number, grams) => (part_at(number), grams))
+    expect wheel.parts().map(held => Int(held.cheese.shown(:pounds))) == column.parts.map(
+      (number, grams) => column.pounds.get(number) else half_up(grams * heft(:grams), heft(:pounds))
+    )
+
+    for unit in Unit.all {
+      expect wheel.cheese.price_in(unit).units == column.price.per(unit)
+    }
   }
 }
 
@@ -294,9 +355,23 @@ const morning: List<Step> = [
   :count(:first, 0, 520), :count(:first, 1, 120), :count(:first, 2, 44), :count(:second, 0, 456),
 ]
 
+// The same morning, begun in pounds.
+const morning_in_pounds: List<Step> = [Step.switch(:pounds)] + morning
+
 test "any market matches a pencil tally, and its books read back" (steps: List<Step>) {
+  expect_market(morning + steps)
+}
+
+test "so does any market in pounds" (steps: List<Step>) { expect_market(morning_in_pounds + steps) }
+
+test "so does any market that changes its unit" (steps: List<Step>, later: List<Step>) {
+  (start, other) = each((morning, Unit.pounds), (morning_in_pounds, Unit.grams))
+  expect_market(start + steps + [Step.pay_by_card, Step.switch(other)] + later)
+}
+
+fn expect_market(steps: [Step]) {
   var stall = Stall(), tally = Tally {}
-  for step in morning + steps {
+  for step in steps {
     (before, tally_before) = (copy stall, copy tally)
     var is_refused = false
     enter(edit stall, step, tally) catch _ { is_refused = true }

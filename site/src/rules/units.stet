@@ -13,11 +13,12 @@ pub type Usd = Decimal(2)
 pub type Price = Usd where 0.01 <= it <= 10_000, "Enter from $0.01 to $10,000."
 pub type Cost = Usd where 0 <= it <= 10_000, "Enter from $0 to $10,000."
 
-// What a weight comes to at a rate for each kilogram, to the nearest cent. Half a cent rounds up.
-pub fn value_of(grams: Int, per_kg: Cost) -> Usd {
-  claim -500 < result.units * 1000 - grams * per_kg.units <= 500
+// What some grams come to at a rate for each kilogram, or some thousandths of a pound at a rate for
+// each pound, to the nearest cent. Half a cent rounds up.
+pub fn value_of(thousandths: Int, rate: Cost) -> Usd {
+  claim -500 < result.units * 1000 - thousandths * rate.units <= 500
 
-  Usd.units((grams * per_kg.units + 500).floor_div(1000))
+  Usd.units((thousandths * rate.units + 500).floor_div(1000))
 }
 
 // What a full round weighs if this much of it is so many degrees. It's none if that's over 200 kg.

@@ -2,8 +2,9 @@
 // difference.
 import json { Json }
 import ./cheese { Cheese }
+import ./measures { Mass, Pounds, agree }
 import ./units { Degrees, Grams, Weight, round_from }
-import ./weighing { Weighing }
+import ./weighing { Weighing, net_grams }
 
 // A piece that's been cut and not sold. Its grams leave out its wrapping.
 pub data Piece {
@@ -12,11 +13,17 @@ pub data Piece {
   wrapping: Grams,
   // Whether it has been counted at this market since it last changed.
   is_counted: Bool = false,
-}
+  // Its weight and its wrapping's as she entered them, if that was in pounds.
+  pounds: Pounds? = none,
+  wrapping_pounds: Pounds? = none,
+} where agree(grams, pounds) and agree(wrapping, wrapping_pounds)
+
+pub fn Piece.cheese(self) -> Mass { Mass { grams: @grams, pounds: @pounds } }
+pub fn Piece.wrapper(self) -> Mass { Mass { grams: @wrapping, pounds: @wrapping_pounds } }
 
 // What remains of a wheel is its uncut part and its pieces.
 pub type Part = uncut | piece(number: Int)
-pub data Held { part: Part, grams: Grams, wrapping: Grams }
+pub data Held { part: Part, cheese: Mass, wrapping: Mass }
 
 pub type Fate = sold | tasted | trimmed
 pub type WheelError = only_has(grams: Int) | piece_is_gone | nothing_is_uncut | round_is_too_heavy
@@ -78,8 +85,8 @@ pub Wheel is Json
 fn grams_of(piece: Piece) -> Int { piece.grams }
 
 fn uncounted(piece: Piece) -> Piece {
-  claim (result.number, result.grams, result.wrapping)
-    == (piece.number, piece.grams, piece.wrapping)
+  claim (result.number, result.cheese(), result.wrapper())
+    == (piece.number, piece.cheese(), piece.wrapper())
 
   Piece { ..piece, is_counted: false }
 }
@@ -141,9 +148,19 @@ pub spec fn is_resized(was: Wheel, now: Wheel, part: Part, grams: Int) -> Bool {
       and (every piece in was.pieces { piece.number == number or now.pieces.has(piece) })
       and every piece in now.pieces {
         any before in was.pieces {
-          (before.number, before.wrapping) == (piece.number, piece.wrapping)
+          (before.number, before.wrapping, before.wrapping_pounds)
+            == (piece.number, piece.wrapping, piece.wrapping_pounds)
         }
       }
+  }
+}
+
+// If the part is a piece, it reads just what was typed for it.
+pub spec fn reads_as(wheel: Wheel, part: Part, found: Mass) -> Bool {
+  every piece in wheel.pieces {
+    if part == :piece(piece.number) {
+      piece.cheese().shown(found.unit()) == found.shown(found.unit())
+    }
   }
 }
 
@@ -152,8 +169,9 @@ pub spec fn has_new_piece(was: Wheel, now: Wheel, number: Int, weighing: Weighin
   now.pieces.last() is some(piece)
     and now.pieces == was.pieces + [piece]
     and piece.number == number
-    and piece.grams == weighing.reading - weighing.wrapping
-    and piece.wrapping == weighing.wrapping
+    and piece.grams == net_grams(weighing)
+    and piece.cheese().shown(weighing.unit) == weighing.reading - weighing.wrapping
+    and piece.wrapper().shown(weighing.unit) == weighing.wrapping
     and not piece.is_counted
 }
 
@@ -188,9 +206,11 @@ pub fn Wheel.needs_weighing(self) -> Bool {
 
 // The uncut part comes first, even if there's nothing left of it.
 pub fn Wheel.parts(self) -> List<Held> {
-  var all: List<Held> = [Held { part: :uncut, grams: @uncut, wrapping: 0 }]
+  var all: List<Held> = [
+    Held { part: :uncut, cheese: Mass { grams: @uncut }, wrapping: Mass { grams: 0 } },
+  ]
   for piece in @pieces {
-    all.push(Held { part: :piece(piece.number), grams: piece.grams, wrapping: piece.wrapping })
+    all.push(Held { part: :piece(piece.number), cheese: piece.cheese(), wrapping: piece.wrapper() })
   }
 
   all
@@ -266,15 +286,16 @@ pub fn Wheel.grams_in(self, part: Part) -> Grams {
 }
 
 // A piece that's down to nothing leaves the tray.
-fn resize(edit uncut: Grams, edit pieces: List<Piece>, part: Part, grams: Grams, is_counted: Bool) {
+fn resize(edit uncut: Grams, edit pieces: List<Piece>, part: Part, left: Mass, is_counted: Bool) {
   match part {
-    :uncut => uncut = grams
+    :uncut => uncut = left.grams
     :piece(number) => {
       position = position_of(pieces, number)
-      if grams == 0 {
+      if left.grams == 0 {
         _ = pieces.remove(position)
       } else {
-        pieces[position] = Piece { ..pieces[position], grams, is_counted }
+        Mass { grams, pounds } = pieces[position].cheese().retyped(left)
+        pieces[position] = Piece { ..pieces[position], grams, pounds, is_counted }
       }
     }
   }
@@ -299,7 +320,7 @@ pub fn Wheel.use_up(edit self, part: Part, grams: Weight, fate: Fate) {
 
   had = @grams_in(part)
   if grams > had { fail WheelError.only_has(had) }
-  resize(edit @uncut, edit @pieces, part, had - grams, false)
+  resize(edit @uncut, edit @pieces, part, Mass { grams: had - grams }, false)
   if part == :uncut {
     @is_counted = false
     @cut_since_reshaped = @cut_since_reshaped.map(cut => cut + grams)
@@ -313,28 +334,31 @@ pub fn Wheel.use_up(edit self, part: Part, grams: Weight, fate: Fate) {
 }
 
 // Takes the scale's word for what a part weighs, and records how far off the books were.
-pub fn Wheel.count(edit self, part: Part, grams: Grams) {
+pub fn Wheel.count(edit self, part: Part, found: Mass) {
   claim succeeds == (part == :uncut or booked(old self, part) > 0)
-  claim if succeeds { is_resized(old self, self, part, grams) }
   claim if succeeds {
-    @difference == old @difference + booked(old self, part) - grams
+    is_resized(old self, self, part, found.grams) and reads_as(self, part, found)
+  }
+
+  claim if succeeds {
+    @difference == old @difference + booked(old self, part) - found.grams
   }
 
   claim if fails { identical(self, old self) }
   claim @difference - old @difference == old @remaining() - @remaining()
   claim is_same_round(old self, self)
-  claim if succeeds and grams > 0 { has_been_counted(self, part) }
+  claim if succeeds and found.grams > 0 { has_been_counted(self, part) }
   claim @sold == old @sold and @tasted == old @tasted and @trimmed == old @trimmed
 
   had = @grams_in(part)
-  resize(edit @uncut, edit @pieces, part, grams, true)
-  @difference += had - grams
+  resize(edit @uncut, edit @pieces, part, found, true)
+  @difference += had - found.grams
   if part == :uncut { @is_counted = true }
 }
 
 // Cuts a piece to sell later, and returns its number.
 pub fn Wheel.set_aside(edit self, weighing: Weighing) -> Int {
-  claim succeeds == (weighing.net() <= old @uncut)
+  claim succeeds == (weighing.grams() <= old @uncut)
   claim moved(old self, self) == Moved {}
   claim if fails {
     identical(self, old self)
@@ -342,25 +366,33 @@ pub fn Wheel.set_aside(edit self, weighing: Weighing) -> Int {
     has_new_piece(old self, self, result, weighing)
   }
 
-  if weighing.net() > @uncut { fail WheelError.only_has(@uncut) }
-  @uncut -= weighing.net()
+  if weighing.grams() > @uncut { fail WheelError.only_has(@uncut) }
+  @uncut -= weighing.grams()
   @is_counted = false
-  @cut_since_reshaped = @cut_since_reshaped.map(cut => cut + weighing.net())
+  @cut_since_reshaped = @cut_since_reshaped.map(cut => cut + weighing.grams())
   add_piece(edit @pieces, edit @next_piece, weighing)
 }
 
 // Cheese can't be uncut, so what a customer hands back becomes a piece. Returns its number.
 pub fn Wheel.take_back(edit self, weighing: Weighing) -> Int {
-  require weighing.net() <= @sold
-  claim moved(old self, self) == Moved { sold: -weighing.net(), remaining: weighing.net() }
+  require weighing.grams() <= @sold
+  claim moved(old self, self) == Moved { sold: -weighing.grams(), remaining: weighing.grams() }
   claim has_new_piece(old self, self, result, weighing)
 
-  @sold -= weighing.net()
+  @sold -= weighing.grams()
   add_piece(edit @pieces, edit @next_piece, weighing)
 }
 
 fn add_piece(edit pieces: List<Piece>, edit next_number: Int, weighing: Weighing) -> Int {
-  pieces.push(Piece { number: next_number, grams: weighing.net(), wrapping: weighing.wrapping })
+  (cheese, wrapper) = (weighing.cheese(), weighing.unit.mass(weighing.wrapping))
+  pieces.push(Piece {
+    number: next_number,
+    grams: cheese.grams,
+    wrapping: wrapper.grams,
+    pounds: cheese.pounds,
+    wrapping_pounds: wrapper.pounds,
+  })
+
   next_number += 1
   next_number - 1
 }

@@ -12,13 +12,13 @@ test "a piece that's used up is gone, and no more can be taken than there is" {
   var wheel = tomme_with_pieces([100])
   expect wheel.use_up(:piece(1), 101, :trimmed) fails WheelError.only_has(100)
   wheel.use_up(:piece(1), 100, :trimmed)
-  expect wheel.count(:piece(1), 5) fails WheelError.piece_is_gone
+  expect wheel.count(:piece(1), Mass { grams: 5 }) fails WheelError.piece_is_gone
 }
 
 test "a second count mends a mistyped one" {
   var wheel = tomme()
-  wheel.count(:uncut, 35_800)
-  wheel.count(:uncut, 3580)
+  wheel.count(:uncut, Mass { grams: 35_800 })
+  wheel.count(:uncut, Mass { grams: 3580 })
   expect wheel.difference == 20 and wheel.is_counted
   wheel.use_up(:uncut, 5, :tasted)
   expect not wheel.is_counted

@@ -27,9 +27,9 @@ pub view LossButtons(id: Int, wheel: Wheel) {
 
 view LossDialog(id: Int, wheel: Wheel, loss: Loss, on.close) {
   var grams: Weight? = none
-  var from = wheel.parts().first_where(held => held.grams > 0)?.part else Part.uncut
+  var from = wheel.parts().first_where(held => held.cheese.grams > 0)?.part else Part.uncut
 
-  live available = wheel.parts().first_where(held => held.part == @from)?.grams else 0
+  live available = wheel.parts().first_where(held => held.part == @from)?.cheese.grams else 0
   live is_too_much = @grams is some(grams) and grams > @available
 
   <dialog.Dialog aria-label="Record a {loss.name}" on.close={on.close()}>
@@ -57,7 +57,7 @@ view LossDialog(id: Int, wheel: Wheel, loss: Loss, on.close) {
                 checked={@from == held.part}
                 on.change={@from = held.part}
               />
-              "{part_name(held.part)}, {weight(held.grams)}"
+              "{part_name(held.part)}, {weight(held.cheese.grams)}"
             </label>
           }
         </fieldset>

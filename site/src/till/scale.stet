@@ -35,12 +35,12 @@ pub view Scale(
   }
 
   live weighing = if @reading is some(reading) and @wrapping is some(wrapping) {
-    weigh(reading, wrapping)
+    weigh(reading, wrapping, :grams)
   } else {
     none
   }
 
-  live net = @weighing.map(weighing => weighing.net())
+  live net = @weighing.map(weighing => weighing.grams())
   live on_scale = OnScale {
     net: @net,
     piece: piece?.number,
