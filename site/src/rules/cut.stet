@@ -1,5 +1,6 @@
 // Turns a request into a place to cut.
-import ./request { Leeway, Request, is_within_leeway }
+import ./measures { Thousandths, Unit }
+import ./request { Leeway, Request, Wanted, asked_for, is_within_leeway }
 import ./units { Grams, Price, Weight, max_grams, value_of }
 import ./wheel { Wheel, round_weight }
 
@@ -7,11 +8,13 @@ import ./wheel { Wheel, round_weight }
 pub const full_turn = 3600
 
 pub type Angle = Int where 0 <= it <= full_turn
-pub type Plan = wedge(Weight) | all_that_is_left(Weight) | nothing_left
+
+// Its weights are in the request's unit, as they're shown.
+pub type Plan = wedge(Wanted) | all_that_is_left(Wanted) | nothing_left
 
 // The most cheese that an amount in the request's terms stands for.
-pub fn grams_for(request: Request, amount: Int, per_kg: Price) -> Int {
-  if request.ask is :worth(_) { amount * 1000 / per_kg.units } else { amount }
+fn size_for(request: Request, amount: Int, rate: Price) -> Int {
+  if request.ask is :worth(_) { amount * 1000 / rate.units } else { amount }
 }
 
 spec fn middle_per_mille(leeway: Leeway) -> Int {
@@ -24,62 +27,66 @@ spec fn middle_per_mille(leeway: Leeway) -> Int {
 
 // No knife is exact, so it aims for the middle of the leeway. That's a little under for a customer
 // who said "not over".
-pub fn aim(request: Request, per_kg: Price) -> Int {
+pub fn aim(request: Request, rate: Price) -> Int {
+  spec gram = if request.unit == :grams { 1 } else { 2 }
+  claim result >= gram
   claim if request.leeway.side == :either {
     match request.ask {
-      :worth(price) => (result * per_kg.units - price.units * 1000).abs() < per_kg.units
-      :weight(grams) => result == grams
-      :enough_for(people, serving) => result == people * serving.grams
+      :worth(price) => (result * rate.units - price.units * 1000).abs() < gram * rate.units
+      else => result == max(gram, asked_for(request))
     }
   }
 
-  // Rounding moves it by less than a gram, and for a price, by less than a cent as well.
-  spec middle = request.ask.amount() * middle_per_mille(request.leeway)
-  claim if request.ask is :worth(_) {
-    (result * per_kg.units - middle).abs() < per_kg.units + 1000
-  } else {
-    (result * 1000 - middle).abs() < 1000
-  }
-
   (least, most) = request.limits()
-  max(1, grams_for(request, (least + most) / 2, per_kg))
+  max(request.unit.of_grams(1), size_for(request, (least + most) / 2, rate))
 }
 
-spec fn is_too_much(request: Request, grams: Grams, per_kg: Price) -> Bool {
+// Rounding moves the knife by less than a gram, and for a price, by less than a cent as well.
+pub proof fn the_knife_aims_for_the_middle(request: Request, rate: Price) {
+  // A kilogram or a pound weighs this many hundred-thousandths of a gram.
+  spec heft = if request.unit == :grams { 100_000_000 } else { 45_359_237 }
+  spec middle = asked_for(request) * middle_per_mille(request.leeway) * heft
+  spec aimed = request.unit.to_grams(aim(request, rate)) * 100_000_000
+  claim if request.ask is :worth(_) {
+    (aimed * rate.units - middle).abs() < 100_000_000 * rate.units + 1000 * heft
+  } else {
+    (aimed * 1000 - middle).abs() < 100_000_000 * 1000
+  }
+}
+
+spec fn is_too_much(request: Request, size: Thousandths, rate: Price) -> Bool {
   over = if request.leeway.side == :under { 0 } else { request.leeway.percent }
   match request.ask {
-    :worth(price) => value_of(grams, per_kg).units * 100 > price.units * (100 + over)
-    :weight(asked) => grams * 100 > asked * (100 + over)
-    :enough_for(people, serving) => grams * 100 > people * serving.grams * (100 + over)
+    :worth(price) => value_of(size, rate).units * 100 > price.units * (100 + over)
+    else => size * 100 > asked_for(request) * (100 + over)
   }
 }
 
 // If the customer would take all that's left, there's no need to cut, or to leave a sliver.
 pub fn plan(request: Request, wheel: Wheel) -> Plan {
+  spec price = wheel.cheese.price_in(request.unit)
+  spec uncut = request.unit.of_grams(wheel.uncut)
   claim match result {
-    :wedge(grams) => grams == aim(request, wheel.cheese.price) and grams < wheel.uncut
-    :all_that_is_left(grams) => grams == wheel.uncut
+    :wedge(size) => size == aim(request, price) and size < uncut
+    :all_that_is_left(size) => size == uncut
     :nothing_left => wheel.uncut == 0
   }
 
-  spec price = wheel.cheese.price
   claim (result is :all_that_is_left(_))
     == (wheel.uncut > 0
-      and (wheel.uncut <= aim(request, price) or is_within_leeway(request, wheel.uncut, price)))
+      and (uncut <= aim(request, price) or is_within_leeway(request, uncut, price)))
 
   // Nobody is pressed to take more than they agreed to, unless it's a last gram, which can't be
   // cut.
-  claim if result is :all_that_is_left(grams) {
-    grams == 1 or not is_too_much(request, grams, price)
+  claim if result is :all_that_is_left(size) {
+    wheel.uncut == 1 or not is_too_much(request, size, price)
   }
 
   if wheel.uncut == 0 { return :nothing_left }
-  grams = aim(request, wheel.cheese.price)
-  if grams >= wheel.uncut or request.accepts(wheel.uncut, wheel.cheese.price) {
-    return :all_that_is_left(wheel.uncut)
-  }
-
-  :wedge(grams)
+  (rate, left) = (wheel.cheese.price_in(request.unit), request.unit.of_grams(wheel.uncut))
+  size = aim(request, rate)
+  if size >= left or request.accepts(left, rate) { return :all_that_is_left(left) }
+  :wedge(size)
 }
 
 spec fn tenths_of_degree(grams: Int, wheel: Wheel) -> Int {
@@ -102,13 +109,21 @@ pub fn grams_at(degrees: F64, wheel: Wheel) -> Weight {
 }
 
 pub proof fn the_knife_stays_on_the_cheese(request: Request, wheel: Wheel) {
-  claim if plan(request, wheel) is :wedge(grams) {
-    tenths_of_degree(grams, wheel) <= tenths_of_degree(wheel.uncut, wheel)
+  claim if plan(request, wheel) is :wedge(size) {
+    request.unit.to_grams(size) <= wheel.uncut
+      and tenths_of_degree(request.unit.to_grams(size), wheel)
+        <= tenths_of_degree(wheel.uncut, wheel)
   }
 }
 
-// Nobody has a protractor at a stall, so a wedge is also given in centimeters along the rind.
-pub fn rind_length(grams: Grams, wheel: Wheel) -> F64 {
+// Nobody has a protractor at a stall, so a wedge is also given in centimeters or inches along the
+// rind.
+pub fn rind_length(grams: Grams, wheel: Wheel, unit: Unit) -> F64 {
   degrees = 360.0 * F64(grams) / F64(wheel.full_round())
-  degrees.to_radians() * F64(wheel.cheese.diameter) / 2.0
+  diameter = match unit {
+    :grams => F64(wheel.cheese.diameter)
+    :pounds => F64(wheel.cheese.inches_across().units) / 10.0
+  }
+
+  degrees.to_radians() * diameter / 2.0
 }

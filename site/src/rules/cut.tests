@@ -2,10 +2,10 @@ import ./fixtures { tomme }
 import ./measures { Mass }
 import ./request { Ask, Leeway }
 
-fn planned(ask: Ask, leeway: Leeway = Leeway {}, left: Grams = 3000) -> Plan {
+fn planned(ask: Ask, leeway: Leeway = Leeway {}, left: Grams = 3000, unit: Unit = :grams) -> Plan {
   var wheel = tomme()
   wheel.use_up(:uncut, 3600 - left, :sold)
-  plan(Request { ask, leeway }, wheel)
+  plan(Request { ask, leeway, unit }, wheel)
 }
 
 test "a price, a weight and a number of people each become a wedge" {
@@ -34,12 +34,27 @@ test "the rest isn't sold to someone who can't go over, if it's even a gram too 
   expect planned(:worth(6.00), leeway: not_over, left: 201) == :wedge(190)
 }
 
+// The tomme is shown at $13.61/lb.
+test "in pounds, a wedge goes by that price, and by servings in ounces" {
+  expect planned(:worth(6.00), unit: :pounds) == :wedge(440)
+  expect planned(:worth(0.01), unit: :pounds) == :wedge(2)
+  expect planned(:enough_for(1, :nibble), unit: :pounds) == :wedge(63)
+  expect planned(:enough_for(4, :nibble), unit: :pounds) == :wedge(250)
+  expect planned(:enough_for(3, :meal), unit: :pounds) == :wedge(1125)
+}
+
+// 0.460 lb comes to 209 g, but 209 g are shown as 0.461 lb.
+test "in pounds, the rest is judged as it's shown, and not by its grams" {
+  expect planned(:weight(460), left: 209, unit: :pounds) == :wedge(460)
+  expect planned(:weight(461), left: 209, unit: :pounds) == :all_that_is_left(461)
+}
+
 test "a wedge's angle doesn't grow as the wheel is sold" {
   var wheel = tomme()
   expect angle_of(200, wheel) == 200
   wheel.use_up(:uncut, 2700, :sold)
   expect angle_of(200, wheel) == 200 and angle_of(wheel.uncut, wheel) == 900
-  expect rind_length(900, wheel).to_fixed(2) == "18.85"
+  expect rind_length(900, wheel, :grams).to_fixed(2) == "18.85"
 }
 
 test "a whole wheel that's counted heavier is still one circle" {

@@ -1,16 +1,18 @@
 // What a customer asks for, and the third rule: a precut piece is offered only within their leeway.
-import ./units { Grams, Price, Weight, value_of }
+import ./measures { Thousandths, Unit, nearest }
+import ./units { Price, value_of }
 import ./wheel { Piece, Wheel }
 
 // How much one person eats.
-pub table Serving | label: Str | grams: Int {
-  nibble          | "Nibble"   | 30
-  board           | "Board"    | 60
-  meal            | "Meal"     | 180
+pub table Serving | label: Str | grams: Int | ounces: Int {
+  nibble          | "Nibble"   | 30         | 1
+  board           | "Board"    | 60         | 2
+  meal            | "Meal"     | 180        | 6
 }
 
 pub type People = Int where 1 <= it <= 500, "Enter from 1 to 500 people."
-pub type Ask = worth(Price) | weight(Weight) | enough_for(People, Serving)
+pub type Wanted = Thousandths where it >= 1
+pub type Ask = worth(Price) | weight(Wanted) | enough_for(People, Serving)
 
 pub table Side | label: Str {
   either       | "Either way"
@@ -22,27 +24,32 @@ pub type Percent = Int where 0 <= it <= 100
 
 // Until a customer states a leeway, they have none.
 pub data Leeway { percent: Percent = 0, side: Side = :either }
-pub data Request { ask: Ask, leeway: Leeway }
 
-// A request is judged in the customer's own terms, which are cents if they named a price and grams
-// otherwise. An "amount" in this file is always in those terms.
-pub fn Ask.amount(self) -> Int {
-  match self {
+// Every weight and price in this file is as it's shown in the request's unit.
+pub data Request { ask: Ask, leeway: Leeway, unit: Unit = :grams }
+
+// A request is judged in the customer's own terms, which are cents if they named a price, and grams
+// or thousandths of a pound otherwise. An "amount" in this file is always in those terms.
+pub fn Request.amount(self) -> Int {
+  claim result == asked_for(self)
+
+  match @ask {
     :worth(price) => price.units
-    :weight(grams) => grams
+    :weight(wanted) => wanted
+    :enough_for(people, serving) if @unit == :pounds => nearest(people * serving.ounces * 1000, 16)
     :enough_for(people, serving) => people * serving.grams
   }
 }
 
 // The amount by which this much cheese is over what was asked for. It's negative if it's under.
-pub fn Ask.excess(self, grams: Grams, per_kg: Price) -> Int {
-  got = if self is :worth(_) { value_of(grams, per_kg).units } else { grams }
+pub fn Request.excess(self, size: Thousandths, rate: Price) -> Int {
+  got = if @ask is :worth(_) { value_of(size, rate).units } else { size }
   got - @amount()
 }
 
 // The least and the greatest amount that the customer will take.
 pub fn Request.limits(self) -> (Int, Int) {
-  asked = @ask.amount()
+  asked = @amount()
   slack = asked * @leeway.percent / 100
   match @leeway.side {
     :either => (asked - slack, asked + slack)
@@ -57,47 +64,58 @@ spec fn is_close(got: Int, asked: Int, leeway: Leeway) -> Bool {
     and (leeway.side != :over or got >= asked)
 }
 
-// The leeway as a customer would put it.
-pub spec fn is_within_leeway(request: Request, grams: Grams, per_kg: Price) -> Bool {
+// An ounce is 0.0625 lb, and only the party's total is rounded.
+pub spec fn asked_for(request: Request) -> Int {
   match request.ask {
-    :worth(price) => is_close(value_of(grams, per_kg).units, price.units, request.leeway)
-    :weight(asked) => is_close(grams, asked, request.leeway)
-    :enough_for(people, serving) => is_close(grams, people * serving.grams, request.leeway)
+    :worth(price) => price.units
+    :weight(wanted) => wanted
+    :enough_for(people, serving) => match request.unit {
+      :grams => people * serving.grams
+      :pounds => (people * serving.ounces * 625 + 5) / 10
+    }
   }
 }
 
-pub fn Request.accepts(self, grams: Grams, per_kg: Price) -> Bool {
-  claim result == is_within_leeway(self, grams, per_kg)
+// The leeway as a customer would put it.
+pub spec fn is_within_leeway(request: Request, size: Thousandths, rate: Price) -> Bool {
+  match request.ask {
+    :worth(price) => is_close(value_of(size, rate).units, price.units, request.leeway)
+    else => is_close(size, asked_for(request), request.leeway)
+  }
+}
+
+pub fn Request.accepts(self, size: Thousandths, rate: Price) -> Bool {
+  claim result == is_within_leeway(self, size, rate)
 
   (least, most) = @limits()
-  least <= @ask.amount() + @ask.excess(grams, per_kg) <= most
+  least <= @amount() + @excess(size, rate) <= most
 }
 
 // The pieces that are close enough, with the closest first.
 pub fn Request.offers(self, wheel: Wheel) -> List<Piece> {
-  spec price = wheel.cheese.price
+  spec price = wheel.cheese.price_in(@unit)
   claim every piece in result {
-    wheel.pieces.has(piece) and is_within_leeway(self, piece.grams, price)
+    wheel.pieces.has(piece) and is_within_leeway(self, piece.shown(@unit), price)
   }
 
   claim every piece in wheel.pieces {
-    if is_within_leeway(self, piece.grams, price) { result.has(piece) }
+    if is_within_leeway(self, piece.shown(@unit), price) { result.has(piece) }
   }
 
   // Someone who has only so much to spend is never offered a piece that they can't pay for.
   claim if @ask is :worth(budget) and @leeway.side == :under {
-    every piece in result { value_of(piece.grams, price) <= budget }
+    every piece in result { value_of(piece.shown(@unit), price) <= budget }
   }
 
   claim every i in 1..result.size {
-    @ask.excess(result[i - 1].grams, price).abs() <= @ask.excess(result[i].grams, price).abs()
+    @excess(result[i - 1].shown(@unit), price).abs() <= @excess(result[i].shown(@unit), price).abs()
   }
 
-  per_kg = wheel.cheese.price
-  var close = wheel.pieces.filter(piece => @accepts(piece.grams, per_kg))
+  rate = wheel.cheese.price_in(@unit)
+  var close = wheel.pieces.filter(piece => @accepts(piece.shown(@unit), rate))
 
   // The sort is stable, so of two pieces that are as close, the one that was cut first is sold
   // first.
-  close.sort_by(piece => @ask.excess(piece.grams, per_kg).abs())
+  close.sort_by(piece => @excess(piece.shown(@unit), rate).abs())
   close
 }

@@ -1,4 +1,6 @@
 import ./fixtures { tomme_with_pieces }
+import ./units { Weight }
+import ./weighing { Weighing }
 
 fn offered(ask: Ask, leeway: Leeway, weights: [Weight]) -> List<Int> {
   Request { ask, leeway }.offers(tomme_with_pieces(weights)).map(piece => Int(piece.grams))
@@ -23,4 +25,20 @@ test "a price is judged in cents" {
 
 test "enough for four is judged by four servings" {
   expect offered(:enough_for(4, :board), Leeway { percent: 5 }, [60, 227, 228, 253]) == [228]
+}
+
+test "in pounds, a piece is judged by the pounds and the price that are shown" {
+  // Both are 209 g, and the tomme is $13.61/lb.
+  var wheel = tomme_with_pieces([209])
+  _ = wheel.set_aside(Weighing { reading: 470, wrapping: 10, unit: :pounds })
+  for (ask, unit, numbers) in [
+    (Ask.weight(461), Unit.pounds, "1"),
+    (Ask.weight(460), Unit.pounds, "2"),
+    (Ask.worth(6.27), Unit.pounds, "1"),
+    (Ask.worth(6.26), Unit.pounds, "2"),
+    (Ask.worth(6.27), Unit.grams, "1 2"),
+  ] {
+    offers = Request { ask, leeway: Leeway {}, unit }.offers(wheel)
+    expect offers.map(piece => "{piece.number}").join(" ") == numbers
+  }
 }

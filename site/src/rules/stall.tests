@@ -74,10 +74,10 @@ test "a piece keeps the pounds that it was weighed at, until its weight changes"
   stall.close(Clock.now())
   stall.switch_to(:grams)
   stall.count(1, piece, Mass { grams: 209 })
-  expect the_wheel(stall).pieces[0].cheese().shown(:pounds) == 460
+  expect the_wheel(stall).pieces[0].shown(:pounds) == 460
 
   stall.record_loss(1, piece, 9, :tasting)
-  expect the_wheel(stall).pieces[0].cheese().shown(:pounds) == 441
+  expect the_wheel(stall).pieces[0].shown(:pounds) == 441
   expect the_wheel(stall).pieces[0].wrapper().shown(:pounds) == 10
 }
 

@@ -2,7 +2,7 @@
 // difference.
 import json { Json }
 import ./cheese { Cheese }
-import ./measures { Mass, Pounds, agree }
+import ./measures { Mass, Pounds, Thousandths, Unit, agree }
 import ./units { Degrees, Grams, Weight, round_from }
 import ./weighing { Weighing, net_grams }
 
@@ -20,6 +20,7 @@ pub data Piece {
 
 pub fn Piece.cheese(self) -> Mass { Mass { grams: @grams, pounds: @pounds } }
 pub fn Piece.wrapper(self) -> Mass { Mass { grams: @wrapping, pounds: @wrapping_pounds } }
+pub fn Piece.shown(self, unit: Unit) -> Thousandths { @cheese().shown(unit) }
 
 // What remains of a wheel is its uncut part and its pieces.
 pub type Part = uncut | piece(number: Int)
@@ -159,7 +160,7 @@ pub spec fn is_resized(was: Wheel, now: Wheel, part: Part, grams: Int) -> Bool {
 pub spec fn reads_as(wheel: Wheel, part: Part, found: Mass) -> Bool {
   every piece in wheel.pieces {
     if part == :piece(piece.number) {
-      piece.cheese().shown(found.unit()) == found.shown(found.unit())
+      piece.shown(found.unit()) == found.shown(found.unit())
     }
   }
 }
@@ -170,7 +171,7 @@ pub spec fn has_new_piece(was: Wheel, now: Wheel, number: Int, weighing: Weighin
     and now.pieces == was.pieces + [piece]
     and piece.number == number
     and piece.grams == net_grams(weighing)
-    and piece.cheese().shown(weighing.unit) == weighing.reading - weighing.wrapping
+    and piece.shown(weighing.unit) == weighing.reading - weighing.wrapping
     and piece.wrapper().shown(weighing.unit) == weighing.wrapping
     and not piece.is_counted
 }

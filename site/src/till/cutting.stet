@@ -46,7 +46,7 @@ view Instruction(wheel: Wheel, plan: Plan?) {
   <strong>{headline(wheel, plan, none)}</strong>
   match plan {
     some(:wedge(grams)) => {
-      <span>"{cut.rind_length(grams, wheel).to_fixed(1)} cm along the rind from 0°"</span>
+      <span>"{cut.rind_length(grams, wheel, :grams).to_fixed(1)} cm along the rind from 0°"</span>
       <span>"About {estimate(grams, wheel)}"</span>
     }
     some(:all_that_is_left(grams)) => {

@@ -17,7 +17,7 @@ pub view Offers(wheel: Wheel, request: Request, edit chosen: Int?) {
           <p>
             <strong>"Piece {piece.number}: {weight(piece.grams)}"</strong>
             <small>
-              "{money(value_of(piece.grams, price))}, {miss(request.ask, request.ask.excess(piece.grams, price))}"
+              "{money(value_of(piece.grams, price))}, {miss(request.ask, request.excess(piece.grams, price))}"
             </small>
           </p>
           <button on.click={@chosen = if is_chosen { none } else { piece.number }}>

@@ -171,14 +171,14 @@ view Prompt(reading: Grams?, wrapping: Grams?) {
 
 // A reading that's far from the request is more likely a slip of the finger than of the knife.
 view Verdict(request: Request, net: Weight, wheel: Wheel) {
-  excess = request.ask.excess(net, wheel.cheese.price)
+  excess = request.excess(net, wheel.cheese.price)
   by = miss(request.ask, excess)
 
   if excess == 0 {
     <p class="success">"Spot on!"</p>
   } else if request.accepts(net, wheel.cheese.price) {
     <p class="success">"{by}, and within their leeway."</p>
-  } else if excess.abs() * 2 > request.ask.amount() {
+  } else if excess.abs() * 2 > request.amount() {
     <p class="danger">"{by}. Is the reading right?"</p>
   } else {
     <p class="warning">"{by}. Ask if that's all right."</p>
