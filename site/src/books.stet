@@ -5,7 +5,7 @@ import widgets/toasts
 import ./rules/sample
 import ./rules/stall { Stall, StallError }
 import ./rules/wheel { WheelError }
-import ./words { weight }
+import ./words { too_heavy, weight }
 
 // Undoing past another tab's change would erase it.
 live saved =
@@ -21,6 +21,7 @@ data Step { name: Text, ended_turn: Bool }
 var steps_taken = List<Step>()
 
 pub live today = @saved.value
+pub live unit = @today.unit
 pub live is_unreadable = @saved.is_unreadable
 pub live is_unsaved = @saved.has_failed
 pub live last_step: Text? = if @history.can_undo() { @steps_taken.last()?.name } else { none }
@@ -101,9 +102,9 @@ table stall_reason(error: StallError) -> Text {
 
 fn wheel_reason(error: WheelError) -> Text {
   match error {
-    :only_has(grams) => "The books have only {weight(grams)} there."
+    :only_has(grams) => "The books have only {weight(grams, @unit)} there."
     :piece_is_gone => "That piece has already gone."
     :nothing_is_uncut => "None of that wheel is uncut."
-    :round_is_too_heavy => "The whole round would weigh over 200 kg."
+    :round_is_too_heavy => too_heavy(@unit)
   }
 }

@@ -7,7 +7,7 @@ import ./books
 import ./rules/receipt { Receipt }
 import ./rules/units { Usd }
 import ./slip { Slip }
-import ./words { money, weight }
+import ./words { in_unit, money }
 
 data Row { number: Int, at: Moment, items: Text, method: Text, total: Usd }
 Row is fields.Fields
@@ -17,7 +17,9 @@ fn row_of(receipt: Receipt) -> Row? {
   Row {
     number: receipt.number,
     at: payment.at,
-    items: receipt.lines.map(line => "{line.name} {weight(line.weighing.net())}").join(", "),
+    items: receipt.lines
+      .map(line => "{line.name} {in_unit(line.weighing.net(), line.weighing.unit)}")
+      .join(", "),
     method: if payment.method == :card { "Card" } else { "Cash" },
     total: receipt.total(),
   }

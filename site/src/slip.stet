@@ -3,7 +3,8 @@ import icons { Icon }
 import locale
 import ./rules/receipt { Line, Payment, Receipt }
 import ./rules/units { Usd }
-import ./words { money, rate, weight }
+import ./rules/weighing { Weighing }
+import ./words { in_unit, money, rate }
 
 // `on.put_back` sends a line's id, and only while the receipt is unpaid.
 pub view Slip(receipt: Receipt, on.put_back: Int) {
@@ -19,7 +20,7 @@ pub view Slip(receipt: Receipt, on.put_back: Int) {
           if receipt.payment is none {
             <button
               class="ghost icon small"
-              aria-label="Put back {weight(line.weighing.net())} of {line.name}"
+              aria-label="Put back {in_unit(line.weighing.net(), line.weighing.unit)} of {line.name}"
               data-tip="Put it back as a precut piece"
               on.click={on.put_back(line.id)}
             >
@@ -35,9 +36,11 @@ pub view Slip(receipt: Receipt, on.put_back: Int) {
 }
 
 view Item(line: Line) {
+  Weighing { reading, wrapping, unit } = line.weighing
+
   <p class="item"><span>{line.name}</span><span>{money(line.charge())}</span></p>
-  <small>"{weight(line.weighing.reading)} − {weight(line.weighing.wrapping)} wrapping"</small>
-  <small>"{weight(line.weighing.net())} at {rate(line.price)}"</small>
+  <small>"{in_unit(reading, unit)} − {in_unit(wrapping, unit)} wrapping"</small>
+  <small>"{in_unit(line.weighing.net(), unit)} at {rate(line.price, unit)}"</small>
 }
 
 view Paid(payment: Payment, total: Usd) {

@@ -1,5 +1,21 @@
 // Things that a seller does, for the page tests to share.
-import test_tabs { BrowserTab, css }
+import json
+import test_tabs { BrowserTab, css, open_tab }
+import ./rules/sample
+import ./rules/stall { Stall }
+
+pub fn open_with(books: Stall) -> BrowserTab {
+  tab = open_tab("/")
+  tab.store(:unsent, "stall", json.encode(books))
+  tab
+}
+
+// The sample stall, switched to pounds.
+pub fn open_in_pounds() -> BrowserTab {
+  var books = sample.stall()
+  books.switch_to(:pounds)
+  open_with(books)
+}
 
 pub fn choose(tab: BrowserTab, cheese: Str) { tab.click(css(".shelf strong", text: cheese)) }
 
@@ -56,4 +72,10 @@ pub fn work_a_morning(tab: BrowserTab) {
 // Reads part of a cheese's card on the closing screen.
 pub fn account(tab: BrowserTab, cheese: Str, selector: Str) -> List<Text> {
   tab.texts(css(".account[aria-label='{cheese}'] {selector}"))
+}
+
+// A row's name, price, cost, uncut weight and pieces, on the Wheels screen.
+pub fn stock_row(tab: BrowserTab, row: Int) -> List<Text> {
+  tab.click("Wheels")
+  tab.texts(css("tbody tr:nth-child({row}) > *"))[..5]
 }

@@ -1,16 +1,36 @@
 // How figures are written on the page.
-import ./rules/request { Ask }
+import ./rules/measures { Mass, Unit }
+import ./rules/request { Request }
 import ./rules/units { Usd }
 import ./rules/wheel { Part }
 
-pub fn weight(grams: Int) -> Text { "{sign(grams)}{grams.abs().with_commas()} g" }
+// A weight that's already in this unit.
+pub fn in_unit(thousandths: Int, unit: Unit) -> Text {
+  size = thousandths.abs()
+  digits = match unit {
+    :grams => size.with_commas()
+    :pounds => "{(size / 1000).with_commas()}.{(size % 1000).zero_pad(3)}"
+  }
+
+  "{sign(thousandths)}{digits} {unit.symbol}"
+}
+
+// A weight from the books.
+pub fn weight(grams: Int, unit: Unit) -> Text { in_unit(unit.of_grams(grams), unit) }
+
+pub fn as_entered(mass: Mass, unit: Unit) -> Text { in_unit(mass.shown(unit), unit) }
 
 pub fn money(amount: Usd) -> Text {
   cents = amount.units.abs()
   "{sign(amount.units)}${(cents / 100).with_commas()}.{(cents % 100).zero_pad(2)}"
 }
 
-pub fn rate(per_kg: Usd) -> Text { "{money(per_kg)}/kg" }
+pub fn rate(price: Usd, unit: Unit) -> Text { "{money(price)}/{unit.priced_by}" }
+
+pub table too_heavy(unit: Unit) -> Str {
+  :grams  => "The whole round would weigh over 200 kg."
+  :pounds => "The whole round would weigh over 440.925 lb."
+}
 
 // Tenths of a degree only matter on a thin wedge.
 pub fn angle(tenths: Int) -> Text {
@@ -18,14 +38,19 @@ pub fn angle(tenths: Int) -> Text {
 }
 
 // How far some cheese is from what was asked for, in the customer's own terms.
-pub fn miss(ask: Ask, excess: Int) -> Text {
+pub fn miss(request: Request, excess: Int) -> Text {
   if excess == 0 { return "spot on" }
-  size = if ask is :worth(_) { money(Usd.units(excess.abs())) } else { weight(excess.abs()) }
+  size = if request.ask is :worth(_) {
+    money(Usd.units(excess.abs()))
+  } else {
+    in_unit(excess.abs(), request.unit)
+  }
+
   if excess > 0 { "{size} over" } else { "{size} under" }
 }
 
-pub fn difference(missing: Int) -> Text {
-  if missing >= 0 { "{weight(missing)} short" } else { "{weight(-missing)} over" }
+pub fn difference(missing: Int, unit: Unit) -> Text {
+  if missing >= 0 { "{weight(missing, unit)} short" } else { "{weight(-missing, unit)} over" }
 }
 
 pub fn part_name(part: Part) -> Text {
@@ -39,6 +64,7 @@ fn sign(number: Int) -> Str {
   if number < 0 { "−" } else { "" }
 }
 
-expect weight(-1250) == "−1,250 g"
+expect weight(-1250, :grams) == "−1,250 g" and weight(-20, :pounds) == "−0.044 lb"
+expect in_unit(1_234_050, :pounds) == "1,234.050 lb"
 expect money(-0.05) == "−$0.05" and money(1234.50) == "$1,234.50"
 expect angle(99) == "9.9°" and angle(204) == "20°" and angle(205) == "21°"

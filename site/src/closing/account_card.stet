@@ -1,8 +1,9 @@
 import ../drawing/pie { Pie }
+import ../rules/measures { Unit }
 import ../rules/report { Account, Share }
 import ../words { money, rate, weight }
 
-pub view AccountCard(account: Account, children: view()) {
+pub view AccountCard(account: Account, unit: Unit, children: view()) {
   <article class="account panel" aria-label={account.cheese.name}>
     <header>
       <Pie account={account}/>
@@ -15,19 +16,19 @@ pub view AccountCard(account: Account, children: view()) {
         <small>
           "{money(account.takings)} taken, less {money(account.takings - account.earnings())} of cheese"
         </small>
-        if account.real_price(:grams) is some(real) {
-          <small>"Really {rate(real)}, marked {money(account.cheese.price)}"</small>
+        if account.real_price(unit) is some(real) {
+          <small>"Really {rate(real, unit)}, marked {money(account.cheese.price_in(unit))}"</small>
         }
       </div>
     </header>
     <p class="opening">
-      <span>"It opened at {weight(account.opening)}"</span><span>"Cost you"</span>
+      <span>"It opened at {weight(account.opening, unit)}"</span><span>"Cost you"</span>
     </p>
     <ul>
       for share in Share.all {
         <li class="share-{share.name}" class.muted={account.grams(share) == 0}>
           <span>{label(share, account)}</span>
-          <span class="grams">{weight(account.grams(share))}</span>
+          <span class="grams">{weight(account.grams(share), unit)}</span>
           <span class="cost">{money(account.cost(share))}</span>
         </li>
       }

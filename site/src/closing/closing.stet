@@ -52,7 +52,7 @@ pub view Closing() {
     if @report.accounts.is_empty() { <p class="empty">"There are no wheels on the stall."</p> }
     <div class="accounts">
       for account in @report.accounts key account.id {
-        <AccountCard account={account}>
+        <AccountCard account={account} unit={books.unit}>
           if @past is none and books.today.wheels.get(account.id) is some(wheel) {
             <CountButton id={account.id} wheel={wheel}/>
           }
@@ -106,5 +106,5 @@ fn close_market() -> Moment? {
 
 fn download(report: Report, at: Moment) {
   day = locale.local_date(at) else time.date(at)
-  Files.download(File([spreadsheet.to_csv(report)], "market-{day}.csv"))
+  Files.download(File([spreadsheet.to_csv(report, books.unit)], "market-{day}.csv"))
 }

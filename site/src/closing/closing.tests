@@ -1,5 +1,9 @@
 import test_tabs { BrowserTab, css, open_tab, wait }
-import ../steps { account, choose, left, lose, ring_up, work_a_morning }
+import ../rules/measures { Mass }
+import ../rules/receipt { Payment }
+import ../rules/sample
+import ../rules/weighing { Weighing }
+import ../steps { account, choose, left, lose, open_with, ring_up, work_a_morning }
 
 with test_tabs
 
@@ -136,4 +140,33 @@ test "the market that was picked stays up while it's on file, and then the open 
   if upset != :stall_is_cleared {
     expect tab.value("Market") == if is_gone { "" } else { label }
   }
+}
+
+test "a market that was worked in grams is reported in pounds, and earned the same" {
+  var stall = sample.stall()
+  stall.sell(1, :wedge, Weighing { reading: 606, wrapping: 6 })
+  stall.pay(Payment { at: Clock.now(), method: :card }, 18.00)
+  stall.record_loss(1, :uncut, 150, :trimming)
+  stall.count(1, :uncut, Mass { grams: 620 })
+  stall.close(Clock.now())
+  stall.switch_to(:pounds)
+
+  tab = open_with(stall)
+  tab.click("Closing")
+  tab.type("Market", tab.texts(css("option"))[1])
+  expect account(tab, "Hillside Tomme", ".grams")
+    == ["1.323 lb", "0.000 lb", "0.331 lb", "−0.044 lb", "2.359 lb"]
+  expect account(tab, "Hillside Tomme", "header small")
+    == ["$18.00 taken, less $13.14 of cheese", "Really $10.89/lb, marked $13.61"]
+
+  tab.click("Spreadsheet")
+  rows = tab.downloads()[0].text().replace(`"`, "").lines().map(row => "{row}")
+  expect rows[0].ends_with(
+    "Earnings ($),Opening (lb),Sold (lb),Tasted (lb),Trimmed (lb),Counted difference (lb),"
+      + "Remaining (lb)"
+  )
+
+  expect rows[1]
+    == "Hillside Tomme,1800,600,0,150,-20,1070,18.00,10.80,2.34,4.86,"
+      + "3.968,1.323,0.000,0.331,-0.044,2.359"
 }

@@ -21,10 +21,10 @@ fn Entry.is_mistaken(self) -> Bool { @reading is not none and @found() is none }
 
 fn Entry.remark(self) -> Text {
   if @is_mistaken() { return "That's no more than the wrapping." }
-  booked = "The books have {weight(@held.cheese.grams)} of cheese"
+  booked = "The books have {weight(@held.cheese.grams, :grams)} of cheese"
   found = @found() else return "{booked}."
   if found == @held.cheese.grams { return "{booked}, and the scale agrees." }
-  "{booked}, so it's {difference(@held.cheese.grams - found)}."
+  "{booked}, so it's {difference(@held.cheese.grams - found, :grams)}."
 }
 
 pub view CountButton(id: Int, wheel: Wheel) {
@@ -72,7 +72,7 @@ view CountDialog(id: Int, wheel: Wheel, on.close) {
         wrapped = if entry.held.wrapping.grams == 0 {
           "unwrapped"
         } else {
-          "in its {weight(entry.held.wrapping.grams)} wrapping"
+          "in its {weight(entry.held.wrapping.grams, :grams)} wrapping"
         }
         <label>
           "{part_name(entry.held.part)}, {wrapped}"

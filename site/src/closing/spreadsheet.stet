@@ -1,13 +1,22 @@
 import csv
+import ../rules/measures { Unit }
 import ../rules/report { Report, Share }
 
+// Unlike a reading, a share can be negative.
+type SignedPounds = Decimal(3)
+
 // It begins with the mark that tells Excel it's UTF-8.
-pub fn to_csv(report: Report) -> Text {
+pub fn to_csv(report: Report, unit: Unit) -> Text {
   var sheet = csv.Writer.for_people(',', [:words])
   for title in ["Cheese", "Opening (g)"] { sheet.write_cell(title) }
   for share in Share.all { sheet.write_cell("{share.label} (g)") }
   for title in ["Takings", "Cost of sales", "Cost of losses", "Earnings"] {
     sheet.write_cell("{title} ($)")
+  }
+
+  if unit == :pounds {
+    sheet.write_cell("Opening (lb)")
+    for share in Share.all { sheet.write_cell("{share.label} (lb)") }
   }
 
   sheet.end_row()
@@ -20,8 +29,15 @@ pub fn to_csv(report: Report) -> Text {
       sheet.write_cell("{amount}")
     }
 
+    if unit == :pounds {
+      sheet.write_cell(in_pounds(account.opening))
+      for share in Share.all { sheet.write_cell(in_pounds(account.grams(share))) }
+    }
+
     sheet.end_row()
   }
 
   "\u{feff}{sheet.take_text()}"
 }
+
+fn in_pounds(grams: Int) -> Text { "{SignedPounds.units(Unit.pounds.of_grams(grams))}" }

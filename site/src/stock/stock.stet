@@ -6,9 +6,10 @@ import widgets/toasts
 import ../books
 import ../drawing/cheese_art { Thumbnail, degrees_left }
 import ../rules/cheese { Look }
+import ../rules/measures { Unit }
 import ../rules/units { Usd }
 import ../rules/wheel { Wheel }
-import ../words { rate, weight }
+import ../words { as_entered, rate, weight }
 import ./settings { Settings }
 import ./wheel_form { EditWheel, NewWheel }
 
@@ -25,16 +26,16 @@ data Row {
 
 Row is fields.Fields
 
-fn row_of(id: Int, wheel: Wheel) -> Row {
+fn row_of(id: Int, wheel: Wheel, unit: Unit) -> Row {
   Row {
     id,
     name: wheel.cheese.name,
     look: wheel.cheese.look,
     degrees: degrees_left(wheel),
-    price: wheel.cheese.price,
-    cost: wheel.cheese.cost,
+    price: wheel.cheese.price_in(unit),
+    cost: wheel.cheese.cost_in(unit),
     uncut: wheel.uncut,
-    pieces: wheel.pieces.map(piece => weight(piece.grams)).join(", "),
+    pieces: wheel.pieces.map(piece => as_entered(piece.cheese(), unit)).join(", "),
   }
 }
 
@@ -70,7 +71,7 @@ view WheelTable(on.open: Int) {
     column("pieces", "Precut pieces", sortable: false, cell_class: "wrap"),
     data_table.actions_column("Actions", width: 170),
   ]
-  live rows = books.today.wheels.map((id, wheel) => row_of(id, wheel))
+  live rows = books.today.wheels.map((id, wheel) => row_of(id, wheel, books.unit))
   live table = data_table.table(@rows, row => "{row.id}", @columns)
 
   <data_table.Table
@@ -83,9 +84,9 @@ view WheelTable(on.open: Int) {
         "name" => <span class="named">
           <Thumbnail look={row.look} degrees={row.degrees}/>{row.name}
         </span>
-        "price" => "{rate(row.price)}"
-        "cost" => "{rate(row.cost)}"
-        "uncut" => "{weight(row.uncut)}"
+        "price" => "{rate(row.price, books.unit)}"
+        "cost" => "{rate(row.cost, books.unit)}"
+        "uncut" => "{weight(row.uncut, books.unit)}"
         "pieces" => if row.pieces.is_empty() { "None" } else { "{row.pieces}" }
         else => {
           <button class="small ghost" aria-label="Edit {row.name}" on.click={on.open(row.id)}>

@@ -1,5 +1,7 @@
 import test_tabs { css, open_tab }
-import ../steps { account, choose, close_market, count_parts, lose, ring_up, total }
+import ../steps {
+  account, choose, close_market, count_parts, lose, open_in_pounds, ring_up, stock_row, total,
+}
 
 with test_tabs
 
@@ -90,4 +92,9 @@ test "a wheel that's added after a closing can be removed at once" {
   tab.click("Put it on the stall")
   tab.click("Remove 20")
   expect tab.texts(css(".named")).last() == "Ashed Goat"
+}
+
+test "in pounds, the wheels are listed by the pound" {
+  expect stock_row(open_in_pounds(), 1)
+    == ["Hillside Tomme", "$13.61/lb", "$8.16/lb", "2.976 lb", "0.414 lb, 0.578 lb"]
 }

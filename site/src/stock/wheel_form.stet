@@ -6,7 +6,7 @@ import ../rules/cheese { Centimeters, Cheese, Look, Name }
 import ../rules/cut
 import ../rules/units { Cost, Degrees, Price, Weight, round_from }
 import ../rules/wheel { Wheel }
-import ../words { angle, weight }
+import ../words { angle, too_heavy, weight }
 
 data Label {
   name: Text = "",
@@ -87,7 +87,7 @@ pub view EditWheel(id: Int, wheel: Wheel, on.close) {
       <LabelFields label={edit @label}/>
       if Weight.of(wheel.uncut) is some(uncut) {
         <div class="size">
-          <p>"Still uncut: {weight(uncut)}"</p>
+          <p>"Still uncut: {weight(uncut, books.unit)}"</p>
           <RoundSlider
             look={@label.look}
             tenths={@degrees.map(said => said * 10) else cut.angle_of(uncut, wheel)}
@@ -125,7 +125,7 @@ view RoundSlider(look: Look, tenths: Int, on.slide: Degrees) {
 }
 
 view TooHeavy() {
-  <p class="danger" role="alert">"The whole round would weigh over 200 kg."</p>
+  <p class="danger" role="alert">{too_heavy(books.unit)}</p>
 }
 
 view LabelFields(edit label: Label) {

@@ -110,7 +110,7 @@ view ByPointing(pieces: [Piece], edit chosen: Int?) {
   <div class="presets tray">
     for piece in pieces {
       <button aria-pressed={@chosen == piece.number} on.click={@chosen = piece.number}>
-        "Piece {piece.number}: {weight(piece.grams)}"
+        "Piece {piece.number}: {weight(piece.grams, :grams)}"
       </button>
     }
   </div>

@@ -63,12 +63,12 @@ view Instruction(wheel: Wheel, plan: Plan?) {
       </span>
     }
     else => {
-      <span>"There's {weight(wheel.uncut)} on the board."</span>
+      <span>"There's {weight(wheel.uncut, :grams)} on the board."</span>
       <span>"For “about this much”, tap the cheese."</span>
     }
   }
 }
 
 fn estimate(grams: Int, wheel: Wheel) -> Text {
-  "{weight(grams)} and {money(value_of(grams, wheel.cheese.price))}"
+  "{weight(grams, :grams)} and {money(value_of(grams, wheel.cheese.price))}"
 }

@@ -42,7 +42,7 @@ view LossDialog(id: Int, wheel: Wheel, loss: Loss, on.close) {
       <div class="presets">
         for usual in usual_weights {
           <button type="button" aria-pressed={@grams == usual} on.click={@grams = usual}>
-            {weight(usual)}
+            {weight(usual, :grams)}
           </button>
         }
       </div>
@@ -57,13 +57,13 @@ view LossDialog(id: Int, wheel: Wheel, loss: Loss, on.close) {
                 checked={@from == held.part}
                 on.change={@from = held.part}
               />
-              "{part_name(held.part)}, {weight(held.cheese.grams)}"
+              "{part_name(held.part)}, {weight(held.cheese.grams, :grams)}"
             </label>
           }
         </fieldset>
       }
       if @is_too_much {
-        <p class="danger" role="alert">"The books have only {weight(@available)} there."</p>
+        <p class="danger" role="alert">"The books have only {weight(@available, :grams)} there."</p>
       }
       <footer>
         <button type="button" on.click={on.close()}>"Cancel"</button>
@@ -74,7 +74,7 @@ view LossDialog(id: Int, wheel: Wheel, loss: Loss, on.close) {
 }
 
 fn record(id: Int, part: Part, grams: Weight, loss: Loss) -> Bool {
-  name = "a {loss.name} of {weight(grams)}"
+  name = "a {loss.name} of {weight(grams, :grams)}"
   books.change(name, stall => stall.record_loss(id, part, grams, loss)) else return false
   toasts.show("Recorded {name}.", kind: :success)
   true

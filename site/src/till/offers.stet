@@ -15,9 +15,9 @@ pub view Offers(wheel: Wheel, request: Request, edit chosen: Int?) {
         price = wheel.cheese.price
         <div class="offer" class.chosen={is_chosen}>
           <p>
-            <strong>"Piece {piece.number}: {weight(piece.grams)}"</strong>
+            <strong>"Piece {piece.number}: {weight(piece.grams, :grams)}"</strong>
             <small>
-              "{money(value_of(piece.grams, price))}, {miss(request.ask, request.excess(piece.grams, price))}"
+              "{money(value_of(piece.grams, price))}, {miss(request, request.excess(piece.grams, price))}"
             </small>
           </p>
           <button on.click={@chosen = if is_chosen { none } else { piece.number }}>

@@ -80,7 +80,7 @@ pub view Scale(
     />
     <div class="notes" aria-live="polite">
       if @is_too_much {
-        <p class="danger">"The books have only {weight(wheel.uncut)} on the board."</p>
+        <p class="danger">"The books have only {weight(wheel.uncut, :grams)} on the board."</p>
       } else if @net is some(net) {
         if request is some(asked) { <Verdict request={asked} net={net} wheel={wheel}/> }
         if piece is some(precut) { <Correction booked={precut.grams} net={net}/> }
@@ -143,9 +143,11 @@ view Sum(
       on.input={on.type_wrapping()}
     />
     <span aria-hidden="true">"="</span>
-    <p class="net"><small>"Cheese"</small><output>{weight(weighing?.net() else 0)}</output></p>
+    <p class="net">
+      <small>"Cheese"</small><output>{weight(weighing?.net() else 0, :grams)}</output>
+    </p>
     <p class="charge">
-      <small>"At {rate(per_kg)}"</small>
+      <small>"At {rate(per_kg, :grams)}"</small>
       <output>{money(weighing?.charge(per_kg) else 0)}</output>
     </p>
   </div>
@@ -172,7 +174,7 @@ view Prompt(reading: Grams?, wrapping: Grams?) {
 // A reading that's far from the request is more likely a slip of the finger than of the knife.
 view Verdict(request: Request, net: Weight, wheel: Wheel) {
   excess = request.excess(net, wheel.cheese.price)
-  by = miss(request.ask, excess)
+  by = miss(request, excess)
 
   if excess == 0 {
     <p class="success">"Spot on!"</p>
@@ -188,7 +190,7 @@ view Verdict(request: Request, net: Weight, wheel: Wheel) {
 view Correction(booked: Grams, net: Weight) {
   if booked != net {
     <p class={if (booked - net).abs() * 10 > booked { "danger" } else { "muted" }}>
-      "The books have {weight(booked)}, so it will be counted {difference(booked - net)}."
+      "The books have {weight(booked, :grams)}, so it will be counted {difference(booked - net, :grams)}."
     </p>
   }
 }

@@ -1,3 +1,4 @@
+import ../books
 import ../drawing/cheese_art { Thumbnail, degrees_left }
 import ../rules/wheel { Wheel }
 import ../words { rate, weight }
@@ -9,9 +10,13 @@ pub view Shelf(wheels: Map<Int, Wheel>, chosen: Int, on.choose: Int) {
         <Thumbnail look={wheel.cheese.look} degrees={degrees_left(wheel)}/>
         <span>
           <strong>{wheel.cheese.name}</strong>
-          <span class="price">{rate(wheel.cheese.price)}</span>
+          <span class="price">{rate(wheel.cheese.price_in(books.unit), books.unit)}</span>
           <small>
-            if wheel.remaining() == 0 { "Sold out" } else { "{weight(wheel.remaining())} left" }
+            if wheel.remaining() == 0 {
+              "Sold out"
+            } else {
+              "{weight(wheel.remaining(), books.unit)} left"
+            }
           </small>
         </span>
       </button>
