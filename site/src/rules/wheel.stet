@@ -159,9 +159,7 @@ pub spec fn is_resized(was: Wheel, now: Wheel, part: Part, grams: Int) -> Bool {
 // If the part is a piece, it reads just what was typed for it.
 pub spec fn reads_as(wheel: Wheel, part: Part, found: Mass) -> Bool {
   every piece in wheel.pieces {
-    if part == :piece(piece.number) {
-      piece.shown(found.unit()) == found.shown(found.unit())
-    }
+    if part == :piece(piece.number) { piece.shown(found.unit()) == found.shown(found.unit()) }
   }
 }
 

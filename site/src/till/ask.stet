@@ -1,13 +1,21 @@
+import ../books
+import ../inputs { WeightInput }
+import ../rules/measures { Thousandths, Unit }
 import ../rules/request { Leeway, People, Percent, Serving, Side }
-import ../rules/units { Price, Weight }
+import ../rules/typed { TypedWeight }
+import ../rules/units { Price }
 import ../rules/wheel { Piece }
-import ../words { weight }
+import ../words { as_entered }
 import ./order { Mode, Order }
 
 const usual_prices: List<Price> = [5, 6, 8, 10, 15]
 
-const usual_weights: List<(Text, Weight)> = [
+const usual_grams: List<(Text, Thousandths)> = [
   ("100 g", 100), ("250 g", 250), ("¼ lb", 113), ("½ lb", 227), ("1 lb", 454),
+]
+
+const usual_pounds: List<(Text, Thousandths)> = [
+  ("2 oz", 125), ("¼ lb", 250), ("6 oz", 375), ("½ lb", 500), ("1 lb", 1000),
 ]
 
 const usual_parties: List<People> = [1, 2, 4, 6, 8]
@@ -25,7 +33,7 @@ pub view AskForm(edit order: Order, pieces: [Piece]) {
     </div>
     match @order.mode {
       :price => <ByPrice price={edit @order.price}/>
-      :weight => <ByWeight grams={edit @order.grams}/>
+      :weight => <ByWeight wanted={edit @order.weight} unit={books.unit}/>
       :people => <ByPeople people={edit @order.people} serving={edit @order.serving}/>
       :pointing => <ByPointing pieces={pieces} chosen={edit @order.piece}/>
     }
@@ -54,20 +62,19 @@ view ByPrice(edit price: Price?) {
   </div>
 }
 
-view ByWeight(edit grams: Weight?) {
-  <div class="input amount">
-    <input
-      aria-label="Grams wanted"
-      inputmode="numeric"
-      autocomplete="off"
-      on.keydown.enter.prevent={Window.focus("reading")}
-      value={edit @grams}
-    />
-    <span>"grams"</span>
+view ByWeight(edit wanted: TypedWeight, unit: Unit) {
+  <div class="input amount" on.keydown.enter.prevent={Window.focus("reading")}>
+    <WeightInput label="{unit.label} wanted" weight={edit @wanted}/>
+    <span>{unit.name}</span>
   </div>
   <div class="presets">
-    for (label, usual) in usual_weights key label {
-      <button aria-pressed={@grams == usual} on.click={@grams = usual}>{label}</button>
+    for (label, usual) in (if unit == :grams { usual_grams } else { usual_pounds }) key label {
+      <button
+        aria-pressed={@wanted.shown(unit) == usual}
+        on.click={@wanted = TypedWeight(usual, unit)}
+      >
+        {label}
+      </button>
     }
   </div>
 }
@@ -93,7 +100,11 @@ view ByPeople(edit people: People?, edit serving: Serving) {
   <div class="presets" role="group" aria-label="How much each person eats">
     for size in Serving.all {
       <button aria-pressed={@serving == size} on.click={@serving = size}>
-        "{size.label} {size.grams} g"
+        if books.unit == :grams {
+          "{size.label} {size.grams} g"
+        } else {
+          "{size.label} {size.ounces} oz"
+        }
       </button>
     }
   </div>
@@ -110,7 +121,7 @@ view ByPointing(pieces: [Piece], edit chosen: Int?) {
   <div class="presets tray">
     for piece in pieces {
       <button aria-pressed={@chosen == piece.number} on.click={@chosen = piece.number}>
-        "Piece {piece.number}: {weight(piece.grams, :grams)}"
+        "Piece {piece.number}: {as_entered(piece.cheese(), books.unit)}"
       </button>
     }
   </div>

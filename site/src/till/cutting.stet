@@ -1,14 +1,16 @@
 // Shows where to cut, and says it in words.
+import ../books
 import ../drawing/board { Board }
 import ../drawing/parcel { Parcel }
 import ../rules/cut { Plan }
+import ../rules/measures { Thousandths, Unit }
 import ../rules/units { Weight, value_of }
 import ../rules/wheel { Piece, Wheel }
-import ../words { angle, money, weight }
+import ../words { angle, in_unit, money, weight }
 
 pub view Cutting(wheel: Wheel, plan: Plan?, on.aim: Weight) {
-  live wedge: F64? = if plan is some(:wedge(grams)) {
-    F64(cut.angle_of(grams, wheel)) / 10.0
+  live wedge: F64? = if plan is some(:wedge(size)) {
+    F64(cut.angle_of(books.unit.to_grams(size), wheel)) / 10.0
   } else {
     none
   }
@@ -17,7 +19,9 @@ pub view Cutting(wheel: Wheel, plan: Plan?, on.aim: Weight) {
     <div class="picture">
       <Board wheel={wheel} wedge={@wedge} on.aim={on.aim(cut.grams_at(value, wheel))}/>
     </div>
-    <figcaption aria-live="polite"><Instruction wheel={wheel} plan={plan}/></figcaption>
+    <figcaption aria-live="polite">
+      <Instruction wheel={wheel} plan={plan} unit={books.unit}/>
+    </figcaption>
   </figure>
 }
 
@@ -35,23 +39,24 @@ pub view Precut(wheel: Wheel, piece: Piece) {
 pub fn headline(wheel: Wheel, plan: Plan?, piece: Piece?) -> Text {
   if piece is some(precut) { return "No cut: take piece {precut.number}" }
   match plan {
-    some(:wedge(grams)) => "Cut at {angle(cut.angle_of(grams, wheel))}"
+    some(:wedge(size)) => "Cut at {angle(cut.angle_of(books.unit.to_grams(size), wheel))}"
     some(:all_that_is_left(_)) => "No cut: sell the rest"
     _ if wheel.uncut == 0 => "Nothing left to cut"
     else => "How much?"
   }
 }
 
-view Instruction(wheel: Wheel, plan: Plan?) {
+view Instruction(wheel: Wheel, plan: Plan?, unit: Unit) {
   <strong>{headline(wheel, plan, none)}</strong>
   match plan {
-    some(:wedge(grams)) => {
-      <span>"{cut.rind_length(grams, wheel, :grams).to_fixed(1)} cm along the rind from 0°"</span>
-      <span>"About {estimate(grams, wheel)}"</span>
+    some(:wedge(size)) => {
+      length = cut.rind_length(unit.to_grams(size), wheel, unit)
+      <span>"{length.to_fixed(1)} {unit.length} along the rind from 0°"</span>
+      <span>"About {estimate(size, wheel, unit)}"</span>
     }
-    some(:all_that_is_left(grams)) => {
+    some(:all_that_is_left(size)) => {
       <span>"That's the last of the wheel"</span>
-      <span>"About {estimate(grams, wheel)}"</span>
+      <span>"About {estimate(size, wheel, unit)}"</span>
     }
     _ if wheel.uncut == 0 => {
       <span>
@@ -63,12 +68,12 @@ view Instruction(wheel: Wheel, plan: Plan?) {
       </span>
     }
     else => {
-      <span>"There's {weight(wheel.uncut, :grams)} on the board."</span>
+      <span>"There's {weight(wheel.uncut, unit)} on the board."</span>
       <span>"For “about this much”, tap the cheese."</span>
     }
   }
 }
 
-fn estimate(grams: Int, wheel: Wheel) -> Text {
-  "{weight(grams, :grams)} and {money(value_of(grams, wheel.cheese.price))}"
+fn estimate(size: Thousandths, wheel: Wheel, unit: Unit) -> Text {
+  "{in_unit(size, unit)} and {money(value_of(size, wheel.cheese.price_in(unit)))}"
 }

@@ -2,6 +2,7 @@ import json
 import test_tabs { BrowserTab, css, open_tab }
 import ../rules/fixtures { tomme }
 import ../rules/stall { Stall }
+import ../steps { choose, open_in_pounds }
 
 with test_tabs
 
@@ -103,4 +104,54 @@ test "on any wheel, an arrow key moves the knife its way, by about a degree or e
     expect 1 <= (moved_to - grams) * sign <= 1 + round * 3 / 720
     grams = moved_to
   }
+}
+
+test "in pounds, a request is cut by the pound and measured in inches" {
+  tab = open_in_pounds()
+  choose(tab, "Red Barn Gouda")
+  tab.click("$6")
+  expect instruction(tab)
+    == ["Cut at 21°", "1.8 in along the rind from 0°", "About 0.472 lb and $5.99"]
+
+  half_a_pound: List<Text> = [
+    "Cut at 23°",
+    "1.9 in along the rind from 0°",
+    "About 0.500 lb and $6.35",
+  ]
+  for target in ["Weight", "½ lb"] { tab.click(target) }
+  expect instruction(tab) == half_a_pound
+  for target in ["People", "For 4", "Board 2 oz"] { tab.click(target) }
+  expect instruction(tab) == half_a_pound
+  tab.click("Meal 6 oz")
+  expect instruction(tab)[2] == "About 1.500 lb and $19.05"
+  for target in ["For 1", "Nibble 1 oz"] { tab.click(target) }
+  expect instruction(tab)[2] == "About 0.063 lb and $0.80"
+}
+
+test "in pounds, a weight is one of the usual ones, or has three places and comes to a gram" {
+  tab = open_in_pounds()
+  tab.click("Weight")
+  for (usual, typed) in [
+    ("2 oz", "0.125"), ("¼ lb", "0.250"), ("6 oz", "0.375"), ("½ lb", "0.500"), ("1 lb", "1.000"),
+  ] {
+    tab.click(usual)
+    expect tab.value("Pounds wanted") == typed
+  }
+
+  for (typed, said) in [
+    ("0.4705", "How much?"), (".002", "Cut at 0.2°"), ("0.001", "How much?"),
+    ("440.925", "No cut: sell the rest"), ("440.926", "How much?"),
+  ] {
+    tab.type("Pounds wanted", typed)
+    expect instruction(tab)[0] == said
+  }
+
+  expect instruction(tab)[1] == "There's 2.976 lb on the board."
+}
+
+test "in pounds, the arrow keys still move the knife a degree at a time" {
+  tab = open_in_pounds()
+  tab.click("$6")
+  for _ in 0..3 { tab.press_in("Knife angle", "right") }
+  expect instruction(tab)[0] == "Cut at 33°" and tab.value("Pounds wanted") == "0.485"
 }

@@ -2,7 +2,7 @@
 import ../rules/request { Request }
 import ../rules/units { value_of }
 import ../rules/wheel { Wheel }
-import ../words { miss, money, weight }
+import ../words { in_unit, miss, money }
 
 pub view Offers(wheel: Wheel, request: Request, edit chosen: Int?) {
   live offers = request.offers(wheel)
@@ -12,12 +12,12 @@ pub view Offers(wheel: Wheel, request: Request, edit chosen: Int?) {
       <h3>"Already cut, and close enough"</h3>
       for piece in @offers {
         is_chosen = @chosen == piece.number
-        price = wheel.cheese.price
+        (size, price) = (piece.shown(request.unit), wheel.cheese.price_in(request.unit))
         <div class="offer" class.chosen={is_chosen}>
           <p>
-            <strong>"Piece {piece.number}: {weight(piece.grams, :grams)}"</strong>
+            <strong>"Piece {piece.number}: {in_unit(size, request.unit)}"</strong>
             <small>
-              "{money(value_of(piece.grams, price))}, {miss(request, request.excess(piece.grams, price))}"
+              "{money(value_of(size, price))}, {miss(request, request.excess(size, price))}"
             </small>
           </p>
           <button on.click={@chosen = if is_chosen { none } else { piece.number }}>

@@ -1,5 +1,5 @@
 import test_tabs { BrowserTab, css, open_tab }
-import ../steps { choose, left, scale_notes, total }
+import ../steps { choose, left, open_in_pounds, scale_notes, total }
 
 with test_tabs
 
@@ -113,4 +113,16 @@ test "a piece that's undone doesn't pass its choice on to the next one with its 
   tab.type("Scale reads", "203")
   tab.click("Set aside")
   expect tab.texts(css("figcaption strong")) == ["Cut at 30°"]
+}
+
+// It's $5.64 at 188 g and $30.00/kg.
+test "in pounds, a piece is offered by the pounds and the price that are shown" {
+  tab = open_in_pounds()
+  tab.type("Dollars' worth", "5.63")
+  expect offered(tab) == ["Piece 1: 0.414 lb", "$5.63, spot on"]
+  tab.type("Dollars' worth", "5.64")
+  expect offered(tab).is_empty()
+  for target in ["Weight", "½ lb", "25%"] { tab.click(target) }
+  expect offered(tab)
+    == ["Piece 2: 0.578 lb", "$7.87, 0.078 lb over", "Piece 1: 0.414 lb", "$5.63, 0.086 lb under"]
 }

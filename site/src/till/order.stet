@@ -1,5 +1,7 @@
 // What the seller has entered of a customer's request, which may be unfinished.
+import ../rules/measures { Unit }
 import ../rules/request { Ask, Leeway, People, Request, Serving }
+import ../rules/typed { TypedWeight }
 import ../rules/units { Price, Weight }
 import ../rules/wheel { Piece, Wheel }
 
@@ -15,7 +17,7 @@ pub data Order {
   customer: Int,
   mode: Mode = :price,
   price: Price? = none,
-  grams: Weight? = none,
+  weight: TypedWeight = TypedWeight {},
   people: People? = none,
   serving: Serving = :board,
   leeway: Leeway = Leeway {},
@@ -35,44 +37,45 @@ pub fn Order.for_customer(self, customer: Int) -> Order {
   if customer == @customer { self } else { Order { customer } }
 }
 
-pub fn Order.request(self, wheel: Wheel) -> Request? {
-  claim if result is some(request) { request.leeway == @leeway }
+pub fn Order.request(self, wheel: Wheel, unit: Unit) -> Request? {
+  claim if result is some(request) { request.leeway == @leeway and request.unit == unit }
 
   ask: Ask = match @mode {
     :price => :worth(try @price)
-    :weight => :weight(try @grams)
+    :weight => :weight(try @weight.shown(unit))
     :people => :enough_for(try @people, @serving)
-    :pointing => :weight(try wheel.pieces.first_where(piece => @piece == piece.number)?.grams)
+    :pointing => :weight(try wheel.pieces.first_where(piece => @piece == piece.number)?.shown(unit))
   }
 
-  Request { ask, leeway: @leeway }
+  Request { ask, leeway: @leeway, unit }
 }
 
 // A piece that was taken goes back if the request changes so that it's no longer close enough.
-pub fn Order.piece_to_sell(self, wheel: Wheel) -> Piece? {
+pub fn Order.piece_to_sell(self, wheel: Wheel, unit: Unit) -> Piece? {
   claim if result is some(piece) {
-    @request(wheel) is some(request) and request.accepts(piece.grams, wheel.cheese.price)
+    @request(wheel, unit) is some(request)
+      and request.accepts(piece.shown(unit), wheel.cheese.price_in(unit))
   }
 
   claim if result is some(piece) { @piece == piece.number and wheel.pieces.has(piece) }
   claim every piece in wheel.pieces {
-    if @piece == piece.number and @request(wheel) is some(request) {
-      (result == piece) == request.accepts(piece.grams, wheel.cheese.price)
+    if @piece == piece.number and @request(wheel, unit) is some(request) {
+      (result == piece) == request.accepts(piece.shown(unit), wheel.cheese.price_in(unit))
     }
   }
 
-  request = try @request(wheel)
+  request = try @request(wheel, unit)
   request.offers(wheel).first_where(piece => @piece == piece.number)
 }
 
 // For "about this much", the knife goes just where they point. A leeway on one side would move it,
 // so that's dropped, and not widened to a side that they never agreed to.
-pub fn Order.show_size(edit self, grams: Weight) {
+pub fn Order.show_size(edit self, grams: Weight, unit: Unit) {
   claim @customer == old @customer
   claim @leeway.side == :either and (@leeway == old @leeway or @leeway.percent == 0)
 
   @mode = :weight
-  @grams = grams
+  @weight = TypedWeight(unit.of_grams(grams), unit)
   @piece = none
   if @leeway.side != :either { @leeway = Leeway {} }
 }

@@ -36,7 +36,7 @@ live chosen: Int? = if @tapped is some(id) and books.today.wheels.has(id) {
 }
 
 live shown_piece: Piece? = if @chosen is some(id) and books.today.wheels.get(id) is some(wheel) {
-  @order.piece_to_sell(wheel)
+  @order.piece_to_sell(wheel, books.unit)
 } else {
   none
 }
@@ -93,7 +93,7 @@ pub view Till(on.stock_up) {
 
   id = @chosen else return
   wheel = books.today.wheels.get(id) else return
-  plan = @order.request(wheel).map(request => cut.plan(request, wheel))
+  plan = @order.request(wheel, books.unit).map(request => cut.plan(request, wheel))
 
   // On a narrow screen the board and the receipt are far apart, so this stays in sight for both.
   <p class="glance">
@@ -108,7 +108,7 @@ pub view Till(on.stock_up) {
 }
 
 view Counter(id: Int, wheel: Wheel, plan: Plan?) {
-  live request = @order.request(wheel)
+  live request = @order.request(wheel, books.unit)
   live is_pointing = @order.mode == :pointing
 
   <div class="counter panel">
@@ -125,7 +125,7 @@ view Counter(id: Int, wheel: Wheel, plan: Plan?) {
       </header>
       match @shown_piece {
         some(piece) => <Precut wheel={wheel} piece={piece}/>
-        none => <Cutting wheel={wheel} plan={plan} on.aim={@order.show_size(value)}/>
+        none => <Cutting wheel={wheel} plan={plan} on.aim={@order.show_size(value, books.unit)}/>
       }
     </section>
   </div>

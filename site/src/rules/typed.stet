@@ -1,0 +1,20 @@
+// What's in a weight's field. Each unit has its own figure, so one is never read as the other.
+import ./measures { PoundWeight, Thousandths, Unit }
+import ./units { Weight }
+
+// Some cheese, which is at least a gram.
+pub data TypedWeight { grams: Weight? = none, pounds: PoundWeight? = none }
+
+pub fn TypedWeight.new(thousandths: Thousandths, unit: Unit) -> TypedWeight {
+  require 1 <= unit.to_grams(thousandths) <= 200_000
+  claim result.shown(unit) == thousandths
+
+  match unit {
+    :grams => TypedWeight { grams: thousandths }
+    :pounds => TypedWeight { pounds: PoundWeight.units(thousandths) }
+  }
+}
+
+pub fn TypedWeight.shown(self, unit: Unit) -> Thousandths? {
+  if unit == :grams { try @grams } else { (try @pounds).units }
+}
