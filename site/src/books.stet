@@ -22,6 +22,10 @@ var steps_taken = List<Step>()
 
 pub live today = @saved.value
 pub live unit = @today.unit
+
+// A figure that's being typed starts over whenever this changes.
+pub live switches = @today.switches
+
 pub live is_unreadable = @saved.is_unreadable
 pub live is_unsaved = @saved.has_failed
 pub live last_step: Text? = if @history.can_undo() { @steps_taken.last()?.name } else { none }

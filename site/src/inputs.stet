@@ -1,6 +1,6 @@
 // Fields for a weight in the stall's unit.
 import ./books
-import ./rules/typed { TypedWeight }
+import ./rules/typed { TypedReading, TypedWeight }
 
 pub view WeightInput(
   edit weight: TypedWeight,
@@ -25,5 +25,12 @@ pub view WeightInput(
       autocomplete="off"
       value={edit @weight.pounds}
     />
+  }
+}
+
+pub view ReadingInput(edit reading: TypedReading, label: Str? = none, id: HtmlName? = none) {
+  match books.unit {
+    :grams => <input aria-label={label} id={id} inputmode="numeric" autocomplete="off" placeholder="g" value={edit @reading.grams}/>
+    :pounds => <input aria-label={label} id={id} inputmode="decimal" autocomplete="off" placeholder="lb" value={edit @reading.pounds}/>
   }
 }

@@ -19,10 +19,18 @@ pub fn open_in_pounds() -> BrowserTab {
 
 pub fn choose(tab: BrowserTab, cheese: Str) { tab.click(css(".shelf strong", text: cheese)) }
 
-pub fn ring_up(tab: BrowserTab, cheese: Str, reading: Int) {
+pub fn ring_up(tab: BrowserTab, cheese: Str, reading: Int) { ring_up_typed(tab, cheese, "{reading}") }
+
+pub fn ring_up_typed(tab: BrowserTab, cheese: Str, reading: Str) {
   choose(tab, cheese)
-  tab.type("Scale reads", "{reading}")
+  tab.type("Scale reads", reading)
   tab.click("Add to receipt")
+}
+
+pub fn set_paper_in_pounds(tab: BrowserTab, pounds: Str) {
+  tab.click("Wheels")
+  tab.type("Paper (lb)", pounds)
+  tab.click("Till")
 }
 
 pub fn total(tab: BrowserTab) -> Text { tab.texts(css(".total span"))[1] }

@@ -53,6 +53,12 @@ pub fn difference(missing: Int, unit: Unit) -> Text {
   if missing >= 0 { "{weight(missing, unit)} short" } else { "{weight(-missing, unit)} over" }
 }
 
+// Why a reading isn't a weighing. In pounds it can be over the wrapping, and still come to 0 g.
+pub fn no_cheese(reading: Int, wrapping: Int) -> Str {
+  if reading <= wrapping { return "That's no more than the wrapping." }
+  "That's too little cheese to record. The least is 0.002 lb."
+}
+
 pub fn part_name(part: Part) -> Text {
   match part {
     :uncut => "The wheel"

@@ -1,6 +1,7 @@
 import widgets/dialog
 import ../books
-import ../wrappings
+import ../rules/measures { Mass, Pounds, Unit }
+import ../wrappings { Wrapping }
 
 pub view Settings() {
   <div class="settings">
@@ -8,18 +9,8 @@ pub view Settings() {
       <h3>"Your wrappings"</h3>
       <p class="muted">"Weigh each one empty. The till takes that off every reading."</p>
       <div class="row">
-        <label>
-          "Paper (g)"
-          <input
-            inputmode="numeric"
-            value={wrappings.paper}
-            on.change={wrappings.set_paper(value)}
-          />
-        </label>
-        <label>
-          "Tub (g)"
-          <input inputmode="numeric" value={wrappings.tub} on.change={wrappings.set_tub(value)}/>
-        </label>
+        <WrappingField wrapping={:paper} on.set={wrappings.set_paper(value)}/>
+        <WrappingField wrapping={:tub} on.set={wrappings.set_tub(value)}/>
       </div>
     </section>
     <section class="panel">
@@ -30,6 +21,27 @@ pub view Settings() {
       <button on.click={await clear_stall()}>"Clear the stall"</button>
     </section>
   </div>
+}
+
+view WrappingField(wrapping: Wrapping, on.set: Mass) {
+  live mass = wrappings.mass(wrapping)
+  live pounds: Pounds = Pounds.units(@mass.shown(:pounds))
+
+  <label>
+    "{wrapping.label} ({books.unit.symbol})"
+    match books.unit {
+      :grams => <input
+        inputmode="numeric"
+        value={@mass.grams}
+        on.change={on.set(Unit.grams.mass(value))}
+      />
+      :pounds => <input
+        inputmode="decimal"
+        value={@pounds}
+        on.change={on.set(Unit.pounds.mass(value.units))}
+      />
+    }
+  </label>
 }
 
 fn clear_stall() {

@@ -1,5 +1,5 @@
 import test_tabs { css, open_tab }
-import ../steps { choose, ring_up, total }
+import ../steps { choose, open_in_pounds, ring_up, total }
 
 with test_tabs
 
@@ -82,4 +82,22 @@ test "a wedge is booked less what its wrapping weighs now, whichever tab changed
   // A tab that slept through the change may show her the new sum first.
   if not is_heard and tab.is_visible("There's 3,600 g on the board.") { tab.click(button) }
   expect tab.is_visible("There's 3,500 g on the board.")
+}
+
+// 0.030 lb comes to 14 g, which would be 0.031 lb.
+test "in pounds, each wrapping takes off what was entered for it" {
+  tab = open_in_pounds()
+  tab.click("Wheels")
+  expect tab.value("Paper (lb)") == "0.013" and tab.value("Tub (lb)") == "0.040"
+  tab.type("Tub (lb)", "0.03")
+  tab.type("Paper (lb)", "0.0105")
+  tab.click("Till")
+  tab.type("Scale reads", "0.5")
+  for (wrapping, net) in [("Bare", "0.500 lb"), ("Paper", "0.487 lb"), ("Tub", "0.470 lb")] {
+    tab.click(wrapping)
+    expect tab.texts(css(".net output")) == [net]
+  }
+
+  tab.type("Wrapping", "0.02")
+  expect tab.texts(css(".net output")) == ["0.480 lb"]
 }

@@ -1,5 +1,5 @@
 import test_tabs { BrowserTab, css, open_tab }
-import ../steps { choose, left, open_in_pounds, scale_notes, total }
+import ../steps { account, choose, left, open_in_pounds, scale_notes, set_paper_in_pounds, total }
 
 with test_tabs
 
@@ -125,4 +125,32 @@ test "in pounds, a piece is offered by the pounds and the price that are shown" 
   for target in ["Weight", "½ lb", "25%"] { tab.click(target) }
   expect offered(tab)
     == ["Piece 2: 0.578 lb", "$7.87, 0.078 lb over", "Piece 1: 0.414 lb", "$5.63, 0.086 lb under"]
+}
+
+test "a piece that's set aside in pounds is offered and sold at those pounds" {
+  tab = open_in_pounds()
+  set_paper_in_pounds(tab, "0.01")
+  choose(tab, "Red Barn Gouda")
+  tab.type("Scale reads", "0.47")
+  for target in ["Set aside", "Weight"] { tab.click(target) }
+  for (wanted, percent, side, is_offered) in [
+    ("0.46", "None", "Either way", true),
+    ("0.399", "15%", "Either way", false),
+    ("0.459", "5%", "Not over", false),
+    ("0.4", "15%", "Either way", true),
+  ] {
+    tab.type("Pounds wanted", wanted)
+    for target in [percent, side] { tab.click(target) }
+    expect tab.is_visible("Piece 1: 0.460 lb") == is_offered
+  }
+
+  tab.click("Use piece 1")
+  expect tab.value("Wrapping") == "0.010"
+  tab.type("Scale reads", "0.47")
+  expect scale_notes(tab) == ["0.060 lb over, and within their leeway."]
+  tab.click("Add to receipt")
+  expect total(tab) == "$5.84"
+  tab.click("Closing")
+  expect account(tab, "Red Barn Gouda", ".grams")
+    == ["0.461 lb", "0.000 lb", "0.000 lb", "0.000 lb", "7.476 lb"]
 }

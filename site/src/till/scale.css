@@ -18,10 +18,10 @@ header .presets button { padding-inline: 0.8rem }
 
 .sum label, .sum p { display: grid; gap: 0.15rem; font: inherit; color: inherit; white-space: nowrap }
 .sum small { font: 0.8rem var(--font-sans); color: #a9c9ad }
-.sum input { width: 100%; height: 2.75rem; padding-block: 0; border-color: #6b9478; background: #0b1a13; color: inherit; font: inherit }
-.sum input:focus-visible { outline: 2px solid #ffd966 }
-.sum input:invalid { border-color: #ff8f80; outline-color: #ff8f80 }
-.sum input::placeholder { color: #6b9478; text-align: end }
+.sum :global(input) { width: 100%; height: 2.75rem; padding-block: 0; border-color: #6b9478; background: #0b1a13; color: inherit; font: inherit }
+.sum :global(input:focus-visible) { outline: 2px solid #ffd966 }
+.sum :global(input:invalid) { border-color: #ff8f80; outline-color: #ff8f80 }
+.sum :global(input::placeholder) { color: #6b9478; text-align: end }
 .sum .charge { color: #ffd966; text-align: end }
 
 .notes { display: grid; gap: 0.15rem; font-size: 0.92rem }

@@ -1,11 +1,14 @@
 // Takes the scale reading, and shows the sum that the customer is charged by.
+import ../inputs { ReadingInput }
+import ../rules/measures { Mass, Thousandths, Unit }
 import ../rules/portion { OnScale }
 import ../rules/request { Request }
 import ../rules/stall { Portion }
-import ../rules/units { Grams, Price, Weight }
+import ../rules/typed { TypedReading }
+import ../rules/units { Price }
 import ../rules/weighing { Weighing, weigh }
 import ../rules/wheel { Piece, Wheel }
-import ../words { difference, miss, money, rate, weight }
+import ../words { as_entered, difference, in_unit, miss, money, no_cheese, rate, weight }
 import ../wrappings { Wrapping }
 
 pub data Weighed { portion: Portion, weighing: Weighing }
@@ -14,14 +17,15 @@ pub data Weighed { portion: Portion, weighing: Weighing }
 // been told to sell all that's left.
 pub view Scale(
   wheel: Wheel,
+  unit: Unit,
   request: Request?,
   piece: Piece?,
   expects_last: Bool,
   on.sell: Weighed,
   on.set_aside: Weighing,
 ) {
-  var reading: Grams? = none
-  var wrapping: Grams? = piece?.wrapping else wrappings.paper
+  var reading = TypedReading {}
+  var wrapping = TypedReading((piece?.wrapper() else wrappings.mass(:paper)).shown(unit), unit)
   var said_last: Bool? = none
 
   // This is none if she typed the wrapping's weight, or it's a piece's own.
@@ -29,17 +33,20 @@ pub view Scale(
 
   // Another tab may change what it weighs.
   task follow_wrapping {
-    restart on @usual, wrappings.paper, wrappings.tub
+    restart on @usual, wrappings.mass(:paper), wrappings.mass(:tub)
 
-    if @usual is some(usual) { @wrapping = wrappings.grams(usual) }
+    if @usual is some(usual) {
+      @wrapping = TypedReading(wrappings.mass(usual).shown(unit), unit)
+    }
   }
 
-  live weighing = if @reading is some(reading) and @wrapping is some(wrapping) {
-    weigh(reading, wrapping, :grams)
+  live weighing = if @reading.shown(unit) is some(gross) and @wrapping.shown(unit) is some(tare) {
+    weigh(gross, tare, unit)
   } else {
     none
   }
 
+  // This is in grams, which the last of a wheel goes by in either unit.
   live net = @weighing.map(weighing => weighing.grams())
   live on_scale = OnScale {
     net: @net,
@@ -69,24 +76,31 @@ pub view Scale(
   <form class="scale panel" aria-label="Scale" on.submit={sell()}>
     <header>
       <h2 class="step" data-step="3">"Weigh it"</h2>
-      <WrappingPicker wrapping={@wrapping} on.pick={@usual = value}/>
+      <WrappingPicker wrapping={@wrapping.shown(unit)} unit={unit} on.pick={@usual = value}/>
     </header>
     <Sum
       reading={edit @reading}
       wrapping={edit @wrapping}
       weighing={@weighing}
-      per_kg={wheel.cheese.price}
+      price={wheel.cheese.price_in(unit)}
+      unit={unit}
       on.type_wrapping={@usual = none}
     />
     <div class="notes" aria-live="polite">
       if @is_too_much {
-        <p class="danger">"The books have only {weight(wheel.uncut, :grams)} on the board."</p>
-      } else if @net is some(net) {
-        if request is some(asked) { <Verdict request={asked} net={net} wheel={wheel}/> }
-        if piece is some(precut) { <Correction booked={precut.grams} net={net}/> }
-        if @is_last { <Correction booked={wheel.uncut} net={net}/> }
+        <p class="danger">"The books have only {weight(wheel.uncut, unit)} on the board."</p>
+      } else if @weighing is some(weighing) {
+        if request is some(asked) {
+          <Verdict request={asked} net={weighing.net()} wheel={wheel}/>
+        }
+        if piece is some(precut) {
+          <Correction booked={precut.cheese()} weighing={weighing}/>
+        }
+        if @is_last {
+          <Correction booked={Mass { grams: wheel.uncut }} weighing={weighing}/>
+        }
       } else {
-        <Prompt reading={@reading} wrapping={@wrapping}/>
+        <Prompt reading={@reading.shown(unit)} wrapping={@wrapping.shown(unit)} unit={unit}/>
       }
       if @on_scale.may_be_last() {
         <label>
@@ -111,13 +125,13 @@ pub view Scale(
   </form>
 }
 
-view WrappingPicker(wrapping: Grams?, on.pick: Wrapping) {
+view WrappingPicker(wrapping: Thousandths?, unit: Unit, on.pick: Wrapping) {
   <div class="presets" role="group" aria-label="Usual wrappings">
     for usual in Wrapping.all {
       <button
         type="button"
         class="small"
-        aria-pressed={wrapping == wrappings.grams(usual)}
+        aria-pressed={wrapping == wrappings.mass(usual).shown(unit)}
         on.click={on.pick(usual)}
       >
         {usual.label}
@@ -127,58 +141,52 @@ view WrappingPicker(wrapping: Grams?, on.pick: Wrapping) {
 }
 
 view Sum(
-  edit reading: Grams?,
-  edit wrapping: Grams?,
+  edit reading: TypedReading,
+  edit wrapping: TypedReading,
   weighing: Weighing?,
-  per_kg: Price,
+  price: Price,
+  unit: Unit,
   on.type_wrapping,
 ) {
   <div class="sum">
-    <GramsField label="Scale reads" id="reading" grams={edit @reading}/>
+    <label><small>"Scale reads"</small><ReadingInput id="reading" reading={edit @reading}/></label>
     <span aria-hidden="true">"−"</span>
-    <GramsField
-      label="Wrapping"
-      id="wrapping"
-      grams={edit @wrapping}
-      on.input={on.type_wrapping()}
-    />
+    <label on.input={on.type_wrapping()}>
+      <small>"Wrapping"</small>
+      <ReadingInput id="wrapping" reading={edit @wrapping}/>
+    </label>
     <span aria-hidden="true">"="</span>
     <p class="net">
-      <small>"Cheese"</small><output>{weight(weighing?.net() else 0, :grams)}</output>
+      <small>"Cheese"</small><output>{in_unit(weighing?.net() else 0, unit)}</output>
     </p>
     <p class="charge">
-      <small>"At {rate(per_kg, :grams)}"</small>
-      <output>{money(weighing?.charge(per_kg) else 0)}</output>
+      <small>"At {rate(price, unit)}"</small>
+      <output>{money(weighing?.charge(price) else 0)}</output>
     </p>
   </div>
 }
 
-view GramsField(label: Str, id: HtmlName, edit grams: Grams?, ...input) {
-  <label>
-    <small>{label}</small>
-    <input id={id} inputmode="numeric" autocomplete="off" placeholder="g" value={edit @grams} .../>
-  </label>
-}
-
 // Says why there's nothing to charge for yet.
-view Prompt(reading: Grams?, wrapping: Grams?) {
-  if reading is none {
-    <p class="muted">"Wrap it, and type the reading in whole grams."</p>
-  } else if wrapping is none {
-    <p class="danger">"Enter what the wrapping weighs, or 0."</p>
-  } else {
-    <p class="muted">"That's no more than the wrapping."</p>
+view Prompt(reading: Thousandths?, wrapping: Thousandths?, unit: Unit) {
+  match (reading, wrapping) {
+    (none, _) => <p class="muted">
+      "Wrap it, and type the reading in "
+      if unit == :grams { "whole grams." } else { "pounds, to three places." }
+    </p>
+    (_, none) => <p class="danger">"Enter what the wrapping weighs, or 0."</p>
+    (some(gross), some(tare)) => <p class="muted">{no_cheese(gross, tare)}</p>
   }
 }
 
 // A reading that's far from the request is more likely a slip of the finger than of the knife.
-view Verdict(request: Request, net: Weight, wheel: Wheel) {
-  excess = request.excess(net, wheel.cheese.price)
+view Verdict(request: Request, net: Thousandths, wheel: Wheel) {
+  price = wheel.cheese.price_in(request.unit)
+  excess = request.excess(net, price)
   by = miss(request, excess)
 
   if excess == 0 {
     <p class="success">"Spot on!"</p>
-  } else if request.accepts(net, wheel.cheese.price) {
+  } else if request.accepts(net, price) {
     <p class="success">"{by}, and within their leeway."</p>
   } else if excess.abs() * 2 > request.amount() {
     <p class="danger">"{by}. Is the reading right?"</p>
@@ -187,10 +195,12 @@ view Verdict(request: Request, net: Weight, wheel: Wheel) {
   }
 }
 
-view Correction(booked: Grams, net: Weight) {
-  if booked != net {
-    <p class={if (booked - net).abs() * 10 > booked { "danger" } else { "muted" }}>
-      "The books have {weight(booked, :grams)}, so it will be counted {difference(booked - net, :grams)}."
+view Correction(booked: Mass, weighing: Weighing) {
+  (missing, unit) = (booked.grams - weighing.grams(), weighing.unit)
+
+  if missing != 0 {
+    <p class={if missing.abs() * 10 > booked.grams { "danger" } else { "muted" }}>
+      "The books have {as_entered(booked, unit)}, so it will be counted {difference(missing, unit)}."
     </p>
   }
 }

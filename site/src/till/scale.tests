@@ -1,5 +1,5 @@
 import test_tabs { BrowserTab, css, open_tab }
-import ../steps { account, choose, left, lose, ring_up, scale_notes, total }
+import ../steps { account, choose, left, lose, open_in_pounds, ring_up, scale_notes, total }
 
 with test_tabs
 
@@ -190,4 +190,62 @@ test "the last of the wheel ticks itself only within 20 g of the books, either w
   expect total(tab) == "$41.13"
   tab.click("Closing")
   expect account(tab, "Hillside Tomme", ".grams") == ["1,371 g", "0 g", "0 g", "−21 g", "450 g"]
+}
+
+test "in pounds, a reading has three places, and its cheese comes to at least a gram" {
+  tab = open_in_pounds()
+  expect tab.value("Wrapping") == "0.013"
+  for (typed, note) in [
+    ("0.4705", "Wrap it, and type the reading in pounds, to three places."),
+    ("0.013", "That's no more than the wrapping."),
+    ("0.014", "That's too little cheese to record. The least is 0.002 lb."),
+    ("2.992", "The books have only 2.976 lb on the board."),
+  ] {
+    tab.type("Scale reads", typed)
+    expect tab.is_disabled("Add to receipt") and tab.is_disabled("Set aside")
+    expect scale_notes(tab) == [note]
+  }
+
+  tab.type("Scale reads", "0.015")
+  expect tab.texts(css(".sum output")) == ["0.002 lb", "$0.03"]
+  tab.click("Add to receipt")
+  expect total(tab) == "$0.03"
+  tab.click("Closing")
+  tab.click("Spreadsheet")
+  expect tab.downloads()[0].text().contains("Hillside Tomme,1800,1,0,0,0,1799,0.03,")
+}
+
+// 0.460 lb comes to 209 g, which would be 0.461 lb and over the leeway.
+test "in pounds, the remark on a reading goes by the pounds on the scale" {
+  tab = open_in_pounds()
+  for target in ["Weight", "15%", "Bare"] { tab.click(target) }
+  tab.type("Pounds wanted", "0.4")
+  for (typed, note) in [
+    ("0.4", "Spot on!"),
+    ("0.46", "0.060 lb over, and within their leeway."),
+    ("0.461", "0.061 lb over. Ask if that's all right."),
+  ] {
+    tab.type("Scale reads", typed)
+    expect scale_notes(tab) == [note]
+  }
+}
+
+test "in pounds, the last of the wheel still ticks itself within 20 g of the books" {
+  tab = open_in_pounds()
+  for target in ["Weight", "Bare"] { tab.click(target) }
+  tab.type("Pounds wanted", "3")
+  expect tab.texts(css("figcaption > *"))
+    == ["No cut: sell the rest", "That's the last of the wheel", "About 2.976 lb and $40.50"]
+  for (typed, is_ticked) in [("2.931", false), ("2.932", true), ("3.022", false), ("3.021", true)] {
+    tab.type("Scale reads", typed)
+    expect tab.is_checked("This is the last of the wheel") == is_ticked
+  }
+
+  expect scale_notes(tab)[1] == "The books have 2.976 lb, so it will be counted 0.044 lb over."
+  tab.click("Add to receipt")
+  expect total(tab) == "$41.12"
+  tab.click("Closing")
+  tab.click("Spreadsheet")
+  sheet = tab.downloads()[0].text().replace(`"`, "")
+  expect sheet.contains("Hillside Tomme,1800,1370,0,0,-20,450,41.12,")
 }

@@ -133,8 +133,9 @@ view Counter(id: Int, wheel: Wheel, plan: Plan?) {
   // Without this, a piece that nobody tapped would be booked as a cut from the wheel.
   if @is_pointing and @shown_piece is none { return }
   <Scale
-    key={(id, @shown_piece?.number, @weighings, @order.customer)}
+    key={(id, @shown_piece?.number, @weighings, @order.customer, books.switches)}
     wheel={wheel}
+    unit={books.unit}
     request={@request}
     piece={@shown_piece}
     expects_last={plan is some(:all_that_is_left(_))}
