@@ -2,29 +2,34 @@
 import icons { Icon }
 import widgets/dialog
 import ../books
-import ../rules/measures { Mass }
-import ../rules/units { Grams }
+import ../inputs { ReadingInput }
+import ../rules/measures { Mass, Unit }
+import ../rules/typed { TypedReading }
 import ../rules/weighing { weigh }
 import ../rules/wheel { Held, Wheel }
-import ../words { difference, part_name, weight }
+import ../words { as_entered, difference, no_cheese, part_name }
 
-data Entry { held: Held, reading: Grams? = none }
+data Entry { held: Held, unit: Unit, reading: TypedReading = TypedReading {} }
 
 // A reading of 0 says that the part has gone, wrapping and all.
-fn Entry.found(self) -> Grams? {
-  reading = try @reading
-  if reading == 0 { return 0 }
-  (try weigh(reading, @held.wrapping.grams, :grams)).grams()
+fn Entry.found(self) -> Mass? {
+  reading = try @reading.shown(@unit)
+  if reading == 0 { return Mass { grams: 0 } }
+  (try weigh(reading, @held.wrapping.shown(@unit), @unit)).cheese()
 }
 
-fn Entry.is_mistaken(self) -> Bool { @reading is not none and @found() is none }
+fn Entry.is_mistaken(self) -> Bool { @reading.shown(@unit) is not none and @found() is none }
 
 fn Entry.remark(self) -> Text {
-  if @is_mistaken() { return "That's no more than the wrapping." }
-  booked = "The books have {weight(@held.cheese.grams, :grams)} of cheese"
+  if @reading.shown(@unit) is some(reading) and @is_mistaken() {
+    return no_cheese(reading, @held.wrapping.shown(@unit))
+  }
+
+  booked = "The books have {as_entered(@held.cheese, @unit)} of cheese"
   found = @found() else return "{booked}."
-  if found == @held.cheese.grams { return "{booked}, and the scale agrees." }
-  "{booked}, so it's {difference(@held.cheese.grams - found, :grams)}."
+  missing = @held.cheese.grams - found.grams
+  if missing == 0 { return "{booked}, and the scale agrees." }
+  "{booked}, so it's {difference(missing, @unit)}."
 }
 
 pub view CountButton(id: Int, wheel: Wheel) {
@@ -45,10 +50,12 @@ pub view CountButton(id: Int, wheel: Wheel) {
     </span>
   </footer>
 
-  // The readings are stale if another tab cuts from this wheel, so the key starts them over.
+  // The readings are stale if another tab cuts from this wheel or switches the unit, so the key
+  // starts them over.
   if @is_counting {
     <CountDialog
-      key={(wheel.uncut, wheel.remaining())}
+      key={(wheel.uncut, wheel.remaining(), books.switches)}
+      unit={books.unit}
       id={id}
       wheel={wheel}
       on.close={@is_counting = false}
@@ -56,8 +63,8 @@ pub view CountButton(id: Int, wheel: Wheel) {
   }
 }
 
-view CountDialog(id: Int, wheel: Wheel, on.close) {
-  var entries = wheel.parts().map(held => Entry { held })
+view CountDialog(id: Int, wheel: Wheel, unit: Unit, on.close) {
+  var entries = wheel.parts().map(held => Entry { held, unit })
 
   live is_ready = @entries.any(entry => entry.found() is not none)
     and not @entries.any(entry => entry.is_mistaken())
@@ -66,22 +73,18 @@ view CountDialog(id: Int, wheel: Wheel, on.close) {
     <h2>"What's left of {wheel.cheese.name}?"</h2>
     <form on.submit={if record(id, @entries) { on.close() }}>
       <p class="muted">
-        "Type each scale reading in grams, or 0 if it's gone. Leave out any that you don't weigh."
+        "Type each scale reading in {unit.name}, or 0 if it's gone. "
+        "Leave out any that you don't weigh."
       </p>
       for i, entry in @entries key i {
-        wrapped = if entry.held.wrapping.grams == 0 {
+        wrapped = if entry.held.wrapping.shown(unit) == 0 {
           "unwrapped"
         } else {
-          "in its {weight(entry.held.wrapping.grams, :grams)} wrapping"
+          "in its {as_entered(entry.held.wrapping, unit)} wrapping"
         }
         <label>
           "{part_name(entry.held.part)}, {wrapped}"
-          <input
-            aria-label={part_name(entry.held.part)}
-            inputmode="numeric"
-            autocomplete="off"
-            value={edit @entries[i].reading}
-          />
+          <ReadingInput label={part_name(entry.held.part)} reading={edit @entries[i].reading}/>
           <small class.danger={entry.is_mistaken()}>{entry.remark()}</small>
         </label>
       }
@@ -96,7 +99,7 @@ view CountDialog(id: Int, wheel: Wheel, on.close) {
 fn record(id: Int, entries: [Entry]) -> Bool {
   outcome = books.change("a count", stall => {
     for entry in entries {
-      if entry.found() is some(grams) { stall.count(id, entry.held.part, Mass { grams }) }
+      if entry.found() is some(found) { stall.count(id, entry.held.part, found) }
     }
   })
 

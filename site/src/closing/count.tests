@@ -1,6 +1,7 @@
 import test_tabs { BrowserTab, css, open_tab }
 import ../steps {
-  account, choose, close_market, count_parts, count_wheel, lose, ring_up, work_a_morning,
+  account, choose, close_market, count_parts, count_wheel, lose, open_in_pounds, ring_up, stock_row,
+  work_a_morning,
 }
 
 with test_tabs
@@ -91,4 +92,26 @@ test "a wheel with only pieces left goes by those, and is all gone once they are
   expect_blue(tab, "Wheel weighed", 5)
   count_parts(tab, blue, [("Piece 1", 0), ("Piece 2", 0)])
   expect_blue(tab, "All gone", 5)
+}
+
+test "in pounds, a counted piece keeps what it was counted at, and only 0 means gone" {
+  tab = open_in_pounds()
+  for target in ["Closing", "Weigh what's left of Hillside Tomme"] { tab.click(target) }
+  expect tab.has_text(css("dialog"), "Piece 1, in its 0.013 lb wrapping")
+  for (part, reading) in [("The wheel", "0.001"), ("Piece 1", "0.473"), ("Piece 2", "0.014")] {
+    tab.type(part, reading)
+  }
+
+  expect tab.is_disabled("Record the count")
+    and tab.texts(css("dialog small")) == [
+      "That's too little cheese to record. The least is 0.002 lb.",
+      "The books have 0.414 lb of cheese, so it's 0.046 lb over.",
+      "That's too little cheese to record. The least is 0.002 lb.",
+    ]
+
+  tab.type("The wheel", "2.9")
+  tab.type("Piece 2", "0")
+  tab.click("Record the count")
+  expect account(tab, "Hillside Tomme", ".grams")[3..] == ["0.608 lb", "3.360 lb"]
+  expect stock_row(tab, 1)[3..] == ["2.899 lb", "0.460 lb"]
 }

@@ -2,12 +2,15 @@
 import widgets/dialog
 import widgets/toasts
 import ../books
+import ../inputs { WeightInput }
+import ../rules/measures { Mass, Thousandths, Unit }
 import ../rules/stall { Loss }
-import ../rules/units { Weight }
+import ../rules/typed { TypedWeight }
 import ../rules/wheel { Part, Wheel }
-import ../words { part_name, weight }
+import ../words { as_entered, in_unit, part_name }
 
-const usual_weights: List<Weight> = [3, 5, 10, 20, 50]
+const usual_grams: List<Thousandths> = [3, 5, 10, 20, 50]
+const usual_pounds: List<Thousandths> = [5, 10, 20, 50, 100]
 
 pub view LossButtons(id: Int, wheel: Wheel) {
   var recording: Loss? = none
@@ -21,28 +24,34 @@ pub view LossButtons(id: Int, wheel: Wheel) {
     </button>
   </div>
   if @recording is some(loss) {
-    <LossDialog id={id} wheel={wheel} loss={loss} on.close={@recording = none}/>
+    <LossDialog id={id} wheel={wheel} loss={loss} unit={books.unit} on.close={@recording = none}/>
   }
 }
 
-view LossDialog(id: Int, wheel: Wheel, loss: Loss, on.close) {
-  var grams: Weight? = none
+view LossDialog(id: Int, wheel: Wheel, loss: Loss, unit: Unit, on.close) {
+  var typed = TypedWeight {}
   var from = wheel.parts().first_where(held => held.cheese.grams > 0)?.part else Part.uncut
 
-  live available = wheel.parts().first_where(held => held.part == @from)?.cheese.grams else 0
-  live is_too_much = @grams is some(grams) and grams > @available
+  live size = @typed.shown(unit)
+  live available = wheel.parts().first_where(held => held.part == @from)?.cheese
+    else Mass { grams: 0 }
+  live is_too_much = @size is some(size) and unit.to_grams(size) > @available.grams
 
   <dialog.Dialog aria-label="Record a {loss.name}" on.close={on.close()}>
     <h2>"A {loss.name} of {wheel.cheese.name}"</h2>
-    <form on.submit={if @grams is some(grams) and record(id, @from, grams, loss) { on.close() }}>
+    <form on.submit={if @size is some(size) and record(id, @from, size, unit, loss) { on.close() }}>
       <label>
-        "Grams of cheese"
-        <input inputmode="numeric" autocomplete="off" autofocus value={edit @grams}/>
+        "{unit.label} of cheese"
+        <WeightInput takes_focus={true} weight={edit @typed}/>
       </label>
       <div class="presets">
-        for usual in usual_weights {
-          <button type="button" aria-pressed={@grams == usual} on.click={@grams = usual}>
-            {weight(usual, :grams)}
+        for usual in (if unit == :grams { usual_grams } else { usual_pounds }) {
+          <button
+            type="button"
+            aria-pressed={@size == usual}
+            on.click={@typed = TypedWeight(usual, unit)}
+          >
+            {in_unit(usual, unit)}
           </button>
         }
       </div>
@@ -57,24 +66,27 @@ view LossDialog(id: Int, wheel: Wheel, loss: Loss, on.close) {
                 checked={@from == held.part}
                 on.change={@from = held.part}
               />
-              "{part_name(held.part)}, {weight(held.cheese.grams, :grams)}"
+              "{part_name(held.part)}, {as_entered(held.cheese, unit)}"
             </label>
           }
         </fieldset>
       }
       if @is_too_much {
-        <p class="danger" role="alert">"The books have only {weight(@available, :grams)} there."</p>
+        <p class="danger" role="alert">
+          "The books have only {as_entered(@available, unit)} there."
+        </p>
       }
       <footer>
         <button type="button" on.click={on.close()}>"Cancel"</button>
-        <button class="primary" disabled={@grams is none or @is_too_much}>"Record it"</button>
+        <button class="primary" disabled={@size is none or @is_too_much}>"Record it"</button>
       </footer>
     </form>
   </dialog.Dialog>
 }
 
-fn record(id: Int, part: Part, grams: Weight, loss: Loss) -> Bool {
-  name = "a {loss.name} of {weight(grams, :grams)}"
+fn record(id: Int, part: Part, size: Thousandths, unit: Unit, loss: Loss) -> Bool {
+  name = "a {loss.name} of {in_unit(size, unit)}"
+  grams = unit.to_grams(size)
   books.change(name, stall => stall.record_loss(id, part, grams, loss)) else return false
   toasts.show("Recorded {name}.", kind: :success)
   true

@@ -1,5 +1,5 @@
-import test_tabs { open_tab }
-import ../steps { left, lose, total }
+import test_tabs { css, open_tab }
+import ../steps { left, lose, open_in_pounds, total }
 
 with test_tabs
 
@@ -31,4 +31,25 @@ test "a tasting that's canceled leaves nothing behind" {
   expect tab.value("Grams of cheese") == ""
   tab.click("Cancel")
   expect left(tab) == "1,800 g left"
+}
+
+test "in pounds, a tasting is booked as its grams, and can take a whole piece" {
+  tab = open_in_pounds()
+  tab.click("Taste")
+  expect tab.texts(css("dialog .presets button"))
+    == ["0.005 lb", "0.010 lb", "0.020 lb", "0.050 lb", "0.100 lb"]
+  for target in ["0.010 lb", "Record it"] { tab.click(target) }
+  expect tab.is_visible("Recorded a tasting of 0.010 lb.") and left(tab) == "3.957 lb left"
+
+  for target in ["Trim", "Piece 1, 0.414 lb"] { tab.click(target) }
+  for typed in ["0.001", "0.0205", "0.416"] {
+    tab.type("Pounds of cheese", typed)
+    expect tab.is_disabled("Record it")
+  }
+
+  expect tab.is_visible("The books have only 0.414 lb there.")
+  tab.type("Pounds of cheese", "0.414")
+  tab.click("Record it")
+  tab.click("Piece")
+  expect tab.texts(css(".tray button")) == ["Piece 2: 0.578 lb"]
 }
