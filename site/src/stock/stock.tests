@@ -1,6 +1,7 @@
-import test_tabs { css, open_tab }
+import test_tabs { BrowserTab, css, open_tab }
 import ../steps {
-  account, choose, close_market, count_parts, lose, open_in_pounds, ring_up, stock_row, total,
+  account, choose, close_market, count_parts, lose, open_in_pounds, ring_up, ring_up_typed,
+  stock_row, total,
 }
 
 with test_tabs
@@ -97,4 +98,83 @@ test "a wheel that's added after a closing can be removed at once" {
 test "in pounds, the wheels are listed by the pound" {
   expect stock_row(open_in_pounds(), 1)
     == ["Hillside Tomme", "$13.61/lb", "$8.16/lb", "2.976 lb", "0.414 lb, 0.578 lb"]
+}
+
+const nettle: List<(Text, Text)> = [
+  ("Name", "Nettle"), ("Price ($/lb)", "20"), ("Cost ($/lb)", "12"), ("Diameter (in)", "10"),
+  ("Weight (lb)", "10"),
+]
+
+fn fill_in_nettle(tab: BrowserTab) {
+  for target in ["Wheels", "Add a wheel"] { tab.click(target) }
+  for (field, typed) in nettle { tab.type(field, typed) }
+}
+
+test "a wheel that's added, sold, tasted and counted in pounds is booked in grams" {
+  tab = open_in_pounds()
+  fill_in_nettle(tab)
+  for target in ["Put it on the stall", "Till"] { tab.click(target) }
+  choose(tab, "Nettle")
+  tab.click("Bare")
+  ring_up_typed(tab, "Nettle", "1")
+  expect total(tab) == "$20.00"
+  for target in ["Paid by card", "Taste"] { tab.click(target) }
+  tab.type("Pounds of cheese", "0.02")
+  for target in ["Record it", "Closing", "Weigh what's left of Nettle"] { tab.click(target) }
+  tab.type("The wheel", "8.9")
+  tab.click("Record the count")
+
+  expect account(tab, "Nettle", ".opening span")[0] == "It opened at 10.000 lb"
+  expect account(tab, "Nettle", ".grams")
+    == ["1.001 lb", "0.020 lb", "0.000 lb", "0.079 lb", "8.900 lb"]
+  expect account(tab, "Nettle", ".cost") == ["$12.01", "$0.24", "$0.00", "$0.95", "$106.80"]
+  expect account(tab, "Nettle", ".earned") == ["$6.80 earned"] and tab.is_visible("Counted short")
+  tab.click("Spreadsheet")
+  expect tab.downloads()[0]
+    .text()
+    .contains(
+      "Nettle,4536,454,9,0,36,4037,20.00,12.01,1.19,6.80,10.000,1.001,0.020,0.000,0.079,8.900"
+    )
+}
+
+test "in pounds, a new wheel's figures are refused just past each limit" {
+  set_time_limit(120s)
+  (field, refused, accepted) = each(
+    ("Weight (lb)", "440.926", "440.925"),
+    ("Weight (lb)", "0.001", "0.002"),
+    ("Price ($/lb)", "4535.93", "4535.92"),
+    ("Price ($/lb)", "0", "0.01"),
+    ("Cost ($/lb)", "4535.93", "4535.92"),
+    ("Diameter (in)", "59.3", "59.2"),
+    ("Diameter (in)", "0.9", "1"),
+    ("Diameter (in)", "8.75", "8.7"),
+  )
+
+  tab = open_in_pounds()
+  fill_in_nettle(tab)
+  for (typed, wheels) in [(refused, 6), (accepted, 7)] {
+    tab.type(field, typed)
+    tab.click("Put it on the stall")
+    expect tab.count(css(".named")) == wheels
+  }
+}
+
+test "in pounds, a round that's too heavy is refused in pounds" {
+  tab = open_in_pounds()
+  fill_in_nettle(tab)
+  tab.type("Weight (lb)", "300")
+  tab.type("Degrees of the round", "180")
+  expect tab.texts(css("dialog p.danger")) == ["The whole round would weigh over 440.925 lb."]
+}
+
+test "in pounds, Edit shows the converted figures, and keeps one that's typed" {
+  tab = open_in_pounds()
+  for target in ["Wheels", "Edit Hillside Tomme"] { tab.click(target) }
+  expect tab.value("Price ($/lb)") == "13.61" and tab.value("Cost ($/lb)") == "8.16"
+  expect tab.value("Diameter (in)") == "8.7" and tab.is_visible("Still uncut: 2.976 lb")
+
+  // This is 25 cm, which would be 9.8 in.
+  tab.type("Diameter (in)", "10")
+  for target in ["Save", "Edit Hillside Tomme"] { tab.click(target) }
+  expect tab.value("Diameter (in)") == "10.0"
 }

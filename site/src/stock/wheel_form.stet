@@ -2,39 +2,61 @@
 import widgets/dialog
 import ../books
 import ../drawing/cheese_art { Thumbnail }
-import ../rules/cheese { Centimeters, Cheese, Look, Name }
+import ../inputs { WeightInput }
+import ../rules/cheese { Centimeters, Cheese, Figures, Inches, Look, Name }
 import ../rules/cut
+import ../rules/measures { PoundCost, PoundPrice, Unit }
+import ../rules/typed { TypedWeight }
 import ../rules/units { Cost, Degrees, Price, Weight, round_from }
 import ../rules/wheel { Wheel }
 import ../words { angle, too_heavy, weight }
 
+// Each unit has its own fields, so a figure in one is never read as the other.
 data Label {
   name: Text = "",
   look: Look = :alpine,
   price: Price? = none,
   cost: Cost? = none,
   diameter: Centimeters? = none,
+  pound_price: PoundPrice? = none,
+  pound_cost: PoundCost? = none,
+  inches: Inches? = none,
 }
 
 fn label_of(cheese: Cheese) -> Label {
   Cheese { name, look, price, cost, diameter, .. } = cheese
-  Label { name, look, price, cost, diameter }
+  Label {
+    name,
+    look,
+    price,
+    cost,
+    diameter,
+    pound_price: cheese.price_in(:pounds),
+    pound_cost: cheese.cost_in(:pounds),
+    inches: cheese.inches_across(),
+  }
 }
 
-fn Label.cheese(self) -> Cheese? {
-  name = try Name.of(@name.trim())
-  Cheese { name, look: @look, price: try @price, cost: try @cost, diameter: try @diameter }
+fn Label.figures(self, unit: Unit) -> Figures? {
+  match unit {
+    :grams => :metric(try @price, try @cost, try @diameter)
+    :pounds => :by_pound(try @pound_price, try @pound_cost, try @inches)
+  }
 }
 
 pub view NewWheel(on.close) {
   var label = Label {}
-  var grams: Weight? = none
+  var typed = TypedWeight {}
   var degrees: Degrees = 360
 
+  live grams: Weight? = @typed.shown(books.unit).map(size => books.unit.to_grams(size))
   live round: Weight? = if @grams is some(grams) { round_from(grams, @degrees) } else { none }
 
   fn add() {
-    (some(cheese), some(brought), some(whole)) = (@label.cheese(), @grams, @round) else return
+    name = Name.of(@label.name.trim()) else return
+    (some(figures), some(brought), some(whole)) =
+      (@label.figures(books.unit), @grams, @round) else return
+    cheese = Cheese(name, @label.look, figures)
     _ = books.change("adding {cheese.name}", stall => stall.add_wheel(cheese, brought, whole))
       else return
     on.close()
@@ -45,7 +67,9 @@ pub view NewWheel(on.close) {
     <form on.submit={add()}>
       <LabelFields label={edit @label}/>
       <div class="size">
-        <label>"Weight (g)" <input required inputmode="numeric" value={edit @grams}/></label>
+        <label>
+          "Weight ({books.unit.symbol})" <WeightInput is_required={true} weight={edit @typed}/>
+        </label>
         <RoundSlider look={@label.look} tenths={@degrees * 10} on.slide={@degrees = value}/>
       </div>
       if @grams is not none and @round is none { <TooHeavy/> }
@@ -71,7 +95,9 @@ pub view EditWheel(id: Int, wheel: Wheel, on.close) {
   }
 
   fn save(edited: Int) {
-    changed = @label.cheese() else return
+    name = Name.of(@label.name.trim()) else return
+    figures = @label.figures(books.unit) else return
+    changed = wheel.cheese.edited(name, @label.look, figures)
     said = @degrees
     books.change("the change to {wheel.cheese.name}", stall => {
       stall.relabel(edited, changed)
@@ -141,10 +167,27 @@ view LabelFields(edit label: Label) {
     }
   </div>
   <div class="figures">
-    <label>"Price ($/kg)" <input required inputmode="decimal" value={edit @label.price}/></label>
-    <label>"Cost ($/kg)" <input required inputmode="decimal" value={edit @label.cost}/></label>
-    <label>
-      "Diameter (cm)" <input required inputmode="numeric" value={edit @label.diameter}/>
-    </label>
+    match books.unit {
+      :grams => {
+        <label>
+          "Price ($/kg)" <input required inputmode="decimal" value={edit @label.price}/>
+        </label>
+        <label>"Cost ($/kg)" <input required inputmode="decimal" value={edit @label.cost}/></label>
+        <label>
+          "Diameter (cm)" <input required inputmode="numeric" value={edit @label.diameter}/>
+        </label>
+      }
+      :pounds => {
+        <label>
+          "Price ($/lb)" <input required inputmode="decimal" value={edit @label.pound_price}/>
+        </label>
+        <label>
+          "Cost ($/lb)" <input required inputmode="decimal" value={edit @label.pound_cost}/>
+        </label>
+        <label>
+          "Diameter (in)" <input required inputmode="decimal" value={edit @label.inches}/>
+        </label>
+      }
+    }
   </div>
 }
