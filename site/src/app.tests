@@ -1,5 +1,5 @@
 import test_tabs { BrowserTab, css, open_tab }
-import ./steps { ring_up, work_a_morning }
+import ./steps { choose, open_in_pounds, ring_up, ring_up_typed, work_a_morning }
 
 with test_tabs
 
@@ -48,4 +48,32 @@ test "a phone keeps the angle and the total in sight, wherever she scrolls on th
 
   for target in ["Paid by card", "Piece", "Piece 1: 188 g"] { tab.click(target) }
   expect tab.texts(css(".glance strong")) == ["No cut: take piece 1", "$0.00"]
+}
+
+test "in pounds, a phone has the angle and the total at the top, and while she types the reading" {
+  set_time_limit(120s)
+  tab = open_in_pounds()
+  tab.resize(390, 800)
+  choose(tab, "Red Barn Gouda")
+  for target in ["Weight", "½ lb"] { tab.click(target) }
+  expect is_on_first_screen(tab, ".awning") and is_on_first_screen(tab, ".glance")
+  tab.type("Scale reads", "0.513")
+  expect is_on_first_screen(tab, "#reading") and is_on_first_screen(tab, ".glance")
+  expect tab.texts(css(".glance strong")) == ["Cut at 23°", "$0.00"]
+}
+
+test "in pounds too, every screen fits, and the page survives a seller who presses anything" {
+  set_time_limit(120s)
+  tab = open_in_pounds()
+  ring_up_typed(tab, "Hillside Tomme", "0.47")
+  tab.click("Paid by card")
+  for width in [360, 1024] {
+    tab.resize(width, 800)
+    for shown in Screen.all {
+      tab.click(shown.label)
+      expect not tab.overflows_horizontally(css("html"))
+    }
+  }
+
+  tab.run_random_steps(60)
 }

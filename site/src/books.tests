@@ -46,6 +46,11 @@ test "a large stall with all its past markets still rings up" {
   tab.type("Degrees of the round", "180")
   for target in ["Save", "Till"] { tab.click(target) }
   expect tab.attribute("Knife angle", "aria-valuemax") == "180"
+
+  for target in ["Wheels", "Pounds", "Till"] { tab.click(target) }
+  tab.type("Scale reads", "0.513")
+  for target in ["Add to receipt", "Paid cash", "Closing"] { tab.click(target) }
+  expect tab.texts(css(".totals .detail")) == ["$12.81 cash, $1,500.00 card"]
 }
 
 test "Undo keeps a sale from a tab that this one hadn't heard from" {
@@ -137,6 +142,7 @@ table Entry | button: Str {
   label     | "Save"
   removal   | "Remove Baby Swiss"
   clearing  | "Erase it all"
+  switch    | "Pounds"
 }
 
 // Takes every step but the last.
@@ -161,7 +167,7 @@ fn prepare(tab: BrowserTab, entry: Entry) {
       for target in ["Wheels", "Edit Hillside Tomme"] { tab.click(target) }
       tab.type("Cost ($/kg)", "17")
     }
-    :removal => tab.click("Wheels")
+    :removal | :switch => tab.click("Wheels")
     :clearing => for target in ["Wheels", "Clear the stall"] { tab.click(target) }
   }
 }

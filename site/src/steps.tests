@@ -1,7 +1,6 @@
 // Things that a seller does, for the page tests to share.
 import json
 import test_tabs { BrowserTab, css, open_tab }
-import ./rules/sample
 import ./rules/stall { Stall }
 
 pub fn open_with(books: Stall) -> BrowserTab {
@@ -10,11 +9,18 @@ pub fn open_with(books: Stall) -> BrowserTab {
   tab
 }
 
-// The sample stall, switched to pounds.
+// Leaves her on the Wheels screen.
+pub fn switch_to(tab: BrowserTab, unit: Str) {
+  tab.click("Wheels")
+  tab.click(unit)
+}
+
+// The sample stall's till, switched to pounds.
 pub fn open_in_pounds() -> BrowserTab {
-  var books = sample.stall()
-  books.switch_to(:pounds)
-  open_with(books)
+  tab = open_tab("/")
+  switch_to(tab, "Pounds")
+  tab.click("Till")
+  tab
 }
 
 pub fn choose(tab: BrowserTab, cheese: Str) { tab.click(css(".shelf strong", text: cheese)) }

@@ -6,9 +6,18 @@ import ../wrappings { Wrapping }
 pub view Settings() {
   <div class="settings">
     <section class="panel">
+      <h3>"Your scale"</h3>
+      <p class="muted">"Weights and prices follow it. Switching changes nothing in the books."</p>
+      <div class="segmented" role="group" aria-label="Unit">
+        for unit in Unit.all {
+          <button aria-pressed={books.unit == unit} on.click={switch_to(unit)}>{unit.label}</button>
+        }
+      </div>
+    </section>
+    <section class="panel">
       <h3>"Your wrappings"</h3>
       <p class="muted">"Weigh each one empty. The till takes that off every reading."</p>
-      <div class="row">
+      <div class="row" key={books.switches}>
         <WrappingField wrapping={:paper} on.set={wrappings.set_paper(value)}/>
         <WrappingField wrapping={:tub} on.set={wrappings.set_tub(value)}/>
       </div>
@@ -42,6 +51,11 @@ view WrappingField(wrapping: Wrapping, on.set: Mass) {
       />
     }
   </label>
+}
+
+fn switch_to(unit: Unit) {
+  if unit == books.unit { return }
+  _ = books.change("the switch to {unit.name}", stall => stall.switch_to(unit))
 }
 
 fn clear_stall() {

@@ -1,7 +1,7 @@
 import test_tabs { BrowserTab, css, open_tab }
 import ../steps {
   account, choose, close_market, count_parts, lose, open_in_pounds, ring_up, ring_up_typed,
-  stock_row, total,
+  stock_row, switch_to, total,
 }
 
 with test_tabs
@@ -135,6 +135,14 @@ test "a wheel that's added, sold, tasted and counted in pounds is booked in gram
     .contains(
       "Nettle,4536,454,9,0,36,4037,20.00,12.01,1.19,6.80,10.000,1.001,0.020,0.000,0.079,8.900"
     )
+
+  close_market(tab)
+  switch_to(tab, "Grams")
+  tab.click("Closing")
+  tab.type("Market", tab.texts(css("option"))[1])
+  expect account(tab, "Nettle", ".opening span")[0] == "It opened at 4,536 g"
+  expect account(tab, "Nettle", ".grams") == ["454 g", "9 g", "0 g", "36 g", "4,037 g"]
+  expect account(tab, "Nettle", ".earned") == ["$6.80 earned"]
 }
 
 test "in pounds, a new wheel's figures are refused just past each limit" {

@@ -52,6 +52,13 @@ pub view NewWheel(on.close) {
   live grams: Weight? = @typed.shown(books.unit).map(size => books.unit.to_grams(size))
   live round: Weight? = if @grams is some(grams) { round_from(grams, @degrees) } else { none }
 
+  task forget_figures {
+    restart on books.switches
+
+    @label = Label { name: @label.name, look: @label.look }
+    @typed = TypedWeight {}
+  }
+
   fn add() {
     name = Name.of(@label.name.trim()) else return
     (some(figures), some(brought), some(whole)) =
@@ -64,7 +71,7 @@ pub view NewWheel(on.close) {
 
   <dialog.AlertDialog aria-label="New wheel" on.close={on.close()}>
     <h2>"A new wheel"</h2>
-    <form on.submit={add()}>
+    <form key={books.switches} on.submit={add()}>
       <LabelFields label={edit @label}/>
       <div class="size">
         <label>
@@ -94,6 +101,12 @@ pub view EditWheel(id: Int, wheel: Wheel, on.close) {
     @degrees = none
   }
 
+  task forget_figures {
+    restart on books.switches
+
+    @label = Label { ..label_of(wheel.cheese), name: @label.name, look: @label.look }
+  }
+
   fn save(edited: Int) {
     name = Name.of(@label.name.trim()) else return
     figures = @label.figures(books.unit) else return
@@ -109,7 +122,7 @@ pub view EditWheel(id: Int, wheel: Wheel, on.close) {
 
   <dialog.AlertDialog aria-label="Edit wheel" on.close={on.close()}>
     <h2>{wheel.cheese.name}</h2>
-    <form on.submit={save(id)}>
+    <form key={books.switches} on.submit={save(id)}>
       <LabelFields label={edit @label}/>
       if Weight.of(wheel.uncut) is some(uncut) {
         <div class="size">

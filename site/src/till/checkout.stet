@@ -32,7 +32,7 @@ pub view Checkout(has_leeway: Bool) {
     </button>
     <div class="paper"><Slip receipt={@shown} on.put_back={put_back(value)}/></div>
     if not @open.lines.is_empty() {
-      <Tender key={@open.number} due={@open.total()} on.pay={pay(value)}/>
+      <Tender key={(@open.number, books.switches)} due={@open.total()} on.pay={pay(value)}/>
     } else if @open.number > 1 and not has_leeway {
       <p class="muted">"Ready for the next customer."</p>
     }

@@ -24,7 +24,7 @@ pub view LossButtons(id: Int, wheel: Wheel) {
     </button>
   </div>
   if @recording is some(loss) {
-    <LossDialog id={id} wheel={wheel} loss={loss} unit={books.unit} on.close={@recording = none}/>
+    <LossDialog key={books.switches} id={id} wheel={wheel} loss={loss} unit={books.unit} on.close={@recording = none}/>
   }
 }
 

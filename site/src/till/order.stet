@@ -37,6 +37,15 @@ pub fn Order.for_customer(self, customer: Int) -> Order {
   if customer == @customer { self } else { Order { customer } }
 }
 
+// What's left of it when the unit is switched: the customer's turn and leeway, and no figure.
+pub fn Order.emptied(self) -> Order {
+  claim result.customer == @customer and result.leeway == @leeway
+  claim result.price is none and result.people is none
+  claim every unit: Unit { result.weight.shown(unit) is none }
+
+  Order { ..self, price: none, weight: TypedWeight {}, people: none }
+}
+
 pub fn Order.request(self, wheel: Wheel, unit: Unit) -> Request? {
   claim if result is some(request) { request.leeway == @leeway and request.unit == unit }
 

@@ -28,6 +28,15 @@ task follow_customer {
   @order = @order.for_customer(books.today.customer)
 }
 
+var switches_seen = books.switches
+
+task follow_unit {
+  run while @switches_seen != books.switches
+
+  @order = @order.emptied()
+  @switches_seen = books.switches
+}
+
 // The first wheel stands in until one is tapped, or if that one has gone.
 live chosen: Int? = if @tapped is some(id) and books.today.wheels.has(id) {
   id
@@ -113,7 +122,7 @@ view Counter(id: Int, wheel: Wheel, plan: Plan?) {
 
   <div class="counter panel">
     <div class="asking">
-      <AskForm order={edit @order} pieces={wheel.pieces}/>
+      <AskForm key={books.switches} order={edit @order} pieces={wheel.pieces}/>
       if @request is some(request) and not @is_pointing {
         <Offers wheel={wheel} request={request} chosen={edit @order.piece}/>
       }

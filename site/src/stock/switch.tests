@@ -1,0 +1,160 @@
+// Switching between grams and pounds.
+import json
+import test_tabs { BrowserTab, css, open_tab }
+import ../rules/stall { Stall }
+import ../steps {
+  account, choose, close_market, open_in_pounds, ring_up, ring_up_typed, set_paper_in_pounds,
+  stock_row, switch_to, total,
+}
+
+with test_tabs
+
+const gouda = "Red Barn Gouda"
+
+fn unit_of(tab: BrowserTab) -> List<Text> {
+  tab.click("Wheels")
+  tab.texts(css("[aria-label=Unit] [aria-pressed=true]"))
+}
+
+fn saved_books(tab: BrowserTab) -> Stall {
+  json.decode<Stall>(tab.stored(:unsent, "stall") else "")
+}
+
+test "a form that's saved in pounds leaves the figures that she didn't change" {
+  tab = open_in_pounds()
+  for target in ["Wheels", "Edit Hillside Tomme"] { tab.click(target) }
+  tab.type("Name", "Tomme")
+  tab.click("Save")
+  tab.reload()
+  expect unit_of(tab) == ["Pounds"]
+
+  tab.click("Grams")
+  expect stock_row(tab, 1) == ["Tomme", "$30.00/kg", "$18.00/kg", "1,350 g", "188 g, 262 g"]
+  expect tab.value("Paper (g)") == "6"
+  tab.click("Edit Tomme")
+  expect tab.value("Diameter (cm)") == "22"
+}
+
+test "a sale in pounds is charged in pounds, and no switch changes it or what she entered" {
+  tab = open_in_pounds()
+  set_paper_in_pounds(tab, "0.01")
+  for target in ["Wheels", "Edit {gouda}"] { tab.click(target) }
+  tab.type("Price ($/lb)", "15.99")
+  for target in ["Save", "Till"] { tab.click(target) }
+  ring_up_typed(tab, gouda, "0.47")
+  slip: List<Text> = [gouda, "$7.36", "0.470 lb − 0.010 lb wrapping", "0.460 lb at $15.99/lb"]
+  expect tab.texts(css(".slip li span, .slip li small")) == slip
+  for target in ["Paid by card", "Closing"] { tab.click(target) }
+  expect account(tab, gouda, ".earned") == ["$3.91 earned"]
+
+  switch_to(tab, "Grams")
+  expect stock_row(tab, 3)[1] == "$35.25/kg" and tab.value("Paper (g)") == "5"
+  for target in ["Edit {gouda}", "Save"] { tab.click(target) }
+  tab.type("Paper (g)", "05")
+  tab.click("Closing")
+  expect account(tab, gouda, ".grams") == ["209 g", "0 g", "0 g", "0 g", "3,391 g"]
+  expect account(tab, gouda, ".earned") == ["$3.91 earned"]
+  tab.click("Sales")
+  expect tab.is_visible("{gouda} 0.460 lb")
+  tab.click("Till")
+  expect tab.texts(css(".slip li span, .slip li small")) == slip
+
+  switch_to(tab, "Pounds")
+  expect stock_row(tab, 3)[1] == "$15.99/lb" and tab.value("Paper (lb)") == "0.010"
+  tab.click("Till")
+  ring_up_typed(tab, gouda, "0.51")
+  expect total(tab) == "$8.00"
+}
+
+test "switching is refused while the receipt has lines" {
+  tab = open_in_pounds()
+  ring_up_typed(tab, "Hillside Tomme", "0.015")
+  switch_to(tab, "Grams")
+  expect tab.is_visible("The open receipt has to be paid or put back first.")
+  expect unit_of(tab) == ["Pounds"]
+
+  for target in ["Till", "Put back 0.002 lb of Hillside Tomme"] { tab.click(target) }
+  switch_to(tab, "Grams")
+  expect stock_row(tab, 1)[4] == "188 g, 262 g, 1 g"
+}
+
+test "the unit is for every tab, and lasts through a closing and a clearing" {
+  (first, second) = (open_in_pounds(), open_tab("/"))
+  choose(second, gouda)
+  for target in ["10%", "Weight"] { second.click(target) }
+  second.type("Pounds wanted", "2")
+  second.type("Scale reads", "2")
+  switch_to(first, "Grams")
+  expect second.attribute("10%", "aria-pressed") == "true"
+  expect second.value("Grams wanted") == "" and second.value("Scale reads") == ""
+  expect second.is_visible("How much?") and second.value("Wrapping") == "6"
+
+  first.click("Undo")
+  expect second.attribute("10%", "aria-pressed") == "true" and second.value("Pounds wanted") == ""
+  expect unit_of(first) == ["Pounds"] and unit_of(second) == ["Pounds"]
+  close_market(first)
+  for target in ["Wheels", "Clear the stall", "Erase it all"] { first.click(target) }
+  expect unit_of(first) == ["Pounds"] and unit_of(second) == ["Pounds"]
+}
+
+test "tapping the unit that's already chosen isn't an entry" {
+  tab = open_tab("/")
+  switch_to(tab, "Grams")
+  tab.click("Till")
+  expect tab.is_disabled("Undo") and tab.value("Dollars' worth") == "6.00"
+}
+
+// Each field for a figure, how she gets to it, and what it has once it starts over.
+fn each_field() -> (List<Text>, Text, Text) {
+  each(
+    (["Price"], "Dollars' worth", ""),
+    (["Weight"], "Grams wanted", ""),
+    (["People"], "Enough for", ""),
+    (["Price"], "Scale reads", ""),
+    (["Price"], "Wrapping", "6"),
+    (["Taste"], "Grams of cheese", ""),
+    (["Closing", "Weigh what's left of Hillside Tomme"], "Piece 1", ""),
+    (["Wheels"], "Paper (g)", "6"),
+    (["Wheels", "Add a wheel"], "Weight (g)", ""),
+    (["Wheels", "Add a wheel"], "Price ($/kg)", ""),
+    (["Wheels", "Edit Hillside Tomme"], "Diameter (cm)", "22"),
+  )
+}
+
+test "a switch and its Undo empty a typed figure, even in a tab that hears of both at once" {
+  set_time_limit(5m)
+  ((path, field, fresh), typed, is_asleep) = (each_field(), each("20", "2.0001"), each(false, true))
+  tab = open_tab("/")
+  other = if is_asleep { open_tab("/", browser: "phone") } else { open_tab("/") }
+  for target in path { tab.click(target) }
+  tab.type(field, typed)
+  switch_to(other, "Pounds")
+  other.click("Undo")
+  if is_asleep {
+    tab.store(:unsent, "stall", other.stored(:unsent, "stall") else "")
+  }
+
+  expect tab.value(field) == fresh
+}
+
+test "a name that's being typed outlasts a switch" {
+  (tab, other) = (open_tab("/"), open_tab("/"))
+  for target in ["Wheels", "Edit Hillside Tomme"] { tab.click(target) }
+  tab.type("Name", "Tomme")
+  tab.type("Price ($/kg)", "20")
+  switch_to(other, "Pounds")
+  tab.click("Save")
+  expect stock_row(tab, 1)[..2] == ["Tomme", "$13.61/lb"]
+}
+
+test "a tab that slept through a switch books nothing in the old unit" {
+  button = each("Add to receipt", "Set aside")
+  (tab, other) = (open_tab("/"), open_tab("/", browser: "phone"))
+  tab.type("Scale reads", "2")
+  tab.click("Bare")
+  switch_to(other, "Pounds")
+  tab.store(:unsent, "stall", json.encode(saved_books(other)), is_heard: false)
+  tab.click(button)
+  expect saved_books(tab) == saved_books(other)
+  expect tab.value("Scale reads") == "" and tab.value("Wrapping") == "0.013"
+}
