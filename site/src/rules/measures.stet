@@ -107,6 +107,7 @@ pub fn Mass.unit(self) -> Unit {
 }
 
 pub fn Mass.shown(self, unit: Unit) -> Thousandths {
+  claim if @pounds is none { result == unit.of_grams(@grams) }
   claim unit.to_grams(result) == @grams and result <= unit.max_reading()
 
   if unit == :pounds and @pounds is some(typed) { typed.units } else { unit.of_grams(@grams) }

@@ -91,6 +91,10 @@ pub fn Request.accepts(self, size: Thousandths, rate: Price) -> Bool {
   least <= @amount() + @excess(size, rate) <= most
 }
 
+fn Request.distance(self, piece: Piece, rate: Price) -> Int {
+  @excess(piece.shown(@unit), rate).abs()
+}
+
 // The pieces that are close enough, with the closest first.
 pub fn Request.offers(self, wheel: Wheel) -> List<Piece> {
   spec price = wheel.cheese.price_in(@unit)
@@ -108,7 +112,7 @@ pub fn Request.offers(self, wheel: Wheel) -> List<Piece> {
   }
 
   claim every i in 1..result.size {
-    @excess(result[i - 1].shown(@unit), price).abs() <= @excess(result[i].shown(@unit), price).abs()
+    @distance(result[i - 1], price) <= @distance(result[i], price)
   }
 
   rate = wheel.cheese.price_in(@unit)
@@ -116,6 +120,6 @@ pub fn Request.offers(self, wheel: Wheel) -> List<Piece> {
 
   // The sort is stable, so of two pieces that are as close, the one that was cut first is sold
   // first.
-  close.sort_by(piece => @excess(piece.shown(@unit), rate).abs())
+  close.sort_by(piece => @distance(piece, rate))
   close
 }
