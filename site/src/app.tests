@@ -62,6 +62,33 @@ test "in pounds, a phone has the angle and the total at the top, and while she t
   expect tab.texts(css(".glance strong")) == ["Cut at 23°", "$0.00"]
 }
 
+test "in pounds, the scale's figures and the usual tastings aren't cut off" {
+  set_time_limit(120s)
+  tab = open_in_pounds()
+  tab.type("Scale reads", "12.513")
+  for width in [1280, 1024, 360] {
+    tab.resize(width, 800)
+    expect not tab.overflows_horizontally(css(".sum, .sum input"))
+  }
+
+  tab.click("Taste")
+  expect not tab.overflows_horizontally(css("dialog, dialog form"))
+}
+
+test "in pounds, no screen speaks of grams" {
+  tab = open_in_pounds()
+  ring_up_typed(tab, "Hillside Tomme", "0.47")
+  tab.click("Paid by card")
+  for shown in Screen.all {
+    tab.click(shown.label)
+    text = "{tab.texts(css("main"))[0]} "
+    expect text.contains(" lb")
+    for metric in [" g ", " g,", " g.", "(g)", "kg", " cm", "gram"] {
+      expect not text.contains(metric)
+    }
+  }
+}
+
 test "in pounds too, every screen fits, and the page survives a seller who presses anything" {
   set_time_limit(120s)
   tab = open_in_pounds()

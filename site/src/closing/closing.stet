@@ -25,7 +25,10 @@ pub view Closing() {
     <header>
       <hgroup>
         <h2>"What each wheel really earned"</h2>
-        <p>"That's its takings, less what you paid for every gram that's gone."</p>
+        <p>
+          "That's its takings, less what you paid for "
+          if books.unit == :grams { "every gram that's gone." } else { "all that's gone." }
+        </p>
       </hgroup>
       if not books.today.past.is_empty() {
         <MarketPicker shown={@past?.closed_at.ms()} on.pick={@picked = value}/>

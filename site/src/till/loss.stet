@@ -44,7 +44,7 @@ view LossDialog(id: Int, wheel: Wheel, loss: Loss, unit: Unit, on.close) {
         "{unit.label} of cheese"
         <WeightInput takes_focus={true} weight={edit @typed}/>
       </label>
-      <div class="presets">
+      <div class="presets" style.flex-wrap="wrap">
         for usual in (if unit == :grams { usual_grams } else { usual_pounds }) {
           <button
             type="button"

@@ -24,6 +24,10 @@ header .presets button { padding-inline: 0.8rem }
 .sum :global(input::placeholder) { color: #6b9478; text-align: end }
 .sum .charge { color: #ffd966; text-align: end }
 
+/* Figures in pounds are longer. */
+.pounds { grid-template-columns: 1.2fr auto 1fr auto 1.2fr 1fr; column-gap: 0.5rem; font-size: 1.35rem }
+.pounds :global(input) { padding-inline: 0.4rem }
+
 .notes { display: grid; gap: 0.15rem; font-size: 0.92rem }
 .actions { display: flex; gap: 0.4rem }
 .actions button { min-height: 2.6rem }

@@ -148,12 +148,12 @@ view Sum(
   unit: Unit,
   on.type_wrapping,
 ) {
-  <div class="sum">
-    <label><small>"Scale reads"</small><ReadingInput id="reading" reading={edit @reading}/></label>
+  <div class="sum" class.pounds={unit == :pounds}>
+    <label><small>"Scale reads"</small><ReadingInput id="reading" placeholder={unit.symbol} reading={edit @reading}/></label>
     <span aria-hidden="true">"−"</span>
     <label on.input={on.type_wrapping()}>
       <small>"Wrapping"</small>
-      <ReadingInput id="wrapping" reading={edit @wrapping}/>
+      <ReadingInput id="wrapping" placeholder={unit.symbol} reading={edit @wrapping}/>
     </label>
     <span aria-hidden="true">"="</span>
     <p class="net">
