@@ -186,3 +186,24 @@ test "in pounds, Edit shows the converted figures, and keeps one that's typed" {
   for target in ["Save", "Edit Hillside Tomme"] { tab.click(target) }
   expect tab.value("Diameter (in)") == "10.0"
 }
+
+test "the heaviest wheel at the highest price can be sold, and reported in either unit" {
+  tab = open_in_pounds()
+  fill_in_nettle(tab)
+  for field in ["Price ($/lb)", "Cost ($/lb)"] { tab.type(field, "4535.92") }
+  tab.type("Weight (lb)", "440.925")
+  for target in ["Put it on the stall", "Till"] { tab.click(target) }
+  choose(tab, "Nettle")
+  for target in ["Bare", "People", "Meal 6 oz"] { tab.click(target) }
+  tab.type("Enough for", "500")
+  expect tab.is_visible("About 187.500 lb and $850,485.00")
+  ring_up_typed(tab, "Nettle", "440.925")
+  expect total(tab) == "$2,000,000.53"
+  tab.click("Paid by card")
+  for (unit, sold) in [("Pounds", "440.925 lb"), ("Grams", "200,000 g")] {
+    switch_to(tab, unit)
+    tab.click("Closing")
+    expect account(tab, "Nettle", ".grams")[0] == sold
+    expect account(tab, "Nettle", ".earned") == ["$2.16 earned"]
+  }
+}
