@@ -28,9 +28,28 @@ pub view WeightInput(
   }
 }
 
-pub view ReadingInput(edit reading: TypedReading, label: Str? = none, id: HtmlName? = none, placeholder: Str? = none) {
+pub view ReadingInput(
+  edit reading: TypedReading,
+  label: Str? = none,
+  id: HtmlName? = none,
+  placeholder: Str? = none,
+) {
   match books.unit {
-    :grams => <input aria-label={label} id={id} inputmode="numeric" autocomplete="off" placeholder={placeholder} value={edit @reading.grams}/>
-    :pounds => <input aria-label={label} id={id} inputmode="decimal" autocomplete="off" placeholder={placeholder} value={edit @reading.pounds}/>
+    :grams => <input
+      aria-label={label}
+      id={id}
+      inputmode="numeric"
+      autocomplete="off"
+      placeholder={placeholder}
+      value={edit @reading.grams}
+    />
+    :pounds => <input
+      aria-label={label}
+      id={id}
+      inputmode="decimal"
+      autocomplete="off"
+      placeholder={placeholder}
+      value={edit @reading.pounds}
+    />
   }
 }

@@ -25,7 +25,9 @@ pub fn open_in_pounds() -> BrowserTab {
 
 pub fn choose(tab: BrowserTab, cheese: Str) { tab.click(css(".shelf strong", text: cheese)) }
 
-pub fn ring_up(tab: BrowserTab, cheese: Str, reading: Int) { ring_up_typed(tab, cheese, "{reading}") }
+pub fn ring_up(tab: BrowserTab, cheese: Str, reading: Int) {
+  ring_up_typed(tab, cheese, "{reading}")
+}
 
 pub fn ring_up_typed(tab: BrowserTab, cheese: Str, reading: Str) {
   choose(tab, cheese)

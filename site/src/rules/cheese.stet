@@ -66,10 +66,16 @@ pub fn Cheese.price_in(self, unit: Unit) -> Price {
 }
 
 pub fn Cheese.cost_in(self, unit: Unit) -> Cost {
+  claim if unit == :pounds and @pound_cost is none { result == rate_per_pound(@cost) }
+
   if unit == :grams { @cost } else { @pound_cost else rate_per_pound(@cost) }
 }
 
-pub fn Cheese.inches_across(self) -> Inches { @inches else to_inches(@diameter) }
+pub fn Cheese.inches_across(self) -> Inches {
+  claim if @inches is none { result == to_inches(@diameter) }
+
+  @inches else to_inches(@diameter)
+}
 
 // What she paid for some grams. It goes by the cost as entered, so the unit has no say in it.
 pub fn Cheese.cost_of(self, grams: Int) -> Usd {

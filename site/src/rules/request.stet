@@ -92,6 +92,11 @@ pub fn Request.accepts(self, size: Thousandths, rate: Price) -> Bool {
 }
 
 fn Request.distance(self, piece: Piece, rate: Price) -> Int {
+  claim result == match @ask {
+    :worth(price) => (value_of(piece.shown(@unit), rate).units - price.units).abs()
+    else => (piece.shown(@unit) - asked_for(self)).abs()
+  }
+
   @excess(piece.shown(@unit), rate).abs()
 }
 

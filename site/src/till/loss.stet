@@ -24,7 +24,14 @@ pub view LossButtons(id: Int, wheel: Wheel) {
     </button>
   </div>
   if @recording is some(loss) {
-    <LossDialog key={books.switches} id={id} wheel={wheel} loss={loss} unit={books.unit} on.close={@recording = none}/>
+    <LossDialog
+      key={books.switches}
+      id={id}
+      wheel={wheel}
+      loss={loss}
+      unit={books.unit}
+      on.close={@recording = none}
+    />
   }
 }
 

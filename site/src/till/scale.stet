@@ -149,7 +149,10 @@ view Sum(
   on.type_wrapping,
 ) {
   <div class="sum" class.pounds={unit == :pounds}>
-    <label><small>"Scale reads"</small><ReadingInput id="reading" placeholder={unit.symbol} reading={edit @reading}/></label>
+    <label>
+      <small>"Scale reads"</small>
+      <ReadingInput id="reading" placeholder={unit.symbol} reading={edit @reading}/>
+    </label>
     <span aria-hidden="true">"−"</span>
     <label on.input={on.type_wrapping()}>
       <small>"Wrapping"</small>
