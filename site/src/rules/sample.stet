@@ -40,6 +40,8 @@ pub fn stall() -> Stall {
         panic("a sample piece is larger than its wheel")
       }
     }
+
+    made.forget_weighings(id) catch _ { panic("the wheel has just been added") }
   }
 
   made

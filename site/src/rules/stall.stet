@@ -7,8 +7,8 @@ import ./report { Report, account_for, cents_from, is_account_of }
 import ./units { Degrees, Grams, Usd, Weight }
 import ./weighing { Weighing, net_grams }
 import ./wheel {
-  Moved, Part, Wheel, booked, has_been_counted, has_new_piece, is_left_to_count, is_resized,
-  is_same_round, is_untouched, moved, reads_as, round_weight,
+  Moved, Part, Wheel, booked, has_been_counted, has_been_weighed, has_new_piece, is_left_to_count,
+  is_resized, is_same_round, is_untouched, moved, reads_as, round_weight,
 }
 
 part proofs/stall
@@ -339,6 +339,15 @@ pub fn Stall.set_aside(edit self, id: Int, weighing: Weighing) -> Int {
   wheel.set_aside(weighing)
 }
 
+// For a wheel whose pieces weren't weighed by the seller, as the samples' weren't.
+pub fn Stall.forget_weighings(edit self, id: Int) {
+  claim only_changes(id, old self, self)
+  claim if succeeds { moved((old @wheels)[id], @wheels[id]) == Moved {} }
+
+  edit wheel = @wheels.get(id) else fail StallError.wheel_is_gone
+  wheel.forget_weighings()
+}
+
 pub fn Stall.record_loss(edit self, id: Int, part: Part, grams: Weight, loss: Loss) {
   spec was = (old @wheels)[id]
   claim succeeds == ((old @wheels).has(id) and grams <= booked(was, part))
@@ -366,6 +375,10 @@ pub fn Stall.count(edit self, id: Int, part: Part, found: Mass) {
   claim if succeeds { is_resized(was, @wheels[id], part, found.grams) }
   claim if succeeds { reads_as(@wheels[id], part, found) }
   claim if succeeds and found.grams > 0 { has_been_counted(@wheels[id], part) }
+  claim if succeeds and found.grams > 0 and part is :piece(number) {
+    has_been_weighed(@wheels[id], number)
+  }
+
   claim if succeeds {
     moved(was, @wheels[id]) == Moved { difference: missing, remaining: -missing }
   }

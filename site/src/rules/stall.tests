@@ -1,5 +1,6 @@
 import json
 import ./fixtures { in_paper, tomme }
+import ./sample
 import ./wheel { WheelError }
 
 fn with_tomme() -> Stall {
@@ -134,4 +135,15 @@ test "in books that were saved earlier, the wheel's count stands and its pieces 
   expect the_wheel(stall).needs_weighing()
   stall.count(1, :piece(1), Mass { grams: 150 })
   expect not the_wheel(stall).needs_weighing()
+}
+
+test "in books that were saved earlier, no piece is taken as weighed, even one that was counted" {
+  counted = books_saved_after_a_closing.replace(`"wrapping":6`, `"wrapping":6,"is_counted":true`)
+  wheel = the_wheel(json.decode<Stall>(counted))
+  expect not wheel.needs_weighing() and wheel.pieces[0].as_weighed(:grams) is none
+}
+
+test "no sample piece has been weighed" {
+  pieces = sample.stall().wheels.values().flat_map(wheel => wheel.pieces)
+  expect pieces.size == 5 and pieces.all(piece => piece.as_weighed(:grams) is none)
 }

@@ -74,6 +74,8 @@ data Column {
   pounds: Map<Int, Int> = Map(),
   // The parts that have been counted at this market since they last changed.
   counted: Set<Int> = Set(),
+  // The pieces that have been on the scale at this market since they last changed.
+  weighed: Set<Int> = Set(),
   pieces_cut: Int = 0,
   tasted: Int = 0,
   trimmed: Int = 0,
@@ -122,6 +124,7 @@ fn Column.take_off(edit self, spot: Int, grams: Int) -> ()? {
   if left < 0 { return none }
   @parts[spot] = left
   _ = @counted.swap_remove(spot)
+  _ = @weighed.swap_remove(spot)
   if grams != 0 { _ = @pounds.swap_remove(spot) }
   @parts.retain((number, weight) => number == 0 or weight > 0)
   some(())
@@ -137,6 +140,7 @@ fn Column.weigh(edit self, spot: Int, found: Int) -> ()? {
 fn Column.put_on_tray(edit self, grams: Int, net: Int, unit: Unit) {
   @pieces_cut += 1
   @parts[@pieces_cut] = grams
+  @weighed.add(@pieces_cut)
   if unit == :pounds { @pounds[@pieces_cut] = net }
 }
 
@@ -184,6 +188,7 @@ fn Tally.follow(edit self, step: Step, newest_id: Int) -> ()? {
       edit column = try @columns.get(which)
       try column.weigh(spot, grams)
       column.counted.add(spot)
+      if spot > 0 and grams > 0 { column.weighed.add(spot) }
       if @unit == :pounds and spot > 0 { column.pounds[spot] = found }
     }
     :put_back(from_last) => {
@@ -235,6 +240,7 @@ fn Tally.follow(edit self, step: Step, newest_id: Int) -> ()? {
           next.columns[which] = Column {
             ..column,
             counted: Set(),
+            weighed: Set(),
             tasted: 0,
             trimmed: 0,
             missing: 0,
@@ -337,6 +343,10 @@ fn expect_till(stall: Stall, tally: Tally) {
     expect wheel.parts().map(held => Int(held.cheese.shown(:pounds))) == column.parts.map(
       (number, grams) => column.pounds.get(number) else half_up(grams * heft(:grams), heft(:pounds))
     )
+
+    for piece in wheel.pieces {
+      expect (piece.as_weighed(tally.unit) is not none) == column.weighed.has(piece.number)
+    }
 
     for unit in Unit.all {
       expect wheel.cheese.price_in(unit).units == column.price.per(unit)

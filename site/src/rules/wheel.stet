@@ -4,7 +4,7 @@ import json { Json }
 import ./cheese { Cheese }
 import ./measures { Mass, Pounds, Thousandths, Unit, agree }
 import ./units { Degrees, Grams, Weight, round_from }
-import ./weighing { Weighing, net_grams }
+import ./weighing { Weighing, net_grams, weigh }
 
 // A piece that's been cut and not sold. Its grams leave out its wrapping.
 pub data Piece {
@@ -13,6 +13,8 @@ pub data Piece {
   wrapping: Grams,
   // Whether it has been counted at this market since it last changed.
   is_counted: Bool = false,
+  // Whether its weight is one that the scale gave at this market, at a count or otherwise.
+  is_weighed: Bool = false,
   // Its weight and its wrapping's as she entered them, if that was in pounds.
   pounds: Pounds? = none,
   wrapping_pounds: Pounds? = none,
@@ -21,6 +23,24 @@ pub data Piece {
 pub fn Piece.cheese(self) -> Mass { Mass { grams: @grams, pounds: @pounds } }
 pub fn Piece.wrapper(self) -> Mass { Mass { grams: @wrapping, pounds: @wrapping_pounds } }
 pub fn Piece.shown(self, unit: Unit) -> Thousandths { @cheese().shown(unit) }
+
+// The weighing that it can be sold by without going back on the scale, if there is one.
+pub fn Piece.as_weighed(self, unit: Unit) -> Weighing? {
+  spec wrapping = @wrapper().shown(unit)
+  claim (result is not none) == (@is_weighed and @shown(unit) + wrapping <= unit.max_reading())
+  claim if result is some(weighing) {
+    (weighing.unit, weighing.wrapping) == (unit, wrapping)
+      and weighing.reading - weighing.wrapping == @shown(unit)
+      and net_grams(weighing) == @grams
+  }
+
+  tare = @wrapper().shown(unit)
+  reading = @shown(unit) + tare
+
+  // The two are rounded apart, so a reading at the limit in pounds can be past it in grams.
+  if not @is_weighed or reading > unit.max_reading() { return none }
+  weigh(reading, tare, unit)
+}
 
 // What remains of a wheel is its uncut part and its pieces.
 pub type Part = uncut | piece(number: Int)
@@ -80,16 +100,23 @@ pub type Wheel {
       if piece.is_counted { (old @pieces).has(piece) }
     }
   }
+  // Only a trip to the scale marks a piece as weighed, and that mark doesn't outlast a change
+  // either.
+  claim every method except [count, set_aside, take_back] {
+    every piece in @pieces {
+      if piece.is_weighed { (old @pieces).has(piece) }
+    }
+  }
 
 pub Wheel is Json
 
 fn grams_of(piece: Piece) -> Int { piece.grams }
 
-fn uncounted(piece: Piece) -> Piece {
+fn unmarked(piece: Piece) -> Piece {
   claim (result.number, result.cheese(), result.wrapper())
     == (piece.number, piece.cheese(), piece.wrapper())
 
-  Piece { ..piece, is_counted: false }
+  Piece { ..piece, is_counted: false, is_weighed: false }
 }
 
 // How many grams an entry added to each of the five shares.
@@ -131,12 +158,16 @@ pub spec fn has_been_counted(wheel: Wheel, part: Part) -> Bool {
   }
 }
 
-// The same parts remain, and none has been counted yet.
+pub spec fn has_been_weighed(wheel: Wheel, number: Int) -> Bool {
+  any piece in wheel.pieces { piece.number == number and piece.is_weighed }
+}
+
+// The same parts remain, and none has been counted or weighed yet.
 pub spec fn is_left_to_count(was: Wheel, now: Wheel) -> Bool {
   now.uncut == was.uncut
     and not now.is_counted
-    and now.pieces == was.pieces.map(uncounted)
-    and every piece in now.pieces { not piece.is_counted }
+    and now.pieces == was.pieces.map(unmarked)
+    and every piece in now.pieces { not piece.is_counted and not piece.is_weighed }
 }
 
 // One part now weighs this much, in the wrapping that it had, and the others are as they were.
@@ -172,6 +203,7 @@ pub spec fn has_new_piece(was: Wheel, now: Wheel, number: Int, weighing: Weighin
     and piece.shown(weighing.unit) == weighing.reading - weighing.wrapping
     and piece.wrapper().shown(weighing.unit) == weighing.wrapping
     and not piece.is_counted
+    and piece.is_weighed
 }
 
 pub fn Wheel.new(cheese: Cheese, grams: Weight, round: Weight) -> Wheel {
@@ -294,7 +326,13 @@ fn resize(edit uncut: Grams, edit pieces: List<Piece>, part: Part, left: Mass, i
         _ = pieces.remove(position)
       } else {
         Mass { grams, pounds } = pieces[position].cheese().retyped(left)
-        pieces[position] = Piece { ..pieces[position], grams, pounds, is_counted }
+        pieces[position] = Piece {
+          ..pieces[position],
+          grams,
+          pounds,
+          is_counted,
+          is_weighed: is_counted,
+        }
       }
     }
   }
@@ -347,6 +385,10 @@ pub fn Wheel.count(edit self, part: Part, found: Mass) {
   claim @difference - old @difference == old @remaining() - @remaining()
   claim is_same_round(old self, self)
   claim if succeeds and found.grams > 0 { has_been_counted(self, part) }
+  claim if succeeds and found.grams > 0 and part is :piece(number) {
+    has_been_weighed(self, number)
+  }
+
   claim @sold == old @sold and @tasted == old @tasted and @trimmed == old @trimmed
 
   had = @grams_in(part)
@@ -388,12 +430,21 @@ fn add_piece(edit pieces: List<Piece>, edit next_number: Int, weighing: Weighing
     number: next_number,
     grams: cheese.grams,
     wrapping: wrapper.grams,
+    is_weighed: true,
     pounds: cheese.pounds,
     wrapping_pounds: wrapper.pounds,
   })
 
   next_number += 1
   next_number - 1
+}
+
+// From now on, each piece has to go on the scale before it's sold.
+pub fn Wheel.forget_weighings(edit self) {
+  claim identical(self, Wheel { ..old self, pieces: @pieces })
+  claim @pieces == (old @pieces).map(unmarked)
+
+  @pieces = @pieces.map(unmarked)
 }
 
 // The wheel as it will open the next market.
@@ -413,7 +464,7 @@ pub fn Wheel.carried_over(self) -> Wheel {
     cut_since_reshaped: @cut_since_reshaped,
     opening: @remaining(),
     uncut: @uncut,
-    pieces: @pieces.map(uncounted),
+    pieces: @pieces.map(unmarked),
     next_piece: @next_piece,
   }
 }

@@ -36,3 +36,22 @@ test "a saved wheel isn't read if two pieces share a number, or the next one wou
   expect json.try_decode<Wheel>(saved.replace(`"number":2`, `"number":1`)) is none
   expect json.try_decode<Wheel>(saved.replace(`"next_piece":3`, `"next_piece":2`)) is none
 }
+
+test "a piece gives back the weighing that made it, and is converted for the other unit" {
+  var wheel = tomme_with_pieces([200])
+  in_pounds = Weighing { reading: 470, wrapping: 10, unit: :pounds }
+  _ = wheel.set_aside(in_pounds)
+  expect wheel.pieces.map(piece => piece.as_weighed(:grams))
+    == [Weighing { reading: 206, wrapping: 6 }, Weighing { reading: 214, wrapping: 5 }]
+  expect wheel.pieces.map(piece => piece.as_weighed(:pounds))
+    == [Weighing { reading: 454, wrapping: 13, unit: :pounds }, in_pounds]
+}
+
+// These are 199,995.67 g and 4.54 g, and both round up.
+test "a piece whose reading converts to over 200 kg has to be weighed again" {
+  var wheel = Wheel(tomme().cheese, 200_000, 200_000)
+  heaviest = Weighing { reading: 440_925, wrapping: 10, unit: :pounds }
+  _ = wheel.set_aside(heaviest)
+  expect wheel.pieces[0].as_weighed(:pounds) == heaviest
+  expect wheel.pieces[0].as_weighed(:grams) is none
+}
