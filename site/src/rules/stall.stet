@@ -22,6 +22,8 @@ pub type StallError =
   | wheel_is_gone
   | wheel_is_in_use
   | wheel_is_carried_over
+  | piece_needs_weighing
+  | charge_has_changed
   | line_is_gone
   | nothing_to_pay
   | total_has_changed
@@ -69,12 +71,20 @@ pub type Stall {
   claim every method except [add_wheel, clear] {
     if fails { identical(self, old self) }
   }
-  claim every method except [sell, put_back, close, clear] { @lines == old @lines }
+  claim every method except [sell, sell_as_weighed, put_back, close, clear] { @lines == old @lines }
   // What a closing carried over stays in its wheel's five shares for the whole market.
   claim every method except [close, clear] {
     every id, was in old @wheels {
       if was_at_last_closing(id, old self) {
         @wheels.get(id) is some(now) and now.opening == was.opening
+      }
+    }
+  }
+  // A piece is marked as weighed only by going on the scale, and only until it changes.
+  claim every method except [count, set_aside, put_back] {
+    every id, now in @wheels {
+      every piece in now.pieces {
+        if piece.is_weighed { (old @wheels).get(id) is some(was) and was.pieces.has(piece) }
       }
     }
   }
@@ -249,6 +259,48 @@ pub fn Stall.sell(edit self, id: Int, portion: Portion, weighing: Weighing) {
   })
 
   @next_id += 1
+}
+
+// Sells a piece by the weighing that it has had at this market. `asked` is the amount that the
+// seller was shown.
+pub fn Stall.sell_as_weighed(edit self, id: Int, number: Int, asked: Usd) {
+  spec was = (old @wheels)[id]
+  spec grams = booked(was, :piece(number))
+  claim succeeds
+    == ((old @wheels).has(id) and any piece in was.pieces {
+      piece.number == number
+        and piece.as_weighed(@unit) is some(weighing)
+        and weighing.charge(was.cheese.price_in(@unit)) == asked
+    })
+
+  claim if succeeds {
+    @lines.last() is some(line)
+      and @lines == old @lines + [line]
+      and (line.wheel, line.name, line.price) == (id, was.cheese.name, was.cheese.price_in(@unit))
+      and line.receipt == @payments.size + 1
+      and cents(line) == asked.units
+      and any piece in was.pieces {
+        piece.number == number and piece.as_weighed(@unit) == line.weighing
+      }
+  }
+
+  claim if succeeds {
+    is_resized(was, @wheels[id], :piece(number), 0)
+      and moved(was, @wheels[id]) == Moved { sold: grams, remaining: -grams }
+  }
+
+  claim only_changes(id, old self, self)
+
+  // Nobody pays by an earlier market's weight, or for a piece that someone else has bought.
+  claim if succeeds { has_been_weighed(was, number) }
+  claim if succeeds {
+    every piece in @wheels[id].pieces { piece.number != number }
+  }
+
+  wheel = @wheels.get(id) else fail StallError.wheel_is_gone
+  weighing = wheel.piece(number).as_weighed(@unit) else fail StallError.piece_needs_weighing
+  if weighing.charge(wheel.cheese.price_in(@unit)) != asked { fail StallError.charge_has_changed }
+  @sell(id, :all_of(:piece(number)), weighing)
 }
 
 // Takes a line off the open receipt, and returns the number of the piece that it becomes.

@@ -20,6 +20,32 @@ test "a piece that has dried is charged at what it weighs now" {
   expect stall.sell(1, :all_of(:piece(number)), in_paper(197)) fails WheelError.piece_is_gone
 }
 
+test "a weighed piece is sold once, and only for the amount that was shown" {
+  var stall = with_tomme()
+  number = stall.set_aside(1, in_paper(200))
+  expect stall.sell_as_weighed(1, number, 5.99) fails StallError.charge_has_changed
+  stall.sell_as_weighed(1, number, 6.00)
+  expect stall.lines.map(line => line.weighing) == [in_paper(200)]
+  expect stall.open_receipt().total() == 6.00 and the_wheel(stall).difference == 0
+  expect stall.sell_as_weighed(1, number, 6.00) fails WheelError.piece_is_gone
+}
+
+test "a piece that's carried over, tasted or trimmed isn't sold as weighed until it's counted" {
+  var stall = with_tomme()
+  number = stall.set_aside(1, in_paper(200))
+  match each(none, some(Loss.tasting), some(Loss.trimming)) {
+    none => stall.close(Clock.now())
+    some(loss) => stall.record_loss(1, :piece(number), 10, loss)
+  }
+
+  for asked in [Usd.units(600), Usd.units(570)] {
+    expect stall.sell_as_weighed(1, number, asked) fails StallError.piece_needs_weighing
+  }
+
+  stall.count(1, :piece(number), Mass { grams: 190 })
+  stall.sell_as_weighed(1, number, 5.70)
+}
+
 test "only the last of a wheel can weigh more than the books have" {
   var stall = with_tomme()
   expect stall.sell(1, :wedge, in_paper(3610)) fails WheelError.only_has(3600)

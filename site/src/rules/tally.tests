@@ -45,6 +45,7 @@ type Spot = Int where 0 <= it <= 3
 type Step =
   | cut(Which, Small, Wrap)
   | sell_all(Which, Spot, Small, Wrap)
+  | sell_as_weighed(Which, Spot)
   | precut(Which, Small, Wrap)
   | lose(Which, Spot, Small, Loss)
   | count(Which, Spot, Found)
@@ -163,6 +164,19 @@ fn Tally.sell(edit self, which: Which, spot: Int, net: Int) -> ()? {
   some(())
 }
 
+// What a piece weighs in the stall's unit, as she has it written down.
+fn Tally.written(self, which: Which, spot: Int) -> Int? {
+  column = try @columns.get(which)
+  grams = try column.parts.get(spot)
+  if @unit == :grams { return grams }
+  column.pounds.get(spot) else half_up(grams * heft(:grams), heft(:pounds))
+}
+
+// What she expects the button to say, in cents.
+fn Tally.worth(self, which: Which, spot: Int) -> Int? {
+  half_up((try @written(which, spot)) * @columns[which].price.per(@unit), 1000)
+}
+
 fn Tally.follow(edit self, step: Step, newest_id: Int) -> ()? {
   match step {
     :cut(which, net, _) => try @sell(which, 0, net)
@@ -171,6 +185,10 @@ fn Tally.follow(edit self, step: Step, newest_id: Int) -> ()? {
       edit column = try @columns.get(which)
       try column.weigh(spot, grams)
       try @sell(which, spot, net)
+    }
+    :sell_as_weighed(which, spot) => {
+      if not (try @columns.get(which)).weighed.has(spot) { return none }
+      try @sell(which, spot, try @written(which, spot))
     }
     :precut(which, net, _) => {
       grams = try @cheese(net)
@@ -289,6 +307,8 @@ fn enter(edit stall: Stall, step: Step, tally: Tally) {
     :cut(which, net, wrap) => stall.sell(tally.id(which), :wedge, wrapped(net, wrap, unit))
     :sell_all(which, spot, net, wrap) =>
       stall.sell(tally.id(which), :all_of(part_at(spot)), wrapped(net, wrap, unit))
+    :sell_as_weighed(which, spot) =>
+      stall.sell_as_weighed(tally.id(which), spot, Usd.units(tally.worth(which, spot) else 0))
     :precut(which, net, wrap) => _ = stall.set_aside(tally.id(which), wrapped(net, wrap, unit))
     :lose(which, spot, grams, loss) =>
       stall.record_loss(tally.id(which), part_at(spot), grams, loss)
@@ -377,6 +397,13 @@ test "so does any market in pounds" (steps: List<Step>) { expect_market(morning_
 test "so does any market that changes its unit" (steps: List<Step>, later: List<Step>) {
   (start, other) = each((morning, Unit.pounds), (morning_in_pounds, Unit.grams))
   expect_market(start + steps + [Step.pay_by_card, Step.switch(other)] + later)
+}
+
+test "so does one in which pieces are sold as weighed, whatever came before" (steps: List<Step>) {
+  start = each(morning, morning_in_pounds)
+  between: List<Step> = each([], [Step.pay_by_card, Step.close])
+  sales = [1, 1, 2, 3].map(spot => Step.sell_as_weighed(:first, spot))
+  expect_market(start + between + steps + sales)
 }
 
 fn expect_market(steps: [Step]) {

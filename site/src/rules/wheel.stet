@@ -309,6 +309,8 @@ fn position_of(pieces: [Piece], number: Int) -> Size {
   pieces.find_where(piece => piece.number == number) else fail WheelError.piece_is_gone
 }
 
+pub fn Wheel.piece(self, number: Int) -> Piece { @pieces[position_of(@pieces, number)] }
+
 pub fn Wheel.grams_in(self, part: Part) -> Grams {
   match part {
     :uncut => @uncut
