@@ -35,6 +35,19 @@ pub fn ring_up_typed(tab: BrowserTab, cheese: Str, reading: Str) {
   tab.click("Add to receipt")
 }
 
+pub fn set_aside(tab: BrowserTab, cheese: Str, reading: Str) {
+  choose(tab, cheese)
+  tab.type("Scale reads", reading)
+  tab.click("Set aside")
+}
+
+// `piece` is as the tray has it, such as "Piece 1: 188 g".
+pub fn point_at(tab: BrowserTab, cheese: Str, piece: Str) {
+  tab.click("Till")
+  choose(tab, cheese)
+  for target in ["Piece", piece] { tab.click(target) }
+}
+
 pub fn set_paper_in_pounds(tab: BrowserTab, pounds: Str) {
   tab.click("Wheels")
   tab.type("Paper (lb)", pounds)

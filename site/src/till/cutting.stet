@@ -30,7 +30,11 @@ pub view Precut(wheel: Wheel, piece: Piece) {
     <div class="picture"><Parcel wheel={wheel} piece={piece}/></div>
     <figcaption>
       <strong>{headline(wheel, none, piece)}</strong>
-      <span>"Weigh it again, since cheese dries."</span>
+      if piece.as_weighed(books.unit) is some(weighing) {
+        <span>"It was {in_unit(weighing.net(), books.unit)} when weighed at this market."</span>
+      } else {
+        <span>"Weigh it again, since cheese dries."</span>
+      }
     </figcaption>
   </figure>
 }

@@ -32,6 +32,9 @@ header .presets button { padding-inline: 0.8rem }
 .actions { display: flex; gap: 0.4rem }
 .actions button { min-height: 2.6rem }
 
+/* The placeholder shows just while the field is empty. */
+.scale:has(:global(#reading:not(:placeholder-shown))) .as-weighed { display: none }
+
 @media (width < 660px) {
   .scale { grid-template-columns: minmax(0, 1fr) }
   .sum { grid-template-columns: 1fr auto 1fr }

@@ -5,7 +5,7 @@ import ../rules/portion { OnScale }
 import ../rules/request { Request }
 import ../rules/stall { Portion }
 import ../rules/typed { TypedReading }
-import ../rules/units { Price }
+import ../rules/units { Price, Usd }
 import ../rules/weighing { Weighing, weigh }
 import ../rules/wheel { Piece, Wheel }
 import ../words { as_entered, difference, in_unit, miss, money, no_cheese, rate, weight }
@@ -14,7 +14,7 @@ import ../wrappings { Wrapping }
 pub data Weighed { portion: Portion, weighing: Weighing }
 
 // `piece` is the precut piece that's on the scale, if any. `expects_last` is true if the seller has
-// been told to sell all that's left.
+// been told to sell all that's left. `on.sell_as_weighed` sends the amount that's on its button.
 pub view Scale(
   wheel: Wheel,
   unit: Unit,
@@ -22,6 +22,7 @@ pub view Scale(
   piece: Piece?,
   expects_last: Bool,
   on.sell: Weighed,
+  on.sell_as_weighed: Usd,
   on.set_aside: Weighing,
 ) {
   var reading = TypedReading {}
@@ -45,6 +46,8 @@ pub view Scale(
   } else {
     none
   }
+
+  live earlier = piece?.as_weighed(unit)
 
   // This is in grams, which the last of a wheel goes by in either unit.
   live net = @weighing.map(weighing => weighing.grams())
@@ -75,7 +78,9 @@ pub view Scale(
 
   <form class="scale panel" aria-label="Scale" on.submit={sell()}>
     <header>
-      <h2 class="step" data-step="3">"Weigh it"</h2>
+      <h2 class="step" data-step="3">
+        if @earlier is none { "Weigh it" } else { "Sell it" }
+      </h2>
       <WrappingPicker wrapping={@wrapping.shown(unit)} unit={unit} on.pick={@usual = value}/>
     </header>
     <Sum
@@ -100,7 +105,12 @@ pub view Scale(
           <Correction booked={Mass { grams: wheel.uncut }} weighing={weighing}/>
         }
       } else {
-        <Prompt reading={@reading.shown(unit)} wrapping={@wrapping.shown(unit)} unit={unit}/>
+        <Prompt
+          reading={@reading.shown(unit)}
+          wrapping={@wrapping.shown(unit)}
+          unit={unit}
+          is_weighed={@earlier is not none}
+        />
       }
       if @on_scale.may_be_last() {
         <label>
@@ -118,6 +128,13 @@ pub view Scale(
           on.click={if @weighing is some(weighing) { on.set_aside(weighing) }}
         >
           "Set aside"
+        </button>
+      }
+      // Text that isn't a reading never reaches the var, so scale.css hides this for that.
+      if @earlier is some(earlier) and @reading.shown(unit) is none {
+        charge = earlier.charge(wheel.cheese.price_in(unit))
+        <button type="button" class="primary as-weighed" on.click={on.sell_as_weighed(charge)}>
+          "Sell as weighed: {money(charge)}"
         </button>
       }
       <button class="primary" disabled={@weighing is none or @is_too_much}>"Add to receipt"</button>
@@ -170,10 +187,10 @@ view Sum(
 }
 
 // Says why there's nothing to charge for yet.
-view Prompt(reading: Thousandths?, wrapping: Thousandths?, unit: Unit) {
+view Prompt(reading: Thousandths?, wrapping: Thousandths?, unit: Unit, is_weighed: Bool) {
   match (reading, wrapping) {
     (none, _) => <p class="muted">
-      "Wrap it, and type the reading in "
+      if is_weighed { "Or type a new reading in " } else { "Wrap it, and type the reading in " }
       if unit == :grams { "whole grams." } else { "pounds, to three places." }
     </p>
     (_, none) => <p class="danger">"Enter what the wrapping weighs, or 0."</p>

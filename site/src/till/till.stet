@@ -3,6 +3,7 @@ import widgets/toasts
 import ../books
 import ../rules/cut { Plan }
 import ../rules/request { Leeway }
+import ../rules/units { Usd }
 import ../rules/weighing { Weighing }
 import ../rules/wheel { Piece, Wheel }
 import ../words { money }
@@ -84,6 +85,13 @@ fn sell(id: Int, name: Str, weighed: Weighed) {
   @weighings += 1
 }
 
+// The piece has its own wrapping, so it doesn't matter what the usual ones weigh now.
+fn sell_as_weighed(id: Int, name: Str, number: Int, charge: Usd) {
+  books.change("the sale of {name}", stall => stall.sell_as_weighed(id, number, charge)) else return
+  @order = @order.next()
+  @weighings += 1
+}
+
 // The request stands, since a wedge is often set aside because it missed.
 fn set_aside(id: Int, weighing: Weighing) {
   if has_old_wrappings() { return }
@@ -149,6 +157,9 @@ view Counter(id: Int, wheel: Wheel, plan: Plan?) {
     piece={@shown_piece}
     expects_last={plan is some(:all_that_is_left(_))}
     on.sell={sell(id, wheel.cheese.name, value)}
+    on.sell_as_weighed={
+      if @shown_piece is some(piece) { sell_as_weighed(id, wheel.cheese.name, piece.number, value) }
+    }
     on.set_aside={set_aside(id, value)}
   />
 }

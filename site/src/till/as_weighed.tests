@@ -1,0 +1,143 @@
+// Selling a piece in one tap, by the weighing that it has had at this market.
+import test_tabs { BrowserTab, css, open_tab }
+import ../steps {
+  account, choose, close_market, count_parts, count_wheel, open_in_pounds, point_at, ring_up,
+  set_aside, set_paper_in_pounds, total,
+}
+
+with test_tabs
+
+const gouda = "Red Barn Gouda"
+const weigh_again = "Weigh it again, since cheese dries."
+
+// Piece 1 of the gouda is 200 g, in 6 g of paper.
+fn open_with_piece() -> BrowserTab {
+  tab = open_tab("/")
+  set_aside(tab, gouda, "206")
+  tab
+}
+
+fn point_at_piece(tab: BrowserTab) { point_at(tab, gouda, "Piece 1: 200 g") }
+fn has_button(tab: BrowserTab) -> Bool { tab.is_visible(css(".as-weighed")) }
+fn lines(tab: BrowserTab) -> List<Text> { tab.texts(css(".slip li small")) }
+
+test "a piece that was set aside is sold from the offers in one tap" {
+  tab = open_with_piece()
+  tab.click("Weight")
+  tab.type("Grams wanted", "200")
+  expect not has_button(tab)
+  tab.click("Use piece 1")
+  expect tab.texts(css("figcaption span")) == ["It was 200 g when weighed at this market."]
+  expect tab.texts(css(".scale h2, .notes p"))
+    == ["Sell it", "Or type a new reading in whole grams."]
+
+  tab.click("Sell as weighed: $5.60")
+  expect lines(tab) == ["206 g − 6 g wrapping", "200 g at $28.00/kg"] and total(tab) == "$5.60"
+  expect not has_button(tab)
+  for target in ["Paid by card", "Closing"] { tab.click(target) }
+  expect account(tab, gouda, ".grams") == ["200 g", "0 g", "0 g", "0 g", "3,400 g"]
+  expect tab.texts(css(".result dd")) == ["$2.30"]
+}
+
+test "the button goes by the price now, lasts through a reload, and comes back with Undo" {
+  tab = open_with_piece()
+  for target in ["Wheels", "Edit {gouda}"] { tab.click(target) }
+  tab.type("Price ($/kg)", "30")
+  tab.click("Save")
+  tab.reload()
+  point_at_piece(tab)
+  tab.click("Sell as weighed: $6.00")
+  expect total(tab) == "$6.00"
+  tab.click("Undo")
+  expect lines(tab).is_empty()
+  point_at_piece(tab)
+  expect tab.is_visible("Sell as weighed: $6.00")
+}
+
+test "she can still weigh the piece" {
+  tab = open_with_piece()
+  point_at_piece(tab)
+  tab.type("Scale reads", "204")
+  expect not has_button(tab)
+  tab.type("Scale reads", "")
+  expect tab.is_visible("Sell as weighed: $5.60")
+  tab.type("Scale reads", "204")
+  tab.click("Add to receipt")
+  expect total(tab) == "$5.54"
+  tab.click("Closing")
+  expect account(tab, gouda, ".grams") == ["198 g", "0 g", "0 g", "2 g", "3,400 g"]
+}
+
+test "the button goes for anything that's typed, even if it isn't a reading" {
+  set_time_limit(120s)
+  tab = open_with_piece()
+  point_at_piece(tab)
+  for text in ["0", "204.5", "2o4", "-", "999999", " "] {
+    tab.type("Scale reads", text)
+    expect not has_button(tab)
+    tab.type("Scale reads", "")
+    expect has_button(tab)
+  }
+
+  tab.press_in("Scale reads", "enter")
+  expect lines(tab).is_empty()
+}
+
+test "a sample piece has no button until it's counted" {
+  tab = open_tab("/")
+  for piece in ["Piece 1: 188 g", "Piece 2: 262 g"] {
+    point_at(tab, "Hillside Tomme", piece)
+    expect not has_button(tab) and tab.is_visible(weigh_again)
+  }
+
+  count_parts(tab, "Hillside Tomme", [("Piece 1", 192)])
+  point_at(tab, "Hillside Tomme", "Piece 1: 186 g")
+  expect tab.is_visible("Sell as weighed: $5.58") and not tab.is_visible(weigh_again)
+  tab.click("Piece 2: 262 g")
+  expect not has_button(tab)
+}
+
+test "closing takes the button away until the piece is weighed again" {
+  tab = open_with_piece()
+  close_market(tab)
+  point_at_piece(tab)
+  expect not has_button(tab) and tab.is_visible(weigh_again)
+  count_parts(tab, gouda, [("Piece 1", 203)])
+  point_at(tab, gouda, "Piece 1: 197 g")
+  expect tab.is_visible("Sell as weighed: $5.52")
+}
+
+test "a line that's put back is sold in its own wrapping, and can be put back again" {
+  tab = open_tab("/")
+  choose(tab, "Meadow Brie")
+  tab.click("Tub")
+  ring_up(tab, "Meadow Brie", 268)
+  for number in 1..=2 {
+    tab.click("Put back 250 g of Meadow Brie")
+    point_at(tab, "Meadow Brie", "Piece {number}: 250 g")
+    if number == 2 { tab.click("Bare") }
+    tab.click("Sell as weighed: $9.00")
+    expect lines(tab) == ["268 g − 18 g wrapping", "250 g at $36.00/kg"]
+  }
+}
+
+test "in pounds, a piece is offered as before, and sold at the pounds that were typed" {
+  tab = open_in_pounds()
+  set_paper_in_pounds(tab, "0.01")
+  set_aside(tab, gouda, "0.47")
+  for target in ["Weight", "½ lb"] { tab.click(target) }
+  expect not tab.is_visible("Use piece 1")
+  for target in ["10%", "Use piece 1", "Sell as weighed: $5.84"] { tab.click(target) }
+  expect lines(tab) == ["0.470 lb − 0.010 lb wrapping", "0.460 lb at $12.70/lb"]
+}
+
+test "a piece that's set aside isn't counted, and two tabs can't both sell it" {
+  (first, second) = (open_with_piece(), open_tab("/"))
+  count_wheel(first, gouda, 3400)
+  expect account(first, gouda, ".status") == ["Not weighed"]
+  for tab in [first, second] { point_at_piece(tab) }
+  expect has_button(second)
+  first.click("Sell as weighed: $5.60")
+  expect not has_button(second) and not second.is_visible("Piece 1: 200 g")
+  expect second.count(css(".slip li")) == 1
+}
