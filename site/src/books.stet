@@ -96,8 +96,8 @@ table stall_reason(error: StallError) -> Text {
   :wheel_is_gone         => "That wheel is no longer on the stall."
   :wheel_is_in_use       => in_use_reason
   :wheel_is_carried_over => carried_over_reason
-  :piece_needs_weighing => "That piece has to be weighed again."
-  :charge_has_changed => "Another tab has changed what that piece comes to."
+  :piece_needs_weighing  => "That piece has to be weighed again."
+  :charge_has_changed    => "Another tab has changed what that piece comes to."
   :line_is_gone          => "That's no longer on the receipt."
   :nothing_to_pay        => "There's nothing on the receipt to pay for."
   :total_has_changed     => "Another tab has changed the total."

@@ -5,7 +5,7 @@ import ./rules/fixtures { in_paper, tomme }
 import ./rules/measures { Mass }
 import ./rules/receipt { Payment }
 import ./rules/units { Usd }
-import ./steps { count_wheel, left, lose, ring_up, total, work_a_morning }
+import ./steps { count_wheel, left, lose, point_at, ring_up, set_aside, total, work_a_morning }
 import ./words { money }
 
 with test_tabs
@@ -51,6 +51,14 @@ test "a large stall with all its past markets still rings up" {
   tab.type("Scale reads", "0.513")
   for target in ["Add to receipt", "Paid cash", "Closing"] { tab.click(target) }
   expect tab.texts(css(".totals .detail")) == ["$12.81 cash, $1,500.00 card"]
+
+  tab.click("Till")
+  tab.type("Scale reads", "0.513")
+  for target in ["Set aside", "Piece", "Piece 1: 0.500 lb", "Sell as weighed: $6.81"] {
+    tab.click(target)
+  }
+
+  expect total(tab) == "$6.81"
 }
 
 test "Undo keeps a sale from a tab that this one hadn't heard from" {
@@ -129,26 +137,31 @@ test "a new wheel that's refused is still in its form, and goes through on a sec
 }
 
 // Each entry that the page can make, and the button that makes it.
-table Entry | button: Str {
-  sale      | "Add to receipt"
-  precut    | "Set aside"
-  tasting   | "Record it"
-  put_back  | "Put back 100 g of Hillside Tomme"
-  payment   | "Paid by card"
-  customer  | "New customer"
-  count     | "Record the count"
-  closing   | "Close it"
-  new_wheel | "Put it on the stall"
-  label     | "Save"
-  removal   | "Remove Baby Swiss"
-  clearing  | "Erase it all"
-  switch    | "Pounds"
+table Entry  | button: Str {
+  sale       | "Add to receipt"
+  as_weighed | "Sell as weighed: $3.00"
+  precut     | "Set aside"
+  tasting    | "Record it"
+  put_back   | "Put back 100 g of Hillside Tomme"
+  payment    | "Paid by card"
+  customer   | "New customer"
+  count      | "Record the count"
+  closing    | "Close it"
+  new_wheel  | "Put it on the stall"
+  label      | "Save"
+  removal    | "Remove Baby Swiss"
+  clearing   | "Erase it all"
+  switch     | "Pounds"
 }
 
 // Takes every step but the last.
 fn prepare(tab: BrowserTab, entry: Entry) {
   match entry {
     :sale | :precut => tab.type("Scale reads", "106")
+    :as_weighed => {
+      set_aside(tab, "Hillside Tomme", "106")
+      point_at(tab, "Hillside Tomme", "Piece 3: 100 g")
+    }
     :put_back | :payment => ring_up(tab, "Hillside Tomme", 106)
     :customer => {}
     :tasting => for target in ["Taste", "5 g"] { tab.click(target) }

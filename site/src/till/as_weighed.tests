@@ -1,8 +1,11 @@
 // Selling a piece in one tap, by the weighing that it has had at this market.
+import json
 import test_tabs { BrowserTab, css, open_tab }
+import ../rules/cheese { Cheese }
+import ../rules/stall { Stall }
 import ../steps {
-  account, choose, close_market, count_parts, count_wheel, open_in_pounds, point_at, ring_up,
-  set_aside, set_paper_in_pounds, total,
+  account, choose, close_market, count_parts, count_wheel, open_in_pounds, open_with, point_at,
+  ring_up, set_aside, set_paper_in_pounds, switch_to, total,
 }
 
 with test_tabs
@@ -140,4 +143,68 @@ test "a piece that's set aside isn't counted, and two tabs can't both sell it" {
   first.click("Sell as weighed: $5.60")
   expect not has_button(second) and not second.is_visible("Piece 1: 200 g")
   expect second.count(css(".slip li")) == 1
+}
+
+test "after a switch, a piece is sold at the weight and the price that are shown" {
+  tab = open_with_piece()
+  switch_to(tab, "Pounds")
+  point_at(tab, gouda, "Piece 1: 0.441 lb")
+  tab.click("Sell as weighed: $5.60")
+  expect lines(tab) == ["0.454 lb − 0.013 lb wrapping", "0.441 lb at $12.70/lb"]
+  tab.click("Closing")
+  expect account(tab, gouda, ".grams")
+    == ["0.441 lb", "0.000 lb", "0.000 lb", "0.000 lb", "7.496 lb"]
+}
+
+test "a tasting takes the button from its own piece, and from no other" {
+  tab = open_with_piece()
+  point_at_piece(tab)
+  for (from, is_kept) in [("The wheel, 3,400 g", true), ("Piece 1, 200 g", false)] {
+    for target in ["Taste", "5 g", from, "Record it"] { tab.click(target) }
+    expect has_button(tab) == is_kept and tab.is_visible(weigh_again) != is_kept
+  }
+}
+
+test "the button follows a count and a closing in another tab" {
+  (first, second) = (open_with_piece(), open_tab("/"))
+  point_at_piece(first)
+  count_parts(second, gouda, [("Piece 1", 203)])
+  expect first.is_visible("Sell as weighed: $5.52")
+  close_market(second)
+  point_at(first, gouda, "Piece 1: 197 g")
+  expect not has_button(first)
+}
+
+table Missed | refusal: Str {
+  sale       | "That piece has already gone."
+  markup     | "Another tab has changed what that piece comes to."
+  closing    | "That piece has to be weighed again."
+}
+
+test "a tab that slept through a sale, a new price or a closing sells nothing" {
+  missed = Missed.all[each(0..Missed.all.size)]
+  tab = open_with_piece()
+  point_at_piece(tab)
+  var stall = json.decode<Stall>(tab.stored(:unsent, "stall") else "")
+  match missed {
+    :sale => stall.sell_as_weighed(3, 1, 5.60)
+    :markup => stall.relabel(3, Cheese { ..stall.wheels[3].cheese, price: 30.00 })
+    :closing => stall.close(Clock.now())
+  }
+
+  tab.store(:unsent, "stall", json.encode(stall), is_heard: false)
+  tab.click("Sell as weighed: $5.60")
+  expect tab.is_visible(missed.refusal) and not tab.is_visible("Sell as weighed: $5.60")
+  expect json.decode<Stall>(tab.stored(:unsent, "stall") else "") == stall
+}
+
+test "the heaviest piece at the highest price is sold in one tap" {
+  var stall = Stall()
+  cheese = Cheese { name: "Emmental", look: :holes, price: 10_000, cost: 0, diameter: 150 }
+  _ = stall.add_wheel(cheese, 200_000, 200_000)
+  tab = open_with(stall)
+  set_aside(tab, "Emmental", "200000")
+  point_at(tab, "Emmental", "Piece 1: 199,994 g")
+  tab.click("Sell as weighed: $1,999,940.00")
+  expect total(tab) == "$1,999,940.00"
 }
