@@ -39,6 +39,13 @@ dialog > h2 { margin-bottom: 0.8rem; font-size: 1.4rem }
   text-align: center;
 }
 
+/* On a narrow screen, "Sell as weighed" is fixed at the bottom. Nothing is left under it or over it. */
+@media (width < 1000px) {
+  html:has(.as-weighed) { scroll-padding-bottom: 5rem }
+  body:has(.as-weighed) { padding-bottom: 4.2rem }
+  body:has(.as-weighed) .toasts { --toasts-inset: auto 1rem 5rem auto }
+}
+
 .fill { display: flex; width: 100% }
 .fill > button { flex: 1; padding-inline: 0.3rem }
 

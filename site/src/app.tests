@@ -1,5 +1,5 @@
 import test_tabs { BrowserTab, css, open_tab }
-import ./steps { choose, open_in_pounds, ring_up, ring_up_typed, work_a_morning }
+import ./steps { choose, open_in_pounds, ring_up, ring_up_typed, set_aside, total, work_a_morning }
 
 with test_tabs
 
@@ -48,6 +48,33 @@ test "a phone keeps the angle and the total in sight, wherever she scrolls on th
 
   for target in ["Paid by card", "Piece", "Piece 1: 188 g"] { tab.click(target) }
   expect tab.texts(css(".glance strong")) == ["No cut: take piece 1", "$0.00"]
+}
+
+test "on a phone, a weighed piece is sold without scrolling, and its button is in nothing's way" {
+  set_time_limit(120s)
+  button = "Sell as weighed: $6.00"
+  tab = open_tab("/")
+  tab.resize(390, 800)
+  ring_up(tab, "Hillside Tomme", 106)
+  set_aside(tab, "Hillside Tomme", "206")
+  for target in ["$6", "Use piece 3"] { tab.click(target) }
+  for (down, end) in [(5000.0, ".checkout form"), (-5000.0, ".awning")] {
+    tab.scroll_by(css(".glance"), 0.0, down)
+    expect is_on_first_screen(tab, end) and is_on_first_screen(tab, ".as-weighed")
+    for other in [end, ".toast"] {
+      expect not tab.bounding_box(button).overlaps(tab.bounding_box(css(other)))
+    }
+  }
+
+  tab.focus("Scale reads")
+  expect not tab.bounding_box(button).overlaps(tab.bounding_box("Scale reads"))
+  tab.type("Scale reads", "20.5")
+  expect not tab.is_visible(button)
+  tab.type("Scale reads", "")
+
+  // A second tap, by mistake, adds nothing.
+  tab.double_click(button)
+  expect total(tab) == "$9.00" and tab.is_visible("Paid by card")
 }
 
 test "in pounds, a phone has the angle and the total at the top, and while she types the reading" {

@@ -30,9 +30,9 @@ test "a piece that was set aside is sold from the offers in one tap" {
   tab.type("Grams wanted", "200")
   expect not has_button(tab)
   tab.click("Use piece 1")
-  expect tab.texts(css("figcaption span")) == ["It was 200 g when weighed at this market."]
+  expect tab.texts(css("figcaption span")) == ["Weighed at this market: 200 g"]
   expect tab.texts(css(".scale h2, .notes p"))
-    == ["Sell it", "Or type a new reading in whole grams."]
+    == ["Sell it", "If you weigh it anyway, type the reading in whole grams."]
 
   tab.click("Sell as weighed: $5.60")
   expect lines(tab) == ["206 g − 6 g wrapping", "200 g at $28.00/kg"] and total(tab) == "$5.60"

@@ -31,7 +31,7 @@ pub view Precut(wheel: Wheel, piece: Piece) {
     <figcaption>
       <strong>{headline(wheel, none, piece)}</strong>
       if piece.as_weighed(books.unit) is some(weighing) {
-        <span>"It was {in_unit(weighing.net(), books.unit)} when weighed at this market."</span>
+        <span>"Weighed at this market: {in_unit(weighing.net(), books.unit)}"</span>
       } else {
         <span>"Weigh it again, since cheese dries."</span>
       }

@@ -35,6 +35,11 @@ header .presets button { padding-inline: 0.8rem }
 /* The placeholder shows just while the field is empty. */
 .scale:has(:global(#reading:not(:placeholder-shown))) .as-weighed { display: none }
 
+/* On a narrow screen the scale is far below the pieces, so this waits under her thumb. */
+@media (width < 1000px) {
+  .actions .as-weighed { position: fixed; inset: auto 0.75rem 0.75rem; z-index: 2; height: 3.4rem; font-size: 1.2rem; box-shadow: 0 0 0 3px var(--panel), var(--lift) }
+}
+
 @media (width < 660px) {
   .scale { grid-template-columns: minmax(0, 1fr) }
   .sum { grid-template-columns: 1fr auto 1fr }
