@@ -190,7 +190,8 @@ view Sum(
 view Prompt(reading: Thousandths?, wrapping: Thousandths?, unit: Unit, is_weighed: Bool) {
   match (reading, wrapping) {
     (none, _) => <p class="muted">
-      if is_weighed { "If you weigh it anyway, type the reading in " } else { "Wrap it, and type the reading in " }
+      if is_weighed { "If you weigh it anyway, " } else { "Wrap it, and " }
+      "type the reading in "
       if unit == :grams { "whole grams." } else { "pounds, to three places." }
     </p>
     (_, none) => <p class="danger">"Enter what the wrapping weighs, or 0."</p>
