@@ -45,3 +45,54 @@ I saw each of these. All look deliberate, and each could hurt a user.
 - **Two tabs that save at the same instant lose a sale without a word.** README.md names this limit. It happened in all nine tries that were timed to the millisecond.
 - **Books that can't be read have no way back on the page.** She gets the samples and a warning, which goes at her first entry. The old text is kept in the browser's storage, but nothing tells her so.
 - **Three more that README.md gives as decided.** A count that's 100 g over earns $2.00 on a $20/kg wheel with no sale. A sale of 1.000 lb is reported as 1.001 lb. Removing a wheel that's new at this market takes its pieces and its grams out of the report.
+
+## 2027-01-08, at 646adc1
+
+The code is the same as at the review above, so I looked where that one didn't, and didn't try its four bugs again. I drove the built page in Chromium. I tried killing the browser after a sale, a closing and a new wrapping, blocked storage, Back from another page, German and French number formats, searching and sorting the sales, a second page of wheels, a 25-line receipt printed to PDF, negative figures in the spreadsheet, a phone 320 px wide and one on its side, and dialogs left open while another tab works. The books came back whole after every kill.
+
+I also made about 6,800 random taps and entries across two tabs, in both units, and checked the page by separate arithmetic after each. That took in 180 sales, 44 of them in one tap, and 231 sightings of an offer. No charge differed from the one that was shown, no offer was outside its leeway, the grams and the reports added up, and nothing panicked.
+
+I found four more bugs, of which the last two are small, and no proved claim that fails.
+
+### Bugs, worst first
+
+Each starts from the sample stall.
+
+**5. A browser that's killed forgets a new wrapping but keeps the later sales, and customers then pay for paper.**
+
+- Input: sell Gouda at 106, pay, and wait 10 seconds. Change Paper from 6 g to 12 g. Sell Gouda at 212, and pay. Wait 20 seconds, and kill the browser's processes, as a crash would. Open the page again, and ring up Gouda at 112 in paper.
+- Right: $2.80 for 100 g, since the customer is charged the reading minus the wrapping. The sale that came after the change is kept, so the change should be too, or she should be told.
+- Seen: receipt 2 is back, with "212 g − 12 g wrapping", so nothing looks lost. But Paper is 6 g again without a word, and the new line is "112 g − 6 g wrapping", for $2.97. The change was lost in all six tries, with waits of 2 to 30 seconds. It's kept if the browser is closed normally. Unlike bug 2, this needs no full device.
+
+**6. Searching the sales doesn't find a receipt by its number, its total or its time, as they're shown.**
+
+- Input: sell Gouda at 206, Blue at 56, Brie at 1006 and Goat at 106, paying for each. In Sales, search for "Receipt 2", for "$5.60", and for a row's time, such as "5:02 PM" or "5:02". Then search for "2".
+- Right: each of the first three finds the row that shows just that text. README.md says that Sales has the receipts "to look up", and those are what a customer who comes back would give.
+- Seen: "No results" for each, as if there had been no such sale. "2" finds all four, even "Ashed Goat 100 g, 5:00 PM, Card, $4.80, Receipt 4", which shows no 2. So do "Jan" and "2027". "5.60", "gouda" and "cash" work.
+
+**7. A receipt that was open at a closing comes back by itself, as another customer's.**
+
+- Input: sell Gouda at 206, and pay. In tab A, open Receipt 1 under Sales. In tab B, close the market, and A's dialog goes. In B, sell Swiss at 106, and pay.
+- Right: A lists the new sale and opens nothing, since nobody asked for that receipt.
+- Seen: A opens the dialog again with no tap, showing the new market's receipt 1, for $2.60 of Swiss, ready to print.
+
+**8. A tasting is stuck, and says that there's no cheese, once another tab sells the wheel's only piece.**
+
+- Input: in tab A, tap Swiss and *Taste*, and choose piece 1 and 5 g. In tab B, point at that piece, and sell it at 241.
+- Right: A says that the piece has gone, or lets her choose the wheel, which has 3,665 g uncut.
+- Seen: "Taken from" vanishes, and "A tasting of Baby Swiss" says "The books have only 0 g there", with nothing to say where. She has to cancel and begin again. Nothing wrong is booked.
+
+Bug 3 isn't only in the count. A 50 g trimming of Gouda that's entered in tab A, and recorded after tab B closes the market, opens the new market at −$0.83.
+
+### For the owner to decide
+
+I saw each of these. All look deliberate, and each could hurt a user.
+
+- **Undo passes over a change of wrapping, and takes back the entry before it.** Take a payment, mistype Paper as 60, and tap *Undo*. Paper stays 60, and the paid receipt is open again. A toast says so afterward, but there's no Redo.
+- **A wheel's mistyped weight can't be mended once some is sold, except by undoing the sales.** Add a $20/kg wheel that cost $10/kg as 20000 g in place of 2000, sell 200 g, and count 1800. The day's real earnings are −$178.00, where they should be $2.00.
+- **The scale goes back to Paper after each wedge, and at each change of cheese.** Tap *Tub* and then Brie, or set aside one tub and weigh the next, and it takes off 6 g in place of 18. The figure is in sight, but README.md gives this only for a switch of unit.
+- **Closing erases the receipts, and its question doesn't say so.** It says only what's kept. A receipt that's printed first has a time, but no date.
+- **Whole degrees can put the cut outside the leeway.** Ask for 108 g of Gouda, with *5%* and *Not over*. It says "Cut at 11°" and "About 105 g", but 11° of that wheel is 110 g.
+- **A browser that's set to German refuses 1.253 lb, with a point or a comma,** though the till asks for three places. On Enter, the field says to write 1.2530, which works.
+- **Cash that's typed as "$20" shows "No change".** *Paid cash* then refuses it, so nothing wrong is booked.
+- **On a phone, a toast covers both payment buttons** for about five seconds after a piece is set aside.
