@@ -1,6 +1,11 @@
 // What becomes of entries that a full device couldn't save.
+import json
+import random
 import test_tabs { BrowserTab, css, open_tab }
-import ./steps { ring_up }
+import ./rules/stall { Stall }
+import ./rules/units { Usd }
+import ./steps { close_market, ring_up }
+import ./words { money }
 
 with test_tabs
 
@@ -61,4 +66,65 @@ test "if no other tab has saved, the next entry saves everything" {
   sell(tab, gouda, 406)
   tab.reload()
   expect takings(tab) == ["$2.80", "$5.60", "$8.40", "$11.20"]
+}
+
+// What a tab has taken and not saved, as the seller would note it.
+data Owed { has_entries: Bool = false, sales: List<Usd> = [], is_overtaken: Bool = false }
+
+type Act = sale | closing | carrying_on
+
+// What the saved books have taken, at all their markets.
+fn saved_takings(tab: BrowserTab) -> Usd {
+  stall = json.decode<Stall>(tab.stored(:unsent, "stall") else "")
+  stall.report().takings() + stall.past.sum(market => market.report.takings())
+}
+
+fn expect_told(tab: BrowserTab, owed: Owed) {
+  expect warnings(tab).contains("Make room") == (owed.has_entries and not owed.is_overtaken)
+  expect warnings(tab).contains("The tabs disagree") == owed.is_overtaken
+  if owed.is_overtaken {
+    expect tab.texts(css(".alert .total :last-child")) == owed.sales.map(money)
+  }
+}
+
+test "whatever two tabs do on a device that fills, each paid sale is saved or she's told of it" {
+  set_time_limit(5m)
+  var rng = random.new(each(1, 2, 3, 4, 5, 6))
+  tabs = [open_tab("/"), open_tab("/")]
+  sell(tabs[0], gouda, 106)
+  var saved: Usd = 2.80, owed = [Owed {}, Owed {}]
+  for step in 1..=16 {
+    (at, is_full) = (rng.below(2), rng.below(2) == 0)
+    (tab, act) = (tabs[at], [Act.sale, :sale, :closing, :carrying_on][rng.below(4)])
+    tab.set_storage_full(is_full)
+    match act {
+      :sale => {
+        ring_up(tab, gouda, 6 + 10 * step)
+        if not owed[at].is_overtaken {
+          tab.click("Paid by card")
+          owed[at].sales.push(Usd.units(28 * step))
+        }
+      }
+      :closing => {
+        close_market(tab)
+        tab.click("Till")
+      }
+      :carrying_on => if owed[at].is_overtaken {
+        tab.click(carry_on)
+        owed[at] = Owed {}
+      }
+    }
+
+    if act != :carrying_on and not owed[at].is_overtaken {
+      owed[at].has_entries = true
+      if not is_full {
+        saved += owed[at].sales.sum()
+        owed[at] = Owed {}
+        owed[1 - at].is_overtaken = owed[1 - at].has_entries
+      }
+    }
+
+    expect saved_takings(tab) == saved and not tab.is_visible("Paid by card")
+    for i in 0..2 { expect_told(tabs[i], owed[i]) }
+  }
 }
