@@ -9,6 +9,7 @@ import ./drawing/cheese_art { Thumbnail }
 import ./sales { Sales }
 import ./stock/stock { Stock }
 import ./till/till { Till }
+import ./unsaved { UnsavedWarning }
 
 table Screen | label: Str {
   till       | "Till"
@@ -18,6 +19,15 @@ table Screen | label: Str {
 }
 
 var screen = Screen.till
+var fresh_starts = 0
+
+// The saved books may use the same numbers for another customer, wheel or market, so nothing that's
+// been typed or chosen is kept.
+fn carry_on() {
+  books.drop_unsaved()
+  till.start_over()
+  @fresh_starts += 1
+}
 
 view Page() {
   <header class="awning">
@@ -40,14 +50,8 @@ view Page() {
         "Your saved books couldn't be read, so this is the sample stall."
       </p>
     }
-    // The slot's own notice comes only once, however many saves fail.
-    if books.is_unsaved {
-      <p class="alert danger" role="alert">
-        "Your latest entries aren't saved, and will be lost if this tab is closed. "
-        "Make room on this device, and then make another entry."
-      </p>
-    }
-    <tabs.Panel id="screens" class="current">
+    <UnsavedWarning on.carry_on={carry_on()}/>
+    <tabs.Panel key={@fresh_starts} id="screens" class="current">
       match @screen {
         :till => <Till on.stock_up={@screen = :stock}/>
         :sales => <Sales/>

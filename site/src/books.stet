@@ -1,15 +1,25 @@
 // The stall's books, which are saved in the browser. Every change to them can be undone.
+import json
 import storage
 import extra/undo
 import widgets/toasts
 import ./rules/sample
 import ./rules/stall { Stall, StallError }
+import ./rules/unsaved { Unsaved }
 import ./rules/wheel { WheelError }
 import ./words { too_heavy, weight }
 
 // Undoing past another tab's change would erase it.
 live saved =
   storage.slot("stall", sample.stall(), area: :unsent, on.outside_change: forget_history())
+
+// While it has something unsaved, the slot doesn't hear other tabs.
+live other_tabs = storage.watch("stall", on.outside_change: compare_with_other_tabs())
+
+pub var unsaved: Unsaved? = none
+
+// Whether another tab has saved without this one's unsaved entries. Only dropping them ends that.
+pub var tabs_disagree = false
 
 const undo_steps = 50
 
@@ -27,7 +37,6 @@ pub live unit = @today.unit
 pub live switches = @today.switches
 
 pub live is_unreadable = @saved.is_unreadable
-pub live is_unsaved = @saved.has_failed
 pub live last_step: Text? = if @history.can_undo() { @steps_taken.last()?.name } else { none }
 
 type OutOfDate {}
@@ -47,6 +56,7 @@ pub fn change_from<R: Owned>(
   name: Str,
   make: pure fn(edit Stall) -> R fails StallError | WheelError,
 ) -> R? {
+  if is_held_up() { return none }
   outcome = @saved.change(stall => {
     is_as_seen = stall == seen
 
@@ -65,26 +75,73 @@ pub fn change_from<R: Owned>(
     return none
   }
 
+  // `change` gives up for good once the stored text has changed, even if it still means the same
+  // books, or has been erased to make room.
+  if @unsaved is not none and @saved.has_failed { @saved.set(@today) }
+  follow_save(seen)
+  if edit @unsaved is some(unsaved) { unsaved.add(name, seen, @today) }
+
   @history.record(seen)
   @steps_taken.push(Step { name, ended_turn: @today.customer != seen.customer })
   outcome
 }
 
 pub fn undo_last_step() {
+  if is_held_up() { return }
+
   // A tab that was asleep may not have heard of another's change yet.
   @saved.read_again()
 
-  var earlier = copy @today
+  seen = copy @today
+  var earlier = copy seen
   if not @history.undo(edit earlier) { return }
   step = @steps_taken.pop() else panic("every step in the history is listed")
   @saved.set(@today.undone(earlier, step.ended_turn))
+  follow_save(seen)
+  if edit @unsaved is some(unsaved) { unsaved.undo(step.name) }
   toasts.show("Undid {step.name}.")
+}
+
+// `before` is the books as they were before the save that has just been tried.
+fn follow_save(before: Stall) {
+  if not @saved.has_failed {
+    @unsaved = none
+  } else if @unsaved is none {
+    @unsaved = Unsaved(before)
+  }
+}
+
+fn stored() -> Stall? { json.try_decode<Stall>(try Storage.get(:unsent, "stall")) }
+
+fn compare_with_other_tabs() {
+  if @unsaved is some(unsaved) and stored() is some(newest) and newest != unsaved.saved {
+    @tabs_disagree = true
+  }
+}
+
+// If the tabs disagree, this says so and returns true. It looks again, in case this tab was asleep.
+fn is_held_up() -> Bool {
+  compare_with_other_tabs()
+  if @tabs_disagree { toasts.show(disagreement_reason, kind: :error) }
+  @tabs_disagree
+}
+
+// Carries on from the saved books.
+pub fn drop_unsaved() {
+  newest = stored() else @unsaved?.saved else return
+  @saved.set(newest)
+  @unsaved = none
+  @tabs_disagree = false
+  follow_save(newest)
+  forget_history()
 }
 
 fn forget_history() {
   @history.clear()
   @steps_taken.clear()
 }
+
+const disagreement_reason = "The tabs disagree, so that wasn't entered. See the top of the page."
 
 const in_use_reason = "That wheel is in this market's books, so it can't be removed. "
   + "Sell it, trim it or count it to nothing, and it will leave at closing."

@@ -219,6 +219,25 @@ test "a yes is for the books as they were when the question was asked" {
   expect is_booked(entry, elsewhere, true) == (elsewhere == :nothing)
 }
 
+test "no entry and no Undo is taken while the tabs disagree, even by a tab that was asleep" {
+  set_time_limit(5m)
+  (position, is_heard) = (each(0..=Entry.all.size), each(false, true))
+  tab = open_tab("/")
+  lose(tab, "Trim", 10)
+  var elsewhere = json.decode<Stall>(tab.stored(:unsent, "stall") else "")
+  tab.set_storage_full(true)
+  lose(tab, "Trim", 20)
+  if Entry.all.get(position) is some(entry) { prepare(tab, entry) }
+  tab.set_storage_full(false)
+
+  elsewhere.sell(2, :wedge, in_paper(200))
+  tab.store(:unsent, "stall", json.encode(elsewhere), is_heard: is_heard)
+  latest = tab.attribute("Undo", "data-tip")
+  tab.click(Entry.all.get(position)?.button else "Undo")
+  expect tab.is_visible(disagreement_reason) and tab.attribute("Undo", "data-tip") == latest
+  expect json.decode<Stall>(tab.stored(:unsent, "stall") else "") == elsewhere
+}
+
 const unsaved_warning = "Your latest entries aren't saved, and will be lost if this tab is closed. "
   + "Make room on this device, and then make another entry."
 

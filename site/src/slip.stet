@@ -7,7 +7,7 @@ import ./rules/weighing { Weighing }
 import ./words { in_unit, money, rate }
 
 // `on.put_back` sends a line's id, and only while the receipt is unpaid.
-pub view Slip(receipt: Receipt, on.put_back: Int) {
+pub view Slip(receipt: Receipt, can_put_back: Bool = true, on.put_back: Int) {
   <div class="slip">
     <h2>"Receipt {receipt.number}"</h2>
     if receipt.lines.is_empty() {
@@ -17,7 +17,7 @@ pub view Slip(receipt: Receipt, on.put_back: Int) {
       for line in receipt.lines {
         <li>
           <Item line={line}/>
-          if receipt.payment is none {
+          if can_put_back and receipt.payment is none {
             <button
               class="ghost icon small"
               aria-label="Put back {in_unit(line.weighing.net(), line.weighing.unit)} of {line.name}"

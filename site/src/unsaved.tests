@@ -4,13 +4,13 @@ import random
 import test_tabs { BrowserTab, css, open_tab }
 import ./rules/stall { Stall }
 import ./rules/units { Usd }
-import ./steps { close_market, ring_up }
+import ./steps { close_market, lose, ring_up }
 import ./words { money }
 
 with test_tabs
 
 const gouda = "Red Barn Gouda"
-const carry_on = "Drop them and carry on"
+const carry_on = "Drop the unsaved entries and carry on"
 
 fn sell(tab: BrowserTab, cheese: Str, reading: Int) {
   ring_up(tab, cheese, reading)
@@ -66,6 +66,46 @@ test "if no other tab has saved, the next entry saves everything" {
   sell(tab, gouda, 406)
   tab.reload()
   expect takings(tab) == ["$2.80", "$5.60", "$8.40", "$11.20"]
+}
+
+test "what's listed is what isn't saved, less what she has undone" {
+  (first, second) = (open_tab("/"), open_tab("/"))
+  ring_up(first, gouda, 106)
+  lose(first, "Trim", 10)
+  first.set_storage_full(true)
+  first.click("Undo")
+  sell(first, gouda, 206)
+  sell(first, gouda, 306)
+  for _ in 0..2 { first.click("Undo") }
+  lose(first, "Taste", 5)
+  ring_up(first, gouda, 406)
+  first.set_storage_full(false)
+  second.click("Paid cash")
+
+  expect first.texts(css(".alert .item :last-child")) == ["$2.80", "$5.60", "$11.20"]
+  expect first.texts(css(".alert .total :last-child")) == ["$8.40", "$11.20"]
+  expect first.texts(css(".alert button")) == [carry_on]
+  expect first.is_visible("Don't ring up its first line again, which had been saved.")
+  expect first.is_visible("Other unsaved entries: undoing a trimming of 10 g, a tasting of 5 g.")
+}
+
+// Both tabs have ended two customers' turns, so their books give the next the same number.
+test "carrying on keeps no reading, leeway or Undo from the books that were dropped" {
+  (first, second) = (open_with_unsaved_sale(), open_tab("/"))
+  first.click("10%")
+  first.type("Scale reads", "306")
+  close_market(second)
+  first.click(carry_on)
+  expect first.value("Scale reads") == "" and first.attribute("10%", "aria-pressed") == "false"
+  expect first.is_disabled("Undo") and not second.is_disabled("Undo")
+}
+
+test "if she makes room by erasing the saved books, the next entry saves them again" {
+  tab = open_with_unsaved_sale()
+  tab.store(:unsent, "stall", none)
+  sell(tab, gouda, 306)
+  tab.reload()
+  expect takings(tab) == ["$2.80", "$5.60", "$8.40"]
 }
 
 // What a tab has taken and not saved, as the seller would note it.

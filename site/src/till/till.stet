@@ -29,6 +29,8 @@ task follow_customer {
   @order = @order.for_customer(books.today.customer)
 }
 
+pub fn start_over() { @order = Order { customer: books.today.customer } }
+
 var switches_seen = books.switches
 
 task follow_unit {

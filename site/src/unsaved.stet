@@ -1,0 +1,57 @@
+// Tells the seller what this tab couldn't save, and what to do about it.
+import ./books
+import ./rules/unsaved { Unsaved }
+import ./slip { Slip }
+
+// The slot's own notice comes only once, however many saves fail.
+pub view UnsavedWarning(on.carry_on) {
+  match books.unsaved {
+    none => {}
+    some(unsaved) if books.tabs_disagree => <Disagreement
+      unsaved={unsaved}
+      on.carry_on={on.carry_on()}
+    />
+    some(_) => <p class="alert danger" role="alert">
+      "Your latest entries aren't saved, and will be lost if this tab is closed. "
+      "Make room on this device, and then make another entry."
+    </p>
+  }
+}
+
+view Disagreement(unsaved: Unsaved, on.carry_on) {
+  // It appears above wherever she has scrolled to.
+  task come_into_sight { Window.focus("disagreement") }
+
+  (receipts, others) = (unsaved.receipts(books.today), unsaved.others())
+
+  <section class="alert danger disagreement" aria-label="Unsaved entries">
+    <p id="disagreement" role="alert" tabindex="-1">
+      <strong>"The tabs disagree."</strong>
+      " Another has saved the books without this tab's latest entries, so this one takes no more. "
+      "Note what's unsaved, so that you can enter it again."
+    </p>
+    if receipts.is_empty() {
+      <p>"No receipt is unsaved."</p>
+    } else {
+      <div class="receipts">
+        for i, receipt in receipts key i {
+          saved = unsaved.lines_saved(receipt)
+          <div>
+            <Slip receipt={receipt} can_put_back={false}/>
+            if saved > 0 {
+              <p>
+                "Don't ring up "
+                if saved == 1 { "its first line" } else { "its first {saved} lines" }
+                " again, which had been saved."
+              </p>
+            }
+          </div>
+        }
+      </div>
+    }
+    if not others.is_empty() { <p>"Other unsaved entries: {others.join(", ")}."</p> }
+    <button class="primary" on.click={on.carry_on()}>
+      "Drop the unsaved entries and carry on"
+    </button>
+  </section>
+}
