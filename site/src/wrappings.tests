@@ -1,0 +1,81 @@
+// A change of wrapping is an entry like any other.
+import test_tabs { BrowserTab, css, open_blank_tab, open_tab }
+import ./steps { ring_up, total }
+
+with test_tabs
+
+const gouda = "Red Barn Gouda"
+
+fn change(tab: BrowserTab, field: Str, weight: Str) {
+  tab.click("Wheels")
+  tab.type(field, weight)
+  tab.click("Till")
+}
+
+// What the Wheels screen has for paper and for a tub.
+fn shown(tab: BrowserTab) -> (Text, Text) {
+  tab.click("Wheels")
+  weights = (tab.value("Paper (g)"), tab.value("Tub (g)"))
+  tab.click("Till")
+  weights
+}
+
+// A browser that's killed can lose whatever the page kept outside the :unsent area.
+fn crash(tab: BrowserTab) {
+  for key in tab.stored_keys(:local) { tab.store(:local, key, none, is_heard: false) }
+  tab.reload()
+}
+
+fn expect_heavier_paper(tab: BrowserTab) {
+  ring_up(tab, gouda, 112)
+  expect tab.is_visible("112 g − 12 g wrapping") and total(tab) == "$2.80"
+}
+
+test "paper that's changed on a full device is saved with the next entry" {
+  tab = open_tab("/")
+  tab.set_storage_full(true)
+  ring_up(tab, gouda, 106)
+  change(tab, "Paper (g)", "12")
+  expect tab.is_visible(css(".alert")) and total(tab) == "$2.80"
+  tab.set_storage_full(false)
+  tab.click("Paid by card")
+  tab.reload()
+  expect_heavier_paper(tab)
+}
+
+test "a crash that keeps a sale keeps the paper that was changed before it" {
+  tab = open_tab("/")
+  change(tab, "Paper (g)", "12")
+  ring_up(tab, gouda, 212)
+  tab.click("Paid by card")
+  crash(tab)
+  expect total(tab) == "$5.60"
+  expect_heavier_paper(tab)
+}
+
+test "Undo takes back a change of wrapping, and nothing else" {
+  tab = open_tab("/")
+  ring_up(tab, "Hillside Tomme", 106)
+  tab.click("Paid by card")
+  change(tab, "Paper (g)", "60")
+  tab.click("Undo")
+  expect shown(tab) == ("6", "18") and tab.texts(css(".tender span")) == ["Card", "$3.00"]
+}
+
+test "clearing the stall keeps the wrappings" {
+  tab = open_tab("/")
+  change(tab, "Paper (g)", "12")
+  for target in ["Wheels", "Clear the stall", "Erase it all"] { tab.click(target) }
+  tab.reload()
+  expect shown(tab) == ("12", "18")
+}
+
+test "wrappings that an earlier version saved are kept" {
+  tab = open_blank_tab()
+  tab.store(:local, "wrappings", `{"paper":12,"tub":18}`)
+  tab.visit("/")
+  expect_heavier_paper(tab)
+  change(tab, "Tub (g)", "25")
+  tab.reload()
+  expect shown(tab) == ("12", "25")
+}
