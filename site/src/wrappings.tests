@@ -1,4 +1,5 @@
 // A change of wrapping is an entry like any other.
+import random
 import test_tabs { BrowserTab, css, open_blank_tab, open_tab }
 import ./steps { ring_up, total }
 
@@ -78,4 +79,51 @@ test "wrappings that an earlier version saved are kept" {
   change(tab, "Tub (g)", "25")
   tab.reload()
   expect shown(tab) == ("12", "25")
+}
+
+// The stall as the seller would note it.
+data Noted { paper: Int = 6, tub: Int = 18, lines: Int = 0 }
+
+type Act = paper | tub | sale | undo | reload | crash
+
+test "whatever she does, the wrappings and the sales are saved, undone and lost together" {
+  set_time_limit(5m)
+  var rng = random.new(each(1, 2, 3, 4, 5, 6))
+  tab = open_tab("/")
+  ring_up(tab, gouda, 106)
+  tab.reload()
+  var now = Noted { lines: 1 }, kept = now, earlier = List<Noted>()
+  for step in 1..=12 {
+    (act, is_full) = (Act.all[rng.below(Act.all.size)], rng.below(2) == 0)
+    tab.set_storage_full(is_full)
+    if act is :paper | :tub | :sale { earlier.push(now) }
+    match act {
+      :paper => {
+        now.paper = 20 + step
+        change(tab, "Paper (g)", "{now.paper}")
+      }
+      :tub => {
+        now.tub = 40 + step
+        change(tab, "Tub (g)", "{now.tub}")
+      }
+      :sale => {
+        now.lines += 1
+        ring_up(tab, gouda, 100 + now.paper)
+      }
+      :undo => {
+        now = earlier.pop() else continue
+        tab.click("Undo")
+      }
+      :reload | :crash => {
+        if act == :crash { crash(tab) } else { tab.reload() }
+        now = kept
+        earlier.clear()
+      }
+    }
+
+    if not is_full { kept = now }
+    expect shown(tab) == ("{now.paper}", "{now.tub}")
+    expect tab.texts(css(".item :last-child")) == List<Text>.filled(now.lines, "$2.80")
+    expect tab.is_visible(css(".alert")) == (now != kept)
+  }
 }
