@@ -1,54 +1,20 @@
-// What the stall's wrappings weigh.
-import json { Json }
+// The wrappings that the till takes off. Changing one is an entry in the books.
 import storage
-import ./rules/measures { Mass, Pounds, agree }
-import ./rules/units { Grams }
+import ./books
+import ./rules/measures { Mass }
+import ./rules/wrapping { Wrapping, Wrappings }
+import ./words { as_entered }
 
-pub table Wrapping | label: Str {
-  bare             | "Bare"
-  paper            | "Paper"
-  tub              | "Tub"
-}
+// Earlier versions kept them here. This is only read, and stands until the books have their own.
+live saved_apart = storage.slot("wrappings", Wrappings {})
 
-data Wrappings {
-  paper: Grams = 6,
-  tub: Grams = 18,
-  // The same as she entered them, if that was in pounds.
-  paper_pounds: Pounds? = none,
-  tub_pounds: Pounds? = none,
-} where agree(paper, paper_pounds) and agree(tub, tub_pounds)
+live current = books.today.wrappings else @saved_apart.value
 
-Wrappings is Json
+pub fn mass(wrapping: Wrapping) -> Mass { @current.mass(wrapping) }
 
-live saved = storage.slot("wrappings", Wrappings {})
-
-fn Wrappings.mass(self, wrapping: Wrapping) -> Mass {
-  match wrapping {
-    :bare => Mass { grams: 0 }
-    :paper => Mass { grams: @paper, pounds: @paper_pounds }
-    :tub => Mass { grams: @tub, pounds: @tub_pounds }
-  }
-}
-
-pub fn mass(wrapping: Wrapping) -> Mass { @saved.value.mass(wrapping) }
-
-// Returns true if this tab had slept through a change to them.
-pub fn catch_up() -> Bool {
-  shown = copy @saved.value
-  @saved.read_again()
-  @saved.value != shown
-}
-
-pub fn set_paper(typed: Mass) {
-  @saved.change(it => {
-    Mass { grams, pounds } = it.mass(:paper).retyped(typed)
-    it = Wrappings { ..it, paper: grams, paper_pounds: pounds }
-  })
-}
-
-pub fn set_tub(typed: Mass) {
-  @saved.change(it => {
-    Mass { grams, pounds } = it.mass(:tub).retyped(typed)
-    it = Wrappings { ..it, tub: grams, tub_pounds: pounds }
-  })
+pub fn set(wrapping: Wrapping, typed: Mass) {
+  changed = @current.retyped(wrapping, typed)
+  if changed == @current { return }
+  name = "the change of {wrapping.label} to {as_entered(typed, typed.unit())}"
+  _ = books.change(name, stall => stall.set_wrappings(changed))
 }

@@ -81,6 +81,38 @@ test "wrappings that an earlier version saved are kept" {
   expect shown(tab) == ("12", "25")
 }
 
+test "a weight that's typed again just as it's shown isn't an entry" {
+  tab = open_tab("/")
+  change(tab, "Paper (g)", "06")
+  expect tab.is_disabled("Undo")
+}
+
+test "a change that's refused doesn't stay in its field" {
+  (tab, other) = (open_tab("/"), open_tab("/", browser: "phone"))
+  ring_up(other, gouda, 106)
+  tab.click("Wheels")
+  tab.store(:unsent, "stall", other.stored(:unsent, "stall") else "", is_heard: false)
+  for is_refused in [true, false] {
+    tab.type("Paper (g)", "12")
+    tab.press("enter")
+    expect tab.is_visible("Another tab has changed the books. Check them, and try again.")
+    expect tab.value("Paper (g)") == (if is_refused { "6" } else { "12" })
+  }
+}
+
+test "when the tabs disagree, an unsaved change is named, and no other is taken" {
+  (first, second) = (open_tab("/"), open_tab("/"))
+  first.set_storage_full(true)
+  change(first, "Paper (g)", "12")
+  first.set_storage_full(false)
+  ring_up(second, gouda, 106)
+  change(first, "Tub (g)", "25")
+  expect first.is_visible("Other unsaved entries: the change of Paper to 12 g.")
+  expect shown(first) == ("12", "18")
+  first.click("Drop the unsaved entries and carry on")
+  expect shown(first) == ("6", "18")
+}
+
 // The stall as the seller would note it.
 data Noted { paper: Int = 6, tub: Int = 18, lines: Int = 0 }
 

@@ -10,6 +10,7 @@ import ./wheel {
   Moved, Part, Wheel, booked, has_been_counted, has_been_weighed, has_new_piece, is_left_to_count,
   is_resized, is_same_round, is_untouched, moved, reads_as, round_weight,
 }
+import ./wrapping { Wrappings }
 
 part proofs/stall
 
@@ -49,6 +50,8 @@ pub type Stall {
   pub readonly unit: Unit = :grams,
   // How often the unit has changed. This never goes back either.
   pub readonly switches: Int = 0,
+  // This is none until she changes one.
+  pub readonly wrappings: Wrappings? = none,
   next_id: Int = 1,
 }
   // What a wheel has sold is just what's on the receipts.
@@ -68,7 +71,7 @@ pub type Stall {
   claim every method except [pay, close, clear] { @payments == old @payments }
   claim every method except [close, clear] { @past == old @past }
   // An entry that's refused changes nothing.
-  claim every method except [add_wheel, clear] {
+  claim every method except [add_wheel, set_wrappings, clear] {
     if fails { identical(self, old self) }
   }
   claim every method except [sell, sell_as_weighed, put_back, close, clear] { @lines == old @lines }
@@ -92,6 +95,8 @@ pub type Stall {
   claim every method except [pay, new_customer, close, clear] { @customer == old @customer }
   // The unit lasts through every other entry, even closing and clearing.
   claim every method except [switch_to] { (@unit, @switches) == old (@unit, @switches) }
+  // So do the wrappings.
+  claim every method except [set_wrappings] { @wrappings == old @wrappings }
 
 pub Stall is Json
 
@@ -378,6 +383,12 @@ pub fn Stall.switch_to(edit self, unit: Unit) {
   @unit = unit
 }
 
+pub fn Stall.set_wrappings(edit self, wrappings: Wrappings) {
+  claim identical(self, Stall { ..old self, wrappings })
+
+  @wrappings = wrappings
+}
+
 pub fn Stall.set_aside(edit self, id: Int, weighing: Weighing) -> Int {
   spec was = (old @wheels)[id]
   claim succeeds == ((old @wheels).has(id) and net_grams(weighing) <= was.uncut)
@@ -560,7 +571,7 @@ pub fn Stall.clear(edit self) {
   claim @wheels.is_empty() and @payments.is_empty() and @past.is_empty()
   claim @customer > old @customer
 
-  self = Stall { customer: @customer + 1, unit: @unit, switches: @switches }
+  self = Stall { customer: @customer + 1, unit: @unit, switches: @switches, wrappings: @wrappings }
 }
 
 // The books as they were before the latest entry. If that ended a turn, so does taking it back.

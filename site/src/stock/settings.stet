@@ -1,7 +1,8 @@
 import widgets/dialog
 import ../books
-import ../rules/measures { Mass, Pounds, Unit }
-import ../wrappings { Wrapping }
+import ../rules/measures { Pounds, Unit }
+import ../rules/wrapping { Wrapping }
+import ../wrappings
 
 pub view Settings() {
   <div class="settings">
@@ -18,8 +19,8 @@ pub view Settings() {
       <h3>"Your wrappings"</h3>
       <p class="muted">"Weigh each one empty. The till takes that off every reading."</p>
       <div class="row" key={books.switches}>
-        <WrappingField wrapping={:paper} on.set={wrappings.set_paper(value)}/>
-        <WrappingField wrapping={:tub} on.set={wrappings.set_tub(value)}/>
+        <WrappingField wrapping={:paper}/>
+        <WrappingField wrapping={:tub}/>
       </div>
     </section>
     <section class="panel">
@@ -32,7 +33,7 @@ pub view Settings() {
   </div>
 }
 
-view WrappingField(wrapping: Wrapping, on.set: Mass) {
+view WrappingField(wrapping: Wrapping) {
   live mass = wrappings.mass(wrapping)
   live pounds: Pounds = Pounds.units(@mass.shown(:pounds))
 
@@ -42,12 +43,12 @@ view WrappingField(wrapping: Wrapping, on.set: Mass) {
       :grams => <input
         inputmode="numeric"
         value={@mass.grams}
-        on.change={on.set(Unit.grams.mass(value))}
+        on.change={wrappings.set(wrapping, Unit.grams.mass(value))}
       />
       :pounds => <input
         inputmode="decimal"
         value={@pounds}
-        on.change={on.set(Unit.pounds.mass(value.units))}
+        on.change={wrappings.set(wrapping, Unit.pounds.mass(value.units))}
       />
     }
   </label>

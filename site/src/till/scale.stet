@@ -8,8 +8,9 @@ import ../rules/typed { TypedReading }
 import ../rules/units { Price, Usd }
 import ../rules/weighing { Weighing, weigh }
 import ../rules/wheel { Piece, Wheel }
+import ../rules/wrapping { Wrapping }
 import ../words { as_entered, difference, in_unit, miss, money, no_cheese, rate, weight }
-import ../wrappings { Wrapping }
+import ../wrappings
 
 pub data Weighed { portion: Portion, weighing: Weighing }
 

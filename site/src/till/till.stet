@@ -7,7 +7,6 @@ import ../rules/units { Usd }
 import ../rules/weighing { Weighing }
 import ../rules/wheel { Piece, Wheel }
 import ../words { money }
-import ../wrappings
 import ./ask { AskForm }
 import ./checkout { Checkout }
 import ./cutting { Cutting, Precut, headline }
@@ -72,22 +71,13 @@ task forget_piece {
   @order.piece = none
 }
 
-// If this is true, the sum on the scale may have changed since she read it.
-fn has_old_wrappings() -> Bool {
-  if not wrappings.catch_up() { return false }
-  toasts.show("Another tab has changed the wrappings. Check the sum, and try again.", kind: :error)
-  true
-}
-
 fn sell(id: Int, name: Str, weighed: Weighed) {
-  if has_old_wrappings() { return }
   books.change("the sale of {name}", stall => stall.sell(id, weighed.portion, weighed.weighing))
     else return
   @order = @order.next()
   @weighings += 1
 }
 
-// The piece has its own wrapping, so it doesn't matter what the usual ones weigh now.
 fn sell_as_weighed(id: Int, name: Str, number: Int, charge: Usd) {
   books.change("the sale of {name}", stall => stall.sell_as_weighed(id, number, charge)) else return
   @order = @order.next()
@@ -96,7 +86,6 @@ fn sell_as_weighed(id: Int, name: Str, number: Int, charge: Usd) {
 
 // The request stands, since a wedge is often set aside because it missed.
 fn set_aside(id: Int, weighing: Weighing) {
-  if has_old_wrappings() { return }
   number = books.change("setting a piece aside", stall => stall.set_aside(id, weighing)) else return
   toasts.show("It's on the tray. Mark it as piece {number}.")
   @weighings += 1
