@@ -145,8 +145,33 @@ test "a piece that's set aside isn't counted, and two tabs can't both sell it" {
   expect second.count(css(".slip li")) == 1
 }
 
-test "after a switch, a piece is sold at the weight and the price that are shown" {
+test "a piece has its button only in the unit that it was weighed in" {
+  tab = open_in_pounds()
+  set_paper_in_pounds(tab, "0.01")
+  set_aside(tab, gouda, "0.47")
+  switch_to(tab, "Grams")
+  point_at(tab, gouda, "Piece 1: 209 g")
+  expect not has_button(tab)
+  expect tab.is_visible("Weigh it again, since it was last weighed in pounds.")
+
+  switch_to(tab, "Pounds")
+  point_at(tab, gouda, "Piece 1: 0.460 lb")
+  tab.click("Sell as weighed: $5.84")
+  expect lines(tab) == ["0.470 lb − 0.010 lb wrapping", "0.460 lb at $12.70/lb"]
+}
+
+test "a count is a weighing in its own unit, even if it agrees with the books" {
   tab = open_with_piece()
+  switch_to(tab, "Pounds")
+  point_at(tab, gouda, "Piece 1: 0.441 lb")
+  expect not has_button(tab)
+  for target in ["Closing", "Weigh what's left of {gouda}"] { tab.click(target) }
+  tab.type("Piece 1", "0.454")
+  tab.click("Record the count")
+  switch_to(tab, "Grams")
+  point_at_piece(tab)
+  expect not has_button(tab)
+
   switch_to(tab, "Pounds")
   point_at(tab, gouda, "Piece 1: 0.441 lb")
   tab.click("Sell as weighed: $5.60")
