@@ -65,6 +65,11 @@ type Extra = Int where -1 <= it <= 3
 // Cents for a kilogram or a pound, as she wrote it.
 data Rate { cents: Int, unit: Unit }
 
+// What the scale and the "Wrapping" field had.
+data Reading { gross: Int, tare: Int, unit: Unit }
+
+fn Reading.net(self) -> Int { @gross - @tare }
+
 // One wheel's column. Weights are in grams, and money in cents.
 data Column {
   id: Int,
@@ -75,8 +80,10 @@ data Column {
   pounds: Map<Int, Int> = Map(),
   // The parts that have been counted at this market since they last changed.
   counted: Set<Int> = Set(),
-  // The pieces that have been on the scale at this market since they last changed.
-  weighed: Set<Int> = Set(),
+  // The reading that each piece came to the tray with, which says what it's wrapped in.
+  wrapped: Map<Int, Reading> = Map(),
+  // A piece's latest reading at this market, unless it has changed since.
+  weighed: Map<Int, Reading> = Map(),
   pieces_cut: Int = 0,
   tasted: Int = 0,
   trimmed: Int = 0,
@@ -88,7 +95,7 @@ data Column {
   is_reshaped: Bool = false,
 }
 
-data Sale { which: Which, net: Int, grams: Int, cents: Int, is_paid: Bool = false }
+data Sale { which: Which, reading: Reading, grams: Int, cents: Int, is_paid: Bool = false }
 
 // A day, kept as a seller would with a pencil.
 data Tally {
@@ -114,6 +121,10 @@ fn Rate.per(self, unit: Unit) -> Int { half_up(@cents * heft(unit), heft(@unit))
 fn Rate.cost_of(self, grams: Int) -> Int { half_up(grams * @cents * 100_000, heft(@unit)) }
 fn Tally.grams(self, weight: Int) -> Int { half_up(weight * heft(@unit), heft(:grams)) }
 
+fn Tally.reading(self, net: Int, tare: Int) -> Reading {
+  Reading { gross: net + tare, tare, unit: @unit }
+}
+
 // This is none if it comes to no cheese.
 fn Tally.cheese(self, weight: Int) -> Int? {
   if @grams(weight) == 0 { none } else { @grams(weight) }
@@ -138,11 +149,12 @@ fn Column.weigh(edit self, spot: Int, found: Int) -> ()? {
   @take_off(spot, gap)
 }
 
-fn Column.put_on_tray(edit self, grams: Int, net: Int, unit: Unit) {
+fn Column.put_on_tray(edit self, grams: Int, reading: Reading) {
   @pieces_cut += 1
   @parts[@pieces_cut] = grams
-  @weighed.add(@pieces_cut)
-  if unit == :pounds { @pounds[@pieces_cut] = net }
+  @wrapped[@pieces_cut] = reading
+  @weighed[@pieces_cut] = reading
+  if reading.unit == :pounds { @pounds[@pieces_cut] = reading.net() }
 }
 
 fn Tally.due(self) -> Int {
@@ -156,11 +168,12 @@ fn Tally.settle(edit self) -> Int? {
   @bills.last()
 }
 
-fn Tally.sell(edit self, which: Which, spot: Int, net: Int) -> ()? {
+fn Tally.sell(edit self, which: Which, spot: Int, reading: Reading) -> ()? {
+  net = reading.net()
   grams = try @cheese(net)
   edit column = try @columns.get(which)
   try column.take_off(spot, grams)
-  @sales.push(Sale { which, net, grams, cents: half_up(net * column.price.per(@unit), 1000) })
+  @sales.push(Sale { which, reading, grams, cents: half_up(net * column.price.per(@unit), 1000) })
   some(())
 }
 
@@ -179,22 +192,23 @@ fn Tally.worth(self, which: Which, spot: Int) -> Int? {
 
 fn Tally.follow(edit self, step: Step, newest_id: Int) -> ()? {
   match step {
-    :cut(which, net, _) => try @sell(which, 0, net)
-    :sell_all(which, spot, net, _) => {
+    :cut(which, net, wrap) => try @sell(which, 0, @reading(net, wrap.grams))
+    :sell_all(which, spot, net, wrap) => {
       grams = try @cheese(net)
       edit column = try @columns.get(which)
       try column.weigh(spot, grams)
-      try @sell(which, spot, net)
+      try @sell(which, spot, @reading(net, wrap.grams))
     }
     :sell_as_weighed(which, spot) => {
-      if not (try @columns.get(which)).weighed.has(spot) { return none }
-      try @sell(which, spot, try @written(which, spot))
+      reading = try (try @columns.get(which)).weighed.get(spot)
+      if reading.unit != @unit { return none }
+      try @sell(which, spot, reading)
     }
-    :precut(which, net, _) => {
-      grams = try @cheese(net)
+    :precut(which, net, wrap) => {
+      (grams, reading) = (try @cheese(net), @reading(net, wrap.grams))
       edit column = try @columns.get(which)
       try column.take_off(0, grams)
-      column.put_on_tray(grams, net, @unit)
+      column.put_on_tray(grams, reading)
     }
     :lose(which, spot, grams, loss) => {
       edit column = try @columns.get(which)
@@ -206,14 +220,18 @@ fn Tally.follow(edit self, step: Step, newest_id: Int) -> ()? {
       edit column = try @columns.get(which)
       try column.weigh(spot, grams)
       column.counted.add(spot)
-      if spot > 0 and grams > 0 { column.weighed.add(spot) }
+      if grams > 0 and column.wrapped.get(spot) is some(first) {
+        tare = half_up(first.tare * heft(first.unit), heft(@unit))
+        column.weighed[spot] = Reading { gross: found + tare, tare, unit: @unit }
+      }
+
       if @unit == :pounds and spot > 0 { column.pounds[spot] = found }
     }
     :put_back(from_last) => {
       position = @sales.size - 1 - from_last
       if (try @sales.get(position)).is_paid { return none }
       sale = @sales.remove(position)
-      @columns[sale.which].put_on_tray(sale.grams, sale.net, @unit)
+      @columns[sale.which].put_on_tray(sale.grams, sale.reading)
     }
     :pay_by_card => @card += try @settle()
     :pay_cash(extra) => if extra < 0 { return none } else { @cash += try @settle() }
@@ -258,7 +276,7 @@ fn Tally.follow(edit self, step: Step, newest_id: Int) -> ()? {
           next.columns[which] = Column {
             ..column,
             counted: Set(),
-            weighed: Set(),
+            weighed: Map(),
             tasted: 0,
             trimmed: 0,
             missing: 0,
@@ -350,9 +368,17 @@ fn expect_report(report: Report, tally: Tally) {
   expect report.customers == tally.bills.size and report.earnings().units == earned
 }
 
+fn reading_of(weighing: Weighing) -> Reading {
+  Reading { gross: weighing.reading, tare: weighing.wrapping, unit: weighing.unit }
+}
+
 fn expect_till(stall: Stall, tally: Tally) {
   expect stall.unit == tally.unit and stall.open_receipt().total().units == tally.due()
   expect stall.paid_receipts().map(receipt => receipt.total().units) == tally.bills
+
+  // Every line's reading is one that she typed for that cheese, at this market and in that unit.
+  expect stall.lines.map(line => (line.wheel, reading_of(line.weighing)))
+    == tally.sales.map(sale => (tally.id(sale.which), sale.reading))
   for _, column in tally.columns {
     wheel = stall.wheels[column.id]
     expect wheel.full_round() == max(column.round, column.seen)
@@ -365,7 +391,8 @@ fn expect_till(stall: Stall, tally: Tally) {
     )
 
     for piece in wheel.pieces {
-      expect (piece.as_weighed(tally.unit) is not none) == column.weighed.has(piece.number)
+      expect Unit.all.filter_map(unit => piece.as_weighed(unit)).map(reading_of)
+        == [piece.number].filter_map(number => column.weighed.get(number))
     }
 
     for unit in Unit.all {
@@ -401,7 +428,12 @@ test "so does any market that changes its unit" (steps: List<Step>, later: List<
 
 test "so does one in which pieces are sold as weighed, whatever came before" (steps: List<Step>) {
   start = each(morning, morning_in_pounds)
-  between: List<Step> = each([], [Step.pay_by_card, Step.close])
+  between: List<Step> = each(
+    [],
+    [Step.pay_by_card, Step.close],
+    [Step.pay_by_card, Step.switch(:grams), Step.count(:first, 1, 54)],
+    [Step.pay_by_card, Step.switch(:pounds), Step.count(:first, 1, 265)],
+  )
   sales = [1, 1, 2, 3].map(spot => Step.sell_as_weighed(:first, spot))
   expect_market(start + between + steps + sales)
 }
