@@ -1,17 +1,16 @@
 // The stall's books, which are saved in the browser. Every change to them can be undone.
-import json
 import storage
 import extra/undo
 import widgets/toasts
 import ./rules/sample
-import ./rules/stall { Stall, StallError }
+import ./rules/stall { Stall, StallError, read_books }
 import ./rules/unsaved { Unsaved }
 import ./rules/wheel { WheelError }
 import ./words { too_heavy, weight }
 
 // Undoing past another tab's change would erase it.
 live saved =
-  storage.slot("stall", sample.stall(), area: :unsent, on.outside_change: forget_history())
+  storage.slot("stall", sample.stall(), from_text: read_books, area: :unsent, on.outside_change: forget_history())
 
 // While it has something unsaved, the slot doesn't hear other tabs.
 live other_tabs = storage.watch("stall", on.outside_change: compare_with_other_tabs())
@@ -111,7 +110,7 @@ fn follow_save(before: Stall) {
   }
 }
 
-fn stored() -> Stall? { json.try_decode<Stall>(try Storage.get(:unsent, "stall")) }
+fn stored() -> Stall? { read_books(try Storage.get(:unsent, "stall")) }
 
 fn compare_with_other_tabs() {
   if @unsaved is some(unsaved) and stored() is some(newest) and newest != unsaved.saved {

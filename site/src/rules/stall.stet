@@ -123,6 +123,14 @@ spec fn only_changes(id: Int, was: Stall, now: Stall) -> Bool {
 
 pub fn Stall.new() -> Stall { Stall {} }
 
+// Reads saved books. Earlier versions didn't record the unit that a piece was weighed in, so that's
+// filled in wherever the rest of the books settle it.
+pub fn read_books(text: Str) -> Stall? {
+  var stall = try json.try_decode<Stall>(text)
+  for id, wheel in copy stall.wheels { stall.wheels[id] = wheel.with_units_settled(stall.switches) }
+  stall
+}
+
 pub fn Stall.receipt(self, number: Int) -> Receipt {
   claim result.number == number and result.lines == lines_on(number, self)
   claim result.payment == @payments.get(number - 1)
@@ -296,8 +304,9 @@ pub fn Stall.sell_as_weighed(edit self, id: Int, number: Int, asked: Usd) {
 
   claim only_changes(id, old self, self)
 
-  // Nobody pays by an earlier market's weight, or for a piece that someone else has bought.
-  claim if succeeds { has_been_weighed(was, number) }
+  // Nobody pays by an earlier market's weight, by one that was converted from the other unit, or
+  // for a piece that someone else has bought.
+  claim if succeeds { has_been_weighed(was, number, @unit) }
   claim if succeeds {
     every piece in @wheels[id].pieces { piece.number != number }
   }
@@ -439,7 +448,7 @@ pub fn Stall.count(edit self, id: Int, part: Part, found: Mass) {
   claim if succeeds { reads_as(@wheels[id], part, found) }
   claim if succeeds and found.grams > 0 { has_been_counted(@wheels[id], part) }
   claim if succeeds and found.grams > 0 and part is :piece(number) {
-    has_been_weighed(@wheels[id], number)
+    has_been_weighed(@wheels[id], number, found.unit())
   }
 
   claim if succeeds {

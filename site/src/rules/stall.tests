@@ -173,3 +173,61 @@ test "no sample piece has been weighed" {
   pieces = sample.stall().wheels.values().flat_map(wheel => wheel.pieces)
   expect pieces.size == 5 and pieces.all(piece => piece.as_weighed(:grams) is none)
 }
+
+// The books as the version before `weighed_in` would have saved them.
+fn saved_without_units(stall: Stall) -> Text {
+  var text = json.encode(stall)
+  for unit in Unit.all { text = text.replace(`,"weighed_in":"` + unit.name + `"`, "") }
+  expect not text.contains(`"weighed_in":"`)
+  text
+}
+
+type Handling = switch | count_the_same | count_less | taste
+
+// Sets a piece aside in `first`, and then takes the steps.
+fn with_piece(first: Unit, steps: [Handling]) -> Stall {
+  var stall = with_tomme()
+  stall.switch_to(first)
+  part = Part.piece(stall.set_aside(1, Weighing { reading: 470, wrapping: 10, unit: first }))
+  for step in steps {
+    (unit, size) = (stall.unit, the_wheel(stall).pieces[0].shown(stall.unit))
+    match step {
+      :switch => stall.switch_to(if unit == :grams { :pounds } else { :grams })
+      :count_the_same => stall.count(1, part, unit.mass(size))
+      :count_less => stall.count(1, part, unit.mass(size - 1))
+      :taste => stall.record_loss(1, part, 1, :tasting)
+    }
+  }
+
+  stall
+}
+
+fn units_with_button(stall: Stall) -> List<Unit> {
+  Unit.all.filter(unit => the_wheel(stall).pieces[0].as_weighed(unit) is not none)
+}
+
+fn read_as_older(stall: Stall) -> Stall {
+  read_books(saved_without_units(stall)) else panic("the books can't be read")
+}
+
+test "in older books, a piece keeps its button just where they settle its unit" {
+  for unit in Unit.all {
+    for steps in [List<Handling>(), [:switch], [:switch, :switch], [:count_the_same]] {
+      expect units_with_button(read_as_older(with_piece(unit, steps))) == [unit]
+    }
+
+    // A count before the switch and one after it left the same books.
+    for steps in [[Handling.count_the_same, :switch], [:switch, :count_the_same]] {
+      expect units_with_button(read_as_older(with_piece(unit, steps))).is_empty()
+    }
+  }
+
+  expect units_with_button(read_as_older(with_piece(:grams, [:switch, :count_less]))) == [:pounds]
+}
+
+test "older books never give a piece a button in a unit that it wasn't last weighed in" {
+  steps = List.filled_by(4, _ => Handling.all[each(0..Handling.all.size)])
+  stall = with_piece(each(Unit.grams, :pounds), steps)
+  expect units_with_button(read_as_older(stall)).all(unit => units_with_button(stall).has(unit))
+  expect read_books(json.encode(stall)) == stall
+}

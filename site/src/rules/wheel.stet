@@ -15,6 +15,8 @@ pub data Piece {
   is_counted: Bool = false,
   // Whether its weight is one that the scale gave at this market, at a count or otherwise.
   is_weighed: Bool = false,
+  // The unit that it was last weighed in. Books that an earlier version saved may not say.
+  weighed_in: Unit? = none,
   // Its weight and its wrapping's as she entered them, if that was in pounds.
   pounds: Pounds? = none,
   wrapping_pounds: Pounds? = none,
@@ -27,7 +29,8 @@ pub fn Piece.shown(self, unit: Unit) -> Thousandths { @cheese().shown(unit) }
 // The weighing that it can be sold by without going back on the scale, if there is one.
 pub fn Piece.as_weighed(self, unit: Unit) -> Weighing? {
   spec wrapping = @wrapper().shown(unit)
-  claim (result is not none) == (@is_weighed and @shown(unit) + wrapping <= unit.max_reading())
+  claim (result is not none)
+    == (@is_weighed and @weighed_in == unit and @shown(unit) + wrapping <= unit.max_reading())
   claim if result is some(weighing) {
     (weighing.unit, weighing.wrapping) == (unit, wrapping)
       and weighing.reading - weighing.wrapping == @shown(unit)
@@ -36,10 +39,27 @@ pub fn Piece.as_weighed(self, unit: Unit) -> Weighing? {
 
   tare = @wrapper().shown(unit)
   reading = @shown(unit) + tare
-
-  // The two are rounded apart, so a reading at the limit in pounds can be past it in grams.
-  if not @is_weighed or reading > unit.max_reading() { return none }
+  if not @is_weighed or @weighed_in != unit or reading > unit.max_reading() { return none }
   weigh(reading, tare, unit)
+}
+
+// For older books, in which the unit has changed `switches` times. A piece has the figures of its
+// latest weighing, unless that was a count, which may have agreed with them in the other unit.
+fn Piece.implied_unit(self, switches: Int) -> Unit? {
+  if not @is_counted { return @cheese().unit() }
+  if switches == 0 { return :grams }
+
+  // It was on the scale in pounds, and the stall hasn't been in grams since.
+  if switches == 1 and (@pounds is not none or @wrapping_pounds is not none) { return :pounds }
+  none
+}
+
+fn Piece.with_unit_settled(self, switches: Int) -> Piece {
+  claim result == Piece { ..self, weighed_in: result.weighed_in }
+  claim if @weighed_in is not none { result == self }
+
+  if not @is_weighed or @weighed_in is not none { return self }
+  Piece { ..self, weighed_in: @implied_unit(switches) }
 }
 
 // What remains of a wheel is its uncut part and its pieces.
@@ -158,8 +178,10 @@ pub spec fn has_been_counted(wheel: Wheel, part: Part) -> Bool {
   }
 }
 
-pub spec fn has_been_weighed(wheel: Wheel, number: Int) -> Bool {
-  any piece in wheel.pieces { piece.number == number and piece.is_weighed }
+pub spec fn has_been_weighed(wheel: Wheel, number: Int, unit: Unit) -> Bool {
+  any piece in wheel.pieces {
+    piece.number == number and piece.is_weighed and piece.weighed_in == unit
+  }
 }
 
 // The same parts remain, and none has been counted or weighed yet.
@@ -204,6 +226,7 @@ pub spec fn has_new_piece(was: Wheel, now: Wheel, number: Int, weighing: Weighin
     and piece.wrapper().shown(weighing.unit) == weighing.wrapping
     and not piece.is_counted
     and piece.is_weighed
+    and piece.weighed_in == weighing.unit
 }
 
 pub fn Wheel.new(cheese: Cheese, grams: Weight, round: Weight) -> Wheel {
@@ -334,6 +357,7 @@ fn resize(edit uncut: Grams, edit pieces: List<Piece>, part: Part, left: Mass, i
           pounds,
           is_counted,
           is_weighed: is_counted,
+          weighed_in: if is_counted { left.unit() } else { pieces[position].weighed_in },
         }
       }
     }
@@ -388,7 +412,7 @@ pub fn Wheel.count(edit self, part: Part, found: Mass) {
   claim is_same_round(old self, self)
   claim if succeeds and found.grams > 0 { has_been_counted(self, part) }
   claim if succeeds and found.grams > 0 and part is :piece(number) {
-    has_been_weighed(self, number)
+    has_been_weighed(self, number, found.unit())
   }
 
   claim @sold == old @sold and @tasted == old @tasted and @trimmed == old @trimmed
@@ -433,6 +457,7 @@ fn add_piece(edit pieces: List<Piece>, edit next_number: Int, weighing: Weighing
     grams: cheese.grams,
     wrapping: wrapper.grams,
     is_weighed: true,
+    weighed_in: weighing.unit,
     pounds: cheese.pounds,
     wrapping_pounds: wrapper.pounds,
   })
@@ -447,6 +472,12 @@ pub fn Wheel.forget_weighings(edit self) {
   claim @pieces == (old @pieces).map(unmarked)
 
   @pieces = @pieces.map(unmarked)
+}
+
+pub fn Wheel.with_units_settled(self, switches: Int) -> Wheel {
+  claim identical(result, Wheel { ..self, pieces: result.pieces })
+
+  Wheel { ..self, pieces: @pieces.map(piece => piece.with_unit_settled(switches)) }
 }
 
 // The wheel as it will open the next market.

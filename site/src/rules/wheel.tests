@@ -37,14 +37,13 @@ test "a saved wheel isn't read if two pieces share a number, or the next one wou
   expect json.try_decode<Wheel>(saved.replace(`"next_piece":3`, `"next_piece":2`)) is none
 }
 
-test "a piece gives back the weighing that made it, and is converted for the other unit" {
+test "a piece gives back the weighing that made it, and has none in the other unit" {
   var wheel = tomme_with_pieces([200])
   in_pounds = Weighing { reading: 470, wrapping: 10, unit: :pounds }
   _ = wheel.set_aside(in_pounds)
   expect wheel.pieces.map(piece => piece.as_weighed(:grams))
-    == [Weighing { reading: 206, wrapping: 6 }, Weighing { reading: 214, wrapping: 5 }]
-  expect wheel.pieces.map(piece => piece.as_weighed(:pounds))
-    == [Weighing { reading: 454, wrapping: 13, unit: :pounds }, in_pounds]
+    == [some(Weighing { reading: 206, wrapping: 6 }), none]
+  expect wheel.pieces.map(piece => piece.as_weighed(:pounds)) == [none, some(in_pounds)]
 }
 
 // These are 199,995.67 g and 4.54 g, and both round up.

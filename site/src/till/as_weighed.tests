@@ -181,6 +181,19 @@ test "a count is a weighing in its own unit, even if it agrees with the books" {
     == ["0.441 lb", "0.000 lb", "0.000 lb", "0.000 lb", "7.496 lb"]
 }
 
+test "a piece that an earlier version set aside keeps its button, in its own unit" {
+  tab = open_with_piece()
+  older = (tab.stored(:unsent, "stall") else "").replace(`,"weighed_in":"grams"`, "")
+  expect older != tab.stored(:unsent, "stall")
+  tab.store(:unsent, "stall", older)
+  tab.reload()
+  for (unit, piece) in [("Pounds", "Piece 1: 0.441 lb"), ("Grams", "Piece 1: 200 g")] {
+    switch_to(tab, unit)
+    point_at(tab, gouda, piece)
+    expect has_button(tab) == (unit == "Grams")
+  }
+}
+
 test "a tasting takes the button from its own piece, and from no other" {
   tab = open_with_piece()
   point_at_piece(tab)

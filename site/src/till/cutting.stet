@@ -32,6 +32,8 @@ pub view Precut(wheel: Wheel, piece: Piece) {
       <strong>{headline(wheel, none, piece)}</strong>
       if piece.as_weighed(books.unit) is some(weighing) {
         <span>"Weighed at this market: {in_unit(weighing.net(), books.unit)}"</span>
+      } else if piece.is_weighed and piece.weighed_in is some(other) {
+        <span>"Weigh it again, since it was last weighed in {other.name}."</span>
       } else {
         <span>"Weigh it again, since cheese dries."</span>
       }
