@@ -1,11 +1,12 @@
 // A count, a tasting or a trimming that's open while another tab closes the market.
 import test_tabs { BrowserTab, css, open_tab }
-import ./steps { account, choose, close_market, point_at, set_aside }
+import ./steps { account, choose, close_market, lose, point_at, set_aside }
 
 with test_tabs
 
 const gouda = "Red Barn Gouda"
 const closed = "The market was closed in another tab, so the figures here were emptied."
+const reopened = "The closing was undone in another tab, so the figures here were emptied."
 
 fn notices(tab: BrowserTab) -> List<Text> { tab.texts(css("dialog .alert")) }
 
@@ -34,4 +35,43 @@ test "nor is a trimming" {
 
   for target in ["Cancel", "Closing"] { first.click(target) }
   expect first.texts(css(".result dd")) == ["$0.00"]
+}
+
+// Each field for a weight that goes into a market's books, how she gets to it, and its button.
+table Form | path: List<Text> | field: Str                                  | button: Str {
+  count    | ["Closing", "Weigh what's left of Hillside Tomme"] | "Piece 1" | "Record the count"
+  tasting  | ["Taste"]        | "Grams of cheese"                           | "Record it"
+  trimming | ["Trim"]         | "Grams of cheese"                           | "Record it"
+  scale    | []               | "Scale reads"                               | "Add to receipt"
+}
+
+type Elsewhere = closing | its_undo | both | other_entry_undone
+
+test "a typed weight lasts just as long as its market, even in a tab that was asleep" {
+  set_time_limit(5m)
+  (form, elsewhere) = (Form.all[each(0..Form.all.size)], Elsewhere.all[each(0..Elsewhere.all.size)])
+  is_heard = each(true, false)
+  (tab, other) = (open_tab("/"), open_tab("/", browser: "phone"))
+  choose(other, gouda)
+  lose(other, "Trim", 10)
+  if elsewhere is :its_undo | :other_entry_undone { close_market(other) }
+  if elsewhere == :other_entry_undone { other.click("Undo") }
+  tab.store(:unsent, "stall", other.stored(:unsent, "stall") else "")
+  for target in form.path { tab.click(target) }
+  tab.type(form.field, "50")
+
+  if elsewhere is :closing | :both { close_market(other) }
+  if elsewhere != :closing { other.click("Undo") }
+  tab.store(:unsent, "stall", other.stored(:unsent, "stall") else "", is_heard: is_heard)
+  if not is_heard { tab.click(form.button) }
+
+  expect tab.stored(:unsent, "stall") == other.stored(:unsent, "stall")
+  expect tab.value(form.field) == (if elsewhere == :other_entry_undone { "50" } else { "" })
+  if form != :scale {
+    expect notices(tab) == match elsewhere {
+      :closing => [closed]
+      :its_undo | :both => [reopened]
+      :other_entry_undone => []
+    }
+  }
 }
