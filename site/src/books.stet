@@ -24,7 +24,7 @@ const undo_steps = 50
 
 var history = undo.History<Stall>.new(max_steps: undo_steps)
 
-data Step { name: Text, ended_turn: Bool }
+data Step { name: Text, ended_turn: Bool, was_closing: Bool }
 
 // What each step in the history was, with the latest last.
 var steps_taken = List<Step>()
@@ -34,6 +34,9 @@ pub live unit = @today.unit
 
 // A figure that's being typed starts over whenever this changes.
 pub live switches = @today.switches
+
+// So does a count, a tasting or a trimming when this does.
+pub live market = @today.market
 
 pub live is_unreadable = @saved.is_unreadable
 pub live last_step: Text? = if @history.can_undo() { @steps_taken.last()?.name } else { none }
@@ -81,7 +84,7 @@ pub fn change_from<R: Owned>(
   if edit @unsaved is some(unsaved) { unsaved.add(name, seen, @today) }
 
   @history.record(seen)
-  @steps_taken.push(Step { name, ended_turn: @today.customer != seen.customer })
+  @steps_taken.push(Step { name, ended_turn: @today.customer != seen.customer, was_closing: @today.market != seen.market })
   outcome
 }
 
@@ -95,7 +98,7 @@ pub fn undo_last_step() {
   var earlier = copy seen
   if not @history.undo(edit earlier) { return }
   step = @steps_taken.pop() else panic("every step in the history is listed")
-  @saved.set(@today.undone(earlier, step.ended_turn))
+  @saved.set(@today.undone(earlier, step.ended_turn, step.was_closing))
   follow_save(seen)
   if edit @unsaved is some(unsaved) { unsaved.undo(step.name) }
   toasts.show("Undid {step.name}.")

@@ -1,6 +1,6 @@
 // A count, a tasting or a trimming that's open while another tab closes the market.
-import test_tabs { BrowserTab, css, open_tab }
-import ./steps { account, choose, close_market, lose, point_at, set_aside }
+import test_tabs { BrowserTab, css, open_tab, wait }
+import ./steps { account, choose, close_market, count_wheel, lose, point_at, set_aside }
 
 with test_tabs
 
@@ -8,7 +8,9 @@ const gouda = "Red Barn Gouda"
 const closed = "The market was closed in another tab, so the figures here were emptied."
 const reopened = "The closing was undone in another tab, so the figures here were emptied."
 
-fn notices(tab: BrowserTab) -> List<Text> { tab.texts(css("dialog .alert")) }
+fn notices(tab: BrowserTab) -> List<Text> {
+  tab.texts(css(".toast[data-kind=warning]")).map(text => text.replace(" ×", ""))
+}
 
 test "a count that was typed before a closing isn't recorded at the new market" {
   (first, second) = (open_tab("/"), open_tab("/"))
@@ -35,6 +37,33 @@ test "nor is a trimming" {
 
   for target in ["Cancel", "Closing"] { first.click(target) }
   expect first.texts(css(".result dd")) == ["$0.00"]
+}
+
+test "she's told even if the closing takes the wheel away, and isn't told when she cancels" {
+  (first, second) = (open_tab("/"), open_tab("/"))
+  count_wheel(first, gouda, 0)
+  for target in ["Weigh what's left of {gouda}", "Cancel", "Weigh what's left of {gouda}"] {
+    first.click(target)
+  }
+
+  first.type("The wheel", "30")
+  expect notices(first).is_empty()
+  close_market(second)
+  wait(10m)
+  expect not first.is_visible(css("dialog")) and notices(first) == [closed]
+}
+
+// Otherwise its line would have a reading of 218 g, which nobody typed.
+test "a count starts over if its piece has become another of the same weight, in a tub" {
+  (tab, other) = (open_tab("/"), open_tab("/", browser: "phone"))
+  set_aside(other, gouda, "206")
+  tab.store(:unsent, "stall", other.stored(:unsent, "stall") else "")
+  for target in ["Closing", "Weigh what's left of {gouda}"] { tab.click(target) }
+  tab.type("Piece 1", "206")
+  for target in ["Undo", "Tub"] { other.click(target) }
+  set_aside(other, gouda, "218")
+  tab.store(:unsent, "stall", other.stored(:unsent, "stall") else "")
+  expect tab.value("Piece 1") == "" and tab.has_text(css("dialog"), "in its 18 g wrapping")
 }
 
 // Each field for a weight that goes into a market's books, how she gets to it, and its button.

@@ -3,6 +3,7 @@ import icons { Icon }
 import widgets/dialog
 import ../books
 import ../inputs { ReadingInput }
+import ../market_notice { MarketNotice }
 import ../rules/measures { Mass, Unit }
 import ../rules/typed { TypedReading }
 import ../rules/weighing { weigh }
@@ -50,11 +51,11 @@ pub view CountButton(id: Int, wheel: Wheel) {
     </span>
   </footer>
 
-  // The readings are stale if another tab cuts from this wheel or switches the unit, so the key
-  // starts them over.
+  // The readings are stale if another tab changes this wheel's parts, the unit or the market, so
+  // the key starts them over.
   if @is_counting {
     <CountDialog
-      key={(wheel.uncut, wheel.remaining(), books.switches)}
+      key={(wheel.parts(), books.switches, books.market)}
       unit={books.unit}
       id={id}
       wheel={wheel}
@@ -69,6 +70,7 @@ view CountDialog(id: Int, wheel: Wheel, unit: Unit, on.close) {
   live is_ready = @entries.any(entry => entry.found() is not none)
     and not @entries.any(entry => entry.is_mistaken())
 
+  <MarketNotice/>
   <dialog.Dialog aria-label="Count" on.close={on.close()}>
     <h2>"What's left of {wheel.cheese.name}?"</h2>
     <form on.submit={if record(id, @entries) { on.close() }}>

@@ -34,6 +34,9 @@ pub type StallError =
 
 pub data PastMarket { closed_at: Moment, report: Report }
 
+// Tells the open market from every one before it. One that Undo reopens gets a new number too.
+pub data Market { number: Int = 1, is_reopened: Bool = false }
+
 // The browser has only so much room.
 pub const markets_kept = 100
 
@@ -50,6 +53,7 @@ pub type Stall {
   pub readonly unit: Unit = :grams,
   // How often the unit has changed. This never goes back either.
   pub readonly switches: Int = 0,
+  pub readonly market: Market = Market {},
   // This is none until she changes one.
   pub readonly wrappings: Wrappings? = none,
   next_id: Int = 1,
@@ -93,6 +97,8 @@ pub type Stall {
   }
   // Only these four end a customer's turn.
   claim every method except [pay, new_customer, close, clear] { @customer == old @customer }
+  // Only a closing opens a new market.
+  claim every method except [close] { @market == old @market }
   // The unit lasts through every other entry, even closing and clearing.
   claim every method except [switch_to] { (@unit, @switches) == old (@unit, @switches) }
   // So do the wrappings.
@@ -528,6 +534,7 @@ pub fn Stall.report(self) -> Report {
 pub fn Stall.close(edit self, at: Moment) {
   claim succeeds == (old @open_receipt()).lines.is_empty()
   claim (@customer > old @customer) == succeeds
+  claim if succeeds { @market.number > old @market.number and not @market.is_reopened }
   claim if succeeds {
     @past.first() is some(filed)
       and filed.closed_at == at
@@ -572,6 +579,7 @@ pub fn Stall.close(edit self, at: Moment) {
   @wheels = kept
   @lines.clear()
   @payments.clear()
+  @market = Market { number: @market.number + 1 }
   @customer += 1
 }
 
@@ -580,13 +588,13 @@ pub fn Stall.clear(edit self) {
   claim @wheels.is_empty() and @payments.is_empty() and @past.is_empty()
   claim @customer > old @customer
 
-  self = Stall { customer: @customer + 1, unit: @unit, switches: @switches, wrappings: @wrappings }
+  self = Stall { customer: @customer + 1, unit: @unit, switches: @switches, market: @market, wrappings: @wrappings }
 }
 
 // The books as they were before the latest entry. If that ended a turn, so does taking it back.
 // The turn gets a new number, or a tab that missed both would think that its own had never ended.
-// Taking back a switch of unit counts as another, for the same reason.
-pub fn Stall.undone(self, take earlier: Stall, ended_turn: Bool) -> Stall {
+// Taking back a switch of unit counts as another, and a closing as a new market, for the same reason.
+pub fn Stall.undone(self, take earlier: Stall, ended_turn: Bool, was_closing: Bool) -> Stall {
   claim if ended_turn { result.customer > @customer } else { result.customer == @customer }
   claim if earlier.unit != @unit {
     result.switches > @switches
@@ -594,9 +602,16 @@ pub fn Stall.undone(self, take earlier: Stall, ended_turn: Bool) -> Stall {
     result.switches == @switches
   }
 
-  claim identical(result, Stall { ..earlier, customer: result.customer, switches: result.switches })
+  claim if was_closing {
+    result.market.number > @market.number and result.market.is_reopened
+  } else {
+    result.market == @market
+  }
+
+  claim identical(result, Stall { ..earlier, customer: result.customer, switches: result.switches, market: result.market })
 
   customer = if ended_turn { @customer + 1 } else { @customer }
   switches = if earlier.unit != @unit { @switches + 1 } else { @switches }
-  Stall { ..earlier, customer, switches }
+  market = if was_closing { Market { number: @market.number + 1, is_reopened: true } } else { @market }
+  Stall { ..earlier, customer, switches, market }
 }

@@ -3,6 +3,7 @@ import widgets/dialog
 import widgets/toasts
 import ../books
 import ../inputs { WeightInput }
+import ../market_notice { MarketNotice }
 import ../rules/measures { Mass, Thousandths, Unit }
 import ../rules/stall { Loss }
 import ../rules/typed { TypedWeight }
@@ -25,7 +26,7 @@ pub view LossButtons(id: Int, wheel: Wheel) {
   </div>
   if @recording is some(loss) {
     <LossDialog
-      key={books.switches}
+      key={(books.switches, books.market)}
       id={id}
       wheel={wheel}
       loss={loss}
@@ -44,6 +45,7 @@ view LossDialog(id: Int, wheel: Wheel, loss: Loss, unit: Unit, on.close) {
     else Mass { grams: 0 }
   live is_too_much = @size is some(size) and unit.to_grams(size) > @available.grams
 
+  <MarketNotice/>
   <dialog.Dialog aria-label="Record a {loss.name}" on.close={on.close()}>
     <h2>"A {loss.name} of {wheel.cheese.name}"</h2>
     <form on.submit={if @size is some(size) and record(id, @from, size, unit, loss) { on.close() }}>
