@@ -1,5 +1,8 @@
 import test_tabs { BrowserTab, css, open_tab }
-import ../steps { count_parts, count_wheel, point_at, ring_up, total }
+import ../rules/fixtures { in_paper }
+import ../rules/measures { Mass }
+import ../rules/stall { Stall }
+import ../steps { count_parts, count_wheel, open_with, point_at, ring_up, total }
 
 with test_tabs
 
@@ -32,4 +35,33 @@ test "so is one that outweighs the round because of a mistyped count" {
   point_at(before, tomme, "Piece 2: 262 g")
   point_at(after, tomme, "Piece 2: 2,674 g")
   expect is_full_circle(before) and is_full_circle(after)
+}
+
+test "any piece on the tray is drawn as its share of the round, or else as a full circle" {
+  set_time_limit(5m)
+  (uncut, degrees) = (each(1, 135, 8000), each(15, 360))
+  var stall = Stall()
+  id = stall.add_wheel(fixtures.tomme().cheese, 3600, 3600)
+  for _ in 0..6 { _ = stall.set_aside(id, in_paper(100)) }
+  stall.count(id, :uncut, Mass { grams: uncut })
+  stall.reshape(id, degrees)
+
+  round = uncut * 360 / degrees
+  weights = [1, round.ceil_div(3), max(1, round - 1), round, round + 1, 200_000]
+  for i, grams in weights { stall.count(id, :piece(i + 1), Mass { grams }) }
+  if each(false, true) { stall.close(Clock.now()) }
+
+  tab = open_with(stall)
+  tab.click("Piece")
+  for i, grams in weights {
+    tab.click("Piece {i + 1}: {grams.with_commas()} g")
+    expect drawn_degrees(tab).is_near(min(360.0, 360.0 * F64(grams) / F64(round)), 0.051)
+  }
+}
+
+// The slice is turned back by half of its angle.
+fn drawn_degrees(tab: BrowserTab) -> F64 {
+  transform = tab.attribute(css(".parcel > g:last-of-type"), "transform") else ""
+  turn = transform.cut_last('(').1?.strip_suffix(")")?.to_float() else panic("it isn't turned")
+  -2.0 * turn
 }
