@@ -4,7 +4,7 @@ import ../rules/wheel { Piece, Wheel }
 import ./cheese_art { Slice, radius }
 
 pub view Parcel(wheel: Wheel, piece: Piece) {
-  degrees = F64(cut.angle_of(piece.grams, wheel)) / 10.0
+  degrees = F64(cut.angle_of_piece(piece, wheel)) / 10.0
 
   // A thin wedge is enlarged, and moved so that its middle is at the center and not its tip.
   thinness = max(0.0, 1.0 - degrees / 240.0)

@@ -2,7 +2,7 @@
 import ./measures { Thousandths, Unit }
 import ./request { Leeway, Request, Wanted, asked_for, is_within_leeway }
 import ./units { Grams, Price, Weight, max_grams, value_of }
-import ./wheel { Wheel, round_weight }
+import ./wheel { Piece, Wheel, round_weight }
 
 // Angles are in tenths of a degree.
 pub const full_turn = 3600
@@ -101,6 +101,14 @@ pub fn angle_of(grams: Grams, wheel: Wheel) -> Angle {
 
   round = wheel.full_round()
   (2 * grams * full_turn + round) / (2 * round)
+}
+
+// What a piece is drawn as. It can outweigh the round, since the degrees that she says go by the
+// uncut part alone.
+pub fn angle_of_piece(piece: Piece, wheel: Wheel) -> Angle {
+  claim result == min(full_turn, tenths_of_degree(piece.grams, wheel))
+
+  if piece.grams > wheel.full_round() { full_turn } else { angle_of(piece.grams, wheel) }
 }
 
 // What a wedge of this many degrees weighs.
