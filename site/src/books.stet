@@ -9,8 +9,13 @@ import ./rules/wheel { WheelError }
 import ./words { too_heavy, weight }
 
 // Undoing past another tab's change would erase it.
-live saved =
-  storage.slot("stall", sample.stall(), from_text: read_books, area: :unsent, on.outside_change: forget_history())
+live saved = storage.slot(
+  "stall",
+  sample.stall(),
+  from_text: read_books,
+  area: :unsent,
+  on.outside_change: forget_history(),
+)
 
 // While it has something unsaved, the slot doesn't hear other tabs.
 live other_tabs = storage.watch("stall", on.outside_change: compare_with_other_tabs())
@@ -84,7 +89,12 @@ pub fn change_from<R: Owned>(
   if edit @unsaved is some(unsaved) { unsaved.add(name, seen, @today) }
 
   @history.record(seen)
-  @steps_taken.push(Step { name, ended_turn: @today.customer != seen.customer, was_closing: @today.market != seen.market })
+  @steps_taken.push(Step {
+    name,
+    ended_turn: @today.customer != seen.customer,
+    was_closing: @today.market != seen.market,
+  })
+
   outcome
 }
 

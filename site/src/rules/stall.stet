@@ -534,7 +534,10 @@ pub fn Stall.report(self) -> Report {
 pub fn Stall.close(edit self, at: Moment) {
   claim succeeds == (old @open_receipt()).lines.is_empty()
   claim (@customer > old @customer) == succeeds
-  claim if succeeds { @market.number > old @market.number and not @market.is_reopened }
+  claim if succeeds {
+    @market.number > old @market.number and not @market.is_reopened
+  }
+
   claim if succeeds {
     @past.first() is some(filed)
       and filed.closed_at == at
@@ -588,12 +591,19 @@ pub fn Stall.clear(edit self) {
   claim @wheels.is_empty() and @payments.is_empty() and @past.is_empty()
   claim @customer > old @customer
 
-  self = Stall { customer: @customer + 1, unit: @unit, switches: @switches, market: @market, wrappings: @wrappings }
+  self = Stall {
+    customer: @customer + 1,
+    unit: @unit,
+    switches: @switches,
+    market: @market,
+    wrappings: @wrappings,
+  }
 }
 
 // The books as they were before the latest entry. If that ended a turn, so does taking it back.
 // The turn gets a new number, or a tab that missed both would think that its own had never ended.
-// Taking back a switch of unit counts as another, and a closing as a new market, for the same reason.
+// Taking back a switch of unit counts as another, and a closing as a new market, for the same
+// reason.
 pub fn Stall.undone(self, take earlier: Stall, ended_turn: Bool, was_closing: Bool) -> Stall {
   claim if ended_turn { result.customer > @customer } else { result.customer == @customer }
   claim if earlier.unit != @unit {
@@ -608,10 +618,20 @@ pub fn Stall.undone(self, take earlier: Stall, ended_turn: Bool, was_closing: Bo
     result.market == @market
   }
 
-  claim identical(result, Stall { ..earlier, customer: result.customer, switches: result.switches, market: result.market })
+  claim identical(result, Stall {
+    ..earlier,
+    customer: result.customer,
+    switches: result.switches,
+    market: result.market,
+  })
 
   customer = if ended_turn { @customer + 1 } else { @customer }
   switches = if earlier.unit != @unit { @switches + 1 } else { @switches }
-  market = if was_closing { Market { number: @market.number + 1, is_reopened: true } } else { @market }
+  market = if was_closing {
+    Market { number: @market.number + 1, is_reopened: true }
+  } else {
+    @market
+  }
+
   Stall { ..earlier, customer, switches, market }
 }

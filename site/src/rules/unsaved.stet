@@ -17,13 +17,15 @@ pub fn Unsaved.new(take saved: Stall) -> Unsaved { Unsaved { saved } }
 
 // `was` and `now` are the books before and after the entry.
 pub fn Unsaved.add(edit self, name: Str, was: Stall, now: Stall) {
-  @entries.push(if now.payments.size > was.payments.size {
-    :payment(now.receipt(now.payments.size))
-  } else if now.lines.size > was.lines.size {
-    :sale
-  } else {
-    :other(name)
-  })
+  @entries.push(
+    if now.payments.size > was.payments.size {
+      :payment(now.receipt(now.payments.size))
+    } else if now.lines.size > was.lines.size {
+      :sale
+    } else {
+      :other(name)
+    }
+  )
 }
 
 pub fn Unsaved.undo(edit self, name: Str) {
