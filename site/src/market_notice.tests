@@ -5,8 +5,14 @@ import ./steps { account, choose, close_market, count_wheel, lose, point_at, set
 with test_tabs
 
 const gouda = "Red Barn Gouda"
-const closed = "The market was closed in another tab, so the figures here were emptied."
-const reopened = "The closing was undone in another tab, so the figures here were emptied."
+
+fn closed(entry: Str) -> Text {
+  "The market was closed in another tab, so the {entry} that was open lost its figures."
+}
+
+fn reopened(entry: Str) -> Text {
+  "The closing was undone in another tab, so the {entry} that was open lost its figures."
+}
 
 fn notices(tab: BrowserTab) -> List<Text> {
   tab.texts(css(".toast[data-kind=warning]")).map(text => text.replace(" ×", ""))
@@ -19,7 +25,7 @@ test "a count that was typed before a closing isn't recorded at the new market" 
   first.type("Piece 1", "204")
   close_market(second)
   expect first.value("Piece 1") == "" and first.is_disabled("Record the count")
-  expect notices(first) == [closed]
+  expect notices(first) == [closed("count")]
 
   first.click("Cancel")
   expect account(first, gouda, ".grams") == ["0 g", "0 g", "0 g", "0 g", "3,600 g"]
@@ -33,7 +39,7 @@ test "nor is a trimming" {
   for target in ["Trim", "50 g"] { first.click(target) }
   close_market(second)
   expect first.value("Grams of cheese") == "" and first.is_disabled("Record it")
-  expect notices(first) == [closed]
+  expect notices(first) == [closed("trimming")]
 
   for target in ["Cancel", "Closing"] { first.click(target) }
   expect first.texts(css(".result dd")) == ["$0.00"]
@@ -50,7 +56,7 @@ test "she's told even if the closing takes the wheel away, and isn't told when s
   expect notices(first).is_empty()
   close_market(second)
   wait(10m)
-  expect not first.is_visible(css("dialog")) and notices(first) == [closed]
+  expect not first.is_visible(css("dialog")) and notices(first) == [closed("count")]
 }
 
 // Otherwise its line would have a reading of 218 g, which nobody typed.
@@ -98,8 +104,8 @@ test "a typed weight lasts just as long as its market, even in a tab that was as
   expect tab.value(form.field) == (if elsewhere == :other_entry_undone { "50" } else { "" })
   if form != :scale {
     expect notices(tab) == match elsewhere {
-      :closing => [closed]
-      :its_undo | :both => [reopened]
+      :closing => [closed(form.name)]
+      :its_undo | :both => [reopened(form.name)]
       :other_entry_undone => []
     }
   }

@@ -70,7 +70,7 @@ view CountDialog(id: Int, wheel: Wheel, unit: Unit, on.close) {
   live is_ready = @entries.any(entry => entry.found() is not none)
     and not @entries.any(entry => entry.is_mistaken())
 
-  <MarketNotice/>
+  <MarketNotice entry="count"/>
   <dialog.Dialog aria-label="Count" on.close={on.close()}>
     <h2>"What's left of {wheel.cheese.name}?"</h2>
     <form on.submit={if record(id, @entries) { on.close() }}>

@@ -45,7 +45,7 @@ view LossDialog(id: Int, wheel: Wheel, loss: Loss, unit: Unit, on.close) {
     else Mass { grams: 0 }
   live is_too_much = @size is some(size) and unit.to_grams(size) > @available.grams
 
-  <MarketNotice/>
+  <MarketNotice entry={loss.name}/>
   <dialog.Dialog aria-label="Record a {loss.name}" on.close={on.close()}>
     <h2>"A {loss.name} of {wheel.cheese.name}"</h2>
     <form on.submit={if @size is some(size) and record(id, @from, size, unit, loss) { on.close() }}>
