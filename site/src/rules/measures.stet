@@ -97,6 +97,7 @@ pub fn Unit.max_reading(self) -> Thousandths {
 pub fn Unit.mass(self, thousandths: Thousandths) -> Mass {
   require thousandths <= @max_reading()
   claim result.shown(self) == thousandths and result.grams == @to_grams(thousandths)
+  claim result.unit() == self
 
   if self == :grams { return Mass { grams: thousandths } }
   Mass { grams: @to_grams(thousandths), pounds: Pounds.units(thousandths) }
