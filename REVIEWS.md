@@ -1,5 +1,7 @@
 # Reviews
 
+Bugs 1 to 5 have been fixed. Undo no longer passes over a change of wrapping, and one tap no longer sells by a converted reading. Bugs 6 to 8 and the rest stand as they were found.
+
 ## 2027-01-08, at 4978bb4
 
 I drove the built page in Chromium, with a mouse and by touch. I tried odd readings and cash, double taps, two tabs, Undo through a closing and a clearing, a full device, books that were cut short, both units, the knife at six window sizes, the spreadsheet with odd names, and printing. A stall of 40 wheels, 2,000 pieces, 1,000 receipts and 100 past markets took under 0.2 s a tap. I found four bugs, and no proved claim that fails.
