@@ -89,6 +89,20 @@ test "what's listed is what isn't saved, less what she has undone" {
   expect first.is_visible("Other unsaved entries: undoing a trimming of 10 g, a tasting of 5 g.")
 }
 
+test "a receipt is still listed after an unsaved closing and clearing have erased it" {
+  (first, second) = (open_with_unsaved_sale(), open_tab("/"))
+  first.set_storage_full(true)
+  close_market(first)
+  first.click("Till")
+  sell(first, gouda, 306)
+  for target in ["Wheels", "Clear the stall", "Erase it all"] { first.click(target) }
+  expect warnings(first).contains("Make room")
+  first.set_storage_full(false)
+  sell(second, "Hillside Tomme", 106)
+  expect first.texts(css(".alert .total :last-child")) == ["$5.60", "$8.40"]
+  expect first.is_visible("Other unsaved entries: closing the market, clearing the stall.")
+}
+
 // Both tabs have ended two customers' turns, so their books give the next the same number.
 test "carrying on keeps no reading, leeway or Undo from the books that were dropped" {
   (first, second) = (open_with_unsaved_sale(), open_tab("/"))
