@@ -1,11 +1,13 @@
-import json
 import test_tabs { BrowserTab, css, open_tab }
 import ./rules/cheese { Cheese }
 import ./rules/fixtures { in_paper, tomme }
 import ./rules/measures { Mass }
 import ./rules/receipt { Payment }
 import ./rules/units { Usd }
-import ./steps { count_wheel, left, lose, point_at, ring_up, set_aside, total, work_a_morning }
+import ./steps {
+  count_wheel, left, lose, open_with, point_at, ring_up, save_books, save_text, saved_books,
+  saved_text, set_aside, total, work_a_morning,
+}
 import ./words { money }
 
 with test_tabs
@@ -15,8 +17,8 @@ test "saved books that don't add up are refused, and the page says so" {
   tab = open_tab("/")
   ring_up(tab, "Hillside Tomme", 218)
   expect not tab.is_visible(warning)
-  text = tab.stored(:unsent, "stall") else ""
-  tab.store(:unsent, "stall", text.replace(`"reading":218`, `"reading":219`))
+  text = saved_text(tab)
+  save_text(tab, text.replace(`"reading":218`, `"reading":219`))
   tab.reload()
   expect tab.is_visible(warning)
 }
@@ -31,8 +33,7 @@ test "a large stall with all its past markets still rings up" {
     busy.pay(Payment { at: Clock.now(), method: :card }, 3.00)
   }
 
-  tab = open_tab("/")
-  tab.store(:unsent, "stall", json.encode(busy))
+  tab = open_with(busy)
   tab.type("Scale reads", "206")
   tab.click("Add to receipt")
   tab.click("Paid cash")
@@ -64,9 +65,9 @@ test "a large stall with all its past markets still rings up" {
 test "Undo keeps a sale from a tab that this one hadn't heard from" {
   tab = open_tab("/")
   ring_up(tab, "Hillside Tomme", 106)
-  var elsewhere = json.decode<Stall>(tab.stored(:unsent, "stall") else "")
+  var elsewhere = saved_books(tab)
   elsewhere.sell(1, :wedge, in_paper(200))
-  tab.store(:unsent, "stall", json.encode(elsewhere), is_heard: false)
+  save_books(tab, elsewhere, is_heard: false)
   tab.click("Undo")
   expect total(tab) == "$9.00"
 }
@@ -74,9 +75,9 @@ test "Undo keeps a sale from a tab that this one hadn't heard from" {
 test "a payment isn't booked for a total that this tab hadn't shown" {
   tab = open_tab("/")
   ring_up(tab, "Hillside Tomme", 106)
-  var elsewhere = json.decode<Stall>(tab.stored(:unsent, "stall") else "")
+  var elsewhere = saved_books(tab)
   elsewhere.sell(1, :wedge, in_paper(200))
-  tab.store(:unsent, "stall", json.encode(elsewhere), is_heard: false)
+  save_books(tab, elsewhere, is_heard: false)
   expect total(tab) == "$3.00"
   tab.click("Paid by card")
   expect tab.texts(css(".tender span")).is_empty()
@@ -89,9 +90,9 @@ test "a tab that missed a recount doesn't write off the wheel as its last wedge"
   tab = open_tab("/")
   count_wheel(tab, "Hillside Tomme", 135)
   tab.click("Till")
-  var elsewhere = json.decode<Stall>(tab.stored(:unsent, "stall") else "")
+  var elsewhere = saved_books(tab)
   elsewhere.count(1, :uncut, Mass { grams: 1350 })
-  tab.store(:unsent, "stall", json.encode(elsewhere), is_heard: false)
+  save_books(tab, elsewhere, is_heard: false)
   ring_up(tab, "Hillside Tomme", 141)
   expect left(tab) == "1,800 g left"
   expect tab.is_visible("Another tab has changed the books. Check them, and try again.")
@@ -129,7 +130,7 @@ test "a label that was left open doesn't take back another tab's markdown" {
 test "a new wheel that's refused is still in its form, and goes through on a second try" {
   tab = open_tab("/")
   prepare(tab, :new_wheel)
-  tab.store(:unsent, "stall", json.encode(Stall()), is_heard: false)
+  save_books(tab, Stall(), is_heard: false)
   tab.click("Put it on the stall")
   expect tab.value("Name") == "20"
   tab.click("Put it on the stall")
@@ -194,7 +195,7 @@ fn is_booked(entry: Entry, elsewhere: Elsewhere, is_heard: Bool) -> Bool {
   lose(tab, "Trim", 10)
   prepare(tab, entry)
 
-  var stall = json.decode<Stall>(tab.stored(:unsent, "stall") else "")
+  var stall = saved_books(tab)
   match elsewhere {
     :nothing => {}
     :recount => stall.count(1, :uncut, Mass { grams: 900 })
@@ -202,9 +203,9 @@ fn is_booked(entry: Entry, elsewhere: Elsewhere, is_heard: Bool) -> Bool {
     :new_wheel => _ = stall.add_wheel(tomme().cheese, 3600, 3600)
   }
 
-  tab.store(:unsent, "stall", json.encode(stall), is_heard: is_heard)
+  save_books(tab, stall, is_heard: is_heard)
   tab.click(entry.button)
-  json.decode<Stall>(tab.stored(:unsent, "stall") else "") != stall
+  saved_books(tab) != stall
 }
 
 test "an entry is made just when the books are the ones that the seller was looking at" {
@@ -224,18 +225,18 @@ test "no entry and no Undo is taken while the tabs disagree, even by a tab that 
   (position, is_heard) = (each(0..=Entry.all.size), each(false, true))
   tab = open_tab("/")
   lose(tab, "Trim", 10)
-  var elsewhere = json.decode<Stall>(tab.stored(:unsent, "stall") else "")
+  var elsewhere = saved_books(tab)
   tab.set_storage_full(true)
   lose(tab, "Trim", 20)
   if Entry.all.get(position) is some(entry) { prepare(tab, entry) }
   tab.set_storage_full(false)
 
   elsewhere.sell(2, :wedge, in_paper(200))
-  tab.store(:unsent, "stall", json.encode(elsewhere), is_heard: is_heard)
+  save_books(tab, elsewhere, is_heard: is_heard)
   latest = tab.attribute("Undo", "data-tip")
   tab.click(Entry.all.get(position)?.button else "Undo")
   expect tab.is_visible(disagreement_reason) and tab.attribute("Undo", "data-tip") == latest
-  expect json.decode<Stall>(tab.stored(:unsent, "stall") else "") == elsewhere
+  expect saved_books(tab) == elsewhere
 }
 
 const unsaved_warning = "Your latest entries aren't saved, and will be lost if this tab is closed. "

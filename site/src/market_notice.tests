@@ -1,6 +1,9 @@
 // A count, a tasting or a trimming that's open while another tab closes the market.
 import test_tabs { BrowserTab, css, open_tab, wait }
-import ./steps { account, choose, close_market, count_wheel, lose, point_at, set_aside }
+import ./steps {
+  account, choose, close_market, count_wheel, lose, open_apart, pass_on, point_at, saved_text,
+  set_aside,
+}
 
 with test_tabs
 
@@ -61,14 +64,14 @@ test "she's told even if the closing takes the wheel away, and isn't told when s
 
 // Otherwise its line would have a reading of 218 g, which nobody typed.
 test "a count starts over if its piece has become another of the same weight, in a tub" {
-  (tab, other) = (open_tab("/"), open_tab("/", browser: "phone"))
+  (tab, other) = (open_tab("/"), open_apart())
   set_aside(other, gouda, "206")
-  tab.store(:unsent, "stall", other.stored(:unsent, "stall") else "")
+  pass_on(other, tab)
   for target in ["Closing", "Weigh what's left of {gouda}"] { tab.click(target) }
   tab.type("Piece 1", "206")
   for target in ["Undo", "Tub"] { other.click(target) }
   set_aside(other, gouda, "218")
-  tab.store(:unsent, "stall", other.stored(:unsent, "stall") else "")
+  pass_on(other, tab)
   expect tab.value("Piece 1") == "" and tab.has_text(css("dialog"), "in its 18 g wrapping")
 }
 
@@ -86,21 +89,21 @@ test "a typed weight lasts just as long as its market, even in a tab that was as
   set_time_limit(5m)
   (form, elsewhere) = (Form.all[each(0..Form.all.size)], Elsewhere.all[each(0..Elsewhere.all.size)])
   is_heard = each(true, false)
-  (tab, other) = (open_tab("/"), open_tab("/", browser: "phone"))
+  (tab, other) = (open_tab("/"), open_apart())
   choose(other, gouda)
   lose(other, "Trim", 10)
   if elsewhere is :its_undo | :other_entry_undone { close_market(other) }
   if elsewhere == :other_entry_undone { other.click("Undo") }
-  tab.store(:unsent, "stall", other.stored(:unsent, "stall") else "")
+  pass_on(other, tab)
   for target in form.path { tab.click(target) }
   tab.type(form.field, "50")
 
   if elsewhere is :closing | :both { close_market(other) }
   if elsewhere != :closing { other.click("Undo") }
-  tab.store(:unsent, "stall", other.stored(:unsent, "stall") else "", is_heard: is_heard)
+  pass_on(other, tab, is_heard: is_heard)
   if not is_heard { tab.click(form.button) }
 
-  expect tab.stored(:unsent, "stall") == other.stored(:unsent, "stall")
+  expect saved_text(tab) == saved_text(other)
   expect tab.value(form.field) == (if elsewhere == :other_entry_undone { "50" } else { "" })
   if form != :scale {
     expect notices(tab) == match elsewhere {

@@ -3,10 +3,36 @@ import json
 import test_tabs { BrowserTab, css, open_tab }
 import ./rules/stall { Stall }
 
+const books_key = "stall"
+
+pub fn saved_text(tab: BrowserTab) -> Text {
+  tab.stored(:unsent, books_key) else panic("no books have been saved")
+}
+
+pub fn saved_books(tab: BrowserTab) -> Stall { json.decode<Stall>(saved_text(tab)) }
+
+// Saves as another tab would, or erases the books if `text` is none. A tab that doesn't hear of it
+// stands for one that was asleep.
+pub fn save_text(tab: BrowserTab, text: Str?, is_heard: Bool = true) {
+  tab.store(:unsent, books_key, text, is_heard: is_heard)
+}
+
+pub fn save_books(tab: BrowserTab, books: Stall, is_heard: Bool = true) {
+  save_text(tab, json.encode(books), is_heard: is_heard)
+}
+
 pub fn open_with(books: Stall) -> BrowserTab {
   tab = open_tab("/")
-  tab.store(:unsent, "stall", json.encode(books))
+  save_books(tab, books)
   tab
+}
+
+// A second sample stall, which shares no storage with the other tabs. With `pass_on`, it stands for
+// a tab whose entries another hears of all at once, or sleeps through.
+pub fn open_apart() -> BrowserTab { open_tab("/", browser: "apart") }
+
+pub fn pass_on(from: BrowserTab, to: BrowserTab, is_heard: Bool = true) {
+  save_text(to, saved_text(from), is_heard: is_heard)
 }
 
 // Leaves her on the Wheels screen.

@@ -1,10 +1,8 @@
 // What becomes of entries that a full device couldn't save.
-import json
 import random
 import test_tabs { BrowserTab, css, open_tab }
-import ./rules/stall { Stall }
 import ./rules/units { Usd }
-import ./steps { close_market, lose, ring_up }
+import ./steps { close_market, lose, ring_up, save_text, saved_books }
 import ./words { money }
 
 with test_tabs
@@ -116,7 +114,7 @@ test "carrying on keeps no reading, leeway or Undo from the books that were drop
 
 test "if she makes room by erasing the saved books, the next entry saves them again" {
   tab = open_with_unsaved_sale()
-  tab.store(:unsent, "stall", none)
+  save_text(tab, none)
   sell(tab, gouda, 306)
   tab.reload()
   expect takings(tab) == ["$2.80", "$5.60", "$8.40"]
@@ -129,7 +127,7 @@ type Act = sale | closing | carrying_on
 
 // What the saved books have taken, at all their markets.
 fn saved_takings(tab: BrowserTab) -> Usd {
-  stall = json.decode<Stall>(tab.stored(:unsent, "stall") else "")
+  stall = saved_books(tab)
   stall.report().takings() + stall.past.sum(market => market.report.takings())
 }
 

@@ -1,7 +1,7 @@
 // A change of wrapping is an entry like any other.
 import random
 import test_tabs { BrowserTab, css, open_blank_tab, open_tab }
-import ./steps { ring_up, total }
+import ./steps { open_apart, pass_on, ring_up, total }
 
 with test_tabs
 
@@ -88,10 +88,10 @@ test "a weight that's typed again just as it's shown isn't an entry" {
 }
 
 test "a change that's refused doesn't stay in its field" {
-  (tab, other) = (open_tab("/"), open_tab("/", browser: "phone"))
+  (tab, other) = (open_tab("/"), open_apart())
   ring_up(other, gouda, 106)
   tab.click("Wheels")
-  tab.store(:unsent, "stall", other.stored(:unsent, "stall") else "", is_heard: false)
+  pass_on(other, tab, is_heard: false)
   for is_refused in [true, false] {
     tab.type("Paper (g)", "12")
     tab.press("enter")

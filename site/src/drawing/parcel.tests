@@ -2,7 +2,7 @@ import test_tabs { BrowserTab, css, open_tab }
 import ../rules/fixtures { in_paper }
 import ../rules/measures { Mass }
 import ../rules/stall { Stall }
-import ../steps { count_parts, count_wheel, open_with, point_at, ring_up, total }
+import ../steps { count_parts, count_wheel, open_apart, open_with, point_at, ring_up, total }
 
 with test_tabs
 
@@ -28,7 +28,7 @@ test "a piece that outweighs what the last sliver says of the round is drawn, an
 }
 
 test "so is one that outweighs the round because of a mistyped count" {
-  (before, after) = (open_tab("/"), open_tab("/", browser: "phone"))
+  (before, after) = (open_tab("/"), open_apart())
   count_wheel(before, tomme, 135)
   for tab in [before, after] { say_degrees(tab, 205) }
   count_parts(after, tomme, [("Piece 2", 2680)])

@@ -1,8 +1,7 @@
-import json
 import test_tabs { css, open_tab }
 import ../rules/sample
 import ../rules/wrapping { Wrappings }
-import ../steps { choose, open_in_pounds, ring_up, total }
+import ../steps { choose, open_in_pounds, ring_up, save_books, total }
 
 with test_tabs
 
@@ -81,7 +80,7 @@ test "a wedge is booked less what its wrapping weighs now, whichever tab changed
   tab.type("Scale reads", "{100 + grams}")
   var elsewhere = sample.stall()
   elsewhere.set_wrappings(Wrappings { paper: 20, tub: 31 })
-  tab.store(:unsent, "stall", json.encode(elsewhere), is_heard: is_heard)
+  save_books(tab, elsewhere, is_heard: is_heard)
   tab.click(button)
 
   // A tab that slept through the change may show her the new sum first.

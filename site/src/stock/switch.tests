@@ -3,8 +3,8 @@ import json
 import test_tabs { BrowserTab, css, open_tab }
 import ../rules/stall { Stall }
 import ../steps {
-  account, choose, close_market, open_in_pounds, ring_up, ring_up_typed, set_paper_in_pounds,
-  stock_row, switch_to, total,
+  account, choose, close_market, open_apart, open_in_pounds, pass_on, ring_up_typed, saved_books,
+  set_paper_in_pounds, stock_row, switch_to, total,
 }
 
 with test_tabs
@@ -14,10 +14,6 @@ const gouda = "Red Barn Gouda"
 fn unit_of(tab: BrowserTab) -> List<Text> {
   tab.click("Wheels")
   tab.texts(css("[aria-label=Unit] [aria-pressed=true]"))
-}
-
-fn saved_books(tab: BrowserTab) -> Stall {
-  json.decode<Stall>(tab.stored(:unsent, "stall") else "")
 }
 
 test "a form that's saved in pounds leaves the figures that she didn't change" {
@@ -125,14 +121,12 @@ test "a switch and its Undo empty a typed figure, even in a tab that hears of bo
   set_time_limit(5m)
   ((path, field, fresh), typed, is_asleep) = (each_field(), each("20", "2.0001"), each(false, true))
   tab = open_tab("/")
-  other = if is_asleep { open_tab("/", browser: "phone") } else { open_tab("/") }
+  other = if is_asleep { open_apart() } else { open_tab("/") }
   for target in path { tab.click(target) }
   tab.type(field, typed)
   switch_to(other, "Pounds")
   other.click("Undo")
-  if is_asleep {
-    tab.store(:unsent, "stall", other.stored(:unsent, "stall") else "")
-  }
+  if is_asleep { pass_on(other, tab) }
 
   expect tab.value(field) == fresh
 }
@@ -149,11 +143,11 @@ test "a name that's being typed outlasts a switch" {
 
 test "a tab that slept through a switch books nothing in the old unit" {
   button = each("Add to receipt", "Set aside")
-  (tab, other) = (open_tab("/"), open_tab("/", browser: "phone"))
+  (tab, other) = (open_tab("/"), open_apart())
   tab.type("Scale reads", "2")
   tab.click("Bare")
   switch_to(other, "Pounds")
-  tab.store(:unsent, "stall", json.encode(saved_books(other)), is_heard: false)
+  pass_on(other, tab, is_heard: false)
   tab.click(button)
   expect saved_books(tab) == saved_books(other)
   expect tab.value("Scale reads") == "" and tab.value("Wrapping") == "0.013"

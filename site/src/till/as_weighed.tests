@@ -5,7 +5,8 @@ import ../rules/cheese { Cheese }
 import ../rules/stall { Stall }
 import ../steps {
   account, choose, close_market, count_parts, count_wheel, open_in_pounds, open_with, point_at,
-  ring_up, set_aside, set_paper_in_pounds, switch_to, total,
+  ring_up, save_books, save_text, saved_books, saved_text, set_aside, set_paper_in_pounds,
+  switch_to, total,
 }
 
 with test_tabs
@@ -183,9 +184,9 @@ test "a count is a weighing in its own unit, even if it agrees with the books" {
 
 test "a piece that an earlier version set aside keeps its button, in its own unit" {
   tab = open_with_piece()
-  older = (tab.stored(:unsent, "stall") else "").replace(`,"weighed_in":"grams"`, "")
-  expect older != tab.stored(:unsent, "stall")
-  tab.store(:unsent, "stall", older)
+  older = saved_text(tab).replace(`,"weighed_in":"grams"`, "")
+  expect older != saved_text(tab)
+  save_text(tab, older)
   tab.reload()
   for (unit, piece) in [("Pounds", "Piece 1: 0.441 lb"), ("Grams", "Piece 1: 200 g")] {
     switch_to(tab, unit)
@@ -223,17 +224,17 @@ test "a tab that slept through a sale, a new price or a closing sells nothing" {
   missed = Missed.all[each(0..Missed.all.size)]
   tab = open_with_piece()
   point_at_piece(tab)
-  var stall = json.decode<Stall>(tab.stored(:unsent, "stall") else "")
+  var stall = saved_books(tab)
   match missed {
     :sale => stall.sell_as_weighed(3, 1, 5.60)
     :markup => stall.relabel(3, Cheese { ..stall.wheels[3].cheese, price: 30.00 })
     :closing => stall.close(Clock.now())
   }
 
-  tab.store(:unsent, "stall", json.encode(stall), is_heard: false)
+  save_books(tab, stall, is_heard: false)
   tab.click("Sell as weighed: $5.60")
   expect tab.is_visible(missed.refusal) and not tab.is_visible("Sell as weighed: $5.60")
-  expect json.decode<Stall>(tab.stored(:unsent, "stall") else "") == stall
+  expect saved_books(tab) == stall
 }
 
 test "the heaviest piece at the highest price is sold in one tap" {

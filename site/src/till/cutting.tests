@@ -1,8 +1,7 @@
-import json
 import test_tabs { BrowserTab, css, open_tab }
 import ../rules/fixtures { tomme }
 import ../rules/stall { Stall }
-import ../steps { choose, open_in_pounds }
+import ../steps { choose, open_in_pounds, open_with }
 
 with test_tabs
 
@@ -80,8 +79,7 @@ test "the arrow keys move the knife a degree at a time" {
 fn open_with_wheel(grams: Weight) -> BrowserTab {
   var stall = Stall()
   _ = stall.add_wheel(tomme().cheese, grams, grams)
-  tab = open_tab("/")
-  tab.store(:unsent, "stall", json.encode(stall))
+  tab = open_with(stall)
   tab.type("Dollars' worth", "")
   tab
 }

@@ -1,7 +1,7 @@
 // A leeway is one customer's, however their turn ends.
 import random
 import test_tabs { BrowserTab, css, open_tab }
-import ../steps { choose, close_market, ring_up }
+import ../steps { choose, close_market, open_apart, pass_on, ring_up }
 
 with test_tabs
 
@@ -142,15 +142,14 @@ test "through any run of customers, a leeway lasts just for the turn in which it
 test "a tab that slept through the end of a turn drops its leeway, however much was undone" {
   set_time_limit(120s)
   (ending, undos) = (each(Move.pay, :new_customer), each(0..=2))
-  (tab, other) = (open_tab("/"), open_tab("/", browser: "phone"))
+  (tab, other) = (open_tab("/"), open_apart())
   tab.click("25%")
   expect is_piece_offered(tab)
 
-  // The other browser stands for a tab whose entries this one hears of all at once.
   make(other, :ring_up)
   if ending == :new_customer { make(other, :put_back) }
   make(other, ending)
   for _ in 0..undos { make(other, :undo) }
-  tab.store(:unsent, "stall", other.stored(:unsent, "stall") else "")
+  pass_on(other, tab)
   expect not is_piece_offered(tab)
 }
