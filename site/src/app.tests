@@ -1,5 +1,5 @@
 import test_tabs { BrowserTab, css, open_tab }
-import ./steps { choose, open_in_pounds, ring_up, ring_up_typed, set_aside, total, work_a_morning }
+import ./steps { choose, open_in_pounds, ring_up, set_aside, total, work_a_morning }
 
 with test_tabs
 
@@ -34,7 +34,7 @@ test "a phone keeps the angle and the total in sight, wherever she scrolls on th
   expect not tab.is_visible(css(".glance"))
   tab.resize(390, 800)
   expect is_on_first_screen(tab, ".glance")
-  for _ in 0..8 { ring_up(tab, "Hillside Tomme", 106) }
+  for _ in 0..8 { ring_up(tab, "Hillside Tomme", "106") }
   tab.click("$6")
   tab.type("Scale reads", "206")
   expect is_on_first_screen(tab, ".glance") and is_on_first_screen(tab, "#reading")
@@ -55,7 +55,7 @@ test "on a phone, a weighed piece is sold without scrolling, and its button is i
   button = "Sell as weighed: $6.00"
   tab = open_tab("/")
   tab.resize(390, 800)
-  ring_up(tab, "Hillside Tomme", 106)
+  ring_up(tab, "Hillside Tomme", "106")
   set_aside(tab, "Hillside Tomme", "206")
   for target in ["$6", "Use piece 3"] { tab.click(target) }
   for (down, end) in [(5000.0, ".checkout form"), (-5000.0, ".awning")] {
@@ -104,7 +104,7 @@ test "in pounds, the scale's figures and the usual tastings aren't cut off" {
 
 test "in pounds, no screen speaks of grams" {
   tab = open_in_pounds()
-  ring_up_typed(tab, "Hillside Tomme", "0.47")
+  ring_up(tab, "Hillside Tomme", "0.47")
   tab.click("Paid by card")
   for shown in Screen.all {
     tab.click(shown.label)
@@ -119,7 +119,7 @@ test "in pounds, no screen speaks of grams" {
 test "in pounds too, every screen fits, and the page survives a seller who presses anything" {
   set_time_limit(120s)
   tab = open_in_pounds()
-  ring_up_typed(tab, "Hillside Tomme", "0.47")
+  ring_up(tab, "Hillside Tomme", "0.47")
   tab.click("Paid by card")
   for width in [360, 1024] {
     tab.resize(width, 800)

@@ -5,8 +5,8 @@ import ./rules/measures { Mass }
 import ./rules/receipt { Payment }
 import ./rules/units { Usd }
 import ./steps {
-  count_wheel, left, lose, open_with, point_at, ring_up, save_books, save_text, saved_books,
-  saved_text, set_aside, total, work_a_morning,
+  count_wheel, fill_in_small_wheel, left, lose, open_with, point_at, ring_up, save_books, save_text,
+  saved_books, saved_text, set_aside, total, work_a_morning,
 }
 import ./words { money }
 
@@ -15,7 +15,7 @@ with test_tabs
 test "saved books that don't add up are refused, and the page says so" {
   warning = "Your saved books couldn't be read, so this is the sample stall."
   tab = open_tab("/")
-  ring_up(tab, "Hillside Tomme", 218)
+  ring_up(tab, "Hillside Tomme", "218")
   expect not tab.is_visible(warning)
   text = saved_text(tab)
   save_text(tab, text.replace(`"reading":218`, `"reading":219`))
@@ -64,7 +64,7 @@ test "a large stall with all its past markets still rings up" {
 
 test "Undo keeps a sale from a tab that this one hadn't heard from" {
   tab = open_tab("/")
-  ring_up(tab, "Hillside Tomme", 106)
+  ring_up(tab, "Hillside Tomme", "106")
   var elsewhere = saved_books(tab)
   elsewhere.sell(1, :wedge, in_paper(200))
   save_books(tab, elsewhere, is_heard: false)
@@ -74,7 +74,7 @@ test "Undo keeps a sale from a tab that this one hadn't heard from" {
 
 test "a payment isn't booked for a total that this tab hadn't shown" {
   tab = open_tab("/")
-  ring_up(tab, "Hillside Tomme", 106)
+  ring_up(tab, "Hillside Tomme", "106")
   var elsewhere = saved_books(tab)
   elsewhere.sell(1, :wedge, in_paper(200))
   save_books(tab, elsewhere, is_heard: false)
@@ -93,7 +93,7 @@ test "a tab that missed a recount doesn't write off the wheel as its last wedge"
   var elsewhere = saved_books(tab)
   elsewhere.count(1, :uncut, Mass { grams: 1350 })
   save_books(tab, elsewhere, is_heard: false)
-  ring_up(tab, "Hillside Tomme", 141)
+  ring_up(tab, "Hillside Tomme", "141")
   expect left(tab) == "1,800 g left"
   expect tab.is_visible("Another tab has changed the books. Check them, and try again.")
 
@@ -132,9 +132,9 @@ test "a new wheel that's refused is still in its form, and goes through on a sec
   prepare(tab, :new_wheel)
   save_books(tab, Stall(), is_heard: false)
   tab.click("Put it on the stall")
-  expect tab.value("Name") == "20"
+  expect tab.value("Name") == "Scrap"
   tab.click("Put it on the stall")
-  expect tab.texts(css(".named")) == ["20"]
+  expect tab.texts(css(".named")) == ["Scrap"]
 }
 
 // Each entry that the page can make, and the button that makes it.
@@ -163,7 +163,7 @@ fn prepare(tab: BrowserTab, entry: Entry) {
       set_aside(tab, "Hillside Tomme", "106")
       point_at(tab, "Hillside Tomme", "Piece 3: 100 g")
     }
-    :put_back | :payment => ring_up(tab, "Hillside Tomme", 106)
+    :put_back | :payment => ring_up(tab, "Hillside Tomme", "106")
     :customer => {}
     :tasting => for target in ["Taste", "5 g"] { tab.click(target) }
     :count => {
@@ -171,12 +171,7 @@ fn prepare(tab: BrowserTab, entry: Entry) {
       tab.type("The wheel", "1300")
     }
     :closing => for target in ["Closing", "Close the market"] { tab.click(target) }
-    :new_wheel => {
-      for target in ["Wheels", "Add a wheel"] { tab.click(target) }
-      for field in ["Name", "Price ($/kg)", "Cost ($/kg)", "Diameter (cm)", "Weight (g)"] {
-        tab.type(field, "20")
-      }
-    }
+    :new_wheel => fill_in_small_wheel(tab)
     :label => {
       for target in ["Wheels", "Edit Hillside Tomme"] { tab.click(target) }
       tab.type("Cost ($/kg)", "17")
@@ -245,9 +240,9 @@ const unsaved_warning = "Your latest entries aren't saved, and will be lost if t
 test "a sale that can't be saved isn't passed off as saved" {
   tab = open_tab("/")
   tab.set_storage_full(true)
-  ring_up(tab, "Hillside Tomme", 206)
+  ring_up(tab, "Hillside Tomme", "206")
   tab.click("Dismiss")
-  ring_up(tab, "Hillside Tomme", 306)
+  ring_up(tab, "Hillside Tomme", "306")
   expect tab.texts(css(".alert")) == [unsaved_warning]
 }
 
@@ -261,11 +256,11 @@ test "the page warns just while its books aren't the ones that are saved" {
   set_time_limit(120s)
   steps = [Saving { is_undo: false, is_full: true }, each_saving(), each_saving()]
   tab = open_tab("/")
-  ring_up(tab, "Red Barn Gouda", 106)
+  ring_up(tab, "Red Barn Gouda", "106")
   var sales = 1, sales_saved = 1
   for step in steps {
     tab.set_storage_full(step.is_full)
-    if step.is_undo { tab.click("Undo") } else { ring_up(tab, "Red Barn Gouda", 106) }
+    if step.is_undo { tab.click("Undo") } else { ring_up(tab, "Red Barn Gouda", "106") }
     sales += if step.is_undo { -1 } else { 1 }
     if not step.is_full { sales_saved = sales }
     expect total(tab) == money(Usd.units(280 * sales))

@@ -1,13 +1,11 @@
 // A count, a tasting or a trimming that's open while another tab closes the market.
 import test_tabs { BrowserTab, css, open_tab, wait }
 import ./steps {
-  account, choose, close_market, count_wheel, lose, open_apart, pass_on, point_at, saved_text,
-  set_aside,
+  account, choose, close_market, count_wheel, gouda, lose, open_apart, pass_on, point_at,
+  saved_text, set_aside,
 }
 
 with test_tabs
-
-const gouda = "Red Barn Gouda"
 
 fn closed(entry: Str) -> Text {
   "The market was closed in another tab, so the {entry} that was open lost its figures."

@@ -9,7 +9,7 @@ test "the paid receipts are listed with the latest first, and each can be opened
   expect tab.is_visible("Nobody has paid yet.")
   tab.click("Till")
   work_a_morning(tab)
-  ring_up(tab, "Baby Swiss", 500)
+  ring_up(tab, "Baby Swiss", "500")
 
   tab.click("Sales")
   expect tab.texts(css("tbody tr > :nth-child(1)"))

@@ -3,6 +3,10 @@ import json
 import test_tabs { BrowserTab, css, open_tab }
 import ./rules/stall { Stall }
 
+pub const tomme = "Hillside Tomme"
+pub const gouda = "Red Barn Gouda"
+pub const blue = "Creek Blue"
+
 const books_key = "stall"
 
 pub fn saved_text(tab: BrowserTab) -> Text {
@@ -51,14 +55,15 @@ pub fn open_in_pounds() -> BrowserTab {
 
 pub fn choose(tab: BrowserTab, cheese: Str) { tab.click(css(".shelf strong", text: cheese)) }
 
-pub fn ring_up(tab: BrowserTab, cheese: Str, reading: Int) {
-  ring_up_typed(tab, cheese, "{reading}")
-}
-
-pub fn ring_up_typed(tab: BrowserTab, cheese: Str, reading: Str) {
+pub fn ring_up(tab: BrowserTab, cheese: Str, reading: Str) {
   choose(tab, cheese)
   tab.type("Scale reads", reading)
   tab.click("Add to receipt")
+}
+
+pub fn sell_by_card(tab: BrowserTab, cheese: Str, reading: Str) {
+  ring_up(tab, cheese, reading)
+  tab.click("Paid by card")
 }
 
 pub fn set_aside(tab: BrowserTab, cheese: Str, reading: Str) {
@@ -81,6 +86,14 @@ pub fn set_paper_in_pounds(tab: BrowserTab, pounds: Str) {
 }
 
 pub fn total(tab: BrowserTab) -> Text { tab.texts(css(".total span"))[1] }
+
+// The paid receipts' totals, with the first one first.
+pub fn receipt_totals(tab: BrowserTab) -> List<Text> {
+  tab.click("Sales")
+  totals = tab.texts(css("tbody tr > :nth-child(4)")).reversed()
+  tab.click("Till")
+  totals
+}
 
 // What the shelf says is left of the chosen cheese.
 pub fn left(tab: BrowserTab) -> Text { tab.texts(css(".shelf [aria-pressed=true] small"))[0] }
@@ -111,14 +124,39 @@ pub fn close_market(tab: BrowserTab) {
   tab.click("Close it")
 }
 
+// Leaves her on the Wheels screen.
+pub fn clear_the_stall(tab: BrowserTab) {
+  for target in ["Wheels", "Clear the stall", "Erase it all"] { tab.click(target) }
+}
+
+// Leaves the form open, with a 20 g wheel called "Scrap" in it.
+pub fn fill_in_small_wheel(tab: BrowserTab) {
+  for target in ["Wheels", "Add a wheel"] { tab.click(target) }
+  tab.type("Name", "Scrap")
+  for field in ["Price ($/kg)", "Cost ($/kg)", "Diameter (cm)", "Weight (g)"] {
+    tab.type(field, "20")
+  }
+}
+
+pub fn edit_wheel(tab: BrowserTab, cheese: Str) {
+  for target in ["Wheels", "Edit {cheese}"] { tab.click(target) }
+}
+
+// The slider says nothing until it's moved, and it may start at these degrees.
+pub fn say_degrees(tab: BrowserTab, cheese: Str, degrees: Int) {
+  edit_wheel(tab, cheese)
+  for stop in [100, degrees] { tab.type("Degrees of the round", "{stop}") }
+  tab.click("Save")
+}
+
 // The tomme sells 212 g and 388 g, and loses 60 g to tastings and 90 g to trimming. The blue sells
 // 100 g.
 pub fn work_a_morning(tab: BrowserTab) {
-  ring_up(tab, "Creek Blue", 106)
-  ring_up(tab, "Hillside Tomme", 218)
+  ring_up(tab, "Creek Blue", "106")
+  ring_up(tab, "Hillside Tomme", "218")
   tab.type("Cash given", "20")
   tab.click("Paid cash")
-  ring_up(tab, "Hillside Tomme", 394)
+  ring_up(tab, "Hillside Tomme", "394")
   tab.click("Paid by card")
   lose(tab, "Taste", 60)
   lose(tab, "Trim", 90)

@@ -2,26 +2,15 @@
 import random
 import test_tabs { BrowserTab, css, open_tab }
 import ./rules/units { Usd }
-import ./steps { close_market, lose, ring_up, save_text, saved_books }
+import ./steps {
+  clear_the_stall, close_market, gouda, lose, receipt_totals, ring_up, save_text, saved_books,
+  sell_by_card,
+}
 import ./words { money }
 
 with test_tabs
 
-const gouda = "Red Barn Gouda"
 const carry_on = "Drop the unsaved entries and carry on"
-
-fn sell(tab: BrowserTab, cheese: Str, reading: Int) {
-  ring_up(tab, cheese, reading)
-  tab.click("Paid by card")
-}
-
-// The paid receipts' totals, with the first one first.
-fn takings(tab: BrowserTab) -> List<Text> {
-  tab.click("Sales")
-  totals = tab.texts(css("tbody tr > :nth-child(4)")).reversed()
-  tab.click("Till")
-  totals
-}
 
 fn warnings(tab: BrowserTab) -> Text { tab.texts(css("main > .alert")).join(" ") }
 fn listed(tab: BrowserTab) -> List<Text> { tab.texts(css(".alert .slip :is(h2, span, small)")) }
@@ -29,17 +18,17 @@ fn listed(tab: BrowserTab) -> List<Text> { tab.texts(css(".alert .slip :is(h2, s
 // Receipt 1 is saved and receipt 2 isn't, though there's room again.
 fn open_with_unsaved_sale() -> BrowserTab {
   tab = open_tab("/")
-  sell(tab, gouda, 106)
+  sell_by_card(tab, gouda, "106")
   tab.set_storage_full(true)
-  sell(tab, gouda, 206)
+  sell_by_card(tab, gouda, "206")
   tab.set_storage_full(false)
   tab
 }
 
 test "a tab with an unsaved sale takes no more once another has saved, and lists that sale" {
   (first, second) = (open_with_unsaved_sale(), open_tab("/"))
-  sell(second, "Hillside Tomme", 106)
-  ring_up(first, gouda, 306)
+  sell_by_card(second, "Hillside Tomme", "106")
+  ring_up(first, gouda, "306")
   expect not first.is_visible("Paid by card")
   expect warnings(first).contains("The tabs disagree") and not warnings(first).contains("room")
   expect listed(first) == [
@@ -48,35 +37,35 @@ test "a tab with an unsaved sale takes no more once another has saved, and lists
   ]
 
   first.click(carry_on)
-  for reading in [306, 406] { sell(first, gouda, reading) }
+  for reading in [306, 406] { sell_by_card(first, gouda, "{reading}") }
   for tab in [first, second] {
     tab.reload()
-    expect takings(tab) == ["$2.80", "$3.00", "$8.40", "$11.20"] and warnings(tab) == ""
+    expect receipt_totals(tab) == ["$2.80", "$3.00", "$8.40", "$11.20"] and warnings(tab) == ""
   }
 }
 
 test "if no other tab has saved, the next entry saves everything" {
   (tab, _) = (open_with_unsaved_sale(), open_tab("/"))
   expect warnings(tab).contains("Make room")
-  ring_up(tab, gouda, 306)
+  ring_up(tab, gouda, "306")
   expect warnings(tab) == ""
   tab.click("Paid by card")
-  sell(tab, gouda, 406)
+  sell_by_card(tab, gouda, "406")
   tab.reload()
-  expect takings(tab) == ["$2.80", "$5.60", "$8.40", "$11.20"]
+  expect receipt_totals(tab) == ["$2.80", "$5.60", "$8.40", "$11.20"]
 }
 
 test "what's listed is what isn't saved, less what she has undone" {
   (first, second) = (open_tab("/"), open_tab("/"))
-  ring_up(first, gouda, 106)
+  ring_up(first, gouda, "106")
   lose(first, "Trim", 10)
   first.set_storage_full(true)
   first.click("Undo")
-  sell(first, gouda, 206)
-  sell(first, gouda, 306)
+  sell_by_card(first, gouda, "206")
+  sell_by_card(first, gouda, "306")
   for _ in 0..2 { first.click("Undo") }
   lose(first, "Taste", 5)
-  ring_up(first, gouda, 406)
+  ring_up(first, gouda, "406")
   first.set_storage_full(false)
   second.click("Paid cash")
 
@@ -92,11 +81,11 @@ test "a receipt is still listed after an unsaved closing and clearing have erase
   first.set_storage_full(true)
   close_market(first)
   first.click("Till")
-  sell(first, gouda, 306)
-  for target in ["Wheels", "Clear the stall", "Erase it all"] { first.click(target) }
+  sell_by_card(first, gouda, "306")
+  clear_the_stall(first)
   expect warnings(first).contains("Make room")
   first.set_storage_full(false)
-  sell(second, "Hillside Tomme", 106)
+  sell_by_card(second, "Hillside Tomme", "106")
   expect first.texts(css(".alert .total :last-child")) == ["$5.60", "$8.40"]
   expect first.is_visible("Other unsaved entries: closing the market, clearing the stall.")
 }
@@ -115,9 +104,9 @@ test "carrying on keeps no reading, leeway or Undo from the books that were drop
 test "if she makes room by erasing the saved books, the next entry saves them again" {
   tab = open_with_unsaved_sale()
   save_text(tab, none)
-  sell(tab, gouda, 306)
+  sell_by_card(tab, gouda, "306")
   tab.reload()
-  expect takings(tab) == ["$2.80", "$5.60", "$8.40"]
+  expect receipt_totals(tab) == ["$2.80", "$5.60", "$8.40"]
 }
 
 // What a tab has taken and not saved, as the seller would note it.
@@ -143,7 +132,7 @@ test "whatever two tabs do on a device that fills, each paid sale is saved or sh
   set_time_limit(5m)
   var rng = random.new(each(1, 2, 3, 4, 5, 6))
   tabs = [open_tab("/"), open_tab("/")]
-  sell(tabs[0], gouda, 106)
+  sell_by_card(tabs[0], gouda, "106")
   var saved: Usd = 2.80, owed = [Owed {}, Owed {}]
   for step in 1..=16 {
     (at, is_full) = (rng.below(2), rng.below(2) == 0)
@@ -151,7 +140,7 @@ test "whatever two tabs do on a device that fills, each paid sale is saved or sh
     tab.set_storage_full(is_full)
     match act {
       :sale => {
-        ring_up(tab, gouda, 6 + 10 * step)
+        ring_up(tab, gouda, "{6 + 10 * step}")
         if not owed[at].is_overtaken {
           tab.click("Paid by card")
           owed[at].sales.push(Usd.units(28 * step))

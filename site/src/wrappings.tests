@@ -1,11 +1,9 @@
 // A change of wrapping is an entry like any other.
 import random
 import test_tabs { BrowserTab, css, open_blank_tab, open_tab }
-import ./steps { open_apart, pass_on, ring_up, total }
+import ./steps { clear_the_stall, gouda, open_apart, pass_on, ring_up, total }
 
 with test_tabs
-
-const gouda = "Red Barn Gouda"
 
 fn change(tab: BrowserTab, field: Str, weight: Str) {
   tab.click("Wheels")
@@ -28,14 +26,14 @@ fn crash(tab: BrowserTab) {
 }
 
 fn expect_heavier_paper(tab: BrowserTab) {
-  ring_up(tab, gouda, 112)
+  ring_up(tab, gouda, "112")
   expect tab.is_visible("112 g − 12 g wrapping") and total(tab) == "$2.80"
 }
 
 test "paper that's changed on a full device is saved with the next entry" {
   tab = open_tab("/")
   tab.set_storage_full(true)
-  ring_up(tab, gouda, 106)
+  ring_up(tab, gouda, "106")
   change(tab, "Paper (g)", "12")
   expect tab.is_visible(css(".alert")) and total(tab) == "$2.80"
   tab.set_storage_full(false)
@@ -47,7 +45,7 @@ test "paper that's changed on a full device is saved with the next entry" {
 test "a crash that keeps a sale keeps the paper that was changed before it" {
   tab = open_tab("/")
   change(tab, "Paper (g)", "12")
-  ring_up(tab, gouda, 212)
+  ring_up(tab, gouda, "212")
   tab.click("Paid by card")
   crash(tab)
   expect total(tab) == "$5.60"
@@ -56,7 +54,7 @@ test "a crash that keeps a sale keeps the paper that was changed before it" {
 
 test "Undo takes back a change of wrapping, and nothing else" {
   tab = open_tab("/")
-  ring_up(tab, "Hillside Tomme", 106)
+  ring_up(tab, "Hillside Tomme", "106")
   tab.click("Paid by card")
   change(tab, "Paper (g)", "60")
   tab.click("Undo")
@@ -66,7 +64,7 @@ test "Undo takes back a change of wrapping, and nothing else" {
 test "clearing the stall keeps the wrappings" {
   tab = open_tab("/")
   change(tab, "Paper (g)", "12")
-  for target in ["Wheels", "Clear the stall", "Erase it all"] { tab.click(target) }
+  clear_the_stall(tab)
   tab.reload()
   expect shown(tab) == ("12", "18")
 }
@@ -89,7 +87,7 @@ test "a weight that's typed again just as it's shown isn't an entry" {
 
 test "a change that's refused doesn't stay in its field" {
   (tab, other) = (open_tab("/"), open_apart())
-  ring_up(other, gouda, 106)
+  ring_up(other, gouda, "106")
   tab.click("Wheels")
   pass_on(other, tab, is_heard: false)
   for is_refused in [true, false] {
@@ -105,7 +103,7 @@ test "when the tabs disagree, an unsaved change is named, and no other is taken"
   first.set_storage_full(true)
   change(first, "Paper (g)", "12")
   first.set_storage_full(false)
-  ring_up(second, gouda, 106)
+  ring_up(second, gouda, "106")
   change(first, "Tub (g)", "25")
   expect first.is_visible("Other unsaved entries: the change of Paper to 12 g.")
   expect shown(first) == ("12", "18")
@@ -122,7 +120,7 @@ test "whatever she does, the wrappings and the sales are saved, undone and lost 
   set_time_limit(5m)
   var rng = random.new(each(1, 2, 3, 4, 5, 6))
   tab = open_tab("/")
-  ring_up(tab, gouda, 106)
+  ring_up(tab, gouda, "106")
   tab.reload()
   var now = Noted { lines: 1 }, kept = now, earlier = List<Noted>()
   for step in 1..=12 {
@@ -140,7 +138,7 @@ test "whatever she does, the wrappings and the sales are saved, undone and lost 
       }
       :sale => {
         now.lines += 1
-        ring_up(tab, gouda, 100 + now.paper)
+        ring_up(tab, gouda, "{100 + now.paper}")
       }
       :undo => {
         now = earlier.pop() else continue

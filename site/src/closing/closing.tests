@@ -3,7 +3,7 @@ import ../rules/measures { Mass }
 import ../rules/receipt { Payment }
 import ../rules/sample
 import ../rules/weighing { Weighing }
-import ../steps { account, choose, left, lose, open_with, ring_up, work_a_morning }
+import ../steps { account, choose, clear_the_stall, left, lose, open_with, ring_up, work_a_morning }
 
 with test_tabs
 
@@ -29,7 +29,7 @@ test "a wheel's card says where its grams went, and what it earned" {
 test "a wheel that's only tasted loses money, and an open receipt is shown as unpaid" {
   tab = open_tab("/")
   lose(tab, "Taste", 50)
-  ring_up(tab, "Creek Blue", 106)
+  ring_up(tab, "Creek Blue", "106")
   tab.click("Closing")
   expect account(tab, "Hillside Tomme", ".earned") == ["−$0.90 earned"]
   expect tab.is_visible("$0.00 cash, $0.00 card, $4.20 unpaid")
@@ -94,13 +94,13 @@ test "each control books its entry to the wheel that it was used on" {
     == ["Creek Blue", "$40.00/kg", "$26.00/kg", "998 g", "120 g, 148 g, 95 g"]
 }
 
-fn takings(tab: BrowserTab) -> Text { tab.texts(css(".totals dd"))[0] }
+fn shown_takings(tab: BrowserTab) -> Text { tab.texts(css(".totals dd"))[0] }
 
 // A week later, this market takes 3 cents a gram and closes.
 fn work_a_market(tab: BrowserTab, grams: Int) {
   wait(24h * 7)
   tab.click("Till")
-  ring_up(tab, "Hillside Tomme", grams + 6)
+  ring_up(tab, "Hillside Tomme", "{grams + 6}")
   tab.click("Paid by card")
   steps.close_market(tab)
 }
@@ -110,7 +110,7 @@ test "undoing the closing shows the market that's open again, and not last week'
   work_a_market(tab, 100)
   work_a_market(tab, 200)
   tab.click("Undo")
-  expect takings(tab) == "$6.00" and tab.is_enabled("Close the market")
+  expect shown_takings(tab) == "$6.00" and tab.is_enabled("Close the market")
 }
 
 type Upset = another_closes | closing_is_undone | stall_is_cleared
@@ -123,20 +123,18 @@ test "the market that was picked stays up while it's on file, and then the open 
   work_a_market(other, 200)
   tab.click("Closing")
   tab.type("Market", tab.texts(css("option"))[if is_latest { 1 } else { 2 }])
-  (picked, label) = (takings(tab), tab.value("Market"))
+  (picked, label) = (shown_takings(tab), tab.value("Market"))
   expect picked == if is_latest { "$6.00" } else { "$3.00" }
 
   match upset {
     :another_closes => work_a_market(other, 300)
     :closing_is_undone => other.click("Undo")
-    :stall_is_cleared => for target in ["Wheels", "Clear the stall", "Erase it all"] {
-      other.click(target)
-    }
+    :stall_is_cleared => clear_the_stall(other)
   }
 
   is_gone = upset == :stall_is_cleared or (upset == :closing_is_undone and is_latest)
   expect tab.is_visible("Close the market") == is_gone
-  if not is_gone { expect takings(tab) == picked }
+  if not is_gone { expect shown_takings(tab) == picked }
   if upset != :stall_is_cleared {
     expect tab.value("Market") == if is_gone { "" } else { label }
   }

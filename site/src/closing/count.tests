@@ -1,7 +1,7 @@
 import test_tabs { BrowserTab, css, open_tab }
 import ../steps {
-  account, choose, close_market, count_parts, count_wheel, lose, open_in_pounds, ring_up, stock_row,
-  work_a_morning,
+  account, blue, choose, close_market, count_parts, count_wheel, lose, open_in_pounds, ring_up,
+  stock_row, work_a_morning,
 }
 
 with test_tabs
@@ -53,12 +53,10 @@ test "a mistyped count can still be mended at the next market" {
 
 test "finding more cheese than was booked doesn't raise what a kilogram fetched" {
   tab = open_tab("/")
-  ring_up(tab, "Hillside Tomme", 218)
+  ring_up(tab, "Hillside Tomme", "218")
   count_wheel(tab, "Hillside Tomme", 1338)
   expect account(tab, "Hillside Tomme", "header small")[1] == "Really $30.00/kg, marked $30.00"
 }
-
-const blue = "Creek Blue"
 
 // The other five wheels are never weighed in these tests.
 fn expect_blue(tab: BrowserTab, status: Str, unweighed: Int) {

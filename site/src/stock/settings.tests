@@ -1,7 +1,7 @@
 import test_tabs { css, open_tab }
 import ../rules/sample
 import ../rules/wrapping { Wrappings }
-import ../steps { choose, open_in_pounds, ring_up, save_books, total }
+import ../steps { choose, clear_the_stall, open_in_pounds, ring_up, save_books, total }
 
 with test_tabs
 
@@ -10,7 +10,7 @@ test "new paper is taken off fresh wedges, and a piece keeps the paper that it's
   tab.click("Wheels")
   tab.type("Paper (g)", "10")
   tab.click("Till")
-  ring_up(tab, "Hillside Tomme", 110)
+  ring_up(tab, "Hillside Tomme", "110")
   expect total(tab) == "$3.00"
   tab.click("Piece")
   tab.click("Piece 1: 188 g")
@@ -48,9 +48,7 @@ test "the stall isn't cleared without a yes" {
 
 test "each screen of a cleared stall says that it's empty" {
   tab = open_tab("/")
-  tab.click("Wheels")
-  tab.click("Clear the stall")
-  tab.click("Erase it all")
+  clear_the_stall(tab)
   expect tab.is_visible("There are no wheels yet. Add your first one.")
   tab.click("Closing")
   expect tab.is_visible("There are no wheels on the stall.")
@@ -65,7 +63,7 @@ test "heavier paper that's entered in another tab isn't charged as cheese" {
   office.click("Wheels")
   office.type("Paper (g)", "20")
   office.press("enter")
-  ring_up(till, "Hillside Tomme", 120)
+  ring_up(till, "Hillside Tomme", "120")
   expect total(till) == "$3.00"
 }
 

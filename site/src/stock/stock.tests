@@ -1,7 +1,7 @@
 import test_tabs { BrowserTab, css, open_tab }
 import ../steps {
-  account, choose, close_market, count_parts, lose, open_in_pounds, ring_up, ring_up_typed,
-  stock_row, switch_to, total,
+  account, choose, close_market, count_parts, edit_wheel, fill_in_small_wheel, lose, open_in_pounds,
+  ring_up, stock_row, switch_to, tomme, total,
 }
 
 with test_tabs
@@ -29,7 +29,7 @@ test "half a wheel is cut as half of a round twice its weight" {
 
 test "a markdown leaves what's been rung up alone" {
   tab = open_tab("/")
-  ring_up(tab, "Hillside Tomme", 106)
+  ring_up(tab, "Hillside Tomme", "106")
   tab.click("Wheels")
   tab.click("Edit Hillside Tomme")
   tab.type("Price ($/kg)", "20")
@@ -37,7 +37,7 @@ test "a markdown leaves what's been rung up alone" {
   expect tab.texts(css("tbody tr:first-child > *"))[1..5]
     == ["$20.00/kg", "$18.00/kg", "1,250 g", "188 g, 262 g"]
   tab.click("Till")
-  ring_up(tab, "Hillside Tomme", 106)
+  ring_up(tab, "Hillside Tomme", "106")
   expect total(tab) == "$5.00"
 }
 
@@ -57,7 +57,7 @@ test "a wheel can be removed only while none of it has gone" {
 
 test "a wheel that has been through a closing leaves only by a later one, once it's all gone" {
   tab = open_tab("/")
-  ring_up(tab, "Hillside Tomme", 206)
+  ring_up(tab, "Hillside Tomme", "206")
   tab.click("Paid by card")
   close_market(tab)
   tab.click("Wheels")
@@ -85,13 +85,9 @@ test "a wheel that has been through a closing leaves only by a later one, once i
 test "a wheel that's added after a closing can be removed at once" {
   tab = open_tab("/")
   close_market(tab)
-  for target in ["Wheels", "Add a wheel"] { tab.click(target) }
-  for field in ["Name", "Price ($/kg)", "Cost ($/kg)", "Diameter (cm)", "Weight (g)"] {
-    tab.type(field, "20")
-  }
-
+  fill_in_small_wheel(tab)
   tab.click("Put it on the stall")
-  tab.click("Remove 20")
+  tab.click("Remove Scrap")
   expect tab.texts(css(".named")).last() == "Ashed Goat"
 }
 
@@ -116,7 +112,7 @@ test "a wheel that's added, sold, tasted and counted in pounds is booked in gram
   for target in ["Put it on the stall", "Till"] { tab.click(target) }
   choose(tab, "Nettle")
   tab.click("Bare")
-  ring_up_typed(tab, "Nettle", "1")
+  ring_up(tab, "Nettle", "1")
   expect total(tab) == "$20.00"
   for target in ["Paid by card", "Taste"] { tab.click(target) }
   tab.type("Pounds of cheese", "0.02")
@@ -177,7 +173,7 @@ test "in pounds, a round that's too heavy is refused in pounds" {
 
 test "in pounds, Edit shows the converted figures, and keeps one that's typed" {
   tab = open_in_pounds()
-  for target in ["Wheels", "Edit Hillside Tomme"] { tab.click(target) }
+  edit_wheel(tab, tomme)
   expect tab.value("Price ($/lb)") == "13.61" and tab.value("Cost ($/lb)") == "8.16"
   expect tab.value("Diameter (in)") == "8.7" and tab.is_visible("Still uncut: 2.976 lb")
 
@@ -197,7 +193,7 @@ test "the heaviest wheel at the highest price can be sold, and reported in eithe
   for target in ["Bare", "People", "Meal 6 oz"] { tab.click(target) }
   tab.type("Enough for", "500")
   expect tab.is_visible("About 187.500 lb and $850,485.00")
-  ring_up_typed(tab, "Nettle", "440.925")
+  ring_up(tab, "Nettle", "440.925")
   expect total(tab) == "$2,000,000.53"
   tab.click("Paid by card")
   for (unit, sold) in [("Pounds", "440.925 lb"), ("Grams", "200,000 g")] {

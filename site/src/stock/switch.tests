@@ -3,13 +3,11 @@ import json
 import test_tabs { BrowserTab, css, open_tab }
 import ../rules/stall { Stall }
 import ../steps {
-  account, choose, close_market, open_apart, open_in_pounds, pass_on, ring_up_typed, saved_books,
-  set_paper_in_pounds, stock_row, switch_to, total,
+  account, choose, clear_the_stall, close_market, edit_wheel, gouda, open_apart, open_in_pounds,
+  pass_on, ring_up, saved_books, set_paper_in_pounds, stock_row, switch_to, tomme, total,
 }
 
 with test_tabs
-
-const gouda = "Red Barn Gouda"
 
 fn unit_of(tab: BrowserTab) -> List<Text> {
   tab.click("Wheels")
@@ -18,7 +16,7 @@ fn unit_of(tab: BrowserTab) -> List<Text> {
 
 test "a form that's saved in pounds leaves the figures that she didn't change" {
   tab = open_in_pounds()
-  for target in ["Wheels", "Edit Hillside Tomme"] { tab.click(target) }
+  edit_wheel(tab, tomme)
   tab.type("Name", "Tomme")
   tab.click("Save")
   tab.reload()
@@ -34,10 +32,10 @@ test "a form that's saved in pounds leaves the figures that she didn't change" {
 test "a sale in pounds is charged in pounds, and no switch changes it or what she entered" {
   tab = open_in_pounds()
   set_paper_in_pounds(tab, "0.01")
-  for target in ["Wheels", "Edit {gouda}"] { tab.click(target) }
+  edit_wheel(tab, gouda)
   tab.type("Price ($/lb)", "15.99")
   for target in ["Save", "Till"] { tab.click(target) }
-  ring_up_typed(tab, gouda, "0.47")
+  ring_up(tab, gouda, "0.47")
   slip: List<Text> = [gouda, "$7.36", "0.470 lb − 0.010 lb wrapping", "0.460 lb at $15.99/lb"]
   expect tab.texts(css(".slip li span, .slip li small")) == slip
   for target in ["Paid by card", "Closing"] { tab.click(target) }
@@ -58,13 +56,13 @@ test "a sale in pounds is charged in pounds, and no switch changes it or what sh
   switch_to(tab, "Pounds")
   expect stock_row(tab, 3)[1] == "$15.99/lb" and tab.value("Paper (lb)") == "0.010"
   tab.click("Till")
-  ring_up_typed(tab, gouda, "0.51")
+  ring_up(tab, gouda, "0.51")
   expect total(tab) == "$8.00"
 }
 
 test "switching is refused while the receipt has lines" {
   tab = open_in_pounds()
-  ring_up_typed(tab, "Hillside Tomme", "0.015")
+  ring_up(tab, "Hillside Tomme", "0.015")
   switch_to(tab, "Grams")
   expect tab.is_visible("The open receipt has to be paid or put back first.")
   expect unit_of(tab) == ["Pounds"]
@@ -89,7 +87,7 @@ test "the unit is for every tab, and lasts through a closing and a clearing" {
   expect second.attribute("10%", "aria-pressed") == "true" and second.value("Pounds wanted") == ""
   expect unit_of(first) == ["Pounds"] and unit_of(second) == ["Pounds"]
   close_market(first)
-  for target in ["Wheels", "Clear the stall", "Erase it all"] { first.click(target) }
+  clear_the_stall(first)
   expect unit_of(first) == ["Pounds"] and unit_of(second) == ["Pounds"]
 }
 
@@ -133,7 +131,7 @@ test "a switch and its Undo empty a typed figure, even in a tab that hears of bo
 
 test "a name that's being typed outlasts a switch" {
   (tab, other) = (open_tab("/"), open_tab("/"))
-  for target in ["Wheels", "Edit Hillside Tomme"] { tab.click(target) }
+  edit_wheel(tab, tomme)
   tab.type("Name", "Tomme")
   tab.type("Price ($/kg)", "20")
   switch_to(other, "Pounds")

@@ -1,21 +1,11 @@
 // Saying how much of the round is still uncut.
 import test_tabs { BrowserTab, css, open_tab }
-import ../steps { account, choose, close_market, count_parts, count_wheel, lose, ring_up }
+import ../steps {
+  account, choose, close_market, count_parts, count_wheel, edit_wheel, gouda, lose, ring_up,
+  say_degrees, tomme,
+}
 
 with test_tabs
-
-const gouda = "Red Barn Gouda"
-
-fn open_form(tab: BrowserTab, cheese: Str) {
-  tab.click("Wheels")
-  tab.click("Edit {cheese}")
-}
-
-fn say_degrees(tab: BrowserTab, cheese: Str, degrees: Int) {
-  open_form(tab, cheese)
-  tab.type("Degrees of the round", "{degrees}")
-  tab.click("Save")
-}
 
 fn six_dollars_of(tab: BrowserTab, cheese: Str) -> List<Text> {
   tab.click("Till")
@@ -32,7 +22,7 @@ test "a wheel that has dried is cut true once she says that it's whole" {
   expect six_dollars_of(tab, gouda)
     == ["Cut at 21°", "4.5 cm along the rind from 0°", "About 214 g and $5.99"]
 
-  open_form(tab, gouda)
+  edit_wheel(tab, gouda)
   tab.type("Cost ($/kg)", "17")
   tab.click("Save")
   expect six_dollars_of(tab, gouda)[0] == "Cut at 21°" and degrees_drawn(tab) == "324"
@@ -49,7 +39,7 @@ test "a wheel that has dried is cut true once she says that it's whole" {
 
 test "the degrees last through a closing, a reload and a mistyped count that's mended" {
   tab = open_tab("/")
-  ring_up(tab, gouda, 1806)
+  ring_up(tab, gouda, "1806")
   tab.click("Paid by card")
   count_wheel(tab, gouda, 1620)
   say_degrees(tab, gouda, 180)
@@ -63,20 +53,18 @@ test "the degrees last through a closing, a reload and a mistyped count that's m
   expect six_dollars_of(tab, gouda)[0] == "Cut at 24°" and degrees_drawn(tab) == "180"
 }
 
-const tomme = "Hillside Tomme"
-
 type Past = nothing | sale | set_aside | put_back | earlier_market | heavy_piece | other_degrees
 
 fn live_through(tab: BrowserTab, past: Past) {
   match past {
     :nothing => {}
-    :sale => ring_up(tab, tomme, 906)
+    :sale => ring_up(tab, tomme, "906")
     :set_aside => {
       tab.type("Scale reads", "906")
       tab.click("Set aside")
     }
     :put_back => {
-      ring_up(tab, tomme, 906)
+      ring_up(tab, tomme, "906")
       tab.click("Put back 900 g of {tomme}")
     }
     :earlier_market => {
@@ -110,7 +98,7 @@ test "whatever a wheel has been through, half of the uncut grams is half of the 
 test "the slider starts at the wheel's angle, and can be moved up to a whole round" {
   tab = open_tab("/")
   count_wheel(tab, gouda, 3580)
-  open_form(tab, gouda)
+  edit_wheel(tab, gouda)
   expect tab.has_text(css("dialog"), "358° of a round")
   expect tab.value("Degrees of the round") == "355"
   tab.type("Degrees of the round", "360")
@@ -120,7 +108,7 @@ test "the slider starts at the wheel's angle, and can be moved up to a whole rou
 test "the degrees aren't offered when only pieces are left" {
   tab = open_tab("/")
   count_wheel(tab, tomme, 0)
-  open_form(tab, tomme)
+  edit_wheel(tab, tomme)
   expect not tab.is_visible("Degrees of the round")
   tab.type("Price ($/kg)", "20")
   tab.click("Save")
@@ -130,7 +118,7 @@ test "the degrees aren't offered when only pieces are left" {
 test "a round of over 200 kg is refused, along with the rest of the form" {
   tab = open_tab("/")
   count_wheel(tab, tomme, 50_000)
-  open_form(tab, tomme)
+  edit_wheel(tab, tomme)
   tab.type("Price ($/kg)", "20")
   tab.type("Degrees of the round", "85")
   expect tab.texts(css("dialog p.danger")) == ["The whole round would weigh over 200 kg."]
@@ -145,12 +133,12 @@ test "a round of over 200 kg is refused, along with the rest of the form" {
 
 test "degrees that she said before another tab cut the wheel aren't saved for what's left" {
   (tab, other) = (open_tab("/"), open_tab("/"))
-  open_form(tab, gouda)
+  edit_wheel(tab, gouda)
   tab.type("Cost ($/kg)", "17")
   tab.type("Degrees of the round", "350")
-  ring_up(other, tomme, 106)
+  ring_up(other, tomme, "106")
   expect tab.value("Degrees of the round") == "350"
-  ring_up(other, gouda, 1806)
+  ring_up(other, gouda, "1806")
   expect tab.value("Degrees of the round") == "180" and tab.value("Cost ($/kg)") == "17"
   tab.click("Save")
   expect six_dollars_of(tab, gouda)[0] == "Cut at 21°" and degrees_drawn(tab) == "180"

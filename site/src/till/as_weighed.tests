@@ -4,14 +4,13 @@ import test_tabs { BrowserTab, css, open_tab }
 import ../rules/cheese { Cheese }
 import ../rules/stall { Stall }
 import ../steps {
-  account, choose, close_market, count_parts, count_wheel, open_in_pounds, open_with, point_at,
-  ring_up, save_books, save_text, saved_books, saved_text, set_aside, set_paper_in_pounds,
-  switch_to, total,
+  account, choose, close_market, count_parts, count_wheel, edit_wheel, gouda, open_in_pounds,
+  open_with, point_at, ring_up, save_books, save_text, saved_books, saved_text, set_aside,
+  set_paper_in_pounds, switch_to, total,
 }
 
 with test_tabs
 
-const gouda = "Red Barn Gouda"
 const weigh_again = "Weigh it again, since cheese dries."
 
 // Piece 1 of the gouda is 200 g, in 6 g of paper.
@@ -45,7 +44,7 @@ test "a piece that was set aside is sold from the offers in one tap" {
 
 test "the button goes by the price now, lasts through a reload, and comes back with Undo" {
   tab = open_with_piece()
-  for target in ["Wheels", "Edit {gouda}"] { tab.click(target) }
+  edit_wheel(tab, gouda)
   tab.type("Price ($/kg)", "30")
   tab.click("Save")
   tab.reload()
@@ -115,7 +114,7 @@ test "a line that's put back is sold in its own wrapping, and can be put back ag
   tab = open_tab("/")
   choose(tab, "Meadow Brie")
   tab.click("Tub")
-  ring_up(tab, "Meadow Brie", 268)
+  ring_up(tab, "Meadow Brie", "268")
   for number in 1..=2 {
     tab.click("Put back 250 g of Meadow Brie")
     point_at(tab, "Meadow Brie", "Piece {number}: 250 g")

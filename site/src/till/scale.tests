@@ -12,7 +12,7 @@ test "the receipt charges the reading minus the wrapping, and not what was asked
 
   choose(tab, "Creek Blue")
   tab.click("Tub")
-  ring_up(tab, "Creek Blue", 131)
+  ring_up(tab, "Creek Blue", "131")
   expect tab.texts(css(".slip li span, .slip li small")) == [
     "Hillside Tomme", "$6.36", "218 g − 6 g wrapping", "212 g at $30.00/kg",
     "Creek Blue", "$4.75", "131 g − 18 g wrapping", "113 g at $42.00/kg",
@@ -23,7 +23,7 @@ test "the receipt charges the reading minus the wrapping, and not what was asked
 
 test "a reading can't be rung up twice, or for another cheese" {
   tab = open_tab("/")
-  ring_up(tab, "Hillside Tomme", 218)
+  ring_up(tab, "Hillside Tomme", "218")
   expect tab.value("Scale reads") == "" and tab.is_disabled("Add to receipt")
   tab.type("Scale reads", "100")
   choose(tab, "Baby Swiss")
@@ -72,20 +72,20 @@ test "the last of a wheel is charged in full, though the books had less" {
 
 test "Undo takes back a mistyped sale, but never another tab's" {
   tab = open_tab("/")
-  ring_up(tab, "Hillside Tomme", 106)
-  ring_up(tab, "Hillside Tomme", 812)
+  ring_up(tab, "Hillside Tomme", "106")
+  ring_up(tab, "Hillside Tomme", "812")
   tab.click("Undo")
   expect total(tab) == "$3.00" and left(tab) == "1,700 g left"
   expect tab.is_visible("Undid the sale of Hillside Tomme.") and tab.is_enabled("Undo")
 
-  ring_up(open_tab("/"), "Baby Swiss", 106)
+  ring_up(open_tab("/"), "Baby Swiss", "106")
   expect total(tab) == "$5.60" and tab.is_disabled("Undo")
 }
 
 test "a wedge that's put back leaves the receipt, and stays cut" {
   tab = open_tab("/")
-  ring_up(tab, "Hillside Tomme", 106)
-  ring_up(tab, "Hillside Tomme", 206)
+  ring_up(tab, "Hillside Tomme", "106")
+  ring_up(tab, "Hillside Tomme", "206")
   tab.click("Put back 100 g of Hillside Tomme")
   expect total(tab) == "$6.00" and left(tab) == "1,600 g left"
   expect tab.is_visible("There's 1,050 g on the board.")
@@ -96,7 +96,7 @@ test "a small cut after all doesn't write off the rest of the wheel" {
   tab.type("Dollars' worth", "50")
   tab.type("Scale reads", "1340")
   expect tab.is_checked("This is the last of the wheel")
-  ring_up(tab, "Hillside Tomme", 206)
+  ring_up(tab, "Hillside Tomme", "206")
   expect left(tab) == "1,600 g left"
 }
 
@@ -137,13 +137,13 @@ test "on a scrap, being within 20 g isn't enough unless that's over three quarte
 
 test "a tick that was meant for one customer doesn't write off the wheel for the next" {
   tab = open_tab("/")
-  ring_up(tab, "Hillside Tomme", 106)
+  ring_up(tab, "Hillside Tomme", "106")
   tab.type("Dollars' worth", "50")
   tab.click("This is the last of the wheel")
   tab.click("Paid by card")
 
   tab.type("Dollars' worth", "50")
-  ring_up(tab, "Hillside Tomme", 206)
+  ring_up(tab, "Hillside Tomme", "206")
   expect left(tab) == "1,500 g left"
 }
 
@@ -154,7 +154,7 @@ test "a tick that has left the screen doesn't come back to write off the wheel" 
 
   // They think again, and have a large wedge cut.
   tab.type("Dollars' worth", "33")
-  ring_up(tab, "Hillside Tomme", 1106)
+  ring_up(tab, "Hillside Tomme", "1106")
   expect left(tab) == "700 g left"
 }
 

@@ -1,7 +1,9 @@
 // A leeway is one customer's, however their turn ends.
 import random
 import test_tabs { BrowserTab, css, open_tab }
-import ../steps { choose, close_market, open_apart, pass_on, ring_up }
+import ../steps {
+  choose, clear_the_stall, close_market, fill_in_small_wheel, open_apart, pass_on, ring_up,
+}
 
 with test_tabs
 
@@ -15,8 +17,8 @@ fn is_piece_offered(tab: BrowserTab) -> Bool {
 test "a leeway lasts through other entries and screens, and ends with a payment in another tab" {
   (first, second) = (open_tab("/"), open_tab("/"))
   first.click("25%")
-  ring_up(first, "Hillside Tomme", 218)
-  ring_up(second, "Baby Swiss", 106)
+  ring_up(first, "Hillside Tomme", "218")
+  ring_up(second, "Baby Swiss", "106")
   first.click("Sales")
   expect is_piece_offered(first)
 
@@ -40,7 +42,7 @@ test "a leeway ends with the market, whichever tab closes it" {
 
 test "a customer whose payment is undone doesn't get the next one's leeway" {
   tab = open_tab("/")
-  ring_up(tab, "Hillside Tomme", 218)
+  ring_up(tab, "Hillside Tomme", "218")
   tab.click("Paid by card")
   tab.click("25%")
   expect is_piece_offered(tab)
@@ -51,14 +53,8 @@ test "a customer whose payment is undone doesn't get the next one's leeway" {
 test "a leeway from practice ends when the stall is cleared" {
   tab = open_tab("/")
   tab.click("25%")
-  tab.click("Wheels")
-  tab.click("Clear the stall")
-  tab.click("Erase it all")
-  tab.click("Add a wheel")
-  for field in ["Name", "Price ($/kg)", "Cost ($/kg)", "Diameter (cm)", "Weight (g)"] {
-    tab.type(field, "20")
-  }
-
+  clear_the_stall(tab)
+  fill_in_small_wheel(tab)
   tab.click("Put it on the stall")
   tab.click("Till")
   expect tab.attribute("None", "aria-pressed") == "true"
@@ -68,13 +64,13 @@ const ready = "Ready for the next customer."
 
 test "a customer who leaves without buying doesn't leave their leeway to the next" {
   (tab, second) = (open_tab("/"), open_tab("/"))
-  ring_up(tab, "Red Barn Gouda", 106)
+  ring_up(tab, "Red Barn Gouda", "106")
   tab.click("Paid by card")
   expect tab.is_visible(ready)
 
   choose(tab, "Hillside Tomme")
   for open in [tab, second] { open.click("25%") }
-  ring_up(tab, "Hillside Tomme", 306)
+  ring_up(tab, "Hillside Tomme", "306")
   tab.click("Put back 300 g of Hillside Tomme")
   expect not tab.is_visible(ready)
   tab.type("Dollars' worth", "7")
@@ -108,7 +104,7 @@ table is_possible(move: Move, is_owed: Bool, can_undo: Bool) -> Bool {
 fn make(tab: BrowserTab, move: Move) {
   match move {
     :state_leeway => tab.click("25%")
-    :ring_up => ring_up(tab, "Red Barn Gouda", 26)
+    :ring_up => ring_up(tab, "Red Barn Gouda", "26")
     :put_back => tab.click(css(".slip li:first-child button"))
     :pay => tab.click("Paid by card")
     :new_customer => tab.click("New customer")
