@@ -116,7 +116,7 @@ test "in pounds, no screen speaks of grams" {
   }
 }
 
-test "in pounds too, every screen fits, and the page survives a seller who presses anything" {
+test "in pounds, every screen fits, and the page survives a seller who presses anything" {
   set_time_limit(120s)
   tab = open_in_pounds()
   ring_up(tab, "Hillside Tomme", "0.47")

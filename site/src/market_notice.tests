@@ -34,7 +34,7 @@ test "a count that was typed before a closing isn't recorded at the new market" 
   expect not first.is_visible(css(".as-weighed"))
 }
 
-test "nor is a trimming" {
+test "a trimming that was typed before a closing isn't recorded at the new market" {
   (first, second) = (open_tab("/"), open_tab("/"))
   choose(first, gouda)
   for target in ["Trim", "50 g"] { first.click(target) }
@@ -46,7 +46,7 @@ test "nor is a trimming" {
   expect first.texts(css(".result dd")) == ["$0.00"]
 }
 
-test "she's told even if the closing takes the wheel away, and isn't told when she cancels" {
+test "she's told of a lost count even if the closing takes its wheel away, but not if she cancels" {
   (first, second) = (open_tab("/"), open_tab("/"))
   count_wheel(first, gouda, 0)
   for target in ["Weigh what's left of {gouda}", "Cancel", "Weigh what's left of {gouda}"] {

@@ -55,7 +55,7 @@ test "if no other tab has saved, the next entry saves everything" {
   expect receipt_totals(tab) == ["$2.80", "$5.60", "$8.40", "$11.20"]
 }
 
-test "what's listed is what isn't saved, less what she has undone" {
+test "tabs that disagree list what isn't saved, less what she has undone" {
   (first, second) = (open_tab("/"), open_tab("/"))
   ring_up(first, gouda, "106")
   lose(first, "Trim", 10)

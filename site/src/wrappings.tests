@@ -1,7 +1,11 @@
-// A change of wrapping is an entry like any other.
+// What the till takes off for each wrapping, and changing that, which is an entry like any other.
 import random
 import test_tabs { BrowserTab, css, open_blank_tab, open_tab }
-import ./steps { clear_the_stall, gouda, open_apart, pass_on, ring_up, total }
+import ./rules/sample
+import ./rules/wrapping { Wrappings }
+import ./steps {
+  choose, clear_the_stall, gouda, open_apart, open_in_pounds, pass_on, ring_up, save_books, total,
+}
 
 with test_tabs
 
@@ -28,6 +32,85 @@ fn crash(tab: BrowserTab) {
 fn expect_heavier_paper(tab: BrowserTab) {
   ring_up(tab, gouda, "112")
   expect tab.is_visible("112 g − 12 g wrapping") and total(tab) == "$2.80"
+}
+
+test "new paper is taken off fresh wedges, and a piece keeps the paper that it's in" {
+  tab = open_tab("/")
+  tab.click("Wheels")
+  tab.type("Paper (g)", "10")
+  tab.click("Till")
+  ring_up(tab, "Hillside Tomme", "110")
+  expect total(tab) == "$3.00"
+  tab.click("Piece")
+  tab.click("Piece 1: 188 g")
+  expect tab.value("Wrapping") == "6"
+}
+
+test "each wrapping takes off its own weight" {
+  tab = open_tab("/")
+  tab.click("Wheels")
+  tab.type("Tub (g)", "25")
+  tab.click("Till")
+  tab.type("Scale reads", "200")
+  for (wrapping, net) in [("Bare", "200 g"), ("Paper", "194 g"), ("Tub", "175 g")] {
+    tab.click(wrapping)
+    expect tab.texts(css(".net output")) == [net]
+  }
+}
+
+test "tapping a wrapping replaces whatever was typed for it" {
+  tab = open_tab("/")
+  for typed in ["9", "", "lots"] {
+    tab.type("Wrapping", typed)
+    tab.click("Paper")
+    expect tab.value("Wrapping") == "6"
+  }
+}
+
+test "heavier paper that's entered in another tab isn't charged as cheese" {
+  (till, office) = (open_tab("/"), open_tab("/"))
+  office.click("Wheels")
+  office.type("Paper (g)", "20")
+  office.press("enter")
+  ring_up(till, "Hillside Tomme", "120")
+  expect total(till) == "$3.00"
+}
+
+// A weight that she typed is her own, even if it's what the paper used to weigh.
+test "a wedge is booked less what its wrapping weighs now, whichever tab changed that" {
+  (wrapping, grams) = each(("Bare", 0), ("Paper", 20), ("Tub", 31), ("typed", 6))
+  (button, is_heard) = (each("Add to receipt", "Set aside"), each(true, false))
+  tab = open_tab("/")
+  choose(tab, "Red Barn Gouda")
+  tab.type("Dollars' worth", "")
+  if wrapping == "typed" { tab.type("Wrapping", "6") } else { tab.click(wrapping) }
+  tab.type("Scale reads", "{100 + grams}")
+  var elsewhere = sample.stall()
+  elsewhere.set_wrappings(Wrappings { paper: 20, tub: 31 })
+  save_books(tab, elsewhere, is_heard: is_heard)
+  tab.click(button)
+
+  // A tab that slept through the change may show her the new sum first.
+  if not is_heard and tab.is_visible("There's 3,600 g on the board.") { tab.click(button) }
+  expect tab.is_visible("There's 3,500 g on the board.")
+}
+
+// 0.030 lb comes to 14 g, which would be 0.031 lb.
+test "in pounds, each wrapping takes off what was entered for it" {
+  tab = open_in_pounds()
+  tab.click("Wheels")
+  expect tab.value("Paper (lb)") == "0.013" and tab.value("Tub (lb)") == "0.040"
+  tab.type("Tub (lb)", "0.03")
+  tab.type("Paper (lb)", "0.0105")
+  tab.click("Till")
+  tab.type("Scale reads", "0.5")
+  for (wrapping, net) in [("Bare", "0.500 lb"), ("Paper", "0.487 lb"), ("Tub", "0.470 lb")] {
+    tab.click(wrapping)
+    expect tab.texts(css(".net output")) == [net]
+  }
+
+  tab.type("Wrapping", "0.02")
+  expect tab.texts(css(".net output")) == ["0.480 lb"]
 }
 
 test "paper that's changed on a full device is saved with the next entry" {
@@ -79,13 +162,13 @@ test "wrappings that an earlier version saved are kept" {
   expect shown(tab) == ("12", "25")
 }
 
-test "a weight that's typed again just as it's shown isn't an entry" {
+test "a wrapping that's typed again just as it's shown isn't an entry" {
   tab = open_tab("/")
   change(tab, "Paper (g)", "06")
   expect tab.is_disabled("Undo")
 }
 
-test "a change that's refused doesn't stay in its field" {
+test "a change of wrapping that's refused doesn't stay in its field" {
   (tab, other) = (open_tab("/"), open_apart())
   ring_up(other, gouda, "106")
   tab.click("Wheels")
@@ -98,7 +181,7 @@ test "a change that's refused doesn't stay in its field" {
   }
 }
 
-test "when the tabs disagree, an unsaved change is named, and no other is taken" {
+test "when the tabs disagree, an unsaved change of wrapping is named, and no other is taken" {
   (first, second) = (open_tab("/"), open_tab("/"))
   first.set_storage_full(true)
   change(first, "Paper (g)", "12")

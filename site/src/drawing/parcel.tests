@@ -21,7 +21,7 @@ test "a piece that outweighs what the last sliver says of the round is drawn, an
   expect total(tab) == "$7.86"
 }
 
-test "so is one that outweighs the round because of a mistyped count" {
+test "a piece that outweighs the round because of a mistyped count is drawn as a full circle" {
   (before, after) = (open_tab("/"), open_apart())
   count_wheel(before, tomme, 135)
   for tab in [before, after] { say_degrees(tab, tomme, 205) }

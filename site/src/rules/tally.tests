@@ -419,14 +419,21 @@ test "any market matches a pencil tally, and its books read back" (steps: List<S
   expect_market(morning + steps)
 }
 
-test "so does any market in pounds" (steps: List<Step>) { expect_market(morning_in_pounds + steps) }
+test "any market in pounds matches a pencil tally" (steps: List<Step>) {
+  expect_market(morning_in_pounds + steps)
+}
 
-test "so does any market that changes its unit" (steps: List<Step>, later: List<Step>) {
+test "any market that changes its unit matches a pencil tally" (
+  steps: List<Step>,
+  later: List<Step>,
+) {
   (start, other) = each((morning, Unit.pounds), (morning_in_pounds, Unit.grams))
   expect_market(start + steps + [Step.pay_by_card, Step.switch(other)] + later)
 }
 
-test "so does one in which pieces are sold as weighed, whatever came before" (steps: List<Step>) {
+test "pieces that are sold as weighed match a pencil tally, whatever came before" (
+  steps: List<Step>,
+) {
   start = each(morning, morning_in_pounds)
   between: List<Step> = each(
     [],

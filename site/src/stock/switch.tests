@@ -60,7 +60,7 @@ test "a sale in pounds is charged in pounds, and no switch changes it or what sh
   expect total(tab) == "$8.00"
 }
 
-test "switching is refused while the receipt has lines" {
+test "switching units is refused while the receipt has lines" {
   tab = open_in_pounds()
   ring_up(tab, "Hillside Tomme", "0.015")
   switch_to(tab, "Grams")

@@ -42,7 +42,7 @@ test "a piece that was set aside is sold from the offers in one tap" {
   expect tab.texts(css(".result dd")) == ["$2.30"]
 }
 
-test "the button goes by the price now, lasts through a reload, and comes back with Undo" {
+test "Sell as weighed goes by the price now, lasts through a reload, and comes back with Undo" {
   tab = open_with_piece()
   edit_wheel(tab, gouda)
   tab.type("Price ($/kg)", "30")
@@ -57,7 +57,7 @@ test "the button goes by the price now, lasts through a reload, and comes back w
   expect tab.is_visible("Sell as weighed: $6.00")
 }
 
-test "she can still weigh the piece" {
+test "a piece that could be sold as weighed can still be weighed again" {
   tab = open_with_piece()
   point_at_piece(tab)
   tab.type("Scale reads", "204")
@@ -71,7 +71,7 @@ test "she can still weigh the piece" {
   expect account(tab, gouda, ".grams") == ["198 g", "0 g", "0 g", "2 g", "3,400 g"]
 }
 
-test "the button goes for anything that's typed, even if it isn't a reading" {
+test "Sell as weighed goes away for anything that's typed, even if it isn't a reading" {
   set_time_limit(120s)
   tab = open_with_piece()
   point_at_piece(tab)
@@ -203,7 +203,7 @@ test "a tasting takes the button from its own piece, and from no other" {
   }
 }
 
-test "the button follows a count and a closing in another tab" {
+test "Sell as weighed follows a count and a closing in another tab" {
   (first, second) = (open_with_piece(), open_tab("/"))
   point_at_piece(first)
   count_parts(second, gouda, [("Piece 1", 203)])
