@@ -47,10 +47,16 @@ test "a piece gives back the weighing that made it, and has none in the other un
 }
 
 // These are 199,995.67 g and 4.54 g, and both round up.
-test "a piece whose reading converts to over 200 kg has to be weighed again" {
+test "a piece is sold as weighed only if its cheese and wrapping are within the unit's limit" {
   var wheel = Wheel(tomme().cheese, 200_000, 200_000)
   heaviest = Weighing { reading: 440_925, wrapping: 10, unit: :pounds }
   _ = wheel.set_aside(heaviest)
   expect wheel.pieces[0].as_weighed(:pounds) == heaviest
   expect wheel.pieces[0].as_weighed(:grams) is none
+
+  // Each count is a weighing in grams, so only the limit tells them apart.
+  wheel.count(:piece(1), Mass { grams: 199_996 })
+  expect wheel.pieces[0].as_weighed(:grams) is none
+  wheel.count(:piece(1), Mass { grams: 199_995 })
+  expect wheel.pieces[0].as_weighed(:grams) == Weighing { reading: 200_000, wrapping: 5 }
 }
