@@ -1,7 +1,27 @@
 import test_tabs { BrowserTab, css, open_tab }
-import ./steps { choose, open_in_pounds, ring_up, set_aside, total, work_a_morning }
+import ./steps {
+  choose, gouda, open_in_pounds, ring_up, scale_notes, set_aside, total, work_a_morning,
+}
 
 with test_tabs
+
+// README.md gives these steps, so change the two together.
+test "one customer is served as README.md shows" {
+  tab = open_tab("/")
+  choose(tab, gouda)
+  tab.click("$6")
+  expect tab.texts(css("figcaption > *"))
+    == ["Cut at 21°", "4.5 cm along the rind from 0°", "About 214 g and $5.99"]
+  tab.type("Scale reads", "226")
+  expect scale_notes(tab) == ["$0.16 over. Ask if that's all right."]
+  tab.click("Add to receipt")
+  expect tab.is_visible("226 g − 6 g wrapping") and total(tab) == "$6.16"
+  tab.type("Cash given", "10")
+  tab.click("Paid cash")
+  expect tab.texts(css(".tender span")) == ["Cash", "$10.00", "Change", "$3.84"]
+  for target in ["Taste", "10 g", "Record it", "Closing"] { tab.click(target) }
+  expect tab.texts(css(".result dd")) == ["$2.36"]
+}
 
 test "every screen fits a phone and a tablet" {
   set_time_limit(120s)

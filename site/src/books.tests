@@ -5,8 +5,8 @@ import ./rules/measures { Mass }
 import ./rules/receipt { Payment }
 import ./rules/units { Usd }
 import ./steps {
-  count_wheel, fill_in_small_wheel, left, lose, open_with, point_at, ring_up, save_books, save_text,
-  saved_books, saved_text, set_aside, total, work_a_morning,
+  choose, count_wheel, fill_in_small_wheel, gouda, left, lose, open_with, point_at, ring_up,
+  save_books, save_text, saved_books, saved_text, set_aside, total, work_a_morning,
 }
 import ./words { money }
 
@@ -60,6 +60,16 @@ test "a large stall with all its past markets still rings up" {
   }
 
   expect total(tab) == "$6.81"
+}
+
+test "Undo goes back 50 entries, and no more" {
+  set_time_limit(5m)
+  tab = open_tab("/")
+  choose(tab, gouda)
+  for _ in 0..51 { lose(tab, "Taste", 3) }
+  expect left(tab) == "3,447 g left"
+  for _ in 0..50 { tab.click("Undo") }
+  expect left(tab) == "3,597 g left" and tab.is_disabled("Undo")
 }
 
 test "Undo keeps a sale from a tab that this one hadn't heard from" {

@@ -1,5 +1,5 @@
-import test_tabs { css, open_tab }
-import ./steps { ring_up, work_a_morning }
+import test_tabs { css, open_tab, wait }
+import ./steps { blue, gouda, ring_up, sell_by_card, work_a_morning }
 
 with test_tabs
 
@@ -18,4 +18,19 @@ test "the paid receipts are listed with the latest first, and each can be opened
   expect tab.texts(css("tbody tr > :nth-child(4)")) == ["$11.64", "$10.56"]
   tab.click("Receipt 1")
   expect tab.texts(css(".tender span")) == ["Cash", "$20.00", "Change", "$9.44"]
+}
+
+test "a search finds a cheese, a payment or a bare total, but not a total or a number as shown" {
+  tab = open_tab("/")
+  sell_by_card(tab, gouda, "206")
+  ring_up(tab, blue, "56")
+  for target in ["Paid cash", "Sales"] { tab.click(target) }
+  for (typed, found) in [
+    ("gouda", "$5.60 Receipt 1"), ("5.60", "$5.60 Receipt 1"), ("cash", "$2.10 Receipt 2"),
+    ("$5.60", ""), ("Receipt 2", ""),
+  ] {
+    tab.type(css("input[type=search]"), typed)
+    wait(1s)
+    expect tab.texts(css("tbody tr > :is(:nth-child(4), :nth-child(5))")).join(" ") == found
+  }
 }

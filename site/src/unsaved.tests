@@ -4,7 +4,7 @@ import test_tabs { BrowserTab, css, open_tab }
 import ./rules/units { Usd }
 import ./steps {
   clear_the_stall, close_market, gouda, lose, receipt_totals, ring_up, save_text, saved_books,
-  sell_by_card,
+  sell_by_card, tomme,
 }
 import ./words { money }
 
@@ -42,6 +42,20 @@ test "a tab with an unsaved sale takes no more once another has saved, and lists
     tab.reload()
     expect receipt_totals(tab) == ["$2.80", "$3.00", "$8.40", "$11.20"] and warnings(tab) == ""
   }
+}
+
+test "carrying on while the device is full again warns only once there's a new entry to lose" {
+  (first, second) = (open_with_unsaved_sale(), open_tab("/"))
+  sell_by_card(second, tomme, "106")
+  first.set_storage_full(true)
+  first.click(carry_on)
+  expect warnings(first) == ""
+  sell_by_card(first, gouda, "306")
+  expect warnings(first).contains("Make room")
+  first.set_storage_full(false)
+  sell_by_card(first, gouda, "406")
+  first.reload()
+  expect receipt_totals(first) == ["$2.80", "$3.00", "$8.40", "$11.20"]
 }
 
 test "if no other tab has saved, the next entry saves everything" {

@@ -4,7 +4,8 @@ import test_tabs { BrowserTab, css, open_blank_tab, open_tab }
 import ./rules/sample
 import ./rules/wrapping { Wrappings }
 import ./steps {
-  choose, clear_the_stall, gouda, open_apart, open_in_pounds, pass_on, ring_up, save_books, total,
+  choose, clear_the_stall, gouda, open_apart, open_in_pounds, pass_on, ring_up, save_books,
+  set_aside, total,
 }
 
 with test_tabs
@@ -65,6 +66,20 @@ test "tapping a wrapping replaces whatever was typed for it" {
     tab.click("Paper")
     expect tab.value("Wrapping") == "6"
   }
+}
+
+test "the scale goes back to paper after a wedge, and at a change of cheese or customer" {
+  tab = open_tab("/")
+  choose(tab, "Meadow Brie")
+  tab.click("Tub")
+  expect tab.value("Wrapping") == "18"
+  set_aside(tab, "Meadow Brie", "268")
+  expect tab.value("Wrapping") == "6"
+  tab.click("Tub")
+  choose(tab, gouda)
+  expect tab.value("Wrapping") == "6"
+  for target in ["Tub", "New customer"] { tab.click(target) }
+  expect tab.value("Wrapping") == "6"
 }
 
 test "heavier paper that's entered in another tab isn't charged as cheese" {
@@ -152,14 +167,31 @@ test "clearing the stall keeps the wrappings" {
   expect shown(tab) == ("12", "18")
 }
 
-test "wrappings that an earlier version saved are kept" {
+// An earlier version saved Paper as 12 g, apart from the books.
+fn open_with_older_paper() -> BrowserTab {
   tab = open_blank_tab()
   tab.store(:local, "wrappings", `{"paper":12,"tub":18}`)
   tab.visit("/")
+  tab
+}
+
+test "wrappings that an earlier version saved are kept" {
+  tab = open_with_older_paper()
   expect_heavier_paper(tab)
   change(tab, "Tub (g)", "25")
   tab.reload()
   expect shown(tab) == ("12", "25")
+}
+
+test "undoing a change of wrapping goes back to the one that an earlier version saved" {
+  tab = open_with_older_paper()
+  tab.click("Wheels")
+  tab.type("Paper (g)", "9")
+  tab.press("enter")
+  tab.click("Undo")
+  expect shown(tab) == ("12", "18")
+  tab.reload()
+  expect_heavier_paper(tab)
 }
 
 test "a wrapping that's typed again just as it's shown isn't an entry" {

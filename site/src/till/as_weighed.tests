@@ -194,6 +194,41 @@ test "a piece that an earlier version set aside keeps its button, in its own uni
   }
 }
 
+// An earlier version saved this after the steps in `set_aside_three_pieces`. It left a unit on
+// piece 1, though the closing had taken that piece's mark.
+const three_pieces: Str = embed "three_pieces.json"
+
+fn set_aside_three_pieces(tab: BrowserTab) {
+  set_aside(tab, gouda, "206")
+  close_market(tab)
+  tab.click("Till")
+  set_aside(tab, gouda, "306")
+  switch_to(tab, "Pounds")
+  set_paper_in_pounds(tab, "0.01")
+  set_aside(tab, gouda, "0.47")
+}
+
+type Source = this_version | earlier_version | earlier_version_in_another_tab
+
+test "saved pieces keep their buttons, and their reasons for having none" {
+  set_time_limit(120s)
+  (tab, source) = (open_tab("/"), Source.all[each(0..Source.all.size)])
+  if source == :this_version { set_aside_three_pieces(tab) } else { save_text(tab, three_pieces) }
+  if source != :earlier_version_in_another_tab { tab.reload() }
+  point_at(tab, gouda, "Piece 1: 0.441 lb")
+  expect not has_button(tab) and tab.is_visible(weigh_again)
+  tab.click("Piece 2: 0.661 lb")
+  expect not has_button(tab)
+  expect tab.is_visible("Weigh it again, since it was last weighed in grams.")
+  tab.click("Piece 3: 0.460 lb")
+  expect tab.is_visible("Sell as weighed: $5.84")
+
+  switch_to(tab, "Grams")
+  expect tab.value("Paper (g)") == "5" and saved_books(tab).unit == :grams
+  point_at(tab, gouda, "Piece 2: 300 g")
+  expect tab.is_visible("Sell as weighed: $8.40")
+}
+
 test "a tasting takes the button from its own piece, and from no other" {
   tab = open_with_piece()
   point_at_piece(tab)

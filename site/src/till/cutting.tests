@@ -75,6 +75,20 @@ test "the arrow keys move the knife a degree at a time" {
   expect instruction(tab)[0] == "Cut at 33°" and tab.value("Grams wanted") == "220"
 }
 
+test "moving the knife drops a leeway on one side, and keeps one that's either way" {
+  (side, before, after, grams, leeway) = each(
+    ("Not over", "Cut at 29°", "Cut at 30°", "200", "None"),
+    ("Either way", "Cut at 30°", "Cut at 31°", "207", "10%"),
+  )
+
+  tab = open_tab("/")
+  for target in ["$6", "10%", side] { tab.click(target) }
+  expect instruction(tab)[0] == before
+  tab.press_in("Knife angle", "right")
+  expect instruction(tab)[0] == after and tab.value("Grams wanted") == grams
+  for target in [leeway, "Either way"] { expect tab.attribute(target, "aria-pressed") == "true" }
+}
+
 // Opens a stall of one whole wheel, with nothing asked for.
 fn open_with_wheel(grams: Weight) -> BrowserTab {
   var stall = Stall()
