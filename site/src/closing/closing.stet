@@ -93,10 +93,10 @@ view Totals(report: Report) {
 // Returns when it closed, or none if the market stays open.
 fn close_market() -> Moment? {
   seen = copy books.today
-  unweighed = seen.wheels.count((_, wheel) => wheel.needs_weighing())
+  uncounted = seen.wheels.count((_, wheel) => wheel.needs_counting())
   var detail = "What remains will open the next one. The last {markets_kept} reports are kept."
-  if unweighed > 0 {
-    detail += " {unweighed.with_noun("wheel hasn't", "wheels haven't")} been weighed."
+  if uncounted > 0 {
+    detail += " {uncounted.with_noun("wheel hasn't", "wheels haven't")} been weighed."
   }
 
   if not await dialog.confirm("Close the market?", detail, accept: "Close it") { return none }

@@ -40,10 +40,10 @@ pub view CountButton(id: Int, wheel: Wheel) {
     <button aria-label="Weigh what's left of {wheel.cheese.name}" on.click={@is_counting = true}>
       <Icon name={icons.scale}/>"Weigh what's left"
     </button>
-    <span class="status end" class.success={wheel.remaining() > 0 and not wheel.needs_weighing()}>
+    <span class="status end" class.success={wheel.remaining() > 0 and not wheel.needs_counting()}>
       if wheel.remaining() == 0 {
         "All gone"
-      } else if wheel.needs_weighing() {
+      } else if wheel.needs_counting() {
         "Not weighed"
       } else {
         "Wheel weighed"

@@ -3,6 +3,7 @@ import ./cheese { Centimeters, Cheese, Look, Name }
 import ./stall { Stall }
 import ./units { Cost, Price, Weight }
 import ./weighing { Weighing }
+import ./wheel { Wheel }
 
 table Sample | title: Str | look: Look | price: Price | cost: Cost | cm: Centimeters | grams: Weight
     | round: Weight {
@@ -23,26 +24,23 @@ fn precut(sample: Sample) -> List<Weight> {
   }
 }
 
-pub fn stall() -> Stall {
-  var made = Stall()
-  for sample in Sample.all {
-    cheese = Cheese {
-      name: sample.title,
-      look: sample.look,
-      price: sample.price,
-      cost: sample.cost,
-      diameter: sample.cm,
-    }
+fn wheel_of(sample: Sample) -> Wheel {
+  cheese = Cheese {
+    name: sample.title,
+    look: sample.look,
+    price: sample.price,
+    cost: sample.cost,
+    diameter: sample.cm,
+  }
 
-    id = made.add_wheel(cheese, sample.grams, sample.round)
-    for grams in precut(sample) {
-      _ = made.set_aside(id, Weighing { reading: grams + 6, wrapping: 6 }) catch _ {
-        panic("a sample piece is larger than its wheel")
-      }
+  var made = Wheel(cheese, sample.grams, sample.round)
+  for grams in precut(sample) {
+    _ = made.set_aside(Weighing { reading: grams + 6, wrapping: 6 }) catch _ {
+      panic("a sample piece is larger than its wheel")
     }
-
-    made.forget_weighings(id) catch _ { panic("the wheel has just been added") }
   }
 
   made
 }
+
+pub fn stall() -> Stall { Stall.opening_with(Sample.all.map(wheel_of)) }

@@ -129,6 +129,27 @@ spec fn only_changes(id: Int, was: Stall, now: Stall) -> Bool {
 
 pub fn Stall.new() -> Stall { Stall {} }
 
+// A stall whose wheels come as if from an earlier market, so that nothing on them is marked.
+pub fn Stall.opening_with(brought: [Wheel]) -> Stall {
+  claim are_carried_over(brought, result.wheels)
+
+  var wheels = Map<Int, Wheel>()
+  for i, wheel in brought {
+    invariant are_carried_over(brought[..i], wheels)
+
+    wheels[i + 1] = wheel.carried_over()
+  }
+
+  Stall { wheels, next_id: brought.size + 1 }
+}
+
+// The wheels are numbered from 1.
+spec fn are_carried_over(brought: [Wheel], wheels: Map<Int, Wheel>) -> Bool {
+  wheels.size == brought.size and every id, now in wheels {
+    brought.get(id - 1) is some(was) and is_untouched(now) and is_left_to_count(was, now)
+  }
+}
+
 // Reads saved books. Earlier versions didn't record the unit that a piece was weighed in, so that's
 // filled in wherever the rest of the books settle it.
 pub fn read_books(text: Str) -> Stall? {
@@ -415,15 +436,6 @@ pub fn Stall.set_aside(edit self, id: Int, weighing: Weighing) -> Int {
 
   edit wheel = @wheels.get(id) else fail StallError.wheel_is_gone
   wheel.set_aside(weighing)
-}
-
-// For a wheel whose pieces weren't weighed by the seller, as the samples' weren't.
-pub fn Stall.forget_weighings(edit self, id: Int) {
-  claim only_changes(id, old self, self)
-  claim if succeeds { moved((old @wheels)[id], @wheels[id]) == Moved {} }
-
-  edit wheel = @wheels.get(id) else fail StallError.wheel_is_gone
-  wheel.forget_weighings()
 }
 
 pub fn Stall.record_loss(edit self, id: Int, part: Part, grams: Weight, loss: Loss) {

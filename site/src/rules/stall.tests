@@ -158,15 +158,15 @@ test "in books that were saved earlier, only the wheel that's new at this market
 
 test "in books that were saved earlier, the wheel's count stands and its pieces are still to do" {
   var stall = json.decode<Stall>(books_saved_after_a_closing)
-  expect the_wheel(stall).needs_weighing()
+  expect the_wheel(stall).needs_counting()
   stall.count(1, :piece(1), Mass { grams: 150 })
-  expect not the_wheel(stall).needs_weighing()
+  expect not the_wheel(stall).needs_counting()
 }
 
 test "in books that were saved earlier, no piece is taken as weighed, even one that was counted" {
   counted = books_saved_after_a_closing.replace(`"wrapping":6`, `"wrapping":6,"is_counted":true`)
   wheel = the_wheel(json.decode<Stall>(counted))
-  expect not wheel.needs_weighing() and wheel.pieces[0].as_weighed(:grams) is none
+  expect not wheel.needs_counting() and wheel.pieces[0].as_weighed(:grams) is none
 }
 
 test "no sample piece has been weighed" {

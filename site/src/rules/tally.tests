@@ -382,8 +382,8 @@ fn expect_till(stall: Stall, tally: Tally) {
   for _, column in tally.columns {
     wheel = stall.wheels[column.id]
     expect wheel.full_round() == max(column.round, column.seen)
-    is_weighed = column.parts.all((spot, grams) => grams == 0 or column.counted.has(spot))
-    expect wheel.needs_weighing() == not is_weighed
+    is_counted = column.parts.all((spot, grams) => grams == 0 or column.counted.has(spot))
+    expect wheel.needs_counting() == not is_counted
     expect wheel.parts().map(held => (held.part, Int(held.cheese.grams)))
       == column.parts.map((number, grams) => (part_at(number), grams))
     expect wheel.parts().map(held => Int(held.cheese.shown(:pounds))) == column.parts.map(

@@ -249,8 +249,8 @@ pub fn Wheel.remaining(self) -> Int {
   @uncut + @pieces.sum(grams_of)
 }
 
-// The card and the reminder at closing both go by this.
-pub fn Wheel.needs_weighing(self) -> Bool {
+// The card and the reminder at closing both go by this, though they call it being weighed.
+pub fn Wheel.needs_counting(self) -> Bool {
   claim result
     == ((@uncut > 0 and not has_been_counted(self, :uncut))
       or any piece in @pieces { not has_been_counted(self, :piece(piece.number)) })
@@ -464,14 +464,6 @@ fn add_piece(edit pieces: List<Piece>, edit next_number: Int, weighing: Weighing
 
   next_number += 1
   next_number - 1
-}
-
-// From now on, each piece has to go on the scale before it's sold.
-pub fn Wheel.forget_weighings(edit self) {
-  claim identical(self, Wheel { ..old self, pieces: @pieces })
-  claim @pieces == (old @pieces).map(unmarked)
-
-  @pieces = @pieces.map(unmarked)
 }
 
 pub fn Wheel.with_units_settled(self, switches: Int) -> Wheel {
