@@ -2,8 +2,9 @@
 import storage
 import extra/undo
 import widgets/toasts
+import ./rules/older_books { read_books }
 import ./rules/sample
-import ./rules/stall { Stall, StallError, read_books }
+import ./rules/stall { Stall, StallError }
 import ./rules/unsaved { Unsaved }
 import ./rules/wheel { WheelError }
 import ./words { too_heavy, weight }

@@ -1,6 +1,7 @@
 // A precut piece on its sheet of paper.
 import ../rules/cut
-import ../rules/wheel { Piece, Wheel }
+import ../rules/piece { Piece }
+import ../rules/wheel { Wheel }
 import ./cheese_art { Slice, radius }
 
 pub view Parcel(wheel: Wheel, piece: Piece) {

@@ -1,8 +1,9 @@
 // Turns a request into a place to cut.
 import ./measures { Thousandths, Unit }
+import ./piece { Piece }
 import ./request { Leeway, Request, Wanted, asked_for, is_within_leeway }
 import ./units { Grams, Price, Weight, max_grams, value_of }
-import ./wheel { Piece, Wheel, round_weight }
+import ./wheel { Wheel, round_weight }
 
 // Angles are in tenths of a degree.
 pub const full_turn = 3600

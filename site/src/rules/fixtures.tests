@@ -1,4 +1,5 @@
 import ./cheese { Cheese }
+import ./stall { Stall }
 import ./units { Weight }
 import ./weighing { Weighing }
 import ./wheel { Wheel }
@@ -20,3 +21,11 @@ pub fn tomme_with_pieces(weights: [Weight]) -> Wheel {
 
   made
 }
+
+pub fn with_tomme() -> Stall {
+  var stall = Stall()
+  _ = stall.add_wheel(tomme().cheese, 3600, 3600)
+  stall
+}
+
+pub fn the_wheel(stall: Stall) -> Wheel { stall.wheels.get(1) else panic("there's no wheel") }

@@ -91,7 +91,9 @@ pub type Stall {
   claim every method except [count, set_aside, put_back] {
     every id, now in @wheels {
       every piece in now.pieces {
-        if piece.is_weighed { (old @wheels).get(id) is some(was) and was.pieces.has(piece) }
+        if piece.weighed_in is not none {
+          (old @wheels).get(id) is some(was) and was.pieces.has(piece)
+        }
       }
     }
   }
@@ -148,14 +150,6 @@ spec fn are_carried_over(brought: [Wheel], wheels: Map<Int, Wheel>) -> Bool {
   wheels.size == brought.size and every id, now in wheels {
     brought.get(id - 1) is some(was) and is_untouched(now) and is_left_to_count(was, now)
   }
-}
-
-// Reads saved books. Earlier versions didn't record the unit that a piece was weighed in, so that's
-// filled in wherever the rest of the books settle it.
-pub fn read_books(text: Str) -> Stall? {
-  var stall = try json.try_decode<Stall>(text)
-  for id, wheel in copy stall.wheels { stall.wheels[id] = wheel.with_units_settled(stall.switches) }
-  stall
 }
 
 pub fn Stall.receipt(self, number: Int) -> Receipt {

@@ -3,64 +3,9 @@
 import json { Json }
 import ./cheese { Cheese }
 import ./measures { Mass, Pounds, Thousandths, Unit, agree }
+import ./piece { Piece, unmarked }
 import ./units { Degrees, Grams, Weight, round_from }
 import ./weighing { Weighing, net_grams, weigh }
-
-// A piece that's been cut and not sold. Its grams leave out its wrapping.
-pub data Piece {
-  key number: Int,
-  grams: Weight,
-  wrapping: Grams,
-  // Whether it has been counted at this market since it last changed.
-  is_counted: Bool = false,
-  // Whether its weight is one that the scale gave at this market, at a count or otherwise.
-  is_weighed: Bool = false,
-  // The unit that it was last weighed in. Books that an earlier version saved may not say.
-  weighed_in: Unit? = none,
-  // Its weight and its wrapping's as she entered them, if that was in pounds.
-  pounds: Pounds? = none,
-  wrapping_pounds: Pounds? = none,
-} where agree(grams, pounds) and agree(wrapping, wrapping_pounds)
-
-pub fn Piece.cheese(self) -> Mass { Mass { grams: @grams, pounds: @pounds } }
-pub fn Piece.wrapper(self) -> Mass { Mass { grams: @wrapping, pounds: @wrapping_pounds } }
-pub fn Piece.shown(self, unit: Unit) -> Thousandths { @cheese().shown(unit) }
-
-// The weighing that it can be sold by without going back on the scale, if there is one.
-pub fn Piece.as_weighed(self, unit: Unit) -> Weighing? {
-  spec wrapping = @wrapper().shown(unit)
-  claim (result is not none)
-    == (@is_weighed and @weighed_in == unit and @shown(unit) + wrapping <= unit.max_reading())
-  claim if result is some(weighing) {
-    (weighing.unit, weighing.wrapping) == (unit, wrapping)
-      and weighing.reading - weighing.wrapping == @shown(unit)
-      and net_grams(weighing) == @grams
-  }
-
-  tare = @wrapper().shown(unit)
-  reading = @shown(unit) + tare
-  if not @is_weighed or @weighed_in != unit or reading > unit.max_reading() { return none }
-  weigh(reading, tare, unit)
-}
-
-// For older books, in which the unit has changed `switches` times. A piece has the figures of its
-// latest weighing, unless that was a count, which may have agreed with them in the other unit.
-fn Piece.implied_unit(self, switches: Int) -> Unit? {
-  if not @is_counted { return @cheese().unit() }
-  if switches == 0 { return :grams }
-
-  // It was on the scale in pounds, and the stall hasn't been in grams since.
-  if switches == 1 and (@pounds is not none or @wrapping_pounds is not none) { return :pounds }
-  none
-}
-
-fn Piece.with_unit_settled(self, switches: Int) -> Piece {
-  claim result == Piece { ..self, weighed_in: result.weighed_in }
-  claim if @weighed_in is not none { result == self }
-
-  if not @is_weighed or @weighed_in is not none { return self }
-  Piece { ..self, weighed_in: @implied_unit(switches) }
-}
 
 // What remains of a wheel is its uncut part and its pieces.
 pub type Part = uncut | piece(number: Int)
@@ -124,20 +69,13 @@ pub type Wheel {
   // either.
   claim every method except [count, set_aside, take_back] {
     every piece in @pieces {
-      if piece.is_weighed { (old @pieces).has(piece) }
+      if piece.weighed_in is not none { (old @pieces).has(piece) }
     }
   }
 
 pub Wheel is Json
 
 fn grams_of(piece: Piece) -> Int { piece.grams }
-
-fn unmarked(piece: Piece) -> Piece {
-  claim (result.number, result.cheese(), result.wrapper())
-    == (piece.number, piece.cheese(), piece.wrapper())
-
-  Piece { ..piece, is_counted: false, is_weighed: false }
-}
 
 // How many grams an entry added to each of the five shares.
 pub spec data Moved {
@@ -179,9 +117,7 @@ pub spec fn has_been_counted(wheel: Wheel, part: Part) -> Bool {
 }
 
 pub spec fn has_been_weighed(wheel: Wheel, number: Int, unit: Unit) -> Bool {
-  any piece in wheel.pieces {
-    piece.number == number and piece.is_weighed and piece.weighed_in == unit
-  }
+  any piece in wheel.pieces { piece.number == number and piece.weighed_in == unit }
 }
 
 // The same parts remain, and none has been counted or weighed yet.
@@ -189,7 +125,7 @@ pub spec fn is_left_to_count(was: Wheel, now: Wheel) -> Bool {
   now.uncut == was.uncut
     and not now.is_counted
     and now.pieces == was.pieces.map(unmarked)
-    and every piece in now.pieces { not piece.is_counted and not piece.is_weighed }
+    and every piece in now.pieces { not piece.is_counted and piece.weighed_in is none }
 }
 
 // One part now weighs this much, in the wrapping that it had, and the others are as they were.
@@ -225,7 +161,6 @@ pub spec fn has_new_piece(was: Wheel, now: Wheel, number: Int, weighing: Weighin
     and piece.shown(weighing.unit) == weighing.reading - weighing.wrapping
     and piece.wrapper().shown(weighing.unit) == weighing.wrapping
     and not piece.is_counted
-    and piece.is_weighed
     and piece.weighed_in == weighing.unit
 }
 
@@ -341,27 +276,10 @@ pub fn Wheel.grams_in(self, part: Part) -> Grams {
   }
 }
 
-// A piece that's down to nothing leaves the tray.
-fn resize(edit uncut: Grams, edit pieces: List<Piece>, part: Part, left: Mass, is_counted: Bool) {
-  match part {
-    :uncut => uncut = left.grams
-    :piece(number) => {
-      position = position_of(pieces, number)
-      if left.grams == 0 {
-        _ = pieces.remove(position)
-      } else {
-        Mass { grams, pounds } = pieces[position].cheese().retyped(left)
-        pieces[position] = Piece {
-          ..pieces[position],
-          grams,
-          pounds,
-          is_counted,
-          is_weighed: is_counted,
-          weighed_in: if is_counted { left.unit() } else { pieces[position].weighed_in },
-        }
-      }
-    }
-  }
+// `now` is none if the piece is down to nothing, and it then leaves the tray.
+fn replace_piece(edit pieces: List<Piece>, number: Int, now: Piece?) {
+  position = position_of(pieces, number)
+  if now is some(piece) { pieces[position] = piece } else { _ = pieces.remove(position) }
 }
 
 // Records that some cheese has left the stall.
@@ -383,10 +301,13 @@ pub fn Wheel.use_up(edit self, part: Part, grams: Weight, fate: Fate) {
 
   had = @grams_in(part)
   if grams > had { fail WheelError.only_has(had) }
-  resize(edit @uncut, edit @pieces, part, Mass { grams: had - grams }, false)
-  if part == :uncut {
-    @is_counted = false
-    @cut_since_reshaped = @cut_since_reshaped.map(cut => cut + grams)
+  match part {
+    :uncut => {
+      @uncut -= grams
+      @is_counted = false
+      @cut_since_reshaped = @cut_since_reshaped.map(cut => cut + grams)
+    }
+    :piece(number) => replace_piece(edit @pieces, number, @piece(number).cut_down_to(had - grams))
   }
 
   match fate {
@@ -418,9 +339,15 @@ pub fn Wheel.count(edit self, part: Part, found: Mass) {
   claim @sold == old @sold and @tasted == old @tasted and @trimmed == old @trimmed
 
   had = @grams_in(part)
-  resize(edit @uncut, edit @pieces, part, found, true)
+  match part {
+    :uncut => {
+      @uncut = found.grams
+      @is_counted = true
+    }
+    :piece(number) => replace_piece(edit @pieces, number, @piece(number).counted_at(found))
+  }
+
   @difference += had - found.grams
-  if part == :uncut { @is_counted = true }
 }
 
 // Cuts a piece to sell later, and returns its number.
@@ -456,7 +383,6 @@ fn add_piece(edit pieces: List<Piece>, edit next_number: Int, weighing: Weighing
     number: next_number,
     grams: cheese.grams,
     wrapping: wrapper.grams,
-    is_weighed: true,
     weighed_in: weighing.unit,
     pounds: cheese.pounds,
     wrapping_pounds: wrapper.pounds,
@@ -464,12 +390,6 @@ fn add_piece(edit pieces: List<Piece>, edit next_number: Int, weighing: Weighing
 
   next_number += 1
   next_number - 1
-}
-
-pub fn Wheel.with_units_settled(self, switches: Int) -> Wheel {
-  claim identical(result, Wheel { ..self, pieces: result.pieces })
-
-  Wheel { ..self, pieces: @pieces.map(piece => piece.with_unit_settled(switches)) }
 }
 
 // The wheel as it will open the next market.

@@ -1,10 +1,10 @@
 import ../books
 import ../inputs { WeightInput }
 import ../rules/measures { Thousandths, Unit }
+import ../rules/piece { Piece }
 import ../rules/request { Leeway, People, Percent, Serving, Side }
 import ../rules/typed { TypedWeight }
 import ../rules/units { Price }
-import ../rules/wheel { Piece }
 import ../words { as_entered }
 import ./order { Mode, Order }
 

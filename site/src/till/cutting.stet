@@ -4,8 +4,9 @@ import ../drawing/board { Board }
 import ../drawing/parcel { Parcel }
 import ../rules/cut { Plan }
 import ../rules/measures { Thousandths, Unit }
+import ../rules/piece { Piece }
 import ../rules/units { Weight, value_of }
-import ../rules/wheel { Piece, Wheel }
+import ../rules/wheel { Wheel }
 import ../words { angle, in_unit, money, weight }
 
 pub view Cutting(wheel: Wheel, plan: Plan?, on.aim: Weight) {
@@ -32,7 +33,7 @@ pub view Precut(wheel: Wheel, piece: Piece) {
       <strong>{headline(wheel, none, piece)}</strong>
       if piece.as_weighed(books.unit) is some(weighing) {
         <span>"Weighed at this market: {in_unit(weighing.net(), books.unit)}"</span>
-      } else if piece.is_weighed and piece.weighed_in is some(other) {
+      } else if piece.weighed_in is some(other) {
         <span>"Weigh it again, since it was last weighed in {other.name}."</span>
       } else {
         <span>"Weigh it again, since cheese dries."</span>

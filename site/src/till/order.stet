@@ -1,9 +1,10 @@
 // What the seller has entered of a customer's request, which may be unfinished.
 import ../rules/measures { Unit }
+import ../rules/piece { Piece }
 import ../rules/request { Ask, Leeway, People, Request, Serving }
 import ../rules/typed { TypedWeight }
 import ../rules/units { Price, Weight }
-import ../rules/wheel { Piece, Wheel }
+import ../rules/wheel { Wheel }
 
 pub table Mode | label: Str {
   price        | "Price"

@@ -1,13 +1,14 @@
 // Takes the scale reading, and shows the sum that the customer is charged by.
 import ../inputs { ReadingInput }
 import ../rules/measures { Mass, Thousandths, Unit }
+import ../rules/piece { Piece }
 import ../rules/portion { OnScale }
 import ../rules/request { Request }
 import ../rules/stall { Portion }
 import ../rules/typed { TypedReading }
 import ../rules/units { Price, Usd }
 import ../rules/weighing { Weighing, weigh }
-import ../rules/wheel { Piece, Wheel }
+import ../rules/wheel { Wheel }
 import ../rules/wrapping { Wrapping }
 import ../words { as_entered, difference, in_unit, miss, money, no_cheese, rate, weight }
 import ../wrappings

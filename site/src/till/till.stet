@@ -2,10 +2,11 @@
 import widgets/toasts
 import ../books
 import ../rules/cut { Plan }
+import ../rules/piece { Piece }
 import ../rules/request { Leeway }
 import ../rules/units { Usd }
 import ../rules/weighing { Weighing }
-import ../rules/wheel { Piece, Wheel }
+import ../rules/wheel { Wheel }
 import ../words { money }
 import ./ask { AskForm }
 import ./checkout { Checkout }
