@@ -3,13 +3,13 @@ import widgets/dialog
 import widgets/tabs
 import widgets/toasts
 import widgets/tooltips
-import ./books
+import ./books/books
+import ./books/warning { UnsavedWarning }
 import ./closing/closing { Closing }
 import ./drawing/cheese_art { Thumbnail }
 import ./sales { Sales }
 import ./stock/stock { Stock }
 import ./till/till { Till }
-import ./unsaved { UnsavedWarning }
 
 table Screen | label: Str {
   till       | "Till"

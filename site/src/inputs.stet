@@ -1,5 +1,5 @@
 // Fields for a weight in the stall's unit.
-import ./books
+import ./books/books
 import ./rules/typed { TypedReading, TypedWeight }
 
 pub view WeightInput(

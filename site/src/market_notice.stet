@@ -1,7 +1,7 @@
 // Says why a dialog has lost its figures to a closing.
 import runs { on_exit }
 import widgets/toasts
-import ./books
+import ./books/books
 
 // This goes in a dialog whose key has `books.market`. It speaks as the dialog goes, since a closing
 // may take the wheel away too, and leave no dialog to say it in.

@@ -3,7 +3,7 @@ import fields
 import locale
 import extra/data_table { column }
 import widgets/dialog
-import ./books
+import ./books/books
 import ./rules/receipt { Receipt }
 import ./rules/units { Usd }
 import ./slip { Slip }

@@ -5,7 +5,7 @@ import locale
 import time
 import widgets/dialog
 import widgets/toasts
-import ../books
+import ../books/books
 import ../rules/report { Report }
 import ../rules/stall { markets_kept }
 import ../words { money }

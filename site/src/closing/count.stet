@@ -1,7 +1,7 @@
 // Weighing what's left of a wheel, to find its counted difference.
 import icons { Icon }
 import widgets/dialog
-import ../books
+import ../books/books
 import ../inputs { ReadingInput }
 import ../market_notice { MarketNotice }
 import ../rules/measures { Mass, Unit }

@@ -1,8 +1,8 @@
 import widgets/dialog
-import ../books
-import ../rules/measures { Pounds, Unit }
+import ../books/books
+import ../rules/measures { Mass, Pounds, Unit }
 import ../rules/wrapping { Wrapping }
-import ../wrappings
+import ../words { as_entered }
 
 pub view Settings() {
   <div class="settings">
@@ -34,7 +34,7 @@ pub view Settings() {
 }
 
 view WrappingField(wrapping: Wrapping) {
-  live mass = wrappings.mass(wrapping)
+  live mass = books.wrappings.mass(wrapping)
   live pounds: Pounds = Pounds.units(@mass.shown(:pounds))
 
   <label>
@@ -43,15 +43,22 @@ view WrappingField(wrapping: Wrapping) {
       :grams => <input
         inputmode="numeric"
         value={@mass.grams}
-        on.change={wrappings.set(wrapping, Unit.grams.mass(value))}
+        on.change={set_wrapping(wrapping, Unit.grams.mass(value))}
       />
       :pounds => <input
         inputmode="decimal"
         value={@pounds}
-        on.change={wrappings.set(wrapping, Unit.pounds.mass(value.units))}
+        on.change={set_wrapping(wrapping, Unit.pounds.mass(value.units))}
       />
     }
   </label>
+}
+
+fn set_wrapping(wrapping: Wrapping, typed: Mass) {
+  changed = books.wrappings.retyped(wrapping, typed)
+  if changed == books.wrappings { return }
+  name = "the change of {wrapping.label} to {as_entered(typed, typed.unit())}"
+  _ = books.change(name, stall => stall.set_wrappings(changed))
 }
 
 fn switch_to(unit: Unit) {

@@ -3,7 +3,7 @@ import fields
 import icons { Icon }
 import extra/data_table { column }
 import widgets/toasts
-import ../books
+import ../books/books
 import ../drawing/cheese_art { Thumbnail, degrees_left }
 import ../rules/cheese { Look }
 import ../rules/measures { Unit }

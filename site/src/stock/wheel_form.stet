@@ -1,6 +1,6 @@
 // The dialogs for putting a wheel on the stall, and for changing its label or its shape.
 import widgets/dialog
-import ../books
+import ../books/books
 import ../drawing/cheese_art { Thumbnail }
 import ../inputs { WeightInput }
 import ../rules/cheese { Centimeters, Cheese, Figures, Inches, Look, Name }

@@ -1,4 +1,4 @@
-import ../books
+import ../books/books
 import ../inputs { WeightInput }
 import ../rules/measures { Thousandths, Unit }
 import ../rules/piece { Piece }

@@ -1,7 +1,7 @@
 // The receipt that's being built, and paying for it.
 import icons { Icon }
 import widgets/toasts
-import ../books
+import ../books/books
 import ../rules/receipt { Method, Payment }
 import ../rules/units { Usd }
 import ../slip { Slip }

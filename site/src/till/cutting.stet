@@ -1,5 +1,5 @@
 // Shows where to cut, and says it in words.
-import ../books
+import ../books/books
 import ../drawing/board { Board }
 import ../drawing/parcel { Parcel }
 import ../rules/cut { Plan }

@@ -1,7 +1,7 @@
 // Records cheese that was given as a taste, or trimmed away.
 import widgets/dialog
 import widgets/toasts
-import ../books
+import ../books/books
 import ../inputs { WeightInput }
 import ../market_notice { MarketNotice }
 import ../rules/measures { Mass, Thousandths, Unit }

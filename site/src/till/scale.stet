@@ -1,4 +1,5 @@
 // Takes the scale reading, and shows the sum that the customer is charged by.
+import ../books/books
 import ../inputs { ReadingInput }
 import ../rules/measures { Mass, Thousandths, Unit }
 import ../rules/piece { Piece }
@@ -11,7 +12,6 @@ import ../rules/weighing { Weighing, weigh }
 import ../rules/wheel { Wheel }
 import ../rules/wrapping { Wrapping }
 import ../words { as_entered, difference, in_unit, miss, money, no_cheese, rate, weight }
-import ../wrappings
 
 pub data Weighed { portion: Portion, weighing: Weighing }
 
@@ -28,7 +28,8 @@ pub view Scale(
   on.set_aside: Weighing,
 ) {
   var reading = TypedReading {}
-  var wrapping = TypedReading((piece?.wrapper() else wrappings.mass(:paper)).shown(unit), unit)
+  var wrapping =
+    TypedReading((piece?.wrapper() else books.wrappings.mass(:paper)).shown(unit), unit)
   var said_last: Bool? = none
 
   // This is none if she typed the wrapping's weight, or it's a piece's own.
@@ -36,10 +37,10 @@ pub view Scale(
 
   // Another tab may change what it weighs.
   task follow_wrapping {
-    restart on @usual, wrappings.mass(:paper), wrappings.mass(:tub)
+    restart on @usual, books.wrappings.mass(:paper), books.wrappings.mass(:tub)
 
     if @usual is some(usual) {
-      @wrapping = TypedReading(wrappings.mass(usual).shown(unit), unit)
+      @wrapping = TypedReading(books.wrappings.mass(usual).shown(unit), unit)
     }
   }
 
@@ -150,7 +151,7 @@ view WrappingPicker(wrapping: Thousandths?, unit: Unit, on.pick: Wrapping) {
       <button
         type="button"
         class="small"
-        aria-pressed={wrapping == wrappings.mass(usual).shown(unit)}
+        aria-pressed={wrapping == books.wrappings.mass(usual).shown(unit)}
         on.click={on.pick(usual)}
       >
         {usual.label}

@@ -1,4 +1,4 @@
-import ../books
+import ../books/books
 import ../drawing/cheese_art { Thumbnail, degrees_left }
 import ../rules/wheel { Wheel }
 import ../words { rate, weight }

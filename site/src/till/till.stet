@@ -1,6 +1,6 @@
 // The screen that the seller works at.
 import widgets/toasts
-import ../books
+import ../books/books
 import ../rules/cut { Plan }
 import ../rules/piece { Piece }
 import ../rules/request { Leeway }

@@ -1,11 +1,11 @@
 // What a tab has entered since it last managed to save the books.
-import ./receipt { Receipt }
-import ./stall { Stall }
+import ../rules/receipt { Receipt }
+import ../rules/stall { Stall }
 
 // A payment keeps its own copy of the receipt, which a closing would erase from the books.
 type Entry = sale | payment(Receipt) | other(name: Text)
 
-pub type Unsaved {
+pub type Backlog {
   // The books as they were saved before these entries.
   pub readonly saved: Stall,
   entries: List<Entry> = [],
@@ -13,10 +13,10 @@ pub type Unsaved {
   undone: List<Text> = [],
 }
 
-pub fn Unsaved.new(take saved: Stall) -> Unsaved { Unsaved { saved } }
+pub fn Backlog.new(take saved: Stall) -> Backlog { Backlog { saved } }
 
 // `was` and `now` are the books before and after the entry.
-pub fn Unsaved.add(edit self, name: Str, was: Stall, now: Stall) {
+pub fn Backlog.add(edit self, name: Str, was: Stall, now: Stall) {
   @entries.push(
     if now.payments.size > was.payments.size {
       :payment(now.receipt(now.payments.size))
@@ -28,12 +28,12 @@ pub fn Unsaved.add(edit self, name: Str, was: Stall, now: Stall) {
   )
 }
 
-pub fn Unsaved.undo(edit self, name: Str) {
+pub fn Backlog.undo(edit self, name: Str) {
   if @entries.pop() is none { @undone.push(name) }
 }
 
 // Each receipt whose payment isn't saved, and then the open one, if one of its lines isn't.
-pub fn Unsaved.receipts(self, now: Stall) -> List<Receipt> {
+pub fn Backlog.receipts(self, now: Stall) -> List<Receipt> {
   var found = List<Receipt>()
   for entry in @entries {
     if entry is :payment(receipt) { found.push(receipt) }
@@ -44,12 +44,12 @@ pub fn Unsaved.receipts(self, now: Stall) -> List<Receipt> {
   found
 }
 
-pub fn Unsaved.lines_saved(self, receipt: Receipt) -> Int {
+pub fn Backlog.lines_saved(self, receipt: Receipt) -> Int {
   receipt.lines.count(line => @saved.lines.has(line))
 }
 
 // The names of the entries that no receipt shows.
-pub fn Unsaved.others(self) -> List<Text> {
+pub fn Backlog.others(self) -> List<Text> {
   var names = @undone.map(name => "undoing {name}")
   for entry in @entries {
     if entry is :other(name) { names.push(name) }

@@ -1,12 +1,12 @@
 // What becomes of entries that a full device couldn't save.
 import random
 import test_tabs { BrowserTab, css, open_tab }
-import ./rules/units { Usd }
-import ./steps {
+import ../rules/units { Usd }
+import ../steps {
   clear_the_stall, close_market, gouda, lose, receipt_totals, ring_up, save_text, saved_books,
   sell_by_card, tomme,
 }
-import ./words { money }
+import ../words { money }
 
 with test_tabs
 

@@ -2,12 +2,13 @@
 import storage
 import extra/undo
 import widgets/toasts
-import ./rules/older_books { read_books }
-import ./rules/sample
-import ./rules/stall { Stall, StallError }
-import ./rules/unsaved { Unsaved }
-import ./rules/wheel { WheelError }
-import ./words { too_heavy, weight }
+import ../rules/older_books { read_books }
+import ../rules/sample
+import ../rules/stall { Stall, StallError }
+import ../rules/wheel { WheelError }
+import ../rules/wrapping { Wrappings }
+import ./backlog { Backlog }
+import ./refusals { disagreement_reason, out_of_date_reason, stall_reason, wheel_reason }
 
 // Undoing past another tab's change would erase it.
 live saved = storage.slot(
@@ -21,7 +22,7 @@ live saved = storage.slot(
 // While it has something unsaved, the slot doesn't hear other tabs.
 live other_tabs = storage.watch("stall", on.outside_change: compare_with_other_tabs())
 
-pub var unsaved: Unsaved? = none
+pub var unsaved: Backlog? = none
 
 // Whether another tab has saved without this one's unsaved entries. Only dropping them ends that.
 pub var tabs_disagree = false
@@ -43,6 +44,12 @@ pub live switches = @today.switches
 
 // So does a count, a tasting or a trimming when this does.
 pub live market = @today.market
+
+// Earlier versions kept the wrappings here. This is only read, and stands until the books have
+// their own.
+live older_wrappings = storage.slot("wrappings", Wrappings {})
+
+pub live wrappings = @today.wrappings else @older_wrappings.value
 
 pub live is_unreadable = @saved.is_unreadable
 pub live last_step: Text? = if @history.can_undo() { @steps_taken.last()?.name } else { none }
@@ -74,9 +81,9 @@ pub fn change_from<R: Owned>(
     made
   }) catch refusal {
     reason = match refusal {
-      OutOfDate(_) => "Another tab has changed the books. Check them, and try again."
+      OutOfDate(_) => out_of_date_reason
       StallError(error) => stall_reason(error)
-      WheelError(error) => wheel_reason(error)
+      WheelError(error) => wheel_reason(error, @unit)
     }
 
     toasts.show(reason, kind: :error)
@@ -120,7 +127,7 @@ fn follow_save(before: Stall) {
   if not @saved.has_failed {
     @unsaved = none
   } else if @unsaved is none {
-    @unsaved = Unsaved(before)
+    @unsaved = Backlog(before)
   }
 }
 
@@ -152,35 +159,4 @@ pub fn drop_unsaved() {
 fn forget_history() {
   @history.clear()
   @steps_taken.clear()
-}
-
-const disagreement_reason = "The tabs disagree, so that wasn't entered. See the top of the page."
-
-const in_use_reason = "That wheel is in this market's books, so it can't be removed. "
-  + "Sell it, trim it or count it to nothing, and it will leave at closing."
-
-const carried_over_reason = "That wheel has been through a closing, so it can't be removed. "
-  + "Trim it or count it to nothing, and it will leave at closing."
-
-table stall_reason(error: StallError) -> Text {
-  :wheel_is_gone         => "That wheel is no longer on the stall."
-  :wheel_is_in_use       => in_use_reason
-  :wheel_is_carried_over => carried_over_reason
-  :piece_needs_weighing  => "That piece has to be weighed again."
-  :charge_has_changed    => "Another tab has changed what that piece comes to."
-  :line_is_gone          => "That's no longer on the receipt."
-  :nothing_to_pay        => "There's nothing on the receipt to pay for."
-  :total_has_changed     => "Another tab has changed the total."
-  :not_enough_cash       => "That isn't enough cash."
-  :receipt_is_open       => "The open receipt has to be paid or put back first."
-  :unit_has_changed      => "Another tab has changed the unit. Weigh it again."
-}
-
-fn wheel_reason(error: WheelError) -> Text {
-  match error {
-    :only_has(grams) => "The books have only {weight(grams, @unit)} there."
-    :piece_is_gone => "That piece has already gone."
-    :nothing_is_uncut => "None of that wheel is uncut."
-    :round_is_too_heavy => too_heavy(@unit)
-  }
 }

@@ -1,14 +1,15 @@
 import test_tabs { BrowserTab, css, open_tab }
-import ./rules/cheese { Cheese }
-import ./rules/fixtures { in_paper, tomme }
-import ./rules/measures { Mass }
-import ./rules/receipt { Payment }
-import ./rules/units { Usd }
-import ./steps {
+import ../rules/cheese { Cheese }
+import ../rules/fixtures { in_paper, tomme }
+import ../rules/measures { Mass }
+import ../rules/receipt { Payment }
+import ../rules/units { Usd }
+import ../steps {
   choose, count_wheel, fill_in_small_wheel, gouda, left, lose, open_with, point_at, ring_up,
   save_books, save_text, saved_books, saved_text, set_aside, total, work_a_morning,
 }
-import ./words { money }
+import ../words { money }
+import ./refusals { carried_over_reason }
 
 with test_tabs
 

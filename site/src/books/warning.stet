@@ -1,7 +1,7 @@
 // Tells the seller what this tab couldn't save, and what to do about it.
+import ../slip { Slip }
+import ./backlog { Backlog }
 import ./books
-import ./rules/unsaved { Unsaved }
-import ./slip { Slip }
 
 // The slot's own notice comes only once, however many saves fail.
 pub view UnsavedWarning(on.carry_on) {
@@ -18,7 +18,7 @@ pub view UnsavedWarning(on.carry_on) {
   }
 }
 
-view Disagreement(unsaved: Unsaved, on.carry_on) {
+view Disagreement(unsaved: Backlog, on.carry_on) {
   // It appears above wherever she has scrolled to.
   task come_into_sight { Window.focus("disagreement") }
 
