@@ -2,12 +2,17 @@
 import ../rules/receipt { Receipt }
 import ../rules/stall { Stall }
 
+// An unsaved sale or payment is shown on its receipt, and any other entry is named.
+pub type Kind = sale | payment | other
+
 // A payment keeps its own copy of the receipt, which a closing would erase from the books.
 type Entry = sale | payment(Receipt) | other(name: Text)
 
 pub type Backlog {
   // The books as they were saved before these entries.
   pub readonly saved: Stall,
+  // Whether another tab has saved without these entries. Only dropping them ends that.
+  pub readonly tabs_disagree: Bool = false,
   entries: List<Entry> = [],
   // The names of the saved entries that have been undone since.
   undone: List<Text> = [],
@@ -15,17 +20,17 @@ pub type Backlog {
 
 pub fn Backlog.new(take saved: Stall) -> Backlog { Backlog { saved } }
 
-// `was` and `now` are the books before and after the entry.
-pub fn Backlog.add(edit self, name: Str, was: Stall, now: Stall) {
-  @entries.push(
-    if now.payments.size > was.payments.size {
-      :payment(now.receipt(now.payments.size))
-    } else if now.lines.size > was.lines.size {
-      :sale
-    } else {
-      :other(name)
-    }
-  )
+pub fn Backlog.compare_with(edit self, stored: Stall) {
+  if stored != @saved { @tabs_disagree = true }
+}
+
+// `now` is the books after the entry.
+pub fn Backlog.add(edit self, name: Str, kind: Kind, now: Stall) {
+  @entries.push(match kind {
+    :sale => :sale
+    :payment => :payment(now.receipt(now.payments.size))
+    :other => :other(name)
+  })
 }
 
 pub fn Backlog.undo(edit self, name: Str) {

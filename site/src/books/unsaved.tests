@@ -3,8 +3,8 @@ import random
 import test_tabs { BrowserTab, css, open_tab }
 import ../rules/units { Usd }
 import ../steps {
-  clear_the_stall, close_market, gouda, lose, receipt_totals, ring_up, save_text, saved_books,
-  sell_by_card, tomme,
+  clear_the_stall, close_market, gouda, lose, point_at, receipt_totals, ring_up, save_text,
+  saved_books, sell_by_card, set_aside, tomme,
 }
 import ../words { money }
 
@@ -88,6 +88,18 @@ test "tabs that disagree list what isn't saved, less what she has undone" {
   expect first.texts(css(".alert button")) == [carry_on]
   expect first.is_visible("Don't ring up its first line again, which had been saved.")
   expect first.is_visible("Other unsaved entries: undoing a trimming of 10 g, a tasting of 5 g.")
+}
+
+test "a piece that was sold as weighed is listed on its unsaved receipt, and not by name" {
+  (first, second) = (open_tab("/"), open_tab("/"))
+  first.set_storage_full(true)
+  set_aside(first, gouda, "206")
+  point_at(first, gouda, "Piece 1: 200 g")
+  first.click("Sell as weighed: $5.60")
+  first.set_storage_full(false)
+  second.click("New customer")
+  expect first.texts(css(".alert .total :last-child")) == ["$5.60"]
+  expect first.is_visible("Other unsaved entries: setting a piece aside.")
 }
 
 test "a receipt is still listed after an unsaved closing and clearing have erased it" {

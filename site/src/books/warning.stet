@@ -2,13 +2,14 @@
 import ../slip { Slip }
 import ./backlog { Backlog }
 import ./books
+import ./unsaved
 
 // The slot's own notice comes only once, however many saves fail.
 pub view UnsavedWarning(on.carry_on) {
-  match books.unsaved {
+  match unsaved.backlog {
     none => {}
-    some(unsaved) if books.tabs_disagree => <Disagreement
-      unsaved={unsaved}
+    some(backlog) if backlog.tabs_disagree => <Disagreement
+      backlog={backlog}
       on.carry_on={on.carry_on()}
     />
     some(_) => <p class="alert danger" role="alert">
@@ -18,11 +19,11 @@ pub view UnsavedWarning(on.carry_on) {
   }
 }
 
-view Disagreement(unsaved: Backlog, on.carry_on) {
+view Disagreement(backlog: Backlog, on.carry_on) {
   // It appears above wherever she has scrolled to.
   task come_into_sight { Window.focus("disagreement") }
 
-  (receipts, others) = (unsaved.receipts(books.today), unsaved.others())
+  (receipts, others) = (backlog.receipts(books.today), backlog.others())
 
   <section class="alert danger disagreement" aria-label="Unsaved entries">
     <p id="disagreement" role="alert" tabindex="-1">
@@ -35,7 +36,7 @@ view Disagreement(unsaved: Backlog, on.carry_on) {
     } else {
       <div class="receipts">
         for i, receipt in receipts key i {
-          saved = unsaved.lines_saved(receipt)
+          saved = backlog.lines_saved(receipt)
           <div>
             <Slip receipt={receipt} can_put_back={false}/>
             if saved > 0 {

@@ -23,7 +23,8 @@ pub view Checkout(has_leeway: Bool) {
   fn pay(method: Method) {
     payment = Payment { at: Clock.now(), method }
     asked = @open.total()
-    _ = books.change("the payment for receipt {@open.number}", stall => stall.pay(payment, asked))
+    name = "the payment for receipt {@open.number}"
+    _ = books.change(name, stall => stall.pay(payment, asked), kind: :payment)
   }
 
   <aside class="checkout" aria-label="Receipt" tabindex="-1">

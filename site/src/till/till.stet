@@ -73,14 +73,21 @@ task forget_piece {
 }
 
 fn sell(id: Int, name: Str, weighed: Weighed) {
-  books.change("the sale of {name}", stall => stall.sell(id, weighed.portion, weighed.weighing))
-    else return
+  books.change(
+    "the sale of {name}",
+    stall => stall.sell(id, weighed.portion, weighed.weighing),
+    kind: :sale,
+  ) else return
   @order = @order.next()
   @weighings += 1
 }
 
 fn sell_as_weighed(id: Int, name: Str, number: Int, charge: Usd) {
-  books.change("the sale of {name}", stall => stall.sell_as_weighed(id, number, charge)) else return
+  books.change(
+    "the sale of {name}",
+    stall => stall.sell_as_weighed(id, number, charge),
+    kind: :sale,
+  ) else return
   @order = @order.next()
   @weighings += 1
 }

@@ -1,0 +1,22 @@
+// The entries that Undo can take back.
+import ../rules/stall { Stall }
+
+const undo_steps = 50
+
+// `before` is the books as they were before the entry.
+pub data Step { name: Text, before: Stall, ended_turn: Bool, was_closing: Bool }
+
+// The latest comes last.
+var steps = List<Step>()
+
+pub live latest_name: Text? = @steps.last()?.name
+
+pub fn record(name: Str, take before: Stall, after: Stall) {
+  (ended_turn, was_closing) = (after.customer != before.customer, after.market != before.market)
+  @steps.push(Step { name, before, ended_turn, was_closing })
+  if @steps.size > undo_steps { _ = @steps.remove(0) }
+}
+
+pub fn take_latest() -> Step? { @steps.pop() }
+
+pub fn forget() { @steps.clear() }
