@@ -81,7 +81,7 @@ pub fn undo_last_step() {
   saving.catch_up()
   step = history.take_latest() else return
   seen = copy @today
-  saving.replace(seen.undone(step.before, step.ended_turn, step.was_closing))
+  saving.replace(seen.undone(step.before, step.ended))
   unsaved.note_undo(step.name, seen)
   toasts.show("Undid {step.name}.")
 }

@@ -1,10 +1,10 @@
 // The entries that Undo can take back.
-import ../rules/stall { Stall }
+import ../rules/stall { Period, Stall }
 
 const undo_steps = 50
 
 // `before` is the books as they were before the entry.
-pub data Step { name: Text, before: Stall, ended_turn: Bool, was_closing: Bool }
+pub data Step { name: Text, before: Stall, ended: List<Period> }
 
 // The latest comes last.
 var steps = List<Step>()
@@ -12,8 +12,7 @@ var steps = List<Step>()
 pub live latest_name: Text? = @steps.last()?.name
 
 pub fn record(name: Str, take before: Stall, after: Stall) {
-  (ended_turn, was_closing) = (after.customer != before.customer, after.market != before.market)
-  @steps.push(Step { name, before, ended_turn, was_closing })
+  @steps.push(Step { name, ended: after.ended_since(before), before })
   if @steps.size > undo_steps { _ = @steps.remove(0) }
 }
 

@@ -34,7 +34,10 @@ pub type StallError =
 
 pub data PastMarket { closed_at: Moment, report: Report }
 
-// Tells the open market from every one before it. One that Undo reopens gets a new number too.
+// A customer's turn, the time between two switches of unit, and a market. Unlike a receipt's, the
+// number of each never goes back, at closing or by Undo. So a tab can tell that one has ended.
+pub type Period = turn | unit | market
+
 pub data Market { number: Int = 1, is_reopened: Bool = false }
 
 // The browser has only so much room.
@@ -47,11 +50,11 @@ pub type Stall {
   pub readonly payments: List<Payment> = [],
   // The latest comes first.
   pub readonly past: List<PastMarket> = [],
-  // Whose turn it is. Unlike a receipt's number, this never goes back, at closing or by Undo.
+  // Whose turn it is.
   pub readonly customer: Int = 1,
   // What she weighs and prices in. The wheels' shares are in grams either way.
   pub readonly unit: Unit = :grams,
-  // How often the unit has changed. This never goes back either.
+  // How often the unit has changed.
   pub readonly switches: Int = 0,
   pub readonly market: Market = Market {},
   // This is none until she changes one.
@@ -606,24 +609,40 @@ pub fn Stall.clear(edit self) {
   }
 }
 
-// The books as they were before the latest entry. If that ended a turn, so does taking it back.
-// The turn gets a new number, or a tab that missed both would think that its own had never ended.
-// Taking back a switch of unit counts as another, and a closing as a new market, for the same
-// reason.
-pub fn Stall.undone(self, take earlier: Stall, ended_turn: Bool, was_closing: Bool) -> Stall {
-  claim if ended_turn { result.customer > @customer } else { result.customer == @customer }
-  claim if earlier.unit != @unit {
-    result.switches > @switches
-  } else {
-    result.switches == @switches
+pub fn Stall.number_of(self, period: Period) -> Int {
+  claim if period == :turn { result == @customer }
+  claim if period == :unit { result == @switches }
+  claim if period == :market { result == @market.number }
+
+  match period {
+    :turn => @customer
+    :unit => @switches
+    :market => @market.number
+  }
+}
+
+pub fn Stall.ended_since(self, earlier: Stall) -> List<Period> {
+  claim every period: Period {
+    result.has(period) == (@number_of(period) != earlier.number_of(period))
   }
 
-  claim if was_closing {
-    result.market.number > @market.number and result.market.is_reopened
-  } else {
-    result.market == @market
+  Period.all.filter(period => @number_of(period) != earlier.number_of(period))
+}
+
+// The books as they were before the latest entry. Taking it back ends the same periods that it
+// `ended`. They get new numbers, or a tab that missed both would think that its own had never
+// ended.
+pub fn Stall.undone(self, take earlier: Stall, ended: [Period]) -> Stall {
+  require ended.has(:unit) == (earlier.unit != @unit)
+  claim every period: Period {
+    if ended.has(period) {
+      result.number_of(period) > @number_of(period)
+    } else {
+      result.number_of(period) == @number_of(period)
+    }
   }
 
+  claim result.market.is_reopened == (ended.has(:market) or @market.is_reopened)
   claim identical(result, Stall {
     ..earlier,
     customer: result.customer,
@@ -631,13 +650,17 @@ pub fn Stall.undone(self, take earlier: Stall, ended_turn: Bool, was_closing: Bo
     market: result.market,
   })
 
-  customer = if ended_turn { @customer + 1 } else { @customer }
-  switches = if earlier.unit != @unit { @switches + 1 } else { @switches }
-  market = if was_closing {
-    Market { number: @market.number + 1, is_reopened: true }
-  } else {
-    @market
+  Stall {
+    ..earlier,
+    customer: @number_after(ended, :turn),
+    switches: @number_after(ended, :unit),
+    market: Market {
+      number: @number_after(ended, :market),
+      is_reopened: ended.has(:market) or @market.is_reopened,
+    },
   }
+}
 
-  Stall { ..earlier, customer, switches, market }
+fn Stall.number_after(self, ended: [Period], period: Period) -> Int {
+  @number_of(period) + (if ended.has(period) { 1 } else { 0 })
 }
