@@ -8,6 +8,7 @@ import ./books/warning { UnsavedWarning }
 import ./closing/closing { Closing }
 import ./drawing/cheese_art { Thumbnail }
 import ./sales { Sales }
+import ./start_over
 import ./stock/stock { Stock }
 import ./till/till { Till }
 
@@ -19,15 +20,6 @@ table Screen | label: Str {
 }
 
 var screen = Screen.till
-var fresh_starts = 0
-
-// The saved books may use the same numbers for another customer, wheel or market, so nothing that's
-// been typed or chosen is kept.
-fn carry_on() {
-  books.drop_unsaved()
-  till.start_over()
-  @fresh_starts += 1
-}
 
 view Page() {
   <header class="awning">
@@ -50,8 +42,8 @@ view Page() {
         "Your saved books couldn't be read, so this is the sample stall."
       </p>
     }
-    <UnsavedWarning on.carry_on={carry_on()}/>
-    <tabs.Panel key={@fresh_starts} id="screens" class="current">
+    <UnsavedWarning/>
+    <tabs.Panel key={start_over.at_drop} id="screens" class="current">
       match @screen {
         :till => <Till on.stock_up={@screen = :stock}/>
         :sales => <Sales/>

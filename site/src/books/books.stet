@@ -14,14 +14,11 @@ pub live unit = @today.unit
 // The wrappings that an earlier version saved stand until the books have their own.
 pub live wrappings = @today.wrappings else saving.older_wrappings
 
-// A figure that's being typed starts over whenever this changes.
-pub live switches = @today.switches
-
-// So does a count, a tasting or a trimming when this does.
-pub live market = @today.market
-
 pub live is_unreadable = saving.is_unreadable
 pub live last_step = history.latest_name
+
+// How often this tab has dropped its unsaved entries.
+pub var drops = 0
 
 type OutOfDate {}
 
@@ -90,6 +87,7 @@ pub fn undo_last_step() {
 pub fn drop_unsaved() {
   unsaved.drop()
   history.forget()
+  @drops += 1
 }
 
 // If the tabs disagree, this says so and returns true.

@@ -5,13 +5,10 @@ import ./books
 import ./unsaved
 
 // The slot's own notice comes only once, however many saves fail.
-pub view UnsavedWarning(on.carry_on) {
+pub view UnsavedWarning() {
   match unsaved.backlog {
     none => {}
-    some(backlog) if backlog.tabs_disagree => <Disagreement
-      backlog={backlog}
-      on.carry_on={on.carry_on()}
-    />
+    some(backlog) if backlog.tabs_disagree => <Disagreement backlog={backlog}/>
     some(_) => <p class="alert danger" role="alert">
       "Your latest entries aren't saved, and will be lost if this tab is closed. "
       "Make room on this device, and then make another entry."
@@ -19,7 +16,7 @@ pub view UnsavedWarning(on.carry_on) {
   }
 }
 
-view Disagreement(backlog: Backlog, on.carry_on) {
+view Disagreement(backlog: Backlog) {
   // It appears above wherever she has scrolled to.
   task come_into_sight { Window.focus("disagreement") }
 
@@ -51,7 +48,7 @@ view Disagreement(backlog: Backlog, on.carry_on) {
       </div>
     }
     if not others.is_empty() { <p>"Other unsaved entries: {others.join(", ")}."</p> }
-    <button class="primary" on.click={on.carry_on()}>
+    <button class="primary" on.click={books.drop_unsaved()}>
       "Drop the unsaved entries and carry on"
     </button>
   </section>

@@ -3,11 +3,11 @@ import icons { Icon }
 import widgets/dialog
 import ../books/books
 import ../inputs { ReadingInput }
-import ../market_notice { MarketNotice }
 import ../rules/measures { Mass, Unit }
 import ../rules/typed { TypedReading }
 import ../rules/weighing { weigh }
 import ../rules/wheel { Held, Wheel }
+import ../start_over { UntilClosing }
 import ../words { as_entered, difference, no_cheese, part_name }
 
 data Entry { held: Held, unit: Unit, reading: TypedReading = TypedReading {} }
@@ -51,16 +51,17 @@ pub view CountButton(id: Int, wheel: Wheel) {
     </span>
   </footer>
 
-  // The readings are stale if another tab changes this wheel's parts, the unit or the market, so
-  // the key starts them over.
+  // The readings are also stale if another tab changes this wheel's parts.
   if @is_counting {
-    <CountDialog
-      key={(wheel.parts(), books.switches, books.market)}
-      unit={books.unit}
-      id={id}
-      wheel={wheel}
-      on.close={@is_counting = false}
-    />
+    <UntilClosing entry="count">
+      <CountDialog
+        key={wheel.parts()}
+        unit={books.unit}
+        id={id}
+        wheel={wheel}
+        on.close={@is_counting = false}
+      />
+    </UntilClosing>
   }
 }
 
@@ -70,7 +71,6 @@ view CountDialog(id: Int, wheel: Wheel, unit: Unit, on.close) {
   live is_ready = @entries.any(entry => entry.found() is not none)
     and not @entries.any(entry => entry.is_mistaken())
 
-  <MarketNotice entry="count"/>
   <dialog.Dialog aria-label="Count" on.close={on.close()}>
     <h2>"What's left of {wheel.cheese.name}?"</h2>
     <form on.submit={if record(id, @entries) { on.close() }}>

@@ -2,6 +2,7 @@ import widgets/dialog
 import ../books/books
 import ../rules/measures { Mass, Pounds, Unit }
 import ../rules/wrapping { Wrapping }
+import ../start_over
 import ../words { as_entered }
 
 pub view Settings() {
@@ -18,7 +19,7 @@ pub view Settings() {
     <section class="panel">
       <h3>"Your wrappings"</h3>
       <p class="muted">"Weigh each one empty. The till takes that off every reading."</p>
-      <div class="row" key={books.switches}>
+      <div class="row" key={start_over.at_switch}>
         <WrappingField wrapping={:paper}/>
         <WrappingField wrapping={:tub}/>
       </div>

@@ -98,47 +98,6 @@ test "tapping the unit that's already chosen isn't an entry" {
   expect tab.is_disabled("Undo") and tab.value("Dollars' worth") == "6.00"
 }
 
-// Each field for a figure, how she gets to it, and what it has once it starts over.
-fn each_field() -> (List<Text>, Text, Text) {
-  each(
-    (["Price"], "Dollars' worth", ""),
-    (["Weight"], "Grams wanted", ""),
-    (["People"], "Enough for", ""),
-    (["Price"], "Scale reads", ""),
-    (["Price"], "Wrapping", "6"),
-    (["Taste"], "Grams of cheese", ""),
-    (["Closing", "Weigh what's left of Hillside Tomme"], "Piece 1", ""),
-    (["Wheels"], "Paper (g)", "6"),
-    (["Wheels", "Add a wheel"], "Weight (g)", ""),
-    (["Wheels", "Add a wheel"], "Price ($/kg)", ""),
-    (["Wheels", "Edit Hillside Tomme"], "Diameter (cm)", "22"),
-  )
-}
-
-test "a switch and its Undo empty a typed figure, even in a tab that hears of both at once" {
-  set_time_limit(5m)
-  ((path, field, fresh), typed, is_asleep) = (each_field(), each("20", "2.0001"), each(false, true))
-  tab = open_tab("/")
-  other = if is_asleep { open_apart() } else { open_tab("/") }
-  for target in path { tab.click(target) }
-  tab.type(field, typed)
-  switch_to(other, "Pounds")
-  other.click("Undo")
-  if is_asleep { pass_on(other, tab) }
-
-  expect tab.value(field) == fresh
-}
-
-test "a name that's being typed outlasts a switch" {
-  (tab, other) = (open_tab("/"), open_tab("/"))
-  edit_wheel(tab, tomme)
-  tab.type("Name", "Tomme")
-  tab.type("Price ($/kg)", "20")
-  switch_to(other, "Pounds")
-  tab.click("Save")
-  expect stock_row(tab, 1)[..2] == ["Tomme", "$13.61/lb"]
-}
-
 test "a tab that slept through a switch books nothing in the old unit" {
   button = each("Add to receipt", "Set aside")
   (tab, other) = (open_tab("/"), open_apart())

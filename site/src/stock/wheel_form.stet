@@ -9,12 +9,14 @@ import ../rules/measures { PoundCost, PoundPrice, Unit }
 import ../rules/typed { TypedWeight }
 import ../rules/units { Cost, Degrees, Price, Weight, round_from }
 import ../rules/wheel { Wheel }
+import ../start_over
 import ../words { angle, too_heavy, weight }
 
+// The part of a label that's the same in either unit.
+data Naming { name: Text = "", look: Look = :alpine }
+
 // Each unit has its own fields, so a figure in one is never read as the other.
-data Label {
-  name: Text = "",
-  look: Look = :alpine,
+data TypedFigures {
   price: Price? = none,
   cost: Cost? = none,
   diameter: Centimeters? = none,
@@ -23,11 +25,9 @@ data Label {
   inches: Inches? = none,
 }
 
-fn label_of(cheese: Cheese) -> Label {
-  Cheese { name, look, price, cost, diameter, .. } = cheese
-  Label {
-    name,
-    look,
+fn figures_of(cheese: Cheese) -> TypedFigures {
+  Cheese { price, cost, diameter, .. } = cheese
+  TypedFigures {
     price,
     cost,
     diameter,
@@ -37,7 +37,7 @@ fn label_of(cheese: Cheese) -> Label {
   }
 }
 
-fn Label.figures(self, unit: Unit) -> Figures? {
+fn TypedFigures.figures(self, unit: Unit) -> Figures? {
   match unit {
     :grams => :metric(try @price, try @cost, try @diameter)
     :pounds => :by_pound(try @pound_price, try @pound_cost, try @inches)
@@ -45,51 +45,55 @@ fn Label.figures(self, unit: Unit) -> Figures? {
 }
 
 pub view NewWheel(on.close) {
-  var label = Label {}
-  var typed = TypedWeight {}
+  var naming = Naming {}
   var degrees: Degrees = 360
 
-  live grams: Weight? = @typed.shown(books.unit).map(size => books.unit.to_grams(size))
+  <dialog.AlertDialog aria-label="New wheel" on.close={on.close()}>
+    <h2>"A new wheel"</h2>
+    <NewWheelForm
+      key={start_over.at_switch}
+      naming={edit @naming}
+      degrees={edit @degrees}
+      on.close={on.close()}
+    />
+  </dialog.AlertDialog>
+}
+
+view NewWheelForm(edit naming: Naming, edit degrees: Degrees, on.close) {
+  var typed = TypedFigures {}
+  var weight = TypedWeight {}
+
+  live grams: Weight? = @weight.shown(books.unit).map(size => books.unit.to_grams(size))
   live round: Weight? = if @grams is some(grams) { round_from(grams, @degrees) } else { none }
 
-  task forget_figures {
-    restart on books.switches
-
-    @label = Label { name: @label.name, look: @label.look }
-    @typed = TypedWeight {}
-  }
-
   fn add() {
-    name = Name.of(@label.name.trim()) else return
+    name = Name.of(@naming.name.trim()) else return
     (some(figures), some(brought), some(whole)) =
-      (@label.figures(books.unit), @grams, @round) else return
-    cheese = Cheese(name, @label.look, figures)
+      (@typed.figures(books.unit), @grams, @round) else return
+    cheese = Cheese(name, @naming.look, figures)
     _ = books.change("adding {cheese.name}", stall => stall.add_wheel(cheese, brought, whole))
       else return
     on.close()
   }
 
-  <dialog.AlertDialog aria-label="New wheel" on.close={on.close()}>
-    <h2>"A new wheel"</h2>
-    <form key={books.switches} on.submit={add()}>
-      <LabelFields label={edit @label}/>
-      <div class="size">
-        <label>
-          "Weight ({books.unit.symbol})" <WeightInput is_required={true} weight={edit @typed}/>
-        </label>
-        <RoundSlider look={@label.look} tenths={@degrees * 10} on.slide={@degrees = value}/>
-      </div>
-      if @grams is not none and @round is none { <TooHeavy/> }
-      <footer>
-        <button type="button" on.click={on.close()}>"Cancel"</button>
-        <button class="primary">"Put it on the stall"</button>
-      </footer>
-    </form>
-  </dialog.AlertDialog>
+  <form on.submit={add()}>
+    <LabelFields naming={edit @naming} typed={edit @typed}/>
+    <div class="size">
+      <label>
+        "Weight ({books.unit.symbol})" <WeightInput is_required={true} weight={edit @weight}/>
+      </label>
+      <RoundSlider look={@naming.look} tenths={@degrees * 10} on.slide={@degrees = value}/>
+    </div>
+    if @grams is not none and @round is none { <TooHeavy/> }
+    <footer>
+      <button type="button" on.click={on.close()}>"Cancel"</button>
+      <button class="primary">"Put it on the stall"</button>
+    </footer>
+  </form>
 }
 
 pub view EditWheel(id: Int, wheel: Wheel, on.close) {
-  var label = label_of(wheel.cheese)
+  var naming = Naming { name: wheel.cheese.name, look: wheel.cheese.look }
 
   // This is none until she moves the slider, since the wheel's angle may be between its stops.
   var degrees: Degrees? = none
@@ -101,16 +105,26 @@ pub view EditWheel(id: Int, wheel: Wheel, on.close) {
     @degrees = none
   }
 
-  task forget_figures {
-    restart on books.switches
+  <dialog.AlertDialog aria-label="Edit wheel" on.close={on.close()}>
+    <h2>{wheel.cheese.name}</h2>
+    <EditWheelForm
+      key={start_over.at_switch}
+      id={id}
+      wheel={wheel}
+      naming={edit @naming}
+      degrees={edit @degrees}
+      on.close={on.close()}
+    />
+  </dialog.AlertDialog>
+}
 
-    @label = Label { ..label_of(wheel.cheese), name: @label.name, look: @label.look }
-  }
+view EditWheelForm(id: Int, wheel: Wheel, edit naming: Naming, edit degrees: Degrees?, on.close) {
+  var typed = figures_of(wheel.cheese)
 
   fn save(edited: Int) {
-    name = Name.of(@label.name.trim()) else return
-    figures = @label.figures(books.unit) else return
-    changed = wheel.cheese.edited(name, @label.look, figures)
+    name = Name.of(@naming.name.trim()) else return
+    figures = @typed.figures(books.unit) else return
+    changed = wheel.cheese.edited(name, @naming.look, figures)
     said = @degrees
     books.change("the change to {wheel.cheese.name}", stall => {
       stall.relabel(edited, changed)
@@ -120,28 +134,25 @@ pub view EditWheel(id: Int, wheel: Wheel, on.close) {
     on.close()
   }
 
-  <dialog.AlertDialog aria-label="Edit wheel" on.close={on.close()}>
-    <h2>{wheel.cheese.name}</h2>
-    <form key={books.switches} on.submit={save(id)}>
-      <LabelFields label={edit @label}/>
-      if Weight.of(wheel.uncut) is some(uncut) {
-        <div class="size">
-          <p>"Still uncut: {weight(uncut, books.unit)}"</p>
-          <RoundSlider
-            look={@label.look}
-            tenths={@degrees.map(said => said * 10) else cut.angle_of(uncut, wheel)}
-            on.slide={@degrees = value}
-          />
-        </div>
-        if @degrees is some(said) and round_from(uncut, said) is none { <TooHeavy/> }
-      }
-      <p class="muted">"What's been rung up keeps the price that it had."</p>
-      <footer>
-        <button type="button" on.click={on.close()}>"Cancel"</button>
-        <button class="primary">"Save"</button>
-      </footer>
-    </form>
-  </dialog.AlertDialog>
+  <form on.submit={save(id)}>
+    <LabelFields naming={edit @naming} typed={edit @typed}/>
+    if Weight.of(wheel.uncut) is some(uncut) {
+      <div class="size">
+        <p>"Still uncut: {weight(uncut, books.unit)}"</p>
+        <RoundSlider
+          look={@naming.look}
+          tenths={@degrees.map(said => said * 10) else cut.angle_of(uncut, wheel)}
+          on.slide={@degrees = value}
+        />
+      </div>
+      if @degrees is some(said) and round_from(uncut, said) is none { <TooHeavy/> }
+    }
+    <p class="muted">"What's been rung up keeps the price that it had."</p>
+    <footer>
+      <button type="button" on.click={on.close()}>"Cancel"</button>
+      <button class="primary">"Save"</button>
+    </footer>
+  </form>
 }
 
 // Between two stops it stands at the lower, so that it can be moved up to a dried wheel's angle.
@@ -167,14 +178,14 @@ view TooHeavy() {
   <p class="danger" role="alert">{too_heavy(books.unit)}</p>
 }
 
-view LabelFields(edit label: Label) {
+view LabelFields(edit naming: Naming, edit typed: TypedFigures) {
   <label>
     "Name"
-    <input required pattern=`.*\S.*` maxlength="40" autocomplete="off" value={edit @label.name}/>
+    <input required pattern=`.*\S.*` maxlength="40" autocomplete="off" value={edit @naming.name}/>
   </label>
   <div class="presets looks" role="group" aria-label="How it looks">
     for look in Look.all {
-      <button type="button" aria-pressed={@label.look == look} on.click={@label.look = look}>
+      <button type="button" aria-pressed={@naming.look == look} on.click={@naming.look = look}>
         <Thumbnail look={look} degrees={310.0}/>{look.label}
       </button>
     }
@@ -183,22 +194,22 @@ view LabelFields(edit label: Label) {
     match books.unit {
       :grams => {
         <label>
-          "Price ($/kg)" <input required inputmode="decimal" value={edit @label.price}/>
+          "Price ($/kg)" <input required inputmode="decimal" value={edit @typed.price}/>
         </label>
-        <label>"Cost ($/kg)" <input required inputmode="decimal" value={edit @label.cost}/></label>
+        <label>"Cost ($/kg)" <input required inputmode="decimal" value={edit @typed.cost}/></label>
         <label>
-          "Diameter (cm)" <input required inputmode="numeric" value={edit @label.diameter}/>
+          "Diameter (cm)" <input required inputmode="numeric" value={edit @typed.diameter}/>
         </label>
       }
       :pounds => {
         <label>
-          "Price ($/lb)" <input required inputmode="decimal" value={edit @label.pound_price}/>
+          "Price ($/lb)" <input required inputmode="decimal" value={edit @typed.pound_price}/>
         </label>
         <label>
-          "Cost ($/lb)" <input required inputmode="decimal" value={edit @label.pound_cost}/>
+          "Cost ($/lb)" <input required inputmode="decimal" value={edit @typed.pound_cost}/>
         </label>
         <label>
-          "Diameter (in)" <input required inputmode="decimal" value={edit @label.inches}/>
+          "Diameter (in)" <input required inputmode="decimal" value={edit @typed.inches}/>
         </label>
       }
     }

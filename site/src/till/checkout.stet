@@ -5,6 +5,7 @@ import ../books/books
 import ../rules/receipt { Method, Payment }
 import ../rules/units { Usd }
 import ../slip { Slip }
+import ../start_over
 import ../words { money }
 
 type Cash = Usd where it >= 0, "Enter what they handed over."
@@ -33,7 +34,7 @@ pub view Checkout(has_leeway: Bool) {
     </button>
     <div class="paper"><Slip receipt={@shown} on.put_back={put_back(value)}/></div>
     if not @open.lines.is_empty() {
-      <Tender key={(@open.number, books.switches)} due={@open.total()} on.pay={pay(value)}/>
+      <Tender key={(@open.number, start_over.at_switch)} due={@open.total()} on.pay={pay(value)}/>
     } else if @open.number > 1 and not has_leeway {
       <p class="muted">"Ready for the next customer."</p>
     }

@@ -3,11 +3,11 @@ import widgets/dialog
 import widgets/toasts
 import ../books/books
 import ../inputs { WeightInput }
-import ../market_notice { MarketNotice }
 import ../rules/measures { Mass, Thousandths, Unit }
 import ../rules/stall { Loss }
 import ../rules/typed { TypedWeight }
 import ../rules/wheel { Part, Wheel }
+import ../start_over { UntilClosing }
 import ../words { as_entered, in_unit, part_name }
 
 const usual_grams: List<Thousandths> = [3, 5, 10, 20, 50]
@@ -25,14 +25,9 @@ pub view LossButtons(id: Int, wheel: Wheel) {
     </button>
   </div>
   if @recording is some(loss) {
-    <LossDialog
-      key={(books.switches, books.market)}
-      id={id}
-      wheel={wheel}
-      loss={loss}
-      unit={books.unit}
-      on.close={@recording = none}
-    />
+    <UntilClosing entry={loss.name}>
+      <LossDialog id={id} wheel={wheel} loss={loss} unit={books.unit} on.close={@recording = none}/>
+    </UntilClosing>
   }
 }
 
@@ -45,7 +40,6 @@ view LossDialog(id: Int, wheel: Wheel, loss: Loss, unit: Unit, on.close) {
     else Mass { grams: 0 }
   live is_too_much = @size is some(size) and unit.to_grams(size) > @available.grams
 
-  <MarketNotice entry={loss.name}/>
   <dialog.Dialog aria-label="Record a {loss.name}" on.close={on.close()}>
     <h2>"A {loss.name} of {wheel.cheese.name}"</h2>
     <form on.submit={if @size is some(size) and record(id, @from, size, unit, loss) { on.close() }}>

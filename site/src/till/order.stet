@@ -2,6 +2,7 @@
 import ../rules/measures { Unit }
 import ../rules/piece { Piece }
 import ../rules/request { Ask, Leeway, People, Request, Serving }
+import ../rules/stamp { Stamp }
 import ../rules/typed { TypedWeight }
 import ../rules/units { Price, Weight }
 import ../rules/wheel { Wheel }
@@ -14,8 +15,8 @@ pub table Mode | label: Str {
 }
 
 pub data Order {
-  // Whose it is, as the books number them.
-  customer: Int,
+  // Whose it is, and in which unit its figures were typed.
+  stamp: Stamp,
   mode: Mode = :price,
   price: Price? = none,
   weight: TypedWeight = TypedWeight {},
@@ -26,25 +27,29 @@ pub data Order {
   piece: Int? = none,
 }
 
-// A leeway is one customer's, so anyone else starts with none, and with no piece chosen.
-pub fn Order.for_customer(self, customer: Int) -> Order {
-  claim result.customer == customer
-  claim if customer == @customer {
-    result == self
+// What's left of it by `now`.
+pub fn Order.as_of(self, now: Stamp) -> Order {
+  spec is_same_turn = now.customer == @stamp.customer and now.drops == @stamp.drops
+  claim result.stamp == now
+  claim if now == @stamp { result == self }
+
+  // A leeway is one customer's, so anyone else starts with none, and with no piece chosen.
+  claim if is_same_turn {
+    result.leeway == @leeway
   } else {
     result.leeway.percent == 0 and result.piece is none
   }
 
-  if customer == @customer { self } else { Order { customer } }
-}
+  // No figure outlasts its turn, or a switch of unit.
+  claim if now != @stamp {
+    result.price is none
+      and result.people is none
+      and every unit: Unit { result.weight.shown(unit) is none }
+  }
 
-// What's left of it when the unit is switched: the customer's turn and leeway, and no figure.
-pub fn Order.emptied(self) -> Order {
-  claim result.customer == @customer and result.leeway == @leeway
-  claim result.price is none and result.people is none
-  claim every unit: Unit { result.weight.shown(unit) is none }
-
-  Order { ..self, price: none, weight: TypedWeight {}, people: none }
+  if now == @stamp { return self }
+  if not now.is_same_turn(@stamp) { return Order { stamp: now } }
+  Order { ..self, stamp: now, price: none, weight: TypedWeight {}, people: none }
 }
 
 pub fn Order.request(self, wheel: Wheel, unit: Unit) -> Request? {
@@ -81,7 +86,7 @@ pub fn Order.piece_to_sell(self, wheel: Wheel, unit: Unit) -> Piece? {
 // For "about this much", the knife goes just where they point. A leeway on one side would move it,
 // so that's dropped, and not widened to a side that they never agreed to.
 pub fn Order.show_size(edit self, grams: Weight, unit: Unit) {
-  claim @customer == old @customer
+  claim @stamp == old @stamp
   claim @leeway.side == :either and (@leeway == old @leeway or @leeway.percent == 0)
 
   @mode = :weight
@@ -92,10 +97,10 @@ pub fn Order.show_size(edit self, grams: Weight, unit: Unit) {
 
 // The same customer's next request, for which their leeway still stands.
 pub fn Order.next(self) -> Order {
-  claim result.customer == @customer and result.leeway == @leeway and result.piece is none
+  claim result.stamp == @stamp and result.leeway == @leeway and result.piece is none
 
   Order {
-    customer: @customer,
+    stamp: @stamp,
     mode: if @mode == :pointing { :price } else { @mode },
     serving: @serving,
     leeway: @leeway,

@@ -7,6 +7,7 @@ import ../rules/request { Leeway }
 import ../rules/units { Usd }
 import ../rules/weighing { Weighing }
 import ../rules/wheel { Wheel }
+import ../start_over
 import ../words { money }
 import ./ask { AskForm }
 import ./checkout { Checkout }
@@ -20,24 +21,12 @@ import ./offers { Offers }
 var tapped: Int? = none
 
 // The page opens on a request, to show what it does.
-var order = Order { customer: books.today.customer, price: 6.00 }
+var order = Order { stamp: start_over.at_turn, price: 6.00 }
 
-// This follows the books and not a button, since another tab or an Undo can end a turn too.
-task follow_customer {
-  restart on books.today.customer
+task follow_turn {
+  restart on start_over.at_turn
 
-  @order = @order.for_customer(books.today.customer)
-}
-
-pub fn start_over() { @order = Order { customer: books.today.customer } }
-
-var switches_seen = books.switches
-
-task follow_unit {
-  run while @switches_seen != books.switches
-
-  @order = @order.emptied()
-  @switches_seen = books.switches
+  @order = @order.as_of(start_over.at_turn)
 }
 
 // The first wheel stands in until one is tapped, or if that one has gone.
@@ -129,7 +118,7 @@ view Counter(id: Int, wheel: Wheel, plan: Plan?) {
 
   <div class="counter panel">
     <div class="asking">
-      <AskForm key={books.switches} order={edit @order} pieces={wheel.pieces}/>
+      <AskForm key={start_over.at_switch} order={edit @order} pieces={wheel.pieces}/>
       if @request is some(request) and not @is_pointing {
         <Offers wheel={wheel} request={request} chosen={edit @order.piece}/>
       }
@@ -149,7 +138,7 @@ view Counter(id: Int, wheel: Wheel, plan: Plan?) {
   // Without this, a piece that nobody tapped would be booked as a cut from the wheel.
   if @is_pointing and @shown_piece is none { return }
   <Scale
-    key={(id, @shown_piece?.number, @weighings, @order.customer, books.switches)}
+    key={(id, @shown_piece?.number, @weighings, start_over.at_turn)}
     wheel={wheel}
     unit={books.unit}
     request={@request}

@@ -1,8 +1,8 @@
-// A count, a tasting or a trimming that's open while another tab closes the market.
+// What becomes of a typed figure when another tab closes the market or switches the unit.
 import test_tabs { BrowserTab, css, open_tab, wait }
 import ./steps {
-  account, choose, close_market, count_wheel, gouda, lose, open_apart, pass_on, point_at,
-  saved_text, set_aside,
+  account, choose, close_market, count_wheel, edit_wheel, fill_in_small_wheel, gouda, lose,
+  open_apart, pass_on, point_at, saved_text, set_aside, stock_row, switch_to, tomme,
 }
 
 with test_tabs
@@ -110,4 +110,55 @@ test "a typed weight lasts just as long as its market, even in a tab that was as
       :other_entry_undone => []
     }
   }
+}
+
+// Each field for a figure, how she gets to it, and what it has once it starts over.
+fn each_field() -> (List<Text>, Text, Text) {
+  each(
+    (["Price"], "Dollars' worth", ""),
+    (["Weight"], "Grams wanted", ""),
+    (["People"], "Enough for", ""),
+    (["Price"], "Scale reads", ""),
+    (["Price"], "Wrapping", "6"),
+    (["Taste"], "Grams of cheese", ""),
+    (["Closing", "Weigh what's left of Hillside Tomme"], "Piece 1", ""),
+    (["Wheels"], "Paper (g)", "6"),
+    (["Wheels", "Add a wheel"], "Weight (g)", ""),
+    (["Wheels", "Add a wheel"], "Price ($/kg)", ""),
+    (["Wheels", "Edit Hillside Tomme"], "Diameter (cm)", "22"),
+  )
+}
+
+test "a switch and its Undo empty a typed figure, even in a tab that hears of both at once" {
+  set_time_limit(5m)
+  ((path, field, fresh), typed, is_asleep) = (each_field(), each("20", "2.0001"), each(false, true))
+  tab = open_tab("/")
+  other = if is_asleep { open_apart() } else { open_tab("/") }
+  for target in path { tab.click(target) }
+  tab.type(field, typed)
+  switch_to(other, "Pounds")
+  other.click("Undo")
+  if is_asleep { pass_on(other, tab) }
+
+  expect tab.value(field) == fresh
+}
+
+test "a name that's being typed outlasts a switch" {
+  (tab, other) = (open_tab("/"), open_tab("/"))
+  edit_wheel(tab, tomme)
+  tab.type("Name", "Tomme")
+  tab.type("Price ($/kg)", "20")
+  switch_to(other, "Pounds")
+  tab.click("Save")
+  expect stock_row(tab, 1)[..2] == ["Tomme", "$13.61/lb"]
+}
+
+test "a new wheel's name, look and degrees outlast a switch" {
+  (tab, other) = (open_tab("/"), open_tab("/"))
+  fill_in_small_wheel(tab)
+  tab.click("Ashed")
+  tab.type("Degrees of the round", "180")
+  switch_to(other, "Pounds")
+  expect tab.value("Name") == "Scrap" and tab.attribute("Ashed", "aria-pressed") == "true"
+  expect tab.value("Degrees of the round") == "180" and tab.value("Weight (lb)") == ""
 }
