@@ -4,8 +4,8 @@ import locale
 import extra/data_table { column }
 import widgets/dialog
 import ./books/books
+import ./rules/quantities { Usd }
 import ./rules/receipt { Receipt }
-import ./rules/units { Usd }
 import ./slip { Slip }
 import ./words { in_unit, money }
 

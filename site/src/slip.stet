@@ -1,8 +1,8 @@
 // A receipt, as it looks on paper.
 import icons { Icon }
 import locale
+import ./rules/quantities { Usd }
 import ./rules/receipt { Line, Payment, Receipt }
-import ./rules/units { Usd }
 import ./rules/weighing { Weighing }
 import ./words { in_unit, money, rate }
 

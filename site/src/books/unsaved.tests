@@ -1,7 +1,7 @@
 // What becomes of entries that a full device couldn't save.
 import random
 import test_tabs { BrowserTab, css, open_tab }
-import ../rules/units { Usd }
+import ../rules/quantities { Usd }
 import ../steps {
   clear_the_stall, close_market, gouda, lose, point_at, receipt_totals, ring_up, save_text,
   saved_books, sell_by_card, set_aside, tomme,

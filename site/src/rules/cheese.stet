@@ -2,7 +2,7 @@ import json { Json }
 import ./measures {
   PoundCost, PoundPrice, Unit, nearest, rate_per_kg, rate_per_pound, value_by_pound,
 }
-import ./units { Cost, Price, Usd, value_of }
+import ./quantities { Cost, Price, Usd, value_of }
 
 // How a cheese is drawn.
 pub table Look | label: Str {

@@ -1,6 +1,6 @@
 import ./cheese { Cheese }
+import ./quantities { Weight }
 import ./stall { Stall }
-import ./units { Weight }
 import ./weighing { Weighing }
 import ./wheel { Wheel }
 

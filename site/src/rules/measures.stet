@@ -1,6 +1,6 @@
 // Going between grams and pounds. Each conversion is to the nearest, with halves up.
 import json { Json }
-import ./units { Cost, Grams, Price, Usd, Weight }
+import ./quantities { Cost, Grams, Price, Usd, Weight }
 
 pub table Unit | label: Str | symbol: Str | priced_by: Str | length: Str {
   grams        | "Grams"    | "g"         | "kg"           | "cm"

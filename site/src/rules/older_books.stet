@@ -3,8 +3,8 @@
 import json { Json }
 import ./measures { Pounds, Unit, agree }
 import ./piece { Piece }
+import ./quantities { Grams, Weight }
 import ./stall { Stall }
-import ./units { Grams, Weight }
 
 // A piece as it's written. The oldest books have no `is_weighed`, the next have no `weighed_in`,
 // and later ones may have a unit left over from a mark that's gone. Both fields are still written,

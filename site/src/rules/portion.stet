@@ -1,7 +1,7 @@
 // Decides what's on the scale. If that's the last of a wheel, whatever else the books had uncut is
 // written off as a counted difference.
+import ./quantities { Grams, Weight }
 import ./stall { Portion }
-import ./units { Grams, Weight }
 
 // How far the scale may be from the books for the box to tick itself.
 const max_gap_unasked = 20

@@ -1,5 +1,5 @@
 import json { Json }
-import ./units { Price, Usd }
+import ./quantities { Price, Usd }
 import ./weighing { Weighing }
 
 // A line has no amount of its own, so there's nothing to charge from but the scale. It keeps the

@@ -2,8 +2,8 @@
 import json { Json }
 import ./cheese { Cheese }
 import ./measures { Unit, fetched_per_pound }
+import ./quantities { Usd }
 import ./receipt { Line, cents }
-import ./units { Usd }
 import ./wheel { Wheel }
 
 // One wheel's day.

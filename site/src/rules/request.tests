@@ -1,5 +1,5 @@
 import ./fixtures { tomme_with_pieces }
-import ./units { Weight }
+import ./quantities { Weight }
 import ./weighing { Weighing }
 
 fn offered(ask: Ask, leeway: Leeway, weights: [Weight]) -> List<Int> {

@@ -1,7 +1,7 @@
 // The stall that a first visit opens with, so that there's something to cut.
 import ./cheese { Centimeters, Cheese, Look, Name }
+import ./quantities { Cost, Price, Weight }
 import ./stall { Stall }
-import ./units { Cost, Price, Weight }
 import ./weighing { Weighing }
 import ./wheel { Wheel }
 

@@ -2,9 +2,9 @@
 import json { Json }
 import ./cheese { Cheese }
 import ./measures { Mass, Unit }
+import ./quantities { Degrees, Grams, Usd, Weight }
 import ./receipt { Line, Payment, Receipt, cents }
 import ./report { Report, account_for, cents_from, is_account_of }
-import ./units { Degrees, Grams, Usd, Weight }
 import ./weighing { Weighing, net_grams }
 import ./wheel {
   Moved, Part, Wheel, booked, has_been_counted, has_been_weighed, has_new_piece, is_left_to_count,

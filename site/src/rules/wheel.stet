@@ -4,7 +4,7 @@ import json { Json }
 import ./cheese { Cheese }
 import ./measures { Mass, Pounds, Thousandths, Unit, agree }
 import ./piece { Piece, unmarked }
-import ./units { Degrees, Grams, Weight, round_from }
+import ./quantities { Degrees, Grams, Weight, round_from }
 import ./weighing { Weighing, net_grams, weigh }
 
 // What remains of a wheel is its uncut part and its pieces.

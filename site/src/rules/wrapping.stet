@@ -1,7 +1,7 @@
 // What the stall's usual wrappings weigh.
 import json { Json }
 import ./measures { Mass, Pounds, agree }
-import ./units { Grams }
+import ./quantities { Grams }
 
 pub table Wrapping | label: Str {
   bare             | "Bare"

@@ -7,7 +7,7 @@ import ../books/books
 import ../drawing/cheese_art { Thumbnail, degrees_left }
 import ../rules/cheese { Look }
 import ../rules/measures { Unit }
-import ../rules/units { Usd }
+import ../rules/quantities { Usd }
 import ../rules/wheel { Wheel }
 import ../words { as_entered, rate, weight }
 import ./settings { Settings }

@@ -2,8 +2,8 @@
 import icons { Icon }
 import widgets/toasts
 import ../books/books
+import ../rules/quantities { Usd }
 import ../rules/receipt { Method, Payment }
-import ../rules/units { Usd }
 import ../slip { Slip }
 import ../start_over
 import ../words { money }

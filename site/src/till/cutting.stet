@@ -5,7 +5,7 @@ import ../drawing/parcel { Parcel }
 import ../rules/cut { Plan }
 import ../rules/measures { Thousandths, Unit }
 import ../rules/piece { Piece }
-import ../rules/units { Weight, value_of }
+import ../rules/quantities { Weight, value_of }
 import ../rules/wheel { Wheel }
 import ../words { angle, in_unit, money, weight }
 

@@ -1,6 +1,6 @@
 // The pieces that are already cut and close enough.
+import ../rules/quantities { value_of }
 import ../rules/request { Request }
-import ../rules/units { value_of }
 import ../rules/wheel { Wheel }
 import ../words { in_unit, miss, money }
 

@@ -4,10 +4,10 @@ import ../inputs { ReadingInput }
 import ../rules/measures { Mass, Thousandths, Unit }
 import ../rules/piece { Piece }
 import ../rules/portion { OnScale }
+import ../rules/quantities { Price, Usd }
 import ../rules/request { Request }
 import ../rules/stall { Portion }
 import ../rules/typed { TypedReading }
-import ../rules/units { Price, Usd }
 import ../rules/weighing { Weighing, weigh }
 import ../rules/wheel { Wheel }
 import ../rules/wrapping { Wrapping }

@@ -3,8 +3,8 @@ import widgets/toasts
 import ../books/books
 import ../rules/cut { Plan }
 import ../rules/piece { Piece }
+import ../rules/quantities { Usd }
 import ../rules/request { Leeway }
-import ../rules/units { Usd }
 import ../rules/weighing { Weighing }
 import ../rules/wheel { Wheel }
 import ../start_over
@@ -12,11 +12,11 @@ import ../words { money }
 import ./ask { AskForm }
 import ./checkout { Checkout }
 import ./cutting { Cutting, Precut, headline }
+import ./loss { LossButtons }
+import ./offers { Offers }
 import ./order { Order }
 import ./scale { Scale, Weighed }
 import ./shelf { Shelf }
-import ./loss { LossButtons }
-import ./offers { Offers }
 
 var tapped: Int? = none
 
