@@ -1,7 +1,7 @@
 // How figures are written on the page.
-import ./rules/measures { Mass, Unit }
 import ./rules/quantities { Usd }
 import ./rules/request { Request }
+import ./rules/units { Mass, Unit }
 import ./rules/wheel { Part }
 
 // A weight that's already in this unit.

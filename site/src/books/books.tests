@@ -1,9 +1,9 @@
 import test_tabs { BrowserTab, css, open_tab }
 import ../rules/cheese { Cheese }
 import ../rules/fixtures { in_paper, tomme }
-import ../rules/measures { Mass }
 import ../rules/quantities { Usd }
 import ../rules/receipt { Payment }
+import ../rules/units { Mass }
 import ../steps {
   choose, count_wheel, fill_in_small_wheel, gouda, left, lose, open_with, point_at, ring_up,
   save_books, save_text, saved_books, saved_text, set_aside, total, work_a_morning,

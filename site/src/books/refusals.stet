@@ -1,6 +1,6 @@
 // What the seller is told when an entry is refused.
-import ../rules/measures { Unit }
 import ../rules/stall { StallError }
+import ../rules/units { Unit }
 import ../rules/wheel { WheelError }
 import ../words { too_heavy, weight }
 

@@ -1,6 +1,6 @@
 import ../drawing/pie { Pie }
-import ../rules/measures { Unit }
 import ../rules/report { Account, Share }
+import ../rules/units { Unit }
 import ../words { money, rate, weight }
 
 pub view AccountCard(account: Account, unit: Unit, children: view()) {

@@ -1,7 +1,7 @@
 import test_tabs { BrowserTab, css, open_tab, wait }
-import ../rules/measures { Mass }
 import ../rules/receipt { Payment }
 import ../rules/sample
+import ../rules/units { Mass }
 import ../rules/weighing { Weighing }
 import ../steps { account, choose, clear_the_stall, left, lose, open_with, ring_up, work_a_morning }
 

@@ -3,8 +3,8 @@ import icons { Icon }
 import widgets/dialog
 import ../books/books
 import ../inputs { ReadingInput }
-import ../rules/measures { Mass, Unit }
 import ../rules/typed { TypedReading }
+import ../rules/units { Mass, Unit }
 import ../rules/weighing { weigh }
 import ../rules/wheel { Held, Wheel }
 import ../start_over { UntilClosing }

@@ -1,6 +1,6 @@
 import csv
-import ../rules/measures { Unit }
 import ../rules/report { Report, Share }
+import ../rules/units { Unit }
 
 // Unlike a reading, a share can be negative.
 type SignedPounds = Decimal(3)

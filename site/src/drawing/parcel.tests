@@ -1,7 +1,7 @@
 import test_tabs { BrowserTab, css, open_tab }
 import ../rules/fixtures { in_paper }
-import ../rules/measures { Mass }
 import ../rules/stall { Stall }
+import ../rules/units { Mass }
 import ../steps {
   count_parts, count_wheel, open_apart, open_with, point_at, ring_up, say_degrees, tomme, total,
 }

@@ -1,8 +1,6 @@
 import json { Json }
-import ./measures {
-  PoundCost, PoundPrice, Unit, nearest, rate_per_kg, rate_per_pound, value_by_pound,
-}
 import ./quantities { Cost, Price, Usd, value_of }
+import ./units { PoundCost, PoundPrice, Unit, nearest, rate_per_kg, rate_per_pound, value_by_pound }
 
 // How a cheese is drawn.
 pub table Look | label: Str {

@@ -1,8 +1,8 @@
 // Turns a request into a place to cut.
-import ./measures { Thousandths, Unit }
 import ./piece { Piece }
 import ./quantities { Grams, Price, Weight, max_grams, value_of }
 import ./request { Leeway, Request, Wanted, asked_for, is_within_leeway }
+import ./units { Thousandths, Unit }
 import ./wheel { Wheel, round_weight }
 
 // Angles are in tenths of a degree.

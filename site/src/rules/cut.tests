@@ -1,6 +1,6 @@
 import ./fixtures { tomme }
-import ./measures { Mass }
 import ./request { Ask, Leeway }
+import ./units { Mass }
 
 fn planned(ask: Ask, leeway: Leeway = Leeway {}, left: Grams = 3000, unit: Unit = :grams) -> Plan {
   var wheel = tomme()

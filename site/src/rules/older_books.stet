@@ -1,10 +1,10 @@
 // Reading saved books, whichever version saved them. Most of what earlier versions left out has a
 // default, and needs nothing here. A piece's marks are the exception.
 import json { Json }
-import ./measures { Pounds, Unit, agree }
 import ./piece { Piece }
 import ./quantities { Grams, Weight }
 import ./stall { Stall }
+import ./units { Pounds, Unit, agree }
 
 // A piece as it's written. The oldest books have no `is_weighed`, the next have no `weighed_in`,
 // and later ones may have a unit left over from a mark that's gone. Both fields are still written,

@@ -1,6 +1,6 @@
 import ./fixtures { in_paper, the_wheel, with_tomme }
-import ./measures { Mass }
 import ./stall { StallError }
+import ./units { Mass }
 import ./weighing { Weighing }
 import ./wheel { Part }
 

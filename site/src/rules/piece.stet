@@ -1,7 +1,7 @@
 // A piece that's been cut and not sold, and the two marks that a trip to the scale can leave on it.
-import ./measures { Mass, Pounds, Thousandths, Unit, agree }
 import ./older_books { SavedPiece }
 import ./quantities { Grams, Weight }
+import ./units { Mass, Pounds, Thousandths, Unit, agree }
 import ./weighing { Weighing, net_grams, weigh }
 
 // Its grams leave out its wrapping.

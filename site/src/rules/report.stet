@@ -1,9 +1,9 @@
 // What each wheel really earned, once everything that left it has been paid for.
 import json { Json }
 import ./cheese { Cheese }
-import ./measures { Unit, fetched_per_pound }
 import ./quantities { Usd }
 import ./receipt { Line, cents }
+import ./units { Unit, fetched_per_pound }
 import ./wheel { Wheel }
 
 // One wheel's day.

@@ -1,7 +1,7 @@
 // What a customer asks for, and the third rule: a precut piece is offered only within their leeway.
-import ./measures { Thousandths, Unit, nearest }
 import ./piece { Piece }
 import ./quantities { Price, value_of }
+import ./units { Thousandths, Unit, nearest }
 import ./wheel { Wheel }
 
 // How much one person eats.

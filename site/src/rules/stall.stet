@@ -1,10 +1,10 @@
 // One market day: the wheels on the counter, and everything that's been rung up.
 import json { Json }
 import ./cheese { Cheese }
-import ./measures { Mass, Unit }
 import ./quantities { Degrees, Grams, Usd, Weight }
 import ./receipt { Line, Payment, Receipt, cents }
 import ./report { Report, account_for, cents_from, is_account_of }
+import ./units { Mass, Unit }
 import ./weighing { Weighing, net_grams }
 import ./wheel {
   Moved, Part, Wheel, booked, has_been_counted, has_been_weighed, has_new_piece, is_left_to_count,

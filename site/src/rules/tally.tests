@@ -2,11 +2,11 @@
 import json
 import ./cheese { Cheese, Figures }
 import ./fixtures { tomme }
-import ./measures { Mass, Unit }
 import ./quantities { Degrees, Usd }
 import ./receipt { Payment }
 import ./report { Report }
 import ./stall { Loss, Stall }
+import ./units { Mass, Unit }
 import ./weighing { Weighing, weigh }
 import ./wheel { Part }
 

@@ -1,6 +1,6 @@
 // What's in a weight's field. Each unit has its own figure, so one is never read as the other.
-import ./measures { PoundWeight, Pounds, Thousandths, Unit }
 import ./quantities { Grams, Weight }
+import ./units { PoundWeight, Pounds, Thousandths, Unit }
 
 // Some cheese, which is at least a gram.
 pub data TypedWeight { grams: Weight? = none, pounds: PoundWeight? = none }

@@ -1,7 +1,7 @@
 // The first rule: a customer is charged from the scale reading minus the wrapping.
 import json { Json }
-import ./measures { Mass, Thousandths, Unit }
 import ./quantities { Price, Usd, Weight, value_of }
+import ./units { Mass, Thousandths, Unit }
 
 // It's in the unit that the scale was read in, and always has at least a gram of cheese.
 pub data Weighing { reading: Thousandths, wrapping: Thousandths, unit: Unit = :grams }

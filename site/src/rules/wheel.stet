@@ -2,9 +2,9 @@
 // difference.
 import json { Json }
 import ./cheese { Cheese }
-import ./measures { Mass, Pounds, Thousandths, Unit, agree }
 import ./piece { Piece, unmarked }
 import ./quantities { Degrees, Grams, Weight, round_from }
+import ./units { Mass, Pounds, Thousandths, Unit, agree }
 import ./weighing { Weighing, net_grams, weigh }
 
 // What remains of a wheel is its uncut part and its pieces.

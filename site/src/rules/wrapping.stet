@@ -1,7 +1,7 @@
 // What the stall's usual wrappings weigh.
 import json { Json }
-import ./measures { Mass, Pounds, agree }
 import ./quantities { Grams }
+import ./units { Mass, Pounds, agree }
 
 pub table Wrapping | label: Str {
   bare             | "Bare"

@@ -1,6 +1,6 @@
 import widgets/dialog
 import ../books/books
-import ../rules/measures { Mass, Pounds, Unit }
+import ../rules/units { Mass, Pounds, Unit }
 import ../rules/wrapping { Wrapping }
 import ../start_over
 import ../words { as_entered }

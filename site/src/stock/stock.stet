@@ -6,8 +6,8 @@ import widgets/toasts
 import ../books/books
 import ../drawing/cheese_art { Thumbnail, degrees_left }
 import ../rules/cheese { Look }
-import ../rules/measures { Unit }
 import ../rules/quantities { Usd }
+import ../rules/units { Unit }
 import ../rules/wheel { Wheel }
 import ../words { as_entered, rate, weight }
 import ./settings { Settings }

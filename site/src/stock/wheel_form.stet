@@ -5,9 +5,9 @@ import ../drawing/cheese_art { Thumbnail }
 import ../inputs { WeightInput }
 import ../rules/cheese { Centimeters, Cheese, Figures, Inches, Look, Name }
 import ../rules/cut
-import ../rules/measures { PoundCost, PoundPrice, Unit }
 import ../rules/quantities { Cost, Degrees, Price, Weight, round_from }
 import ../rules/typed { TypedWeight }
+import ../rules/units { PoundCost, PoundPrice, Unit }
 import ../rules/wheel { Wheel }
 import ../start_over
 import ../words { angle, too_heavy, weight }

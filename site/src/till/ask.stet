@@ -1,10 +1,10 @@
 import ../books/books
 import ../inputs { WeightInput }
-import ../rules/measures { Thousandths, Unit }
 import ../rules/piece { Piece }
 import ../rules/quantities { Price }
 import ../rules/request { Leeway, People, Percent, Serving, Side }
 import ../rules/typed { TypedWeight }
+import ../rules/units { Thousandths, Unit }
 import ../words { as_entered }
 import ./order { Mode, Order }
 

@@ -3,9 +3,9 @@ import ../books/books
 import ../drawing/board { Board }
 import ../drawing/parcel { Parcel }
 import ../rules/cut { Plan }
-import ../rules/measures { Thousandths, Unit }
 import ../rules/piece { Piece }
 import ../rules/quantities { Weight, value_of }
+import ../rules/units { Thousandths, Unit }
 import ../rules/wheel { Wheel }
 import ../words { angle, in_unit, money, weight }
 

@@ -3,9 +3,9 @@ import widgets/dialog
 import widgets/toasts
 import ../books/books
 import ../inputs { WeightInput }
-import ../rules/measures { Mass, Thousandths, Unit }
 import ../rules/stall { Loss }
 import ../rules/typed { TypedWeight }
+import ../rules/units { Mass, Thousandths, Unit }
 import ../rules/wheel { Part, Wheel }
 import ../start_over { UntilClosing }
 import ../words { as_entered, in_unit, part_name }

@@ -1,10 +1,10 @@
 // What the seller has entered of a customer's request, which may be unfinished.
-import ../rules/measures { Unit }
 import ../rules/piece { Piece }
 import ../rules/quantities { Price, Weight }
 import ../rules/request { Ask, Leeway, People, Request, Serving }
 import ../rules/stamp { Stamp }
 import ../rules/typed { TypedWeight }
+import ../rules/units { Unit }
 import ../rules/wheel { Wheel }
 
 pub table Mode | label: Str {

@@ -1,13 +1,13 @@
 // Takes the scale reading, and shows the sum that the customer is charged by.
 import ../books/books
 import ../inputs { ReadingInput }
-import ../rules/measures { Mass, Thousandths, Unit }
 import ../rules/piece { Piece }
 import ../rules/portion { OnScale }
 import ../rules/quantities { Price, Usd }
 import ../rules/request { Request }
 import ../rules/stall { Portion }
 import ../rules/typed { TypedReading }
+import ../rules/units { Mass, Thousandths, Unit }
 import ../rules/weighing { Weighing, weigh }
 import ../rules/wheel { Wheel }
 import ../rules/wrapping { Wrapping }
