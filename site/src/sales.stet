@@ -7,7 +7,7 @@ import ./books/books
 import ./rules/quantities { Usd }
 import ./rules/receipt { Receipt }
 import ./slip { Slip }
-import ./words { in_unit, money }
+import ./words { money, show_thousandths }
 
 data Row { number: Int, at: Moment, items: Text, method: Text, total: Usd }
 Row is fields.Fields
@@ -18,7 +18,7 @@ fn row_of(receipt: Receipt) -> Row? {
     number: receipt.number,
     at: payment.at,
     items: receipt.lines
-      .map(line => "{line.name} {in_unit(line.weighing.net(), line.weighing.unit)}")
+      .map(line => "{line.name} {show_thousandths(line.weighing.net(), line.weighing.unit)}")
       .join(", "),
     method: if payment.method == :card { "Card" } else { "Cash" },
     total: receipt.total(),

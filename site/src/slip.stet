@@ -4,7 +4,7 @@ import locale
 import ./rules/quantities { Usd }
 import ./rules/receipt { Line, Payment, Receipt }
 import ./rules/weighing { Weighing }
-import ./words { in_unit, money, rate }
+import ./words { money, rate, show_thousandths }
 
 // `on.put_back` sends a line's id, and only while the receipt is unpaid.
 pub view Slip(receipt: Receipt, can_put_back: Bool = true, on.put_back: Int) {
@@ -18,9 +18,10 @@ pub view Slip(receipt: Receipt, can_put_back: Bool = true, on.put_back: Int) {
         <li>
           <Item line={line}/>
           if can_put_back and receipt.payment is none {
+            net = show_thousandths(line.weighing.net(), line.weighing.unit)
             <button
               class="ghost icon small"
-              aria-label="Put back {in_unit(line.weighing.net(), line.weighing.unit)} of {line.name}"
+              aria-label="Put back {net} of {line.name}"
               data-tip="Put it back as a precut piece"
               on.click={on.put_back(line.id)}
             >
@@ -39,8 +40,8 @@ view Item(line: Line) {
   Weighing { reading, wrapping, unit } = line.weighing
 
   <p class="item"><span>{line.name}</span><span>{money(line.charge())}</span></p>
-  <small>"{in_unit(reading, unit)} − {in_unit(wrapping, unit)} wrapping"</small>
-  <small>"{in_unit(line.weighing.net(), unit)} at {rate(line.price, unit)}"</small>
+  <small>"{show_thousandths(reading, unit)} − {show_thousandths(wrapping, unit)} wrapping"</small>
+  <small>"{show_thousandths(line.weighing.net(), unit)} at {rate(line.price, unit)}"</small>
 }
 
 view Paid(payment: Payment, total: Usd) {

@@ -4,8 +4,8 @@ import ./rules/request { Request }
 import ./rules/units { Mass, Unit }
 import ./rules/wheel { Part }
 
-// A weight that's already in this unit.
-pub fn in_unit(thousandths: Int, unit: Unit) -> Text {
+// A weight that's already in this unit, such as a reading. Nothing is converted.
+pub fn show_thousandths(thousandths: Int, unit: Unit) -> Text {
   size = thousandths.abs()
   digits = match unit {
     :grams => size.with_commas()
@@ -15,10 +15,11 @@ pub fn in_unit(thousandths: Int, unit: Unit) -> Text {
   "{sign(thousandths)}{digits} {unit.symbol}"
 }
 
-// A weight from the books.
-pub fn weight(grams: Int, unit: Unit) -> Text { in_unit(unit.of_grams(grams), unit) }
+// Grams from the books, converted to this unit.
+pub fn show_grams(grams: Int, unit: Unit) -> Text { show_thousandths(unit.of_grams(grams), unit) }
 
-pub fn as_entered(mass: Mass, unit: Unit) -> Text { in_unit(mass.shown(unit), unit) }
+// A weight that she entered. It reads as she typed it in that unit, and is converted in the other.
+pub fn show_mass(mass: Mass, unit: Unit) -> Text { show_thousandths(mass.shown(unit), unit) }
 
 pub fn money(amount: Usd) -> Text {
   cents = amount.units.abs()
@@ -43,14 +44,18 @@ pub fn miss(request: Request, excess: Int) -> Text {
   size = if request.ask is :worth(_) {
     money(Usd.units(excess.abs()))
   } else {
-    in_unit(excess.abs(), request.unit)
+    show_thousandths(excess.abs(), request.unit)
   }
 
   if excess > 0 { "{size} over" } else { "{size} under" }
 }
 
 pub fn difference(missing: Int, unit: Unit) -> Text {
-  if missing >= 0 { "{weight(missing, unit)} short" } else { "{weight(-missing, unit)} over" }
+  if missing >= 0 {
+    "{show_grams(missing, unit)} short"
+  } else {
+    "{show_grams(-missing, unit)} over"
+  }
 }
 
 // Why a reading isn't a weighing. In pounds it can be over the wrapping, and still come to 0 g.
@@ -70,7 +75,7 @@ fn sign(number: Int) -> Str {
   if number < 0 { "−" } else { "" }
 }
 
-expect weight(-1250, :grams) == "−1,250 g" and weight(-20, :pounds) == "−0.044 lb"
-expect in_unit(1_234_050, :pounds) == "1,234.050 lb"
+expect show_grams(-1250, :grams) == "−1,250 g" and show_grams(-20, :pounds) == "−0.044 lb"
+expect show_thousandths(1_234_050, :pounds) == "1,234.050 lb"
 expect money(-0.05) == "−$0.05" and money(1234.50) == "$1,234.50"
 expect angle(99) == "9.9°" and angle(204) == "20°" and angle(205) == "21°"

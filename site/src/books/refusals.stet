@@ -2,7 +2,7 @@
 import ../rules/stall { StallError }
 import ../rules/units { Unit }
 import ../rules/wheel { WheelError }
-import ../words { too_heavy, weight }
+import ../words { show_grams, too_heavy }
 
 pub const out_of_date_reason = "Another tab has changed the books. Check them, and try again."
 
@@ -31,7 +31,7 @@ pub table stall_reason(error: StallError) -> Text {
 
 pub fn wheel_reason(error: WheelError, unit: Unit) -> Text {
   match error {
-    :only_has(grams) => "The books have only {weight(grams, unit)} there."
+    :only_has(grams) => "The books have only {show_grams(grams, unit)} there."
     :piece_is_gone => "That piece has already gone."
     :nothing_is_uncut => "None of that wheel is uncut."
     :round_is_too_heavy => too_heavy(unit)

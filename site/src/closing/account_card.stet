@@ -1,7 +1,7 @@
 import ../drawing/pie { Pie }
 import ../rules/report { Account, Share }
 import ../rules/units { Unit }
-import ../words { money, rate, weight }
+import ../words { money, rate, show_grams }
 
 pub view AccountCard(account: Account, unit: Unit, children: view()) {
   <article class="account panel" aria-label={account.cheese.name}>
@@ -22,13 +22,13 @@ pub view AccountCard(account: Account, unit: Unit, children: view()) {
       </div>
     </header>
     <p class="opening">
-      <span>"It opened at {weight(account.opening, unit)}"</span><span>"Cost you"</span>
+      <span>"It opened at {show_grams(account.opening, unit)}"</span><span>"Cost you"</span>
     </p>
     <ul>
       for share in Share.all {
         <li class="share-{share.name}" class.muted={account.grams(share) == 0}>
           <span>{label(share, account)}</span>
-          <span class="grams">{weight(account.grams(share), unit)}</span>
+          <span class="grams">{show_grams(account.grams(share), unit)}</span>
           <span class="cost">{money(account.cost(share))}</span>
         </li>
       }

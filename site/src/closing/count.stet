@@ -8,7 +8,7 @@ import ../rules/units { Mass, Unit }
 import ../rules/weighing { weigh }
 import ../rules/wheel { Held, Wheel }
 import ../start_over { UntilClosing }
-import ../words { as_entered, difference, no_cheese, part_name }
+import ../words { difference, no_cheese, part_name, show_mass }
 
 data Entry { held: Held, unit: Unit, reading: TypedReading = TypedReading {} }
 
@@ -26,7 +26,7 @@ fn Entry.remark(self) -> Text {
     return no_cheese(reading, @held.wrapping.shown(@unit))
   }
 
-  booked = "The books have {as_entered(@held.cheese, @unit)} of cheese"
+  booked = "The books have {show_mass(@held.cheese, @unit)} of cheese"
   found = @found() else return "{booked}."
   missing = @held.cheese.grams - found.grams
   if missing == 0 { return "{booked}, and the scale agrees." }
@@ -82,7 +82,7 @@ view CountDialog(id: Int, wheel: Wheel, unit: Unit, on.close) {
         wrapped = if entry.held.wrapping.shown(unit) == 0 {
           "unwrapped"
         } else {
-          "in its {as_entered(entry.held.wrapping, unit)} wrapping"
+          "in its {show_mass(entry.held.wrapping, unit)} wrapping"
         }
         <label>
           "{part_name(entry.held.part)}, {wrapped}"

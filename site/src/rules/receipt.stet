@@ -18,6 +18,8 @@ pub type Method = card | cash(given: Usd)
 pub data Payment { at: Moment, method: Method }
 pub data Receipt { key number: Int, lines: List<Line>, payment: Payment? }
 
+// The price keeps the name that it was saved under when every price was for a kilogram, so that
+// those books still open. It's for a pound if the line's weighing is in pounds.
 pub Line is Json { price as "per_kg" }
 pub Payment is Json
 

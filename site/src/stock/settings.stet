@@ -3,7 +3,7 @@ import ../books/books
 import ../rules/units { Mass, Pounds, Unit }
 import ../rules/wrapping { Wrapping }
 import ../start_over
-import ../words { as_entered }
+import ../words { show_mass }
 
 pub view Settings() {
   <div class="settings">
@@ -58,7 +58,7 @@ view WrappingField(wrapping: Wrapping) {
 fn set_wrapping(wrapping: Wrapping, typed: Mass) {
   changed = books.wrappings.retyped(wrapping, typed)
   if changed == books.wrappings { return }
-  name = "the change of {wrapping.label} to {as_entered(typed, typed.unit())}"
+  name = "the change of {wrapping.label} to {show_mass(typed, typed.unit())}"
   _ = books.change(name, stall => stall.set_wrappings(changed))
 }
 

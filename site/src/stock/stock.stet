@@ -9,7 +9,7 @@ import ../rules/cheese { Look }
 import ../rules/quantities { Usd }
 import ../rules/units { Unit }
 import ../rules/wheel { Wheel }
-import ../words { as_entered, rate, weight }
+import ../words { rate, show_grams, show_mass }
 import ./settings { Settings }
 import ./wheel_form { EditWheel, NewWheel }
 
@@ -35,7 +35,7 @@ fn row_of(id: Int, wheel: Wheel, unit: Unit) -> Row {
     price: wheel.cheese.price_in(unit),
     cost: wheel.cheese.cost_in(unit),
     uncut: wheel.uncut,
-    pieces: wheel.pieces.map(piece => as_entered(piece.cheese(), unit)).join(", "),
+    pieces: wheel.pieces.map(piece => show_mass(piece.cheese(), unit)).join(", "),
   }
 }
 
@@ -86,7 +86,7 @@ view WheelTable(on.open: Int) {
         </span>
         "price" => "{rate(row.price, books.unit)}"
         "cost" => "{rate(row.cost, books.unit)}"
-        "uncut" => "{weight(row.uncut, books.unit)}"
+        "uncut" => "{show_grams(row.uncut, books.unit)}"
         "pieces" => if row.pieces.is_empty() { "None" } else { "{row.pieces}" }
         else => {
           <button class="small ghost" aria-label="Edit {row.name}" on.click={on.open(row.id)}>

@@ -10,7 +10,7 @@ import ../rules/typed { TypedWeight }
 import ../rules/units { PoundCost, PoundPrice, Unit }
 import ../rules/wheel { Wheel }
 import ../start_over
-import ../words { angle, too_heavy, weight }
+import ../words { angle, show_grams, too_heavy }
 
 // The part of a label that's the same in either unit.
 data Naming { name: Text = "", look: Look = :alpine }
@@ -138,7 +138,7 @@ view EditWheelForm(id: Int, wheel: Wheel, edit naming: Naming, edit degrees: Deg
     <LabelFields naming={edit @naming} typed={edit @typed}/>
     if Weight.of(wheel.uncut) is some(uncut) {
       <div class="size">
-        <p>"Still uncut: {weight(uncut, books.unit)}"</p>
+        <p>"Still uncut: {show_grams(uncut, books.unit)}"</p>
         <RoundSlider
           look={@naming.look}
           tenths={@degrees.map(said => said * 10) else cut.angle_of(uncut, wheel)}

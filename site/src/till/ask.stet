@@ -5,7 +5,7 @@ import ../rules/quantities { Price }
 import ../rules/request { Leeway, People, Percent, Serving, Side }
 import ../rules/typed { TypedWeight }
 import ../rules/units { Thousandths, Unit }
-import ../words { as_entered }
+import ../words { show_mass }
 import ./order { Mode, Order }
 
 const usual_prices: List<Price> = [5, 6, 8, 10, 15]
@@ -121,7 +121,7 @@ view ByPointing(pieces: [Piece], edit chosen: Int?) {
   <div class="presets tray">
     for piece in pieces {
       <button aria-pressed={@chosen == piece.number} on.click={@chosen = piece.number}>
-        "Piece {piece.number}: {as_entered(piece.cheese(), books.unit)}"
+        "Piece {piece.number}: {show_mass(piece.cheese(), books.unit)}"
       </button>
     }
   </div>

@@ -7,7 +7,7 @@ import ../rules/piece { Piece }
 import ../rules/quantities { Weight, value_of }
 import ../rules/units { Thousandths, Unit }
 import ../rules/wheel { Wheel }
-import ../words { angle, in_unit, money, weight }
+import ../words { angle, money, show_grams, show_thousandths }
 
 pub view Cutting(wheel: Wheel, plan: Plan?, on.aim: Weight) {
   live wedge: F64? = if plan is some(:wedge(size)) {
@@ -32,7 +32,7 @@ pub view Precut(wheel: Wheel, piece: Piece) {
     <figcaption>
       <strong>{headline(wheel, none, piece)}</strong>
       if piece.as_weighed(books.unit) is some(weighing) {
-        <span>"Weighed at this market: {in_unit(weighing.net(), books.unit)}"</span>
+        <span>"Weighed at this market: {show_thousandths(weighing.net(), books.unit)}"</span>
       } else if piece.weighed_in is some(other) {
         <span>"Weigh it again, since it was last weighed in {other.name}."</span>
       } else {
@@ -75,12 +75,12 @@ view Instruction(wheel: Wheel, plan: Plan?, unit: Unit) {
       </span>
     }
     else => {
-      <span>"There's {weight(wheel.uncut, unit)} on the board."</span>
+      <span>"There's {show_grams(wheel.uncut, unit)} on the board."</span>
       <span>"For “about this much”, tap the cheese."</span>
     }
   }
 }
 
 fn estimate(size: Thousandths, wheel: Wheel, unit: Unit) -> Text {
-  "{in_unit(size, unit)} and {money(value_of(size, wheel.cheese.price_in(unit)))}"
+  "{show_thousandths(size, unit)} and {money(value_of(size, wheel.cheese.price_in(unit)))}"
 }

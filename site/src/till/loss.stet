@@ -8,7 +8,7 @@ import ../rules/typed { TypedWeight }
 import ../rules/units { Mass, Thousandths, Unit }
 import ../rules/wheel { Part, Wheel }
 import ../start_over { UntilClosing }
-import ../words { as_entered, in_unit, part_name }
+import ../words { part_name, show_mass, show_thousandths }
 
 const usual_grams: List<Thousandths> = [3, 5, 10, 20, 50]
 const usual_pounds: List<Thousandths> = [5, 10, 20, 50, 100]
@@ -54,7 +54,7 @@ view LossDialog(id: Int, wheel: Wheel, loss: Loss, unit: Unit, on.close) {
             aria-pressed={@size == usual}
             on.click={@typed = TypedWeight(usual, unit)}
           >
-            {in_unit(usual, unit)}
+            {show_thousandths(usual, unit)}
           </button>
         }
       </div>
@@ -69,14 +69,14 @@ view LossDialog(id: Int, wheel: Wheel, loss: Loss, unit: Unit, on.close) {
                 checked={@from == held.part}
                 on.change={@from = held.part}
               />
-              "{part_name(held.part)}, {as_entered(held.cheese, unit)}"
+              "{part_name(held.part)}, {show_mass(held.cheese, unit)}"
             </label>
           }
         </fieldset>
       }
       if @is_too_much {
         <p class="danger" role="alert">
-          "The books have only {as_entered(@available, unit)} there."
+          "The books have only {show_mass(@available, unit)} there."
         </p>
       }
       <footer>
@@ -88,7 +88,7 @@ view LossDialog(id: Int, wheel: Wheel, loss: Loss, unit: Unit, on.close) {
 }
 
 fn record(id: Int, part: Part, size: Thousandths, unit: Unit, loss: Loss) -> Bool {
-  name = "a {loss.name} of {in_unit(size, unit)}"
+  name = "a {loss.name} of {show_thousandths(size, unit)}"
   grams = unit.to_grams(size)
   books.change(name, stall => stall.record_loss(id, part, grams, loss)) else return false
   toasts.show("Recorded {name}.", kind: :success)

@@ -2,7 +2,7 @@
 import ../rules/quantities { value_of }
 import ../rules/request { Request }
 import ../rules/wheel { Wheel }
-import ../words { in_unit, miss, money }
+import ../words { miss, money, show_thousandths }
 
 pub view Offers(wheel: Wheel, request: Request, edit chosen: Int?) {
   live offers = request.offers(wheel)
@@ -15,7 +15,7 @@ pub view Offers(wheel: Wheel, request: Request, edit chosen: Int?) {
         (size, price) = (piece.shown(request.unit), wheel.cheese.price_in(request.unit))
         <div class="offer" class.chosen={is_chosen}>
           <p>
-            <strong>"Piece {piece.number}: {in_unit(size, request.unit)}"</strong>
+            <strong>"Piece {piece.number}: {show_thousandths(size, request.unit)}"</strong>
             <small>
               "{money(value_of(size, price))}, {miss(request, request.excess(size, price))}"
             </small>

@@ -11,7 +11,9 @@ import ../rules/units { Mass, Thousandths, Unit }
 import ../rules/weighing { Weighing, weigh }
 import ../rules/wheel { Wheel }
 import ../rules/wrapping { Wrapping }
-import ../words { as_entered, difference, in_unit, miss, money, no_cheese, rate, weight }
+import ../words {
+  difference, miss, money, no_cheese, rate, show_grams, show_mass, show_thousandths,
+}
 
 pub data Weighed { portion: Portion, weighing: Weighing }
 
@@ -96,7 +98,7 @@ pub view Scale(
     />
     <div class="notes" aria-live="polite">
       if @is_too_much {
-        <p class="danger">"The books have only {weight(wheel.uncut, unit)} on the board."</p>
+        <p class="danger">"The books have only {show_grams(wheel.uncut, unit)} on the board."</p>
       } else if @weighing is some(weighing) {
         if request is some(asked) {
           <Verdict request={asked} net={weighing.net()} wheel={wheel}/>
@@ -180,7 +182,7 @@ view Sum(
     </label>
     <span aria-hidden="true">"="</span>
     <p class="net">
-      <small>"Cheese"</small><output>{in_unit(weighing?.net() else 0, unit)}</output>
+      <small>"Cheese"</small><output>{show_thousandths(weighing?.net() else 0, unit)}</output>
     </p>
     <p class="charge">
       <small>"At {rate(price, unit)}"</small>
@@ -224,7 +226,7 @@ view Correction(booked: Mass, weighing: Weighing) {
 
   if missing != 0 {
     <p class={if missing.abs() * 10 > booked.grams { "danger" } else { "muted" }}>
-      "The books have {as_entered(booked, unit)}, so it will be counted {difference(missing, unit)}."
+      "The books have {show_mass(booked, unit)}, so it will be counted {difference(missing, unit)}."
     </p>
   }
 }

@@ -1,7 +1,7 @@
 import ../books/books
 import ../drawing/cheese_art { Thumbnail, degrees_left }
 import ../rules/wheel { Wheel }
-import ../words { rate, weight }
+import ../words { rate, show_grams }
 
 pub view Shelf(wheels: Map<Int, Wheel>, chosen: Int, on.choose: Int) {
   <section class="shelf" aria-label="Cheeses">
@@ -15,7 +15,7 @@ pub view Shelf(wheels: Map<Int, Wheel>, chosen: Int, on.choose: Int) {
             if wheel.remaining() == 0 {
               "Sold out"
             } else {
-              "{weight(wheel.remaining(), books.unit)} left"
+              "{show_grams(wheel.remaining(), books.unit)} left"
             }
           </small>
         </span>
