@@ -2,15 +2,15 @@
 import icons { Icon }
 import widgets/dialog
 import ../books/books
-import ../inputs { ReadingInput }
-import ../rules/typed { TypedReading }
+import ../inputs { WeightInput }
+import ../rules/typed { TypedWeight, blank_reading }
 import ../rules/units { Mass, Unit }
 import ../rules/weighing { weigh }
 import ../rules/wheel { Held, Wheel }
 import ../start_over { UntilClosing }
 import ../words { difference, no_cheese, part_name, show_mass }
 
-data Entry { held: Held, unit: Unit, reading: TypedReading = TypedReading {} }
+data Entry { held: Held, unit: Unit, reading: TypedWeight = blank_reading }
 
 // A reading of 0 says that the part has gone, wrapping and all.
 fn Entry.found(self) -> Mass? {
@@ -86,7 +86,7 @@ view CountDialog(id: Int, wheel: Wheel, unit: Unit, on.close) {
         }
         <label>
           "{part_name(entry.held.part)}, {wrapped}"
-          <ReadingInput label={part_name(entry.held.part)} reading={edit @entries[i].reading}/>
+          <WeightInput label={part_name(entry.held.part)} weight={edit @entries[i].reading}/>
           <small class.danger={entry.is_mistaken()}>{entry.remark()}</small>
         </label>
       }

@@ -1,5 +1,6 @@
 import widgets/dialog
 import ../books/books
+import ../inputs { BookedWeightInput }
 import ../rules/units { Mass, Pounds, Unit }
 import ../rules/wrapping { Wrapping }
 import ../start_over
@@ -20,8 +21,15 @@ pub view Settings() {
       <h3>"Your wrappings"</h3>
       <p class="muted">"Weigh each one empty. The till takes that off every reading."</p>
       <div class="row" key={start_over.at_switch}>
-        <WrappingField wrapping={:paper}/>
-        <WrappingField wrapping={:tub}/>
+        for wrapping in [Wrapping.paper, :tub] {
+          <label>
+            "{wrapping.label} ({books.unit.symbol})"
+            <BookedWeightInput
+              mass={books.wrappings.mass(wrapping)}
+              on.enter={set_wrapping(wrapping, value)}
+            />
+          </label>
+        }
       </div>
     </section>
     <section class="panel">
@@ -32,27 +40,6 @@ pub view Settings() {
       <button on.click={await clear_stall()}>"Clear the stall"</button>
     </section>
   </div>
-}
-
-view WrappingField(wrapping: Wrapping) {
-  live mass = books.wrappings.mass(wrapping)
-  live pounds: Pounds = Pounds.units(@mass.shown(:pounds))
-
-  <label>
-    "{wrapping.label} ({books.unit.symbol})"
-    match books.unit {
-      :grams => <input
-        inputmode="numeric"
-        value={@mass.grams}
-        on.change={set_wrapping(wrapping, Unit.grams.mass(value))}
-      />
-      :pounds => <input
-        inputmode="decimal"
-        value={@pounds}
-        on.change={set_wrapping(wrapping, Unit.pounds.mass(value.units))}
-      />
-    }
-  </label>
 }
 
 fn set_wrapping(wrapping: Wrapping, typed: Mass) {

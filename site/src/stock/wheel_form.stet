@@ -6,7 +6,7 @@ import ../inputs { WeightInput }
 import ../rules/cheese { Centimeters, Cheese, Figures, Inches, Look, Name }
 import ../rules/cut
 import ../rules/quantities { Cost, Degrees, Price, Weight, round_from }
-import ../rules/typed { TypedWeight }
+import ../rules/typed { TypedWeight, blank_cheese }
 import ../rules/units { PoundCost, PoundPrice, Unit }
 import ../rules/wheel { Wheel }
 import ../start_over
@@ -61,7 +61,7 @@ pub view NewWheel(on.close) {
 
 view NewWheelForm(edit naming: Naming, edit degrees: Degrees, on.close) {
   var typed = TypedFigures {}
-  var weight = TypedWeight {}
+  var weight = blank_cheese
 
   live grams: Weight? = @weight.shown(books.unit).map(size => books.unit.to_grams(size))
   live round: Weight? = if @grams is some(grams) { round_from(grams, @degrees) } else { none }

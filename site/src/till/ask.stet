@@ -3,7 +3,7 @@ import ../inputs { WeightInput }
 import ../rules/piece { Piece }
 import ../rules/quantities { Price }
 import ../rules/request { Leeway, People, Percent, Serving, Side }
-import ../rules/typed { TypedWeight }
+import ../rules/typed { TypedCheese }
 import ../rules/units { Thousandths, Unit }
 import ../words { show_mass }
 import ./order { Mode, Order }
@@ -62,7 +62,7 @@ view ByPrice(edit price: Price?) {
   </div>
 }
 
-view ByWeight(edit wanted: TypedWeight, unit: Unit) {
+view ByWeight(edit wanted: TypedCheese, unit: Unit) {
   <div class="input amount" on.keydown.enter.prevent={Window.focus("reading")}>
     <WeightInput label="{unit.label} wanted" weight={edit @wanted}/>
     <span>{unit.name}</span>
@@ -71,7 +71,7 @@ view ByWeight(edit wanted: TypedWeight, unit: Unit) {
     for (label, usual) in (if unit == :grams { usual_grams } else { usual_pounds }) key label {
       <button
         aria-pressed={@wanted.shown(unit) == usual}
-        on.click={@wanted = TypedWeight(usual, unit)}
+        on.click={@wanted = @wanted.holding(usual, unit)}
       >
         {label}
       </button>

@@ -4,7 +4,7 @@ import widgets/toasts
 import ../books/books
 import ../inputs { WeightInput }
 import ../rules/stall { Loss }
-import ../rules/typed { TypedWeight }
+import ../rules/typed { TypedWeight, blank_cheese }
 import ../rules/units { Mass, Thousandths, Unit }
 import ../rules/wheel { Part, Wheel }
 import ../start_over { UntilClosing }
@@ -32,7 +32,7 @@ pub view LossButtons(id: Int, wheel: Wheel) {
 }
 
 view LossDialog(id: Int, wheel: Wheel, loss: Loss, unit: Unit, on.close) {
-  var typed = TypedWeight {}
+  var typed = blank_cheese
   var from = wheel.parts().first_where(held => held.cheese.grams > 0)?.part else Part.uncut
 
   live size = @typed.shown(unit)
@@ -52,7 +52,7 @@ view LossDialog(id: Int, wheel: Wheel, loss: Loss, unit: Unit, on.close) {
           <button
             type="button"
             aria-pressed={@size == usual}
-            on.click={@typed = TypedWeight(usual, unit)}
+            on.click={@typed = @typed.holding(usual, unit)}
           >
             {show_thousandths(usual, unit)}
           </button>

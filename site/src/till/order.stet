@@ -3,7 +3,7 @@ import ../rules/piece { Piece }
 import ../rules/quantities { Price, Weight }
 import ../rules/request { Ask, Leeway, People, Request, Serving }
 import ../rules/stamp { Stamp }
-import ../rules/typed { TypedWeight }
+import ../rules/typed { TypedCheese, blank_cheese }
 import ../rules/units { Unit }
 import ../rules/wheel { Wheel }
 
@@ -19,7 +19,7 @@ pub data Order {
   stamp: Stamp,
   mode: Mode = :price,
   price: Price? = none,
-  weight: TypedWeight = TypedWeight {},
+  weight: TypedCheese = blank_cheese,
   people: People? = none,
   serving: Serving = :board,
   leeway: Leeway = Leeway {},
@@ -49,7 +49,7 @@ pub fn Order.as_of(self, now: Stamp) -> Order {
 
   if now == @stamp { return self }
   if not now.is_same_turn(@stamp) { return Order { stamp: now } }
-  Order { ..self, stamp: now, price: none, weight: TypedWeight {}, people: none }
+  Order { ..self, stamp: now, price: none, weight: blank_cheese, people: none }
 }
 
 pub fn Order.request(self, wheel: Wheel, unit: Unit) -> Request? {
@@ -90,7 +90,7 @@ pub fn Order.show_size(edit self, grams: Weight, unit: Unit) {
   claim @leeway.side == :either and (@leeway == old @leeway or @leeway.percent == 0)
 
   @mode = :weight
-  @weight = TypedWeight(unit.of_grams(grams), unit)
+  @weight = @weight.holding(unit.of_grams(grams), unit)
   @piece = none
   if @leeway.side != :either { @leeway = Leeway {} }
 }

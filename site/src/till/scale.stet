@@ -1,12 +1,12 @@
 // Takes the scale reading, and shows the sum that the customer is charged by.
 import ../books/books
-import ../inputs { ReadingInput }
+import ../inputs { WeightInput }
 import ../rules/piece { Piece }
 import ../rules/portion { OnScale }
 import ../rules/quantities { Price, Usd }
 import ../rules/request { Request }
 import ../rules/stall { Portion }
-import ../rules/typed { TypedReading }
+import ../rules/typed { TypedWeight, blank_reading }
 import ../rules/units { Mass, Thousandths, Unit }
 import ../rules/weighing { Weighing, weigh }
 import ../rules/wheel { Wheel }
@@ -29,9 +29,9 @@ pub view Scale(
   on.sell_as_weighed: Usd,
   on.set_aside: Weighing,
 ) {
-  var reading = TypedReading {}
+  var reading = blank_reading
   var wrapping =
-    TypedReading((piece?.wrapper() else books.wrappings.mass(:paper)).shown(unit), unit)
+    blank_reading.holding((piece?.wrapper() else books.wrappings.mass(:paper)).shown(unit), unit)
   var said_last: Bool? = none
 
   // This is none if she typed the wrapping's weight, or it's a piece's own.
@@ -42,7 +42,7 @@ pub view Scale(
     restart on @usual, books.wrappings.mass(:paper), books.wrappings.mass(:tub)
 
     if @usual is some(usual) {
-      @wrapping = TypedReading(books.wrappings.mass(usual).shown(unit), unit)
+      @wrapping = blank_reading.holding(books.wrappings.mass(usual).shown(unit), unit)
     }
   }
 
@@ -163,8 +163,8 @@ view WrappingPicker(wrapping: Thousandths?, unit: Unit, on.pick: Wrapping) {
 }
 
 view Sum(
-  edit reading: TypedReading,
-  edit wrapping: TypedReading,
+  edit reading: TypedWeight,
+  edit wrapping: TypedWeight,
   weighing: Weighing?,
   price: Price,
   unit: Unit,
@@ -173,12 +173,12 @@ view Sum(
   <div class="sum" class.pounds={unit == :pounds}>
     <label>
       <small>"Scale reads"</small>
-      <ReadingInput id="reading" placeholder={unit.symbol} reading={edit @reading}/>
+      <WeightInput id="reading" placeholder={unit.symbol} weight={edit @reading}/>
     </label>
     <span aria-hidden="true">"−"</span>
     <label on.input={on.type_wrapping()}>
       <small>"Wrapping"</small>
-      <ReadingInput id="wrapping" placeholder={unit.symbol} reading={edit @wrapping}/>
+      <WeightInput id="wrapping" placeholder={unit.symbol} weight={edit @wrapping}/>
     </label>
     <span aria-hidden="true">"="</span>
     <p class="net">
