@@ -1,5 +1,4 @@
 // Selling a piece in one tap, by the weighing that it has had at this market.
-import json
 import test_tabs { BrowserTab, css, open_tab }
 import ../rules/cheese { Cheese }
 import ../rules/stall { Stall }

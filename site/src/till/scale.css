@@ -1,6 +1,6 @@
 .scale { grid-area: scale; display: grid; grid-template-columns: 1fr auto; align-items: center; gap: 0.55rem 1rem; max-width: none }
 header { grid-column: 1 / -1; display: flex; flex-wrap: wrap; align-items: center; justify-content: space-between; gap: 0.3rem }
-header .presets button { padding-inline: 0.8rem }
+header :global(.presets button) { padding-inline: 0.8rem }
 
 /* The sum is set like a shop scale's display. */
 .sum {
@@ -30,20 +30,15 @@ header .presets button { padding-inline: 0.8rem }
 
 .notes { display: grid; gap: 0.15rem; font-size: 0.92rem }
 .actions { display: flex; gap: 0.4rem }
-.actions button { min-height: 2.6rem }
+.actions :global(button) { min-height: 2.6rem }
 
 /* The placeholder shows just while the field is empty. */
-.scale:has(:global(#reading:not(:placeholder-shown))) .as-weighed { display: none }
-
-/* On a narrow screen the scale is far below the pieces, so this waits under her thumb. */
-@media (width < 1000px) {
-  .actions .as-weighed { position: fixed; inset: auto 0.75rem 0.75rem; z-index: 2; height: 3.4rem; font-size: 1.2rem; box-shadow: 0 0 0 3px var(--panel), var(--lift) }
-}
+.scale:has(:global(#reading:not(:placeholder-shown))) :global(.as-weighed) { display: none }
 
 @media (width < 660px) {
   .scale { grid-template-columns: minmax(0, 1fr) }
   .sum { grid-template-columns: 1fr auto 1fr }
   .sum > span:last-of-type { display: none }
   .charge { grid-column: 2 / -1 }
-  .actions button { flex: 1 }
+  .actions :global(button) { flex: 1 }
 }

@@ -3,8 +3,8 @@ import widgets/toasts
 import ../books/books
 import ../rules/cut { Plan }
 import ../rules/piece { Piece }
-import ../rules/quantities { Usd }
 import ../rules/request { Leeway }
+import ../rules/stall { Stall }
 import ../rules/weighing { Weighing }
 import ../rules/wheel { Wheel }
 import ../start_over
@@ -15,7 +15,7 @@ import ./cutting { Cutting, Precut, headline }
 import ./loss { LossButtons }
 import ./offers { Offers }
 import ./order { Order }
-import ./scale { Scale, Weighed }
+import ./scale { Sale, Scale }
 import ./shelf { Shelf }
 
 var tapped: Int? = none
@@ -61,24 +61,17 @@ task forget_piece {
   @order.piece = none
 }
 
-fn sell(id: Int, name: Str, weighed: Weighed) {
-  books.change(
-    "the sale of {name}",
-    stall => stall.sell(id, weighed.portion, weighed.weighing),
-    kind: :sale,
-  ) else return
+fn sell(id: Int, name: Str, sale: Sale) {
+  books.change("the sale of {name}", stall => book(edit stall, id, sale), kind: :sale) else return
   @order = @order.next()
   @weighings += 1
 }
 
-fn sell_as_weighed(id: Int, name: Str, number: Int, charge: Usd) {
-  books.change(
-    "the sale of {name}",
-    stall => stall.sell_as_weighed(id, number, charge),
-    kind: :sale,
-  ) else return
-  @order = @order.next()
-  @weighings += 1
+fn book(edit stall: Stall, id: Int, sale: Sale) {
+  match sale {
+    :by_reading(portion, weighing) => stall.sell(id, portion, weighing)
+    :as_weighed(number, charge) => stall.sell_as_weighed(id, number, charge)
+  }
 }
 
 // The request stands, since a wedge is often set aside because it missed.
@@ -145,9 +138,6 @@ view Counter(id: Int, wheel: Wheel, plan: Plan?) {
     piece={@shown_piece}
     expects_last={plan is some(:all_that_is_left(_))}
     on.sell={sell(id, wheel.cheese.name, value)}
-    on.sell_as_weighed={
-      if @shown_piece is some(piece) { sell_as_weighed(id, wheel.cheese.name, piece.number, value) }
-    }
     on.set_aside={set_aside(id, value)}
   />
 }
