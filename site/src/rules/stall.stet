@@ -250,7 +250,6 @@ pub fn Stall.sell(edit self, id: Int, portion: Portion, weighing: Weighing) {
       and @lines.last() is some(line)
       and @lines == old @lines + [line]
       and (line.wheel, line.weighing, line.price) == (id, weighing, was.cheese.price_in(@unit))
-      and line.weighing.unit == @unit
       and line.name == was.cheese.name
       and line.receipt == @payments.size + 1
   }

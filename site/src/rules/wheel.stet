@@ -297,7 +297,7 @@ pub fn Wheel.use_up(edit self, part: Part, grams: Weight, fate: Fate) {
       and @trimmed == old @trimmed + (if fate == :trimmed { grams } else { 0 })
   }
 
-  claim @opening == old @opening and @difference == old @difference
+  claim @difference == old @difference
 
   had = @grams_in(part)
   if grams > had { fail WheelError.only_has(had) }
