@@ -3,8 +3,9 @@
 import json { Json }
 import ./piece { Piece }
 import ./quantities { Grams, Weight }
-import ./stall { Stall }
+import ./stall { Stall, StallError }
 import ./units { Pounds, Unit, agree }
+import ./wheel { Moved, booked, has_been_weighed, is_resized, moved }
 
 // A piece as it's written. The oldest books have no `is_weighed`, the next have no `weighed_in`,
 // and later ones may have a unit left over from a mark that's gone. Both fields are still written,
@@ -75,7 +76,7 @@ data Tray is Json { pieces: List<SavedPiece> = [] }
 pub fn read_books(text: Str) -> Stall? {
   var stall = try json.try_decode<Stall>(text)
   if stall.wheels.any((_, wheel) => wheel.pieces.any(is_counted_in_no_unit)) {
-    count_again(edit stall, try json.try_decode<Trays>(text))
+    settle_counts(edit stall, try json.try_decode<Trays>(text))
   }
 
   stall
@@ -83,14 +84,27 @@ pub fn read_books(text: Str) -> Stall? {
 
 fn is_counted_in_no_unit(piece: Piece) -> Bool { piece.is_counted and piece.weighed_in is none }
 
-// Each count agrees with its piece, so it only records the unit.
-fn count_again(edit stall: Stall, trays: Trays) {
+fn settle_counts(edit stall: Stall, trays: Trays) {
   for id, tray in trays.wheels {
     for saved in tray.pieces {
       unit = saved.unit_of_count(stall.switches) else continue
-      stall.count(id, :piece(saved.number), unit.mass(saved.piece().shown(unit))) catch _ {
+      count_again(edit stall, id, saved.number, unit) catch _ {
         panic("the piece was read from these books")
       }
     }
   }
+}
+
+// This count agrees with the piece, so it only records the unit.
+fn count_again(edit stall: Stall, id: Int, number: Int, unit: Unit) {
+  spec was = (old stall.wheels)[id]
+  claim if succeeds {
+    moved(was, stall.wheels[id]) == Moved {}
+      and is_resized(was, stall.wheels[id], :piece(number), booked(was, :piece(number)))
+      and has_been_weighed(stall.wheels[id], number, unit)
+  }
+
+  wheel = stall.wheels.get(id) else fail StallError.wheel_is_gone
+  found = unit.mass(wheel.piece(number).shown(unit))
+  stall.count(id, :piece(number), found)
 }
