@@ -68,6 +68,13 @@ test "tapping a wrapping replaces whatever was typed for it" {
   }
 }
 
+test "tapping the wrapping that's already chosen leaves a mistyped reading to be mended" {
+  tab = open_tab("/")
+  tab.type("Scale reads", "0.25")
+  tab.click("Paper")
+  expect tab.value("Scale reads") == "0.25"
+}
+
 test "the scale goes back to paper after a wedge, and at a change of cheese or customer" {
   tab = open_tab("/")
   choose(tab, "Meadow Brie")

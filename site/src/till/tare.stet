@@ -27,13 +27,18 @@ pub view TarePresets(edit tare: Tare, unit: Unit) {
     if @tare.preset is some(preset) { @tare.weight = typed(books.wrappings.mass(preset), unit) }
   }
 
+  // Any write to the tare would count as changing the page, which clears a mistyped reading.
+  fn choose(preset: Wrapping) {
+    if @tare.preset != preset { @tare.preset = preset }
+  }
+
   <div class="presets" role="group" aria-label="Usual wrappings">
     for preset in Wrapping.all {
       <button
         type="button"
         class="small"
         aria-pressed={@tare.weight.shown(unit) == books.wrappings.mass(preset).shown(unit)}
-        on.click={@tare.preset = preset}
+        on.click={choose(preset)}
       >
         {preset.label}
       </button>
