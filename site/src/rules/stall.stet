@@ -282,6 +282,13 @@ pub fn Stall.sell(edit self, id: Int, portion: Portion, weighing: Weighing) {
     :all_of(part) => {
       wheel.count(part, weighing.cheese())
       wheel.use_up(part, weighing.grams(), :sold)
+
+      // The count found the whole difference, and its marks have left with the part.
+      prove wheel.difference == was.difference + booked(was, part) - net
+      prove wheel.remaining() == was.remaining() - booked(was, part)
+      prove every piece in wheel.pieces {
+        if piece.weighed_in is not none { was.pieces.has(piece) }
+      }
     }
   }
 
